@@ -1,0 +1,67 @@
+import addr { Addr }
+import ./names { Name }
+import ./quoting
+
+pub type Value =
+  | address(Addr)
+  | alias(Name)          // A CNAME, which stands in for every record at its name.
+  | address_alias(Name)  // An ALIAS or ANAME, which stands in for the addresses alone.
+  | mail(priority: u16, host: Name)
+  | service(priority: u16, weight: u16, port: u16, host: Name)
+  | text(Text)
+  | name_server(Name)
+  | other(kind: Text, written: Text)  // Something that a move never changes, such as a CAA.
+
+// How many seconds a record may be cached. RFC 2181 sets the limit.
+pub type Ttl = Int where 0 <= it <= 2_147_483_647
+
+// `ttl` is none where the panel said "Auto", or didn't say.
+pub data Record { name: Name, value: Value, ttl: Ttl? = none }
+
+pub fn Value.kind(self) -> Text {
+  match self {
+    :address(:v4(_)) => "A"
+    :address(_) => "AAAA"
+    :alias(_) => "CNAME"
+    :address_alias(_) => "ALIAS"
+    :mail(..) => "MX"
+    :service(..) => "SRV"
+    :text(_) => "TXT"
+    :name_server(_) => "NS"
+    :other(kind, _) => kind
+  }
+}
+
+// The value as a panel's form wants it, where text has no quotes.
+pub fn Value.for_panel(self) -> Text {
+  match self {
+    :address(address) => "{address}"
+    :alias(host) | :address_alias(host) | :name_server(host) => "{host}."
+    :mail(priority, host) => "{priority} {host}."
+    :service(priority, weight, port, host) => "{priority} {weight} {port} {host}."
+    :text(text) | :other(_, text) => text
+  }
+}
+
+pub fn Value.for_zone_file(self) -> Text {
+  if self is :text(text) { quoting.quote(text) } else { @for_panel() }
+}
+
+// The name where a search for an address goes next.
+pub fn Value.alias_target(self) -> Name? {
+  match self {
+    :alias(target) | :address_alias(target) => target
+    else => none
+  }
+}
+
+// The name that a value points at, whatever for.
+pub fn Value.target(self) -> Name? {
+  match self {
+    :mail(_, host) | :service(_, _, _, host) | :name_server(host) => host
+    else => @alias_target()
+  }
+}
+
+// Whether it says where a name's server is, directly or through another name.
+pub fn Value.locates(self) -> Bool { self is :address(_) | :alias(_) | :address_alias(_) }

@@ -1,0 +1,35 @@
+// Short ways to write the records of luna.example.
+import addr { Addr }
+import ./dns/lookup { Destination }
+import ./dns/names { Name, Origin }
+import ./dns/records { Record }
+
+pub const domain = "luna.example"
+pub const old_ip = "203.0.113.10"
+pub const new_ip = "198.51.100.7"
+
+pub fn full(short: Str) -> Name {
+  Origin { name: domain, is_strict: true }.complete_target(short) else panic("that's a name")
+}
+
+pub fn ip(written: Str) -> Addr { addr.parse(written) else panic("that's an address") }
+
+pub fn at(written: Str) -> Destination { :addresses(written.words().list().map(word => ip(word))) }
+
+pub fn a(name: Str, address: Str) -> Record {
+  Record { name: full(name), value: :address(ip(address)) }
+}
+
+pub fn cname(name: Str, target: Str) -> Record {
+  Record { name: full(name), value: :alias(full(target)) }
+}
+
+pub fn aname(name: Str, target: Str) -> Record {
+  Record { name: full(name), value: :address_alias(full(target)) }
+}
+
+pub fn mx(name: Str, priority: u16, host: Str) -> Record {
+  Record { name: full(name), value: :mail(priority, full(host)) }
+}
+
+pub fn txt(name: Str, text: Str) -> Record { Record { name: full(name), value: :text(text) } }
