@@ -33,3 +33,6 @@ pub fn mx(name: Str, priority: u16, host: Str) -> Record {
 }
 
 pub fn txt(name: Str, text: Str) -> Record { Record { name: full(name), value: :text(text) } }
+
+// The 392 characters of a 2048-bit key. Only its start, which gives that length, is real.
+pub fn dkim_key() -> Text { "MIIBIjAN" + "Bgkq+hkiG9/0".repeat(32) }

@@ -1,0 +1,109 @@
+// Turns the cells of one row into a record.
+import addr
+import ../dns/names { Name, Origin }
+import ../dns/quoting
+import ../dns/records { Record, Value }
+import ./words { Kind }
+
+// A row's cells, as they were written. A cell that the row lacks is empty.
+pub data Cells {
+  kind: Kind,
+  name: Text,
+  value: Text,
+  ttl: Text = "",
+  priority: Text = "",
+  weight: Text = "",
+  port: Text = "",
+}
+
+pub table Trouble | reason: Str {
+  not_a_record    | "This doesn't look like a record."
+  bad_name        | "Its name isn't a valid domain name."
+  other_domain    | "Its name belongs to a different domain."
+  bad_ttl         | "Its TTL isn't a length of time."
+  bad_address     | "An A record needs an IPv4 address, and an AAAA record an IPv6 one."
+  bad_target      | "What it points at isn't a valid host name."
+  bad_mail        | "An MX record needs a priority and a host."
+  bad_service     | "An SRV record needs a name like _imaps._tcp, a priority, a weight, a port and a host."
+  no_value        | "It has no value."
+  bad_quotes      | "Its quotes or backslashes don't add up, so the text can't be trusted."
+  curly_quotes    | "Its quotes are curly, so a word processor has changed the text."
+  cut_short       | "The panel cut this value short. Copy it from the record's edit form."
+  unclear_end     | "The last word could be a TTL or part of the text. Put the text in quotes."
+}
+
+pub fn Cells.record(self, origin: Origin, domain: Str) -> Record fails Trouble {
+  name = origin.complete_owner(@name) else fail Trouble.bad_name
+  if not names.is_within(name, domain) { fail Trouble.other_domain }
+  if not words.is_ttl(@ttl) { fail Trouble.bad_ttl }
+  if @value.is_empty() { fail Trouble.no_value }
+  if @value.ends_with("…") or @value.ends_with("...") { fail Trouble.cut_short }
+  Record { name, value: @parse_value(origin), ttl: words.parse_ttl(@ttl) }
+}
+
+fn Cells.parse_value(self, origin: Origin) -> Value fails Trouble {
+  match @kind {
+    :a | :aaaa => parse_address(@value, @kind)
+    :cname => :alias(parse_host(@value, origin))
+    :alias => :address_alias(parse_host(@value, origin))
+    :ns => :name_server(parse_host(@value, origin))
+    :mx => @parse_mail(origin)
+    :srv => @parse_service(origin)
+    :txt => :text(parse_text(@value))
+    else => :other(@kind.name.upper_ascii(), @value)
+  }
+}
+
+fn parse_address(written: Str, kind: Kind) -> Value fails Trouble {
+  address = addr.parse(written) else fail Trouble.bad_address
+  if (address is :v4(_)) != (kind == :a) { fail Trouble.bad_address }
+  :address(address)
+}
+
+fn parse_host(written: Str, origin: Origin) -> Name fails Trouble {
+  host = origin.complete_target(written) else fail Trouble.bad_target
+  if host.has('*') { fail Trouble.bad_target }
+  host
+}
+
+// Gives the numbers and the host of an MX or an SRV record. Panels put the numbers before the host,
+// after it or in columns of their own, and may label them, as in "mail (Priority: 10)".
+fn Cells.numbers_and_host(self) -> (List<u16>, Text)? {
+  bare = @value.replace("(", " ").replace(")", " ")
+  parts = bare.words().list().filter(word => not word.ends_with(":"))
+  [host] = parts.filter(word => word.to_int() is none)[..] else return none
+  var numbers = List<u16>()
+  for cell in [@priority, @weight, @port] {
+    if not words.is_placeholder(cell) { numbers.push(try u16.of(try cell.to_int())) }
+  }
+
+  for word in parts {
+    if word.to_int() is some(number) { numbers.push(try u16.of(number)) }
+  }
+
+  (numbers, Text(host))
+}
+
+fn Cells.parse_mail(self, origin: Origin) -> Value fails Trouble {
+  (numbers, host) = @numbers_and_host() else fail Trouble.bad_mail
+  [priority] = numbers[..] else fail Trouble.bad_mail
+  :mail(priority, parse_host(host, origin))
+}
+
+fn Cells.parse_service(self, origin: Origin) -> Value fails Trouble {
+  (numbers, host) = @numbers_and_host() else fail Trouble.bad_service
+  [priority, weight, port] = numbers[..] else fail Trouble.bad_service
+  if not @name.starts_with("_") { fail Trouble.bad_service }
+  :service(priority, weight, port, parse_host(host, origin))
+}
+
+// Text that doesn't start with a quote is taken exactly as it stands, backslashes and all.
+pub fn parse_text(written: Str) -> Text fails Trouble {
+  if written.starts_with("“") { fail Trouble.curly_quotes }
+
+  // Some panels drop a key's outer quotes, but keep those between its pieces.
+  if written.starts_with("v=DKIM1") { return written.replace(`" "`, "") }
+  if not written.starts_with("\"") { return written }
+  bytes = quoting.unquote(written) else fail Trouble.bad_quotes
+  Text(bytes.utf8() else fail Trouble.bad_quotes)
+}

@@ -1,0 +1,31 @@
+// A DKIM key is the long text that panels most often wrap or cut short. Its first bytes give its
+// length, so there's no need to guess whether the next line belongs to it.
+import codec
+
+const base64 = ascii_set_where(c => c is 'a'..='z' | 'A'..='Z' | '0'..='9' | '+' | '/' | '=')
+
+pub fn is_key_text(text: Str) -> Bool {
+  not text.is_empty() and text.bytes.all(byte => base64.has(byte))
+}
+
+// An RSA key starts with the byte 0x30, then 0x81 or 0x82, and then a length in one or two bytes.
+fn full_size(key: Str) -> Int? {
+  head = try codec.from_base64(key.first_bytes(8))
+  byte_count = match head[..] {
+    [0x30, 0x81, size, ..] => 3 + Int(size)
+    [0x30, 0x82, high, low, ..] => 4 + Int(high) * 256 + low
+    else => return none
+  }
+
+  (byte_count * 4).ceil_div(3)
+}
+
+// Whether a text ends partway through a key.
+pub fn is_unfinished(text: Str) -> Bool {
+  for tag in ["; p=", ";p=", "\tp=", " p="] {
+    (_, some(key)) = text.cut_last_text(tag) else continue
+    if is_key_text(key) and full_size(key) is some(size) { return key.size < size }
+  }
+
+  false
+}
