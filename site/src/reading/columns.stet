@@ -1,0 +1,106 @@
+// Recognizes a panel's header row, and reads the rows below it by its columns.
+import csv
+import unicode
+import ./cells { Cells }
+import ./words
+
+pub type Column = name | kind | value | ttl | priority | weight | port | unused
+
+pub table column_for(heading: Str) -> Column {
+  "name" or "host" or "hostname" or "host name" or "record name" or "subdomain" => :name
+  "type" or "record type" => :kind
+  "value" or "data" or "content" or "record" or "answer" or "record value" => :value
+  "points to" or "target" or "destination" or "mail server" or "ip address" => :value
+  "ttl"                   => :ttl
+  "priority" or "prio" or "pref" or "preference" => :priority
+  "weight"                => :weight
+  "port"                  => :port
+  else                    => :unused
+}
+
+// Only the start of a heading counts, as in "TTL (seconds)" or "Value/Route traffic to".
+pub fn parse_heading(heading: Str) -> Column {
+  column_for(heading.cut('(').0.cut('/').0.trim().lower_ascii())
+}
+
+pub type Divider = tabs | commas | semicolons | bars | gaps | spaces
+
+// `gaps` are runs of two or more spaces.
+pub fn Divider.split(self, line: Str) -> List<Text> {
+  parts = match self {
+    :tabs => line.split('\t').list().map(cell => unescape_spreadsheet(cell))
+    :commas => split_csv(line, ',')
+    :semicolons => split_csv(line, ';')
+    :bars => line.trim().trim_prefix("|").trim_suffix("|").split('|').list().map(cell => Text(cell))
+    :gaps => line.split_text("  ").filter(cell => not cell.is_blank()).map(cell => Text(cell))
+    :spaces => line.words().list().map(word => Text(word))
+  }
+
+  parts.map(cell => Text(unicode.trim(cell)))
+}
+
+fn split_csv(line: Str, separator: csv.Separator) -> List<Text> {
+  rows = csv.rows(line, separator) catch _ { return [] }
+  rows.first() else []
+}
+
+// A spreadsheet may copy a cell that has quotes in it inside another pair, with each one doubled.
+fn unescape_spreadsheet(cell: Str) -> Text {
+  if cell.starts_with(`"""`) and split_csv(cell, '\t')[..] is [inner] { inner } else { cell }
+}
+
+pub data Header { divider: Divider, headings: List<Text>, columns: List<Column> }
+
+pub fn has_essentials(columns: [Column]) -> Bool {
+  columns.has(:kind) and columns.has(:name) and columns.has(:value)
+}
+
+pub fn parse_header(line: Str) -> Header? {
+  for divider in Divider.all {
+    headings = divider.split(line)
+    columns = headings.map(heading => parse_heading(heading))
+    if has_essentials(columns) {
+      // One space may divide headings, but it can't divide cells, which have spaces in them.
+      return Header { divider: if divider == :spaces { :gaps } else { divider }, headings, columns }
+    }
+  }
+
+  none
+}
+
+// Gives none for a row that doesn't line up with the header, as when it's from another panel.
+pub fn Header.cells_of(self, line: Str) -> Cells? {
+  row = try @lined_up(@divider.split(line))
+  found = Cells {
+    kind: try words.parse_kind(@cell(row, :kind)),
+    name: @cell(row, :name),
+    value: @cell(row, :value),
+    ttl: @cell(row, :ttl),
+    priority: @cell(row, :priority),
+    weight: @cell(row, :weight),
+    port: @cell(row, :port),
+  }
+
+  priority_fits =
+    found.kind is :mx | :srv or words.is_placeholder(found.priority) or found.priority == "0"
+  if priority_fits and words.is_ttl(found.ttl) { found } else { none }
+}
+
+// A row may have a checkbox before its first column, and buttons after its last.
+fn Header.lined_up(self, take row: List<Text>) -> List<Text>? {
+  while row.size > @columns.size and words.is_clutter(row[row.size - 1]) { _ = row.pop() }
+  while row.size > @columns.size and row[0].is_empty() { _ = row.remove(0) }
+
+  // Gaps can't show an empty cell, so a short row gives no way to tell which one it lacks.
+  is_short = @divider == :gaps and row.size < @columns.size
+  if is_short or row.size > @columns.size { none } else { row }
+}
+
+// Where two columns mean the same, as "Mail server" and "Value" do, the one that's filled is used.
+fn Header.cell(self, row: [Text], wanted: Column) -> Text {
+  for at, cell in row {
+    if @columns[at] == wanted and not cell.is_empty() { return cell }
+  }
+
+  ""
+}
