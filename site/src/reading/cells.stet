@@ -29,7 +29,7 @@ pub table Trouble | reason: Str {
   bad_quotes      | "Its quotes or backslashes don't add up, so the text can't be trusted."
   curly_quotes    | "Its quotes are curly, so a word processor has changed the text."
   cut_short       | "The panel cut this value short. Copy it from the record's edit form."
-  unclear_end     | "The last word could be a TTL or part of the text. Put the text in quotes."
+  unclear_end     | "It's unclear where the text starts or ends. Put it in quotes, or paste the header row."
 }
 
 pub fn Cells.record(self, origin: Origin, domain: Str) -> Record fails Trouble {

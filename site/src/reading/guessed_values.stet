@@ -1,0 +1,113 @@
+// Parts the value of a row that has no header from the TTL, the comment or the buttons beside it.
+import ./cells { Cells, Trouble }
+import ./guessing { Guess }
+import ./quotes
+import ./words { Kind }
+
+pub fn cells_of(guess: Guess) -> Cells fails Trouble {
+  var found = Cells { kind: guess.kind, name: guess.name, value: "", ttl: guess.ttl }
+  if guess.kind != :txt {
+    take_words(edit found, guess.rest)
+  } else if quoted_part(guess.rest) is some((front, quoted, back)) {
+    found.value = quoted
+    if not front.is_empty() { found.ttl = front }
+    take_trailing(edit found, back)
+  } else {
+    take_bare_text(edit found, guess)
+  }
+
+  found
+}
+
+table word_count(kind: Kind) -> Int {
+  :mx or :https        => 2
+  :caa or :sshfp       => 3
+  :srv or :tlsa or :ds => 4
+  :soa                 => 7
+  else                 => 1
+}
+
+// Keeps "1 Hour" together, as one word.
+fn words_of(text: Str) -> List<Text> {
+  var found = List<Text>()
+  for word in text.replace("DNS only", "").words() {
+    bare = word.trim_prefix("(").trim_suffix(")")
+    if bare.is_empty() or bare.ends_with(":") { continue }
+    if found.last() is some(last) and bare.size > 2 and words.is_ttl("{last} {bare}") {
+      found[found.size - 1] += " {bare}"
+    } else {
+      found.push(bare)
+    }
+  }
+
+  found
+}
+
+// A word is only taken for a TTL while the value has enough words without it.
+fn take_words(edit found: Cells, rest: Str) {
+  var parts = words_of(quotes.without_comment(rest))
+  while parts.size > word_count(found.kind) {
+    last = parts[parts.size - 1]
+    if is_filler(last) {
+      _ = parts.pop()
+    } else if is_filler(parts[0]) {
+      _ = parts.remove(0)
+    } else if found.ttl.is_empty() and words.is_ttl(last) {
+      found.ttl = parts.remove(parts.size - 1)
+    } else if found.ttl.is_empty() and words.is_ttl(parts[0]) {
+      found.ttl = parts.remove(0)
+    } else {
+      break
+    }
+  }
+
+  found.value = parts.join(" ")
+}
+
+fn is_filler(cell: Str) -> Bool { words.is_placeholder(cell) or words.is_clutter(cell) }
+
+// Gives what's before, between and after the outermost quotes, if only a TTL is before them.
+fn quoted_part(rest: Str) -> (Str, Str, Str)? {
+  text = quotes.without_comment(rest)
+  (start, last) = (try text.bytes.find('"'), try text.bytes.find_last('"'))
+  front = text[..start].trim().trim_suffix("(").trim()
+  if not words.is_ttl(front) { return none }
+  (front, text[start..last + 1], text[last + 1..])
+}
+
+fn take_trailing(edit found: Cells, back: Str) fails Trouble {
+  for word in words_of(back) {
+    if is_filler(word) { continue }
+    if not found.ttl.is_empty() or not words.is_ttl(word) { fail Trouble.bad_quotes }
+    found.ttl = word
+  }
+}
+
+// Text without quotes can hold anything, so it's only divided where the row's own columns are.
+fn take_bare_text(edit found: Cells, guess: Guess) fails Trouble {
+  divider = if guess.has_gaps and not guess.rest.has('\t') { "  " } else { "\t" }
+  var text = guess.rest.trim()
+  while text.cut_last_text(divider) is (front, some(last)) and take_aside(edit found, last) {
+    text = front.trim()
+  }
+
+  while text.cut_text(divider) is (first, some(back)) and take_aside(edit found, first) {
+    text = back.trim()
+  }
+
+  parts = words_of(text)
+  may_hide_ttl =
+    parts.size > 1 and [parts[0], parts[parts.size - 1]].any(word => words.is_ttl(word))
+  if text.has('\t') or (found.ttl.is_empty() and may_hide_ttl) { fail Trouble.unclear_end }
+  found.value = text
+}
+
+// Returns false if the cell may be part of the text.
+fn take_aside(edit found: Cells, cell: Str) -> Bool {
+  if found.ttl.is_empty() and not cell.is_blank() and words.is_ttl(cell.trim()) {
+    found.ttl = cell.trim()
+    return true
+  }
+
+  is_filler(cell.trim())
+}

@@ -1,0 +1,81 @@
+// Works out the columns of a row that has no header, from where its type stands.
+import ./words { Kind }
+
+// One way to read the start of a row. `rest` is the value, perhaps with a TTL and buttons.
+pub data Guess { kind: Kind, name: Text, ttl: Text = "", rest: Text, has_gaps: Bool = false }
+
+const blanks = ascii_set(" \t")
+
+fn take_word(text: Str) -> (Str, Str) {
+  (word, rest) = text.trim_start().cut_in(blanks)
+  (word, (rest else "").trim_start())
+}
+
+fn take_kind(text: Str) -> (Kind, Str)? {
+  (word, rest) = take_word(text)
+  (next, after_next) = take_word(rest)
+  (try words.parse_kind(word), if next == "Record" { after_next } else { rest })
+}
+
+// Reads what follows the name in a zone file: perhaps a TTL and "IN", and then the type.
+fn after_name(name: Str, text: Str) -> Guess? {
+  var rest = text, ttl = ""
+  for _ in 0..3 {
+    if take_kind(rest) is some((kind, value)) { return Guess { kind, name, ttl, rest: value } }
+    (word, next) = take_word(rest)
+    if words.parse_ttl(word) is not none {
+      ttl = word
+    } else if word.lower_ascii() != "in" {
+      return none
+    }
+
+    rest = next
+  }
+
+  none
+}
+
+fn name_first(line: Str) -> Guess? {
+  (name, rest) = take_word(line)
+  if name == "IN" { none } else { after_name(name, rest) }
+}
+
+fn kind_first(line: Str) -> Guess? {
+  (kind, after_kind) = try take_kind(line)
+  (name, rest) = take_word(after_kind)
+  Guess { kind, name, rest }
+}
+
+// In a zone file, an indented row has the name of the row above. Text and free-form values would
+// accept anything, so they have to look as they do in a zone file.
+fn nameless(line: Str, name_above: Str) -> Guess? {
+  if line == line.trim_start() and take_word(line).0 != "IN" { return none }
+  guess = try after_name(name_above, line)
+  first = try guess.rest.get(0)
+  fits = match guess.kind {
+    :txt => first is '"' | '('
+    :caa | :https | :tlsa | :sshfp | :ds => first.is_digit()
+    else => true
+  }
+
+  if fits { guess } else { none }
+}
+
+// The likeliest comes first. "A mx …" and "mx A …" are told apart by their capitals.
+pub fn guesses(line: Str, name_above: Str) -> List<Guess> {
+  first = take_word(line).0
+  found = if first == first.upper_ascii() {
+    [nameless(line, name_above), kind_first(line), name_first(line)]
+  } else {
+    [nameless(line, name_above), name_first(line), kind_first(line)]
+  }
+
+  found.filter_map(guess => guess).filter(guess => not is_title(guess)).map(guess => {
+    Guess { ..guess, has_gaps: line.trim().trim_suffix(guess.rest.trim()).contains("  ") }
+  })
+}
+
+// "Your TXT records" would otherwise be a TXT record named "your".
+fn is_title(guess: Guess) -> Bool {
+  [guess.name.lower_ascii(), take_word(guess.rest).0.lower_ascii()].has("records")
+}

@@ -1,0 +1,30 @@
+// Finds which parts of a row are inside quotes.
+
+// Gives the position of each byte that's outside quotes, and whether a quote is left open.
+fn scan(row: Str) -> (List<Int>, Bool) {
+  var outside = List<Int>(), is_open = false, is_escaped = false
+  for at, byte in row.bytes {
+    if is_escaped {
+      is_escaped = false
+    } else if byte == '"' {
+      is_open = not is_open
+    } else if is_open {
+      is_escaped = byte == '\\'
+    } else {
+      outside.push(at)
+    }
+  }
+
+  (outside, is_open)
+}
+
+pub fn has_open_quote(row: Str) -> Bool { scan(row).1 }
+
+pub fn has_open_bracket(row: Str) -> Bool {
+  outside = scan(row).0
+  outside.count(at => row[at] == '(') > outside.count(at => row[at] == ')')
+}
+
+pub fn without_comment(row: Str) -> Str {
+  row[..scan(row).0.first_where(at => row[at] == ';') else row.size]
+}

@@ -1,0 +1,3 @@
+expect without_comment(`"a;b" "c\";" ; note`) == `"a;b" "c\";" `
+expect has_open_quote(`"a" "b\"`) and not has_open_quote(`"a\\"`)
+expect has_open_bracket(`( ")"`) and not has_open_bracket(`"(" ( )`)
