@@ -3,6 +3,7 @@ import addr
 import ../dns/names { Name, Origin }
 import ../dns/quoting
 import ../dns/records { Record, Value }
+import ./quotes
 import ./words { Kind }
 
 // A row's cells, as they were written. A cell that the row lacks is empty.
@@ -103,7 +104,11 @@ pub fn parse_text(written: Str) -> Text fails Trouble {
 
   // Some panels drop a key's outer quotes, but keep those between its pieces.
   if written.starts_with("v=DKIM1") { return written.replace(`" "`, "") }
-  if not written.starts_with("\"") { return written }
-  bytes = quoting.unquote(written) else fail Trouble.bad_quotes
+  pieces = written.trim_prefix("(").trim_suffix(")").trim()
+  if not pieces.starts_with("\"") { return written }
+
+  // A tab inside quotes means that a closing quote was lost, and the next column was swallowed.
+  if quotes.split(pieces, '\t').size <= pieces.count("\t") { fail Trouble.bad_quotes }
+  bytes = quoting.unquote(pieces) else fail Trouble.bad_quotes
   Text(bytes.utf8() else fail Trouble.bad_quotes)
 }

@@ -31,7 +31,7 @@ test "quoted pieces are joined, and bare text is left alone" {
 
 test "a value that can't be trusted is refused" {
   expect from(:txt, "@", each("v=DKIM1; p=MIIB…", "v=DKIM1; p=MIIB...")) fails Trouble.cut_short
-  expect from(:txt, "@", each(`"open`, `"\255"`)) fails Trouble.bad_quotes
+  expect from(:txt, "@", each(`"open`, "\"a\t3600b\"", `"\255"`)) fails Trouble.bad_quotes
   expect from(:txt, "@", "“v=spf1 -all”") fails Trouble.curly_quotes
   expect from(:a, "@", each("2001:db8::1", "203.0.113")) fails Trouble.bad_address
   expect from(:cname, "www", old_ip) fails Trouble.bad_target

@@ -2,6 +2,7 @@
 import csv
 import unicode
 import ./cells { Cells }
+import ./quotes
 import ./words
 
 pub type Column = name | kind | value | ttl | priority | weight | port | unused
@@ -31,7 +32,7 @@ pub fn Divider.split(self, line: Str) -> List<Text> {
     :tabs => line.split('\t').list().map(cell => unescape_spreadsheet(cell))
     :commas => split_csv(line, ',')
     :semicolons => split_csv(line, ';')
-    :bars => line.trim().trim_prefix("|").trim_suffix("|").split('|').list().map(cell => Text(cell))
+    :bars => quotes.split(line.trim().trim_prefix("|").trim_suffix("|"), '|')
     :gaps => line.split_text("  ").filter(cell => not cell.is_blank()).map(cell => Text(cell))
     :spaces => line.words().list().map(word => Text(word))
   }

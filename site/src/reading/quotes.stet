@@ -28,3 +28,15 @@ pub fn has_open_bracket(row: Str) -> Bool {
 pub fn without_comment(row: Str) -> Str {
   row[..scan(row).0.first_where(at => row[at] == ';') else row.size]
 }
+
+pub fn split(row: Str, divider: u8) -> List<Text> {
+  var parts = List<Text>(), start = 0
+  for at in scan(row).0 {
+    if row[at] != divider { continue }
+    parts.push(row[start..at])
+    start = at + 1
+  }
+
+  parts.push(row[start..])
+  parts
+}

@@ -1,0 +1,86 @@
+// Reads everything that was pasted. Each row ends up as a record or as an unread row, so that none
+// can go missing unnoticed.
+import ../dns/names { Name, Origin }
+import ../dns/records { Record, Ttl }
+import ./cells { Cells, Trouble }
+import ./guessed_values
+import ./guessing
+import ./rows { Row }
+import ./words
+
+// A record and where it came from. `is_guessed` means that no header gave its columns.
+pub data Entry { record: Record, row: Row, cells: Cells, is_guessed: Bool, is_repeat: Bool = false }
+pub data Unread { row: Row, trouble: Trouble }
+pub data Reading { entries: List<Entry> = [], unread: List<Unread> = [] }
+
+// A record that's in two panels is listed once.
+pub fn Reading.records(self) -> List<Record> {
+  @entries.filter(entry => not entry.is_repeat).map(entry => entry.record)
+}
+
+// What the rows above have settled.
+type Context { domain: Name, origin: Origin, default_ttl: Ttl? = none, name_above: Text = "@" }
+
+// Returns false if the row isn't a zone file's $ORIGIN or $TTL.
+fn Context.obey(edit self, row: Str) -> Bool {
+  [directive, argument] = row.cut(';').0.words().list()[..] else return false
+  match directive {
+    "$ORIGIN" => {
+      name = @origin.complete_target(argument) else return false
+      @origin = Origin { name, is_strict: true }
+    }
+    "$TTL" => @default_ttl = words.parse_ttl(argument) else return false
+    else => return false
+  }
+
+  true
+}
+
+fn Context.entry_of(self, row: Row) -> Entry fails Trouble {
+  if row.header is some(header) and header.cells_of(row.text) is some(cells) {
+    // A header means a panel, whatever zone file was pasted above it.
+    record = cells.record(Origin { name: @domain }, @domain)
+    return Entry { record, row, cells, is_guessed: false }
+  }
+
+  var guesses = guessing.guesses(row.text, @name_above)
+  if guesses.is_empty() {
+    guesses = guessing.guesses(rows.commas_to_tabs(row.text), @name_above)
+  }
+
+  var first_trouble: Trouble? = none
+  for guess in guesses {
+    return @guessed_entry(row, guess) catch trouble {
+      first_trouble = first_trouble else trouble
+      continue
+    }
+  }
+
+  fail first_trouble else Trouble.not_a_record
+}
+
+fn Context.guessed_entry(self, row: Row, guess: guessing.Guess) -> Entry fails Trouble {
+  cells = guessed_values.cells_of(guess)
+  var record = cells.record(@origin, @domain)
+  if record.ttl is none { record.ttl = @default_ttl }
+  Entry { record, row, cells, is_guessed: true }
+}
+
+pub fn read(paste: Str, domain: Name) -> Reading {
+  var reading = Reading {}, context = Context { domain, origin: Origin { name: domain } }
+  for row in rows.gather(paste) {
+    if context.obey(row.text) { continue }
+    entry = context.entry_of(row) catch trouble {
+      reading.unread.push(Unread { row, trouble })
+      continue
+    }
+
+    (name, value) = (entry.record.name, entry.record.value)
+    context.name_above = "{name}."
+    is_repeat =
+      reading.entries.any(other => other.record.name == name and other.record.value == value)
+    reading.entries.push(Entry { ..entry, is_repeat })
+  }
+
+  reading
+}

@@ -1,0 +1,117 @@
+import ../dns/quoting
+import ../fixtures { a, cname, dkim_key, domain, mx, old_ip, txt }
+
+// The records without their TTLs, from a paste that has to be read in full.
+fn records_in(lines: [Str]) -> List<Record> {
+  reading = read(lines.join("\n"), domain)
+  expect reading.unread == []
+  reading.records().map(record => Record { ..record, ttl: none })
+}
+
+fn unread_in(lines: [Str]) -> List<(Int, Trouble)> {
+  read(lines.join("\n"), domain).unread.map(unread => (unread.row.first_line, unread.trouble))
+}
+
+test "two panels with different columns are read one after the other" {
+  expect records_in([
+    "\u{FEFF}Type\tName\tData\tTTL\r",
+    "A\t@\t{old_ip}\t1 Hour\tEdit\r",
+    "",
+    "| Host | Value | Type |",
+    "|------|-------|------|",
+    "| luna.example. | {old_ip} | A |",
+    "| www | luna.example | CNAME |",
+    "MX,@,10 mail,600",
+  ]) == [a("@", old_ip), cname("www", "@"), mx("@", 10, "mail")]
+}
+
+test "a zone file's directives, brackets and comments are understood" {
+  reading = read(
+    """
+      ; Exported today
+      $ORIGIN luna.example.
+      $TTL 1h
+      @ IN SOA ns admin ( 1 ; serial
+          2 3 ; refresh, retry
+
+          4 5 )
+        300 IN MX 10 mx.eu
+      $ORIGIN eu
+      mx A {old_ip}
+      """,
+    domain,
+  )
+
+  expect reading.unread == []
+  expect reading.records() == [
+    Record { name: domain, value: :other("SOA", "ns admin 1 2 3 4 5"), ttl: 3600 },
+    Record { ..mx("@", 10, "mx.eu"), ttl: 300 },
+    Record { ..a("mx.eu", old_ip), ttl: 3600 },
+  ]
+}
+
+test "cPanel's labeled lines belong to the row above" {
+  expect records_in([
+    "Name\tTTL\tType\tRecord\tActions",
+    "luna.example.\t14400\tMX\tPriority: 0",
+    "Destination: luna.example\tEdit Delete",
+  ]) == [mx("@", 0, "@")]
+}
+
+test "a key is rejoined however it was split" {
+  key = "v=DKIM1; k=rsa; p={dkim_key()};"
+  (start, end) = (key[..200], key[200..])
+  written = each(
+    "\"{start}\" \"{end}\"",
+    "\"{start}\"\n  \"{end}\"",
+    "( \"{start}\" ; first\n  \"{end}\" )",
+    "\"{start}\n{end}\"",
+    "{start}\n{end}\t3600",
+  )
+
+  expect records_in([each("", "Type\tName\tData\tTTL"), "TXT\tk\t{written}", "A @ {old_ip}"])
+    == [txt("k", key), a("@", old_ip)]
+}
+
+test "spaces at a wrap inside quotes are kept" {
+  expect records_in([`TXT @ "v=spf1 a `, ` mx"`]) == [txt("@", "v=spf1 a  mx")]
+}
+
+test "a line is only joined to a value that needs it" {
+  expect unread_in(["TXT k v=DKIM1; p={dkim_key()}", "Nameservers"]) == [(2, Trouble.not_a_record)]
+  expect unread_in([`TXT @ a 12" pizza (large`, "Nameservers"]) == [(2, Trouble.not_a_record)]
+  expect unread_in([`TXT @ "open`, `TXT @ "next"`]) == [(1, Trouble.bad_quotes)]
+  expect records_in([`TXT @ "one"`, `TXT @ "two"`]) == [txt("@", "one"), txt("@", "two")]
+}
+
+test "each row that isn't read is reported with its line" {
+  expect unread_in(["Manage DNS", "", "A @ 203.0.113", "MX @ mail"])
+    == [(1, Trouble.not_a_record), (3, Trouble.bad_address), (4, Trouble.bad_mail)]
+}
+
+test "any quoted text survives, whatever the columns" (text: Text, is_long: Bool) {
+  value = if is_long { text + "x".repeat(250) + text } else { text }
+  quoted = quoting.quote(value)
+  paste = each(
+    "@ 60 IN TXT {quoted}",
+    "TXT @ {quoted} 60",
+    "Type\tName\tData\nTXT\t@\t{quoted}",
+    "Type  Name  Data  TTL\nTXT  @  {quoted}  60",
+    "Type | Name | Data\nTXT | @ | {quoted}",
+    "Type,Name,Data\nTXT,@,\"{quoted.replace("\"", "\"\"")}\"",
+  )
+
+  expect records_in([paste]) == [txt("@", value)]
+}
+
+type Scrap = u8 where it < 20
+
+const scraps = [
+  "A", "MX", "TXT", "SRV", "@", "IN", "10", "\"", "\\", "(", ")", ";", ",", "|", " ", "\t", "\n",
+  "é", "Type\tName\tData\n", "$ORIGIN",
+]
+
+test "no jumble of a panel's words crashes the reader" (picks: List<Scrap>) {
+  reading = read(picks.map(pick => scraps[pick]).join(each("", " ", "\t")), domain)
+  expect reading.records().all(record => names.is_within(record.name, domain))
+}
