@@ -3,6 +3,8 @@ import addr { Addr }
 import ./dns/lookup { Destination }
 import ./dns/names { Name, Origin }
 import ./dns/records { Record }
+import ./moving/move { Move }
+import ./moving/servers { Server }
 
 pub const domain = "luna.example"
 pub const old_ip = "203.0.113.10"
@@ -36,3 +38,13 @@ pub fn txt(name: Str, text: Str) -> Record { Record { name: full(name), value: :
 
 // The 392 characters of a 2048-bit key. Only its start, which gives that length, is real.
 pub fn dkim_key() -> Text { "MIIBIjAN" + "Bgkq+hkiG9/0".repeat(32) }
+
+pub fn srv(name: Str, port: u16, host: Str) -> Record {
+  Record { name: full(name), value: :service(0, 1, port, full(host)) }
+}
+
+// A move of these names from the old address to the new one.
+pub fn move_of(moving: [Str], takes_mail: Bool = false) -> Move {
+  (from, to) = (Server { addresses: [ip(old_ip)] }, Server { addresses: [ip(new_ip)] })
+  Move { domain, from, to, moving: moving.map(name => full(name)), takes_mail }
+}

@@ -1,0 +1,116 @@
+// Works out where mail goes, and whether a change of records has left it going there.
+import ../dns/lookup { Destination }
+import ../dns/names { Name }
+import ../dns/records { Record }
+import ./move { Move }
+
+// A name that mail depends on.
+pub type Use =
+  | mailboxes(Name)  // It comes after the @ in an email address.
+  | service(Name)    // A mail app looks up its SRV records, as with _imaps._tcp.
+  | app(Name)        // It's typed into a mail app or a browser, as with imap or webmail.
+
+pub data Route { priority: u16 = 0, port: u16 = 0, host: Name, destination: Destination }
+
+const app_labels = [
+  "mail", "email", "webmail", "smtp", "imap", "pop", "mx", "autodiscover", "autoconfig",
+]
+
+const service_labels = [
+  "_submission", "_submissions", "_smtp", "_smtps", "_imap", "_imaps", "_pop3", "_pop3s",
+  "_autodiscover",
+]
+
+const digits = ascii_set("0123456789")
+
+pub fn is_app_name(name: Str, domain: Str) -> Bool {
+  name != domain and app_labels.has(names.first_label(name).trim_end_chars(digits))
+}
+
+// The host that a record sends mail or a mail app to.
+pub fn host_of(record: Record) -> Name? {
+  match record.value {
+    :mail(_, host) => host
+    :service(_, _, _, host) if service_labels.has(names.first_label(record.name)) => host
+    else => none
+  }
+}
+
+// An alias shares the MX records of its target, so it can have mailboxes too. Nobody has an address
+// at a name like imap, though, unless it has MX records of its own.
+fn use_of(record: Record, records: [Record], domain: Str) -> Use? {
+  name = record.name
+  match record.value {
+    :mail(..) => :mailboxes(name)
+    :service(..) if host_of(record) is not none => :service(name)
+    _ if record.value.locates() and is_app_name(name, domain) => :app(name)
+    :alias(_) if not lookup.mail_records(records, name).is_empty() => :mailboxes(name)
+    else => none
+  }
+}
+
+pub fn uses(records: [Record], domain: Name) -> List<Use> {
+  claim result.has(:mailboxes(domain))
+  claim every record in records {
+    if record.value is :mail(..) { result.has(:mailboxes(record.name)) }
+  }
+
+  var found: List<Use> = [:mailboxes(domain)]
+  for at, record in records {
+    invariant found.has(:mailboxes(domain))
+    invariant every r in records[..at] {
+      if r.value is :mail(..) { found.has(:mailboxes(r.name)) }
+    }
+
+    if use_of(record, records, domain) is some(use) and not found.has(use) { found.push(use) }
+  }
+
+  found
+}
+
+fn route_to(host: Name, records: [Record], priority: u16 = 0, port: u16 = 0) -> Route {
+  Route { priority, port, host, destination: lookup.destination(records, host) }
+}
+
+fn route_of(record: Record, records: [Record]) -> Route {
+  match record.value {
+    :mail(priority, host) => route_to(host, records, priority)
+    :service(priority, _, port, host) => route_to(host, records, priority, port)
+    else => panic("only MX and SRV records have routes")
+  }
+}
+
+// With no MX record, mail goes to the name's own address (RFC 5321).
+pub fn routes(records: [Record], use: Use) -> List<Route> {
+  match use {
+    :mailboxes(name) => {
+      found = lookup.mail_records(records, name)
+      if found.is_empty() {
+        [route_to(name, records)]
+      } else {
+        found.map(mx => route_of(mx, records))
+      }
+    }
+    :service(name) => {
+      found = records.filter(record => record.name == name and record.value is :service(..))
+      found.map(record => route_of(record, records))
+    }
+    :app(name) => [route_to(name, records)]
+  }
+}
+
+// A route may change its host's name, but only an explicit move may change where it ends.
+pub fn may_become(before: Route, after: Route, move: Move) -> Bool {
+  was_moved = move.takes_mail
+    and move.from.is_among(before.destination)
+    and move.to.is_all_of(after.destination)
+  before.priority == after.priority
+    and before.port == after.port
+    and (before.destination == after.destination or was_moved)
+}
+
+pub fn is_kept(use: Use, before: [Record], after: [Record], move: Move) -> Bool {
+  (were, are) = (routes(before, use), routes(after, use))
+  were.all(was => are.any(now => may_become(was, now, move)))
+    and are.all(now => were.any(was => may_become(was, now, move)))
+}

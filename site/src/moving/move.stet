@@ -1,0 +1,62 @@
+// What's being moved, and from where to where.
+import ../dns/lookup
+import ../dns/names { Name }
+import ../dns/records { Record }
+import ./mail
+import ./servers { Server }
+
+// `moving` has the names that are to end up at the new server.
+pub data Move { domain: Name, from: Server, to: Server, moving: List<Name>, takes_mail: Bool }
+
+pub type Role =
+  | website
+  | mail_app   // A name that's typed into a mail app, such as imap. It always goes with the mail.
+  | mail_host  // A name of another kind that mail is sent to, and that isn't the main site's.
+  | hosting    // One of the old host's own services, such as its control panel.
+
+// A name that leads to the old server.
+pub data Place { name: Name, role: Role, moves: Bool }
+
+// Every name that leads somewhere. Labels such as _dmarc aren't for hosts, so they're left alone.
+pub fn host_names(records: [Record]) -> List<Name> {
+  var found = List<Name>()
+  for record in records {
+    if record.value.locates() and not record.name.starts_with("_") and not found.has(record.name) {
+      found.push(record.name)
+    }
+  }
+
+  found
+}
+
+const hosting_labels = ["cpanel", "whm", "webdisk", "cpcalendars", "cpcontacts"]
+
+pub fn role_of(name: Name, records: [Record], domain: Str) -> Role {
+  if name == domain or name == "www.{domain}" { return :website }
+  if mail.is_app_name(name, domain) { return :mail_app }
+  if records.any(record => mail.host_of(record) == name) { return :mail_host }
+  serves_names = records.any(record => record.value == :name_server(name))
+  if serves_names or hosting_labels.has(names.first_label(name)) { :hosting } else { :website }
+}
+
+table moves(role: Role, chosen: Bool?, takes_mail: Bool) -> Bool {
+  :mail_app  | _            | _ => takes_mail
+  _          | some(choice) | _ => choice
+  :mail_host | none         | _ => takes_mail
+  :website   | none         | _ => true
+  :hosting   | none         | _ => false
+}
+
+// `chosen` has the names that were ticked or unticked by hand.
+pub fn places(
+  records: [Record],
+  domain: Str,
+  from: Server,
+  chosen: Map<Name, Bool>,
+  takes_mail: Bool,
+) -> List<Place> {
+  host_names(records).filter(name => from.is_among(lookup.destination(records, name))).map(name => {
+    role = role_of(name, records, domain)
+    Place { name, role, moves: moves(role, chosen.get(name), takes_mail) }
+  })
+}
