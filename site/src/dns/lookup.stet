@@ -45,6 +45,7 @@ pub fn next_name(records: [Record], name: Str) -> Name? {
 
 // The names that a search passes through, starting with this one. It stops before it repeats one.
 pub fn trail(records: [Record], name: Str) -> List<Name> {
+  claim terminates
   claim result.size >= 1 and result[0] == name
   claim every i in 1..result.size { next_name(records, result[i - 1]) == result[i] }
   claim next_name(records, result[result.size - 1]) is none
@@ -52,6 +53,7 @@ pub fn trail(records: [Record], name: Str) -> List<Name> {
 
   var passed: List<Name> = [name]
   loop {
+    decreases records.count(r => r.value.alias_target() is some(target) and not passed.has(target))
     invariant passed.size >= 1 and passed[0] == name
     invariant every i in 1..passed.size { next_name(records, passed[i - 1]) == passed[i] }
 
@@ -103,6 +105,8 @@ pub fn destination(records: [Record], name: Str) -> Destination {
 
 // The MX records that a sender finds for a name. It follows a CNAME, but not an ALIAS.
 pub fn mail_records(records: [Record], name: Str) -> List<Record> {
+  claim every record in result { record.value is :mail(..) }
+
   for passed in trail(records, name) {
     owner = answering_name(records, passed)
     answers = records.filter(record => record.name == owner)

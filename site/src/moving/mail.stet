@@ -2,6 +2,7 @@
 import ../dns/lookup { Destination }
 import ../dns/names { Name }
 import ../dns/records { Record }
+import ./delivery
 import ./move { Move }
 
 // A name that mail depends on.
@@ -82,6 +83,14 @@ fn route_of(record: Record, records: [Record]) -> Route {
 
 // With no MX record, mail goes to the name's own address (RFC 5321).
 pub fn routes(records: [Record], use: Use) -> List<Route> {
+  claim if use is :mailboxes(name) {
+    every priority: u16, destination: Destination {
+      delivery.delivers(records, name, priority, destination) == (any route in result {
+        route.priority == priority and route.destination == destination
+      })
+    }
+  }
+
   match use {
     :mailboxes(name) => {
       found = lookup.mail_records(records, name)
@@ -110,7 +119,17 @@ pub fn may_become(before: Route, after: Route, move: Move) -> Bool {
 }
 
 pub fn is_kept(use: Use, before: [Record], after: [Record], move: Move) -> Bool {
+  claim if result and use is :mailboxes(name) {
+    delivery.goes_where_it_did(name, before, after, move)
+  }
+
   (were, are) = (routes(before, use), routes(after, use))
   were.all(was => are.any(now => may_become(was, now, move)))
     and are.all(now => were.any(was => may_become(was, now, move)))
+}
+
+pub fn is_all_kept(before: [Record], after: [Record], move: Move) -> Bool {
+  claim if result { delivery.is_safe(before, after, move) }
+
+  uses(before, move.domain).all(use => is_kept(use, before, after, move))
 }

@@ -1,0 +1,70 @@
+// Everything that the page exports comes from a Plan, and the only way to make one is to pass the
+// checks here. So the planner can be as clever as it likes, and a slip in it can't reach a panel.
+import ../dns/aliases
+import ../dns/lookup
+import ../dns/records { Record }
+import ./delivery
+import ./mail
+import ./move { Move }
+import ./steps { Step }
+
+pub type Plan {
+  pub readonly move: Move,
+  pub readonly steps: List<Step>,
+  // The records before the first step, and then after each one.
+  pub readonly stages: List<List<Record>>,
+}
+  claim @stages.size == @steps.size + 1
+  claim every i in 0..@steps.size { @stages[i + 1] == @steps[i].applied_to(@stages[i]) }
+  // Mail is safe wherever the checklist is left off, and not only at its end.
+  claim every stage in @stages { mail.is_all_kept(@stages[0], stage, @move) }
+  claim every stage in @stages { delivery.is_safe(@stages[0], stage, @move) }
+  claim aliases.are_sound(@stages[0], @move.domain)
+  claim aliases.are_sound(@stages[@steps.size], @move.domain)
+  // The text records are always exactly those that were pasted.
+  claim every stage in @stages { same_texts(@stages[0], stage) }
+  claim has_arrived(@stages[0], @stages[@steps.size], @move)
+
+pub fn Plan.before(self) -> read List<Record> { @stages[0] }
+
+pub fn Plan.after(self) -> read List<Record> { @stages[@steps.size] }
+
+// The names that were to move are at the new server, and the rest lead where they did.
+fn has_arrived(before: [Record], after: [Record], wanted: Move) -> Bool {
+  move.host_names(before).all(name => {
+    now = lookup.destination(after, name)
+    if wanted.moving.has(name) {
+      wanted.to.is_all_of(now)
+    } else {
+      now == lookup.destination(before, name)
+    }
+  })
+}
+
+spec fn same_texts(before: [Record], after: [Record]) -> Bool {
+  every record: Record {
+    if record.value is :text(_) { before.has(record) == after.has(record) }
+  }
+}
+
+fn keeps_texts(before: [Record], after: [Record]) -> Bool {
+  claim result == same_texts(before, after)
+
+  before.all(record => record.value is not :text(_) or after.has(record))
+    and after.all(record => record.value is not :text(_) or before.has(record))
+}
+
+// Gives none if the steps would break any of a Plan's claims.
+pub fn check(records: [Record], wanted: Move, proposed: [Step]) -> Plan? {
+  claim if result is some(plan) {
+    plan.stages[0] == records and plan.move == wanted and plan.steps == proposed
+  }
+
+  stages = steps.stages(records, proposed)
+  (before, after) = (stages[0], stages[proposed.size])
+  is_safe = aliases.faults(before, wanted.domain).is_empty()
+    and aliases.faults(after, wanted.domain).is_empty()
+    and has_arrived(before, after, wanted)
+    and stages.all(stage => keeps_texts(before, stage) and mail.is_all_kept(before, stage, wanted))
+  if is_safe { Plan { move: wanted, steps: proposed, stages } } else { none }
+}

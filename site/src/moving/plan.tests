@@ -1,0 +1,33 @@
+import ../fixtures { a, cname, domain, move_of, mx, new_ip, old_ip, txt }
+
+fn passes(proposed: [Step]) -> Bool {
+  zone = [a("@", old_ip), cname("www", "@"), mx("@", 0, "@"), txt("@", "v=spf1 mx -all")]
+  check(zone, move_of(["@", "www"]), proposed) is not none
+}
+
+fn change(removed: [Record], added: [Record]) -> Step { Step { task: :try_it, removed, added } }
+
+fn add_host() -> Step { change([], [a("mail", old_ip)]) }
+
+fn repoint() -> Step { change([mx("@", 0, "@")], [mx("@", 0, "mail")]) }
+
+fn switch() -> Step { change([a("@", old_ip)], [a("@", new_ip)]) }
+
+test "the right steps pass only in the right order" {
+  expect passes([add_host(), repoint(), switch()])
+  expect not passes([repoint(), add_host(), switch()])
+  expect not passes([switch(), add_host(), repoint()])
+}
+
+test "steps that leave the website behind don't pass" { expect not passes([add_host(), repoint()]) }
+
+test "steps that make a loop or a conflict, or touch text, don't pass" {
+  last = each(
+    change([], [cname("x", "x")]),
+    change([], [a("www", new_ip)]),
+    change([txt("@", "v=spf1 mx -all")], []),
+    change([], [txt("@", "more")]),
+  )
+
+  expect not passes([add_host(), repoint(), switch(), last])
+}
