@@ -1,0 +1,52 @@
+// Proposes the steps of a move. The records must have no alias loops or conflicts.
+import ../dns/records { Record }
+import ./mail_hosts
+import ./move { Move }
+import ./pointing
+import ./steps { Step }
+
+// The steps so far, and the records as they leave them.
+type Draft { records: List<Record>, steps: List<Step> = [] }
+
+fn Draft.take_step(edit self, step: Step) {
+  @records = step.applied_to(@records)
+  @steps.push(step)
+}
+
+fn Draft.pin_what_stays(edit self, wanted: Move) {
+  towed = move.host_names(@records).filter(name => {
+    not wanted.moving.has(name) and pointing.is_towed(name, @records, wanted)
+  })
+
+  for name in towed { @take_step(pointing.pin(name, @records, wanted)) }
+}
+
+fn Draft.secure_mail(edit self, wanted: Move) {
+  for pointer in mail_hosts.pointers(@records, wanted.domain) {
+    for step in mail_hosts.secure(pointer, @records, wanted) { @take_step(step) }
+  }
+}
+
+fn Draft.switch_what_moves(edit self, wanted: Move) {
+  leading = wanted.moving.filter(name => not pointing.is_towed(name, @records, wanted))
+  for name in leading { @take_step(pointing.switch(name, @records, wanted)) }
+}
+
+pub fn propose(records: [Record], wanted: Move) -> List<Step> {
+  var safeguards = Draft { records }
+  safeguards.pin_what_stays(wanted)
+  if not wanted.takes_mail { safeguards.secure_mail(wanted) }
+
+  var switches = Draft { records: safeguards.records }
+  switches.switch_what_moves(wanted)
+  if wanted.takes_mail { switches.secure_mail(wanted) }
+
+  safeguards.steps + switches.steps
+}
+
+// The records as they'd be if the website were switched with no thought for mail.
+pub fn careless(records: [Record], wanted: Move) -> List<Record> {
+  var draft = Draft { records }
+  draft.switch_what_moves(wanted)
+  draft.records
+}

@@ -1,0 +1,100 @@
+import ../fixtures { a, aname, at, cname, domain, full, ip, move_of, mx, new_ip, old_ip, srv, txt }
+import ./plan
+import ./servers { Server }
+
+fn expect_after(before: [Record], wanted: Move, expected: [Record]) {
+  checked = plan.check(before, wanted, propose(before, wanted)) else panic("the plan was refused")
+  expect Set.of(checked.after()) == Set.of(expected)
+  expect checked.after().size == expected.size
+}
+
+test "mail that's sent to the website's own name gets the mail alias, cut loose" {
+  expect_after(
+    [a("@", old_ip), cname("www", "@"), cname("mail", "@"), mx("@", 0, "@")],
+    move_of(["@", "www"]),
+    [a("@", new_ip), cname("www", "@"), a("mail", old_ip), mx("@", 0, "mail")],
+  )
+}
+
+test "a domain with no MX record gets one" {
+  expect_after([a("@", old_ip)], move_of(["@"]), [
+    a("@", new_ip),
+    a("mail", old_ip),
+    mx("@", 0, "mail"),
+  ])
+}
+
+test "a mail host that only a wildcard covers gets its own record" {
+  expect_after([a("*", old_ip), mx("@", 5, "in")], move_of(["*"]), [
+    a("*", new_ip),
+    a("in", old_ip),
+    mx("@", 5, "in"),
+  ])
+}
+
+test "a mail name that leads somewhere else isn't borrowed" {
+  other = cname("mail", "webmail.example.")
+  expect_after(
+    [a("@", old_ip), other, mx("@", 0, "@"), srv("_imaps._tcp", 993, "@")],
+    move_of(["@"]),
+    [
+      a("@", new_ip),
+      other,
+      a("mail2", old_ip),
+      mx("@", 0, "mail2"),
+      srv("_imaps._tcp", 993, "mail2"),
+    ],
+  )
+}
+
+test "mail keeps the old IPv6 address, and the website gives it up" {
+  expect_after([a("@", old_ip), a("@", "2001:db8::1"), mx("@", 0, "@")], move_of(["@"]), [
+    a("@", new_ip),
+    a("mail", old_ip),
+    a("mail", "2001:db8::1"),
+    mx("@", 0, "mail"),
+  ])
+}
+
+test "mail that's elsewhere is left alone, even by an explicit move" {
+  outside = mx("@", 1, "mx.post.example.")
+  expect_after([a("@", old_ip), outside], move_of(["@"], each(false, true)), [
+    a("@", new_ip),
+    outside,
+  ])
+}
+
+test "an explicit move takes mail along" {
+  expect_after(
+    [a("@", old_ip), cname("mail", "@"), mx("@", 0, "@")],
+    move_of(["@", "mail"], takes_mail: true),
+    [a("@", new_ip), cname("mail", "@"), mx("@", 0, "@")],
+  )
+}
+
+test "an alias that's cut loose keeps the MX records that it shared" {
+  expect_after(
+    [a("@", old_ip), cname("staff", "@"), mx("@", 1, "mx.post.example.")],
+    move_of(["@"]),
+    [
+      a("@", new_ip),
+      a("staff", old_ip),
+      mx("@", 1, "mx.post.example."),
+      mx("staff", 1, "mx.post.example."),
+    ],
+  )
+}
+
+test "a new server with only a name is a CNAME wherever one is allowed" {
+  (outside, host) = (mx("@", 1, "mx.post.example."), "sites.example.")
+  expect_after(
+    [a("@", old_ip), a("www", old_ip), a("shop", old_ip), txt("shop", "x"), outside],
+    Move { ..move_of(["@", "www", "shop"]), to: Server { host: "sites.example" } },
+    [aname("@", host), cname("www", host), aname("shop", host), txt("shop", "x"), outside],
+  )
+}
+
+test "a careless move takes mail with it" {
+  after = careless([a("@", old_ip), cname("mail", "@")], move_of(["@"]))
+  expect after == [cname("mail", "@"), a("@", new_ip)]
+}

@@ -1,0 +1,77 @@
+// The changes that give one name a destination of its own.
+import ../dns/lookup { Destination }
+import ../dns/names { Name }
+import ../dns/records { Record, Ttl, Value }
+import ./mail
+import ./move { Move }
+import ./steps { Step, Task }
+
+// Whether an alias would be taken to the new server by the next host along its trail.
+pub fn is_towed(name: Name, records: [Record], wanted: Move) -> Bool {
+  owners = lookup.trail(records, name)[1..].map(passed => lookup.answering_name(records, passed))
+  next = owners.first_where(owner => not owner.starts_with("_")) else return false
+  wanted.moving.has(next)
+}
+
+// Cuts an alias loose, so that it stays where it is when its target moves.
+pub fn pin(name: Name, records: [Record], wanted: Move) -> Step {
+  (removed, inherited) = (locating(name, records), inherited_mail(name, records, wanted))
+  is_alone = stands_alone(name, records, inherited, wanted)
+  added = records_for(name, lookup.destination(records, name), removed[0].ttl, is_alone)
+  Step { task: :pin(name), removed, added: added + inherited }
+}
+
+// Gives up all of a name's addresses, so that no visitor is left behind on IPv6.
+pub fn switch(name: Name, records: [Record], wanted: Move) -> Step {
+  (removed, inherited) = (locating(name, records), inherited_mail(name, records, wanted))
+  is_alone = stands_alone(name, records, inherited, wanted)
+  destination = match wanted.to.host {
+    // A name that followed its old host by name follows the new one in the same way.
+    some(host) if is_alone and removed[0].value is :alias(_) => Destination.host(host)
+    else => wanted.to.destination()
+  }
+
+  added = records_for(name, destination, removed[0].ttl, is_alone)
+  Step { task: :switch(name), removed, added: added + inherited }
+}
+
+fn locating(name: Name, records: [Record]) -> List<Record> {
+  records.filter(record => record.name == name and record.value.locates())
+}
+
+// Whether a name may be a CNAME.
+fn stands_alone(name: Name, records: [Record], inherited: [Record], wanted: Move) -> Bool {
+  name != wanted.domain
+    and inherited.is_empty()
+    and records.all(record => record.name != name or record.value.locates())
+}
+
+pub fn records_for(
+  name: Name,
+  destination: Destination,
+  ttl: Ttl?,
+  is_alone: Bool,
+) -> List<Record> {
+  values: List<Value> = match destination {
+    :addresses(found) => found.map(address => Value.address(address))
+    :host(host) => if is_alone { [:alias(host)] } else { [:address_alias(host)] }
+    :endless => panic("a loop blocks the move before it's planned")
+  }
+
+  values.map(value => Record { name, value, ttl })
+}
+
+// A CNAME shares its target's MX records. If mail relies on that, it needs copies once it's cut.
+fn inherited_mail(name: Name, records: [Record], wanted: Move) -> List<Record> {
+  if not records.any(record => record.name == name and record.value is :alias(_)) { return [] }
+  is_relied_on = mail.uses(records, wanted.domain).any(use => {
+    use is :mailboxes(user)
+      and lookup.trail(records, user).any(passed => lookup.answering_name(records, passed) == name)
+  })
+
+  if is_relied_on {
+    lookup.mail_records(records, name).map(mx => Record { ..mx, name })
+  } else {
+    []
+  }
+}
