@@ -98,3 +98,11 @@ test "a careless move takes mail with it" {
   after = careless([a("@", old_ip), cname("mail", "@")], move_of(["@"]))
   expect after == [cname("mail", "@"), a("@", new_ip)]
 }
+
+test "a host that mail is sent to isn't turned into a CNAME" {
+  expect_after(
+    [a("mail", old_ip), mx("@", 0, "mail")],
+    Move { ..move_of(["mail"], takes_mail: true), to: Server { host: "sites.example" } },
+    [aname("mail", "sites.example."), mx("@", 0, "mail")],
+  )
+}

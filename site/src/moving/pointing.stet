@@ -39,9 +39,16 @@ fn locating(name: Name, records: [Record]) -> List<Record> {
   records.filter(record => record.name == name and record.value.locates())
 }
 
-// Whether a name may be a CNAME.
+fn is_cname(name: Name, records: [Record]) -> Bool {
+  records.any(record => record.name == name and record.value is :alias(_))
+}
+
+// Whether a name may be a CNAME. One that mail is sent to shouldn't become one (RFC 2181).
 fn stands_alone(name: Name, records: [Record], inherited: [Record], wanted: Move) -> Bool {
+  is_mail_host =
+    records.filter_map(mail.host_of).any(host => lookup.answering_name(records, host) == name)
   name != wanted.domain
+    and (is_cname(name, records) or not is_mail_host)
     and inherited.is_empty()
     and records.all(record => record.name != name or record.value.locates())
 }
@@ -63,7 +70,7 @@ pub fn records_for(
 
 // A CNAME shares its target's MX records. If mail relies on that, it needs copies once it's cut.
 fn inherited_mail(name: Name, records: [Record], wanted: Move) -> List<Record> {
-  if not records.any(record => record.name == name and record.value is :alias(_)) { return [] }
+  if not is_cname(name, records) { return [] }
   is_relied_on = mail.uses(records, wanted.domain).any(use => {
     use is :mailboxes(user)
       and lookup.trail(records, user).any(passed => lookup.answering_name(records, passed) == name)

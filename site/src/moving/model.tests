@@ -1,0 +1,167 @@
+// Plans moves for many small, tangled domains, and judges them with a name server of its own, which
+// shares no code with the real lookup.
+import random { Rng }
+import ../dns/aliases
+import ../dns/records { Record }
+import ../fixtures { a, aname, cname, domain, full, ip, mx, new_ip, old_ip, srv, txt }
+import ./move { Move }
+import ./plan { Plan }
+import ./planner
+import ./servers { Server }
+
+const owners = ["@", "www", "mail", "shop", "*", "imap", "a.shop", "mail2", "*.shop", "_x"]
+
+const targets = [
+  "@", "www", "mail", "shop", "in", "b.shop", "_x", "x.mail", "old.example.", "post.example.",
+]
+
+const addresses = [old_ip, old_ip, "2001:db8::1", "192.0.2.99"]
+
+fn random_record(edit rng: Rng) -> Record {
+  (owner, target) = (owners[rng.below(owners.size)], targets[rng.below(targets.size)])
+  match rng.below(12) {
+    0..=3 => a(owner, addresses[rng.below(addresses.size)])
+    4..=6 => cname(owner, target)
+    7 => aname(owner, target)
+    8 => mx(owner, u16(rng.below(2)), target)
+    9 => mx("@", u16(rng.below(2)), target)
+    10 => srv("_imaps._tcp", 993, target)
+    else => txt(owner, "note")
+  }
+}
+
+fn random_zone(edit rng: Rng) -> List<Record> {
+  var zone = List<Record>()
+  for _ in 0..rng.below(16) {
+    record = Record { ..random_record(edit rng), ttl: [none, some(60), some(7200)][rng.below(3)] }
+    is_repeat = zone.any(other => other.name == record.name and other.value == record.value)
+    if not is_repeat and aliases.faults(zone + [record], domain).is_empty() { zone.push(record) }
+  }
+
+  zone
+}
+
+fn random_move(edit rng: Rng, zone: [Record], takes_mail: Bool) -> Move {
+  from = Server { addresses: [ip(old_ip)], host: "old.example" }
+  to = match rng.below(3) {
+    0 => Server { addresses: [ip(new_ip)] }
+    1 => Server { host: "new.example" }
+    else => Server { addresses: [ip(new_ip), ip("2001:db8::2")], host: "new.example" }
+  }
+
+  chosen = Map.of(owners.filter(_ => rng.below(3) == 0), name => (full(name), rng.below(2) == 0))
+  places = move.places(zone, domain, from, chosen, takes_mail)
+  Move { domain, from, to, moving: places.filter(p => p.moves).map(p => p.name), takes_mail }
+}
+
+// Walks down from the root a label at a time, as RFC 1034 does.
+fn answers(zone: [Record], name: Str) -> List<Record> {
+  var node = ""
+  for label in reverse name.split('.').list() {
+    child = ".{label}{node}"
+    if not zone.any(record => ".{record.name}".ends_with(child)) {
+      return zone.filter(record => record.name == "*{node}")
+    }
+
+    node = child
+  }
+
+  zone.filter(record => record.name == name)
+}
+
+fn ends(zone: [Record], name: Str) -> List<Text> {
+  var found = List<Text>()
+  for record in answers(zone, name) {
+    match record.value {
+      :alias(target) | :address_alias(target) => return ends(zone, target)
+      :address(address) => found.push("{address}")
+      else => {}
+    }
+  }
+
+  if found.is_empty() { [name] } else { found.sorted() }
+}
+
+fn exchangers(zone: [Record], name: Str) -> List<(u16, Text)> {
+  var found = List<(u16, Text)>()
+  for record in answers(zone, name) {
+    if record.value is :alias(target) { return exchangers(zone, target) }
+    if record.value is :mail(priority, host) { found.push((priority, host)) }
+  }
+
+  found
+}
+
+fn is_old(found: [Text]) -> Bool { found.has(old_ip) or found.has("old.example") }
+
+fn is_new(found: [Text]) -> Bool {
+  found.all(end => end is "198.51.100.7" | "2001:db8::2" | "new.example")
+}
+
+// Where mail for a name goes. With `as_moved`, the old server is written as the new one.
+fn mail_ends(zone: [Record], name: Str, as_moved: Bool = false) -> Set<Text> {
+  var hosts = exchangers(zone, name)
+  if hosts.is_empty() { hosts.push((0, name)) }
+  Set.of(hosts.map(((priority, host)) => {
+    found = ends(zone, host)
+    if is_new(found) or (as_moved and is_old(found)) {
+      "{priority} new"
+    } else {
+      "{priority} {found.join(" ")}"
+    }
+  }))
+}
+
+fn mailbox_names(zone: [Record]) -> List<Text> {
+  found = zone.filter(record => {
+    is_app = ["mail", "imap", "mail2"].any(label => record.name == full(label))
+    record.value is :mail(..) or (not is_app and not exchangers(zone, record.name).is_empty())
+  })
+
+  found.map(record => record.name) + [domain]
+}
+
+fn random_plan(seed: Int, takes_mail: Bool) -> Plan {
+  var rng = random.new(u64(seed))
+  zone = random_zone(edit rng)
+  wanted = random_move(edit rng, zone, takes_mail)
+  plan.check(zone, wanted, planner.propose(zone, wanted)) else panic("the plan was refused")
+}
+
+const domain_count = 5000
+
+test "mail that stays is never disturbed, at any step" {
+  made = random_plan(each(0..domain_count), false)
+  zone = made.before()
+  for stage in made.stages {
+    expect aliases.faults(stage, domain) == []
+    for name in mailbox_names(zone) { expect mail_ends(stage, name) == mail_ends(zone, name) }
+  }
+}
+
+test "mail that moves leaves the old server entirely, and other mail stays" {
+  made = random_plan(each(0..domain_count), true)
+  for stage in made.stages { expect aliases.faults(stage, domain) == [] }
+  for name in mailbox_names(made.before()) {
+    expect mail_ends(made.after(), name) == mail_ends(made.before(), name, as_moved: true)
+  }
+}
+
+test "each name ends up where it was meant to" {
+  made = random_plan(each(0..domain_count), each(false, true))
+  for record in made.before().filter(r => r.value.locates() and not r.name.starts_with("_")) {
+    (was, now) = (ends(made.before(), record.name), ends(made.after(), record.name))
+    expect if made.move.moving.has(record.name) { is_old(was) and is_new(now) } else { now == was }
+  }
+}
+
+fn is_cname(zone: [Record], name: Str) -> Bool {
+  answers(zone, name).any(record => record.value is :alias(_))
+}
+
+test "no MX record is made to point at a CNAME" {
+  made = random_plan(each(0..domain_count), each(false, true))
+  for (_, host) in exchangers(made.after(), domain) {
+    expect not is_cname(made.after(), host) or is_cname(made.before(), host)
+  }
+}
