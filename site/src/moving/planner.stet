@@ -4,6 +4,7 @@ import ./mail_hosts
 import ./move { Move }
 import ./pointing
 import ./steps { Step }
+import ./timing
 
 // The steps so far, and the records as they leave them.
 type Draft { records: List<Record>, steps: List<Step> = [] }
@@ -41,7 +42,9 @@ pub fn propose(records: [Record], wanted: Move) -> List<Step> {
   switches.switch_what_moves(wanted)
   if wanted.takes_mail { switches.secure_mail(wanted) }
 
-  safeguards.steps + switches.steps
+  timing.schedule(
+    safeguards.steps, safeguards.records, switches.steps, switches.records, wanted.takes_mail,
+  )
 }
 
 // The records as they'd be if the website were switched with no thought for mail.

@@ -1,0 +1,67 @@
+// Puts the waiting into a move. A record lives on in caches for its TTL, so the website can't be
+// switched until the old mail records have expired everywhere.
+import ../dns/records { Record, Ttl }
+import ./steps { Step, Task }
+
+pub const short_ttl = 300
+
+// This stands in for a TTL that wasn't pasted. It's cPanel's default, the longest in common use.
+pub const assumed_ttl = 14_400
+
+fn shortened(record: Record) -> Record {
+  Record { ..record, ttl: min(record.ttl else short_ttl, short_ttl) }
+}
+
+fn is_long(record: Record) -> Bool { shortened(record) != record }
+
+// The TTLs of the answers that a safeguard makes out of date.
+fn outdated_by(step: Step, records: [Record]) -> List<Ttl?> {
+  match step.task {
+    // What's cached is that there's no MX record, and the records don't say for how long.
+    :point_mail(..) if step.removed.is_empty() => [none]
+    :add_mail_host(_) =>
+      records.filter(r => r.name.starts_with("*") and r.value.locates()).map(r => r.ttl)
+    else => step.removed.map(record => record.ttl)
+  }
+}
+
+fn wait_for(ttls: [Ttl?]) -> Task? {
+  longest = try ttls.map(ttl => ttl else assumed_ttl).max()
+  :wait(longest, is_assumed: not ttls.has(longest))
+}
+
+// `ready` has the records after the safeguards, and `done` has them after the switches too.
+pub fn schedule(
+  safeguards: [Step],
+  ready: [Record],
+  switches: [Step],
+  done: [Record],
+  takes_mail: Bool,
+) -> List<Step> {
+  to_lower = ready.filter(r => is_long(r) and switches.any(step => step.removed.has(r)))
+  to_restore = done.filter(r => is_long(r) and switches.any(step => step.added.has(r)))
+  cached = safeguards.flat_map(step => outdated_by(step, ready)) + to_lower.map(r => r.ttl)
+
+  var all: List<Step> = safeguards
+  if not to_lower.is_empty() {
+    all.push(Step { task: :lower_ttls, removed: to_lower, added: to_lower.map(shortened) })
+  }
+
+  if wait_for(cached) is some(task) { all.push(Step { task }) }
+  all.push(Step { task: :prepare_site })
+  if takes_mail { all.push(Step { task: :prepare_mailboxes }) }
+  for step in switches {
+    all.push(Step {
+      ..step,
+      removed: step.removed.map(shortened),
+      added: step.added.map(shortened),
+    })
+  }
+
+  all.push(Step { task: :try_it })
+  if not to_restore.is_empty() {
+    all.push(Step { task: :restore_ttls, removed: to_restore.map(shortened), added: to_restore })
+  }
+
+  all
+}

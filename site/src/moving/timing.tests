@@ -1,0 +1,53 @@
+import ../fixtures { a, cname, domain, full, move_of, mx, new_ip, old_ip }
+import ./planner
+
+fn lasting(record: Record, ttl: Ttl) -> Record { Record { ..record, ttl } }
+
+fn tasks_for(zone: [Record], moving: [Str] = ["@"]) -> List<Task> {
+  planner.propose(zone, move_of(moving)).map(step => step.task)
+}
+
+test "mail is made safe and has time to settle before the website is switched" {
+  zone = [
+    lasting(a("@", old_ip), 3600),
+    lasting(cname("mail", "@"), 600),
+    lasting(mx("@", 0, "@"), 86_400),
+  ]
+  expect tasks_for(zone) == [
+    Task.pin(full("mail")),
+    Task.point_mail(domain, full("mail")),
+    Task.lower_ttls,
+    Task.wait(86_400, false),
+    Task.prepare_site,
+    Task.switch(domain),
+    Task.try_it,
+    Task.restore_ttls,
+  ]
+}
+
+test "the switch is made with a short TTL, and the old one comes back afterward" {
+  zone = [lasting(a("@", old_ip), 3600), lasting(mx("@", 0, "post.example."), 86_400)]
+  proposed = planner.propose(zone, move_of(["@"]))
+  expect proposed[1].task == :wait(3600, false)
+  expect proposed.flat_map(step => step.added)
+    == [lasting(a("@", old_ip), 300), lasting(a("@", new_ip), 300), lasting(a("@", new_ip), 3600)]
+}
+
+test "a TTL that's already short needs no lowering and no wait" {
+  expect tasks_for([lasting(a("@", old_ip), 60), mx("@", 0, "post.example.")])
+    == [Task.prepare_site, Task.switch(domain), Task.try_it]
+}
+
+test "a cautious wait is assumed where no TTL says how long" {
+  expect tasks_for([a("@", old_ip), mx("@", 0, "post.example.")]).has(:wait(14_400, true))
+  expect tasks_for([lasting(a("@", old_ip), 60)]).has(:wait(14_400, true))
+}
+
+test "the wait outlasts a wildcard alias that used to answer for the mail host" {
+  zone = [
+    lasting(a("@", old_ip), 60),
+    lasting(cname("*", "@"), 9000),
+    lasting(mx("@", 0, "in"), 60),
+  ]
+  expect tasks_for(zone, ["@", "*"]).has(:wait(9000, false))
+}
