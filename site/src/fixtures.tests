@@ -4,6 +4,8 @@ import ./dns/lookup { Destination }
 import ./dns/names { Name, Origin }
 import ./dns/records { Record }
 import ./moving/move { Move }
+import ./moving/plan { Plan }
+import ./moving/planner
 import ./moving/servers { Server }
 
 pub const domain = "luna.example"
@@ -47,4 +49,8 @@ pub fn srv(name: Str, port: u16, host: Str) -> Record {
 pub fn move_of(moving: [Str], takes_mail: Bool = false) -> Move {
   (from, to) = (Server { addresses: [ip(old_ip)] }, Server { addresses: [ip(new_ip)] })
   Move { domain, from, to, moving: moving.map(name => full(name)), takes_mail }
+}
+
+pub fn plan_of(zone: [Record], wanted: Move) -> Plan {
+  plan.check(zone, wanted, planner.propose(zone, wanted)) else panic("the plan was refused")
 }

@@ -1,9 +1,11 @@
-import ../fixtures { a, aname, at, cname, domain, full, ip, move_of, mx, new_ip, old_ip, srv, txt }
+import ../fixtures {
+  a, aname, at, cname, domain, full, ip, move_of, mx, new_ip, old_ip, plan_of, srv, txt,
+}
 import ./plan
 import ./servers { Server }
 
 fn expect_after(before: [Record], wanted: Move, expected: [Record]) {
-  checked = plan.check(before, wanted, propose(before, wanted)) else panic("the plan was refused")
+  checked = plan_of(before, wanted)
   expect Set.of(checked.after()) == Set.of(expected)
   expect checked.after().size == expected.size
 }

@@ -63,6 +63,7 @@ fn nameless(line: Str, name_above: Str) -> Guess? {
 
 // The likeliest comes first. "A mx …" and "mx A …" are told apart by their capitals.
 pub fn guesses(line: Str, name_above: Str) -> List<Guess> {
+  if is_title(line) { return [] }
   first = take_word(line).0
   found = if first == first.upper_ascii() {
     [nameless(line, name_above), kind_first(line), name_first(line)]
@@ -70,12 +71,16 @@ pub fn guesses(line: Str, name_above: Str) -> List<Guess> {
     [nameless(line, name_above), name_first(line), kind_first(line)]
   }
 
-  found.filter_map(guess => guess).filter(guess => not is_title(guess)).map(guess => {
+  found.filter_map(guess => guess).map(guess => {
     Guess { ..guess, has_gaps: line.trim().trim_suffix(guess.rest.trim()).contains("  ") }
   })
 }
 
 // "Your TXT records" would otherwise be a TXT record named "your".
-fn is_title(guess: Guess) -> Bool {
-  [guess.name.lower_ascii(), take_word(guess.rest).0.lower_ascii()].has("records")
+fn is_title(line: Str) -> Bool {
+  parts = line.words().list()
+  is_prose = not line.has('\t') and not line.has('"') and not line.has('=') and not parts.has("IN")
+  is_prose
+    and parts.any(word => word.lower_ascii() == "records")
+    and not line.bytes.any(b => b.is_digit())
 }

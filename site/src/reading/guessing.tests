@@ -9,3 +9,4 @@ expect likeliest(each("  IN MX 10 mail", "IN MX 10 mail", "\tMX 10 mail")) == "a
 expect likeliest(each("mx A 192.0.2.1", "A mx 192.0.2.1")) == "mx|a||192.0.2.1"
 expect likeliest("  TXT @ v=spf1") == "@|txt||v=spf1"
 expect likeliest(each("", "Manage DNS", "Your TXT records", "TXT Records for luna")) is none
+expect likeliest("records IN CNAME @") == "records|cname||@"
