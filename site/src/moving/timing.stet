@@ -27,7 +27,7 @@ fn outdated_by(step: Step, records: [Record]) -> List<Ttl?> {
 
 fn wait_for(ttls: [Ttl?]) -> Task? {
   longest = try ttls.map(ttl => ttl else assumed_ttl).max()
-  :wait(longest, is_assumed: not ttls.has(longest))
+  :wait(longest, is_assumed: not ttls.has(Ttl(longest)))
 }
 
 // `ready` has the records after the safeguards, and `done` has them after the switches too.

@@ -1,0 +1,100 @@
+// Takes a job through every stage, as far as it can go.
+import ../dns/aliases { Fault }
+import ../dns/names { Name }
+import ../dns/records { Record }
+import ../moving/move { Move, Place }
+import ../moving/plan { Plan }
+import ../moving/planner
+import ../moving/servers { Mistake, Server }
+import ../reading/paste { Reading, Unread }
+import ./job { Job }
+
+pub type Obstacle =
+  | no_paste
+  | no_domain
+  | needs_mending  // There are unread rows, or faults among the aliases.
+  | no_records
+  | no_old_server
+  | no_new_server
+  | same_server
+  | nothing_there
+  | nothing_chosen
+  | unsafe  // The planner's steps didn't pass their checks.
+
+pub type Outcome = ready(Plan) | blocked(Obstacle)
+pub type Typed = known(Server) | mistaken(Mistake)
+
+pub fn Typed.server(self) -> Server? {
+  if self is :known(server) { server } else { none }
+}
+
+pub data Survey {
+  domain: Name,  // It's empty until a valid one has been entered.
+  reading: Reading,
+  records: List<Record>,
+  unread: List<Unread>,  // Those that haven't been left out.
+  faults: List<Fault>,
+  from: Typed,
+  to: Typed,
+  places: List<Place>,
+  outcome: Outcome,
+}
+
+fn typed(text: Str, records: [Record], domain: Str) -> Typed {
+  :known(servers.parse(text, records, domain) catch mistake { return :mistaken(mistake) })
+}
+
+pub fn of(job: Job) -> Survey {
+  // There's only a plan to export if every row has been dealt with and the aliases are sound. It
+  // starts from the pasted records, and only moves mail if that was asked for.
+  claim if result.outcome is :ready(made) {
+    made.stages[0] == result.records
+      and made.move.domain == result.domain
+      and made.move.takes_mail == job.takes_mail()
+      and aliases.are_sound(result.records, result.domain)
+      and every unread in result.reading.unread { job.left_out.has(unread.row.text) }
+  }
+
+  domain = names.parse_host(job.domain) else ""
+  reading = if domain.is_empty() { Reading {} } else { paste.read(job.paste, domain) }
+  records = reading.records()
+  from = typed(job.old_server, records, domain)
+  var survey = Survey {
+    domain,
+    unread: reading.unread.filter(unread => not job.left_out.has(unread.row.text)),
+    faults: aliases.faults(records, domain),
+    to: typed(job.new_server, records, domain),
+    places: move.places(
+      records,
+      domain,
+      from.server() else Server {},
+      job.chosen,
+      job.takes_mail(),
+    ),
+    outcome: :blocked(:unsafe),
+    reading,
+    records,
+    from,
+  }
+
+  survey.outcome = survey.conclude(job)
+  survey
+}
+
+fn Survey.conclude(self, job: Job) -> Outcome {
+  if job.paste.is_blank() { return :blocked(:no_paste) }
+  if @domain.is_empty() { return :blocked(:no_domain) }
+  if not @unread.is_empty() or not @faults.is_empty() { return :blocked(:needs_mending) }
+  if @records.is_empty() { return :blocked(:no_records) }
+  from = @from.server() else return :blocked(:no_old_server)
+  if @places.is_empty() { return :blocked(:nothing_there) }
+  to = @to.server() else return :blocked(:no_new_server)
+  if from.overlaps(to) { return :blocked(:same_server) }
+  moving = @places.filter(place => place.moves).map(place => place.name)
+  if moving.is_empty() { return :blocked(:nothing_chosen) }
+
+  wanted = Move { domain: @domain, from, to, moving, takes_mail: job.takes_mail() }
+  made =
+    plan.check(@records, wanted, planner.propose(@records, wanted)) else return :blocked(:unsafe)
+  :ready(made)
+}

@@ -1,0 +1,39 @@
+import ./examples { Example }
+
+fn obstacle(job: Job) -> Obstacle? {
+  if of(job).outcome is :blocked(found) { found } else { none }
+}
+
+expect obstacle(each(Example.trattoria, Example.noodles).job()) is none
+
+test "each missing or mistaken field is an obstacle" {
+  job = Example.trattoria.job()
+  expect obstacle(Job {}) == :no_paste
+  expect obstacle(Job { ..job, domain: "luna" }) == :no_domain
+  expect obstacle(Job { ..job, paste: "Type,Name,Value" }) == :no_records
+  expect obstacle(Job { ..job, old_server: "" }) == :no_old_server
+  expect obstacle(Job { ..job, old_server: "203.0.113.11" }) == :nothing_there
+  expect obstacle(Job { ..job, new_server: "198.51" }) == :no_new_server
+  expect obstacle(Job { ..job, new_server: "198.51.100.7 203.0.113.10" }) == :same_server
+  expect obstacle(Job { ..job, paste: "A mail 203.0.113.10" }) == :nothing_chosen
+}
+
+test "a row that wasn't read blocks the plan until it's left out" {
+  job = Job { ..Example.trattoria.job(), paste: "My records\nA @ 203.0.113.10" }
+  expect obstacle(job) == :needs_mending
+  expect obstacle(Job { ..job, left_out: ["My records"] }) is none
+}
+
+test "a loop or a conflict blocks the plan" {
+  job = Example.trattoria.job()
+  extra = each("CNAME a b\nCNAME b a", "TXT www x=1", "CNAME @ host.example")
+  expect obstacle(Job { ..job, paste: job.paste + extra }) == :needs_mending
+}
+
+test "the choice to move mail belongs to one domain" {
+  var job = Example.trattoria.job()
+  job.set_takes_mail(true)
+  expect job.takes_mail()
+  job.domain = "noodlebar.example"
+  expect not job.takes_mail()
+}
