@@ -1,7 +1,6 @@
 import ../fixtures {
   a, aname, at, cname, domain, full, ip, move_of, mx, new_ip, old_ip, plan_of, srv, txt,
 }
-import ./plan
 import ./servers { Server }
 
 fn expect_after(before: [Record], wanted: Move, expected: [Record]) {

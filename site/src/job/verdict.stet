@@ -1,0 +1,113 @@
+// Says in a sentence or two how a job stands.
+import ../dns/aliases { Fault }
+import ../dns/records { Record }
+import ../moving/mail { Use }
+import ../moving/plan { Plan }
+import ../moving/planner
+import ./survey { Obstacle, Outcome }
+
+pub type Tone = waiting | blocked | caught | clear
+pub data Verdict { tone: Tone, headline: Text, detail: Text }
+
+pub fn of(outcome: Outcome) -> Verdict {
+  match outcome {
+    :ready(plan) => of_plan(plan)
+    :blocked(obstacle) => {
+      is_waiting = obstacle is :no_paste | :no_domain | :no_old_server | :no_new_server
+      tone: Tone = if is_waiting { :waiting } else { :blocked }
+      Verdict { tone, headline: headline(obstacle), detail: detail(obstacle) }
+    }
+  }
+}
+
+table headline(obstacle: Obstacle) -> Str {
+  :no_paste       => "Paste the domain's records to begin."
+  :no_domain      => "Which domain are these records for?"
+  :needs_mending  => "Export is blocked until these are mended."
+  :no_records     => "There are no records in the paste."
+  :no_old_server  => "Which server is the website on now?"
+  :no_new_server  => "Which server is the website moving to?"
+  :same_server    => "The old and new servers are the same."
+  :nothing_there  => "No pasted record leads to the old server."
+  :nothing_chosen => "Nothing is set to move."
+  :unsafe         => "No safe plan was found."
+}
+
+table detail(obstacle: Obstacle) -> Str {
+  :no_paste       => "Select the whole table in the hosting panel, and copy it. Nothing leaves this browser."
+  :no_domain      => "Short names such as www and @ are completed with it."
+  :needs_mending  => "Correct the paste, and make the same correction in the panel if it's wrong there."
+  :no_records     => "Copy the rows as well as their header."
+  :no_old_server  => "The names that lead there are the ones that can move."
+  :no_new_server  => "The new host's welcome email usually gives its address."
+  :same_server    => "They share an address or a name, so some visitors wouldn't move."
+  :nothing_there  => "Check it against the routes below, which show where each name leads today."
+  :nothing_chosen => "Tick at least one name in the routes below."
+  :unsafe         => "The steps that were worked out didn't pass their own checks, so there's nothing to export."
+}
+
+fn use_text(use: Use) -> Text {
+  match use {
+    :mailboxes(name) => "mail for @{name}"
+    :service(name) | :app(name) => name
+  }
+}
+
+// What would be dragged along if the website were switched with no thought for mail.
+pub fn at_risk(plan: Plan) -> List<Use> {
+  careless = planner.careless(plan.before(), plan.move)
+  mail.uses(plan.before(), plan.move.domain)
+    .filter(use => { not mail.is_kept(use, plan.before(), careless, plan.move) })
+}
+
+// Whether any mail, or any mail app, is sent to the old server.
+pub fn has_mail_on_old_server(records: [Record], plan: Plan) -> Bool {
+  mail.uses(records, plan.move.domain).any(use => {
+    mail.routes(records, use).any(route => plan.move.from.is_among(route.destination))
+  })
+}
+
+fn of_plan(plan: Plan) -> Verdict {
+  if plan.move.takes_mail and has_mail_on_old_server(plan.before(), plan) {
+    return Verdict {
+      tone: :caught,
+      headline: "Mail moves to the new server too, as you asked.",
+      detail: "Whatever mail uses on the old server goes to {plan.move.to.text()}. Its mailboxes have to be there first.",
+    }
+  }
+
+  first = at_risk(plan).first() else return Verdict {
+    tone: :clear,
+    headline: "Mail doesn't depend on anything that's moving.",
+    detail: "The website goes to {plan.move.to.text()}, and mail arrives where it does today.",
+  }
+
+  Verdict {
+    tone: :caught,
+    headline: "Caught: {use_text(first)} depends on a name that's about to move.",
+    detail: "This plan separates them first. The website goes to {plan.move.to.text()}, and mail arrives where it does today, at every step.",
+  }
+}
+
+pub fn fault_text(fault: Fault) -> Text {
+  match fault {
+    :circle(names) => "These aliases go round in a loop: {(names + names[..1]).join(" → ")}."
+    :conflict(alias, other) => {
+      "{alias.name} is an alias ({alias.value.kind()}), so it can't also have that {other.value.kind()} record. Keep one of them."
+    }
+    :at_top(alias) => {
+      "{alias.name} can't be a CNAME, which would hide its mail and its name servers. If the panel flattens it, write ALIAS instead."
+    }
+  }
+}
+
+// The records that a fault is about.
+pub fn is_involved(record: Record, fault: Fault) -> Bool {
+  match fault {
+    :circle(names) => record.value.alias_target() is some(target)
+      and names.has(target)
+      and (names.has(record.name) or record.name.starts_with("*"))
+    :conflict(alias, other) => record == alias or record == other
+    :at_top(alias) => record == alias
+  }
+}

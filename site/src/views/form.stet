@@ -1,0 +1,106 @@
+// The three things that the person tells the page.
+import extra/code_view { CodeField, Mark }
+import ../job/job { Job }
+import ../job/survey { Survey, Typed }
+import ../job/verdict
+
+pub view Form(edit job: Job, survey: Survey) {
+  <section class="form" aria-label="The move">
+    <Records job={edit @job} survey={survey}/>
+    <div class="part">
+      <h2><span class="numeral">"2"</span>"Name the web servers"</h2>
+      <div class="pair">
+        <ServerField label="Old server" text={edit @job.old_server} typed={survey.from}/>
+        <ServerField label="New server" text={edit @job.new_server} typed={survey.to}/>
+      </div>
+    </div>
+    <MailChoice job={edit @job} is_disabled={survey.domain.is_empty()}/>
+  </section>
+}
+
+// Underlines the first line of each row that blocks the export.
+fn marks_for(survey: Survey, paste: Str) -> List<Mark> {
+  faulty = survey.reading.entries.filter(entry => {
+    survey.faults.any(fault => verdict.is_involved(entry.record, fault))
+  })
+
+  lines = paste.lines()
+  rows = survey.unread.map(unread => unread.row) + faulty.map(entry => entry.row)
+  rows.filter_map(row => {
+    Mark {
+      line: try Size.of(row.first_line),
+      start: 0,
+      end: (try lines.get(row.first_line - 1)).size,
+    }
+  })
+}
+
+view Records(edit job: Job, survey: Survey) {
+  live is_mistyped = survey.domain.is_empty() and not @job.domain.is_blank()
+
+  <div class="part">
+    <h2><span class="numeral">"1"</span>"Paste the records"</h2>
+    <label>
+      "Domain"
+      <input
+        aria-label="Domain"
+        placeholder="restaurant.com"
+        autocapitalize="off"
+        spellcheck="false"
+        aria-invalid={@is_mistyped}
+        value={edit @job.domain}
+      />
+      if @is_mistyped {
+        <small class="danger">
+          "Write it like restaurant.com. A name with accents needs its xn-- form."
+        </small>
+      }
+    </label>
+    <CodeField
+      id="paste"
+      aria-label="Pasted records"
+      indent="\t"
+      placeholder="A table from any panel, a CSV export or a zone file. Paste several, one below another."
+      marks={marks_for(survey, @job.paste)}
+      value={edit @job.paste}
+    />
+  </div>
+}
+
+view ServerField(label: Str, edit text: Text, typed: Typed) {
+  live mistake = if typed is :mistaken(found) and found != :blank { some(found) } else { none }
+
+  <label>
+    {label}
+    <input
+      aria-label={label}
+      placeholder="IP address or host name"
+      autocapitalize="off"
+      spellcheck="false"
+      aria-invalid={@mistake is not none}
+      value={edit @text}
+    />
+    if @mistake is some(mistake) { <small class="danger">{mistake.reason()}</small> }
+  </label>
+}
+
+view MailChoice(edit job: Job, is_disabled: Bool) {
+  <div class="part" role="radiogroup" aria-labelledby="mail-heading">
+    <h2 id="mail-heading"><span class="numeral">"3"</span>"And the mail?"</h2>
+    <div class="pair">
+      for (label, takes_mail) in [("Stays where it is", false), ("Moves there too", true)]
+          key takes_mail {
+        <label class="choice">
+          <input
+            type="radio"
+            name="mail"
+            disabled={is_disabled}
+            checked={@job.takes_mail() == takes_mail}
+            on.change={@job.set_takes_mail(takes_mail)}
+          />
+          {label}
+        </label>
+      }
+    </div>
+  </div>
+}
