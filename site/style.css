@@ -16,7 +16,7 @@
   --caution: light-dark(#955408, #f0b75e);
 }
 
-body { background: var(--paper) }
+html, body { background: var(--paper) }
 
 code { font-family: var(--mono); background: none; border: 0; padding: 0 }
 
@@ -60,6 +60,16 @@ code { font-family: var(--mono); background: none; border: 0; padding: 0 }
 }
 
 .results { display: grid; grid-template-columns: minmax(0, 1fr); gap: 1rem }
+
+.sheet {
+  display: grid;
+  grid-template-columns: minmax(0, 1fr);
+  gap: 1rem;
+  padding: 1rem 1.25rem 1.25rem;
+  border: 1px solid var(--border);
+  border-radius: 12px;
+  background: var(--sheet);
+}
 
 @media (max-width: 66rem) {
   .workbench { grid-template-columns: minmax(0, 1fr) }

@@ -8,6 +8,7 @@ import ./job/job { Job }
 import ./job/survey
 import ./views/banner { Banner }
 import ./views/form { Form }
+import ./views/routes { Routes }
 
 const config = site.Config { base: "./" }
 
@@ -39,6 +40,9 @@ view Page() {
     <Form job={edit @current} survey={@surveyed}/>
     <section class="results" aria-label="The plan">
       <Banner job={edit @current} survey={@surveyed}/>
+      if not @surveyed.records.is_empty() {
+        <div class="sheet"><Routes job={edit @current} survey={@surveyed}/></div>
+      }
     </section>
   </main>
   <toasts.ToastList/>

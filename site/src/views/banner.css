@@ -12,7 +12,7 @@
 }
 
 .tone-blocked { --tone: var(--lost) }
-.tone-caught { --tone: var(--caution) }
+.tone-caught { --tone: var(--caution); background: light-dark(#fff5dc, #302512) }
 .tone-clear { --tone: var(--mail) }
 
 .stamp {
@@ -29,7 +29,7 @@
 .stamp :global(svg) { width: 1.5rem; height: 1.5rem }
 
 h2 { margin-bottom: 0.15rem; font-size: 1.2rem; line-height: 1.3 }
-h2, p { overflow-wrap: anywhere }
+h2, p { max-width: none; overflow-wrap: anywhere; text-wrap: wrap }
 p { margin: 0 }
 
 .mending { grid-column: 1 / -1; display: grid; gap: 0.5rem; margin: 0; padding: 0; list-style: none }
