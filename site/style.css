@@ -61,11 +61,11 @@ code { font-family: var(--mono); background: none; border: 0; padding: 0 }
 
 .results { display: grid; grid-template-columns: minmax(0, 1fr); gap: 1rem }
 
+.sheet, .panel { display: grid; grid-template-columns: minmax(0, 1fr); gap: 1rem }
+.panel { padding: 0 }
+
 .sheet {
-  display: grid;
-  grid-template-columns: minmax(0, 1fr);
-  gap: 1rem;
-  padding: 1rem 1.25rem 1.25rem;
+  padding: 0.5rem 1.25rem 1.25rem;
   border: 1px solid var(--border);
   border-radius: 12px;
   background: var(--sheet);

@@ -1,6 +1,7 @@
 import icons { Icon }
 import site
 import storage
+import widgets/dialog
 import widgets/menus
 import widgets/toasts
 import ./job/examples { Example }
@@ -8,7 +9,7 @@ import ./job/job { Job }
 import ./job/survey
 import ./views/banner { Banner }
 import ./views/form { Form }
-import ./views/routes { Routes }
+import ./views/results { Results }
 
 const config = site.Config { base: "./" }
 
@@ -41,10 +42,11 @@ view Page() {
     <section class="results" aria-label="The plan">
       <Banner job={edit @current} survey={@surveyed}/>
       if not @surveyed.records.is_empty() {
-        <div class="sheet"><Routes job={edit @current} survey={@surveyed}/></div>
+        <Results job={edit @current} survey={@surveyed}/>
       }
     </section>
   </main>
+  <dialog.ConfirmDialog/>
   <toasts.ToastList/>
 }
 

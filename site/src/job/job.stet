@@ -1,6 +1,7 @@
 // Everything that the person has entered for one move.
 import json { Json }
 import ../dns/names
+import ./progress { Tick }
 
 pub data Job {
   domain: Text = "",
@@ -11,6 +12,7 @@ pub data Job {
   moves_mail_of: Text? = none,
   chosen: Map<Text, Bool> = Map(),  // The names that were ticked or unticked by hand.
   left_out: List<Text> = [],        // The text of each unread row that's been set aside.
+  ticks: List<Tick> = [],
 }
 
 pub Job is Json

@@ -85,7 +85,7 @@ fn of_plan(plan: Plan) -> Verdict {
   Verdict {
     tone: :caught,
     headline: "Caught: {use_text(first)} depends on a name that's about to move.",
-    detail: "This plan separates them first. The website goes to {plan.move.to.text()}, and mail arrives where it does today, at every step.",
+    detail: "This plan separates them first, so mail arrives where it does today, after every step.",
   }
 }
 

@@ -28,7 +28,7 @@
 
 .stamp :global(svg) { width: 1.5rem; height: 1.5rem }
 
-h2 { margin-bottom: 0.15rem; font-size: 1.2rem; line-height: 1.3 }
+h2 { margin-bottom: 0.15rem; font-size: 1.1rem; line-height: 1.3 }
 h2, p { max-width: none; overflow-wrap: anywhere; text-wrap: wrap }
 p { margin: 0 }
 

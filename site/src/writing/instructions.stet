@@ -3,7 +3,7 @@ import ../dns/names
 import ../dns/records { Record }
 import ../moving/move { Move }
 import ../moving/plan { Plan }
-import ../moving/steps { Task }
+import ../moving/steps { Step, Task }
 import ../moving/timing
 import ./listing
 
@@ -38,9 +38,9 @@ pub fn title(task: Task, move: Move) -> Text {
 }
 
 pub table reason(task: Task) -> Str {
-  :pin(_)            => "It's an alias of a name that's about to move, and would be dragged along."
+  :pin(_)            => "It's an alias, and would be dragged along. Edit it in place, so that it's never missing."
   :add_mail_host(_)  => "Mail needs a name that doesn't depend on the website's."
-  :point_mail(_, _)  => "Then mail no longer depends on where the website is."
+  :point_mail(_, _)  => "Then mail no longer depends on the website. Edit any old record in place."
   :lower_ttls        => "The switch will spread in minutes, and can be undone as quickly."
   :wait(_, false)    => "Other servers may remember the old records for that long."
   :wait(_, true)     => "Other servers may remember the old records. The paste doesn't say for how long, so this is a cautious guess."
@@ -54,7 +54,7 @@ pub table reason(task: Task) -> Str {
 // One edit in a panel. A record whose value stays the same only has its TTL changed.
 pub type Edit = remove(Record) | add(Record) | retime(Record)
 
-pub fn edits(step: steps.Step) -> List<Edit> {
+pub fn edits(step: Step) -> List<Edit> {
   if step.task is :lower_ttls | :restore_ttls { return step.added.map(r => Edit.retime(r)) }
   step.removed.map(r => Edit.remove(r)) + step.added.map(r => Edit.add(r))
 }
@@ -83,6 +83,11 @@ fn edit_line(change: Edit, domain: Str) -> Text {
   "       {change.verb().pad_end(7)}  {name}  {record.value.kind()}  {value}  (TTL {ttl_text(record)})\n"
 }
 
+pub fn step_text(step: Step, move: Move) -> Text {
+  changes = edits(step).map(change => edit_line(change, move.domain)).join("")
+  "{title(step.task, move)}\n       {reason(step.task)}\n{changes}"
+}
+
 // The checklist as plain text, for a ticket or an email. The first `done` steps are ticked.
 pub fn as_text(plan: Plan, done: Int) -> Text {
   var text = "Moving {plan.move.domain} from {plan.move.from.text()} to {plan.move.to.text()}\n"
@@ -90,8 +95,7 @@ pub fn as_text(plan: Plan, done: Int) -> Text {
     phase = phase_of(plan, index)
     if index == 0 or phase != phase_of(plan, index - 1) { text.add("\n{phase.title}\n") }
     box = if index < done { "[x]" } else { "[ ]" }
-    text.add("{box} {index + 1}. {title(step.task, plan.move)}\n       {reason(step.task)}\n")
-    for change in edits(step) { text.add(edit_line(change, plan.move.domain)) }
+    text.add("{box} {index + 1}. {step_text(step, plan.move)}")
   }
 
   text
