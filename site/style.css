@@ -71,6 +71,16 @@ code { font-family: var(--mono); background: none; border: 0; padding: 0 }
   background: var(--sheet);
 }
 
+.toolbar { display: flex; flex-wrap: wrap; align-items: center; gap: 0.5rem 1rem }
+.caption { flex: 1 1 18rem; max-width: none; margin: 0; color: var(--muted-foreground) }
+
+.records { --background: var(--sheet) }
+.with-button { display: flex; align-items: center; justify-content: space-between; gap: 0.5rem }
+.with-button button { flex: none }
+
+/* Every character of a value shows, including its spaces. */
+.record-value { min-width: 0; white-space: break-spaces; word-break: break-all }
+
 @media (max-width: 66rem) {
   .workbench { grid-template-columns: minmax(0, 1fr) }
 }

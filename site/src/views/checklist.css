@@ -1,4 +1,3 @@
-.toolbar { display: flex; flex-wrap: wrap; align-items: center; gap: 0.5rem 1rem }
 progress { width: 8rem }
 .tally { flex: 1 1 12rem; margin: 0; color: var(--muted-foreground) }
 

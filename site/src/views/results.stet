@@ -4,11 +4,13 @@ import widgets/tabs
 import ../job/job { Job }
 import ../job/survey { Survey }
 import ./checklist { Checklist }
+import ./replacement { Replacement }
 import ./routes { Routes }
 
-table Tab   | title: Str {
-  routes    | "Routes"
-  checklist | "Checklist"
+table Tab     | title: Str {
+  routes      | "Routes"
+  checklist   | "Checklist"
+  replacement | "New records"
 }
 
 pub view Results(edit job: Job, survey: Survey) {
@@ -28,6 +30,7 @@ pub view Results(edit job: Job, survey: Survey) {
       match (@selected, survey.outcome) {
         (:routes, _) => <Routes job={edit @job} survey={survey}/>
         (:checklist, :ready(plan)) => <Checklist plan={plan} ticks={edit @job.ticks}/>
+        (:replacement, :ready(plan)) => <Replacement plan={plan}/>
         else => <Locked/>
       }
     </tabs.Panel>

@@ -1,6 +1,3 @@
-.toolbar { display: flex; flex-wrap: wrap; align-items: center; gap: 0.5rem 1rem }
-.caption { flex: 1 1 18rem; margin: 0; color: var(--muted-foreground) }
-
 .chart {
   display: grid;
   grid-template-columns: minmax(0, 1fr) 14% minmax(10rem, 27%);

@@ -1,0 +1,16 @@
+// Steps that the page tests share.
+import test_tabs { BrowserTab, open_tab }
+
+pub fn paste_records(tab: BrowserTab, text: Str) {
+  tab.type("Pasted records", "")
+  tab.paste("Pasted records", text)
+}
+
+// Opens a move of luna.example from 203.0.113.10 to 198.51.100.7, at one of the results' tabs.
+pub fn open_with(paste: Str, results: Str) -> BrowserTab {
+  tab = open_tab("/")
+  tab.type("Domain", "luna.example")
+  paste_records(tab, paste)
+  tab.click(results)
+  tab
+}

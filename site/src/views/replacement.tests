@@ -1,0 +1,63 @@
+import test_tabs { css }
+import ../fixtures { dkim_key }
+import ./pages { open_with, paste_records }
+
+with test_tabs
+
+const shared_host = "www 600 CNAME @\n@ 600 A 203.0.113.10\n@ 900 MX 0 @\n"
+
+test "the list has every record, and marks the new ones" {
+  tab = open_with(shared_host, "New records")
+  expect tab.texts(css(".records td :is(code, .badge)")).chunks(5).map(row => row.join(" | ")) == [
+    "@ | A | 198.51.100.7 | 600 | New",
+    "@ | MX | 0 mail.luna.example. | 900 | New",
+    "mail | A | 203.0.113.10 | 900 | New",
+    "www | CNAME | luna.example. | 600 | Kept",
+  ]
+}
+
+test "the new zone file and the backup download" {
+  tab = open_with(shared_host, "New records")
+  tab.click("New zone file")
+  tab.click("Backup of today's")
+  [new, backup] = tab.downloads()[..] else panic("two files were downloaded")
+  expect (new.name, backup.name) == ("luna.example.zone", "luna.example-before.zone")
+  expect new.text().words().list().join(" ")
+    == "$ORIGIN luna.example. @ 600 IN A 198.51.100.7 @ 900 IN MX 0 mail.luna.example. mail 900 IN A 203.0.113.10 www 600 IN CNAME luna.example."
+  expect backup.text().words().list().join(" ")
+    == "$ORIGIN luna.example. @ 600 IN A 203.0.113.10 @ 900 IN MX 0 luna.example. www 600 IN CNAME luna.example."
+}
+
+test "the zone file and the changes can be read on the page" {
+  tab = open_with(shared_host, "New records")
+  tab.click("Zone file")
+  expect tab.has_text(css(".panel"), "198.51.100.7")
+    and not tab.has_text(css(".panel"), "0 luna.example.")
+  tab.click("Changes")
+  expect tab.has_text(css(".panel"), "198.51.100.7")
+    and tab.has_text(css(".panel"), "0 luna.example.")
+}
+
+test "a long value is copied whole, and downloaded in pieces" {
+  value = "v=DKIM1;  n=é; p={dkim_key()}"
+  tab = open_with("{shared_host}k TXT \"{value[..100]}\"\n  \"{value[100..]}\"", "New records")
+  tab.click("Copy the TXT value of k")
+  expect tab.copied() == value
+  tab.click("New zone file")
+  expect tab.downloads()[0]
+    .text()
+    .contains("\"v=DKIM1;  n=\\195\\169{value[14..255]}\" \"{value[255..]}\"\n")
+}
+
+test "a loop or a conflict takes every export away" {
+  tab = open_with(shared_host, "New records")
+  expect tab.is_visible("New zone file")
+  for fault in ["a CNAME b\nb CNAME a", "www A 192.0.2.1"] {
+    paste_records(tab, shared_host + fault)
+    for title in ["Checklist", "New records"] {
+      tab.click(title)
+      expect tab.is_visible("There's nothing to export yet. The notice above says what's needed.")
+      expect tab.count(css(".panel button")) == 0
+    }
+  }
+}
