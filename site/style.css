@@ -8,6 +8,7 @@
   --mono: ui-monospace, "SF Mono", Menlo, Consolas, "DejaVu Sans Mono", monospace;
   --paper: light-dark(#faf6ee, #191613);
   --sheet: light-dark(#fff, #221e1a);
+  --background: var(--sheet);
   --cardboard: light-dark(#f0e3cb, #2b241c);
   --tape: light-dark(#dcc391, #55452b);
   --web: light-dark(#1f62b5, #82b6f7);
@@ -74,7 +75,6 @@ code { font-family: var(--mono); background: none; border: 0; padding: 0 }
 .toolbar { display: flex; flex-wrap: wrap; align-items: center; gap: 0.5rem 1rem }
 .caption { flex: 1 1 18rem; max-width: none; margin: 0; color: var(--muted-foreground) }
 
-.records { --background: var(--sheet) }
 .with-button { display: flex; align-items: center; justify-content: space-between; gap: 0.5rem }
 .with-button button { flex: none }
 

@@ -41,7 +41,7 @@ view Page() {
     <Form job={edit @current} survey={@surveyed}/>
     <section class="results" aria-label="The plan">
       <Banner job={edit @current} survey={@surveyed}/>
-      if not @surveyed.records.is_empty() {
+      if not (@surveyed.records.is_empty() and @surveyed.reading.unread.is_empty()) {
         <Results job={edit @current} survey={@surveyed}/>
       }
     </section>

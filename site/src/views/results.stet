@@ -3,12 +3,14 @@ import icons { Icon }
 import widgets/tabs
 import ../job/job { Job }
 import ../job/survey { Survey }
+import ./as_read { AsRead }
 import ./checklist { Checklist }
 import ./replacement { Replacement }
 import ./routes { Routes }
 
 table Tab     | title: Str {
   routes      | "Routes"
+  as_read     | "As read"
   checklist   | "Checklist"
   replacement | "New records"
 }
@@ -29,6 +31,7 @@ pub view Results(edit job: Job, survey: Survey) {
     <tabs.Panel id="results" class="panel">
       match (@selected, survey.outcome) {
         (:routes, _) => <Routes job={edit @job} survey={survey}/>
+        (:as_read, _) => <AsRead job={edit @job} survey={survey}/>
         (:checklist, :ready(plan)) => <Checklist plan={plan} ticks={edit @job.ticks}/>
         (:replacement, :ready(plan)) => <Replacement plan={plan}/>
         else => <Locked/>

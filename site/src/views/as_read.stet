@@ -1,0 +1,70 @@
+// Every pasted row, as it was understood.
+import fields
+import extra/data_table
+import ../job/job { Job }
+import ../job/remarks
+import ../job/survey { Survey }
+import ../reading/rows { Row }
+
+data ReadRow { lines: Text, name: Text, kind: Text, value: Text, remarks: Text }
+pub ReadRow is fields.Fields
+
+fn line_range(row: Row) -> Text {
+  if row.first_line == row.last_line {
+    "{row.first_line}"
+  } else {
+    "{row.first_line}–{row.last_line}"
+  }
+}
+
+fn rows_of(survey: Survey) -> List<ReadRow> {
+  survey.reading.entries.map(entry => ReadRow {
+    lines: line_range(entry.row),
+    name: entry.record.name,
+    kind: entry.record.value.kind(),
+    value: entry.record.value.for_panel(),
+    remarks: remarks.about(entry, survey.records).join(" · "),
+  })
+}
+
+pub view AsRead(edit job: Job, survey: Survey) {
+  live columns = [
+    data_table.column("lines", "Line", sortable: false, width: 60),
+    data_table.column("name", "Name", width: 250),
+    data_table.column("kind", "Type", width: 76),
+    data_table.column("value", "Value", sortable: false),
+  ]
+  live table = data_table.table(rows_of(survey), row => row.lines, @columns, is_paged: false)
+  live left_out =
+    survey.reading.unread.map(unread => unread.row).filter(row => @job.left_out.has(row.text))
+
+  <p class="caption">
+    "{survey.records.size.with_noun("record", "records")} in all. Compare that with the panel, since the plan can only protect what was pasted."
+  </p>
+  <data_table.Table table={@table} label="Pasted records, as read" class="records">
+    view cell(row, field) {
+      if field == "value" {
+        <div>
+          <code class="record-value">{row.value}</code>
+          if not row.remarks.is_empty() { <small class="remarks">{row.remarks}</small> }
+        </div>
+      } else {
+        <code class="record-value">{@table.cell_text(row, field)}</code>
+      }
+    }
+  </data_table.Table>
+  for row in @left_out key row.first_line {
+    <div class="with-button left-out">
+      <span>
+        "Line {line_range(row)} is left out: " <code class="record-value">{row.text}</code>
+      </span>
+      <button
+        class="small"
+        aria-label="Put it back: line {row.first_line}"
+        on.click={@job.left_out.retain(text => text != row.text)}
+      >
+        "Put it back"
+      </button>
+    </div>
+  }
+}

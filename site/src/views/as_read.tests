@@ -1,0 +1,41 @@
+import test_tabs { css }
+import ./pages { open_with }
+
+with test_tabs
+
+test "each row is listed with what was done to it" {
+  paste = """
+    Name,Type,Value
+    luna.example.,A,203.0.113.10
+    www,CNAME,@
+    book.luna.example,CNAME,tables.example
+    k TXT "caf"
+      "é"
+    A @ 203.0.113.10
+    """
+  tab = open_with(paste, "As read")
+  expect tab.texts(css(".records td code")).chunks(4).map(row => row.join(" | ")) == [
+    "2 | luna.example | A | 203.0.113.10",
+    "3 | www.luna.example | CNAME | luna.example.",
+    "4 | book.luna.example | CNAME | tables.example.",
+    "5–6 | k.luna.example | TXT | café",
+    "7 | luna.example | A | 203.0.113.10",
+  ]
+
+  expect tab.texts(css(".remarks")) == [
+    "Name completed · Target completed · Leads to 203.0.113.10",
+    "Columns guessed · Name completed · Rejoined: 4 characters",
+    "A repeat, so it's listed once",
+  ]
+
+  expect tab.texts(css(".caption"))[0].starts_with("4 records in all.")
+}
+
+test "a line that was left out can be put back" {
+  tab = open_with("MX @ mail", "As read")
+  tab.click("Leave it out: line 1")
+  expect tab.texts(css(".left-out span")) == ["Line 1 is left out: MX @ mail"]
+  tab.click("Put it back: line 1")
+  expect tab.is_visible("An MX record needs a priority and a host.")
+  expect tab.count(css(".left-out")) == 0
+}
