@@ -9,6 +9,7 @@ import ./job/job { Job }
 import ./job/survey
 import ./views/banner { Banner }
 import ./views/form { Form }
+import ./views/notes { Notes }
 import ./views/results { Results }
 
 const config = site.Config { base: "./" }
@@ -44,6 +45,7 @@ view Page() {
       if not (@surveyed.records.is_empty() and @surveyed.reading.unread.is_empty()) {
         <Results job={edit @current} survey={@surveyed}/>
       }
+      if @surveyed.outcome is :ready(plan) { <Notes plan={plan}/> }
     </section>
   </main>
   <dialog.ConfirmDialog/>

@@ -1,5 +1,6 @@
 // Says in a sentence or two how a job stands.
 import ../dns/aliases { Fault }
+import ../dns/lookup
 import ../dns/records { Record }
 import ../moving/mail { Use }
 import ../moving/plan { Plan }
@@ -68,6 +69,15 @@ pub fn has_mail_on_old_server(records: [Record], plan: Plan) -> Bool {
 }
 
 fn of_plan(plan: Plan) -> Verdict {
+  // If the panel has MX records that weren't pasted, the one that the plan adds would divert mail.
+  if lookup.mail_records(plan.before(), plan.move.domain).is_empty() {
+    return Verdict {
+      tone: :caught,
+      headline: "No MX record was pasted. Is that all of the records?",
+      detail: "Some panels keep mail on a separate page, so look before you change anything. With no MX record, mail goes to the domain's own address, and the plan assumes that it does.",
+    }
+  }
+
   if plan.move.takes_mail and has_mail_on_old_server(plan.before(), plan) {
     return Verdict {
       tone: :caught,

@@ -1,0 +1,116 @@
+// Things that a plan can't settle from the records alone.
+import ../dns/lookup
+import ../dns/names
+import ../dns/records { Record }
+import ../moving/mail
+import ../moving/plan { Plan }
+import ../reading/keys
+import ./verdict
+
+pub data Advice { title: Text, detail: Text }
+
+pub fn about(plan: Plan) -> List<Advice> {
+  [old_hosting(plan), mail_apps(plan), flattening(plan)].filter_map(found => found)
+    + left_behind(plan)
+    + dropped_addresses(plan)
+    + plan.before().filter_map(record => about_record(record, plan))
+}
+
+fn old_hosting(plan: Plan) -> Advice? {
+  if not verdict.has_mail_on_old_server(plan.after(), plan) { return none }
+  Advice {
+    title: "Don't cancel the old hosting",
+    detail: "Mail still relies on {plan.move.from.text()}.",
+  }
+}
+
+fn mail_apps(plan: Plan) -> Advice? {
+  domain = plan.move.domain
+  route = try mail.routes(plan.after(), :mailboxes(domain))
+    .first_where(r => plan.move.from.is_among(r.destination))
+  name = try plan.move.moving.first_where(moved => moved == domain or moved == "*.{domain}")
+  Advice {
+    title: "Check the staff's phones",
+    detail: "A mail app whose server is set to {name} will follow the website. Set it to {route.host} first, and see that the old host's certificate covers that name.",
+  }
+}
+
+fn flattening(plan: Plan) -> Advice? {
+  added =
+    try plan.after().first_where(r => r.value is :address_alias(_) and not plan.before().has(r))
+  Advice {
+    title: "{added.name} needs an ALIAS record",
+    detail: "It can't be a CNAME. Some panels call this ANAME or flattening, and the rest need the server's IP address instead.",
+  }
+}
+
+fn left_behind(plan: Plan) -> List<Advice> {
+  [plan.move.domain, "www.{plan.move.domain}"].filter_map(name => {
+    now = lookup.destination(plan.after(), name)
+    if now == :host(name) or plan.move.to.is_all_of(now) { return none }
+    Advice { title: "{name} isn't moving", detail: "It will still lead to {now.text()}." }
+  })
+}
+
+fn dropped_addresses(plan: Plan) -> List<Advice> {
+  plan.before().filter_map(record => {
+    :address(address) = record.value else return none
+    is_named = plan.move.from.addresses.has(address) or plan.move.to.addresses.has(address)
+    if is_named or not plan.move.moving.has(record.name) { return none }
+    Advice {
+      title: "{record.name} gives up {address} too",
+      detail: "You didn't name that address, but keeping it would leave some visitors on the old site.",
+    }
+  })
+}
+
+fn about_record(record: Record, plan: Plan) -> Advice? {
+  match record.value {
+    :text(text) if keys.is_unfinished(text) => Advice {
+      title: "The key at {names.shorten(record.name, plan.move.domain)} looks cut short",
+      detail: "It's shorter than its own first bytes say. It's been kept as it was pasted, so copy it again.",
+    }
+    :text(text) if text.lower_ascii().starts_with("v=spf1") => about_spf(record.name, text, plan)
+    :mail(_, host) if is_missing(host, plan) => Advice {
+      title: "{host} has no address in the paste",
+      detail: "Mail is sent there, so look for a record that's missing.",
+    }
+    :other("CAA", _)
+      if record == plan.before().first_where(r => r.value.kind() == "CAA") => Advice {
+        title: "CAA records limit who may issue certificates",
+        detail: "See that they allow the new host's certificate authority.",
+      }
+    :other("HTTPS", written)
+      if written.contains("hint=") and plan.move.moving.has(record.name) => Advice {
+        title: "The HTTPS record of {record.name} has address hints",
+        detail: "Browsers may follow those to the old server, so update or remove them by hand.",
+      }
+    else => none
+  }
+}
+
+fn is_missing(host: Str, plan: Plan) -> Bool {
+  lookup.destination(plan.before(), host) is :host(end) and names.is_within(end, plan.move.domain)
+}
+
+// SPF lists the servers that may send mail. Its "a" stands for a name's address, so it moves with
+// that name. The text is never changed for the person, so they're told instead.
+fn about_spf(name: Str, text: Str, plan: Plan) -> Advice? {
+  terms = text.lower_ascii().words().list().map(term => Text(term.trim_prefix("+").cut('/').0))
+  moved =
+    plan.move.moving.first_where(host => terms.has("a:{host}") or (host == name and terms.has("a")))
+  if moved is some(host) and not plan.move.takes_mail {
+    return Advice {
+      title: "SPF's “a” will follow {host} to the new server",
+      detail: "The text hasn't been changed. If the old server still sends mail, see that another term covers it, such as mx or ip4.",
+    }
+  }
+
+  listed = try plan.move.from.addresses.first_where(
+    old => terms.has("ip4:{old}") or terms.has("ip6:{old}")
+  )
+  Advice {
+    title: "SPF lists the old server, {listed}",
+    detail: "The text hasn't been changed. If the new server will send mail, as from a booking form, see that it's covered too.",
+  }
+}
