@@ -58,6 +58,18 @@ test "cPanel's labeled lines belong to the row above" {
   ]) == [mx("@", 0, "@")]
 }
 
+test "a table that was copied a cell to a line is read" {
+  expect records_in([
+    "Type\nName\nContent\nProxy status\nTTL\nActions",
+    "A\nmx\n{old_ip}\nDNS only\nAuto\nEdit",
+    "TXT\n@\nv=spf1 a mx ~all\nDNS only\n1 Hour\nEdit",
+  ]) == [a("mx", old_ip), txt("@", "v=spf1 a mx ~all")]
+}
+
+test "a header may start with a column of row numbers" {
+  expect records_in(["#\tType\tName\tValue", "1\tA\t@\t{old_ip}"]) == [a("@", old_ip)]
+}
+
 test "a key is rejoined however it was split" {
   key = "v=DKIM1; k=rsa; p={dkim_key()};"
   (start, end) = (key[..200], key[200..])
@@ -104,11 +116,11 @@ test "any quoted text survives, whatever the columns" (text: Text, is_long: Bool
   expect records_in([paste]) == [txt("@", value)]
 }
 
-type Scrap = u8 where it < 20
+type Scrap = u8 where it < 21
 
 const scraps = [
   "A", "MX", "TXT", "SRV", "@", "IN", "10", "\"", "\\", "(", ")", ";", ",", "|", " ", "\t", "\n",
-  "é", "Type\tName\tData\n", "$ORIGIN",
+  "é", "Type\tName\tData\n", "$ORIGIN", "\nName\nType\nData\n",
 ]
 
 test "no jumble of a panel's words crashes the reader" (picks: List<Scrap>) {

@@ -4,6 +4,7 @@ import ./columns { Header }
 import ./guessing
 import ./keys
 import ./quotes
+import ./stacks
 import ./words
 
 // Lines count from 1. `header` is the latest one above the row.
@@ -61,18 +62,16 @@ fn opens_value(row: Str, opener: Ascii) -> Bool {
 
 pub fn gather(paste: Str) -> List<Row> {
   var rows = List<Row>(), header: Header? = none
-  for index, line in paste.trim_prefix("\u{FEFF}").lines() {
-    number = index + 1
+  for line in stacks.unstack(paste.trim_prefix("\u{FEFF}")) {
     if rows.last() is some(above)
-        and above.last_line == index
-        and continued(above, line) is some(text) {
-      rows[rows.size - 1] = Row { ..above, text, last_line: number }
-    } else if is_skipped(line) {
-      continue
-    } else if not starts_record(line, header) and columns.parse_header(line) is some(found) {
+        and above.last_line + 1 == line.first
+        and continued(above, line.text) is some(text) {
+      rows[rows.size - 1] = Row { ..above, text, last_line: line.last }
+    } else if not starts_record(line.text, header)
+        and columns.parse_header(line.text) is some(found) {
       header = found
-    } else {
-      rows.push(Row { text: line, first_line: number, last_line: number, header })
+    } else if not is_skipped(line.text) {
+      rows.push(Row { text: line.text, first_line: line.first, last_line: line.last, header })
     }
   }
 

@@ -1,0 +1,75 @@
+// Some panels' tables are copied with each cell on a line of its own. This puts those rows back
+// together, with tabs between their cells, and leaves every other line as it is.
+import ./columns
+import ./words
+
+// Lines count from 1.
+pub data Line { text: Text, first: Int, last: Int }
+
+// How many cells a row has, and which of them is its type.
+type Shape { size: Int, kind_at: Int }
+
+// A host may be called "mx", so a type has to be in capitals.
+fn is_kind(line: Line) -> Bool {
+  text = line.text.trim()
+  word = text.cut(' ').0
+  words.parse_kind(text) is not none and word == word.upper_ascii()
+}
+
+// The lines from here on that could be cells. Blank lines between them are passed over.
+fn cells_in(lines: [Line], most: Int) -> List<Line> {
+  var cells = List<Line>()
+  for line in lines {
+    if cells.size == most or line.text.trim().has('\t') { break }
+    if not line.text.is_blank() { cells.push(line) }
+  }
+
+  cells
+}
+
+const most_columns = 12
+
+// The headings run up to the first row, which is found by its type.
+fn header_in(lines: [Line]) -> Shape? {
+  if columns.parse_heading(lines[0].text) == :unused { return none }
+  cells = cells_in(lines, 2 * most_columns)
+  headings = cells.map(cell => columns.parse_heading(cell.text))
+  kind_at = try headings.find(:kind)
+  size = (try cells.find_where(is_kind)) - kind_at
+  if size > 0 and columns.has_essentials(headings[..size]) { Shape { size, kind_at } } else { none }
+}
+
+// An empty cell leaves no line, so a row may be shorter than its header.
+fn row_in(lines: [Line], shape: Shape) -> List<Line>? {
+  cells = cells_in(lines, shape.size + shape.kind_at)
+  if lines[0].text.is_blank() or not is_kind(try cells.get(shape.kind_at)) { return none }
+  next_row = cells[shape.kind_at + 1..].find_where(is_kind).map(at => at + 1)
+  cells[..min(next_row else shape.size, cells.size)]
+}
+
+pub fn unstack(paste: Str) -> List<Line> {
+  var lines = List<Line>()
+  for index, text in paste.lines() { lines.push(Line { text, first: index + 1, last: index + 1 }) }
+
+  var found = List<Line>(), shape: Shape? = none, at = 0
+  while at < lines.size {
+    var cells: List<Line>? = none
+    if header_in(lines[at..]) is some(header) {
+      shape = header
+      cells = cells_in(lines[at..], header.size)
+    } else if shape is some(known) {
+      cells = row_in(lines[at..], known)
+    }
+
+    line = if cells is some(row) { joined(row) } else { lines[at] }
+    at = line.last
+    found.push(line)
+  }
+
+  found
+}
+
+fn joined(cells: [Line]) -> Line {
+  text = cells.map(cell => Text(cell.text.trim())).join("\t")
+  Line { text, first: cells[0].first, last: cells[cells.size - 1].last }
+}
