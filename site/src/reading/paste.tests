@@ -70,6 +70,11 @@ test "a header may start with a column of row numbers" {
   expect records_in(["#\tType\tName\tValue", "1\tA\t@\t{old_ip}"]) == [a("@", old_ip)]
 }
 
+test "a row with an empty first cell isn't a comment, and a comment isn't a header" {
+  expect records_in(["Name;Type;Value", ";MX;10 mail"]) == [mx("@", 10, "mail")]
+  expect records_in(["; name type value", "www  600  A  {old_ip}"]) == [a("www", old_ip)]
+}
+
 test "a key is rejoined however it was split" {
   key = "v=DKIM1; k=rsa; p={dkim_key()};"
   (start, end) = (key[..200], key[200..])

@@ -10,9 +10,13 @@ import ./words
 // Lines count from 1. `header` is the latest one above the row.
 pub data Row { text: Text, first_line: Int, last_line: Int, header: Header? = none }
 
+fn fits(line: Str, header: Header?) -> Bool {
+  header is some(known) and known.cells_of(line) is not none
+}
+
 // Whether a row has a type where a record would, even if the rest of it is wrong.
 fn starts_record(line: Str, header: Header?) -> Bool {
-  (header is some(known) and known.cells_of(line) is not none)
+  fits(line, header)
     or not guessing.guesses(line, "@").is_empty()
     or not guessing.guesses(commas_to_tabs(line), "@").is_empty()
 }
@@ -60,6 +64,12 @@ fn opens_value(row: Str, opener: Ascii) -> Bool {
   guess.kind != :txt or words.is_ttl(front)
 }
 
+// A zone file's comment may name its columns, but its rows don't keep to them.
+fn header_of(line: Str, current: Header?) -> Header? {
+  if line.trim().starts_with(";") or starts_record(line, current) { return none }
+  columns.parse_header(line)
+}
+
 pub fn gather(paste: Str) -> List<Row> {
   var rows = List<Row>(), header: Header? = none
   for line in stacks.unstack(paste.trim_prefix("\u{FEFF}")) {
@@ -67,10 +77,9 @@ pub fn gather(paste: Str) -> List<Row> {
         and above.last_line + 1 == line.first
         and continued(above, line.text) is some(text) {
       rows[rows.size - 1] = Row { ..above, text, last_line: line.last }
-    } else if not starts_record(line.text, header)
-        and columns.parse_header(line.text) is some(found) {
+    } else if header_of(line.text, header) is some(found) {
       header = found
-    } else if not is_skipped(line.text) {
+    } else if fits(line.text, header) or not is_skipped(line.text) {
       rows.push(Row { text: line.text, first_line: line.first, last_line: line.last, header })
     }
   }
