@@ -11,6 +11,7 @@ import ./views/banner { Banner }
 import ./views/form { Form }
 import ./views/notes { Notes }
 import ./views/results { Results }
+import ./views/welcome { Welcome }
 
 const config = site.Config { base: "./" }
 
@@ -42,7 +43,9 @@ view Page() {
     <Form job={edit @current} survey={@surveyed}/>
     <section class="results" aria-label="The plan">
       <Banner job={edit @current} survey={@surveyed}/>
-      if not (@surveyed.records.is_empty() and @surveyed.reading.unread.is_empty()) {
+      if @surveyed.reading.is_empty() {
+        <Welcome/>
+      } else {
         <Results job={edit @current} survey={@surveyed}/>
       }
       if @surveyed.outcome is :ready(plan) { <Notes plan={plan}/> }

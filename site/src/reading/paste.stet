@@ -13,6 +13,8 @@ pub data Entry { record: Record, row: Row, cells: Cells, is_guessed: Bool, is_re
 pub data Unread { row: Row, trouble: Trouble }
 pub data Reading { entries: List<Entry> = [], unread: List<Unread> = [] }
 
+pub fn Reading.is_empty(self) -> Bool { @entries.is_empty() and @unread.is_empty() }
+
 // A record that's in two panels is listed once.
 pub fn Reading.records(self) -> List<Record> {
   @entries.filter(entry => not entry.is_repeat).map(entry => entry.record)

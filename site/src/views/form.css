@@ -47,6 +47,8 @@ h2 { display: flex; align-items: center; gap: 0.55rem; font-size: 1.1rem }
 
 input:not([type="radio"]) { width: 100%; background: var(--sheet) }
 
+.hint { justify-self: start; height: auto; text-align: start; white-space: normal }
+
 .choice {
   display: flex;
   align-items: center;

@@ -1,5 +1,9 @@
 // The three things that the person tells the page.
+import icons { Icon }
+import uploads
 import extra/code_view { CodeField, Mark }
+import widgets/toasts
+import ../job/hints
 import ../job/job { Job }
 import ../job/survey { Survey, Typed }
 import ../job/verdict
@@ -13,12 +17,18 @@ pub view Form(edit job: Job, survey: Survey) {
         <ServerField label="Old server" text={edit @job.old_server} typed={survey.from}/>
         <ServerField label="New server" text={edit @job.new_server} typed={survey.to}/>
       </div>
+      if @job.old_server.is_blank()
+          and hints.old_server(survey.records, survey.domain) is some(hint) {
+        <button class="link hint" on.click={@job.old_server = hint}>
+          "The website is at {hint} today. Use that."
+        </button>
+      }
     </div>
     <MailChoice job={edit @job} is_disabled={survey.domain.is_empty()}/>
   </section>
 }
 
-// Underlines the first line of each row that blocks the export.
+// Highlights the first line of each row that blocks the export.
 fn marks_for(survey: Survey, paste: Str) -> List<Mark> {
   faulty = survey.reading.entries.filter(entry => {
     survey.faults.any(fault => verdict.is_involved(entry.record, fault))
@@ -38,8 +48,24 @@ fn marks_for(survey: Survey, paste: Str) -> List<Mark> {
 view Records(edit job: Job, survey: Survey) {
   live is_mistyped = survey.domain.is_empty() and not @job.domain.is_blank()
 
-  <div class="part">
-    <h2><span class="numeral">"1"</span>"Paste the records"</h2>
+  action add_file(file: File) {
+    queue if running
+
+    text = await Files.read_text(file) else {
+      toasts.show("That isn't a text file. Try a CSV export or a zone file.", kind: :error)
+      return
+    }
+
+    @job.paste = if @job.paste.is_blank() { text } else { "{@job.paste}\n\n{text}" }
+  }
+
+  <uploads.DropZone class="part" on.files={for file in value { add_file(file) }}>
+    <div class="row">
+      <h2><span class="numeral">"1"</span>"Paste the records"</h2>
+      <uploads.FileButton class="ghost small end" on.files={for file in value { add_file(file) }}>
+        <Icon name={icons.file_plus}/>"Add a file"
+      </uploads.FileButton>
+    </div>
     <label>
       "Domain"
       <input
@@ -56,6 +82,11 @@ view Records(edit job: Job, survey: Survey) {
         </small>
       }
     </label>
+    if @job.domain.is_blank() and hints.domain(@job.paste) is some(hint) {
+      <button class="link hint" on.click={@job.domain = hint}>
+        "These look like {hint}'s. Use that."
+      </button>
+    }
     <CodeField
       id="paste"
       aria-label="Pasted records"
@@ -64,7 +95,7 @@ view Records(edit job: Job, survey: Survey) {
       marks={marks_for(survey, @job.paste)}
       value={edit @job.paste}
     />
-  </div>
+  </uploads.DropZone>
 }
 
 view ServerField(label: Str, edit text: Text, typed: Typed) {

@@ -1,0 +1,25 @@
+import test_tabs { css, open_tab }
+import ./pages { paste_records }
+
+with test_tabs
+
+test "the domain and the old server can be taken from the paste" {
+  tab = open_tab("/")
+  tab.click("Start a new move")
+  expect tab.is_visible("Columns are recognized")
+  paste_records(tab, "luna.example. 600 IN A 203.0.113.10")
+  tab.click("These look like luna.example's. Use that.")
+  tab.click("The website is at 203.0.113.10 today. Use that.")
+  expect (tab.value("Domain"), tab.value("Old server")) == ("luna.example", "203.0.113.10")
+  expect tab.count(css(".hint")) == 0
+}
+
+test "a file is added below what's been pasted, unless it isn't text" {
+  tab = open_tab("/")
+  paste_records(tab, "A @ 203.0.113.10")
+  tab.add_file("mail.csv", "text/csv", "MX,@,0 mail".bytes)
+  tab.add_file("logo.png", "image/png", [0x89, 0xff])
+  tab.drop_files("Pasted records", ["mail.csv", "logo.png"])
+  expect tab.is_visible("That isn't a text file. Try a CSV export or a zone file.")
+  expect tab.value("Pasted records") == "A @ 203.0.113.10\n\nMX,@,0 mail"
+}
