@@ -63,7 +63,7 @@ view Masthead() {
       <p>"Move the restaurant's website without losing its email."</p>
     </hgroup>
     <div class="row end">
-      if is_example(@current) { <span class="badge">"This is an example"</span> }
+      if is_example(@current) { <span class="badge wide-only">"This is an example"</span> }
       <menus.Menu>
         view label() { "Examples" <Icon name={icons.chevron_down}/> }
         for example in Example.all {

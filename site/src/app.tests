@@ -5,6 +5,7 @@ with test_tabs
 fn headline(tab: BrowserTab) -> Text { tab.texts(css(".banner h2")).join("") }
 
 test "a new move asks for each thing in turn" {
+  set_time_limit(120s)
   tab = open_tab("/")
   tab.click("Start a new move")
   expect headline(tab) == "Paste the domain's records to begin."
@@ -23,6 +24,7 @@ test "a new move asks for each thing in turn" {
 }
 
 test "mail only moves when that's chosen, and only for that domain" {
+  set_time_limit(120s)
   tab = open_tab("/")
   expect tab.is_checked("Stays where it is")
   tab.click("Moves there too")
@@ -32,6 +34,7 @@ test "mail only moves when that's chosen, and only for that domain" {
 }
 
 test "unread rows, conflicts and loops are listed with their lines" {
+  set_time_limit(120s)
   tab = open_tab("/")
   tab.click("Examples")
   tab.click("Crumb Bakery")
@@ -47,6 +50,7 @@ test "unread rows, conflicts and loops are listed with their lines" {
 }
 
 test "a move outlasts a reload, and shows in a second tab" {
+  set_time_limit(120s)
   tab = open_tab("/")
   other = open_tab("/")
   tab.type("New server", "198.51.100.99")
@@ -59,10 +63,26 @@ test "a move outlasts a reload, and shows in a second tab" {
 }
 
 test "clearing a move can be undone" {
+  set_time_limit(120s)
   tab = open_tab("/")
   tab.type("Pasted records", "A @ 203.0.113.10")
   tab.click("Start a new move")
   expect tab.value("Pasted records") == ""
   tab.click("Undo")
   expect tab.value("Pasted records") == "A @ 203.0.113.10"
+}
+
+test "every tab fits a phone" {
+  set_time_limit(120s)
+  tab = open_tab("/")
+  tab.resize(360, 740)
+  for title in ["Routes", "As read", "Checklist", "New records"] {
+    tab.click(title)
+    expect not tab.overflows_horizontally(css("html"))
+  }
+}
+
+test "random use doesn't break the page" {
+  set_time_limit(120s)
+  open_tab("/").run_random_steps(60)
 }

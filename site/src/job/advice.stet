@@ -16,6 +16,13 @@ pub fn about(plan: Plan) -> List<Advice> {
     + plan.before().filter_map(record => about_record(record, plan))
 }
 
+// The verdict and the advice, to go at the foot of a checklist that leaves the page.
+pub fn as_text(plan: Plan) -> Text {
+  said = verdict.of(:ready(plan))
+  all = [Advice { title: said.headline, detail: said.detail }] + about(plan)
+  "\nWorth knowing\n" + all.map(advice => "  * {advice.title}\n    {advice.detail}\n").join("")
+}
+
 fn old_hosting(plan: Plan) -> Advice? {
   if not verdict.has_mail_on_old_server(plan.after(), plan) { return none }
   Advice {

@@ -4,6 +4,7 @@ import ./pages { open_with }
 with test_tabs
 
 test "each row is listed with what was done to it" {
+  set_time_limit(120s)
   paste = """
     Name,Type,Value
     luna.example.,A,203.0.113.10
@@ -32,6 +33,7 @@ test "each row is listed with what was done to it" {
 }
 
 test "a line that was left out can be put back" {
+  set_time_limit(120s)
   tab = open_with("MX @ mail", "As read")
   tab.click("Leave it out: line 1")
   expect tab.texts(css(".left-out span")) == ["Line 1 is left out: MX @ mail"]

@@ -1,6 +1,7 @@
 import locale
 import widgets/dialog
 import ../dns/names
+import ../job/advice
 import ../job/progress { Tick }
 import ../moving/plan { Plan }
 import ../writing/instructions { Edit }
@@ -34,7 +35,7 @@ pub view Checklist(plan: Plan, edit ticks: List<Tick>) {
     <DownloadButton
       label="Download the checklist"
       file_name="{plan.move.domain}-checklist.txt"
-      text={instructions.as_text(plan, @done)}
+      text={instructions.as_text(plan, @done) + advice.as_text(plan)}
     />
   </div>
   <ol class="steps">

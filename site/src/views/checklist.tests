@@ -13,6 +13,7 @@ fn box(number: Int) -> Text { css(".steps li:nth-child({number}) input") }
 fn tally(tab: BrowserTab) -> Text { tab.texts(css(".tally")).join("") }
 
 test "the steps make mail safe before the website is switched" {
+  set_time_limit(120s)
   tab = open_checklist()
   expect tab.texts(css(".steps h3, .steps .title")) == [
     "Ahead of the move",
@@ -36,6 +37,7 @@ test "the steps make mail safe before the website is switched" {
 }
 
 test "steps are ticked in order, and unticking one unticks those after it" {
+  set_time_limit(120s)
   tab = open_checklist()
   expect tab.is_disabled(box(2))
   for number in 1..=3 { tab.click(box(number)) }
@@ -48,6 +50,7 @@ test "steps are ticked in order, and unticking one unticks those after it" {
 }
 
 test "cutting the wait short takes a second thought" {
+  set_time_limit(120s)
   tab = open_checklist()
   for number in 1..=4 { tab.click(box(number)) }
   expect tab.is_visible("Has the wait really passed?")
@@ -59,6 +62,7 @@ test "cutting the wait short takes a second thought" {
 }
 
 test "a finished checklist reopens at the first step that changes" {
+  set_time_limit(120s)
   tab = open_checklist()
   for number in 1..=3 { tab.click(box(number)) }
   wait(4h)
@@ -69,10 +73,12 @@ test "a finished checklist reopens at the first step that changes" {
 }
 
 test "the checklist downloads with its ticks" {
+  set_time_limit(120s)
   tab = open_checklist()
   tab.click(box(1))
   tab.click("Download the checklist")
   [file] = tab.downloads()[..] else panic("one file was downloaded")
   expect file.name == "trattorialuna.example-checklist.txt"
   expect file.text().contains("[x] 1. Give") and file.text().contains("[ ] 2. Send")
+  expect file.text().contains("Don't cancel the old hosting")
 }

@@ -91,9 +91,11 @@ view Records(edit job: Job, survey: Survey) {
       id="paste"
       aria-label="Pasted records"
       indent="\t"
-      placeholder="A table from any panel, a CSV export or a zone file. Paste several, one below another."
+      placeholder="A panel's table, a CSV export\nor a zone file.\n\nIf there are several panels,\npaste one below another."
       marks={marks_for(survey, @job.paste)}
       value={edit @job.paste}
+      // A spreadsheet copies a picture along with its cells, which the drop zone mustn't take.
+      on.paste={event.stop_propagation()}
     />
   </uploads.DropZone>
 }

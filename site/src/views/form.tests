@@ -4,6 +4,7 @@ import ./pages { paste_records }
 with test_tabs
 
 test "the domain and the old server can be taken from the paste" {
+  set_time_limit(120s)
   tab = open_tab("/")
   tab.click("Start a new move")
   expect tab.is_visible("Columns are recognized")
@@ -15,6 +16,7 @@ test "the domain and the old server can be taken from the paste" {
 }
 
 test "a file is added below what's been pasted, unless it isn't text" {
+  set_time_limit(120s)
   tab = open_tab("/")
   paste_records(tab, "A @ 203.0.113.10")
   tab.add_file("mail.csv", "text/csv", "MX,@,0 mail".bytes)

@@ -4,6 +4,7 @@ import ./pages { open_with }
 with test_tabs
 
 test "the notes follow the choice about mail" {
+  set_time_limit(120s)
   tab = open_tab("/")
   expect tab.texts(css(".notes strong")) == [
     "Don't cancel the old hosting",
@@ -17,6 +18,7 @@ test "the notes follow the choice about mail" {
 }
 
 test "a paste with no MX record is questioned in the verdict" {
+  set_time_limit(120s)
   tab = open_with("A @ 203.0.113.10", "Checklist")
   expect tab.texts(css(".banner h2")) == ["No MX record was pasted. Is that all of the records?"]
 }

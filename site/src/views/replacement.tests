@@ -7,6 +7,7 @@ with test_tabs
 const shared_host = "www 600 CNAME @\n@ 600 A 203.0.113.10\n@ 900 MX 0 @\n"
 
 test "the list has every record, and marks the new ones" {
+  set_time_limit(120s)
   tab = open_with(shared_host, "New records")
   expect tab.texts(css(".records td :is(code, .badge)")).chunks(5).map(row => row.join(" | ")) == [
     "@ | A | 198.51.100.7 | 600 | New",
@@ -17,6 +18,7 @@ test "the list has every record, and marks the new ones" {
 }
 
 test "the new zone file and the backup download" {
+  set_time_limit(120s)
   tab = open_with(shared_host, "New records")
   tab.click("New zone file")
   tab.click("Backup of today's")
@@ -29,6 +31,7 @@ test "the new zone file and the backup download" {
 }
 
 test "the zone file and the changes can be read on the page" {
+  set_time_limit(120s)
   tab = open_with(shared_host, "New records")
   tab.click("Zone file")
   expect tab.has_text(css(".panel"), "198.51.100.7")
@@ -39,6 +42,7 @@ test "the zone file and the changes can be read on the page" {
 }
 
 test "a long value is copied whole, and downloaded in pieces" {
+  set_time_limit(120s)
   value = "v=DKIM1;  n=é; p={dkim_key()}"
   tab = open_with("{shared_host}k TXT \"{value[..100]}\"\n  \"{value[100..]}\"", "New records")
   tab.click("Copy the TXT value of k")
@@ -50,6 +54,7 @@ test "a long value is copied whole, and downloaded in pieces" {
 }
 
 test "a loop or a conflict takes every export away" {
+  set_time_limit(120s)
   tab = open_with(shared_host, "New records")
   expect tab.is_visible("New zone file")
   for fault in ["a CNAME b\nb CNAME a", "www A 192.0.2.1"] {

@@ -1,6 +1,6 @@
 .chart {
   display: grid;
-  grid-template-columns: minmax(0, 1fr) 14% minmax(10rem, 27%);
+  grid-template-columns: minmax(0, 1fr) 14% minmax(10rem, 30%);
   grid-template-rows: var(--height);
 }
 
@@ -73,7 +73,7 @@
 .stops .unused { border-style: dashed; background: none; color: var(--muted-foreground) }
 .stops :global(svg) { flex: none; width: 1.3rem; height: 1.3rem }
 .stops div { display: grid; min-width: 0 }
-.stops code { overflow: hidden; font-size: 0.78rem; text-overflow: ellipsis; white-space: nowrap }
+.stops code { max-height: 2.6em; overflow: hidden; font-size: 0.75rem; line-height: 1.3; overflow-wrap: anywhere }
 
 @media (prefers-reduced-motion: no-preference) {
   .wires path { transition: d 0.5s ease-in-out, stroke 0.5s }
@@ -90,9 +90,11 @@
   .lines { grid-auto-rows: auto; gap: 0.9rem }
   .line { flex-wrap: wrap; row-gap: 0.25rem }
   .label { flex: 1 1 0 }
-  .track { flex: 1 1 100%; min-width: 0; margin-inline-start: 3.1rem; padding-inline-end: 0 }
+  .hop { flex: none }
+  .track { flex: 1 1 100%; gap: 0.4rem; min-width: 0; margin-inline-start: 3.1rem; padding-inline-end: 0 }
 
   .arrival {
+    position: relative;
     overflow: hidden;
     padding: 0.1rem 0.55rem;
     border-radius: 4px;

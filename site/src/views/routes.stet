@@ -5,7 +5,7 @@ import ../job/job { Job }
 import ../job/survey { Survey }
 
 const line_height = 44
-const least_stop_height = 72
+const least_stop_height = 88
 
 fn height_of(drawn: Chart) -> Int {
   max(drawn.lines.size * line_height, drawn.stops.size * least_stop_height)
@@ -29,8 +29,7 @@ fn caption(scene: Scene, drawn: Chart) -> Text {
     :today => "Where the pasted records lead now. Ticked names will move."
     :careless if lost == 0 => "Switching only the website's records wouldn't misdirect any mail."
     :careless => "Switching only the website's records would misdirect {lost.with_noun("mail route", "mail routes")}."
-    :planned =>
-      "Where everything leads once the checklist is done. Untick a name to leave it behind."
+    :planned => "Where it all leads after the checklist. Untick a name to leave it."
   }
 }
 
@@ -111,7 +110,7 @@ view LineRow(line: Line, survey: Survey, on.choose: Bool) {
       for i, hop in line.hops key i { <code class="hop">{hop}</code> }
       <span class="arrival">
         if line.stop is :other(_) { {detail} } else { {title} }
-        if line.is_lost { ", by mistake" }
+        if line.is_lost { <span class="sr-only">" (by mistake)"</span> }
       </span>
     </span>
   </li>

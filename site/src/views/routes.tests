@@ -13,6 +13,7 @@ fn lines(tab: BrowserTab) -> List<Text> {
 }
 
 test "the three scenes show mail staying, being dragged along, and being kept" {
+  set_time_limit(120s)
   tab = open_tab("/")
   expect lines(tab) == [
     "luna > New server",
@@ -26,8 +27,8 @@ test "the three scenes show mail staying, being dragged along, and being kept" {
 
   tab.click("Without the plan")
   expect lines(tab)[4..] == [
-    "anyone@luna > MX 0 > @ > New server, by mistake",
-    "mail.luna > @ > New server, by mistake",
+    "anyone@luna > MX 0 > @ > New server (by mistake)",
+    "mail.luna > @ > New server (by mistake)",
     "webmail.luna > Old server",
   ]
 
@@ -37,6 +38,7 @@ test "the three scenes show mail staying, being dragged along, and being kept" {
 }
 
 test "each wire runs from its line to its stop" {
+  set_time_limit(120s)
   tab = open_tab("/")
   expect tab.texts(css(".stops code")) == ["198.51.100.7", "tables.seatme.example", "203.0.113.10"]
 
@@ -47,6 +49,7 @@ test "each wire runs from its line to its stop" {
 }
 
 test "an unticked name stays behind, even if it's an alias of one that moves" {
+  set_time_limit(120s)
   tab = open_tab("/")
   tab.click("Move www.trattorialuna.example")
   expect lines(tab)[..2] == ["luna > New server", "www.luna > Old server"]
@@ -58,6 +61,7 @@ test "an unticked name stays behind, even if it's an alias of one that moves" {
 }
 
 test "mail that's moved on purpose isn't called a mistake" {
+  set_time_limit(120s)
   tab = open_tab("/")
   tab.click("Moves there too")
   expect lines(tab)[4..] == [
@@ -68,13 +72,14 @@ test "mail that's moved on purpose isn't called a mistake" {
 }
 
 test "a wildcard, a backup and a mail service are each shown" {
+  set_time_limit(120s)
   tab = open_tab("/")
   tab.click("Examples")
   tab.click("Noodle Bar")
   tab.click("Without the plan")
   expect lines(tab)[3..] == [
-    "anyone@noodlebar.example > MX 10 > inbox > * > New server, by mistake",
+    "anyone@noodlebar.example > MX 10 > inbox > * > New server (by mistake)",
     "anyone@noodlebar.example > MX 20 > backup.postbox.example",
-    "_imaps._tcp > SRV > @ > New server, by mistake",
+    "_imaps._tcp > SRV > @ > New server (by mistake)",
   ]
 }

@@ -7,7 +7,7 @@ pub view Welcome() {
       icon={icons.columns_3}
       title="Columns are recognized"
       from="Points to · Host · Type"
-      to="name, type, value"
+      to="value · name · type"
     />
     <Stage
       icon={icons.at_sign}
