@@ -62,5 +62,5 @@ pub fn Origin.complete_target(self, written: Str) -> Name? {
 fn Origin.complete(self, written: Str, is_full: Bool) -> Name? {
   if written == "@" or written.is_empty() { return @name }
   if written.strip_suffix(".") is some(full) { return checked(full) }
-  checked(if is_full { written } else { "{written}.{@name}" })
+  checked(if is_full or @name.is_empty() { written } else { "{written}.{@name}" })
 }

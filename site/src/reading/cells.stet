@@ -26,6 +26,7 @@ pub table Trouble | reason: Str {
   bad_target      | "What it points at isn't a valid host name."
   bad_mail        | "An MX record needs a priority and a host."
   bad_service     | "An SRV record needs a name like _imaps._tcp, a priority, a weight, a port and a host."
+  incomplete      | "Its value isn't complete, as a zone file would need it."
   no_value        | "It has no value."
   bad_quotes      | "Its quotes or backslashes don't add up, so the text can't be trusted."
   curly_quotes    | "Its quotes are curly, so a word processor has changed the text."
@@ -33,13 +34,22 @@ pub table Trouble | reason: Str {
   unclear_end     | "It's unclear where the text starts or ends. Put it in quotes, or paste the header row."
 }
 
+fn is_cut_short(text: Str) -> Bool { text.ends_with("…") or text.ends_with("...") }
+
 pub fn Cells.record(self, origin: Origin, domain: Str) -> Record fails Trouble {
   name = origin.complete_owner(@name) else fail Trouble.bad_name
   if not names.is_within(name, domain) { fail Trouble.other_domain }
   if not words.is_ttl(@ttl) { fail Trouble.bad_ttl }
   if @value.is_empty() { fail Trouble.no_value }
-  if @value.ends_with("…") or @value.ends_with("...") { fail Trouble.cut_short }
-  Record { name, value: @parse_value(origin), ttl: words.parse_ttl(@ttl) }
+  if is_cut_short(@value) { fail Trouble.cut_short }
+  value = @parse_value(origin)
+
+  // A key has no dots in it, so even inside quotes, those mean that some of it is missing.
+  if value is :text(text) and text.starts_with("v=DKIM1") and is_cut_short(text) {
+    fail Trouble.cut_short
+  }
+
+  Record { name, value, ttl: words.parse_ttl(@ttl) }
 }
 
 fn Cells.parse_value(self, origin: Origin) -> Value fails Trouble {
@@ -51,8 +61,15 @@ fn Cells.parse_value(self, origin: Origin) -> Value fails Trouble {
     :mx => @parse_mail(origin)
     :srv => @parse_service(origin)
     :txt => :text(parse_text(@value))
-    else => :other(@kind.name.upper_ascii(), @value)
+    else => parse_other(@value, @kind)
   }
+}
+
+// The value is passed on as it was written, so it only has to be whole.
+fn parse_other(written: Str, kind: Kind) -> Value fails Trouble {
+  is_broken = quotes.has_open_quote(written) or quotes.has_open_bracket(written)
+  if is_broken or written.words().list().size < words.word_count(kind) { fail Trouble.incomplete }
+  :other(kind.name.upper_ascii(), written)
 }
 
 fn parse_address(written: Str, kind: Kind) -> Value fails Trouble {

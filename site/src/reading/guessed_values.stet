@@ -19,14 +19,6 @@ pub fn cells_of(guess: Guess) -> Cells fails Trouble {
   found
 }
 
-table word_count(kind: Kind) -> Int {
-  :mx or :https        => 2
-  :caa or :sshfp       => 3
-  :srv or :tlsa or :ds => 4
-  :soa                 => 7
-  else                 => 1
-}
-
 // Keeps "1 Hour" together, as one word.
 fn words_of(text: Str) -> List<Text> {
   var found = List<Text>()
@@ -46,7 +38,7 @@ fn words_of(text: Str) -> List<Text> {
 // A word is only taken for a TTL while the value has enough words without it.
 fn take_words(edit found: Cells, rest: Str) {
   var parts = words_of(quotes.without_comment(rest))
-  while parts.size > word_count(found.kind) {
+  while parts.size > words.word_count(found.kind) {
     last = parts[parts.size - 1]
     if is_filler(last) {
       _ = parts.pop()

@@ -2,7 +2,14 @@
 import ./words { Kind }
 
 // One way to read the start of a row. `rest` is the value, perhaps with a TTL and buttons.
-pub data Guess { kind: Kind, name: Text, ttl: Text = "", rest: Text, has_gaps: Bool = false }
+pub data Guess {
+  kind: Kind,
+  name: Text,
+  ttl: Text = "",
+  rest: Text,
+  has_gaps: Bool = false,
+  is_kind_first: Bool = false,
+}
 
 const blanks = ascii_set(" \t")
 
@@ -43,7 +50,7 @@ fn name_first(line: Str) -> Guess? {
 fn kind_first(line: Str) -> Guess? {
   (kind, after_kind) = try take_kind(line)
   (name, rest) = take_word(after_kind)
-  Guess { kind, name, rest }
+  Guess { kind, name, rest, is_kind_first: true }
 }
 
 // In a zone file, an indented row has the name of the row above. Text and free-form values would

@@ -63,6 +63,17 @@ fn Context.entry_of(self, row: Row) -> Entry fails Trouble {
 
 fn Context.guessed_entry(self, row: Row, guess: guessing.Guess) -> Entry fails Trouble {
   cells = guessed_values.cells_of(guess)
+
+  // A zone file's rows never start with a type and then a name.
+  if guess.is_kind_first {
+    return Entry {
+      record: cells.record(Origin { name: @domain }, @domain),
+      row,
+      cells,
+      is_guessed: true,
+    }
+  }
+
   var record = cells.record(@origin, @domain)
   if record.ttl is none { record.ttl = @default_ttl }
   Entry { record, row, cells, is_guessed: true }

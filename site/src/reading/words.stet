@@ -28,6 +28,15 @@ pub fn parse_kind(written: Str) -> Kind? {
   }
 }
 
+// The fewest words that a value can have.
+pub table word_count(kind: Kind) -> Int {
+  :mx or :https        => 2
+  :caa or :sshfp       => 3
+  :srv or :tlsa or :ds => 4
+  :soa                 => 7
+  else                 => 1
+}
+
 pub table seconds_in(unit: Str) -> Int? {
   "" or "s" or "sec" or "second" or "seconds" => 1
   "m" or "min" or "mins" or "minute" or "minutes" => 60

@@ -1,0 +1,75 @@
+// Pastes in the shapes that well-known panels and tools give.
+import ../fixtures { domain }
+import ./paste
+
+fn read_back(lines: [Str]) -> List<Text> {
+  reading = paste.read(lines.join("\n"), domain)
+  listed = reading.records().map(record => {
+    ttl = if record.ttl is some(seconds) { "{seconds}" } else { "-" }
+    "{record.name} {ttl} {record.value.kind()} {record.value.for_panel()}"
+  })
+
+  listed + reading.unread.map(unread => "line {unread.row.first_line}: {unread.trouble.name}")
+}
+
+test "a registrar's table, whose SOA row is only a summary" {
+  expect read_back([
+    "\tType\tName\tData\tTTL\tDelete\tEdit",
+    "\tA\t@\t192.0.2.1\t600 seconds\t\t",
+    "\tSOA\t@\tPrimary nameserver: ns1.host.example.\t1 Hour\t\t",
+    "\tMX\t@\tmx.post.example. (Priority: 5)\t1/2 Hour\t\t",
+  ])
+    == [
+      "luna.example 600 A 192.0.2.1",
+      "luna.example 1800 MX 5 mx.post.example.",
+      "line 3: incomplete",
+    ]
+}
+
+test "a table with long names for types, and a redirect that isn't a record" {
+  expect read_back([
+    "Type\tHost\tValue\tTTL",
+    "CNAME Record\twww\tsites.example.\tAutomatic",
+    "URL Redirect Record\t@\thttp://www.luna.example/\t",
+    "MX Record\t@\tmx.post.example.\t10\t30 min",
+  ])
+    == [
+      "www.luna.example - CNAME sites.example.",
+      "luna.example 1800 MX 10 mx.post.example.",
+      "line 3: not_a_record",
+    ]
+}
+
+test "a cloud console's table" {
+  expect read_back([
+    "Record name\tType\tRouting policy\tAlias\tValue/Route traffic to\tTTL (seconds)",
+    "luna.example\tCAA\tSimple\tNo\t0 issue \"ca.example\"\t300",
+  ]) == [`luna.example 300 CAA 0 issue "ca.example"`]
+}
+
+test "an export with comments, and the output of dig" {
+  expect read_back([
+    ";; A Records",
+    "luna.example.\t1\tIN\tA\t192.0.2.1 ; cf_tags=cf-proxied:true",
+    ";luna.example.\t\tIN\tMX",
+    "luna.example.\t\t299\tIN\tMX\t10 mx.post.example.",
+  ]) == ["luna.example 1 A 192.0.2.1", "luna.example 299 MX 10 mx.post.example."]
+}
+
+test "a name server's dump, which starts at the root" {
+  expect read_back([
+    "$ORIGIN .",
+    "luna.example A 192.0.2.1",
+    "$ORIGIN luna.example.",
+    "www CNAME @",
+  ]) == ["luna.example - A 192.0.2.1", "www.luna.example - CNAME luna.example."]
+}
+
+test "a panel's rows below a zone file aren't held to its rule about dots" {
+  expect read_back(["$ORIGIN luna.example.", "CNAME www sites.example"])
+    == ["www.luna.example - CNAME sites.example."]
+}
+
+test "a key that a panel cut short inside its quotes" {
+  expect read_back([`TXT k "v=DKIM1; p=MIIBIjAN..."`]) == ["line 1: cut_short"]
+}
