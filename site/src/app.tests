@@ -29,6 +29,8 @@ test "mail only moves when that's chosen, and only for that domain" {
   expect tab.is_checked("Stays where it is")
   tab.click("Moves there too")
   expect headline(tab) == "Mail moves to the new server too, as you asked."
+  tab.type("Pasted records", "A @ 203.0.113.10\nMX @ 0 mx.post.example\nCNAME mail @")
+  expect headline(tab) == "Mail isn't delivered to the old server, so it stays where it is."
   tab.type("Domain", "other.example")
   expect tab.is_checked("Stays where it is")
 }

@@ -3,6 +3,7 @@ import ../dns/lookup
 import ../dns/names
 import ../dns/records { Record }
 import ../moving/mail
+import ../moving/move
 import ../moving/plan { Plan }
 import ../reading/keys
 import ./verdict
@@ -24,10 +25,19 @@ pub fn as_text(plan: Plan) -> Text {
 }
 
 fn old_hosting(plan: Plan) -> Advice? {
-  if not verdict.has_mail_on_old_server(plan.after(), plan) { return none }
+  (after, old_server) = (plan.after(), plan.move.from)
+  left = move.host_names(after).filter(name => old_server.is_among(lookup.destination(after, name)))
+  if mail.is_delivered_to(old_server, after, plan.move.domain) {
+    return Advice {
+      title: "Don't cancel the old hosting",
+      detail: "Mail is still delivered to {old_server.text()}.",
+    }
+  }
+
+  if left.is_empty() { return none }
   Advice {
-    title: "Don't cancel the old hosting",
-    detail: "Mail still relies on {plan.move.from.text()}.",
+    title: "Some names stay on the old server",
+    detail: "Before you cancel it, see that nobody uses {left.join(", ")}.",
   }
 }
 
@@ -78,10 +88,11 @@ fn about_record(record: Record, plan: Plan) -> Advice? {
       detail: "It's shorter than its own first bytes say. It's been kept as it was pasted, so copy it again.",
     }
     :text(text) if text.lower_ascii().starts_with("v=spf1") => about_spf(record.name, text, plan)
-    :mail(_, host) if is_missing(host, plan) => Advice {
-      title: "{host} has no address in the paste",
-      detail: "Mail is sent there, so look for a record that's missing.",
-    }
+    :mail(_, host) | :alias(host)
+      if not record.name.starts_with("_") and is_missing(host, plan) => Advice {
+        title: "{host} has no address in the paste",
+        detail: "The {record.value.kind()} record of {record.name} points there, so look for a record that's missing.",
+      }
     :other("CAA", _)
       if record == plan.before().first_where(r => r.value.kind() == "CAA") => Advice {
         title: "CAA records limit who may issue certificates",

@@ -44,3 +44,6 @@ test "a new ALIAS record is pointed out" {
   expect titles([a("@", old_ip), mx("@", 0, "post.example.")], wanted)
     == ["luna.example needs an ALIAS record"]
 }
+
+expect titles_with(cname("mail", "@")) == ["Some names stay on the old server"]
+expect titles_with(cname("shop", "lost")) == ["lost.luna.example has no address in the paste"]

@@ -55,17 +55,10 @@ fn use_text(use: Use) -> Text {
 }
 
 // What would be dragged along if the website were switched with no thought for mail.
-pub fn at_risk(plan: Plan) -> List<Use> {
+fn at_risk(plan: Plan) -> List<Use> {
   careless = planner.careless(plan.before(), plan.move)
   mail.uses(plan.before(), plan.move.domain)
     .filter(use => { not mail.is_kept(use, plan.before(), careless, plan.move) })
-}
-
-// Whether any mail, or any mail app, is sent to the old server.
-pub fn has_mail_on_old_server(records: [Record], plan: Plan) -> Bool {
-  mail.uses(records, plan.move.domain).any(use => {
-    mail.routes(records, use).any(route => plan.move.from.is_among(route.destination))
-  })
 }
 
 fn of_plan(plan: Plan) -> Verdict {
@@ -78,14 +71,7 @@ fn of_plan(plan: Plan) -> Verdict {
     }
   }
 
-  if plan.move.takes_mail and has_mail_on_old_server(plan.before(), plan) {
-    return Verdict {
-      tone: :caught,
-      headline: "Mail moves to the new server too, as you asked.",
-      detail: "Whatever mail uses on the old server goes to {plan.move.to.text()}. Its mailboxes have to be there first.",
-    }
-  }
-
+  if plan.move.takes_mail { return of_mail_move(plan) }
   first = at_risk(plan).first() else return Verdict {
     tone: :clear,
     headline: "Mail doesn't depend on anything that's moving.",
@@ -96,6 +82,22 @@ fn of_plan(plan: Plan) -> Verdict {
     tone: :caught,
     headline: "Caught: {use_text(first)} depends on a name that's about to move.",
     detail: "This plan separates them first, so mail arrives where it does today, after every step.",
+  }
+}
+
+fn of_mail_move(plan: Plan) -> Verdict {
+  if not mail.is_delivered_to(plan.move.from, plan.before(), plan.move.domain) {
+    return Verdict {
+      tone: :clear,
+      headline: "Mail isn't delivered to the old server, so it stays where it is.",
+      detail: "Only what leads to the old server can move. That includes any leftover names, such as webmail.",
+    }
+  }
+
+  Verdict {
+    tone: :caught,
+    headline: "Mail moves to the new server too, as you asked.",
+    detail: "What's delivered to the old server will go to {plan.move.to.text()}. Its mailboxes have to be there first.",
   }
 }
 

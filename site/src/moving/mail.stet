@@ -4,6 +4,7 @@ import ../dns/names { Name }
 import ../dns/records { Record }
 import ./delivery
 import ./move { Move }
+import ./servers { Server }
 
 // A name that mail depends on.
 pub type Use =
@@ -106,6 +107,13 @@ pub fn routes(records: [Record], use: Use) -> List<Route> {
     }
     :app(name) => [route_to(name, records)]
   }
+}
+
+// Whether a server holds any of the domain's mailboxes.
+pub fn is_delivered_to(server: Server, records: [Record], domain: Name) -> Bool {
+  uses(records, domain).any(use => {
+    use is :mailboxes(_) and routes(records, use).any(route => server.is_among(route.destination))
+  })
 }
 
 // A route may change its host's name, but only an explicit move may change where it ends.

@@ -1,5 +1,6 @@
 // Proposes the steps of a move. The records must have no alias loops or conflicts.
 import ../dns/records { Record }
+import ./mail
 import ./mail_hosts
 import ./move { Move }
 import ./pointing
@@ -42,8 +43,9 @@ pub fn propose(records: [Record], wanted: Move) -> List<Step> {
   switches.switch_what_moves(wanted)
   if wanted.takes_mail { switches.secure_mail(wanted) }
 
+  moves_mailboxes = wanted.takes_mail and mail.is_delivered_to(wanted.from, records, wanted.domain)
   timing.schedule(
-    safeguards.steps, safeguards.records, switches.steps, switches.records, wanted.takes_mail,
+    safeguards.steps, safeguards.records, switches.steps, switches.records, moves_mailboxes,
   )
 }
 

@@ -25,9 +25,10 @@ fn outdated_by(step: Step, records: [Record]) -> List<Ttl?> {
   }
 }
 
+// Some exports write a TTL of 1 to mean "automatic", so no wait is shorter than five minutes.
 fn wait_for(ttls: [Ttl?]) -> Task? {
   longest = try ttls.map(ttl => ttl else assumed_ttl).max()
-  :wait(longest, is_assumed: not ttls.has(Ttl(longest)))
+  :wait(max(longest, short_ttl), is_assumed: not ttls.has(Ttl(longest)))
 }
 
 // `ready` has the records after the safeguards, and `done` has them after the switches too.
@@ -36,7 +37,7 @@ pub fn schedule(
   ready: [Record],
   switches: [Step],
   done: [Record],
-  takes_mail: Bool,
+  moves_mailboxes: Bool,
 ) -> List<Step> {
   to_lower = ready.filter(r => is_long(r) and switches.any(step => step.removed.has(r)))
   to_restore = done.filter(r => is_long(r) and switches.any(step => step.added.has(r)))
@@ -49,7 +50,7 @@ pub fn schedule(
 
   if wait_for(cached) is some(task) { all.push(Step { task }) }
   all.push(Step { task: :prepare_site })
-  if takes_mail { all.push(Step { task: :prepare_mailboxes }) }
+  if moves_mailboxes { all.push(Step { task: :prepare_mailboxes }) }
   for step in switches {
     all.push(Step {
       ..step,

@@ -51,3 +51,13 @@ test "the wait outlasts a wildcard alias that used to answer for the mail host" 
   ]
   expect tasks_for(zone, ["@", "*"]).has(:wait(9000, false))
 }
+
+test "a wait is never shorter than five minutes" {
+  expect tasks_for([lasting(a("@", old_ip), 1), lasting(mx("@", 0, "@"), 1)]).has(:wait(300, false))
+}
+
+test "mailboxes are only prepared if there are some to move" {
+  (host, is_needed) = each(("@", true), ("post.example.", false))
+  proposed = planner.propose([a("@", old_ip), mx("@", 0, host)], move_of(["@"], takes_mail: true))
+  expect proposed.any(step => step.task == :prepare_mailboxes) == is_needed
+}

@@ -66,3 +66,12 @@ test "a loop or a conflict takes every export away" {
     }
   }
 }
+
+test "a domain of 300 records is planned" {
+  set_time_limit(120s)
+  extra = List.filled_by(99, i => "a{i} A 203.0.113.10\nc{i} CNAME a{i}\nt{i} TXT \"note {i}\"\n")
+  tab = open_with(shared_host + extra.join(""), "Checklist")
+
+  // Two steps are for mail, a hundred are switches, and five are the usual ones around them.
+  expect tab.texts(css(".tally")) == ["0 of 107 steps done. Take them in order."]
+}
