@@ -136,8 +136,11 @@ pub fn is_kept(use: Use, before: [Record], after: [Record], move: Move) -> Bool 
     and are.all(now => were.any(was => may_become(was, now, move)))
 }
 
-pub fn is_all_kept(before: [Record], after: [Record], move: Move) -> Bool {
-  claim if result { delivery.is_safe(before, after, move) }
+pub fn is_always_kept(before: [Record], stages: [List<Record>], move: Move) -> Bool {
+  claim if result {
+    every stage in stages { delivery.is_safe(before, stage, move) }
+  }
 
-  uses(before, move.domain).all(use => is_kept(use, before, after, move))
+  watched = uses(before, move.domain)
+  stages.all(stage => watched.all(use => is_kept(use, before, stage, move)))
 }

@@ -17,7 +17,7 @@ pub type Plan {
   claim @stages.size == @steps.size + 1
   claim every i in 0..@steps.size { @stages[i + 1] == @steps[i].applied_to(@stages[i]) }
   // Mail is safe wherever the checklist is left off, and not only at its end.
-  claim every stage in @stages { mail.is_all_kept(@stages[0], stage, @move) }
+  claim mail.is_always_kept(@stages[0], @stages, @move)
   claim every stage in @stages { delivery.is_safe(@stages[0], stage, @move) }
   claim aliases.are_sound(@stages[0], @move.domain)
   claim aliases.are_sound(@stages[@steps.size], @move.domain)
@@ -47,11 +47,18 @@ spec fn same_texts(before: [Record], after: [Record]) -> Bool {
   }
 }
 
-fn keeps_texts(before: [Record], after: [Record]) -> Bool {
-  claim result == same_texts(before, after)
+fn texts_in(records: [Record]) -> List<Record> {
+  claim every record: Record {
+    result.has(record) == (records.has(record) and record.value is :text(_))
+  }
 
-  before.all(record => record.value is not :text(_) or after.has(record))
-    and after.all(record => record.value is not :text(_) or before.has(record))
+  records.filter(record => record.value is :text(_))
+}
+
+fn keeps_texts(before: [Record], after: [Record]) -> Bool {
+  claim if result { same_texts(before, after) }
+
+  texts_in(before) == texts_in(after)
 }
 
 // Gives none if the steps would break any of a Plan's claims.
@@ -65,6 +72,7 @@ pub fn check(records: [Record], wanted: Move, proposed: [Step]) -> Plan? {
   is_safe = aliases.faults(before, wanted.domain).is_empty()
     and aliases.faults(after, wanted.domain).is_empty()
     and has_arrived(before, after, wanted)
-    and stages.all(stage => keeps_texts(before, stage) and mail.is_all_kept(before, stage, wanted))
+    and stages.all(stage => keeps_texts(before, stage))
+    and mail.is_always_kept(before, stages, wanted)
   if is_safe { Plan { move: wanted, steps: proposed, stages } } else { none }
 }
