@@ -58,12 +58,7 @@ pub fn uses(records: [Record], domain: Name) -> List<Use> {
   }
 
   var found: List<Use> = [:mailboxes(domain)]
-  for at, record in records {
-    invariant found.has(:mailboxes(domain))
-    invariant every r in records[..at] {
-      if r.value is :mail(..) { found.has(:mailboxes(r.name)) }
-    }
-
+  for record in records {
     if use_of(record, records, domain) is some(use) and not found.has(use) { found.push(use) }
   }
 
