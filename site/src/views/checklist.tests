@@ -49,6 +49,18 @@ test "steps are ticked in order, and unticking one unticks those after it" {
   expect not tab.is_checked(box(3)) and tab.is_disabled(box(3))
 }
 
+test "the wait says when it ends, counting from the step before it" {
+  set_time_limit(120s)
+  tab = open_checklist()
+  tab.click(box(1))
+  tab.click(box(2))
+
+  // The tests' clock starts at 9:00 AM.
+  wait(30m)
+  tab.click(box(3))
+  expect tab.texts(css(".until"))[0].contains("1:30")
+}
+
 test "cutting the wait short takes a second thought" {
   set_time_limit(120s)
   tab = open_checklist()

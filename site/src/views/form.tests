@@ -1,4 +1,6 @@
 import test_tabs { css, open_tab }
+import ../job/examples { Example }
+import ../job/survey
 import ./pages { paste_records }
 
 with test_tabs
@@ -24,4 +26,11 @@ test "a file is added below what's been pasted, unless it isn't text" {
   tab.drop_files("Pasted records", ["mail.csv", "logo.png"])
   expect tab.is_visible("That isn't a text file. Try a CSV export or a zone file.")
   expect tab.value("Pasted records") == "A @ 203.0.113.10\n\nMX,@,0 mail"
+}
+
+test "the rows that block the export are highlighted from end to end" {
+  job = Example.bakery.job()
+  marks = marks_for(survey.of(job), job.paste)
+  expect marks.map(mark => "{mark.line}: {mark.start}-{mark.end}")
+    == ["1: 0-29", "7: 0-19", "8: 0-42", "9: 0-22", "10: 0-23"]
 }
