@@ -37,9 +37,10 @@ moves of small, tangled domains, which a separate model of a name server also ju
 - Checked on every plan, in the same way: mail apps' names such as `imap`, mail's SRV records, and
   aliases that share an MX record. So is that each ticked name ends at the new server, and that the
   other names lead where they did.
-- Only tested: finding those names, matching wildcards, finding a name's MX records, telling which
-  server a destination is, and the length of the wait. The claims rely on the same code for the
-  middle three. That mail leaves the old server entirely when it's moved is also only tested.
+- Only tested, though the claims rely on it: working out a name's destination and its MX records,
+  wildcards included, and telling which server a destination is.
+- Only tested: finding mail apps' names, the length of the wait, and that mail leaves the old server
+  entirely when it's moved.
 
 **Alias loops, and aliases that conflict with other records, block export.**
 - Proved: there's no plan unless the pasted records and the final ones are free of both. A CNAME
@@ -54,7 +55,8 @@ moves of small, tangled domains, which a separate model of a name server also ju
 - Only tested: finding a value in its row, rejoining one that runs over lines, and putting it in
   the file and on the clipboard.
 
-The rest of the reading, the advice and everything that's drawn are only tested.
+The rest of the reading, the advice and everything that's drawn are only tested. The tests' pastes
+were written by hand in the shapes that panels use, and weren't captured from real ones.
 
 ## Where the brief is silent
 

@@ -73,7 +73,16 @@
 .stops .unused { border-style: dashed; background: none; color: var(--muted-foreground) }
 .stops :global(svg) { flex: none; width: 1.3rem; height: 1.3rem }
 .stops div { display: grid; min-width: 0 }
-.stops code { max-height: 2.6em; overflow: hidden; font-size: 0.75rem; line-height: 1.3; overflow-wrap: anywhere }
+
+.stops code {
+  display: -webkit-box;
+  -webkit-box-orient: vertical;
+  -webkit-line-clamp: 2;
+  overflow: hidden;
+  font-size: 0.75rem;
+  line-height: 1.3;
+  overflow-wrap: anywhere;
+}
 
 @media (prefers-reduced-motion: no-preference) {
   .wires path { transition: d 0.5s ease-in-out, stroke 0.5s }
