@@ -57,3 +57,127 @@ test "a key goes on to the next line, but not past its end" {
   expect read_back([panel, row_of("k._domainkey", [key[..200], key[200..], "MS=ms12345678"])])
     == ["unread 4-6"]
 }
+
+// What follows draws lines of text, and pastes them in every layout that can hold several lines.
+
+// Some of these look like a record, a button, a comment or a bracket to a careless reader.
+const phrases = [
+  spf,
+  verification,
+  "a mx",
+  "MX 10 mail",
+  "Edit",
+  "abc",
+  `say "hi"; (x`,
+  "y) z, 1",
+  `back\`,
+]
+
+type Phrase = u8 where it < 9
+type NearLimit = Int where 254 <= it <= 256
+type Cut = Int where 0 < it < 392
+type Part = phrase(Phrase) | long(size: NearLimit, has_escapes: Bool) | key(Cut)
+type Parts = List<Part> where 1 <= it.size <= 3
+
+// One line's text, and whether the ticket lets it go on to the next line without any brackets.
+data Piece { text: Text, goes_on: Bool }
+
+fn whole(text: Text) -> Piece { Piece { goes_on: text.size == 255, text } }
+
+fn pieces_of(part: Part) -> List<Piece> {
+  match part {
+    :phrase(pick) => [whole(phrases[pick])]
+    :long(size, has_escapes) => {
+      start = if has_escapes { `é"\;` } else { "" }
+      [whole(start + "x".repeat(size - start.size))]
+    }
+    :key(cut) => [
+      Piece { text: "v=DKIM1; p={dkim_key()[..cut]}", goes_on: true },
+      whole(dkim_key()[cut..]),
+    ]
+  }
+}
+
+fn quoted(text: Str) -> Text {
+  "\"{text.replace(`\`, `\\`).replace(`"`, `\"`).replace("é", `\195\169`)}\""
+}
+
+fn csv_cell(text: Str) -> Text { "\"{text.replace(`"`, `""`)}\"" }
+
+type Layout =
+  | tabs
+  | gaps
+  | bars
+  | no_header
+  | type_first
+  | spreadsheet
+  | stacked
+  | stacked_with_buttons
+  | table_with_brackets
+  | zone_file
+  | zone_with_comments
+  | brackets
+  | brackets_apart
+  | bracket_left_open
+
+// Gives a header, which may be blank, and a TXT row for k.
+fn written(layout: Layout, texts: [Text]) -> (Text, Text) {
+  pieces = texts.map(text => quoted(text))
+  lines = pieces.join("\n")
+  commented = pieces.join(" ; a 12\" pizza :)\n\t")
+  match layout {
+    :tabs => ("Name\tType\tValue\tTTL", "k\tTXT\t{lines}\t300")
+    :gaps => ("Name  Type  Value  TTL", "k  TXT  {pieces.join("\n        ")}  300")
+    :bars => ("| Name | Type | Value | TTL |", "| k | TXT | {lines} | 300 |")
+    :no_header => ("", "k\tTXT\t{lines}\t300")
+    :type_first => ("", "TXT k {lines} 300")
+    :spreadsheet => ("Name\tType\tValue\tTTL", "k\tTXT\t{csv_cell(lines)}\t300")
+    :stacked => ("Type\nName\nValue\nTTL", "TXT\nk\n{lines}\n300")
+    :stacked_with_buttons => ("Name\nTTL\nType\nValue\nActions", "k\n300\nTXT\n{lines}\nEdit")
+    :table_with_brackets => ("Name\tType\tValue\tTTL", "k\tTXT\t( {lines} )\t300")
+    :zone_file => ("", "k 300 IN TXT {pieces.join("\n  ")}")
+    :zone_with_comments => ("", "k 300 IN TXT {commented}")
+    :brackets => ("", "k 300 IN TXT ( {commented} )")
+    :brackets_apart => ("", "k 300 IN TXT (\n{lines}\n)")
+    :bracket_left_open => ("", "k 300 IN TXT ( {lines}")
+  }
+}
+
+// The row gives all of its text in one record, or else it's unread from end to end. Either way,
+// the row below it is read.
+fn expect_all_or_nothing(header: Str, row: Str, pieces: [Piece], is_bracketed: Bool) {
+  first = header.count("\n") + 2
+  found = read_back([header, row, "below\tTXT\t\"x\""])
+  if is_bracketed or pieces[..pieces.size - 1].all(piece => piece.goes_on) {
+    expect found == [pieces.map(piece => piece.text).join(""), "x"]
+  } else {
+    expect found == ["x", "unread {first}-{first + row.count("\n")}"]
+  }
+}
+
+test "quoted lines are joined just where they can only be one value" (parts: Parts) {
+  pieces = parts.flat_map(pieces_of)
+  layout = Layout.all[each(0..Layout.all.size)]
+  (header, row) = written(layout, pieces.map(piece => piece.text))
+  expect_all_or_nothing(header, row, pieces, layout is :brackets | :brackets_apart)
+}
+
+test "a CSV cell's lines are joined just where they can only be one value" (parts: Parts) {
+  pieces = parts.flat_map(pieces_of)
+  cell = csv_cell(
+    each(
+      pieces.map(piece => piece.text).join("\n"),
+      pieces.map(piece => quoted(piece.text)).join("\n"),
+      quoted(pieces.map(piece => piece.text).join("\n")),
+    )
+  )
+
+  (header, row) = each(
+    ("Name,Type,Value,TTL", "k,TXT,{cell},300"),
+    ("Value;Type;Name", "{cell};TXT;k"),
+    (`"Name","Type","Value","Note"`, "\"k\",\"TXT\",{cell},\"two\nlines\""),
+    ("", "k,300,TXT,{cell}"),
+  )
+
+  expect_all_or_nothing(header, row, pieces, false)
+}
