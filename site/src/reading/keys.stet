@@ -4,7 +4,7 @@ import codec
 
 const base64 = ascii_set_where(c => c is 'a'..='z' | 'A'..='Z' | '0'..='9' | '+' | '/' | '=')
 
-pub fn is_key_text(text: Str) -> Bool {
+fn is_key_text(text: Str) -> Bool {
   not text.is_empty() and text.bytes.all(byte => base64.has(byte))
 }
 
@@ -28,4 +28,22 @@ pub fn is_unfinished(text: Str) -> Bool {
   }
 
   false
+}
+
+const padding = ascii_set("=")
+
+// An Ed25519 key doesn't give its length, since it's always 32 bytes.
+const ed25519_size = 43
+
+// Whether a key begins in `before`, and `after` is more of it, up to any semicolon.
+pub fn goes_on(before: Str, after: Str) -> Bool {
+  (tags, some(start)) = before.cut_last_text("p=") else return false
+  is_tag = tags.bytes.last() is none | some(';' | ' ' | '\t')
+  more = after.cut(';').0.trim_end()
+  if not is_tag or not is_key_text(start) or not is_key_text(more) { return false }
+
+  key = start + more
+  size = if tags.contains("k=ed25519") { ed25519_size } else { full_size(key) else return false }
+  digits = key.trim_end_chars(padding)
+  not digits.has('=') and digits.size <= size and key.size <= size.ceil_div(4) * 4
 }

@@ -96,6 +96,8 @@ test "spaces at a wrap inside quotes are kept" {
 
 test "a line is only joined to a value that needs it" {
   expect unread_in(["TXT k v=DKIM1; p={dkim_key()}", "Nameservers"]) == [(2, Trouble.not_a_record)]
+  expect unread_in(["TXT k v=DKIM1; p={dkim_key()[..200]}", "MS=ms12345678"])
+    == [(2, Trouble.not_a_record)]
   expect unread_in([`TXT @ a 12" pizza (large`, "Nameservers"]) == [(2, Trouble.not_a_record)]
   expect unread_in([`TXT @ "open`, `TXT @ "next"`]) == [(1, Trouble.bad_quotes)]
   expect records_in([`TXT @ "one"`, `TXT @ "two"`]) == [txt("@", "one"), txt("@", "two")]

@@ -49,10 +49,7 @@ fn continued(row: Row, line: Str) -> Text? {
   }
 
   if so_far.ends_with("\"") and next.starts_with("\"") { return "{so_far} {next}" }
-  if keys.is_unfinished(so_far) and keys.is_key_text(next.cut_in(key_enders).0) {
-    return so_far + next
-  }
-
+  if keys.goes_on(so_far, next.cut_in(key_enders).0) { return so_far + next }
   if labels.any(label => next.starts_with(label)) { return "{so_far} {next}" }
   none
 }
