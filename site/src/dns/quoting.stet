@@ -66,6 +66,19 @@ pub fn unquote(written: [u8]) -> List<u8>? {
   if place == :between { value } else { none }
 }
 
+// Reads what `unquote` does, but keeps the pieces apart.
+pub fn pieces(written: [u8]) -> List<List<u8>>? {
+  var place = Place.between, found = List<List<u8>>(), piece = List<u8>()
+  for byte in written {
+    (next, completed) = advance(place, byte)
+    if completed is some(value_byte) { piece.push(value_byte) }
+    if place == :inside and next == :between { found.push(replace(edit piece, [])) }
+    place = next
+  }
+
+  if place == :between { found } else { none }
+}
+
 // Bytes outside printable ASCII are written as numbers, so a piece can end inside a character.
 fn write_byte(edit written: Text, byte: u8) {
   spec before = progress(old written.bytes)

@@ -8,6 +8,11 @@ test "a damaged value is refused" {
   expect unquoted(each(`"open`, `"a" b`, `"a\"`, `"\256"`, `"\999"`, `"\12"`)) is none
 }
 
+test "pieces are told apart, with or without a space between them" {
+  expect pieces(`"a b""\195\169" ""`)?.map(piece => Text(piece.utf8_lossy())) == ["a b", "é", ""]
+  expect pieces(each(`"open`, `"a" b`)) is none
+}
+
 expect quote(`say "ciao" \ café`) == `"say \"ciao\" \\ caf\195\169"`
 expect quote("") == `""`
 

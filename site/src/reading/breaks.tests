@@ -2,12 +2,15 @@
 import ../fixtures { dkim_key, domain }
 import ./paste
 
-// Gives each text record, and then the lines of each unread row.
+// Gives each text record, and then the lines of each row that could be one value or several. Any
+// other unread row is given by its trouble.
 fn read_back(lines: [Str]) -> List<Text> {
   reading = paste.read(lines.join("\n"), domain)
   texts = reading.records().filter(record => record.value is :text(_))
-  texts.map(record => record.value.for_panel())
-    + reading.unread.map(unread => "unread {unread.row.first_line}-{unread.row.last_line}")
+  texts.map(record => record.value.for_panel()) + reading.unread.map(unread => {
+    why = if unread.trouble == :one_or_several { "unread" } else { unread.trouble.name }
+    "{why} {unread.row.first_line}-{unread.row.last_line}"
+  })
 }
 
 const panel = "Record name\tType\tValue\tTTL\nluna.example\tA\t203.0.113.10\t300\nluna.example\tMX\t10 mx.post.example\t300"
@@ -56,6 +59,46 @@ test "a key goes on to the next line, but not past its end" {
   expect read_back([panel, row_of("k._domainkey", [key[..200], key[200..]])]) == [key]
   expect read_back([panel, row_of("k._domainkey", [key[..200], key[200..], "MS=ms12345678"])])
     == ["unread 4-6"]
+}
+
+test "only the piece just before a break counts towards the 255 bytes" {
+  (start, end, full) = ("a".repeat(100), "b".repeat(155), "c".repeat(255))
+  gap = each("", " ")
+  expect read_back(["@ TXT \"{start}\"{gap}\"{end}\"", `"d"`]) == ["unread 1-2"]
+  expect read_back(["@ TXT \"{start}\"{gap}\"{full}\"", `"d"`]) == ["{start}{full}d"]
+}
+
+test "a break just before a key, or just after it, isn't partway through it" {
+  value = "v=DKIM1; p={dkim_key()}; t=s"
+  cut = each(9, 11, 403)
+  expect read_back([panel, row_of("k", [value[..cut], value[cut..]])]) == ["unread 4-5"]
+}
+
+test "a key that has lost its outer quotes follows the same rule" {
+  (start, end) = ("v=DKIM1; p={dkim_key()[..100]}", dkim_key()[100..])
+  header = each("Type\tName\tValue", "Type\tName\tValue\tTTL", "")
+  expect read_back([header, "TXT\tk\t{start}\"", "\"{end}"]) == [start + end]
+  expect read_back([header, "TXT\tk\t{start}{end}\"", `"MS=ms12345678`]) == ["unread 2-3"]
+}
+
+test "a line that wraps inside open quotes is joined" {
+  header = each("Type\tName\tValue", "")
+  expect read_back([header, "TXT\t@\t\"one ", `two"`]) == ["one two"]
+  expect read_back([header, "TXT\t@\t" + `"say \"hi\"`, `"`]) == [`say "hi"`]
+  expect read_back([`@ TXT ( "one`, `two"`, `"three" )`]) == ["onetwothree"]
+}
+
+test "text without quotes doesn't take in a line because of a bracket, a label or a quote" {
+  header = each("Type\tName\tValue", "")
+  lines = each("(one\ntwo)", "one\nTarget: two", "say \"one\"\n\"two\"", "{"a".repeat(254)}\"\n\"b")
+  expect read_back([header, "TXT\t@\t{lines}"]) == ["unread 2-3"]
+}
+
+test "a piece isn't lost to a comment, or to a column that isn't used" {
+  expect read_back([`TXT @ 60 "one" ; "note"`, `"two"`]) == ["unread 1-2"]
+  expect read_back([`@ TXT ( ; 12" pizza :)`, `"one" ; 9"`, `"two" )`]) == ["onetwo"]
+  expect read_back(["Name\tType\tValue\tActions", "@\tTXT\t( \"one\"", "\t\"two\" )"])
+    == ["unread 2-3"]
 }
 
 // What follows draws lines of text, and pastes them in every layout that can hold several lines.

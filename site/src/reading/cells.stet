@@ -3,6 +3,7 @@ import addr
 import ../dns/names { Name, Origin }
 import ../dns/quoting
 import ../dns/records { Record, Value }
+import ./breaks
 import ./quotes
 import ./words { Kind }
 
@@ -32,6 +33,7 @@ pub table Trouble | reason: Str {
   curly_quotes    | "Its quotes are curly, so a word processor has changed the text."
   cut_short       | "The panel cut this value short. Copy it from the record's edit form."
   unclear_end     | "It's unclear where the text starts or ends. Put it in quotes, or paste the header row."
+  one_or_several  | "This could be one value or several. Use a row for each value, or put the pieces of one value on one line."
 }
 
 fn is_cut_short(text: Str) -> Bool { text.ends_with("…") or text.ends_with("...") }
@@ -116,8 +118,13 @@ fn Cells.parse_service(self, origin: Origin) -> Value fails Trouble {
 }
 
 // Text that doesn't start with a quote is taken exactly as it stands, backslashes and all.
-pub fn parse_text(written: Str) -> Text fails Trouble {
-  if written.starts_with("“") { fail Trouble.curly_quotes }
+pub fn parse_text(pasted: Str) -> Text fails Trouble {
+  if pasted.starts_with("“") { fail Trouble.curly_quotes }
+  written = if pasted.has('\n') {
+    breaks.rejoin(pasted) else fail Trouble.one_or_several
+  } else {
+    Text(pasted)
+  }
 
   // Some panels drop a key's outer quotes, but keep those between its pieces.
   if written.starts_with("v=DKIM1") { return written.replace(`" "`, "") }

@@ -37,12 +37,19 @@ pub fn Divider.split(self, line: Str) -> List<Text> {
     :spaces => line.words().list().map(word => Text(word))
   }
 
-  parts.map(cell => Text(unicode.trim(cell)))
+  parts.map(cell => trimmed(cell))
+}
+
+const blanks = ascii_set(" \t")
+
+// A line break is kept even at the edge of a cell, since it has to be judged.
+fn trimmed(cell: Str) -> Text {
+  if cell.has('\n') { cell.trim_chars(blanks) } else { unicode.trim(cell) }
 }
 
 fn split_csv(line: Str, separator: csv.Separator) -> List<Text> {
   rows = csv.rows(line, separator) catch _ { return [] }
-  rows.first() else []
+  if rows[..] is [row] { row } else { [] }
 }
 
 // A spreadsheet may copy a cell that has quotes in it inside another pair, with each one doubled.

@@ -61,6 +61,9 @@ fn is_filler(cell: Str) -> Bool { words.is_placeholder(cell) or words.is_clutter
 // Gives what's before, between and after the outermost quotes, if only a TTL is before them.
 fn quoted_part(rest: Str) -> (Str, Str, Str)? {
   text = quotes.without_comment(rest)
+
+  // A comment can't run on to another line.
+  if rest[text.size..].has('\n') { return none }
   (start, last) = (try text.bytes.find('"'), try text.bytes.find_last('"'))
   front = text[..start].trim().trim_suffix("(").trim()
   if not words.is_ttl(front) { return none }

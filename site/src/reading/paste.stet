@@ -5,6 +5,7 @@ import ../dns/records { Record, Ttl }
 import ./cells { Cells, Trouble }
 import ./guessed_values
 import ./guessing
+import ./quotes
 import ./rows { Row }
 import ./words
 
@@ -62,10 +63,9 @@ fn Context.entry_of(self, row: Row) -> Entry fails Trouble {
 }
 
 fn Context.guessed_entry(self, row: Row, guess: guessing.Guess) -> Entry fails Trouble {
-  cells = guessed_values.cells_of(guess)
-
   // A zone file's rows never start with a type and then a name.
   if guess.is_kind_first {
+    cells = guessed_values.cells_of(guess)
     return Entry {
       record: cells.record(Origin { name: @domain }, @domain),
       row,
@@ -74,6 +74,9 @@ fn Context.guessed_entry(self, row: Row, guess: guessing.Guess) -> Entry fails T
     }
   }
 
+  // A zone file's brackets say that their lines are one value.
+  cells =
+    guessed_values.cells_of(guessing.Guess { ..guess, rest: quotes.join_bracketed(guess.rest) })
   var record = cells.record(@origin, @domain)
   if record.ttl is none { record.ttl = @default_ttl }
   Entry { record, row, cells, is_guessed: true }
@@ -84,7 +87,8 @@ pub fn read(paste: Str, domain: Name) -> Reading {
   for row in rows.gather(paste) {
     if context.obey(row.text) { continue }
     entry = context.entry_of(row) catch trouble {
-      reading.unread.push(Unread { row, trouble })
+      // An unread row is shown on one line, and is left out by that text.
+      reading.unread.push(Unread { row: Row { ..row, text: row.text.replace("\n", " ") }, trouble })
       continue
     }
 

@@ -29,6 +29,14 @@ pub fn without_comment(row: Str) -> Str {
   row[..scan(row).0.first_where(at => row[at] == ';') else row.size]
 }
 
+// Puts a space for each line break that's between a pair of round brackets, and outside quotes.
+pub fn join_bracketed(row: Str) -> Text {
+  outside = scan(without_comment(row)).0
+  open = outside.first_where(at => row[at] == '(') else return row
+  close = outside.last_where(at => row[at] == ')' and at > open) else return row
+  row[..open] + split(row[open..close], '\n').join(" ") + row[close..]
+}
+
 pub fn split(row: Str, divider: u8) -> List<Text> {
   var parts = List<Text>(), start = 0
   for at in scan(row).0 {

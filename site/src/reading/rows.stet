@@ -7,18 +7,35 @@ import ./quotes
 import ./stacks
 import ./words
 
-// Lines count from 1. `header` is the latest one above the row.
+// Lines count from 1. `header` is the latest one above the row. A text record's row keeps each line
+// break that isn't plainly a wrap, for breaks.stet to judge once the value has been found.
 pub data Row { text: Text, first_line: Int, last_line: Int, header: Header? = none }
+
+const csv_dividers = [columns.Divider.commas, :semicolons]
 
 fn fits(line: Str, header: Header?) -> Bool {
   header is some(known) and known.cells_of(line) is not none
 }
 
-// Whether a row has a type where a record would, even if the rest of it is wrong.
+// A CSV row may start with a quote too, but it has a name, a type and a value.
+fn is_piece(line: Str) -> Bool {
+  line.trim().starts_with("\"") and csv_dividers.all(divider => divider.split(line).size < 3)
+}
+
+// Whether a row has a type where a record would, even if the rest of it is wrong. The "mx" in a
+// piece such as "v=spf1 mx -all" isn't one.
 fn starts_record(line: Str, header: Header?) -> Bool {
-  fits(line, header)
-    or not guessing.guesses(line, "@").is_empty()
+  if fits(line, header) { return true }
+  if is_piece(line) { return false }
+  not guessing.guesses(line, "@").is_empty()
     or not guessing.guesses(commas_to_tabs(line), "@").is_empty()
+}
+
+fn is_text(row: Row) -> Bool {
+  if row.header?.cells_of(row.text) is some(cells) { return cells.kind == :txt }
+  [row.text, commas_to_tabs(row.text)].any(text => {
+    guessing.guesses(text, "@").any(guess => guess.kind == :txt)
+  })
 }
 
 pub fn commas_to_tabs(line: Str) -> Text { columns.Divider.commas.split(line).join("\t") }
@@ -39,19 +56,33 @@ const labels = ["Priority:", "Weight:", "Port:", "Target:", "Destination:"]
 // Gives the row's text with the line added, if the line goes on from it.
 fn continued(row: Row, line: Str) -> Text? {
   if not starts_record(row.text, row.header) or starts_record(line, row.header) { return none }
-  (so_far, next) = (row.text.trim_end(), line.trim())
+  (so_far, next) = (uncommented(row).trim_end(), line.trim())
   if words.is_clutter(next) and not next.is_empty() { return none }
 
+  // A spreadsheet puts a whole cell in quotes, so pieces can meet even where a quote seems open.
+  is_open = quotes.has_open_quote(so_far)
+  is_between_pieces =
+    so_far.ends_with("\"") and is_piece(next) and not (is_open and so_far.ends_with(`\"`))
+
   // A line break inside quotes is only where the screen ran out, so spaces beside it are kept.
-  if quotes.has_open_quote(row.text) and opens_value(row.text, '"') { return row.text + line }
+  if is_open and not is_between_pieces and opens_value(so_far, '"') { return row.text + line }
+  line_break = if not next.is_empty() and is_text(row) { "\n" } else { " " }
   if quotes.has_open_bracket(so_far) and opens_value(so_far, '(') {
-    return "{quotes.without_comment(so_far)} {line}"
+    return quotes.without_comment(row.text.trim_end()) + line_break + line
   }
 
-  if so_far.ends_with("\"") and next.starts_with("\"") { return "{so_far} {next}" }
+  if is_between_pieces { return so_far + line_break + next }
   if keys.goes_on(so_far, next.cut_in(key_enders).0) { return so_far + next }
-  if labels.any(label => next.starts_with(label)) { return "{so_far} {next}" }
+  if labels.any(label => next.starts_with(label)) { return so_far + line_break + next }
   none
+}
+
+// In a table, or in text without quotes, a semicolon doesn't start a comment.
+fn uncommented(row: Row) -> Str {
+  front = quotes.without_comment(row.text)
+  if fits(row.text, row.header) or guessing.guesses(front, "@").is_empty() { return row.text }
+  is_quoted = (front.has('"') and opens_value(front, '"')) or front.trim_end().ends_with("(")
+  if is_quoted { front } else { row.text }
 }
 
 // Text without quotes may have a stray quote or bracket in it, which opens nothing.

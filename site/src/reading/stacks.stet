@@ -16,12 +16,25 @@ fn is_kind(line: Line) -> Bool {
   words.parse_kind(text) is not none and word == word.upper_ascii()
 }
 
+// Quoted pieces that follow one another are in the same cell.
+fn is_next_piece(cell: Str, line: Str) -> Bool {
+  cell.get(0) is some('"' | '(') and cell.ends_with("\"") and line.starts_with("\"")
+}
+
 // The lines from here on that could be cells. Blank lines between them are passed over.
 fn cells_in(lines: [Line], most: Int) -> List<Line> {
   var cells = List<Line>()
   for line in lines {
-    if cells.size == most or line.text.trim().has('\t') { break }
-    if not line.text.is_blank() { cells.push(line) }
+    text = line.text.trim()
+    if text.has('\t') { break }
+    if text.is_empty() { continue }
+    if cells.last() is some(above) and is_next_piece(above.text, text) {
+      cells[cells.size - 1] = Line { ..above, text: "{above.text}\n{text}", last: line.last }
+    } else if cells.size == most {
+      break
+    } else {
+      cells.push(Line { ..line, text })
+    }
   }
 
   cells
@@ -70,6 +83,6 @@ pub fn unstack(paste: Str) -> List<Line> {
 }
 
 fn joined(cells: [Line]) -> Line {
-  text = cells.map(cell => Text(cell.text.trim())).join("\t")
+  text = cells.map(cell => cell.text).join("\t")
   Line { text, first: cells[0].first, last: cells[cells.size - 1].last }
 }

@@ -10,8 +10,8 @@ test "each row is listed with what was done to it" {
     luna.example.,A,203.0.113.10
     www,CNAME,@
     book.luna.example,CNAME,tables.example
-    k TXT "caf"
-      "é"
+    k TXT ( "caf"
+      "é" )
     A @ 203.0.113.10
     """
   tab = open_with(paste, "As read")
