@@ -101,6 +101,29 @@ test "a piece isn't lost to a comment, or to a column that isn't used" {
     == ["unread 2-3"]
 }
 
+test "brackets, a blank line or a last empty one don't make a CSV cell one value" {
+  cell = each("(one\ntwo)", "( \"one\"\n\"two\" )")
+  expect read_back([each("Name,Type,Value", ""), "@,TXT,{csv_cell(cell)}"]) == ["unread 2-3"]
+  expect read_back([export, `@,TXT,"one`, "", `two",300`]) == ["unread 4-6"]
+  expect read_back([export, `@,TXT,"one`, `",300`]) == ["unread 4-5"]
+}
+
+test "a piece below a whole CSV row is part of it, but another CSV row isn't" {
+  expect read_back([export, `@,TXT,"one"`, `"two",300`]) == ["unread 4-5"]
+  expect read_back([`"@","TXT","one"`, `"@","URL","two"`]) == ["one", "not_a_record 2-2"]
+}
+
+test "a CSV cell that's never closed doesn't take the rows below it" {
+  expect read_back([export, `@,TXT,"one,300`, `@,TXT,"two",300`, `@,TXT,"three,300`])
+    == ["two", "not_a_record 4-4", "not_a_record 6-6"]
+}
+
+test "a CSV cell is mended by a row for each value, with or without a header" {
+  header = each("Name,Type,Value,TTL", "")
+  expect read_back([header, "@,TXT,\"{spf}\",300", "@,TXT,{verification},300"])
+    == [spf, verification]
+}
+
 // What follows draws lines of text, and pastes them in every layout that can hold several lines.
 
 // Some of these look like a record, a button, a comment or a bracket to a careless reader.

@@ -3,8 +3,9 @@
 import ../dns/names { Name, Origin }
 import ../dns/records { Record, Ttl }
 import ./cells { Cells, Trouble }
+import ./csv_rows
 import ./guessed_values
-import ./guessing
+import ./guessing { Guess }
 import ./quotes
 import ./rows { Row }
 import ./words
@@ -46,14 +47,28 @@ fn Context.entry_of(self, row: Row) -> Entry fails Trouble {
     return Entry { record, row, cells, is_guessed: false }
   }
 
+  // A CSV row that was whole on its first line has no cell for the piece on the next.
+  if row.text.cut('\n') is (first, some(_)) and csv_rows.is_text(first) {
+    fail Trouble.one_or_several
+  }
+
+  // The "mx" in `@,TXT,v=spf1 mx -all` isn't its type.
   var guesses = guessing.guesses(row.text, @name_above)
-  if guesses.is_empty() {
+  is_csv = guesses.is_empty() or (guesses[0].name.has(',') and csv_rows.is_text(row.text))
+  if is_csv {
     guesses = guessing.guesses(rows.commas_to_tabs(row.text), @name_above)
   }
 
   var first_trouble: Trouble? = none
   for guess in guesses {
-    return @guessed_entry(row, guess) catch trouble {
+    // A zone file's brackets say that their lines are one value.
+    rest = if is_csv or guess.is_kind_first {
+      guess.rest
+    } else {
+      quotes.join_bracketed(guess.rest)
+    }
+
+    return @guessed_entry(row, Guess { ..guess, rest }) catch trouble {
       first_trouble = first_trouble else trouble
       continue
     }
@@ -62,10 +77,11 @@ fn Context.entry_of(self, row: Row) -> Entry fails Trouble {
   fail first_trouble else Trouble.not_a_record
 }
 
-fn Context.guessed_entry(self, row: Row, guess: guessing.Guess) -> Entry fails Trouble {
+fn Context.guessed_entry(self, row: Row, guess: Guess) -> Entry fails Trouble {
+  cells = guessed_values.cells_of(guess)
+
   // A zone file's rows never start with a type and then a name.
   if guess.is_kind_first {
-    cells = guessed_values.cells_of(guess)
     return Entry {
       record: cells.record(Origin { name: @domain }, @domain),
       row,
@@ -74,9 +90,6 @@ fn Context.guessed_entry(self, row: Row, guess: guessing.Guess) -> Entry fails T
     }
   }
 
-  // A zone file's brackets say that their lines are one value.
-  cells =
-    guessed_values.cells_of(guessing.Guess { ..guess, rest: quotes.join_bracketed(guess.rest) })
   var record = cells.record(@origin, @domain)
   if record.ttl is none { record.ttl = @default_ttl }
   Entry { record, row, cells, is_guessed: true }

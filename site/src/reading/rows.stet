@@ -1,6 +1,7 @@
 // Gathers the lines of a paste into rows, since a long value may run over several.
 import unicode
 import ./columns { Header }
+import ./csv_rows
 import ./guessing
 import ./keys
 import ./quotes
@@ -11,15 +12,13 @@ import ./words
 // break that isn't plainly a wrap, for breaks.stet to judge once the value has been found.
 pub data Row { text: Text, first_line: Int, last_line: Int, header: Header? = none }
 
-const csv_dividers = [columns.Divider.commas, :semicolons]
-
 fn fits(line: Str, header: Header?) -> Bool {
   header is some(known) and known.cells_of(line) is not none
 }
 
-// A CSV row may start with a quote too, but it has a name, a type and a value.
+// A CSV row may start with a quote too.
 fn is_piece(line: Str) -> Bool {
-  line.trim().starts_with("\"") and csv_dividers.all(divider => divider.split(line).size < 3)
+  line.trim().starts_with("\"") and csv_rows.split(line) is none
 }
 
 // Whether a row has a type where a record would, even if the rest of it is wrong. The "mx" in a
@@ -33,9 +32,7 @@ fn starts_record(line: Str, header: Header?) -> Bool {
 
 fn is_text(row: Row) -> Bool {
   if row.header?.cells_of(row.text) is some(cells) { return cells.kind == :txt }
-  [row.text, commas_to_tabs(row.text)].any(text => {
-    guessing.guesses(text, "@").any(guess => guess.kind == :txt)
-  })
+  csv_rows.is_text(row.text) or guessing.guesses(row.text, "@").any(guess => guess.kind == :txt)
 }
 
 pub fn commas_to_tabs(line: Str) -> Text { columns.Divider.commas.split(line).join("\t") }
@@ -100,7 +97,7 @@ fn header_of(line: Str, current: Header?) -> Header? {
 
 pub fn gather(paste: Str) -> List<Row> {
   var rows = List<Row>(), header: Header? = none
-  for line in stacks.unstack(paste.trim_prefix("\u{FEFF}")) {
+  for line in csv_rows.gather(stacks.unstack(paste.trim_prefix("\u{FEFF}"))) {
     if rows.last() is some(above)
         and above.last_line + 1 == line.first
         and continued(above, line.text) is some(text) {
