@@ -12,6 +12,10 @@ import ./words
 // break that isn't plainly a wrap, for breaks.stet to judge once the value has been found.
 pub data Row { text: Text, first_line: Int, last_line: Int, header: Header? = none }
 
+pub fn Row.line_range(self) -> Text {
+  if @first_line == @last_line { "{@first_line}" } else { "{@first_line}–{@last_line}" }
+}
+
 fn fits(line: Str, header: Header?) -> Bool {
   header is some(known) and known.cells_of(line) is not none
 }

@@ -4,22 +4,13 @@ import extra/data_table
 import ../job/job { Job }
 import ../job/remarks
 import ../job/survey { Survey }
-import ../reading/rows { Row }
 
 data ReadRow { lines: Text, name: Text, kind: Text, value: Text, remarks: Text }
 pub ReadRow is fields.Fields
 
-fn line_range(row: Row) -> Text {
-  if row.first_line == row.last_line {
-    "{row.first_line}"
-  } else {
-    "{row.first_line}–{row.last_line}"
-  }
-}
-
 fn rows_of(survey: Survey) -> List<ReadRow> {
   survey.reading.entries.map(entry => ReadRow {
-    lines: line_range(entry.row),
+    lines: entry.row.line_range(),
     name: entry.record.name,
     kind: entry.record.value.kind(),
     value: entry.record.value.for_panel(),
@@ -56,7 +47,7 @@ pub view AsRead(edit job: Job, survey: Survey) {
   for row in @left_out key row.first_line {
     <div class="with-button left-out">
       <span>
-        "Line {line_range(row)} is left out: " <code class="record-value">{row.text}</code>
+        "Line {row.line_range()} is left out: " <code class="record-value">{row.text}</code>
       </span>
       <button
         class="small"

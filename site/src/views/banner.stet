@@ -19,6 +19,10 @@ pub fn lines_text(rows: [Row]) -> Text {
   if rows.size == 1 { "Line {numbers}" } else { "Lines {numbers}" }
 }
 
+fn span_text(row: Row) -> Text {
+  if row.first_line == row.last_line { "Line {row.first_line}" } else { "Lines {row.line_range()}" }
+}
+
 pub view Banner(edit job: Job, survey: Survey) {
   live said = verdict.of(survey.outcome)
 
@@ -36,7 +40,7 @@ view Mending(edit job: Job, survey: Survey) {
   <ul class="mending">
     for unread in survey.unread key unread.row.first_line {
       <li>
-        <strong>{lines_text([unread.row])}</strong>
+        <strong>{span_text(unread.row)}</strong>
         <div><p>{unread.trouble.reason}</p><code>{unread.row.text}</code></div>
         <button
           class="small"

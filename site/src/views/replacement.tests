@@ -75,3 +75,24 @@ test "a domain of 300 records is planned" {
   // Two steps are for mail, a hundred are switches, and five are the usual ones around them.
   expect tab.texts(css(".tally")) == ["0 of 107 steps done. Take them in order."]
 }
+
+test "a row that could be two text values takes every export away, until it's mended" {
+  set_time_limit(120s)
+  (spf, verification) = ("v=spf1 mx -all", "google-site-verification=abc123")
+  start = "Record name\tType\tValue\tTTL\nluna.example\tA\t203.0.113.10\t300\nluna.example\tMX\t10 mx.post.example\t300\nluna.example\tTXT\t\"{spf}\""
+  tab = open_with("{start}\n\"{verification}\"\t300", "As read")
+  expect tab.texts(css(".mending strong")) == ["Lines 4–5"]
+  expect tab.texts(css(".mending p")) == [
+    "This could be one value or several. Use a row for each value, or put the pieces of one value on one line.",
+  ]
+
+  expect tab.texts(css(".records td code")).chunks(4).map(row => row[2]) == ["A", "MX"]
+  tab.click("New records")
+  expect tab.count(css(".panel button")) == 0
+
+  paste_records(tab, "{start}\t300\nluna.example\tTXT\t\"{verification}\"\t300")
+  tab.click("New records")
+  expect tab.is_visible("New zone file")
+  expect tab.texts(css(".records td :is(code, .badge)")).chunks(5).map(row => row.join(" | "))[2..]
+    == ["@ | TXT | {spf} | 300 | Kept", "@ | TXT | {verification} | 300 | Kept"]
+}
