@@ -108,6 +108,12 @@ test "each row that isn't read is reported with its line" {
     == [(1, Trouble.not_a_record), (3, Trouble.bad_address), (4, Trouble.bad_mail)]
 }
 
+test "an indented row has the name of the row above, even if that one isn't read" {
+  unread = each("TXT \"one\"\n  \"two\"", `TXT "open`, "A 203.0.113", "MX mail", "CNAME a..b")
+  reading = read("$ORIGIN {domain}.\n@ MX 10 mail\nshop 300 IN {unread}\n  IN A {old_ip}", domain)
+  expect reading.records() == [mx("@", 10, "mail"), a("shop", old_ip)]
+}
+
 test "any quoted text survives, whatever the columns" (text: Text, is_long: Bool) {
   value = if is_long { text + "x".repeat(250) + text } else { text }
   quoted = quoting.quote(value)
