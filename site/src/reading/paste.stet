@@ -40,6 +40,14 @@ fn Context.obey(edit self, row: Str) -> Bool {
   true
 }
 
+// A zone file's row gives its name to the indented rows below it, even if the rest can't be read.
+fn Context.keep_name(edit self, row: Str) {
+  guess = guessing.guesses(row, @name_above).first() else return
+  if not guess.is_kind_first and @origin.complete_owner(guess.name) is some(name) {
+    @name_above = "{name}."
+  }
+}
+
 fn Context.entry_of(self, row: Row) -> Entry fails Trouble {
   if row.header is some(header) and header.cells_of(row.text) is some(cells) {
     // A header means a panel, whatever zone file was pasted above it.
@@ -100,6 +108,8 @@ pub fn read(paste: Str, domain: Name) -> Reading {
   for row in rows.gather(paste) {
     if context.obey(row.text) { continue }
     entry = context.entry_of(row) catch trouble {
+      context.keep_name(row.text)
+
       // An unread row is shown on one line, and is left out by that text.
       reading.unread.push(Unread { row: Row { ..row, text: row.text.replace("\n", " ") }, trouble })
       continue
