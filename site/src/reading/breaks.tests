@@ -174,6 +174,8 @@ type Layout =
   | tabs
   | gaps
   | bars
+  | type_last
+  | value_first
   | no_header
   | type_first
   | spreadsheet
@@ -195,6 +197,8 @@ fn written(layout: Layout, texts: [Text]) -> (Text, Text) {
     :tabs => ("Name\tType\tValue\tTTL", "k\tTXT\t{lines}\t300")
     :gaps => ("Name  Type  Value  TTL", "k  TXT  {pieces.join("\n        ")}  300")
     :bars => ("| Name | Type | Value | TTL |", "| k | TXT | {lines} | 300 |")
+    :type_last => ("Name\tValue\tType", "k\t{lines}\tTXT")
+    :value_first => ("Value\tType\tName", "{lines}\tTXT\tk")
     :no_header => ("", "k\tTXT\t{lines}\t300")
     :type_first => ("", "TXT k {lines} 300")
     :spreadsheet => ("Name\tType\tValue\tTTL", "k\tTXT\t{csv_cell(lines)}\t300")
@@ -213,7 +217,7 @@ fn written(layout: Layout, texts: [Text]) -> (Text, Text) {
 // the row below it is read.
 fn expect_all_or_nothing(header: Str, row: Str, pieces: [Piece], is_bracketed: Bool) {
   first = header.count("\n") + 2
-  found = read_back([header, row, "below\tTXT\t\"x\""])
+  found = read_back([header, row, `below 300 IN TXT "x"`])
   if is_bracketed or pieces[..pieces.size - 1].all(piece => piece.goes_on) {
     expect found == [pieces.map(piece => piece.text).join(""), "x"]
   } else {

@@ -56,6 +56,7 @@ const labels = ["Priority:", "Weight:", "Port:", "Target:", "Destination:"]
 
 // Gives the row's text with the line added, if the line goes on from it.
 fn continued(row: Row, line: Str) -> Text? {
+  if is_piece(line) and awaits_type(row) { return "{row.text.trim_end()}\n{line.trim()}" }
   if not starts_record(row.text, row.header) or starts_record(line, row.header) { return none }
   (so_far, next) = (uncommented(row).trim_end(), line.trim())
   if words.is_clutter(next) and not next.is_empty() { return none }
@@ -76,6 +77,17 @@ fn continued(row: Row, line: Str) -> Text? {
   if keys.goes_on(so_far, next.cut_in(key_enders).0) { return so_far + next }
   if labels.any(label => next.starts_with(label)) { return so_far + line_break + next }
   none
+}
+
+// Where a table's type comes after its value, a row can reach a closing quote before it has a type.
+fn awaits_type(row: Row) -> Bool {
+  header = row.header else return false
+  cells = header.divider.split(row.text)
+  last = cells.last() else return false
+  last.starts_with("\"")
+    and last.ends_with("\"")
+    and header.columns.get(cells.size - 1) == :value
+    and not header.columns[..cells.size].has(:kind)
 }
 
 // In a table, or in text without quotes, a semicolon doesn't start a comment.
