@@ -94,6 +94,11 @@ test "text without quotes doesn't take in a line because of a bracket, a label o
   expect read_back([header, "TXT\t@\t{lines}"]) == ["unread 2-3"]
 }
 
+test "a zone file's brackets aren't exported as part of text that has no quotes" {
+  value = each("v=spf1\n-all", "v=DKIM1; p={dkim_key()[..100]}\n{dkim_key()[100..]}")
+  expect read_back([zone, "@ 300 IN TXT ( {value} )"]) == ["unread 4-5"]
+}
+
 test "a piece isn't lost to a comment, or to a column that isn't used" {
   expect read_back([`TXT @ 60 "one" ; "note"`, `"two"`]) == ["unread 1-2"]
   expect read_back([`@ TXT ( ; 12" pizza :)`, `"one" ; 9"`, `"two" )`]) == ["onetwo"]

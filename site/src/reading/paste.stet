@@ -63,26 +63,27 @@ fn Context.entry_of(self, row: Row) -> Entry fails Trouble {
   // The "mx" in `@,TXT,v=spf1 mx -all` isn't its type.
   var guesses = guessing.guesses(row.text, @name_above)
   is_csv = guesses.is_empty() or (guesses[0].name.has(',') and csv_rows.is_text(row.text))
-  if is_csv {
-    guesses = guessing.guesses(rows.commas_to_tabs(row.text), @name_above)
+  guesses = if is_csv {
+    guessing.guesses(rows.commas_to_tabs(row.text), @name_above)
+  } else {
+    guesses.map(guess => with_brackets_joined(guess))
   }
 
   var first_trouble: Trouble? = none
   for guess in guesses {
-    // A zone file's brackets say that their lines are one value.
-    rest = if is_csv or guess.is_kind_first {
-      guess.rest
-    } else {
-      quotes.join_bracketed(guess.rest)
-    }
-
-    return @guessed_entry(row, Guess { ..guess, rest }) catch trouble {
+    return @guessed_entry(row, guess) catch trouble {
       first_trouble = first_trouble else trouble
       continue
     }
   }
 
   fail first_trouble else Trouble.not_a_record
+}
+
+// A zone file's brackets say that their lines are one value. A panel's don't.
+fn with_brackets_joined(guess: Guess) -> Guess {
+  if guess.is_kind_first { return guess }
+  Guess { ..guess, rest: quotes.join_bracketed(guess.rest) }
 }
 
 fn Context.guessed_entry(self, row: Row, guess: Guess) -> Entry fails Trouble {

@@ -29,11 +29,12 @@ pub fn without_comment(row: Str) -> Str {
   row[..scan(row).0.first_where(at => row[at] == ';') else row.size]
 }
 
-// Puts a space for each line break that's between a pair of round brackets, and outside quotes.
+// Puts a space for each line break among the quoted pieces in a pair of round brackets.
 pub fn join_bracketed(row: Str) -> Text {
   outside = scan(without_comment(row)).0
   open = outside.first_where(at => row[at] == '(') else return row
   close = outside.last_where(at => row[at] == ')' and at > open) else return row
+  if not row[open + 1..].trim_start().starts_with("\"") { return row }
   row[..open] + split(row[open..close], '\n').join(" ") + row[close..]
 }
 
