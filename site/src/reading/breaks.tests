@@ -79,6 +79,8 @@ test "a key that has lost its outer quotes follows the same rule" {
   header = each("Type\tName\tValue", "Type\tName\tValue\tTTL", "")
   expect read_back([header, "TXT\tk\t{start}\"", "\"{end}"]) == [start + end]
   expect read_back([header, "TXT\tk\t{start}{end}\"", `"MS=ms12345678`]) == ["unread 2-3"]
+  expect read_back(["Type\nName\nValue\nActions\nTXT\nk", "{start}\"", "\"{end}", "Edit"])
+    == [start + end]
 }
 
 test "a line that wraps inside open quotes is joined" {

@@ -16,9 +16,10 @@ fn is_kind(line: Line) -> Bool {
   words.parse_kind(text) is not none and word == word.upper_ascii()
 }
 
-// Quoted pieces that follow one another are in the same cell.
+// Quoted pieces that follow one another are in the same cell. A key may lack its outer quotes.
 fn is_next_piece(cell: Str, line: Str) -> Bool {
-  cell.get(0) is some('"' | '(') and cell.ends_with("\"") and line.starts_with("\"")
+  is_text = cell.get(0) is some('"' | '(') or cell.starts_with("v=DKIM1")
+  is_text and cell.ends_with("\"") and line.starts_with("\"")
 }
 
 // The lines from here on that could be cells. Blank lines between them are passed over.
