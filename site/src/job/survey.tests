@@ -6,6 +6,17 @@ fn obstacle(job: Job) -> Obstacle? {
 
 expect obstacle(each(Example.trattoria, Example.noodles).job()) is none
 
+test "the examples' keys are whole, though they run over two lines" {
+  (example, name) =
+    each((Example.trattoria, "default._domainkey"), (Example.noodles, "k1._domainkey"))
+  job = example.job()
+  lines = job.paste.lines()
+  at = lines.find_where(line => line.contains(name)) else panic("the example has a key")
+  pasted = (lines[at] + lines[at + 1]).replace("\"", "").cut_text(name).1 else panic("it was found")
+  key = Record { name: "{name}.{job.domain}", value: :text(pasted.trim().cut('\t').0) }
+  expect of(job).records.any(record => Record { ..record, ttl: none } == key)
+}
+
 test "each missing or mistaken field is an obstacle" {
   job = Example.trattoria.job()
   expect obstacle(Job {}) == :no_paste
