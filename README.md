@@ -52,11 +52,38 @@ moves of small, tangled domains, which a separate model of a name server also ju
 **Long text values survive character for character.**
 - Proved: a value of any length, when it's quoted for a zone file, reads back byte for byte, and no
   piece is over 255 bytes. Proved of the check: no step adds, removes or alters a text record.
-- Only tested: finding a value in its row, rejoining one that runs over lines, and putting it in
-  the file and on the clipboard.
+- Only tested: finding a value in its row, joining or refusing its lines as the next section says,
+  and putting it in the file and on the clipboard.
 
 The rest of the reading, the advice and everything that's drawn are only tested. The tests' pastes
 were written by hand in the shapes that panels use, and weren't captured from real ones.
+
+## Text on several lines
+
+A paste can't always tell two text values from one that was split, so the page refuses instead of
+guessing. A line break between a closing quote and an opening quote, or inside a CSV cell, is only
+joined if:
+
+- it's inside a zone file's round brackets, or
+- it falls partway through a DKIM key, or
+- the piece just before it is exactly 255 bytes, once its escapes are read.
+
+A row with any other such break is unread, gives no record and blocks export. To mend it, use a row
+for each value, or put the pieces of one value on one line. Pieces on one line are always joined,
+and so is a line that wraps inside open quotes in a table or a zone file.
+
+Brackets count when they're closed and hold quoted pieces, and not in a CSV cell, a row that fits a
+table's header or one that starts with its type. The key is what follows `p=`, and the next line has
+to fit in what's left of its length. A key without quotes is rejoined in the same way, except in a
+table that was copied a cell to a line.
+
+It can still be wrong, so compare **As read** with the panel wherever a row is marked "Rejoined":
+- A whole value that happens to end in a piece of 255 bytes is joined to the value below it.
+- A key that was cut short is joined to a value below it that could be more of the key.
+- Two values on one line, or inside one pair of brackets, are joined.
+- So are two lines inside one pair of quotes in a table, as a spreadsheet copies a cell that has two
+  values without quotes. That looks just like a wrap. Export it as CSV instead.
+- One value that was split anywhere else is refused, though it's sound.
 
 ## Where the brief is silent
 
@@ -72,6 +99,7 @@ were written by hand in the shapes that panels use, and weren't captured from re
   the spaces around it, and is refused if its end can't be told from a TTL.
 - A panel's target that has a dot is a full name. After `$ORIGIN`, a zone file's needs a final dot.
 - A missing TTL is taken as 4 hours, for the wait and in the zone file.
+- An indented row of a zone file has the name of the row above, even if that one is left out.
 - Ticks lapse from the first step that a change to the plan alters.
 - Names with accents have to be in their `xn--` form. A proxy's on or off switch isn't carried over.
 - It's meant for a small business's domain. At 300 records, a keystroke takes about a third of a
