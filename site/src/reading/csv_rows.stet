@@ -6,7 +6,9 @@ import ./words
 
 // Gives none unless it's CSV, with enough cells for a name, a type and a value.
 pub fn split(row: Str) -> List<Text>? {
-  [Divider.commas, :semicolons].map(divider => divider.split(row)).first_where(cells => cells.size >= 3)
+  [Divider.commas, :semicolons]
+    .map(divider => divider.split(row))
+    .first_where(cells => cells.size >= 3)
 }
 
 pub fn is_text(row: Str) -> Bool {
