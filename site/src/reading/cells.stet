@@ -34,6 +34,7 @@ pub table Trouble | reason: Str {
   cut_short       | "The panel cut this value short. Copy it from the record's edit form."
   unclear_end     | "It's unclear where the text starts or ends. Put it in quotes, or paste the header row."
   one_or_several  | "This could be one value or several. Use a row for each value, or put the pieces of one value on one line."
+  stray_line      | "This could be one value or several. Use a row for each value, or put the pieces of one value on one line. If a line is only a note, delete it."
 }
 
 fn is_cut_short(text: Str) -> Bool { text.ends_with("…") or text.ends_with("...") }

@@ -8,6 +8,7 @@ import ./guessed_values
 import ./guessing { Guess }
 import ./quotes
 import ./rows { Row }
+import ./strays
 import ./words
 
 // A record and where it came from. `is_guessed` means that no header gave its columns.
@@ -49,6 +50,12 @@ fn Context.keep_name(edit self, row: Str) {
 }
 
 fn Context.entry_of(self, row: Row) -> Entry fails Trouble {
+  entry = @likeliest_entry(row)
+  if row.is_stacked and not strays.is_all_read(row.text, entry.cells) { fail Trouble.stray_line }
+  entry
+}
+
+fn Context.likeliest_entry(self, row: Row) -> Entry fails Trouble {
   if row.header is some(header) and header.cells_of(row.text) is some(cells) {
     // A header means a panel, whatever zone file was pasted above it.
     record = cells.record(Origin { name: @domain }, @domain)

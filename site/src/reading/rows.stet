@@ -10,7 +10,13 @@ import ./words
 
 // Lines count from 1. `header` is the latest one above the row. A text record's row keeps each line
 // break that isn't plainly a wrap, for breaks.stet to judge once the value has been found.
-pub data Row { text: Text, first_line: Int, last_line: Int, header: Header? = none }
+pub data Row {
+  text: Text,
+  first_line: Int,
+  last_line: Int,
+  header: Header? = none,
+  is_stacked: Bool = false,
+}
 
 pub fn Row.line_range(self) -> Text {
   if @first_line == @last_line { "{@first_line}" } else { "{@first_line}–{@last_line}" }
@@ -121,7 +127,13 @@ pub fn gather(paste: Str) -> List<Row> {
     } else if header_of(line.text, header) is some(found) {
       header = found
     } else if fits(line.text, header) or not is_skipped(line.text) {
-      rows.push(Row { text: line.text, first_line: line.first, last_line: line.last, header })
+      rows.push(Row {
+        text: line.text,
+        first_line: line.first,
+        last_line: line.last,
+        header,
+        is_stacked: line.is_stacked,
+      })
     }
   }
 

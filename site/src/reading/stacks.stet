@@ -4,16 +4,15 @@ import ./columns
 import ./words
 
 // Lines count from 1.
-pub data Line { text: Text, first: Int, last: Int }
+pub data Line { text: Text, first: Int, last: Int, is_stacked: Bool = false }
 
 // How many cells a row has, and which of them is its type.
 type Shape { size: Int, kind_at: Int }
 
 // A host may be called "mx", so a type has to be in capitals.
-fn is_kind(line: Line) -> Bool {
-  text = line.text.trim()
-  word = text.cut(' ').0
-  words.parse_kind(text) is not none and word == word.upper_ascii()
+pub fn is_kind(cell: Str) -> Bool {
+  word = cell.cut(' ').0
+  words.parse_kind(cell) is not none and word == word.upper_ascii()
 }
 
 // Quoted pieces that follow one another are in the same cell. A key may lack its outer quotes.
@@ -49,15 +48,15 @@ fn header_in(lines: [Line]) -> Shape? {
   cells = cells_in(lines, 2 * most_columns)
   headings = cells.map(cell => columns.parse_heading(cell.text))
   kind_at = try headings.find(:kind)
-  size = (try cells.find_where(is_kind)) - kind_at
+  size = (try cells.find_where(cell => is_kind(cell.text))) - kind_at
   if size > 0 and columns.has_essentials(headings[..size]) { Shape { size, kind_at } } else { none }
 }
 
 // An empty cell leaves no line, so a row may be shorter than its header.
 fn row_in(lines: [Line], shape: Shape) -> List<Line>? {
   cells = cells_in(lines, shape.size + shape.kind_at)
-  if lines[0].text.is_blank() or not is_kind(try cells.get(shape.kind_at)) { return none }
-  next_row = cells[shape.kind_at + 1..].find_where(is_kind).map(at => at + 1)
+  if lines[0].text.is_blank() or not is_kind((try cells.get(shape.kind_at)).text) { return none }
+  next_row = cells[shape.kind_at + 1..].find_where(cell => is_kind(cell.text)).map(at => at + 1)
   cells[..min(next_row else shape.size, cells.size)]
 }
 
@@ -85,5 +84,5 @@ pub fn unstack(paste: Str) -> List<Line> {
 
 fn joined(cells: [Line]) -> Line {
   text = cells.map(cell => cell.text).join("\t")
-  Line { text, first: cells[0].first, last: cells[cells.size - 1].last }
+  Line { text, first: cells[0].first, last: cells[cells.size - 1].last, is_stacked: true }
 }

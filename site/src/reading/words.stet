@@ -72,3 +72,9 @@ pub fn is_clutter(written: Str) -> Bool {
     .list()
     .all(word => { word is "edit" | "delete" | "remove" | "copy" | "proxied" })
 }
+
+// What panels put in columns such as Status, Class or Routing policy.
+pub fn is_status(written: Str) -> Bool {
+  written.lower_ascii() is "active" | "enabled" | "disabled" | "on" | "off" | "yes" | "no"
+    | "simple" | "in" | "0"
+}

@@ -1,0 +1,52 @@
+// Tables that were copied a cell to a line, from the paste to the records.
+import ../fixtures { dkim_key, domain }
+import ./paste
+
+// Each record's value, and then the trouble and the lines of each unread row.
+fn read_back(lines: [Str]) -> List<Text> {
+  reading = paste.read(lines.join("\n"), domain)
+  reading.records().map(record => record.value.for_panel())
+    + reading.unread.map(unread => "{unread.trouble.name} {unread.row.line_range()}")
+}
+
+const header = "Type\nName\nTTL\nValue\nActions"
+const spf = "v=spf1 mx -all"
+const verification = "google-site-verification=abc123"
+
+test "a value's second line isn't lost to the Actions column" {
+  (kind, first, second) = each(
+    ("TXT", spf, verification),
+    ("TXT", spf, "v=spf1 -all"),
+    ("TXT", "one", "two"),
+    ("TXT", "v=DKIM1; p={dkim_key()[..100]}", dkim_key()[100..]),
+    ("MX", "10 mx.post.example", "20 backup"),
+    ("A", "192.0.2.1", "192.0.2.2"),
+    ("NS", "ns.one.example", "ns.two.example"),
+  )
+
+  expect read_back([header, kind, "@", "300", first, second, each("", "Edit")])
+    == ["stray_line 6–10"]
+}
+
+test "a row for each value mends it" {
+  expect read_back([header, "TXT\n@\n300", spf, "Edit", "TXT\n@\n300", verification, "Edit"])
+    == [spf, verification]
+}
+
+test "nor is a line lost to a column before the value, or to one that its type doesn't use" {
+  columns = each("Note\nValue", "Value\nWeight", "Value\nPort", "Value\nTarget")
+  expect read_back(["Type\nName", columns, "TXT\n@", spf, verification]) == ["stray_line 5–8"]
+}
+
+test "nor is it taken for a comment or a label, in a row whose columns are guessed" {
+  row = each("TXT\n@\n\"one\"\n;two", "AAAA\n@\n2001:db8::1\n2001:db8::")
+  expect read_back(["Type\nName\nValue\nTTL\nActions", row, "300"]) == ["stray_line 6–10"]
+}
+
+test "buttons, badges and labels are still passed over" {
+  expect read_back([
+    "Name\nType\nRouting policy\nAlias\nValue\nWeight\nTTL\nStatus\nActions",
+    "@\nTXT\nSimple\nNo\n{spf}\n0\n1 Hour\nActive\nEdit Delete",
+    "@\nMX\nWeighted\nNo\nmx.post.example (Priority: 10)\n-\nAuto\nPending\nModify",
+  ]) == [spf, "10 mx.post.example."]
+}
