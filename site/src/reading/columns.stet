@@ -94,6 +94,12 @@ pub fn Header.cells_of(self, line: Str) -> Cells? {
   if priority_fits and words.is_ttl(found.ttl) { found } else { none }
 }
 
+// Whether a row has a type in its column, even if the rest of it is wrong.
+pub fn Header.has_kind(self, line: Str) -> Bool {
+  at = @columns.find(:kind) else return false
+  @divider.split(line).get(at) is some(cell) and words.parse_kind(cell) is not none
+}
+
 // A row may have a checkbox before its first column, and buttons after its last.
 fn Header.lined_up(self, take row: List<Text>) -> List<Text>? {
   while row.size > @columns.size and words.is_clutter(row[row.size - 1]) { _ = row.pop() }

@@ -75,6 +75,23 @@ test "a row with an empty first cell isn't a comment, and a comment isn't a head
   expect records_in(["; name type value", "www  600  A  {old_ip}"]) == [a("www", old_ip)]
 }
 
+test "a row that starts like a comment is reported, even if it can't be read" {
+  expect unread_in(["Name;Type;Value;TTL", ";MX;10 mail;soon", "; a note"])
+    == [(2, Trouble.not_a_record)]
+  expect unread_in(["Value\nType\nName\nTTL", "#abc\nTXT\n@\nsoon"]).map(found => found.0) == [5]
+}
+
+test "a note in a row's last column doesn't swallow the line below it" {
+  (row, below) = each(
+    ("TXT\t\"one\"\t\"note\"", `"two"`),
+    ("MX\t10 mail\t(note", "20 backup"),
+    ("MX\t10 mail\t12\" pizza", "20 backup"),
+    ("MX\t10 mail\tEdit", "Destination: backup"),
+  )
+
+  expect unread_in(["Name\tType\tValue\tNote", "@\t{row}", below]) == [(3, Trouble.not_a_record)]
+}
+
 test "a key is rejoined however it was split" {
   key = "v=DKIM1; k=rsa; p={dkim_key()};"
   (start, end) = (key[..200], key[200..])

@@ -5,7 +5,7 @@ import ./csv_rows
 import ./guessing
 import ./keys
 import ./quotes
-import ./stacks
+import ./stacks { Line }
 import ./words
 
 // Lines count from 1. `header` is the latest one above the row. A text record's row keeps each line
@@ -57,6 +57,13 @@ fn is_skipped(line: Str) -> Bool {
     or words.is_clutter(text)
 }
 
+// A table's row may start like a comment, as one does that has semicolons and an empty first cell.
+fn is_in_table(line: Line, header: Header?) -> Bool {
+  line.last > line.first
+    or fits(line.text, header)
+    or (header is some(known) and known.divider == :semicolons and known.has_kind(line.text))
+}
+
 const key_enders = ascii_set("; \t,|")
 const labels = ["Priority:", "Weight:", "Port:", "Target:", "Destination:"]
 
@@ -83,6 +90,12 @@ fn continued(row: Row, line: Str) -> Text? {
   if keys.goes_on(so_far, next.cut_in(key_enders).0) { return so_far + next }
   if labels.any(label => next.starts_with(label)) { return so_far + line_break + next }
   none
+}
+
+// A line that would only lengthen a cell that isn't read, such as a note, has to stand alone.
+fn is_swallowed(row: Row, line: Str, longer: Str) -> Bool {
+  cells = row.header?.cells_of(row.text) else return false
+  not line.is_blank() and row.header?.cells_of(longer) == cells
 }
 
 // Where a table's type comes after its value, a row can reach a closing quote before it has a type.
@@ -122,11 +135,12 @@ pub fn gather(paste: Str) -> List<Row> {
   for line in csv_rows.gather(stacks.unstack(paste.trim_prefix("\u{FEFF}"))) {
     if rows.last() is some(above)
         and above.last_line + 1 == line.first
-        and continued(above, line.text) is some(text) {
+        and continued(above, line.text) is some(text)
+        and not is_swallowed(above, line.text, text) {
       rows[rows.size - 1] = Row { ..above, text, last_line: line.last }
     } else if header_of(line.text, header) is some(found) {
       header = found
-    } else if fits(line.text, header) or not is_skipped(line.text) {
+    } else if is_in_table(line, header) or not is_skipped(line.text) {
       rows.push(Row {
         text: line.text,
         first_line: line.first,

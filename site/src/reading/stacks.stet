@@ -42,13 +42,21 @@ fn cells_in(lines: [Line], most: Int) -> List<Line> {
 
 const most_columns = 12
 
-// The headings run up to the first row, which is found by its type.
+const data_bytes = ascii_set(`0123456789.@=*_"`)
+
+fn is_data(cell: Line) -> Bool {
+  columns.parse_heading(cell.text) == :unused and cell.text.bytes.find_in(data_bytes) is not none
+}
+
+// The headings run up to the first row, which is found by its type. If that row's type is unknown,
+// or its value has a second line, they stop short at the first cell that can't be a heading.
 fn header_in(lines: [Line]) -> Shape? {
   if columns.parse_heading(lines[0].text) == :unused { return none }
   cells = cells_in(lines, 2 * most_columns)
   headings = cells.map(cell => columns.parse_heading(cell.text))
   kind_at = try headings.find(:kind)
-  size = (try cells.find_where(cell => is_kind(cell.text))) - kind_at
+  first_row = (try cells.find_where(cell => is_kind(cell.text))) - kind_at
+  size = min(first_row, cells.find_where(is_data) else first_row)
   if size > 0 and columns.has_essentials(headings[..size]) { Shape { size, kind_at } } else { none }
 }
 

@@ -50,3 +50,10 @@ test "buttons, badges and labels are still passed over" {
     "@\nMX\nWeighted\nNo\nmx.post.example (Priority: 10)\n-\nAuto\nPending\nModify",
   ]) == [spf, "10 mx.post.example."]
 }
+
+test "the first row isn't taken for more headings" {
+  expect read_back(["Value\nType\nName", spf, verification, "TXT\n@"])
+    == [verification, "bad_name 4"]
+  expect read_back(["Type\nName\nValue", each("mx", "URL"), "@\n10 mail", "A\n@\n192.0.2.1"])
+    == ["192.0.2.1", "not_a_record 5", "not_a_record 6"]
+}
