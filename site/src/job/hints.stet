@@ -17,7 +17,7 @@ fn full_owner(row: Row) -> Name? {
 }
 
 pub fn domain(paste: Str) -> Name? {
-  rows.gather(paste).filter_map(full_owner).min_by(name => name.size)
+  rows.gather(paste).rows.filter_map(full_owner).min_by(name => name.size)
 }
 
 // Where the domain and its www lead today, written as the field for a server wants it.

@@ -55,6 +55,11 @@ pub fn of(job: Job) -> Survey {
       and every unread in result.reading.unread { job.left_out.has(unread.row.text) }
   }
 
+  // Those records are from a reading of the whole paste.
+  claim if result.outcome is :ready(_) {
+    result.reading.accounts_for(job.paste) and result.records == result.reading.records()
+  }
+
   domain = names.parse_host(job.domain) else ""
   reading = if domain.is_empty() { Reading {} } else { paste.read(job.paste, domain) }
   records = reading.records()

@@ -18,18 +18,35 @@ pub fn is_text(row: Str) -> Bool {
 // A quote inside a cell is doubled, so only one that opens or closes a cell can be left over.
 fn has_odd_quote(line: Line) -> Bool { line.text.count("\"") % 2 == 1 }
 
-fn row_in(lines: [Line]) -> Line? {
-  if not has_odd_quote(lines[0]) { return none }
-  end = 1 + try lines[1..].find_where(has_odd_quote)
-  text = lines[..end + 1].map(line => line.text).join("\n")
-  if is_text(text) { Line { text, first: lines[0].first, last: lines[end].last } } else { none }
+fn joined(lines: [Line]) -> Line {
+  if lines.size == 1 { return lines[0] }
+  text = lines.map(line => line.text).join("\n")
+  Line { text, first: lines[0].first, last: lines[lines.size - 1].last }
 }
 
-pub fn gather(lines: [Line]) -> List<Line> {
-  var found = List<Line>()
-  for at, line in lines {
-    if found.last() is some(above) and line.first <= above.last { continue }
-    found.push(row_in(lines[at..]) else line)
+// How many lines the row that starts here has, if it has several.
+fn row_size(lines: [Line]) -> Int? {
+  if not has_odd_quote(lines[0]) { return none }
+  size = 2 + try lines[1..].find_where(has_odd_quote)
+  if is_text(joined(lines[..size]).text) { size } else { none }
+}
+
+// The paste's lines, with each stacked row and each CSV row on one of its own.
+pub fn gather(paste: Str) -> List<Line> {
+  claim stacks.run_to(result, paste.lines().size)
+  claim every line in result { stacks.is_untouched(line, paste.lines()) }
+
+  lines = stacks.unstack(paste)
+  var found = List<Line>(), at = 0
+  while at < lines.size {
+    invariant 0 <= at <= lines.size
+    invariant stacks.run_to(found, if at == 0 { 0 } else { lines[at - 1].last })
+    invariant every line in found { stacks.is_untouched(line, paste.lines()) }
+
+    size = row_size(lines[at..]) else 1
+    prove every i in at + 1..lines.size { lines[at].last < lines[i].last }
+    found.push(joined(lines[at..at + size]))
+    at += size
   }
 
   found

@@ -1,5 +1,5 @@
-// Reads everything that was pasted. Each row ends up as a record or as an unread row, so that none
-// can go missing unnoticed.
+// Reads everything that was pasted. Each line ends up in a record, in an unread row or skipped for
+// a reason, so that none can go missing unnoticed.
 import ../dns/names { Name, Origin }
 import ../dns/records { Record, Ttl }
 import ./cells { Cells, Trouble }
@@ -8,19 +8,53 @@ import ./guessed_values
 import ./guessing { Guess }
 import ./quotes
 import ./rows { Row }
+import ./skipping { Skipped }
 import ./strays
 import ./words
 
 // A record and where it came from. `is_guessed` means that no header gave its columns.
 pub data Entry { record: Record, row: Row, cells: Cells, is_guessed: Bool, is_repeat: Bool = false }
 pub data Unread { row: Row, trouble: Trouble }
-pub data Reading { entries: List<Entry> = [], unread: List<Unread> = [] }
+
+pub data Reading {
+  entries: List<Entry> = [],
+  unread: List<Unread> = [],
+  skipped: List<Skipped> = [],
+}
 
 pub fn Reading.is_empty(self) -> Bool { @entries.is_empty() and @unread.is_empty() }
 
 // A record that's in two panels is listed once.
 pub fn Reading.records(self) -> List<Record> {
+  claim every record: Record {
+    result.has(record) == (any entry in @entries { not entry.is_repeat and entry.record == record })
+  }
+
   @entries.filter(entry => not entry.is_repeat).map(entry => entry.record)
+}
+
+// In how many records' rows, unread rows and skipped lines a line of the paste is.
+pub spec fn Reading.places_of(self, line: Int) -> Int {
+  @entries.count(entry => entry.row.holds(line))
+    + @unread.count(unread => unread.row.holds(line))
+    + @skipped.count(skipped => skipped.holds(line))
+}
+
+// Every pasted line is in just one place. What's skipped is what it's said to be, what's read is
+// among the records, and a table that was copied a cell to a line has lost nothing to its columns.
+pub spec fn Reading.accounts_for(self, paste: Str) -> Bool {
+  (every line in 1..=paste.lines().size { @places_of(line) == 1 })
+    and (every skipped in @skipped { skipping.is_fair(skipped, paste.lines()) })
+    and every entry in @entries {
+      is_listed(entry.record, @entries)
+        and if entry.row.is_stacked { strays.is_all_read(entry.row.text, entry.cells) }
+    }
+}
+
+spec fn is_listed(record: Record, entries: [Entry]) -> Bool {
+  any entry in entries {
+    not entry.is_repeat and entry.record.name == record.name and entry.record.value == record.value
+  }
 }
 
 // What the rows above have settled.
@@ -50,6 +84,9 @@ fn Context.keep_name(edit self, row: Str) {
 }
 
 fn Context.entry_of(self, row: Row) -> Entry fails Trouble {
+  claim if succeeds { result.row == row }
+  claim if succeeds and row.is_stacked { strays.is_all_read(row.text, result.cells) }
+
   entry = @likeliest_entry(row)
   if row.is_stacked and not strays.is_all_read(row.text, entry.cells) { fail Trouble.stray_line }
   entry
@@ -112,9 +149,24 @@ fn Context.guessed_entry(self, row: Row, guess: Guess) -> Entry fails Trouble {
 }
 
 pub fn read(paste: Str, domain: Name) -> Reading {
-  var reading = Reading {}, context = Context { domain, origin: Origin { name: domain } }
-  for row in rows.gather(paste) {
-    if context.obey(row.text) { continue }
+  claim result.accounts_for(paste)
+
+  gathered = rows.gather(paste)
+  var reading = Reading { skipped: copy gathered.skipped }
+  var context = Context { domain, origin: Origin { name: domain } }
+  for at, row in gathered.rows {
+    invariant every line: Int {
+      reading.places_of(line)
+        == gathered.rows[..at].count(r => r.holds(line))
+          + gathered.skipped.count(s => s.holds(line))
+    }
+
+    (first_line, last_line) = (row.first_line, row.last_line)
+    if first_line == last_line and context.obey(row.text) {
+      reading.skipped.push(Skipped { first_line, last_line, reason: :directive })
+      continue
+    }
+
     entry = context.entry_of(row) catch trouble {
       context.keep_name(row.text)
 

@@ -1,10 +1,10 @@
 // Gathers the lines of a paste into rows, since a long value may run over several.
-import unicode
 import ./columns { Header }
 import ./csv_rows
 import ./guessing
 import ./keys
 import ./quotes
+import ./skipping { Skipped }
 import ./stacks { Line }
 import ./words
 
@@ -18,9 +18,11 @@ pub data Row {
   is_stacked: Bool = false,
 }
 
-pub fn Row.line_range(self) -> Text {
-  if @first_line == @last_line { "{@first_line}" } else { "{@first_line}–{@last_line}" }
+pub fn range_text(first_line: Int, last_line: Int) -> Text {
+  if first_line == last_line { "{first_line}" } else { "{first_line}–{last_line}" }
 }
+
+pub fn Row.line_range(self) -> Text { range_text(@first_line, @last_line) }
 
 fn fits(line: Str, header: Header?) -> Bool {
   header is some(known) and known.cells_of(line) is not none
@@ -46,16 +48,6 @@ fn is_text(row: Row) -> Bool {
 }
 
 pub fn commas_to_tabs(line: Str) -> Text { columns.Divider.commas.split(line).join("\t") }
-
-const rule_bytes = ascii_set("-=+|: ")
-
-fn is_skipped(line: Str) -> Bool {
-  text = unicode.trim(line)
-  text.starts_with(";")
-    or text.starts_with("#")
-    or text.bytes.all(byte => rule_bytes.has(byte))
-    or words.is_clutter(text)
-}
 
 // A table's row may start like a comment, as one does that has semicolons and an empty first cell.
 fn is_in_table(line: Line, header: Header?) -> Bool {
@@ -130,26 +122,82 @@ fn header_of(line: Str, current: Header?) -> Header? {
   columns.parse_header(line)
 }
 
-pub fn gather(paste: Str) -> List<Row> {
-  var rows = List<Row>(), header: Header? = none
-  for line in csv_rows.gather(stacks.unstack(paste.trim_prefix("\u{FEFF}"))) {
-    if rows.last() is some(above)
-        and above.last_line + 1 == line.first
+pub spec fn Row.holds(self, line: Int) -> Bool { @first_line <= line <= @last_line }
+
+// A row of one line is that line as it was pasted.
+pub spec fn Row.is_from(self, pasted: [Str]) -> Bool {
+  1 <= @first_line <= @last_line <= pasted.size
+    and if @first_line == @last_line { @text == pasted[@first_line - 1] }
+}
+
+// What became of a paste's lines, up to the one numbered `end`.
+pub type Gathered {
+  pub readonly rows: List<Row> = [],
+  pub readonly skipped: List<Skipped> = [],
+  pub readonly end: Int = 0,
+}
+  claim @end >= 0
+  // Each is in just one row, or was skipped just once.
+  claim every line: Int {
+    @rows.count(row => row.holds(line)) + @skipped.count(skipped => skipped.holds(line))
+      == if 1 <= line <= @end { 1 } else { 0 }
+  }
+
+fn Gathered.add_row(edit self, row: Row) {
+  proved require @end + 1 == row.first_line <= row.last_line
+  claim @rows == old @rows + [row] and @skipped == old @skipped and @end == row.last_line
+
+  @rows.push(row)
+  @end = row.last_line
+}
+
+fn Gathered.skip(edit self, skipped: Skipped) {
+  proved require @end + 1 == skipped.first_line <= skipped.last_line
+  claim @rows == old @rows and @skipped == old @skipped + [skipped] and @end == skipped.last_line
+
+  @skipped.push(skipped)
+  @end = skipped.last_line
+}
+
+fn Gathered.lengthen_last_row(edit self, row: Row) {
+  proved require @rows.last() is some(above)
+    and above.first_line == row.first_line <= above.last_line <= row.last_line
+    and above.last_line == @end
+  claim @rows == old @rows[..old @rows.size - 1] + [row]
+  claim @skipped == old @skipped and @end == row.last_line
+
+  _ = @rows.pop()
+  @rows.push(row)
+  @end = row.last_line
+}
+
+pub fn gather(paste: Str) -> Gathered {
+  claim result.end == paste.lines().size
+  claim every row in result.rows { row.is_from(paste.lines()) }
+  claim every skipped in result.skipped { skipping.is_fair(skipped, paste.lines()) }
+
+  var found = Gathered {}, header: Header? = none
+  lines = csv_rows.gather(paste)
+  for at, line in lines {
+    invariant found.end == if at == 0 { 0 } else { lines[at - 1].last }
+    invariant every row in found.rows { row.is_from(paste.lines()) }
+
+    (first_line, last_line) = (line.first, line.last)
+    if found.rows.last() is some(above)
+        and above.last_line + 1 == first_line
         and continued(above, line.text) is some(text)
         and not is_swallowed(above, line.text, text) {
-      rows[rows.size - 1] = Row { ..above, text, last_line: line.last }
-    } else if header_of(line.text, header) is some(found) {
-      header = found
-    } else if is_in_table(line, header) or not is_skipped(line.text) {
-      rows.push(Row {
-        text: line.text,
-        first_line: line.first,
-        last_line: line.last,
-        header,
-        is_stacked: line.is_stacked,
-      })
+      found.lengthen_last_row(Row { ..above, text, last_line })
+    } else if header_of(line.text, header) is some(next) {
+      header = next
+      found.skip(Skipped { first_line, last_line, reason: :header })
+    } else if skipping.reason_for(line.text) is some(reason) and not is_in_table(line, header) {
+      found.skip(Skipped { first_line, last_line, reason })
+    } else {
+      is_stacked = line.is_stacked
+      found.add_row(Row { text: line.text, first_line, last_line, header: copy header, is_stacked })
     }
   }
 
-  rows
+  found
 }

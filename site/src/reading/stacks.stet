@@ -6,6 +6,24 @@ import ./words
 // Lines count from 1.
 pub data Line { text: Text, first: Int, last: Int, is_stacked: Bool = false }
 
+// Each line starts where the one before it ended, and together they run from 1 to `end`.
+pub spec fn run_to(lines: [Line], end: Int) -> Bool {
+  (if lines.size == 0 {
+    end == 0
+  } else {
+    lines[0].first == 1 and lines[lines.size - 1].last == end
+  })
+    and (every line in lines { 1 <= line.first <= line.last <= end })
+    and every i in 1..lines.size { lines[i].first == lines[i - 1].last + 1 }
+}
+
+// A line that wasn't joined to another is as it was pasted.
+pub spec fn is_untouched(line: Line, pasted: [Str]) -> Bool {
+  if line.first == line.last {
+    1 <= line.first <= pasted.size and line.text == pasted[line.first - 1]
+  }
+}
+
 // How many cells a row has, and which of them is its type.
 type Shape { size: Int, kind_at: Int }
 
@@ -23,6 +41,10 @@ fn is_next_piece(cell: Str, line: Str) -> Bool {
 
 // The lines from here on that could be cells. Blank lines between them are passed over.
 fn cells_in(lines: [Line], most: Int) -> List<Line> {
+  claim every cell in result {
+    any line in lines { line.last == cell.last }
+  }
+
   var cells = List<Line>()
   for line in lines {
     text = line.text.trim()
@@ -68,12 +90,25 @@ fn row_in(lines: [Line], shape: Shape) -> List<Line>? {
   cells[..min(next_row else shape.size, cells.size)]
 }
 
-pub fn unstack(paste: Str) -> List<Line> {
-  var lines = List<Line>()
-  for index, text in paste.lines() { lines.push(Line { text, first: index + 1, last: index + 1 }) }
+fn numbered(pasted: [Str]) -> List<Line> {
+  claim result.size == pasted.size
+  claim every i, line in result {
+    line.first == i + 1 and line.last == i + 1 and line.text == pasted[i]
+  }
 
+  List.filled_by(pasted.size, i => Line { text: pasted[i], first: i + 1, last: i + 1 })
+}
+
+pub fn unstack(paste: Str) -> List<Line> {
+  claim run_to(result, paste.lines().size)
+  claim every line in result { is_untouched(line, paste.lines()) }
+
+  lines = numbered(paste.lines())
   var found = List<Line>(), shape: Shape? = none, at = 0
   while at < lines.size {
+    invariant 0 <= at <= lines.size and run_to(found, at)
+    invariant every line in found { is_untouched(line, paste.lines()) }
+
     var cells: List<Line>? = none
     if header_in(lines[at..]) is some(header) {
       shape = header
@@ -82,7 +117,8 @@ pub fn unstack(paste: Str) -> List<Line> {
       cells = row_in(lines[at..], known)
     }
 
-    line = if cells is some(row) { joined(row) } else { lines[at] }
+    line = if cells is some(row) { joined(lines[at], row) } else { lines[at] }
+    prove line.first == at + 1 and at < line.last <= lines.size
     at = line.last
     found.push(line)
   }
@@ -90,7 +126,8 @@ pub fn unstack(paste: Str) -> List<Line> {
   found
 }
 
-fn joined(cells: [Line]) -> Line {
-  text = cells.map(cell => cell.text).join("\t")
-  Line { text, first: cells[0].first, last: cells[cells.size - 1].last, is_stacked: true }
+fn joined(start: Line, cells: [Line]) -> Line {
+  last = cells[cells.size - 1].last
+  if last == start.last { return start }
+  Line { ..start, text: cells.map(cell => cell.text).join("\t"), last, is_stacked: true }
 }

@@ -1,4 +1,5 @@
 // Tables that were copied a cell to a line, from the paste to the records.
+import random { Rng }
 import ../fixtures { dkim_key, domain }
 import ./paste
 
@@ -56,4 +57,56 @@ test "the first row isn't taken for more headings" {
     == [verification, "bad_name 4"]
   expect read_back(["Type\nName\nValue", each("mx", "URL"), "@\n10 mail", "A\n@\n192.0.2.1"])
     == ["192.0.2.1", "not_a_record 5", "not_a_record 6"]
+}
+
+// What follows draws tables with their columns in any order, and follows each line of each value.
+
+fn drawn_value(edit rng: Rng, kind: Str, mark: Int) -> Text {
+  match kind {
+    "A" => "192.0.2.{mark}"
+    "MX" => "10 mx{mark}.post.example"
+    else =>
+      ["id={mark}", "\"id={mark}\"", "v=spf1 ip4:192.0.2.{mark} -all", "id{mark}"][rng.below(4)]
+  }
+}
+
+// Some of these cells are empty, and leave no line in a stacked table.
+fn drawn_cell(edit rng: Rng, heading: Str, kind: Str, values: [Text]) -> Text {
+  match heading {
+    "Type" => kind
+    "Name" => "@"
+    "Value" => values.join("\n")
+    "TTL" => "60"
+    "Actions" => ["Edit", ""][rng.below(2)]
+    "Status" => "Active"
+    else => ""
+  }
+}
+
+test "no line of a value vanishes, however a table is laid out" {
+  var rng = random.new(u64(each(0..3000)))
+  extras = ["TTL", "Actions", "Status", "Priority", "Weight", "Note"].filter(_ => rng.below(3) == 0)
+  var headings: List<Str> = ["Type", "Name", "Value"]
+  headings.extend(extras)
+  rng.shuffle(edit headings)
+
+  divider = ["\n", "\n", "\t", "  ", " | "][rng.below(5)]
+  var lines = [headings.join(divider)].map(line => line), marks = List<Int>()
+  for _ in 0..=rng.below(3) {
+    kind = ["A", "MX", "TXT"][rng.below(3)]
+    var values = List<Text>()
+    for _ in 0..=rng.below(3) {
+      marks.push(101 + marks.size)
+      values.push(drawn_value(edit rng, kind, 100 + marks.size))
+    }
+
+    lines.push(headings.map(heading => drawn_cell(edit rng, heading, kind, values)).join(divider))
+  }
+
+  pasted = lines.join("\n")
+  reading = paste.read(pasted, domain)
+  shown = reading.records().map(record => "{record.name} {record.value.for_panel()}")
+    + reading.unread.map(unread => unread.row.text)
+  expect (pasted, marks.filter(mark => not shown.any(text => text.contains("{mark}"))))
+    == (pasted, [])
 }

@@ -1,2 +1,2 @@
 .remarks { display: block; color: var(--muted-foreground); white-space: normal }
-.left-out { color: var(--muted-foreground) }
+.left-out, .skipped { color: var(--muted-foreground) }

@@ -4,6 +4,8 @@ import extra/data_table
 import ../job/job { Job }
 import ../job/remarks
 import ../job/survey { Survey }
+import ../reading/rows
+import ../reading/skipping { Reason, Skipped }
 
 data ReadRow { lines: Text, name: Text, kind: Text, value: Text, remarks: Text }
 pub ReadRow is fields.Fields
@@ -15,6 +17,16 @@ fn rows_of(survey: Survey) -> List<ReadRow> {
     kind: entry.record.value.kind(),
     value: entry.record.value.for_panel(),
     remarks: remarks.about(entry, survey.records).join(" · "),
+  })
+}
+
+// A sentence for each reason that a line had. Blank lines go without saying.
+fn skipped_texts(skipped: [Skipped]) -> List<Text> {
+  Reason.all.filter_map(reason => {
+    ranges =
+      skipped.filter(s => s.reason == reason).map(s => rows.range_text(s.first_line, s.last_line))
+    if reason == :blank or ranges.is_empty() { return none }
+    "Lines skipped as {reason.text}: {ranges.join(", ")}"
   })
 }
 
@@ -44,6 +56,9 @@ pub view AsRead(edit job: Job, survey: Survey) {
       }
     }
   </data_table.Table>
+  for text in skipped_texts(survey.reading.skipped) {
+    <p class="skipped">{text}</p>
+  }
   for row in @left_out key row.first_line {
     <div class="with-button left-out">
       <span>

@@ -41,3 +41,18 @@ test "a line that was left out can be put back" {
   expect tab.is_visible("An MX record needs a priority and a host.")
   expect tab.count(css(".left-out")) == 0
 }
+
+test "each line that was skipped is listed with its reason" {
+  set_time_limit(120s)
+  tab = open_with(
+    "# Today\n$TTL 60\nType\nName\nValue\nA\n@\n203.0.113.10\nEdit\n\n---\n; end",
+    "As read",
+  )
+  expect tab.texts(css(".skipped")) == [
+    "Lines skipped as a comment: 1, 12",
+    "Lines skipped as a table's border: 11",
+    "Lines skipped as a panel's buttons: 9",
+    "Lines skipped as a table's header: 3–5",
+    "Lines skipped as a zone file's $ORIGIN or $TTL: 2",
+  ]
+}
