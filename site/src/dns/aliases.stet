@@ -2,6 +2,7 @@
 import ./lookup
 import ./names { Name }
 import ./records { Record, Value }
+import ./resolving
 
 pub type Fault =
   | circle(List<Name>)  // The names in the order that they're followed.
@@ -16,11 +17,7 @@ pub spec fn are_sound(records: [Record], domain: Name) -> Bool {
 }
 
 spec fn comes_to_an_end(record: Record, records: [Record]) -> Bool {
-  if record.value.alias_target() is none { return true }
-  path = lookup.trail(records, record.name)
-  path[0] == record.name
-    and (every i in 1..path.size { lookup.next_name(records, path[i - 1]) == path[i] })
-    and lookup.next_name(records, path[path.size - 1]) is none
+  resolving.target_of(record) is none or resolving.ends(records, record.name)
 }
 
 // A CNAME has its name to itself, and an ALIAS shares its name with no other source of addresses.
@@ -29,7 +26,9 @@ spec fn has_room(record: Record, records: [Record], domain: Name) -> Bool {
     :alias(_) => record.name != domain
       and every other in records { other.name != record.name or other.value == record.value }
     :address_alias(_) => every other in records {
-      other.name != record.name or other.value == record.value or not other.value.locates()
+      other.name != record.name
+        or other.value == record.value
+        or other.value is not :address(_) | :alias(_) | :address_alias(_)
     }
     else => true
   }
@@ -58,8 +57,9 @@ fn circle_of(record: Record, records: [Record]) -> Fault? {
   claim (result is none) == comes_to_an_end(record, records)
 
   if record.value.alias_target() is none { return none }
+  if lookup.final_name(records, record.name) is not none { return none }
   passed = lookup.trail(records, record.name)
-  repeated = try lookup.next_name(records, passed[passed.size - 1])
+  repeated = lookup.next_name(records, passed[passed.size - 1]) else panic("a circle has no end")
   first = lookup.trail(records, repeated).min() else repeated
   :circle(lookup.trail(records, first))
 }

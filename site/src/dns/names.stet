@@ -32,6 +32,8 @@ pub fn parse_host(typed: Str) -> Name? {
 }
 
 pub fn is_within(name: Str, domain: Str) -> Bool {
+  claim result == (name == domain or name.bytes.ends_with(['.'] + domain.bytes))
+
   front = name.strip_suffix(domain) else return false
   front.is_empty() or front.ends_with(".")
 }
