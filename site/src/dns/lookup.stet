@@ -8,6 +8,10 @@ import ./resolving { Hops }
 // because it's in someone else's domain.
 pub type Destination = addresses(List<Addr>) | host(Name) | endless
 
+pub spec fn Destination.includes(self, address: Addr) -> Bool {
+  self is :addresses(found) and found.has(address)
+}
+
 pub fn Destination.text(self) -> Text {
   match self {
     :addresses(found) => found.map(address => "{address}").join(", ")

@@ -65,6 +65,8 @@ pub spec fn is_cname(records: [Record], name: Name) -> Bool {
 
 // Whether a sender finds this MX record for a name. It follows a CNAME, but not an ALIAS.
 pub spec fn finds_mx(records: [Record], name: Name, mx: Record, hops: Int) -> Bool {
+  claim if result { records.has(mx) and mx.value is :mail(..) }
+
   if not is_cname(records, name) {
     return records.has(mx) and mx.name == owner(records, name) and mx.value is :mail(..)
   }

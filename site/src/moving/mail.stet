@@ -1,8 +1,11 @@
 // Works out where mail goes, and whether a change of records has left it going there.
+import addr { Addr }
 import ../dns/lookup { Destination }
 import ../dns/names { Name }
 import ../dns/records { Record }
+import ../dns/resolving
 import ./delivery
+import ./harm
 import ./move { Move }
 import ./servers { Server }
 
@@ -52,9 +55,8 @@ fn use_of(record: Record, records: [Record], domain: Str) -> Use? {
 }
 
 pub fn uses(records: [Record], domain: Name) -> List<Use> {
-  claim result.has(:mailboxes(domain))
-  claim every record in records {
-    if record.value is :mail(..) { result.has(:mailboxes(record.name)) }
+  claim every name: Name {
+    result.has(:mailboxes(name)) == delivery.has_mailboxes(name, records, domain)
   }
 
   var found: List<Use> = [:mailboxes(domain)]
@@ -66,6 +68,11 @@ pub fn uses(records: [Record], domain: Name) -> List<Use> {
 }
 
 fn route_to(host: Name, records: [Record], priority: u16 = 0, port: u16 = 0) -> Route {
+  claim result.priority == priority and result.destination == lookup.destination(records, host)
+  claim every address: Addr {
+    result.destination.includes(address) == harm.leads_to(records, host, address)
+  }
+
   Route { priority, port, host, destination: lookup.destination(records, host) }
 }
 
@@ -87,14 +94,33 @@ pub fn routes(records: [Record], use: Use) -> List<Route> {
     }
   }
 
+  claim if use is :mailboxes(name) {
+    every address: Addr {
+      harm.reaches(records, name, address)
+        == (any route in result { route.destination.includes(address) })
+    }
+  }
+
   match use {
     :mailboxes(name) => {
       found = lookup.mail_records(records, name)
       if found.is_empty() {
-        [route_to(name, records)]
-      } else {
-        found.map(mx => route_of(mx, records))
+        prove every mx in records { not resolving.finds_mx(records, name, mx, records.size) }
+        return [route_to(name, records)]
       }
+
+      prove records.has(found[0]) and resolving.finds_mx(records, name, found[0], records.size)
+      listed = found.map(mx => route_of(mx, records))
+      prove every i, mx in found {
+        records.has(mx)
+          and resolving.finds_mx(records, name, mx, records.size)
+          and mx.value is :mail(_, host)
+          and every address: Addr {
+            listed[i].destination.includes(address) == harm.leads_to(records, host, address)
+          }
+      }
+
+      listed
     }
     :service(name) => {
       found = records.filter(record => record.name == name and record.value is :service(..))
@@ -126,6 +152,8 @@ pub fn is_kept(use: Use, before: [Record], after: [Record], move: Move) -> Bool 
     delivery.goes_where_it_did(name, before, after, move)
   }
 
+  claim if result and use is :mailboxes(name) { harm.is_spared(name, before, after, move) }
+
   (were, are) = (routes(before, use), routes(after, use))
   were.all(was => are.any(now => may_become(was, now, move)))
     and are.all(now => were.any(was => may_become(was, now, move)))
@@ -136,6 +164,24 @@ pub fn is_always_kept(before: [Record], stages: [List<Record>], move: Move) -> B
     every stage in stages { delivery.is_safe(before, stage, move) }
   }
 
+  claim if result {
+    every stage in stages {
+      every name: Name {
+        if delivery.has_mailboxes(name, before, move.domain) {
+          harm.is_spared(name, before, stage, move)
+        }
+      }
+    }
+  }
+
   watched = uses(before, move.domain)
   stages.all(stage => watched.all(use => is_kept(use, before, stage, move)))
+}
+
+// Whether nothing that mail depends on still leads to the old server.
+pub fn has_left(before: [Record], after: [Record], move: Move) -> Bool {
+  claim if result { delivery.has_left(before, after, move) }
+
+  uses(before, move.domain)
+    .all(use => routes(after, use).all(route => not move.from.is_among(route.destination)))
 }

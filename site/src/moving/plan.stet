@@ -2,8 +2,10 @@
 // checks here. So the planner can be as clever as it likes, and a slip in it can't reach a panel.
 import ../dns/aliases
 import ../dns/lookup
+import ../dns/names { Name }
 import ../dns/records { Record }
 import ./delivery
+import ./harm
 import ./mail
 import ./move { Move }
 import ./steps { Step }
@@ -19,6 +21,15 @@ pub type Plan {
   // Mail is safe wherever the checklist is left off, and not only at its end.
   claim mail.is_always_kept(@stages[0], @stages, @move)
   claim every stage in @stages { delivery.is_safe(@stages[0], stage, @move) }
+  claim every stage in @stages {
+    every name: Name {
+      if delivery.has_mailboxes(name, @stages[0], @move.domain) {
+        harm.is_spared(name, @stages[0], stage, @move)
+      }
+    }
+  }
+  // Mail that's to move has all moved by the end.
+  claim if @move.takes_mail { delivery.has_left(@stages[0], @stages[@steps.size], @move) }
   claim aliases.are_sound(@stages[0], @move.domain)
   claim aliases.are_sound(@stages[@steps.size], @move.domain)
   // The text records are always exactly those that were pasted.
@@ -74,5 +85,6 @@ pub fn check(records: [Record], wanted: Move, proposed: [Step]) -> Plan? {
     and has_arrived(before, after, wanted)
     and stages.all(stage => keeps_texts(before, stage))
     and mail.is_always_kept(before, stages, wanted)
+    and (not wanted.takes_mail or mail.has_left(before, after, wanted))
   if is_safe { Plan { move: wanted, steps: proposed, stages } } else { none }
 }

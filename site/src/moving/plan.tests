@@ -31,3 +31,15 @@ test "steps that make a loop or a conflict, or touch text, don't pass" {
 
   expect not passes([add_host(), repoint(), switch(), last])
 }
+
+test "mail that's to move can't be left on the old server, or lose a route" {
+  (first, second) = (mx("@", 0, "@"), mx("@", 5, "box"))
+  zone = [a("@", old_ip), a("box", old_ip), a("imap", old_ip), first, second]
+  wanted = move_of(["@", "imap"], takes_mail: true)
+  switches = [switch(), change([a("imap", old_ip)], [a("imap", new_ip)])]
+  follow = change([second], [mx("@", 5, "@")])
+  expect check(zone, wanted, switches + [follow]) is not none
+  expect check(zone, wanted, switches) is none
+  expect check(zone, wanted, switches + [change([second], [])]) is none
+  expect check(zone, move_of(["@"], takes_mail: true), [switch(), follow]) is none
+}

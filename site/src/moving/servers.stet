@@ -6,8 +6,15 @@ import ../dns/records { Record }
 // A server is known by its addresses, by a name in someone else's domain, or by both.
 pub data Server { addresses: List<Addr> = [], host: Name? = none }
 
+spec fn Server.is_named_by(self, destination: Destination) -> Bool {
+  @host is some(name) and destination == :host(name)
+}
+
 // Whether a destination is this server, at least in part.
 pub fn Server.is_among(self, destination: Destination) -> Bool {
+  claim result
+    == (@is_named_by(destination) or any address in @addresses { destination.includes(address) })
+
   match destination {
     :addresses(found) => found.any(address => @addresses.has(address))
     :host(name) => @host == name
@@ -17,6 +24,11 @@ pub fn Server.is_among(self, destination: Destination) -> Bool {
 
 // Whether a destination is this server and nothing else.
 pub fn Server.is_all_of(self, destination: Destination) -> Bool {
+  claim result
+    == (@is_among(destination) and every address: Addr {
+      if destination.includes(address) { @addresses.has(address) }
+    })
+
   match destination {
     :addresses(found) => not found.is_empty() and found.all(address => @addresses.has(address))
     :host(name) => @host == name
