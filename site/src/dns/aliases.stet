@@ -2,7 +2,7 @@
 import ./lookup
 import ./names { Name }
 import ./records { Record, Value }
-import ./resolving
+import ./resolving { Hops }
 
 pub type Fault =
   | circle(List<Name>)  // The names in the order that they're followed.
@@ -85,4 +85,119 @@ fn add(edit found: List<Fault>, fault: Fault) {
 
   is_mirrored = fault is :conflict(alias, other) and found.has(:conflict(other, alias))
   if not is_mirrored and not found.has(fault) { found.push(fault) }
+}
+
+spec fn have_same_names(before: [Record], after: [Record]) -> Bool {
+  (every record in before {
+    any other in after { other.name == record.name }
+  })
+    and every record in after {
+      any other in before { other.name == record.name }
+    }
+}
+
+// Whether sound records are still sound once some have been removed and others added. A plan can
+// have a hundred steps, so this only looks at what changed, unless a name has come or gone.
+pub fn stay_sound(
+  before: [Record],
+  removed: [Record],
+  added: [Record],
+  after: [Record],
+  domain: Name,
+) -> Bool {
+  proved require are_sound(before, domain)
+  proved require every record: Record {
+    after.has(record) == (added.has(record) or (before.has(record) and not removed.has(record)))
+  }
+
+  claim result == are_sound(after, domain)
+
+  keeps_names = removed.all(record => after.any(other => other.name == record.name))
+    and added.all(record => before.any(other => other.name == record.name))
+  if not keeps_names { return faults(after, domain).is_empty() }
+
+  neighbors = after.filter(record => added.any(other => other.name == record.name))
+  if neighbors.any(record => conflict_of(record, after, domain) is not none) { return false }
+  if added.any(record => circle_of(record, after) is not none) { return false }
+
+  prove have_same_names(before, after)
+  prove every record in after { has_room(record, after, domain) }
+  prove every record in after { comes_to_an_end(record, after) } by {
+    if before.has(record) { kept_alias_ends(before, added, after, domain, record) }
+  }
+
+  true
+}
+
+proof fn same_wildcard(before: [Record], after: [Record], name: [u8], from: Int) {
+  require have_same_names(before, after)
+  claim resolving.wildcard(before, name, from) == resolving.wildcard(after, name, from)
+  decreases name.size - from
+
+  if 0 <= from < name.size {
+    prove resolving.exists(before, name[from + 1..]) == resolving.exists(after, name[from + 1..])
+    same_wildcard(before, after, name, from + 1)
+  }
+}
+
+// A search follows its old path until it stops, or meets a new alias, which is known to end.
+proof fn still_ends(
+  before: [Record],
+  added: [Record],
+  after: [Record],
+  domain: Name,
+  name: Name,
+  hops: Int,
+) {
+  require are_sound(before, domain) and have_same_names(before, after)
+  require every record in after {
+    before.has(record) or (added.has(record) and comes_to_an_end(record, after))
+  }
+
+  require resolving.end(before, name, hops) is not none
+  claim resolving.ends(after, name)
+  decreases hops
+
+  same_wildcard(before, after, name, 0)
+  prove resolving.owner(before, name) == resolving.owner(after, name)
+  if resolving.next(after, name) is some(target) {
+    if after.first_where(
+      r => r.name == resolving.owner(after, name) and resolving.target_of(r) == target
+    ) is some(alias) {
+      if before.has(alias) {
+        prove has_room(alias, before, domain)
+        prove resolving.next(before, name) == target
+        still_ends(before, added, after, domain, target, hops - 1)
+      } else {
+        prove resolving.owner(after, alias.name) == alias.name
+        prove resolving.next(after, alias.name) == target
+        resolving.ends_with_its_target(after, alias.name)
+      }
+    }
+  }
+
+  resolving.ends_with_its_target(after, name)
+}
+
+proof fn kept_alias_ends(
+  before: [Record],
+  added: [Record],
+  after: [Record],
+  domain: Name,
+  record: Record,
+) {
+  require are_sound(before, domain) and have_same_names(before, after) and before.has(record)
+  require every r in after {
+    before.has(r) or (added.has(r) and comes_to_an_end(r, after))
+  }
+
+  claim comes_to_an_end(record, after)
+
+  prove every hops: Hops {
+    if resolving.end(before, record.name, hops.count) is not none {
+      resolving.ends(after, record.name)
+    }
+  } by {
+    still_ends(before, added, after, domain, record.name, hops.count)
+  }
 }

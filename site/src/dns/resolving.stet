@@ -51,6 +51,30 @@ pub spec fn ends(records: [Record], name: Name) -> Bool {
   any hops: Hops { end(records, name, hops.count) is not none }
 }
 
+pub proof fn ends_with_its_target(records: [Record], name: Name) {
+  claim ends(records, name)
+    == if next(records, name) is some(target) { ends(records, target) } else { true }
+
+  if next(records, name) is some(target) {
+    prove every hops: Hops {
+      if end(records, target, hops.count) is not none { ends(records, name) }
+    } by {
+      more = Hops { count: max(hops.count, 0) + 1 }
+      prove end(records, name, more.count) is not none
+    }
+
+    prove every hops: Hops {
+      if end(records, name, hops.count) is not none { ends(records, target) }
+    } by {
+      fewer = Hops { count: hops.count - 1 }
+      prove end(records, target, fewer.count) is not none
+    }
+  } else {
+    zero = Hops { count: 0 }
+    prove end(records, name, zero.count) is not none
+  }
+}
+
 pub spec fn has_address(records: [Record], name: Name, address: Addr) -> Bool {
   any record in records {
     record.name == owner(records, name) and record.value == :address(address)

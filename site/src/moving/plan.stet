@@ -18,6 +18,7 @@ pub type Plan {
 }
   claim @stages.size == @steps.size + 1
   claim every i in 0..@steps.size { @stages[i + 1] == @steps[i].applied_to(@stages[i]) }
+  claim every i, step in @steps { step.turns(@stages[i], @stages[i + 1]) }
   // Mail is safe wherever the checklist is left off, and not only at its end.
   claim mail.is_always_kept(@stages[0], @stages, @move)
   claim every stage in @stages { delivery.is_safe(@stages[0], stage, @move) }
@@ -30,8 +31,8 @@ pub type Plan {
   }
   // Mail that's to move has all moved by the end.
   claim if @move.takes_mail { delivery.has_left(@stages[0], @stages[@steps.size], @move) }
-  claim aliases.are_sound(@stages[0], @move.domain)
-  claim aliases.are_sound(@stages[@steps.size], @move.domain)
+  // No step leaves a loop of aliases, or one that conflicts with another record.
+  claim every stage in @stages { aliases.are_sound(stage, @move.domain) }
   // The text records are always exactly those that were pasted.
   claim every stage in @stages { same_texts(@stages[0], stage) }
   claim has_arrived(@stages[0], @stages[@steps.size], @move)
@@ -72,6 +73,23 @@ fn keeps_texts(before: [Record], after: [Record]) -> Bool {
   texts_in(before) == texts_in(after)
 }
 
+fn are_all_sound(stages: [List<Record>], taken: [Step], domain: Name) -> Bool {
+  proved require stages.size == taken.size + 1
+  proved require every i, step in taken { step.turns(stages[i], stages[i + 1]) }
+  claim result == (every stage in stages { aliases.are_sound(stage, domain) })
+
+  if not aliases.faults(stages[0], domain).is_empty() { return false }
+  for i, step in taken {
+    invariant every stage in stages[..i + 1] { aliases.are_sound(stage, domain) }
+
+    if not aliases.stay_sound(stages[i], step.removed, step.added, stages[i + 1], domain) {
+      return false
+    }
+  }
+
+  true
+}
+
 // Gives none if the steps would break any of a Plan's claims.
 pub fn check(records: [Record], wanted: Move, proposed: [Step]) -> Plan? {
   claim if result is some(plan) {
@@ -80,8 +98,7 @@ pub fn check(records: [Record], wanted: Move, proposed: [Step]) -> Plan? {
 
   stages = steps.stages(records, proposed)
   (before, after) = (stages[0], stages[proposed.size])
-  is_safe = aliases.faults(before, wanted.domain).is_empty()
-    and aliases.faults(after, wanted.domain).is_empty()
+  is_safe = are_all_sound(stages, proposed, wanted.domain)
     and has_arrived(before, after, wanted)
     and stages.all(stage => keeps_texts(before, stage))
     and mail.is_always_kept(before, stages, wanted)

@@ -43,3 +43,19 @@ test "mail that's to move can't be left on the old server, or lose a route" {
   expect check(zone, wanted, switches + [change([second], [])]) is none
   expect check(zone, move_of(["@"], takes_mail: true), [switch(), follow]) is none
 }
+
+test "a loop or a conflict doesn't pass, even if a later step mends it" {
+  (removed, added): (List<Record>, List<Record>) = each(
+    ([], [cname("x", "x")]),
+    ([], [a("www", new_ip)]),
+    ([cname("www", "@")], [cname("www", "www")]),
+  )
+
+  expect not passes([
+    add_host(),
+    repoint(),
+    change(removed, added),
+    change(added, removed),
+    switch(),
+  ])
+}
