@@ -19,6 +19,7 @@ pub type Plan {
   claim @stages.size == @steps.size + 1
   claim every i in 0..@steps.size { @stages[i + 1] == @steps[i].applied_to(@stages[i]) }
   claim every i, step in @steps { step.turns(@stages[i], @stages[i + 1]) }
+  claim every i, step in @steps { step.is_as_titled(@stages[i], @move.moving) }
   // Mail is safe wherever the checklist is left off, and not only at its end.
   claim mail.is_always_kept(@stages[0], @stages, @move)
   claim every stage in @stages { delivery.is_safe(@stages[0], stage, @move) }
@@ -73,6 +74,19 @@ fn keeps_texts(before: [Record], after: [Record]) -> Bool {
   texts_in(before) == texts_in(after)
 }
 
+fn are_as_titled(stages: [List<Record>], taken: [Step], moving: [Name]) -> Bool {
+  proved require stages.size == taken.size + 1
+  claim if result {
+    every i, step in taken { step.is_as_titled(stages[i], moving) }
+  }
+
+  for i, step in taken {
+    if not step.is_as_titled(stages[i], moving) { return false }
+  }
+
+  true
+}
+
 fn are_all_sound(stages: [List<Record>], taken: [Step], domain: Name) -> Bool {
   proved require stages.size == taken.size + 1
   proved require every i, step in taken { step.turns(stages[i], stages[i + 1]) }
@@ -98,7 +112,8 @@ pub fn check(records: [Record], wanted: Move, proposed: [Step]) -> Plan? {
 
   stages = steps.stages(records, proposed)
   (before, after) = (stages[0], stages[proposed.size])
-  is_safe = are_all_sound(stages, proposed, wanted.domain)
+  is_safe = are_as_titled(stages, proposed, wanted.moving)
+    and are_all_sound(stages, proposed, wanted.domain)
     and has_arrived(before, after, wanted)
     and stages.all(stage => keeps_texts(before, stage))
     and mail.is_always_kept(before, stages, wanted)

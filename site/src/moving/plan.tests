@@ -1,61 +1,98 @@
-import ../fixtures { a, cname, domain, move_of, mx, new_ip, old_ip, txt }
+import ../fixtures { a, cname, domain, full, move_of, mx, new_ip, old_ip, txt }
+import ./steps { Task }
 
 fn passes(proposed: [Step]) -> Bool {
   zone = [a("@", old_ip), cname("www", "@"), mx("@", 0, "@"), txt("@", "v=spf1 mx -all")]
   check(zone, move_of(["@", "www"]), proposed) is not none
 }
 
-fn change(removed: [Record], added: [Record]) -> Step { Step { task: :try_it, removed, added } }
+fn change(task: Task, removed: [Record], added: [Record]) -> Step { Step { task, removed, added } }
 
-fn add_host() -> Step { change([], [a("mail", old_ip)]) }
-
-fn repoint() -> Step { change([mx("@", 0, "@")], [mx("@", 0, "mail")]) }
-
-fn switch() -> Step { change([a("@", old_ip)], [a("@", new_ip)]) }
-
-test "the right steps pass only in the right order" {
-  expect passes([add_host(), repoint(), switch()])
-  expect not passes([repoint(), add_host(), switch()])
-  expect not passes([switch(), add_host(), repoint()])
+fn add_host() -> Step {
+  change(:add_mail_host(full("mail")), [], [a("mail", old_ip)])
 }
 
-test "steps that leave the website behind don't pass" { expect not passes([add_host(), repoint()]) }
+fn repoint() -> Step {
+  change(:point_mail(domain, full("mail")), [mx("@", 0, "@")], [mx("@", 0, "mail")])
+}
+
+fn pause(seconds: Int = 14_400) -> Step { Step { task: :wait(seconds, true) } }
+
+fn switch(name: Str = "@") -> Step {
+  change(:switch(full(name)), [a(name, old_ip)], [a(name, new_ip)])
+}
+
+// A step whose title allows any change at this name.
+fn at_name(name: Str, removed: [Record], added: [Record]) -> Step {
+  change(if name is "@" | "www" { :switch(full(name)) } else { :pin(full(name)) }, removed, added)
+}
+
+// Puts more steps where their titles belong, among the right ones.
+fn passes_with(more: [Step]) -> Bool {
+  (early, late) =
+    (more.filter(s => s.task is not :switch(_)), more.filter(s => s.task is :switch(_)))
+  passes(early + [add_host(), repoint(), pause(), switch()] + late)
+}
+
+test "the right steps pass only in the right order" {
+  expect passes([add_host(), repoint(), pause(), switch()])
+  expect not passes([repoint(), add_host(), pause(), switch()])
+  expect not passes([switch(), add_host(), repoint(), pause()])
+}
+
+test "steps that leave the website behind don't pass" {
+  expect not passes([add_host(), repoint(), pause()])
+}
 
 test "steps that make a loop or a conflict, or touch text, don't pass" {
-  last = each(
-    change([], [cname("x", "x")]),
-    change([], [a("www", new_ip)]),
-    change([txt("@", "v=spf1 mx -all")], []),
-    change([], [txt("@", "more")]),
+  expect passes_with([at_name("x", [], [cname("x", "@")]), at_name("www", [], [])])
+  extra = each(
+    at_name("x", [], [cname("x", "x")]),
+    at_name("www", [], [a("www", new_ip)]),
+    at_name("@", [txt("@", "v=spf1 mx -all")], []),
+    at_name("@", [], [txt("@", "more")]),
   )
 
-  expect not passes([add_host(), repoint(), switch(), last])
+  expect not passes_with([extra])
+}
+
+test "a loop or a conflict doesn't pass, even if a later step mends it" {
+  alias = cname("x", "out.example.")
+  there_and_back: (Str, List<Record>, List<Record>, Bool) = each(
+    ("x", [alias], [a("x", new_ip)], true),
+    ("x", [alias], [cname("x", "x")], false),
+    ("x", [], [a("x", new_ip)], false),
+    ("y", [], [cname("y", "y")], false),
+  )
+
+  (name, removed, added, is_sound) = there_and_back
+  extra = [at_name("x", [], [alias]), at_name(name, removed, added), at_name(name, added, removed)]
+  expect passes_with(extra) == is_sound
+}
+
+test "a step that does more than its title says, or removes what isn't there, doesn't pass" {
+  extra = each(
+    change(:try_it, [], [a("x", old_ip)]),
+    change(:pin(full("x")), [], [a("y", old_ip)]),
+    change(:pin(full("x")), [a("x", old_ip)], []),
+    change(:pin(full("www")), [cname("www", "@")], [a("www", new_ip)]),
+    change(:switch(full("x")), [], [a("x", new_ip)]),
+    change(:add_mail_host(full("x")), [], [mx("x", 0, "@")]),
+    change(:point_mail(full("x"), full("mail")), [], [mx("x", 0, "@")]),
+    change(:lower_ttls, [cname("www", "@")], [a("www", new_ip)]),
+    change(:lower_ttls, [], [Record { ..cname("www", "@"), ttl: 300 }]),
+  )
+
+  expect not passes_with([extra])
 }
 
 test "mail that's to move can't be left on the old server, or lose a route" {
   (first, second) = (mx("@", 0, "@"), mx("@", 5, "box"))
   zone = [a("@", old_ip), a("box", old_ip), a("imap", old_ip), first, second]
   wanted = move_of(["@", "imap"], takes_mail: true)
-  switches = [switch(), change([a("imap", old_ip)], [a("imap", new_ip)])]
-  follow = change([second], [mx("@", 5, "@")])
-  expect check(zone, wanted, switches + [follow]) is not none
-  expect check(zone, wanted, switches) is none
-  expect check(zone, wanted, switches + [change([second], [])]) is none
+  follow = change(:point_mail(domain, domain), [second], [mx("@", 5, "@")])
+  expect check(zone, wanted, [switch(), switch("imap"), follow]) is not none
+  expect check(zone, wanted, [switch(), switch("imap")]) is none
+  expect check(zone, wanted, [switch(), switch("imap"), Step { ..follow, added: [] }]) is none
   expect check(zone, move_of(["@"], takes_mail: true), [switch(), follow]) is none
-}
-
-test "a loop or a conflict doesn't pass, even if a later step mends it" {
-  (removed, added): (List<Record>, List<Record>) = each(
-    ([], [cname("x", "x")]),
-    ([], [a("www", new_ip)]),
-    ([cname("www", "@")], [cname("www", "www")]),
-  )
-
-  expect not passes([
-    add_host(),
-    repoint(),
-    change(removed, added),
-    change(added, removed),
-    switch(),
-  ])
 }

@@ -28,6 +28,53 @@ pub fn Step.applied_to(self, records: [Record]) -> List<Record> {
   records.filter(record => not @removed.has(record)) + @added
 }
 
+fn are_twins(a: Record, b: Record) -> Bool { a.name == b.name and a.value == b.value }
+
+// Whether a step changes what its title says and nothing else, and only removes what's there.
+pub fn Step.is_as_titled(self, before: [Record], moving: [Name]) -> Bool {
+  claim if result {
+    every record in @removed { before.has(record) }
+  }
+
+  claim if result and @task is :lower_ttls | :restore_ttls { @only_sets_ttls(before) }
+
+  // Only a switch can change the address or the alias of a name that's moving.
+  claim if result and @task is not :switch(_) | :lower_ttls | :restore_ttls {
+    every record: Record {
+      if @removed.has(record) or @added.has(record) {
+        not (moving.has(record.name) and record.value.locates())
+      }
+    }
+  }
+
+  changed = @removed + @added
+  @removed.all(record => before.has(record)) and match @task {
+    :pin(name) => not moving.has(name) and changed.all(r => r.name == name)
+    :switch(name) => moving.has(name) and changed.all(r => r.name == name)
+    :add_mail_host(name) => not moving.has(name)
+      and @removed.is_empty()
+      and @added.all(r => r.name == name and r.value.locates())
+    :point_mail(owner, host) => changed.all(
+      r => r.name == owner and r.value is :mail(..) | :service(..)
+    ) and @added.all(r => r.value.target() == host)
+    :lower_ttls | :restore_ttls => before.all(
+      r => @removed.has(r) == @added.any(new => are_twins(new, r))
+    ) and @added.all(new => before.any(r => are_twins(new, r)))
+    else => changed.is_empty()
+  }
+}
+
+// What's added is already there but for its TTL, and those are just the records that are removed.
+pub spec fn Step.only_sets_ttls(self, before: [Record]) -> Bool {
+  (every new in @added {
+    any record in before { new.name == record.name and new.value == record.value }
+  })
+    and every record in before {
+      @removed.has(record)
+        == any new in @added { new.name == record.name and new.value == record.value }
+    }
+}
+
 // The records as they are before the first step, and then after each one.
 pub fn stages(records: [Record], steps: [Step]) -> List<List<Record>> {
   claim result.size == steps.size + 1 and result[0] == records
