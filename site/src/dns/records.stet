@@ -18,6 +18,15 @@ pub type Ttl = Int where 0 <= it <= 2_147_483_647
 // `ttl` is none where the panel said "Auto", or didn't say.
 pub data Record { name: Name, value: Value, ttl: Ttl? = none }
 
+// How long an SOA record lets "there's no such record" be cached: its own TTL or its last number,
+// whichever is less (RFC 2308).
+pub fn Record.absence_ttl(self) -> Ttl? {
+  :other("SOA", written) = @value else return none
+  last = written.cut_last(' ').1?.to_int() else return @ttl
+  minimum = Ttl.of(last) else return @ttl
+  min(@ttl else minimum, minimum)
+}
+
 pub fn Value.kind(self) -> Text {
   match self {
     :address(:v4(_)) => "A"
@@ -64,4 +73,8 @@ pub fn Value.target(self) -> Name? {
 }
 
 // Whether it says where a name's server is, directly or through another name.
-pub fn Value.locates(self) -> Bool { self is :address(_) | :alias(_) | :address_alias(_) }
+pub fn Value.locates(self) -> Bool {
+  claim result == (self is :address(_) or @alias_target() is not none)
+
+  self is :address(_) | :alias(_) | :address_alias(_)
+}

@@ -26,9 +26,10 @@ fn better_destination(host: Name, records: [Record], wanted: Move) -> Destinatio
 }
 
 // Whether a new record here would leave every answer that the records rely on as it is. A new name
-// takes itself, and everything under it, away from a wildcard.
-fn is_free(name: Name, destination: Destination, records: [Record]) -> Bool {
-  not lookup.exists(records, name) and records.all(record => {
+// takes itself, and everything under it, away from a wildcard. A pasted record counts even once
+// it's been replaced, since other servers still remember it.
+fn is_free(name: Name, destination: Destination, records: [Record], pasted: [Record]) -> Bool {
+  not lookup.exists(records, name) and (records + pasted).all(record => {
     target = record.value.target() else return true
     if target != name { return not names.is_within(target, name) }
     record.value.alias_target() is none and lookup.destination(records, name) == destination
@@ -40,16 +41,17 @@ fn choose(
   current: Name,
   destination: Destination,
   records: [Record],
+  pasted: [Record],
   wanted: Move,
 ) -> (Name, Bool) {
   if destination is :host(outside) { return (outside, false) }
   is_one_label = current.cut('.').1 == wanted.domain
-  if is_one_label and is_free(current, destination, records) { return (current, true) }
+  if is_one_label and is_free(current, destination, records, pasted) { return (current, true) }
 
   var number = 1
   loop {
     name = if number == 1 { "mail.{wanted.domain}" } else { "mail{number}.{wanted.domain}" }
-    if is_free(name, destination, records) { return (name, true) }
+    if is_free(name, destination, records, pasted) { return (name, true) }
 
     // An MX record may not point at an alias, so it's the end of the trail that's used.
     if lookup.final_name(records, name) is some(last)
@@ -86,10 +88,10 @@ pub fn pointers(records: [Record], domain: Name) -> List<Record> {
 }
 
 // The steps, if any, that make one of those pointers lead to where mail should be.
-pub fn secure(pointer: Record, records: [Record], wanted: Move) -> List<Step> {
+pub fn secure(pointer: Record, records: [Record], pasted: [Record], wanted: Move) -> List<Step> {
   current = mail.host_of(pointer) else panic("a pointer has a host")
   destination = better_destination(current, records, wanted) else return []
-  (host, is_new) = choose(current, destination, records, wanted)
+  (host, is_new) = choose(current, destination, records, pasted, wanted)
 
   var found = List<Step>()
   if is_new {

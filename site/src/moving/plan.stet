@@ -9,6 +9,7 @@ import ./harm
 import ./mail
 import ./move { Move }
 import ./steps { Step }
+import ./waiting
 
 pub type Plan {
   pub readonly move: Move,
@@ -32,6 +33,8 @@ pub type Plan {
   }
   // Mail that's to move has all moved by the end.
   claim if @move.takes_mail { delivery.has_left(@stages[0], @stages[@steps.size], @move) }
+  // Nothing is switched until what was done for mail has had time to reach every cache.
+  claim waiting.is_long_enough(@steps, @stages, @move)
   // No step leaves a loop of aliases, or one that conflicts with another record.
   claim every stage in @stages { aliases.are_sound(stage, @move.domain) }
   // The text records are always exactly those that were pasted.
@@ -114,6 +117,7 @@ pub fn check(records: [Record], wanted: Move, proposed: [Step]) -> Plan? {
   (before, after) = (stages[0], stages[proposed.size])
   is_safe = are_as_titled(stages, proposed, wanted.moving)
     and are_all_sound(stages, proposed, wanted.domain)
+    and waiting.is_kept(proposed, stages, wanted)
     and has_arrived(before, after, wanted)
     and stages.all(stage => keeps_texts(before, stage))
     and mail.is_always_kept(before, stages, wanted)

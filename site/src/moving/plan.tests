@@ -40,6 +40,13 @@ test "the right steps pass only in the right order" {
   expect not passes([switch(), add_host(), repoint(), pause()])
 }
 
+test "the wait has to come after the mail steps and before the switch, and be long enough" {
+  expect not passes([add_host(), repoint(), switch()])
+  expect not passes([add_host(), pause(), repoint(), switch()])
+  expect not passes([add_host(), repoint(), switch(), pause()])
+  expect not passes([add_host(), repoint(), pause(14_399), switch()])
+}
+
 test "steps that leave the website behind don't pass" {
   expect not passes([add_host(), repoint(), pause()])
 }

@@ -23,9 +23,9 @@ fn Draft.pin_what_stays(edit self, wanted: Move) {
   for name in towed { @take_step(pointing.pin(name, @records, wanted)) }
 }
 
-fn Draft.secure_mail(edit self, wanted: Move) {
+fn Draft.secure_mail(edit self, pasted: [Record], wanted: Move) {
   for pointer in mail_hosts.pointers(@records, wanted.domain) {
-    for step in mail_hosts.secure(pointer, @records, wanted) { @take_step(step) }
+    for step in mail_hosts.secure(pointer, @records, pasted, wanted) { @take_step(step) }
   }
 }
 
@@ -37,11 +37,11 @@ fn Draft.switch_what_moves(edit self, wanted: Move) {
 pub fn propose(records: [Record], wanted: Move) -> List<Step> {
   var safeguards = Draft { records }
   safeguards.pin_what_stays(wanted)
-  if not wanted.takes_mail { safeguards.secure_mail(wanted) }
+  if not wanted.takes_mail { safeguards.secure_mail(records, wanted) }
 
   var switches = Draft { records: safeguards.records }
   switches.switch_what_moves(wanted)
-  if wanted.takes_mail { switches.secure_mail(wanted) }
+  if wanted.takes_mail { switches.secure_mail(records, wanted) }
 
   moves_mailboxes = wanted.takes_mail and mail.is_delivered_to(wanted.from, records, wanted.domain)
   timing.schedule(

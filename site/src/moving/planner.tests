@@ -107,3 +107,11 @@ test "a host that mail is sent to isn't turned into a CNAME" {
     [aname("mail", "sites.example."), mx("@", 0, "mail")],
   )
 }
+
+test "a new mail host doesn't hide an old one from its wildcard, while senders remember that" {
+  expect_after(
+    [a("@", old_ip), a("*", old_ip), mx("@", 0, "x.mail"), mx("@", 5, "@")],
+    move_of(["@", "*"]),
+    [a("@", new_ip), a("*", new_ip), a("mail2", old_ip), mx("@", 0, "mail2"), mx("@", 5, "mail2")],
+  )
+}

@@ -17,8 +17,9 @@ fn is_long(record: Record) -> Bool { shortened(record) != record }
 // The TTLs of the answers that a safeguard makes out of date.
 fn outdated_by(step: Step, records: [Record]) -> List<Ttl?> {
   match step.task {
-    // What's cached is that there's no MX record, and the records don't say for how long.
-    :point_mail(..) if step.removed.is_empty() => [none]
+    // What's cached is that there's no MX record. Only an SOA record says for how long, and the
+    // cautious guess stands unless that's longer.
+    :point_mail(..) if step.removed.is_empty() => records.map(r => r.absence_ttl()) + [none]
     :add_mail_host(_) =>
       records.filter(r => r.name.starts_with("*") and r.value.locates()).map(r => r.ttl)
     else => step.removed.map(record => record.ttl)

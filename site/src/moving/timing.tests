@@ -61,3 +61,17 @@ test "mailboxes are only prepared if there are some to move" {
   proposed = planner.propose([a("@", old_ip), mx("@", 0, host)], move_of(["@"], takes_mail: true))
   expect proposed.any(step => step.task == :prepare_mailboxes) == is_needed
 }
+
+test "a domain with no MX record waits until caches have forgotten that, as its SOA record says" {
+  found: (Ttl?, Str, Task) = each(
+    (86_400, "43200", :wait(43_200, false)),
+    (43_200, "86400", :wait(43_200, false)),
+    (none, "86400", :wait(86_400, false)),
+    (86_400, "1d", :wait(86_400, false)),
+    (86_400, "300", :wait(14_400, true)),
+  )
+
+  (ttl, minimum, expected) = found
+  soa = Record { name: domain, value: :other("SOA", "ns admin 1 2 3 4 {minimum}"), ttl }
+  expect tasks_for([soa, lasting(a("@", old_ip), 60)]).has(expected)
+}
