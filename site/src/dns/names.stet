@@ -40,6 +40,20 @@ pub fn is_within(name: Str, domain: Str) -> Bool {
 
 pub fn first_label(name: Str) -> Str { name.cut('.').0 }
 
+// Whether a name is in the domain, and its short form couldn't be taken for another name's.
+pub spec fn has_short_form(name: [u8], domain: [u8]) -> Bool {
+  if name == domain { return true }
+  size = name.size - domain.size - 1
+  size > 0 and name[size..] == "." + domain and name[..size] != "@" and name[size - 1] != '.'
+}
+
+pub fn can_shorten(name: Str, domain: Str) -> Bool {
+  claim result == has_short_form(name, domain)
+
+  front = name.strip_suffix(".{domain}") else return name == domain
+  not front.is_empty() and front != "@" and not front.ends_with(".")
+}
+
 // Gives a name as a panel wants it: "@" for the domain itself, and "www" for a name under it.
 pub fn shorten(name: Str, domain: Str) -> Str {
   if name == domain { "@" } else { name.trim_suffix(".{domain}") }

@@ -87,6 +87,7 @@ fn write_byte(edit written: Text, byte: u8) {
   claim progress(written.bytes).value == before.value + [byte]
   claim progress(written.bytes).piece_size == before.piece_size + 1
   claim progress(written.bytes).pieces_fit == (before.pieces_fit and before.piece_size < 255)
+  claim written.has('\n') == old written.has('\n')
 
   if byte == '"' or byte == '\\' {
     written.push('\\')
@@ -101,10 +102,19 @@ fn write_byte(edit written: Text, byte: u8) {
   }
 }
 
+// These quoted pieces read back as the value, none is too long, and they're all on one line.
+pub spec fn spells(written: [u8], value: [u8]) -> Bool {
+  read_back = progress(written)
+  read_back.place == :between
+    and read_back.value == value
+    and read_back.pieces_fit
+    and not written.has('\n')
+}
+
 pub fn quote(value: [u8]) -> Text {
   // The value comes back byte for byte, and no piece is too long for a name server.
   claim unquote(result.bytes) is some(read_back) and read_back == value
-  claim progress(result.bytes).pieces_fit
+  claim spells(result.bytes, value)
 
   var written = "", piece_size = 0
   written.push('"')
@@ -113,6 +123,7 @@ pub fn quote(value: [u8]) -> Text {
 
     invariant so_far.place == :inside and so_far.value == value[..at] and so_far.pieces_fit
     invariant so_far.piece_size == piece_size and 0 <= piece_size <= max_piece_size
+    invariant not written.has('\n')
 
     if piece_size == max_piece_size {
       written.push('"')

@@ -21,6 +21,9 @@ pub type Plan {
   claim every i in 0..@steps.size { @stages[i + 1] == @steps[i].applied_to(@stages[i]) }
   claim every i, step in @steps { step.turns(@stages[i], @stages[i + 1]) }
   claim every i, step in @steps { step.is_as_titled(@stages[i], @move.moving) }
+  claim every stage in @stages {
+    every record in stage { names.has_short_form(record.name, @move.domain) }
+  }
   // Mail is safe wherever the checklist is left off, and not only at its end.
   claim mail.is_always_kept(@stages[0], @stages, @move)
   claim every stage in @stages { delivery.is_safe(@stages[0], stage, @move) }
@@ -77,6 +80,28 @@ fn keeps_texts(before: [Record], after: [Record]) -> Bool {
   texts_in(before) == texts_in(after)
 }
 
+fn are_in_domain(stages: [List<Record>], taken: [Step], domain: Name) -> Bool {
+  proved require stages.size == taken.size + 1
+  proved require every i, step in taken { step.turns(stages[i], stages[i + 1]) }
+  claim if result {
+    every stage in stages {
+      every record in stage { names.has_short_form(record.name, domain) }
+    }
+  }
+
+  if not stages[0].all(record => names.can_shorten(record.name, domain)) { return false }
+  for i, step in taken {
+    invariant every stage in stages[..i + 1] {
+      every record in stage { names.has_short_form(record.name, domain) }
+    }
+
+    if not step.added.all(record => names.can_shorten(record.name, domain)) { return false }
+    prove every record in stages[i + 1] { step.added.has(record) or stages[i].has(record) }
+  }
+
+  true
+}
+
 fn are_as_titled(stages: [List<Record>], taken: [Step], moving: [Name]) -> Bool {
   proved require stages.size == taken.size + 1
   claim if result {
@@ -115,7 +140,8 @@ pub fn check(records: [Record], wanted: Move, proposed: [Step]) -> Plan? {
 
   stages = steps.stages(records, proposed)
   (before, after) = (stages[0], stages[proposed.size])
-  is_safe = are_as_titled(stages, proposed, wanted.moving)
+  is_safe = are_in_domain(stages, proposed, wanted.domain)
+    and are_as_titled(stages, proposed, wanted.moving)
     and are_all_sound(stages, proposed, wanted.domain)
     and waiting.is_kept(proposed, stages, wanted)
     and has_arrived(before, after, wanted)

@@ -93,6 +93,10 @@ test "a step that does more than its title says, or removes what isn't there, do
   expect not passes_with([extra])
 }
 
+test "a record in another domain doesn't pass, since no export could give its name" {
+  expect not passes_with([at_name("sole.example.", [], [a("sole.example.", old_ip)])])
+}
+
 test "mail that's to move can't be left on the old server, or lose a route" {
   (first, second) = (mx("@", 0, "@"), mx("@", 5, "box"))
   zone = [a("@", old_ip), a("box", old_ip), a("imap", old_ip), first, second]

@@ -3,10 +3,9 @@ import fields
 import extra/code_view
 import extra/data_table
 import extra/diff_view
-import ../dns/names
 import ../moving/plan { Plan }
-import ../writing/instructions
 import ../writing/listing
+import ../writing/panel { Fields }
 import ./saving { CopyButton, DownloadButton }
 
 table Layout | title: Str {
@@ -19,18 +18,10 @@ data NewRow { id: Text, name: Text, kind: Text, value: Text, ttl: Text, status: 
 pub NewRow is fields.Fields
 
 fn rows_of(plan: Plan) -> List<NewRow> {
-  listing.in_order(plan.after()).map(record => {
-    (name, kind) = (names.shorten(record.name, plan.move.domain), record.value.kind())
-    value = record.value.for_panel()
-    status = if plan.before().has(record) { "Kept" } else { "New" }
-    NewRow {
-      id: "{name} {kind} {value}",
-      name,
-      kind,
-      value,
-      ttl: instructions.ttl_text(record),
-      status,
-    }
+  listing.list(plan).map(listed => {
+    Fields { name, kind, value, ttl } = listed.fields
+    status = if listed.is_new { "New" } else { "Kept" }
+    NewRow { id: "{name} {kind} {value}", name, kind, value, ttl, status }
   })
 }
 

@@ -1,8 +1,10 @@
 // Writes records out, for a person or for a name server.
-import ../dns/names
+import ../dns/names { Name }
 import ../dns/records { Record }
 import ../moving/plan { Plan }
 import ../moving/timing
+import ./forms
+import ./panel { Fields }
 
 const kind_order = ["SOA", "NS", "A", "AAAA", "ALIAS", "CNAME", "MX", "TXT", "SRV"]
 
@@ -17,27 +19,92 @@ pub fn in_order(records: [Record]) -> List<Record> {
   })
 }
 
-fn ttl_cell(record: Record) -> Text {
-  if record.ttl is some(seconds) { "{seconds}" } else { "" }
+// A record after the move, and whether the paste lacked it.
+pub data Listed { fields: Fields, is_new: Bool }
+
+pub fn list(plan: Plan) -> List<Listed> {
+  // The list has each record that the checklist ends with, once, and no other.
+  spec sorted = in_order(plan.after())
+  claim result.size == sorted.size and is_permutation(sorted, plan.stages[plan.steps.size])
+  claim every i, listed in result {
+    listed.fields.stand_for(sorted[i], plan.move.domain)
+      and listed.is_new != plan.stages[0].has(sorted[i])
+  }
+
+  in_order(plan.after()).map(record => {
+    Listed { fields: panel.of(record, plan.move.domain), is_new: not plan.before().has(record) }
+  })
+}
+
+spec fn is_line_for(line: [u8], record: Record, domain: Name) -> Bool {
+  front = forms.short(record.name, domain).pad_end(19, ' ')
+    + " "
+    + forms.ttl(record, "").pad_end(6, ' ')
+    + " IN "
+    + forms.kind(record.value).pad_end(5, ' ')
+    + " "
+  any content: Text {
+    line == front + content.bytes + "\n" and forms.is_zone_content(content, record.value)
+  }
+}
+
+spec fn heading(records: [Record], domain: Name) -> [u8] {
+  "$ORIGIN "
+    + domain.bytes
+    + ".\n"
+    + if records.any(record => record.ttl is none) { "$TTL 14400\n" } else { "" }
+}
+
+// After its heading, the file has a line for each record, and nothing else.
+spec fn is_zone_file(text: [u8], records: [Record], domain: Name) -> Bool {
+  any sorted: List<Record>, lines: List<Text> {
+    is_permutation(sorted, records)
+      and lines.size == sorted.size
+      and (every i, line in lines { is_line_for(line, sorted[i], domain) })
+      and text == heading(records, domain) + lines.flat_map(line => line.bytes)
+  }
 }
 
 // The columns have fixed widths, so that a line that hasn't changed looks the same in a comparison.
-fn zone_line(record: Record, domain: Str) -> Text {
-  (name, kind) = (names.shorten(record.name, domain), record.value.kind())
-  "{name.pad_end(19)} {ttl_cell(record).pad_end(6)} IN {kind.pad_end(5)} {record.value.for_zone_file()}\n"
+fn zone_line(record: Record, domain: Name) -> Text {
+  claim if names.has_short_form(record.name, domain) { is_line_for(result, record, domain) }
+
+  fields = panel.of(record, domain)
+  ttl = if record.ttl is none { "" } else { fields.ttl }
+  content = record.value.for_zone_file()
+  prove forms.is_zone_content(content, record.value)
+  "{fields.name.pad_end(19)} {ttl.pad_end(6)} IN {fields.kind.pad_end(5)} {content}\n"
 }
 
-fn zone_text(records: [Record], domain: Str) -> Text {
+fn zone_text(records: [Record], domain: Name) -> Text {
+  proved require every record in records { names.has_short_form(record.name, domain) }
+  claim is_zone_file(result, records, domain)
+
   var text = "$ORIGIN {domain}.\n"
   if records.any(record => record.ttl is none) { text.add("$TTL {timing.assumed_ttl}\n") }
-  for record in in_order(records) { text.add(zone_line(record, domain)) }
+  sorted = in_order(records)
+  lines = sorted.map(record => zone_line(record, domain))
+  for at, line in lines {
+    invariant text == heading(records, domain) + lines[..at].flat_map(done => done.bytes)
+
+    text.add(line)
+  }
+
   text
 }
 
-pub fn zone_file(plan: Plan) -> Text { zone_text(plan.after(), plan.move.domain) }
+pub fn zone_file(plan: Plan) -> Text {
+  claim is_zone_file(result, plan.stages[plan.steps.size], plan.move.domain)
+
+  zone_text(plan.after(), plan.move.domain)
+}
 
 // The records as they were pasted, which is what to put back if the move has to be undone.
-pub fn old_zone_file(plan: Plan) -> Text { zone_text(plan.before(), plan.move.domain) }
+pub fn old_zone_file(plan: Plan) -> Text {
+  claim is_zone_file(result, plan.stages[0], plan.move.domain)
+
+  zone_text(plan.before(), plan.move.domain)
+}
 
 const units = [(86_400, "day"), (3600, "hour"), (60, "minute")]
 
