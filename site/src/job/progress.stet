@@ -8,7 +8,7 @@ pub data Tick { step: Text, at: Moment }
 pub Tick is Json
 
 fn key_of(plan: Plan, index: Int) -> Text {
-  "{plan.move.domain} {instructions.step_text(plan.steps[index], plan.move)}"
+  "{plan.move.domain} {instructions.step_text(plan, index)}"
 }
 
 pub fn done_count(plan: Plan, ticks: [Tick]) -> Int {

@@ -1,10 +1,11 @@
 import locale
 import widgets/dialog
-import ../dns/names
+import ../dns/names { Name }
 import ../job/advice
 import ../job/progress { Tick }
 import ../moving/plan { Plan }
 import ../writing/instructions { Edit }
+import ../writing/panel
 import ./saving { CopyButton, DownloadButton }
 
 pub view Checklist(plan: Plan, edit ticks: List<Tick>) {
@@ -57,7 +58,7 @@ pub view Checklist(plan: Plan, edit ticks: List<Tick>) {
           if index == @done and progress.wait_ends(plan, @ticks, index) is some(end) {
             <p class="until">"The wait ends on {locale.date_time(end)}."</p>
           }
-          for i, change in instructions.edits(step) key i {
+          for i, change in instructions.edits(plan, index) key i {
             <EditLine change={change} domain={plan.move.domain}/>
           }
         </div>
@@ -66,18 +67,18 @@ pub view Checklist(plan: Plan, edit ticks: List<Tick>) {
   </ol>
 }
 
-view EditLine(change: Edit, domain: Str) {
-  record = change.record()
+view EditLine(change: Edit, domain: Name) {
+  fields = panel.of(change.record(), domain)
 
   <div class="edit" class.removal={change is :remove(_)} class.addition={change is :add(_)}>
     <strong>{change.verb()}</strong>
-    <code class="name">{names.shorten(record.name, domain)}</code>
-    <code>{record.value.kind()}</code>
-    <code class="value">{record.value.for_panel()}</code>
-    <code class="ttl">"TTL {instructions.ttl_text(record)}"</code>
+    <code class="name">{fields.name}</code>
+    <code>{fields.kind}</code>
+    <code class="value">{fields.value}</code>
+    <code class="ttl">"TTL {fields.ttl}"</code>
     <span>
       if change is :add(_) {
-        <CopyButton label="Copy {record.value.for_panel()}" text={record.value.for_panel()}/>
+        <CopyButton label="Copy {fields.value}" text={fields.value}/>
       }
     </span>
   </div>

@@ -1,11 +1,13 @@
 // The words of the checklist.
-import ../dns/names
+import ../dns/names { Name }
 import ../dns/records { Record }
 import ../moving/move { Move }
 import ../moving/plan { Plan }
 import ../moving/steps { Step, Task }
 import ../moving/timing
+import ./forms
 import ./listing
+import ./panel
 
 pub table Phase | title: Str {
   before        | "Ahead of the move"
@@ -20,6 +22,10 @@ pub fn phase_of(plan: Plan, index: Int) -> Phase {
 }
 
 pub fn title(task: Task, move: Move) -> Text {
+  claim if task is :wait(seconds, _) {
+    result.starts_with("Wait ") and listing.is_duration(result.bytes[5..], seconds)
+  }
+
   match task {
     :pin(name) => "Give {name} a record of its own"
     :add_mail_host(name) => "Add {name} for mail"
@@ -54,7 +60,36 @@ pub table reason(task: Task) -> Str {
 // One edit in a panel. A record whose value stays the same only has its TTL changed.
 pub type Edit = remove(Record) | add(Record) | retime(Record)
 
-pub fn edits(step: Step) -> List<Edit> {
+// Whether a panel has a record once these edits have been made.
+spec fn is_left(record: Record, before: [Record], changes: [Edit]) -> Bool {
+  was_there = any other in before { other.name == record.name and other.value == record.value }
+  is_replaced = any change in changes {
+    change is :retime(other) and other.name == record.name and other.value == record.value
+  }
+
+  changes.has(:add(record))
+    or (changes.has(:retime(record)) and was_there)
+    or (before.has(record) and not changes.has(:remove(record)) and not is_replaced)
+}
+
+pub fn edits(plan: Plan, index: Int) -> List<Edit> {
+  require 0 <= index < plan.steps.size
+
+  // Making them takes a panel from one of the plan's stages to the next.
+  claim every record: Record {
+    plan.stages[index + 1].has(record) == is_left(record, plan.stages[index], result)
+  }
+
+  // What's to be removed is there, and is removed before anything is added.
+  claim every i, change in result {
+    if change is :remove(record) {
+      plan.stages[index].has(record) and every earlier in result[..i] { earlier is :remove(_) }
+    }
+  }
+
+  claim every change in result { names.has_short_form(change.record().name, plan.move.domain) }
+
+  step = plan.steps[index]
   if step.task is :lower_ttls | :restore_ttls { return step.added.map(r => Edit.retime(r)) }
   step.removed.map(r => Edit.remove(r)) + step.added.map(r => Edit.add(r))
 }
@@ -73,30 +108,89 @@ pub fn Edit.verb(self) -> Str {
   }
 }
 
-pub fn ttl_text(record: Record) -> Text {
-  if record.ttl is some(seconds) { "{seconds}" } else { "default" }
+spec fn line_for(change: Edit, domain: Name) -> [u8] {
+  (verb, record) = match change {
+    :remove(record) => ("Remove ", record)
+    :add(record) => ("Add    ", record)
+    :retime(record) => ("Set TTL", record)
+  }
+
+  "       "
+    + verb.bytes
+    + "  "
+    + forms.short(record.name, domain)
+    + "  "
+    + forms.kind(record.value)
+    + "  "
+    + forms.content(record.value)
+    + "  (TTL "
+    + forms.ttl(record, "default")
+    + ")\n"
 }
 
-fn edit_line(change: Edit, domain: Str) -> Text {
-  record = change.record()
-  (name, value) = (names.shorten(record.name, domain), record.value.for_panel())
-  "       {change.verb().pad_end(7)}  {name}  {record.value.kind()}  {value}  (TTL {ttl_text(record)})\n"
+fn edit_line(change: Edit, domain: Name) -> Text {
+  claim if names.has_short_form(change.record().name, domain) { result == line_for(change, domain) }
+
+  fields = panel.of(change.record(), domain)
+  "       {change.verb().pad_end(7)}  {fields.name}  {fields.kind}  {fields.value}  (TTL {fields.ttl})\n"
 }
 
-pub fn step_text(step: Step, move: Move) -> Text {
-  changes = edits(step).map(change => edit_line(change, move.domain)).join("")
-  "{title(step.task, move)}\n       {reason(step.task)}\n{changes}"
+pub fn step_text(plan: Plan, index: Int) -> Text {
+  require 0 <= index < plan.steps.size
+
+  // A step's title and reason are followed by a line for each of its edits, and nothing else.
+  spec task = plan.steps[index].task
+  claim result
+    == title(task, plan.move).bytes
+      + "\n       "
+      + reason(task).bytes
+      + "\n"
+      + edits(plan, index).flat_map(change => line_for(change, plan.move.domain))
+
+  step = plan.steps[index]
+  var text = "{title(step.task, plan.move)}\n       {reason(step.task)}\n"
+  spec start = text.bytes
+  changes = edits(plan, index)
+  for at, change in changes {
+    invariant text == start + changes[..at].flat_map(done => line_for(done, plan.move.domain))
+
+    text.add(edit_line(change, plan.move.domain))
+  }
+
+  text
+}
+
+// A step's box, number and text, perhaps under a phase's title.
+spec fn is_item(item: [u8], plan: Plan, index: Int, done: Int) -> Bool {
+  box = if index < done { "[x] " } else { "[ ] " }
+  numbered = box.bytes + signed_decimal(index + 1) + ". " + step_text(plan, index).bytes
+  item == numbered or any phase: Phase { item == "\n" + phase.title.bytes + "\n" + numbered }
+}
+
+fn item(plan: Plan, index: Int, done: Int) -> Text {
+  require 0 <= index < plan.steps.size
+  claim is_item(result, plan, index, done)
+
+  box = if index < done { "[x]" } else { "[ ]" }
+  numbered = "{box} {index + 1}. {step_text(plan, index)}"
+  phase = phase_of(plan, index)
+  if index > 0 and phase == phase_of(plan, index - 1) { return numbered }
+  "\n{phase.title}\n{numbered}"
+}
+
+fn heading(move: Move) -> Text {
+  "Moving {move.domain} from {move.from.text()} to {move.to.text()}\n"
 }
 
 // The checklist as plain text, for a ticket or an email. The first `done` steps are ticked.
 pub fn as_text(plan: Plan, done: Int) -> Text {
-  var text = "Moving {plan.move.domain} from {plan.move.from.text()} to {plan.move.to.text()}\n"
-  for index, step in plan.steps {
-    phase = phase_of(plan, index)
-    if index == 0 or phase != phase_of(plan, index - 1) { text.add("\n{phase.title}\n") }
-    box = if index < done { "[x]" } else { "[ ]" }
-    text.add("{box} {index + 1}. {step_text(step, plan.move)}")
+  // After its heading, it has each step once, in the plan's order, and nothing else.
+  claim any items: List<Text> {
+    items.size == plan.steps.size
+      and (every index, text in items { is_item(text, plan, index, done) })
+      and result == heading(plan.move).bytes + items.flat_map(text => text.bytes)
   }
 
-  text
+  items = List.filled_by(plan.steps.size, index => item(plan, index, done))
+  listing.joined(heading(plan.move), items)
 }

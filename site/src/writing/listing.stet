@@ -76,6 +76,18 @@ fn zone_line(record: Record, domain: Name) -> Text {
   "{fields.name.pad_end(19)} {ttl.pad_end(6)} IN {fields.kind.pad_end(5)} {content}\n"
 }
 
+pub fn joined(take text: Text, parts: [Text]) -> Text {
+  claim result == old text.bytes + parts.flat_map(part => part.bytes)
+
+  for at, part in parts {
+    invariant text == old text.bytes + parts[..at].flat_map(done => done.bytes)
+
+    text.add(part)
+  }
+
+  text
+}
+
 fn zone_text(records: [Record], domain: Name) -> Text {
   proved require every record in records { names.has_short_form(record.name, domain) }
   claim is_zone_file(result, records, domain)
@@ -84,13 +96,10 @@ fn zone_text(records: [Record], domain: Name) -> Text {
   if records.any(record => record.ttl is none) { text.add("$TTL {timing.assumed_ttl}\n") }
   sorted = in_order(records)
   lines = sorted.map(record => zone_line(record, domain))
-  for at, line in lines {
-    invariant text == heading(records, domain) + lines[..at].flat_map(done => done.bytes)
-
-    text.add(line)
-  }
-
-  text
+  prove text == heading(records, domain)
+  prove lines.size == sorted.size
+    and every i, line in lines { is_line_for(line, sorted[i], domain) }
+  joined(text, lines)
 }
 
 pub fn zone_file(plan: Plan) -> Text {
@@ -106,10 +115,26 @@ pub fn old_zone_file(plan: Plan) -> Text {
   zone_text(plan.before(), plan.move.domain)
 }
 
+pub spec fn is_duration(text: [u8], seconds: Int) -> Bool {
+  is_count_of(text, seconds, 86_400, "day")
+    or is_count_of(text, seconds, 3600, "hour")
+    or is_count_of(text, seconds, 60, "minute")
+    or is_count_of(text, seconds, 1, "second")
+}
+
+spec fn is_count_of(text: [u8], seconds: Int, size: Int, unit: [u8]) -> Bool {
+  size > 0
+    and seconds % size == 0
+    and text
+      == decimal_with_commas(seconds / size) + " " + unit + if seconds == size { "" } else { "s" }
+}
+
 const units = [(86_400, "day"), (3600, "hour"), (60, "minute")]
 
 // Gives "4 hours" or "90 seconds", in the largest unit that's exact.
 pub fn duration(seconds: Int) -> Text {
+  claim is_duration(result, seconds)
+
   (size, unit) =
     units.first_where(((size, _)) => seconds > 0 and seconds % size == 0) else (1, "second")
   (seconds / size).with_noun(unit, "{unit}s")
