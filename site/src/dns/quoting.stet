@@ -66,10 +66,33 @@ pub fn unquote(written: [u8]) -> List<u8>? {
   if place == :between { value } else { none }
 }
 
+// The pieces that have been closed once all of `written` has gone by, and the one that's still
+// open.
+pub spec fn pieces_in(written: [u8]) -> ([[u8]], [u8]) {
+  claim result.0.flat_map(piece => piece) + result.1 == progress(written).value
+
+  byte = written.last() else return ([], [])
+  earlier = written[..written.size - 1]
+  (closed, open) = pieces_in(earlier)
+  place = progress(earlier).place
+  if place == :inside and byte == '"' { return (closed + [open], []) }
+  if advance(place, byte).1 is some(next) { (closed, open + [next]) } else { (closed, open) }
+}
+
+pub spec fn value_of(written: [u8]) -> [u8] { progress(written).value }
+
+pub spec fn is_whole(written: [u8]) -> Bool { progress(written).place == :between }
+
 // Reads what `unquote` does, but keeps the pieces apart.
 pub fn pieces(written: [u8]) -> List<List<u8>>? {
+  claim (result is not none) == is_whole(written)
+  claim if result is some(found) { found == pieces_in(written).0 }
+
   var place = Place.between, found = List<List<u8>>(), piece = List<u8>()
-  for byte in written {
+  for at, byte in written {
+    invariant place == progress(written[..at]).place
+    invariant found == pieces_in(written[..at]).0 and piece == pieces_in(written[..at]).1
+
     (next, completed) = advance(place, byte)
     if completed is some(value_byte) { piece.push(value_byte) }
     if place == :inside and next == :between { found.push(replace(edit piece, [])) }

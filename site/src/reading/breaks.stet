@@ -2,35 +2,51 @@
 // several lines, and the two look alike. So lines are only joined where the text shows that it
 // goes on.
 import ../dns/quoting
+import ./joining
 import ./keys
-import ./quotes
 
 // Gives a value on one line, or none if it could be several values.
 pub fn rejoin(written: Str) -> Text? {
+  claim if result is not none { joining.is_one_value(written) }
+
+  // Nothing but the breaks is taken out.
+  claim if result is some(text) { text == joining.unwrapped(written).replace("\n", "") }
+
+  value = try unwrap(written)
+  lines = if value.starts_with("\"") { quoted_lines(value) } else { bare_lines(value) }
+  prove joining.are_pieces_of(lines, value)
+  if is_one_value(lines) { value.replace("\n", "") } else { none }
+}
+
+// Gives none for other text that has quotes at a break, but none at its start.
+fn unwrap(written: Str) -> Text? {
+  claim if result is some(value) { value == joining.unwrapped(written) }
+  claim result is not none or written.contains("\"\n\"")
+
   inner = written.strip_prefix("(")?.strip_suffix(")")?.trim() else written
-  is_quoted = inner.starts_with("\"")
+  if inner.starts_with("\"") { return Text(inner) }
 
   // Some panels drop a key's outer quotes, but keep those between its pieces.
-  value = if is_quoted {
-    Text(inner)
-  } else if written.starts_with("v=DKIM1") {
-    written.replace("\"\n\"", "\n")
-  } else if written.contains("\"\n\"") {
-    return none
-  } else {
-    Text(written)
-  }
-
-  lines = if is_quoted { quoted_lines(value) } else { bare_lines(value) }
-  if is_one_value(lines) { value.replace("\n", "") } else { none }
+  if written.starts_with("v=DKIM1") { return written.replace("\"\n\"", "\n") }
+  if written.contains("\"\n\"") { none } else { Text(written) }
 }
 
 // A line's pieces, with their escapes read.
 type Pieces = List<List<u8>>
 
 fn is_one_value(lines: [Pieces]) -> Bool {
+  claim if result {
+    every at in 1..lines.size { joining.goes_on(lines, at) }
+  }
+
+  // A value whose lines all end in full pieces is never refused.
+  claim result
+    or any at in 1..lines.size { lines[at - 1].last()?.size != 255 or lines[at].size == 0 }
+
   var so_far = List<u8>()
   for at in 1..lines.size {
+    invariant at > lines.size or so_far == joining.text_of(lines[..at - 1])
+
     for piece in lines[at - 1] { so_far.extend(piece) }
     before = lines[at - 1].last() else return false
     after = lines[at].first() else return false
@@ -43,10 +59,18 @@ fn is_one_value(lines: [Pieces]) -> Bool {
 
 // In a CSV cell, a break may fall inside a pair of quotes, and then it ends a piece too.
 fn quoted_lines(value: Str) -> List<Pieces> {
+  spec all = value.bytes.parts('\n')
+  claim result.size == all.size
+  claim every at, pieces in result { pieces == joining.quoted_pieces(all, at) }
+
   var lines = List<Pieces>(), reopening = ""
-  for line in value.split('\n') {
+  texts = value.split('\n').list()
+  for at, line in texts {
+    invariant lines.size == at and reopening == joining.reopening(all, at)
+    invariant every done, pieces in lines { pieces == joining.quoted_pieces(all, done) }
+
     opened = reopening + line
-    reopening = if quotes.has_open_quote(opened) { "\"" } else { "" }
+    reopening = if quoting.pieces(opened) is none { "\"" } else { "" }
     lines.push(quoting.pieces(opened + reopening) else [])
   }
 
@@ -54,8 +78,18 @@ fn quoted_lines(value: Str) -> List<Pieces> {
 }
 
 fn bare_lines(value: Str) -> List<Pieces> {
-  value.split('\n').list().map(line => {
-    pieces = if value.starts_with("v=DKIM1") { line.split_text(`" "`) } else { [line] }
-    pieces.filter(piece => not piece.is_empty()).map(piece => Text(piece).into_bytes())
-  })
+  spec all = value.bytes.parts('\n')
+  claim result.size == all.size
+  claim every at, pieces in result {
+    pieces == joining.bare_pieces(all[at], value.starts_with("v=DKIM1"))
+  }
+
+  value.split('\n').list().map(line => bare_pieces(line, value.starts_with("v=DKIM1")))
+}
+
+fn bare_pieces(line: Str, is_key: Bool) -> Pieces {
+  claim result == joining.bare_pieces(line, is_key)
+
+  pieces = if is_key { line.split_text(`" "`) } else { [line] }
+  pieces.filter(piece => not piece.is_empty()).map(piece => Text(piece).into_bytes())
 }

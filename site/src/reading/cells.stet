@@ -4,6 +4,7 @@ import ../dns/names { Name, Origin }
 import ../dns/quoting
 import ../dns/records { Record, Value }
 import ./breaks
+import ./joining
 import ./quotes
 import ./words { Kind }
 
@@ -40,6 +41,10 @@ pub table Trouble | reason: Str {
 fn is_cut_short(text: Str) -> Bool { text.ends_with("…") or text.ends_with("...") }
 
 pub fn Cells.record(self, origin: Origin, domain: Str) -> Record fails Trouble {
+  claim if succeeds and result.value is :text(_) and @value.has('\n') {
+    joining.is_one_value(@value)
+  }
+
   name = origin.complete_owner(@name) else fail Trouble.bad_name
   if not names.is_within(name, domain) { fail Trouble.other_domain }
   if not words.is_ttl(@ttl) { fail Trouble.bad_ttl }
@@ -120,6 +125,18 @@ fn Cells.parse_service(self, origin: Origin) -> Value fails Trouble {
 
 // Text that doesn't start with a quote is taken exactly as it stands, backslashes and all.
 pub fn parse_text(pasted: Str) -> Text fails Trouble {
+  claim if succeeds and pasted.has('\n') { joining.is_one_value(pasted) }
+
+  // On one line, quoted pieces give just the bytes that they spell, and plain text is untouched.
+  claim if succeeds
+      and not pasted.has('\n')
+      and pasted.starts_with("\"")
+      and pasted.ends_with("\"") {
+    result == quoting.value_of(pasted)
+  }
+
+  claim if succeeds and not pasted.has('\n') and not pasted.has('"') { result == pasted }
+
   if pasted.starts_with("“") { fail Trouble.curly_quotes }
   written = if pasted.has('\n') {
     breaks.rejoin(pasted) else fail Trouble.one_or_several

@@ -1,15 +1,20 @@
 // A DKIM key is the long text that panels most often wrap or cut short. Its first bytes give its
 // length, so there's no need to guess whether the next line belongs to it.
 import codec
+import ./joining
 
 const base64 = ascii_set_where(c => c is 'a'..='z' | 'A'..='Z' | '0'..='9' | '+' | '/' | '=')
 
 fn is_key_text(text: Str) -> Bool {
+  claim result == joining.is_key_text(text)
+
   not text.is_empty() and text.bytes.all(byte => base64.has(byte))
 }
 
 // An RSA key starts with the byte 0x30, then 0x81 or 0x82, and then a length in one or two bytes.
 fn full_size(key: Str) -> Int? {
+  claim if joining.is_key_text(key) { result == joining.rsa_size(key) }
+
   head = try codec.from_base64(key.first_bytes(8))
   byte_count = match head[..] {
     [0x30, 0x81, size, ..] => 3 + Int(size)
@@ -37,6 +42,8 @@ const ed25519_size = 43
 
 // Whether a key begins in `before`, and `after` is more of it, up to any semicolon.
 pub fn goes_on(before: Str, after: Str) -> Bool {
+  claim if result { joining.is_inside_key(before, after) }
+
   (tags, some(start)) = before.cut_last_text("p=") else return false
   is_tag = tags.bytes.last() is none | some(';' | ' ' | '\t')
   more = after.cut(';').0.trim_end()

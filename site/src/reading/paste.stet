@@ -6,6 +6,7 @@ import ./cells { Cells, Trouble }
 import ./csv_rows
 import ./guessed_values
 import ./guessing { Guess }
+import ./joining
 import ./quotes
 import ./rows { Row }
 import ./skipping { Skipped }
@@ -20,6 +21,11 @@ pub data Reading {
   entries: List<Entry> = [],
   unread: List<Unread> = [],
   skipped: List<Skipped> = [],
+}
+
+// Text whose cell had line breaks in it could only be one value.
+pub spec fn Entry.is_fairly_joined(self) -> Bool {
+  if @record.value is :text(_) and @cells.value.has('\n') { joining.is_one_value(@cells.value) }
 }
 
 pub fn Reading.is_empty(self) -> Bool { @entries.is_empty() and @unread.is_empty() }
@@ -84,7 +90,7 @@ fn Context.keep_name(edit self, row: Str) {
 }
 
 fn Context.entry_of(self, row: Row) -> Entry fails Trouble {
-  claim if succeeds { result.row == row }
+  claim if succeeds { result.row == row and result.is_fairly_joined() }
   claim if succeeds and row.is_stacked { strays.is_all_read(row.text, result.cells) }
 
   entry = @likeliest_entry(row)
@@ -150,11 +156,13 @@ fn Context.guessed_entry(self, row: Row, guess: Guess) -> Entry fails Trouble {
 
 pub fn read(paste: Str, domain: Name) -> Reading {
   claim result.accounts_for(paste)
+  claim every entry in result.entries { entry.is_fairly_joined() }
 
   gathered = rows.gather(paste)
   var reading = Reading { skipped: copy gathered.skipped }
   var context = Context { domain, origin: Origin { name: domain } }
   for at, row in gathered.rows {
+    invariant every skipped in reading.skipped { skipping.is_fair(skipped, paste.lines()) }
     invariant every line: Int {
       reading.places_of(line)
         == gathered.rows[..at].count(r => r.holds(line))
