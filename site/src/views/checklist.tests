@@ -36,6 +36,16 @@ test "the steps make mail safe before the website is switched" {
   expect tab.copied() == "0 mail.trattorialuna.example."
 }
 
+test "the page shows the same steps and edits as the download, whose text is proved" {
+  set_time_limit(120s)
+  tab = open_checklist()
+  tab.click("Download the checklist")
+  steps = tab.downloads()[0].text().cut_text("\nWorth knowing").0.lines()[1..].join(" ")
+  unboxed = steps.replace("[ ]", "").replace("(", "").replace(")", "")
+  shown = tab.texts(css(".steps :is(h3, .title, p, strong, code)")).join(" ")
+  expect shown.words().list() == unboxed.words().list()
+}
+
 test "steps are ticked in order, and unticking one unticks those after it" {
   set_time_limit(120s)
   tab = open_checklist()

@@ -96,3 +96,13 @@ test "a row that could be two text values takes every export away, until it's me
   expect tab.texts(css(".records td :is(code, .badge)")).chunks(5).map(row => row.join(" | "))[2..]
     == ["@ | TXT | {spf} | 300 | Kept", "@ | TXT | {verification} | 300 | Kept"]
 }
+
+test "a line that the Actions column would swallow takes every export away" {
+  set_time_limit(120s)
+  start = "Type\nName\nTTL\nValue\nActions\nA\n@\n300\n203.0.113.10\nEdit\nTXT\n@\n300"
+  tab = open_with("{start}\nv=spf1 mx -all\ngoogle-site-verification=abc123\nEdit", "New records")
+  expect tab.texts(css(".banner h2")) == ["Export is blocked until these are mended."]
+  expect tab.texts(css(".mending strong")) == ["Lines 11–15"]
+  expect tab.texts(css(".mending p"))[0].starts_with("This could be one value or several.")
+  expect tab.count(css(".panel button")) == 0
+}
