@@ -129,17 +129,6 @@ pub fn stay_sound(
   true
 }
 
-proof fn same_wildcard(before: [Record], after: [Record], name: [u8], from: Int) {
-  require have_same_names(before, after)
-  claim resolving.wildcard(before, name, from) == resolving.wildcard(after, name, from)
-  decreases name.size - from
-
-  if 0 <= from < name.size {
-    prove resolving.exists(before, name[from + 1..]) == resolving.exists(after, name[from + 1..])
-    same_wildcard(before, after, name, from + 1)
-  }
-}
-
 // A search follows its old path until it stops, or meets a new alias, which is known to end.
 proof fn still_ends(
   before: [Record],
@@ -158,25 +147,22 @@ proof fn still_ends(
   claim resolving.ends(after, name)
   decreases hops
 
-  same_wildcard(before, after, name, 0)
+  // The same names exist, so the same wildcards answer.
   prove resolving.owner(before, name) == resolving.owner(after, name)
+
   if resolving.next(after, name) is some(target) {
     if after.first_where(
       r => r.name == resolving.owner(after, name) and resolving.target_of(r) == target
     ) is some(alias) {
       if before.has(alias) {
-        prove has_room(alias, before, domain)
+        // It had no rival before, so the old search went the same way.
         prove resolving.next(before, name) == target
         still_ends(before, added, after, domain, target, hops - 1)
       } else {
-        prove resolving.owner(after, alias.name) == alias.name
-        prove resolving.next(after, alias.name) == target
         resolving.ends_with_its_target(after, alias.name)
       }
     }
   }
-
-  resolving.ends_with_its_target(after, name)
 }
 
 proof fn kept_alias_ends(

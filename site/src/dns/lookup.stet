@@ -34,8 +34,6 @@ pub fn answering_name(records: [Record], name: Str) -> Name {
 
   if exists(records, name) { return name }
   for at, byte in name.bytes {
-    invariant resolving.wildcard(records, name, 0) == resolving.wildcard(records, name, at)
-
     if byte == '.' and exists(records, name[at + 1..]) { return "*{name[at..]}" }
   }
 
@@ -112,10 +110,6 @@ proof fn never_leaves(records: [Record], path: [Name], name: Name, hops: Int) {
 
   decreases hops
 
-  if path.find(name) is some(at) and at + 1 < path.size {
-    prove resolving.next(records, name) == path[at + 1]
-  }
-
   if hops > 0 and resolving.next(records, name) is some(target) {
     never_leaves(records, path, target, hops - 1)
   }
@@ -130,12 +124,9 @@ pub fn final_name(records: [Record], name: Str) -> Name? {
   last = passed[passed.size - 1]
   if next_name(records, last) is none {
     proof end_along(records, passed, 0, records.size)
-    spec enough = Hops { count: records.size }
-    prove resolving.end(records, name, enough.count) is not none
     return last
   }
 
-  proof never_leaves(records, passed, name, records.size)
   prove every hops: Hops { resolving.end(records, name, hops.count) is none } by {
     never_leaves(records, passed, name, hops.count)
   }

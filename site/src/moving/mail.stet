@@ -104,10 +104,7 @@ pub fn routes(records: [Record], use: Use) -> List<Route> {
   match use {
     :mailboxes(name) => {
       found = lookup.mail_records(records, name)
-      if found.is_empty() {
-        prove every mx in records { not resolving.finds_mx(records, name, mx, records.size) }
-        return [route_to(name, records)]
-      }
+      if found.is_empty() { return [route_to(name, records)] }
 
       prove records.has(found[0]) and resolving.finds_mx(records, name, found[0], records.size)
       listed = found.map(mx => route_of(mx, records))

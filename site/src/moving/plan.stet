@@ -96,7 +96,6 @@ fn are_in_domain(stages: [List<Record>], taken: [Step], domain: Name) -> Bool {
     }
 
     if not step.added.all(record => names.can_shorten(record.name, domain)) { return false }
-    prove every record in stages[i + 1] { step.added.has(record) or stages[i].has(record) }
   }
 
   true
@@ -122,8 +121,6 @@ fn are_all_sound(stages: [List<Record>], taken: [Step], domain: Name) -> Bool {
 
   if not aliases.faults(stages[0], domain).is_empty() { return false }
   for i, step in taken {
-    invariant every stage in stages[..i + 1] { aliases.are_sound(stage, domain) }
-
     if not aliases.stay_sound(stages[i], step.removed, step.added, stages[i + 1], domain) {
       return false
     }

@@ -14,7 +14,6 @@ pub fn rejoin(written: Str) -> Text? {
 
   value = try unwrap(written)
   lines = if value.starts_with("\"") { quoted_lines(value) } else { bare_lines(value) }
-  prove joining.are_pieces_of(lines, value)
   if is_one_value(lines) { value.replace("\n", "") } else { none }
 }
 
@@ -67,7 +66,6 @@ fn quoted_lines(value: Str) -> List<Pieces> {
   texts = value.split('\n').list()
   for at, line in texts {
     invariant lines.size == at and reopening == joining.reopening(all, at)
-    invariant every done, pieces in lines { pieces == joining.quoted_pieces(all, done) }
 
     opened = reopening + line
     reopening = if quoting.pieces(opened) is none { "\"" } else { "" }

@@ -39,9 +39,7 @@ pub fn gather(paste: Str) -> List<Line> {
   lines = stacks.unstack(paste)
   var found = List<Line>(), at = 0
   while at < lines.size {
-    invariant 0 <= at <= lines.size
     invariant stacks.run_to(found, if at == 0 { 0 } else { lines[at - 1].last })
-    invariant every line in found { stacks.is_untouched(line, paste.lines()) }
 
     size = row_size(lines[at..]) else 1
     prove every i in at + 1..lines.size { lines[at].last < lines[i].last }

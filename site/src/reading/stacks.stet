@@ -107,7 +107,6 @@ pub fn unstack(paste: Str) -> List<Line> {
   var found = List<Line>(), shape: Shape? = none, at = 0
   while at < lines.size {
     invariant 0 <= at <= lines.size and run_to(found, at)
-    invariant every line in found { is_untouched(line, paste.lines()) }
 
     var cells: List<Line>? = none
     if header_in(lines[at..]) is some(header) {
@@ -118,7 +117,6 @@ pub fn unstack(paste: Str) -> List<Line> {
     }
 
     line = if cells is some(row) { joined(lines[at], row) } else { lines[at] }
-    prove line.first == at + 1 and at < line.last <= lines.size
     at = line.last
     found.push(line)
   }

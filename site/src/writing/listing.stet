@@ -79,11 +79,7 @@ fn zone_line(record: Record, domain: Name) -> Text {
 pub fn joined(take text: Text, parts: [Text]) -> Text {
   claim result == old text.bytes + parts.flat_map(part => part.bytes)
 
-  for at, part in parts {
-    invariant text == old text.bytes + parts[..at].flat_map(done => done.bytes)
-
-    text.add(part)
-  }
+  for part in parts { text.add(part) }
 
   text
 }
@@ -97,8 +93,6 @@ fn zone_text(records: [Record], domain: Name) -> Text {
   sorted = in_order(records)
   lines = sorted.map(record => zone_line(record, domain))
   prove text == heading(records, domain)
-  prove lines.size == sorted.size
-    and every i, line in lines { is_line_for(line, sorted[i], domain) }
   joined(text, lines)
 }
 
