@@ -26,37 +26,76 @@ comparison. The page opens on an example, and its menu has two more.
 ## The rules, and how far they're proved
 
 Every export is written from a `Plan` (site/src/moving/plan.stet). The planner only proposes steps.
-Each proposal is checked, and one that fails gives no plan. What's proved is that the check lets
-nothing through that breaks these rules. That the planner always passes it is only tested, on 10,000
-moves of small, tangled domains, which a separate model of a name server also judges.
+Each proposal is checked, and one that fails gives no plan. So the rules about steps are checked on
+every plan, and "proved of the check" means that it lets nothing through that breaks them. That the
+planner always passes it is only tested, on 10,000 moves of small, tangled domains, which a separate
+model of a name server also judges. The claims cover whole steps, and not the moment between two
+edits of one step.
 
-**Within the pasted records, mail reaches the same addresses unless you move it.**
-- Proved of the check: after each whole step, mail for the domain, and for each name with an MX
-  record, has the same destinations at the same priorities. If you chose to move mail, the only
-  difference can be that it left the old server or reached the new one.
-- Checked on every plan, in the same way: mail apps' names such as `imap`, mail's SRV records, and
-  aliases that share an MX record. So is that each ticked name ends at the new server, and that the
-  other names lead where they did.
-- Only tested, though the claims rely on it: working out a name's destination and its MX records,
-  wildcards included, and telling which server a destination is.
-- Only tested: finding mail apps' names, the length of the wait, and that mail leaves the old server
-  entirely when it's moved.
+**Within the pasted records, mail reaches the same addresses unless you move it.** That's mail for
+the domain, for each name with an MX record, and for each alias that shares one.
+- Proved of the check: after each step, mail that stays reaches exactly the addresses that it did,
+  and the same outside hosts, at the same priorities.
+- Proved of the check: if you move mail, a route can only change by the new server taking the old
+  one's place at the same priority. None vanishes, and by the end none leads to the old server.
+- Proved: a name's destination and its MX records, through aliases and wildcards, are the ones in a
+  separate account of how a name server answers (dns/resolving.stet). So is whether a destination
+  is the old or the new server.
+- Checked on every plan, by code that's only tested: the same for mail apps' names such as `imap`
+  and for mail's SRV records, that each ticked name ends at the new server, and that the other names
+  lead where they did.
+- Only tested: reading the servers that you type, and telling which names are mail apps'.
+
+**Nothing is switched until the earlier steps have left other servers' caches.**
+- Proved of the check: a wait comes after each step that cuts an alias loose, lowers TTLs or sees to
+  mail that stays, and before every switch. It's at least the TTL of each record that those steps
+  remove, and of any wildcard address or alias if they add a mail host. If they add a domain's first
+  MX record, it's at least 4 hours, and at least what an SOA record allows for its absence.
+- Proved of the check: apart from its TTL, only a switch edits a moving name's address or alias.
+- Only tested: that such a wait is enough for mail that stays, against a model of a sender that
+  remembers old answers. So are reading that time from an SOA record, that mailboxes are made before
+  mail moves, and the page's ticks and its clock.
 
 **Alias loops, and aliases that conflict with other records, block export.**
-- Proved: there's no plan unless the pasted records and the final ones are free of both. A CNAME
-  has its name to itself and isn't at the top of the domain, and an ALIAS shares its name with no
-  address or other alias. Following aliases always ends, and sound records get no complaint.
-- Proved: there's also no plan while a row that couldn't be read hasn't been mended or left out.
-- Only tested: that the steps in between are sound too, and that the page hides its exports.
+- Proved: there's no plan unless the records are free of both, as pasted and after each step. A
+  CNAME has its name to itself and isn't at the top of the domain, and an ALIAS shares its name with
+  no address or other alias. Following aliases always ends, and sound records get no complaint.
+- Only tested: that the page hides its exports when there's no plan.
+
+**Every pasted line is in a record, in an unread row, or skipped for a stated reason.**
+- Proved: each line is in just one of those, and there's no plan while an unread row hasn't been
+  mended or left out. Each row that's read gives one of the plan's records, or repeats one.
+- Proved: a line that's skipped by itself is blank, a comment, a border, buttons, a header, or a
+  zone file's `$ORIGIN` or `$TTL`. Only a header is skipped as several lines. Telling what's a
+  header or a button is only tested.
+- That proof follows lines to their row, and no further. For a table that was copied a cell to a
+  line, each row is also checked for words that were dropped (see below). That check, and finding
+  the cells in any row, are only tested, by following each value's lines through 3,000 drawn tables.
 
 **Long text values survive character for character.**
+- Proved: a cell of quoted pieces on one line gives just the bytes that they spell, and a line with
+  no quotes in it is kept as it is. Proved of the check: no step adds, removes or alters text.
 - Proved: a value of any length, when it's quoted for a zone file, reads back byte for byte, and no
-  piece is over 255 bytes. Proved of the check: no step adds, removes or alters a text record.
-- Only tested: finding a value in its row, joining or refusing its lines as the next section says,
-  and putting it in the file and on the clipboard.
+  piece is over 255 bytes.
+- Proved: a cell with line breaks only gives a text record if each break follows a piece of 255
+  bytes or falls partway through a key, as the next section says.
+- Only tested: finding a value's cell, and the joins that are made on the way, which are those
+  inside a zone file's brackets, inside open quotes, and of a key without quotes. So is that a value
+  which may be joined always is, and comes out whole.
+
+**The exports say what the plan does.**
+- Proved: the list has each final record once and no other, with its type, value and TTL, under a
+  name that completes to the record's. So does the zone file, and the backup has the pasted ones.
+- Proved: the checklist's text has each step once and in order, with a line for each edit. Making a
+  step's edits gives just the records that were checked after it, and a wait's title is its length.
+- Checked on every plan: each step edits only the name or the TTLs that it's about.
+- Only tested: the checklist's other words, and getting all of this onto the screen, into a download
+  and onto the clipboard. So is that a zone file can be pasted back, and no real name server has
+  loaded one. A value such as a CAA's or an SOA's is passed on as it was read.
 
 The rest of the reading, the advice and everything that's drawn are only tested. The tests' pastes
-were written by hand in the shapes that panels use, and weren't captured from real ones.
+were written by hand in the shapes that panels use, and weren't captured from real ones. The proofs
+are about calls that return, and don't rule out a panic.
 
 ## Text on several lines
 
@@ -74,8 +113,13 @@ and so is a line that wraps inside open quotes in a table or a zone file.
 
 Brackets count when they're closed and hold quoted pieces, and not in a CSV cell, a row that fits a
 table's header or one that starts with its type. The key is what follows `p=`, and the next line has
-to fit in what's left of its length. A key without quotes is rejoined in the same way, except in a
-table that was copied a cell to a line.
+to fit in what's left of its length. A key without quotes is rejoined in the same way.
+
+In a table that was copied a cell to a line, a value's second line looks like the next cell. So a
+row is unread if a line that could be part of a value would be dropped, as under Actions or Note.
+That goes for a key without quotes too. In a text record's row, it's any line but a known button or
+status, such as Edit or Active. In another row, it's one with a digit or a dot. If the line really
+is a note or a date, delete it.
 
 It can still be wrong, so compare **As read** with the panel wherever a row is marked "Rejoined":
 - A whole value that happens to end in a piece of 255 bytes is joined to the value below it.
@@ -85,6 +129,11 @@ It can still be wrong, so compare **As read** with the panel wherever a row is m
   values without quotes. That looks just like a wrap. Export it as CSV instead.
 - One value that was split anywhere else is refused, though it's sound.
 
+A line can also be passed over wrongly. **As read** lists those that were skipped between rows.
+- A value's second line is taken for a comment, a button or a status if it looks just like one.
+- In a table copied a cell to a line, with Value before Type, the first row's first line is taken
+  for a heading if its value has two lines and that one is plain words.
+
 ## Where the brief is silent
 
 - A domain with no MX record gets mail at its own address, so the plan adds an MX record, and the
@@ -93,12 +142,13 @@ It can still be wrong, so compare **As read** with the panel wherever a row is m
 - Nothing is looked up. A name in another domain is the end of a route.
 - Names such as `mail`, `imap` and `webmail` always go with the mail. Other hosts of mail stay with
   it, and names such as `cpanel` stay behind, unless they're ticked.
-- A name that moves gives up all of its addresses, IPv6 included. A new server that has only a name
-  becomes a CNAME, or an ALIAS where a CNAME isn't allowed.
+- A name that moves gives up all of its addresses, IPv6 included, and so does a route of mail that
+  moves. A new server that has only a name becomes a CNAME, or an ALIAS where a CNAME isn't allowed.
 - Text is never edited, not even SPF. The page says when SPF needs a look. Text without quotes loses
   the spaces around it, and is refused if its end can't be told from a TTL.
 - A panel's target that has a dot is a full name. After `$ORIGIN`, a zone file's needs a final dot.
-- A missing TTL is taken as 4 hours, for the wait and in the zone file.
+- A missing TTL is taken as 4 hours, for the wait and in the zone file. A record that's pasted twice
+  keeps its first TTL.
 - An indented row of a zone file has the name of the row above, even if that one is left out.
 - Ticks lapse from the first step that a change to the plan alters.
 - Names with accents have to be in their `xn--` form. A proxy's on or off switch isn't carried over.
@@ -110,6 +160,10 @@ It can still be wrong, so compare **As read** with the panel wherever a row is m
 In site/src, `dns/` has records and how a name server answers, `reading/` turns a paste into
 records, `moving/` plans and checks a move, `writing/` makes the exports, and `job/` ties those
 together. None of them has a var or a view. The page is app.stet and `views/`.
+
+Five files never run, and only say what the code is proved to do: dns/resolving.stet,
+moving/delivery.stet, moving/harm.stet, reading/joining.stet and writing/forms.stet. They repeat the
+code on purpose, so don't merge them with it.
 
 It uses Stet's look, icons, tabs, menus, toasts, dialog, uploads, data_table, code_view and
 diff_view. It leaves out panes, since the two columns have to stack on a phone, and combobox's
