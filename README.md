@@ -73,7 +73,7 @@ the domain, for each name with an MX record, and for each alias that shares one.
   the cells in any row, are only tested, by following each value's lines through 3,000 drawn tables.
 
 **Long text values survive character for character.**
-- Proved: a cell of quoted pieces on one line gives just the bytes that they spell, and a line with
+- Proved: a cell of quoted pieces on one line gives just the bytes that they spell, and one with
   no quotes in it is kept as it is. Proved of the check: no step adds, removes or alters text.
 - Proved: a value of any length, when it's quoted for a zone file, reads back byte for byte, and no
   piece is over 255 bytes.

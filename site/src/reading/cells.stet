@@ -41,6 +41,7 @@ pub table Trouble | reason: Str {
 fn is_cut_short(text: Str) -> Bool { text.ends_with("…") or text.ends_with("...") }
 
 pub fn Cells.record(self, origin: Origin, domain: Str) -> Record fails Trouble {
+  claim if succeeds and @kind == :txt { result.value == :text(parse_text(@value)) }
   claim if succeeds and result.value is :text(_) and @value.has('\n') {
     joining.is_one_value(@value)
   }
