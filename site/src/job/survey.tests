@@ -48,3 +48,9 @@ test "the choice to move mail belongs to one domain" {
   job.domain = "noodlebar.example"
   expect not job.takes_mail()
 }
+
+test "a domain that's typed as the website's www address still has its mail protected" {
+  job = Job { ..Example.trattoria.job(), domain: "https://www.trattorialuna.example/" }
+  :ready(made) = of(job).outcome else panic("there's a plan")
+  expect made.steps.any(step => step.task is :point_mail(..))
+}
