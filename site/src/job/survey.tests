@@ -54,3 +54,14 @@ test "a domain that's typed as the website's www address still has its mail prot
   :ready(made) = of(job).outcome else panic("there's a plan")
   expect made.steps.any(step => step.task is :point_mail(..))
 }
+
+test "however the website's address is written, the survey is the one for its domain" {
+  var plain = each(Example.trattoria, Example.noodles).job()
+  (scheme, www, end) =
+    (each("", "http://", " HTTPS://"), each("", "www.", "WWW."), each("", ".", "/", "/menu?day=1 "))
+  var written = Job { ..plain, domain: "{scheme}{www}{plain.domain}{end}" }
+  takes_mail = each(false, true)
+  plain.set_takes_mail(takes_mail)
+  written.set_takes_mail(takes_mail)
+  expect of(written).domain == plain.domain and of(written).outcome == of(plain).outcome
+}
