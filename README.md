@@ -139,6 +139,7 @@ A line can also be passed over wrongly. **As read** lists those that were skippe
 - A domain with no MX record gets mail at its own address, so the plan adds an MX record, and the
   page asks whether one is missing from the paste. Other names with no MX record, such as a plain
   `www`, are taken to have no mailboxes. So is an alias with a mail app's name, such as `imap`.
+- The domain may be typed as the website's address, and a `www.` before it is dropped.
 - Nothing is looked up. A name in another domain is the end of a route.
 - Names such as `mail`, `imap` and `webmail` always go with the mail. Other hosts of mail stay with
   it, and names such as `cpanel` stay behind, unless they're ticked.

@@ -31,6 +31,12 @@ pub fn parse_host(typed: Str) -> Name? {
   if name.has('.') and not name.has('*') { name } else { none }
 }
 
+// A website's address often starts with www, which is a name in the domain and not the domain.
+pub fn parse_domain(typed: Str) -> Name? {
+  host = try parse_host(typed)
+  if host.strip_prefix("www.") is some(rest) and rest.has('.') { Text(rest) } else { host }
+}
+
 pub fn is_within(name: Str, domain: Str) -> Bool {
   claim result == (name == domain or name.bytes.ends_with(['.'] + domain.bytes))
 

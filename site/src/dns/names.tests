@@ -35,6 +35,9 @@ test "a host may be typed as its website's address" {
   expect parse_host(each("", "luna", "*.luna.example", "192.0.2.300")) is none
 }
 
+expect parse_domain(each("www.luna.example", "luna.example")) == "luna.example"
+expect parse_domain("www.example") == "www.example"
+
 expect is_within("www.luna.example", "luna.example")
 expect not is_within("bellaluna.example", "luna.example")
 expect shorten("luna.example", "luna.example") == "@"

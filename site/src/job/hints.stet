@@ -13,7 +13,7 @@ fn full_owner(row: Row) -> Name? {
     else => (try guessing.guesses(row.text, "@").first()).name
   }
 
-  if written.ends_with(".") { names.parse_host(written.trim_prefix("www.")) } else { none }
+  if written.ends_with(".") { names.parse_domain(written) } else { none }
 }
 
 pub fn domain(paste: Str) -> Name? {

@@ -18,9 +18,9 @@ pub data Job {
 pub Job is Json
 
 pub fn Job.takes_mail(self) -> Bool {
-  @moves_mail_of is not none and @moves_mail_of == names.parse_host(@domain)
+  @moves_mail_of is not none and @moves_mail_of == names.parse_domain(@domain)
 }
 
 pub fn Job.set_takes_mail(edit self, takes_mail: Bool) {
-  @moves_mail_of = if takes_mail { names.parse_host(@domain) } else { none }
+  @moves_mail_of = if takes_mail { names.parse_domain(@domain) } else { none }
 }

@@ -60,7 +60,7 @@ pub fn of(job: Job) -> Survey {
     result.reading.accounts_for(job.paste) and result.records == result.reading.records()
   }
 
-  domain = names.parse_host(job.domain) else ""
+  domain = names.parse_domain(job.domain) else ""
   reading = if domain.is_empty() { Reading {} } else { paste.read(job.paste, domain) }
   records = reading.records()
   from = typed(job.old_server, records, domain)
