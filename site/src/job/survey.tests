@@ -65,3 +65,14 @@ test "however the website's address is written, the survey is the one for its do
   written.set_takes_mail(takes_mail)
   expect of(written).domain == plain.domain and of(written).outcome == of(plain).outcome
 }
+
+// The waits in the plan for a paste.
+fn waits(lines: [Str]) -> List<Int> {
+  job = Job { ..Example.trattoria.job(), paste: lines.join("\n") }
+  :ready(made) = of(job).outcome else panic("there's a plan")
+  made.steps.filter_map(step => if step.task is :wait(seconds, _) { seconds } else { none })
+}
+
+test "the wait outlasts the longer TTL of a record that's pasted twice" {
+  expect waits(["@ 212 IN MX 0 @", "A @ 203.0.113.10 300", "MX @ 0 @ 86400"]) == [86_400]
+}
