@@ -57,9 +57,13 @@ pub spec fn Reading.accounts_for(self, paste: Str) -> Bool {
     }
 }
 
+// The wait is worked out from the listed TTL, so that can't be shorter than any that was pasted.
 spec fn is_listed(record: Record, entries: [Entry]) -> Bool {
   any entry in entries {
-    not entry.is_repeat and entry.record.name == record.name and entry.record.value == record.value
+    not entry.is_repeat
+      and entry.record.name == record.name
+      and entry.record.value == record.value
+      and (entry.record.ttl else 14_400) >= (record.ttl else 14_400)
   }
 }
 
