@@ -64,7 +64,8 @@ the domain, for each name with an MX record, and for each alias that shares one.
 
 **Every pasted line is in a record, in an unread row, or skipped for a stated reason.**
 - Proved: each line is in just one of those, and there's no plan while an unread row hasn't been
-  mended or left out. Each row that's read gives one of the plan's records, or repeats one.
+  mended or left out. Each row that's read gives one of the plan's records, or repeats one whose
+  TTL is at least as long.
 - Proved: a line that's skipped by itself is blank, a comment, a border, buttons, a header, or a
   zone file's `$ORIGIN` or `$TTL`. Only a header is skipped as several lines. Telling what's a
   header or a button is only tested.
@@ -149,7 +150,7 @@ A line can also be passed over wrongly. **As read** lists those that were skippe
   the spaces around it, and is refused if its end can't be told from a TTL.
 - A panel's target that has a dot is a full name. After `$ORIGIN`, a zone file's needs a final dot.
 - A missing TTL is taken as 4 hours, for the wait and in the zone file. A record that's pasted twice
-  keeps its first TTL.
+  keeps its longer TTL.
 - An indented row of a zone file has the name of the row above, even if that one is left out.
 - Ticks lapse from the first step that a change to the plan alters.
 - Names with accents have to be in their `xn--` form. A proxy's on or off switch isn't carried over.

@@ -2,6 +2,7 @@
 // a reason, so that none can go missing unnoticed.
 import ../dns/names { Name, Origin }
 import ../dns/records { Record, Ttl }
+import ../moving/timing { assumed_ttl }
 import ./cells { Cells, Trouble }
 import ./csv_rows
 import ./guessed_values
@@ -187,12 +188,25 @@ pub fn read(paste: Str, domain: Name) -> Reading {
       continue
     }
 
-    (name, value) = (entry.record.name, entry.record.value)
-    context.name_above = "{name}."
-    is_repeat =
-      reading.entries.any(other => other.record.name == name and other.record.value == value)
-    reading.entries.push(Entry { ..entry, is_repeat })
+    context.name_above = "{entry.record.name}."
+    add_entry(edit reading.entries, entry)
   }
 
   reading
+}
+
+// Of a record's copies, the one that's listed is the first with the longest TTL.
+fn add_entry(edit entries: List<Entry>, entry: Entry) {
+  record = entry.record
+  twin = entries.find_where(other => {
+    not other.is_repeat and other.record.name == record.name and other.record.value == record.value
+  })
+
+  var is_repeat = false
+  if twin is some(at) {
+    is_repeat = (entries[at].record.ttl else assumed_ttl) >= (record.ttl else assumed_ttl)
+    entries[at].is_repeat = not is_repeat
+  }
+
+  entries.push(Entry { ..entry, is_repeat })
 }

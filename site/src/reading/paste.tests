@@ -157,3 +157,9 @@ test "no jumble of a panel's words crashes the reader" (picks: List<Scrap>) {
   reading = read(picks.map(pick => scraps[pick]).join(each("", " ", "\t")), domain)
   expect reading.records().all(record => names.is_within(record.name, domain))
 }
+
+test "a record that's pasted several times is listed once, with its longest TTL" {
+  (first, second, third) = (each(60, 300, 900), each(60, 300, 900), each(60, 300, 900))
+  reading = read([first, second, third].map(ttl => "@ {ttl} IN A {old_ip}").join("\n"), domain)
+  expect reading.records() == [Record { ..a("@", old_ip), ttl: max(first, max(second, third)) }]
+}
