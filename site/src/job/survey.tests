@@ -76,3 +76,13 @@ fn waits(lines: [Str]) -> List<Int> {
 test "the wait outlasts the longer TTL of a record that's pasted twice" {
   expect waits(["@ 212 IN MX 0 @", "A @ 203.0.113.10 300", "MX @ 0 @ 86400"]) == [86_400]
 }
+
+test "the wait follows a TTL column that's in minutes, or that's spelled out" {
+  (heading, ttl) = each(("TTL (minutes)", 1440), ("Time to live", 86_400))
+  expect waits(["Type,Name,Value,{heading}", "A,@,203.0.113.10,5", "MX,@,0 @,{ttl}"]) == [86_400]
+}
+
+test "an MX record's TTL isn't taken for its priority" {
+  paste = "A @ 203.0.113.10 300\nMX @ @ 14400 10"
+  expect obstacle(Job { ..Example.trattoria.job(), paste }) == :needs_mending
+}
