@@ -151,6 +151,8 @@ A line can also be passed over wrongly. **As read** lists those that were skippe
 - A panel's target that has a dot is a full name. After `$ORIGIN`, a zone file's needs a final dot.
 - A missing TTL is taken as 4 hours, for the wait and in the zone file. A record that's pasted twice
   keeps its longer TTL.
+- A TTL column counts seconds, unless its heading has another unit in brackets. With no header, an MX
+  row is refused if its priority would be larger than the TTL beside it, as they may be swapped.
 - An indented row of a zone file has the name of the row above, even if that one is left out.
 - Ticks lapse from the first step that a change to the plan alters.
 - Names with accents have to be in their `xn--` form. A proxy's on or off switch isn't carried over.

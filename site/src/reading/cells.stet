@@ -27,6 +27,7 @@ pub table Trouble | reason: Str {
   bad_address     | "An A record needs an IPv4 address, and an AAAA record an IPv6 one."
   bad_target      | "What it points at isn't a valid host name."
   bad_mail        | "An MX record needs a priority and a host."
+  unclear_numbers | "It's unclear which number is the priority, and which is the TTL. Paste the header row."
   bad_service     | "An SRV record needs a name like _imaps._tcp, a priority, a weight, a port and a host."
   incomplete      | "Its value isn't complete, as a zone file would need it."
   no_value        | "It has no value."

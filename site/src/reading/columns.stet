@@ -12,7 +12,7 @@ pub table column_for(heading: Str) -> Column {
   "type" or "record type" => :kind
   "value" or "data" or "content" or "record" or "answer" or "record value" => :value
   "points to" or "target" or "destination" or "mail server" or "ip address" => :value
-  "ttl"                   => :ttl
+  "ttl" or "time to live" => :ttl
   "priority" or "prio" or "pref" or "preference" => :priority
   "weight"                => :weight
   "port"                  => :port
@@ -83,7 +83,7 @@ pub fn Header.cells_of(self, line: Str) -> Cells? {
     kind: try words.parse_kind(@cell(row, :kind)),
     name: @cell(row, :name),
     value: @cell(row, :value),
-    ttl: @cell(row, :ttl),
+    ttl: @with_unit(@cell(row, :ttl)),
     priority: @cell(row, :priority),
     weight: @cell(row, :weight),
     port: @cell(row, :port),
@@ -92,6 +92,15 @@ pub fn Header.cells_of(self, line: Str) -> Cells? {
   priority_fits =
     found.kind is :mx | :srv or words.is_placeholder(found.priority) or found.priority == "0"
   if priority_fits and words.is_ttl(found.ttl) { found } else { none }
+}
+
+// A plain number counts the unit that its heading gives, as in "TTL (minutes)".
+fn Header.with_unit(self, ttl: Str) -> Text {
+  if ttl.to_int() is none { return ttl }
+  heading = @headings[@columns.find(:ttl) else panic("that cell has a column")]
+  bracketed = heading.lower_ascii().cut('(').1?.trim_suffix(")") else return ttl
+  unit = bracketed.words().list().first_where(word => words.seconds_in(word) is not none)
+  if unit is some(word) { "{ttl} {word}" } else { ttl }
 }
 
 // Whether a row has a type in its column, even if the rest of it is wrong.

@@ -8,6 +8,7 @@ pub fn cells_of(guess: Guess) -> Cells fails Trouble {
   var found = Cells { kind: guess.kind, name: guess.name, value: "", ttl: guess.ttl }
   if guess.kind != :txt {
     take_words(edit found, guess.rest)
+    if guess.ttl.is_empty() and may_be_swapped(found) { fail Trouble.unclear_numbers }
   } else if quoted_part(guess.rest) is some((front, quoted, back)) {
     found.value = quoted
     if not front.is_empty() { found.ttl = front }
@@ -54,6 +55,13 @@ fn take_words(edit found: Cells, rest: Str) {
   }
 
   found.value = parts.join(" ")
+}
+
+// Panels put a TTL on either side of a priority, and the TTL is nearly always the larger.
+fn may_be_swapped(found: Cells) -> Bool {
+  ttl = found.ttl.to_int() else return false
+  found.kind == :mx
+    and found.value.words().list().any(word => word.to_int() is some(priority) and priority > ttl)
 }
 
 fn is_filler(cell: Str) -> Bool { words.is_placeholder(cell) or words.is_clutter(cell) }
