@@ -73,3 +73,14 @@ test "a panel's rows below a zone file aren't held to its rule about dots" {
 test "a key that a panel cut short inside its quotes" {
   expect read_back([`TXT k "v=DKIM1; p=MIIBIjAN..."`]) == ["line 1: cut_short"]
 }
+
+test "a zone file's rows that a move doesn't touch come through whole" {
+  (row, expected) = each(
+    ("@ IN HTTPS 1 . alpn=h2", "luna.example 3600 HTTPS 1 . alpn=h2"),
+    (`@ IN CAA 0 issue "ca.example; id=1"`, `luna.example 3600 CAA 0 issue "ca.example; id=1"`),
+    ("@ IN AAAA 2001:db8:1::", "luna.example 3600 AAAA 2001:db8:1::"),
+    (`SPF IN TXT "v=spf1 -all"`, "spf.luna.example 3600 TXT v=spf1 -all"),
+  )
+
+  expect read_back(["$TTL 1h", row]) == [expected]
+}
