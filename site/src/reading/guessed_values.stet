@@ -20,12 +20,12 @@ pub fn cells_of(guess: Guess) -> Cells fails Trouble {
   found
 }
 
-// Keeps "1 Hour" together, as one word.
+// Keeps "1 Hour" together, as one word, and drops labels such as "Priority:".
 fn words_of(text: Str) -> List<Text> {
   var found = List<Text>()
-  for word in text.replace("DNS only", "").words() {
+  for word in quotes.words(text.replace("DNS only", "")) {
     bare = word.trim_prefix("(").trim_suffix(")")
-    if bare.is_empty() or bare.ends_with(":") { continue }
+    if bare.is_empty() or (bare.ends_with(":") and not bare.ends_with("::")) { continue }
     if found.last() is some(last) and bare.size > 2 and words.is_ttl("{last} {bare}") {
       found[found.size - 1] += " {bare}"
     } else {
@@ -39,15 +39,15 @@ fn words_of(text: Str) -> List<Text> {
 // A word is only taken for a TTL while the value has enough words without it.
 fn take_words(edit found: Cells, rest: Str) {
   var parts = words_of(quotes.without_comment(rest))
-  while parts.size > words.word_count(found.kind) {
+  while parts.size > words.word_count(found.kind) and not is_whole_digest(parts, found.kind) {
     last = parts[parts.size - 1]
     if is_filler(last) {
       _ = parts.pop()
     } else if is_filler(parts[0]) {
       _ = parts.remove(0)
-    } else if found.ttl.is_empty() and words.is_ttl(last) {
+    } else if found.ttl.is_empty() and ends_with_ttl(parts, found.kind) {
       found.ttl = parts.remove(parts.size - 1)
-    } else if found.ttl.is_empty() and words.is_ttl(parts[0]) {
+    } else if found.ttl.is_empty() and starts_with_ttl(parts, found.kind) {
       found.ttl = parts.remove(0)
     } else {
       break
@@ -55,6 +55,24 @@ fn take_words(edit found: Cells, rest: Str) {
   }
 
   found.value = parts.join(" ")
+}
+
+// An SOA's value ends with a number of its own, and so may a digest, so a TTL before them wins.
+fn ends_with_ttl(parts: [Text], kind: Kind) -> Bool {
+  is_before = words.is_ttl(parts[0]) and (kind == :soa or is_whole_digest(parts[1..], kind))
+  words.is_ttl(parts[parts.size - 1]) and not is_before
+}
+
+// The 1 in "HTTPS 1 . alpn=h2" is the value's own, since no number follows it.
+fn starts_with_ttl(parts: [Text], kind: Kind) -> Bool {
+  words.is_ttl(parts[0]) and words.starts_value(parts[1..], kind)
+}
+
+// A digest may be in several words, which may be all digits, but it only comes in a few sizes.
+fn is_whole_digest(parts: [Text], kind: Kind) -> Bool {
+  kind is :tlsa | :sshfp | :ds
+    and words.starts_value(parts, kind)
+    and parts[words.leading_numbers(kind)..].sum(part => part.size) is 40 | 64 | 96 | 128
 }
 
 // Panels put a TTL on either side of a priority, and the TTL is nearly always the larger.

@@ -68,11 +68,13 @@ fn nameless(line: Str, name_above: Str) -> Guess? {
   if fits { guess } else { none }
 }
 
-// The likeliest comes first. "A mx …" and "mx A …" are told apart by their capitals.
+// The likeliest comes first. "A mx …" and "mx A …" are told apart by their capitals,
+// but only a name comes before a zone file's "IN".
 pub fn guesses(line: Str, name_above: Str) -> List<Guess> {
   if is_title(line) { return [] }
   first = take_word(line).0
-  found = if first == first.upper_ascii() {
+  has_class = line.words().list().find("IN") is some(1 | 2)
+  found = if first == first.upper_ascii() and not has_class {
     [nameless(line, name_above), kind_first(line), name_first(line)]
   } else {
     [nameless(line, name_above), name_first(line), kind_first(line)]

@@ -38,10 +38,18 @@ pub fn join_bracketed(row: Str) -> Text {
   row[..open] + split(row[open..close], '\n').join(" ") + row[close..]
 }
 
-pub fn split(row: Str, divider: u8) -> List<Text> {
+// The spaces inside a pair of quotes don't divide words.
+pub fn words(row: Str) -> List<Text> {
+  if has_open_quote(row) { return row.words().list().map(word => Text(word)) }
+  split_where(row, byte => byte.is_space()).filter(word => not word.is_empty())
+}
+
+pub fn split(row: Str, divider: u8) -> List<Text> { split_where(row, byte => byte == divider) }
+
+fn split_where(row: Str, divides: fn(u8) -> Bool) -> List<Text> {
   var parts = List<Text>(), start = 0
   for at in scan(row).0 {
-    if row[at] != divider { continue }
+    if not divides(row[at]) { continue }
     parts.push(row[start..at])
     start = at + 1
   }

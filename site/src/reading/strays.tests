@@ -40,8 +40,13 @@ test "nor is a line lost to a column before the value, or to one that its type d
 }
 
 test "nor is it taken for a comment or a label, in a row whose columns are guessed" {
-  row = each("TXT\n@\n\"one\"\n;two", "AAAA\n@\n2001:db8::1\n2001:db8::")
-  expect read_back(["Type\nName\nValue\nTTL\nActions", row, "300"]) == ["stray_line 6–10"]
+  (row, trouble) = each(
+    ("TXT\n@\n\"one\"\n;two", "stray_line"),
+    ("AAAA\n@\n2001:db8::1\n2001:db8:", "stray_line"),
+    ("AAAA\n@\n2001:db8::1\n2001:db8::", "bad_address"),
+  )
+
+  expect read_back(["Type\nName\nValue\nTTL\nActions", row, "300"]) == ["{trouble} 6–10"]
 }
 
 test "buttons, badges and labels are still passed over" {

@@ -37,6 +37,19 @@ pub table word_count(kind: Kind) -> Int {
   else                 => 1
 }
 
+// How many numbers start a value that's passed on as it was written.
+pub table leading_numbers(kind: Kind) -> Size {
+  :caa or :https => 1
+  :sshfp         => 2
+  :tlsa or :ds   => 3
+  else           => 0
+}
+
+pub fn starts_value(parts: [Text], kind: Kind) -> Bool {
+  count = leading_numbers(kind)
+  parts.size >= count and parts[..count].all(part => part.to_int() is not none)
+}
+
 pub table seconds_in(unit: Str) -> Int? {
   "" or "s" or "sec" or "second" or "seconds" => 1
   "m" or "min" or "mins" or "minute" or "minutes" => 60
