@@ -84,3 +84,18 @@ test "a zone file's rows that a move doesn't touch come through whole" {
 
   expect read_back(["$TTL 1h", row]) == [expected]
 }
+
+test "a mail panel's export isn't read by the rules of the zone file above it" {
+  expect read_back(["$ORIGIN luna.example.", "$TTL 60", "", "@,MX,10 luna.example,Auto"])
+    == ["luna.example - MX 10 luna.example."]
+}
+
+test "nor is a zone file read by the header above it" {
+  expect read_back(["Name\tType\tValue", "", "$ORIGIN shop.luna.example.", "@\tMX\t10 mx.eu"])
+    == ["shop.luna.example - MX 10 mx.eu.shop.luna.example."]
+}
+
+test "a panel's empty name is the domain's, with no header too" {
+  expect read_back(["shop,A,192.0.2.1,60", each(",MX,10 mail,3600", "MX,,10 mail,3600")])
+    == ["shop.luna.example 60 A 192.0.2.1", "luna.example 3600 MX 10 mail.luna.example."]
+}
