@@ -149,6 +149,8 @@ A line can also be passed over wrongly. **As read** lists those that were skippe
 - Text is never edited, not even SPF. The page says when SPF needs a look. Text without quotes loses
   the spaces around it, and is refused if its end can't be told from a TTL.
 - A panel's target that has a dot is a full name. After `$ORIGIN`, a zone file's needs a final dot.
+  A row below it is a panel's if it's CSV, is under a header, starts with its type, or has a TTL or a
+  button after its type. A panel's empty name is the domain's own.
 - A missing TTL is taken as 4 hours, for the wait and in the zone file. A record that's pasted twice
   keeps its longer TTL.
 - A TTL column counts seconds, unless its heading has another unit in brackets. With no header, an MX

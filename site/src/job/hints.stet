@@ -10,7 +10,7 @@ fn full_owner(row: Row) -> Name? {
   written = match row.text.words().list()[..] {
     ["$ORIGIN", origin, ..] => Text(origin)
     _ if row.header is some(header) and header.cells_of(row.text) is some(cells) => cells.name
-    else => (try guessing.guesses(row.text, "@").first()).name
+    else => (try guessing.guesses(row.text).first()).name
   }
 
   if written.ends_with(".") { names.parse_domain(written) } else { none }

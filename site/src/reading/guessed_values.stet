@@ -20,6 +20,13 @@ pub fn cells_of(guess: Guess) -> Cells fails Trouble {
   found
 }
 
+// Whether a TTL, a placeholder or a button was found beside the value.
+pub fn has_more_than(guess: Guess, value: Str) -> Bool {
+  is_bare_text = guess.kind == :txt and quoted_part(guess.rest) is none
+  rest = if is_bare_text { guess.rest[..] } else { quotes.without_comment(guess.rest) }
+  words_of(rest).size > words_of(value).size
+}
+
 // Keeps "1 Hour" together, as one word, and drops labels such as "Priority:".
 fn words_of(text: Str) -> List<Text> {
   var found = List<Text>()
@@ -118,7 +125,7 @@ fn take_bare_text(edit found: Cells, guess: Guess) fails Trouble {
 
   parts = words_of(text)
   may_hide_ttl =
-    parts.size > 1 and [parts[0], parts[parts.size - 1]].any(word => words.is_ttl(word))
+    parts.size > 0 and [parts[0], parts[parts.size - 1]].any(word => words.is_ttl(word))
   if text.has('\t') or (found.ttl.is_empty() and may_hide_ttl) { fail Trouble.unclear_end }
   found.value = text
 }

@@ -1,5 +1,5 @@
 fn value_and_ttl(line: Str) -> (Text, Text) {
-  found = cells_of(guessing.guesses(line, "@")[0])
+  found = cells_of(guessing.guesses(line)[0])
   (found.value, found.ttl)
 }
 

@@ -9,9 +9,11 @@ pub data Guess {
   rest: Text,
   has_gaps: Bool = false,
   is_kind_first: Bool = false,
+  is_indented: Bool = false,  // It has no name, so in a zone file it has that of the row above.
 }
 
 const blanks = ascii_set(" \t")
+const tab = ascii_set("\t")
 
 fn take_word(text: Str) -> (Str, Str) {
   (word, rest) = text.trim_start().cut_in(blanks)
@@ -47,37 +49,53 @@ fn name_first(line: Str) -> Guess? {
   if name == "IN" { none } else { after_name(name, rest) }
 }
 
+// Where there are tabs on both sides of a name, it's all that's between them.
 fn kind_first(line: Str) -> Guess? {
   (kind, after_kind) = try take_kind(line)
-  (name, rest) = take_word(after_kind)
-  Guess { kind, name, rest, is_kind_first: true }
+  is_cell = line.trim_suffix(after_kind).ends_with("\t") and after_kind.has('\t')
+  (name, rest) = after_kind.cut_in(if is_cell { tab } else { blanks })
+  Guess { kind, name: name.trim(), rest: (rest else "").trim_start(), is_kind_first: true }
 }
 
-// In a zone file, an indented row has the name of the row above. Text and free-form values would
-// accept anything, so they have to look as they do in a zone file.
-fn nameless(line: Str, name_above: Str) -> Guess? {
+// A panel may leave the name's cell empty, for the domain itself.
+fn kind_and_no_name(line: Str) -> Guess? {
+  (kind, rest) = try take_kind(line)
+  is_empty = line.trim_start().trim_suffix(rest).ends_with("\t\t")
+  if is_empty and starts_like(kind, rest) and kind is not :soa | :ptr {
+    Guess { kind, name: "", rest, is_kind_first: true }
+  } else {
+    none
+  }
+}
+
+// Text would accept anything, so it has to look as it does in a zone file.
+fn indented(line: Str) -> Guess? {
   if line == line.trim_start() and take_word(line).0 != "IN" { return none }
-  guess = try after_name(name_above, line)
-  first = try guess.rest.get(0)
-  fits = match guess.kind {
-    :txt => first is '"' | '('
-    :caa | :https | :tlsa | :sshfp | :ds => first.is_digit()
-    else => true
+  guess = try after_name("", line)
+  fits = if guess.kind == :txt {
+    guess.rest.get(0) is some('"' | '(')
+  } else {
+    starts_like(guess.kind, guess.rest)
   }
 
-  if fits { guess } else { none }
+  if fits { Guess { ..guess, is_indented: true } } else { none }
+}
+
+// A value that's passed on as it was written would accept a name too, unless it needs a number.
+fn starts_like(kind: Kind, value: Str) -> Bool {
+  value.get(0) is some(first) and (first.is_digit() or words.leading_numbers(kind) == 0)
 }
 
 // The likeliest comes first. "A mx …" and "mx A …" are told apart by their capitals,
 // but only a name comes before a zone file's "IN".
-pub fn guesses(line: Str, name_above: Str) -> List<Guess> {
+pub fn guesses(line: Str) -> List<Guess> {
   if is_title(line) { return [] }
   first = take_word(line).0
   has_class = line.words().list().find("IN") is some(1 | 2)
   found = if first == first.upper_ascii() and not has_class {
-    [nameless(line, name_above), kind_first(line), name_first(line)]
+    [indented(line), kind_and_no_name(line), kind_first(line), name_first(line)]
   } else {
-    [nameless(line, name_above), name_first(line), kind_first(line)]
+    [indented(line), name_first(line), kind_and_no_name(line), kind_first(line)]
   }
 
   found.filter_map(guess => guess).map(guess => {

@@ -1,6 +1,7 @@
 fn likeliest(line: Str) -> Text? {
-  guess = try guesses(line, "above.").first()
-  "{guess.name}|{guess.kind.name}|{guess.ttl}|{guess.rest}"
+  guess = try guesses(line).first()
+  name = if guess.is_indented { "above." } else { guess.name }
+  "{name}|{guess.kind.name}|{guess.ttl}|{guess.rest}"
 }
 
 expect likeliest(each("www 300 IN CNAME @", "www\tIN\t300\tcname\t@")) == "www|cname|300|@"

@@ -88,10 +88,9 @@ fn Context.obey(edit self, row: Str) -> Bool {
 
 // A zone file's row gives its name to the indented rows below it, even if the rest can't be read.
 fn Context.keep_name(edit self, row: Str) {
-  guess = guessing.guesses(row, @name_above).first() else return
-  if not guess.is_kind_first and @origin.complete_owner(guess.name) is some(name) {
-    @name_above = "{name}."
-  }
+  guess = guessing.guesses(row).first() else return
+  if guess.is_kind_first or guess.is_indented { return }
+  if @origin.complete_owner(guess.name) is some(name) { @name_above = "{name}." }
 }
 
 fn Context.entry_of(self, row: Row) -> Entry fails Trouble {
@@ -116,17 +115,17 @@ fn Context.likeliest_entry(self, row: Row) -> Entry fails Trouble {
   }
 
   // The "mx" in `@,TXT,v=spf1 mx -all` isn't its type.
-  var guesses = guessing.guesses(row.text, @name_above)
+  var guesses = guessing.guesses(row.text)
   is_csv = guesses.is_empty() or (guesses[0].name.has(',') and csv_rows.is_text(row.text))
   guesses = if is_csv {
-    guessing.guesses(rows.commas_to_tabs(row.text), @name_above)
+    guessing.guesses(rows.commas_to_tabs(row.text))
   } else {
     guesses.map(guess => with_brackets_joined(guess))
   }
 
   var first_trouble: Trouble? = none
   for guess in guesses {
-    return @guessed_entry(row, guess) catch trouble {
+    return @guessed_entry(row, guess, is_csv) catch trouble {
       first_trouble = first_trouble else trouble
       continue
     }
@@ -141,21 +140,17 @@ fn with_brackets_joined(guess: Guess) -> Guess {
   Guess { ..guess, rest: quotes.join_bracketed(guess.rest) }
 }
 
-fn Context.guessed_entry(self, row: Row, guess: Guess) -> Entry fails Trouble {
-  cells = guessed_values.cells_of(guess)
+fn Context.guessed_entry(self, row: Row, guess: Guess, is_csv: Bool) -> Entry fails Trouble {
+  var cells = guessed_values.cells_of(guess)
 
-  // A zone file's rows never start with a type and then a name.
-  if guess.is_kind_first {
-    return Entry {
-      record: cells.record(Origin { name: @domain }, @domain),
-      row,
-      cells,
-      is_guessed: true,
-    }
-  }
+  // A zone file's rows have no commas between their cells, never start with a type and then a name,
+  // and have only a value after the type. A header above means that the zone file has ended.
+  is_panel_row = is_csv or guess.is_kind_first or guessed_values.has_more_than(guess, cells.value)
+  is_in_zone = not is_panel_row and row.header is none
+  if guess.is_indented and not is_panel_row { cells.name = @name_above }
 
-  var record = cells.record(@origin, @domain)
-  if record.ttl is none { record.ttl = @default_ttl }
+  var record = cells.record(if is_in_zone { @origin } else { Origin { name: @domain } }, @domain)
+  if is_in_zone and record.ttl is none { record.ttl = @default_ttl }
   Entry { record, row, cells, is_guessed: true }
 }
 

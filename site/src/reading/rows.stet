@@ -8,8 +8,9 @@ import ./skipping { Skipped }
 import ./stacks { Line }
 import ./words
 
-// Lines count from 1. `header` is the latest one above the row. A text record's row keeps each line
-// break that isn't plainly a wrap, for breaks.stet to judge once the value has been found.
+// Lines count from 1. `header` is that of the table that the row is in. A text record's row keeps
+// each line break that isn't plainly a wrap, for breaks.stet to judge once the value has been
+// found.
 pub data Row {
   text: Text,
   first_line: Int,
@@ -38,13 +39,12 @@ fn is_piece(line: Str) -> Bool {
 fn starts_record(line: Str, header: Header?) -> Bool {
   if fits(line, header) { return true }
   if is_piece(line) { return false }
-  not guessing.guesses(line, "@").is_empty()
-    or not guessing.guesses(commas_to_tabs(line), "@").is_empty()
+  not guessing.guesses(line).is_empty() or not guessing.guesses(commas_to_tabs(line)).is_empty()
 }
 
 fn is_text(row: Row) -> Bool {
   if row.header?.cells_of(row.text) is some(cells) { return cells.kind == :txt }
-  csv_rows.is_text(row.text) or guessing.guesses(row.text, "@").any(guess => guess.kind == :txt)
+  csv_rows.is_text(row.text) or guessing.guesses(row.text).any(guess => guess.kind == :txt)
 }
 
 pub fn commas_to_tabs(line: Str) -> Text { columns.Divider.commas.split(line).join("\t") }
@@ -104,14 +104,14 @@ fn awaits_type(row: Row) -> Bool {
 // In a table, or in text without quotes, a semicolon doesn't start a comment.
 fn uncommented(row: Row) -> Str {
   front = quotes.without_comment(row.text)
-  if fits(row.text, row.header) or guessing.guesses(front, "@").is_empty() { return row.text }
+  if fits(row.text, row.header) or guessing.guesses(front).is_empty() { return row.text }
   is_quoted = (front.has('"') and opens_value(front, '"')) or front.trim_end().ends_with("(")
   if is_quoted { front } else { row.text }
 }
 
 // Text without quotes may have a stray quote or bracket in it, which opens nothing.
 fn opens_value(row: Str, opener: Ascii) -> Bool {
-  guess = guessing.guesses(row, "@").first() else return true
+  guess = guessing.guesses(row).first() else return true
   front = guess.rest.cut(opener).0.trim().trim_suffix("(").trim()
   guess.kind != :txt or words.is_ttl(front)
 }
@@ -121,6 +121,8 @@ fn header_of(line: Str, current: Header?) -> Header? {
   if line.trim().starts_with(";") or starts_record(line, current) { return none }
   columns.parse_header(line)
 }
+
+fn starts_zone_file(line: Str) -> Bool { line.words().list().first() is some("$ORIGIN" | "$TTL") }
 
 pub spec fn Row.holds(self, line: Int) -> Bool { @first_line <= line <= @last_line }
 
@@ -183,6 +185,7 @@ pub fn gather(paste: Str) -> Gathered {
     invariant every row in found.rows { row.is_from(paste.lines()) }
 
     (first_line, last_line) = (line.first, line.last)
+    if starts_zone_file(line.text) { header = none }
     if found.rows.last() is some(above)
         and above.last_line + 1 == first_line
         and continued(above, line.text) is some(text)
