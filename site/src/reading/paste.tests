@@ -163,3 +163,8 @@ test "a record that's pasted several times is listed once, with its longest TTL"
   reading = read([first, second, third].map(ttl => "@ {ttl} IN A {old_ip}").join("\n"), domain)
   expect reading.records() == [Record { ..a("@", old_ip), ttl: max(first, max(second, third)) }]
 }
+
+test "an indented row below one of an unknown type isn't given to the name above that" {
+  pasted = "@ IN MX 10 mail\nshop IN LOC 45 N 9 E 0m\n  IN MX 0 post.example."
+  expect read(pasted, domain).records() == [mx("@", 10, "mail"), mx("shop", 0, "post.example.")]
+}
