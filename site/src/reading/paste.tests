@@ -168,3 +168,14 @@ test "an indented row below one of an unknown type isn't given to the name above
   pasted = "@ IN MX 10 mail\nshop IN LOC 45 N 9 E 0m\n  IN MX 0 post.example."
   expect read(pasted, domain).records() == [mx("@", 10, "mail"), mx("shop", 0, "post.example.")]
 }
+
+test "whatever is wrong with the rows above, an indented row has their name or is unread" {
+  (name, ttl, class) = (each("shop", "MX", "café"), each("", "60", "1h30m"), each("", "IN"))
+  rest = each("A 192.0.2.1", "A 192.0.2", "LOC 45 N 9 E 0m")
+  between = each("", "  IN HINFO pc linux\n", "  60 IN HINFO pc linux\n", "  TXT \"open\n")
+  pasted = "@ IN A {old_ip}\n{name} {ttl} {class} {rest}\n{between}  IN MX 0 post.example."
+  owners = read(pasted, domain).records().filter(r => r.value is :mail(..)).map(r => r.name)
+  if not owners.is_empty() or (name == "shop" and class == "IN") {
+    expect (pasted, owners) == (pasted, ["{name.lower_ascii()}.{domain}"])
+  }
+}
