@@ -155,7 +155,8 @@ A line can also be passed over wrongly. **As read** lists those that were skippe
   keeps its longer TTL.
 - A TTL column counts seconds, unless its heading has another unit in brackets. With no header, an MX
   row is refused if its priority would be larger than the TTL beside it, as they may be swapped.
-- An indented row of a zone file has the name of the row above, even if that one is left out.
+- An indented row of a zone file has the name of the row above, even if that one is left out. It's
+  unread if that name can't be told.
 - Ticks lapse from the first step that a change to the plan alters.
 - Names with accents have to be in their `xn--` form. A proxy's on or off switch isn't carried over.
 - It's meant for a small business's domain. At 300 records, a keystroke takes about a third of a

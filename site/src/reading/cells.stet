@@ -22,6 +22,7 @@ pub data Cells {
 pub table Trouble | reason: Str {
   not_a_record    | "This doesn't look like a record."
   bad_name        | "Its name isn't a valid domain name."
+  no_name         | "It's indented, so it has the name of the row above, which can't be read. Put its name in front."
   other_domain    | "Its name belongs to a different domain."
   bad_ttl         | "Its TTL isn't a length of time."
   bad_address     | "An A record needs an IPv4 address, and an AAAA record an IPv6 one."
@@ -78,7 +79,11 @@ fn Cells.parse_value(self, origin: Origin) -> Value fails Trouble {
 // The value is passed on as it was written, so it only has to be whole.
 fn parse_other(written: Str, kind: Kind) -> Value fails Trouble {
   is_broken = quotes.has_open_quote(written) or quotes.has_open_bracket(written)
-  if is_broken or written.words().list().size < words.word_count(kind) { fail Trouble.incomplete }
+  parts = written.words().list().map(word => Text(word))
+  if is_broken or parts.size < words.word_count(kind) or not words.starts_value(parts, kind) {
+    fail Trouble.incomplete
+  }
+
   :other(kind.name.upper_ascii(), written)
 }
 

@@ -34,6 +34,7 @@ test "a value that can't be trusted is refused" {
   expect from(:txt, "@", each(`"open`, "\"a\t3600b\"", `"\255"`)) fails Trouble.bad_quotes
   expect from(:txt, "@", "“v=spf1 -all”") fails Trouble.curly_quotes
   expect from(:a, "@", each("2001:db8::1", "203.0.113")) fails Trouble.bad_address
+  expect from(:https, "@", ". alpn=h2") fails Trouble.incomplete
   expect from(:cname, "www", old_ip) fails Trouble.bad_target
   expect from(:a, "sole.example.", old_ip) fails Trouble.other_domain
 }

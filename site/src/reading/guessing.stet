@@ -103,6 +103,23 @@ pub fn guesses(line: Str) -> List<Guess> {
   })
 }
 
+pub type Owner = above | written(Text) | unknown
+
+// Whose a row is, even if its type or its TTL can't be read. A zone file's "IN" comes after a name.
+pub fn owner_of(line: Str) -> Owner {
+  if guesses(line).first() is some(guess) and not guess.is_kind_first {
+    return if guess.is_indented { :above } else { :written(guess.name) }
+  }
+
+  parts = line.words().list()
+  match parts.find("IN") {
+    some(0) => :above
+    some(1) if line != line.trim_start() and parts[0][0].is_digit() => :above
+    some(1 | 2) => :written(parts[0])
+    else => :unknown
+  }
+}
+
 // "Your TXT records" would otherwise be a TXT record named "your".
 fn is_title(line: Str) -> Bool {
   parts = line.words().list()

@@ -69,7 +69,7 @@ spec fn is_listed(record: Record, entries: [Entry]) -> Bool {
 }
 
 // What the rows above have settled.
-type Context { domain: Name, origin: Origin, default_ttl: Ttl? = none, name_above: Text = "@" }
+type Context { domain: Name, origin: Origin, default_ttl: Ttl? = none, name_above: Text? = "@" }
 
 // Returns false if the row isn't a zone file's $ORIGIN or $TTL.
 fn Context.obey(edit self, row: Str) -> Bool {
@@ -88,9 +88,11 @@ fn Context.obey(edit self, row: Str) -> Bool {
 
 // A zone file's row gives its name to the indented rows below it, even if the rest can't be read.
 fn Context.keep_name(edit self, row: Str) {
-  guess = guessing.guesses(row).first() else return
-  if guess.is_kind_first or guess.is_indented { return }
-  if @origin.complete_owner(guess.name) is some(name) { @name_above = "{name}." }
+  match guessing.owner_of(row) {
+    :above => {}
+    :written(name) => @name_above = @origin.complete_owner(name).map(full => "{full}.")
+    :unknown => @name_above = none
+  }
 }
 
 fn Context.entry_of(self, row: Row) -> Entry fails Trouble {
@@ -126,6 +128,7 @@ fn Context.likeliest_entry(self, row: Row) -> Entry fails Trouble {
   var first_trouble: Trouble? = none
   for guess in guesses {
     return @guessed_entry(row, guess, is_csv) catch trouble {
+      if trouble == :no_name { fail trouble }
       first_trouble = first_trouble else trouble
       continue
     }
@@ -147,9 +150,11 @@ fn Context.guessed_entry(self, row: Row, guess: Guess, is_csv: Bool) -> Entry fa
   // and have only a value after the type. A header above means that the zone file has ended.
   is_panel_row = is_csv or guess.is_kind_first or guessed_values.has_more_than(guess, cells.value)
   is_in_zone = not is_panel_row and row.header is none
-  if guess.is_indented and not is_panel_row { cells.name = @name_above }
+  takes_name = guess.is_indented and not is_panel_row
+  if takes_name and @name_above is some(name) { cells.name = name }
 
   var record = cells.record(if is_in_zone { @origin } else { Origin { name: @domain } }, @domain)
+  if takes_name and @name_above is none { fail Trouble.no_name }
   if is_in_zone and record.ttl is none { record.ttl = @default_ttl }
   Entry { record, row, cells, is_guessed: true }
 }
