@@ -99,3 +99,18 @@ test "a panel's empty name is the domain's, with no header too" {
   expect read_back(["shop,A,192.0.2.1,60", each(",MX,10 mail,3600", "MX,,10 mail,3600")])
     == ["shop.luna.example 60 A 192.0.2.1", "luna.example 3600 MX 10 mail.luna.example."]
 }
+
+test "text without quotes doesn't take in the cells beside it" {
+  row = each("TXT @ v=spf1 -all 1 Hour Edit Delete", "TXT  @  v=spf1 -all  300  Active")
+  expect read_back([row]) == ["line 1: unclear_end"]
+}
+
+test "nor does it lose its end to an empty column, or to a line that looks like a comment" {
+  expect read_back(["Type  Name  TTL  Value  Actions", "TXT  @  300  v=spf1 a  mx -all"])
+    == ["line 2: unclear_end"]
+  expect read_back(["TXT _dmarc v=DMARC1", "; p=reject"]).last() == "line 2: not_a_record"
+}
+
+test "an SPF value that a panel cut short inside its quotes" {
+  expect read_back([`TXT @ "v=spf1 include:_spf.po…"`]) == ["line 1: cut_short"]
+}
