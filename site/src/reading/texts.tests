@@ -1,0 +1,64 @@
+// Text among a table's other cells. It has to come through exactly, or else block the export.
+import ../fixtures { dkim_key, domain, txt }
+import ./paste
+
+const texts = [
+  "v=spf1 mx -all", "v=spf1 a  mx -all", "v=DMARC1; p=reject", "v=DMARC1 ; p=none", "id=YWJjZA==",
+  "id=7#abc", "table 12 is free",
+]
+
+// Returns whether it was read.
+fn expect_exact_or_blocked(pasted: Str, text: Str) -> Bool {
+  reading = paste.read(pasted, domain)
+  if not reading.unread.is_empty() { return false }
+  expect (pasted, reading.records().map(record => record.value)) == (pasted, [txt("k", text).value])
+  true
+}
+
+test "text is never mixed with the cells beside it" {
+  text = texts[each(0..texts.size)]
+  value = each(Text(text), "\"{text}\"", "\"{text[..4]}\"  \"{text[4..]}\"")
+  (headings, cells, is_known) = each(
+    ("Value", "{value}", true),
+    ("Value\tTTL", "{value}\t300", true),
+    ("Value\tTTL\tActions", "{value}\t1 Hour\tEdit Delete", true),
+    ("Value\tTTL\tStatus", "{value}\tAuto\tActive", false),
+    ("Value\tStatus\tTTL", "{value}\tActive\t300", false),
+    ("TTL\tValue\tActions", "300\t{value}\tEdit", true),
+    ("TTL\tValue\tActions", "300\t{value}", true),
+    ("TTL\tValue\tWeight", "300\t{value}", true),
+    ("TTL\tNote\tValue", "300\t\t{value}", true),
+    ("Status\tValue\tTTL", "Active\t{value}\t300", false),
+  )
+
+  (header, row) = each(
+    ("Type\tName\t{headings}\n", "TXT\tk\t{cells}"),
+    ("", "TXT\tk\t{cells}"),
+    ("", "k\tTXT\t{cells}"),
+  )
+  divider = each("\t", "  ", " ")
+  was_read = expect_exact_or_blocked((header + row).replace("\t", divider), text)
+
+  // Tabs under a header leave no doubt, and nor do quotes among cells that are known.
+  expect was_read or not (divider == "\t" and not header.is_empty())
+  expect was_read or not (value == "\"{text}\"" and is_known)
+}
+
+test "nor with a zone file's comment or brackets" {
+  _ = expect_exact_or_blocked("k 300 IN TXT {each("id=7 ; a note", "( id=7 )", "id=7")}", "id=7")
+}
+
+test "text without quotes never loses its second line, wherever it wraps" {
+  text = texts[each(0..texts.size)]
+  cut = each(1..text.size)
+  front =
+    each("TXT k ", "k\t300\tTXT\t", "Type\tName\tValue\nTXT\tk\t", "Type\nName\nValue\nTXT\nk\n")
+  _ = expect_exact_or_blocked("{front}{text[..cut]}\n{text[cut..]}", text)
+}
+
+test "a mail setting that a panel shortened with dots is never read" {
+  text = each("v=spf1 include:post.example -all", "v=DMARC1; p=reject", "v=DKIM1; p={dkim_key()}")
+  shown = text[..12] + each("…", "...") + each("", text[text.size - 4..])
+  pasted = each("TXT\tk\t{shown}", "k IN TXT \"{shown}\"", "Type,Name,Value\nTXT,k,{shown}")
+  expect not expect_exact_or_blocked(pasted, text)
+}
