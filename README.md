@@ -122,6 +122,9 @@ That goes for a key without quotes too. In a text record's row, it's any line bu
 status, such as Edit or Active. In another row, it's one with a digit or a dot. If the line really
 is a note or a date, delete it.
 
+A comment or a border is unread if it's just below a line that ends in text without quotes, since it
+could be the rest of that text. A blank line between them settles it.
+
 It can still be wrong, so compare **As read** with the panel wherever a row is marked "Rejoined":
 - A whole value that happens to end in a piece of 255 bytes is joined to the value below it.
 - A key that was cut short is joined to a value below it that could be more of the key.
@@ -131,7 +134,8 @@ It can still be wrong, so compare **As read** with the panel wherever a row is m
 - One value that was split anywhere else is refused, though it's sound.
 
 A line can also be passed over wrongly. **As read** lists those that were skipped between rows.
-- A value's second line is taken for a comment, a button or a status if it looks just like one.
+- A value's second line is taken for a button or a status if it looks just like one. So it is for a
+  comment, after a blank line or a closing quote.
 - In a table copied a cell to a line, with Value before Type, the first row's first line is taken
   for a heading if its value has two lines and that one is plain words.
 
@@ -147,7 +151,9 @@ A line can also be passed over wrongly. **As read** lists those that were skippe
 - A name that moves gives up all of its addresses, IPv6 included, and so does a route of mail that
   moves. A new server that has only a name becomes a CNAME, or an ALIAS where a CNAME isn't allowed.
 - Text is never edited, not even SPF. The page says when SPF needs a look. Text without quotes loses
-  the spaces around it, and is refused if its end can't be told from a TTL.
+  the spaces around it. It's refused if it can't be told from a TTL, a button, a status, a zone
+  file's comment or, where spaces divide the columns, the next cell. So is an SPF, DKIM or DMARC value
+  with a row of dots in it, as a panel has shortened that.
 - A panel's target that has a dot is a full name. After `$ORIGIN`, a zone file's needs a final dot.
   A row below it is a panel's if it's CSV, is under a header, starts with its type, or has a TTL or a
   button after its type. A panel's empty name is the domain's own.

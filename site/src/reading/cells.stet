@@ -42,6 +42,12 @@ pub table Trouble | reason: Str {
 
 fn is_cut_short(text: Str) -> Bool { text.ends_with("…") or text.ends_with("...") }
 
+// Mail's settings never have a row of dots, so even inside quotes, those stand for a missing part.
+fn is_shortened_setting(text: Str) -> Bool {
+  ["v=DKIM1", "v=spf1", "v=DMARC1"].any(start => text.starts_with(start))
+    and (text.contains("…") or text.contains("..."))
+}
+
 pub fn Cells.record(self, origin: Origin, domain: Str) -> Record fails Trouble {
   claim if succeeds and @kind == :txt { result.value == :text(parse_text(@value)) }
   claim if succeeds and result.value is :text(_) and @value.has('\n') {
@@ -55,10 +61,7 @@ pub fn Cells.record(self, origin: Origin, domain: Str) -> Record fails Trouble {
   if is_cut_short(@value) { fail Trouble.cut_short }
   value = @parse_value(origin)
 
-  // A key has no dots in it, so even inside quotes, those mean that some of it is missing.
-  if value is :text(text) and text.starts_with("v=DKIM1") and is_cut_short(text) {
-    fail Trouble.cut_short
-  }
+  if value is :text(text) and is_shortened_setting(text) { fail Trouble.cut_short }
 
   Record { name, value, ttl: words.parse_ttl(@ttl) }
 }

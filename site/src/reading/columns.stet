@@ -103,6 +103,18 @@ fn Header.with_unit(self, ttl: Str) -> Text {
   if unit is some(word) { "{ttl} {word}" } else { ttl }
 }
 
+// Text may have a gap in it, and then its other part fills a column that isn't read.
+pub fn Header.may_divide_text(self, line: Str, found: Cells) -> Bool {
+  if @divider != :gaps or found.kind != :txt { return false }
+  for at, cell in @lined_up(@divider.split(line)) else [] {
+    is_read = @columns[at] is :name | :kind | :ttl or cell == found.value
+    if is_read or words.is_known(cell) { continue }
+    if cell.has('"') or not found.value.starts_with("\"") { return true }
+  }
+
+  false
+}
+
 // Whether a row has a type in its column, even if the rest of it is wrong.
 pub fn Header.has_kind(self, line: Str) -> Bool {
   at = @columns.find(:kind) else return false

@@ -127,7 +127,23 @@ fn take_bare_text(edit found: Cells, guess: Guess) fails Trouble {
   may_hide_ttl =
     parts.size > 0 and [parts[0], parts[parts.size - 1]].any(word => words.is_ttl(word))
   if text.has('\t') or (found.ttl.is_empty() and may_hide_ttl) { fail Trouble.unclear_end }
+
+  // Text on several lines has a rule of its own.
+  if not text.has('\n') and may_hide_more(text, guess, found.ttl) { fail Trouble.unclear_end }
   found.value = text
+}
+
+// Whether text may have a zone file's comment or brackets in it, or a cell that no tab sets apart.
+fn may_hide_more(text: Str, guess: Guess, ttl: Str) -> Bool {
+  has_zone_marks = text.contains(" ;") or (text.starts_with("(") and text.ends_with(")"))
+  if has_zone_marks and not guess.is_kind_first { return true }
+  if guess.rest.has('\t') { return false }
+
+  parts = words_of(text)
+  (guess.has_gaps and text.contains("  "))
+    or text.contains("DNS only")
+    or (ttl.is_empty() and parts.any(word => words.is_ttl(word)))
+    or (parts.size > 1 and [parts[0], parts[parts.size - 1]].any(word => words.is_known(word)))
 }
 
 // Returns false if the cell may be part of the text.

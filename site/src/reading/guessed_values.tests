@@ -20,8 +20,14 @@ test "quoted text ends at its last quote" {
 
 test "bare text is divided only where the row's columns are" {
   expect value_and_ttl("TXT\t@\ta;  b 5\t\t600\tDelete") == ("a;  b 5", "600")
-  expect value_and_ttl("@   TXT   600   a  b") == ("a  b", "600")
-  expect value_and_ttl(`TXT @ say "hi";  edit`) == (`say "hi";  edit`, "")
+  expect value_and_ttl("@   TXT   600   a b") == ("a b", "600")
+  expect value_and_ttl(`TXT @ say "hi";  there`) == (`say "hi";  there`, "")
+}
+
+test "bare text that may have another cell in it is refused" {
+  expect value_and_ttl(
+    each("@   TXT   600   a  b", `TXT @ say "hi";  edit`)
+  ) fails Trouble.unclear_end
 }
 
 test "bare text with an unclear end is refused" {

@@ -106,6 +106,8 @@ fn Context.entry_of(self, row: Row) -> Entry fails Trouble {
 
 fn Context.likeliest_entry(self, row: Row) -> Entry fails Trouble {
   if row.header is some(header) and header.cells_of(row.text) is some(cells) {
+    if header.may_divide_text(row.text, cells) { fail Trouble.unclear_end }
+
     // A header means a panel, whatever zone file was pasted above it.
     record = cells.record(Origin { name: @domain }, @domain)
     return Entry { record, row, cells, is_guessed: false }

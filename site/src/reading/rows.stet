@@ -1,10 +1,12 @@
 // Gathers the lines of a paste into rows, since a long value may run over several.
+import ./cells { Cells }
 import ./columns { Header }
 import ./csv_rows
+import ./guessed_values
 import ./guessing
 import ./keys
 import ./quotes
-import ./skipping { Skipped }
+import ./skipping { Reason, Skipped }
 import ./stacks { Line }
 import ./words
 
@@ -54,6 +56,22 @@ fn is_in_table(line: Line, header: Header?) -> Bool {
   line.last > line.first
     or fits(line.text, header)
     or (header is some(known) and known.divider == :semicolons and known.has_kind(line.text))
+}
+
+// Text without quotes may wrap just before a ";", a "#" or a last "=".
+fn may_end_text(line: Line, reason: Reason, rows: [Row]) -> Bool {
+  above = rows.last() else return false
+  if reason is not :comment | :ruler or above.last_line + 1 != line.first { return false }
+  cells = cells_in(above) else return false
+  cells.kind == :txt
+    and not cells.value.ends_with("\"")
+    and above.text.trim_end().ends_with(cells.value)
+}
+
+fn cells_in(row: Row) -> Cells? {
+  if row.header?.cells_of(row.text) is some(cells) { return cells }
+  guess = try (guessing.guesses(row.text) + guessing.guesses(commas_to_tabs(row.text))).first()
+  guessed_values.cells_of(guess) catch _ { return none }
 }
 
 const key_enders = ascii_set("; \t,|")
@@ -194,7 +212,9 @@ pub fn gather(paste: Str) -> Gathered {
     } else if header_of(line.text, header) is some(next) {
       header = next
       found.skip(Skipped { first_line, last_line, reason: :header })
-    } else if skipping.reason_for(line.text) is some(reason) and not is_in_table(line, header) {
+    } else if skipping.reason_for(line.text) is some(reason)
+        and not is_in_table(line, header)
+        and not may_end_text(line, reason, found.rows) {
       found.skip(Skipped { first_line, last_line, reason })
     } else {
       is_stacked = line.is_stacked

@@ -13,11 +13,7 @@ fn words_in(text: Str) -> List<Text> {
 // The words of a cell that could be part of a value. Text can be anything, and every other kind of
 // value has a digit or a dot in it.
 fn telling_words(cell: Str, kind: Kind) -> List<Text> {
-  is_known = stacks.is_kind(cell)
-    or words.is_placeholder(cell)
-    or words.is_clutter(cell)
-    or words.is_status(cell)
-  if is_known { return [] }
+  if stacks.is_kind(cell) or words.is_known(cell) { return [] }
   words_in(cell).filter(word => kind == :txt or word.bytes.any(b => b.is_digit() or b == '.'))
 }
 

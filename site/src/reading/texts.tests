@@ -39,9 +39,9 @@ test "text is never mixed with the cells beside it" {
   divider = each("\t", "  ", " ")
   was_read = expect_exact_or_blocked((header + row).replace("\t", divider), text)
 
-  // Tabs under a header leave no doubt, and nor do quotes among cells that are known.
+  // Tabs under a header leave no doubt. Nor do quotes among known cells, with no gap inside them.
   expect was_read or not (divider == "\t" and not header.is_empty())
-  expect was_read or not (value == "\"{text}\"" and is_known)
+  expect was_read or not (value == "\"{text}\"" and is_known and not text.contains("  "))
 }
 
 test "nor with a zone file's comment or brackets" {
@@ -53,7 +53,7 @@ test "text without quotes never loses its second line, wherever it wraps" {
   cut = each(1..text.size)
   front =
     each("TXT k ", "k\t300\tTXT\t", "Type\tName\tValue\nTXT\tk\t", "Type\nName\nValue\nTXT\nk\n")
-  _ = expect_exact_or_blocked("{front}{text[..cut]}\n{text[cut..]}", text)
+  expect not expect_exact_or_blocked("{front}{text[..cut]}\n{text[cut..]}", text)
 }
 
 test "a mail setting that a panel shortened with dots is never read" {

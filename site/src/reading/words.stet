@@ -86,8 +86,13 @@ pub fn is_clutter(written: Str) -> Bool {
     .all(word => { word is "edit" | "delete" | "remove" | "copy" | "proxied" })
 }
 
+// A cell that a panel adds by itself.
+pub fn is_known(written: Str) -> Bool {
+  is_placeholder(written) or is_clutter(written) or is_status(written)
+}
+
 // What panels put in columns such as Status, Class or Routing policy.
-pub fn is_status(written: Str) -> Bool {
+fn is_status(written: Str) -> Bool {
   written.lower_ascii() is "active" | "enabled" | "disabled" | "on" | "off" | "yes" | "no"
     | "simple" | "in" | "0"
 }
