@@ -88,3 +88,26 @@ test "random use doesn't break the page" {
   set_time_limit(120s)
   open_tab("/").run_random_steps(60)
 }
+
+test "Undo doesn't erase what was entered after a move was cleared" {
+  set_time_limit(120s)
+  tab = open_tab("/")
+  tab.type("Pasted records", "A @ 203.0.113.10")
+  tab.click("Start a new move")
+  tab.type("Pasted records", "A @ 192.0.2.44")
+  tab.click("Undo")
+  expect tab.value("Pasted records") == "A @ 203.0.113.10"
+  tab.click("Undo")
+  expect tab.value("Pasted records") == "A @ 192.0.2.44"
+}
+
+test "a move that has its servers but no records yet can be brought back" {
+  set_time_limit(120s)
+  tab = open_tab("/")
+  tab.click("Start a new move")
+  tab.type("New server", "198.51.100.99")
+  tab.click("Examples")
+  tab.click("Noodle Bar")
+  tab.click("Undo")
+  expect tab.value("New server") == "198.51.100.99"
+}
