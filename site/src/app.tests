@@ -111,3 +111,36 @@ test "a move that has its servers but no records yet can be brought back" {
   tab.click("Undo")
   expect tab.value("New server") == "198.51.100.99"
 }
+
+fn entered(tab: BrowserTab) -> (List<Text>, Bool, Bool) {
+  (
+    ["Domain", "Pasted records", "Old server", "New server"].map(field => tab.value(field)),
+    tab.is_checked("Moves there too"),
+    tab.is_checked("Move menu.trattorialuna.example"),
+  )
+}
+
+test "whatever was entered, and whatever replaces it, Undo brings it back" {
+  set_time_limit(240s)
+  tab = open_tab("/")
+  replacement = each("Start a new move", "Noodle Bar", "Undo")
+  if replacement == "Undo" {
+    tab.type("Pasted records", "A @ 203.0.113.10")
+    tab.click("Examples")
+    tab.click("Trattoria Luna")
+  }
+
+  match each(0..4) {
+    0 => tab.type("New server", "198.51.100.99")
+    1 => tab.click("Moves there too")
+    2 => tab.click("Move menu.trattorialuna.example")
+    else => open_tab("/").type("New server", "198.51.100.98")
+  }
+
+  wait(1s)
+  before = entered(tab)
+  if replacement == "Noodle Bar" { tab.click("Examples") }
+  tab.click(replacement)
+  tab.click("Undo")
+  expect entered(tab) == before
+}
