@@ -29,12 +29,20 @@ task save {
 
 fn is_example(job: Job) -> Bool { Example.all.any(example => example.job().paste == job.paste) }
 
+fn has_entries(job: Job) -> Bool {
+  job != Job {} and not Example.all.any(example => example.job() == job)
+}
+
+// Undo replaces a move too, so it can be undone if that move had been worked on.
 action replace_job(next: Job, notice: Text) {
   overlap if running
 
-  previous = replace(edit @current, next)
-  if previous.paste.is_blank() or is_example(previous) { return }
-  if await toasts.show_with_button(notice, "Undo") { @current = previous }
+  var previous = replace(edit @current, next), said = notice
+  while has_entries(previous) {
+    if not await toasts.show_with_button(said, "Undo") { return }
+    previous = replace(edit @current, previous)
+    said = "Your earlier move replaced this one."
+  }
 }
 
 view Page() {
