@@ -41,6 +41,7 @@ the domain, for each name with an MX record, and for each alias that shares one.
 - Proved: a name's destination and its MX records, through aliases and wildcards, are the ones in a
   separate account of how a name server answers (dns/resolving.stet). So is whether a destination
   is the old or the new server.
+- Proved: the plan is from the old server to the new one, and for just the names that are ticked.
 - Checked on every plan, by code that's only tested: the same for mail apps' names such as `imap`
   and for mail's SRV records, that each ticked name ends at the new server, and that the other names
   lead where they did.
@@ -75,7 +76,8 @@ the domain, for each name with an MX record, and for each alias that shares one.
 
 **Long text values survive character for character.**
 - Proved: a cell of quoted pieces on one line gives just the bytes that they spell, and one with
-  no quotes in it is kept as it is. Proved of the check: no step adds, removes or alters text.
+  no quotes in it is kept as it is. Proved of the check: no step adds, removes or alters text,
+  a name server, or a record such as a CAA.
 - Proved: a value of any length, when it's quoted for a zone file, reads back byte for byte, and no
   piece is over 255 bytes.
 - Proved: a cell with line breaks only gives a text record if each break follows a piece of 255

@@ -55,6 +55,16 @@ pub fn of(job: Job) -> Survey {
       and every unread in result.reading.unread { job.left_out.has(unread.row.text) }
   }
 
+  // It goes from the old server to the new one, and moves just the names that are ticked.
+  claim if result.outcome is :ready(made) {
+    result.from == :known(made.move.from)
+      and result.to == :known(made.move.to)
+      and every name: Name {
+        made.move.moving.has(name)
+          == (any place in result.places { place.name == name and place.moves })
+      }
+  }
+
   // Those records are from a reading of the whole paste.
   claim if result.outcome is :ready(_) {
     result.reading.accounts_for(job.paste) and result.records == result.reading.records()

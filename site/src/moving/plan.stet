@@ -40,8 +40,8 @@ pub type Plan {
   claim waiting.is_long_enough(@steps, @stages, @move)
   // No step leaves a loop of aliases, or one that conflicts with another record.
   claim every stage in @stages { aliases.are_sound(stage, @move.domain) }
-  // The text records are always exactly those that were pasted.
-  claim every stage in @stages { same_texts(@stages[0], stage) }
+  // Text, name servers and the likes of CAA are always exactly those that were pasted.
+  claim every stage in @stages { same_bystanders(@stages[0], stage) }
   claim has_arrived(@stages[0], @stages[@steps.size], @move)
 
 pub fn Plan.before(self) -> read List<Record> { @stages[0] }
@@ -60,24 +60,28 @@ fn has_arrived(before: [Record], after: [Record], wanted: Move) -> Bool {
   })
 }
 
-spec fn same_texts(before: [Record], after: [Record]) -> Bool {
+// A bystander is a record that a move has no reason to touch.
+spec fn same_bystanders(before: [Record], after: [Record]) -> Bool {
   every record: Record {
-    if record.value is :text(_) { before.has(record) == after.has(record) }
+    if record.value is :text(_) | :name_server(_) | :other(..) {
+      before.has(record) == after.has(record)
+    }
   }
 }
 
-fn texts_in(records: [Record]) -> List<Record> {
+fn bystanders_in(records: [Record]) -> List<Record> {
   claim every record: Record {
-    result.has(record) == (records.has(record) and record.value is :text(_))
+    result.has(record)
+      == (records.has(record) and record.value is :text(_) | :name_server(_) | :other(..))
   }
 
-  records.filter(record => record.value is :text(_))
+  records.filter(record => record.value is :text(_) | :name_server(_) | :other(..))
 }
 
-fn keeps_texts(before: [Record], after: [Record]) -> Bool {
-  claim if result { same_texts(before, after) }
+fn keeps_bystanders(before: [Record], after: [Record]) -> Bool {
+  claim if result { same_bystanders(before, after) }
 
-  texts_in(before) == texts_in(after)
+  bystanders_in(before) == bystanders_in(after)
 }
 
 fn are_in_domain(stages: [List<Record>], taken: [Step], domain: Name) -> Bool {
@@ -142,7 +146,7 @@ pub fn check(records: [Record], wanted: Move, proposed: [Step]) -> Plan? {
     and are_all_sound(stages, proposed, wanted.domain)
     and waiting.is_kept(proposed, stages, wanted)
     and has_arrived(before, after, wanted)
-    and stages.all(stage => keeps_texts(before, stage))
+    and stages.all(stage => keeps_bystanders(before, stage))
     and mail.is_always_kept(before, stages, wanted)
     and (not wanted.takes_mail or mail.has_left(before, after, wanted))
   if is_safe { Plan { move: wanted, steps: proposed, stages } } else { none }

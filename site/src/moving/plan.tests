@@ -1,3 +1,4 @@
+import ../dns/records { Value }
 import ../fixtures { a, cname, domain, full, move_of, mx, new_ip, old_ip, txt }
 import ./steps { Task }
 
@@ -106,4 +107,13 @@ test "mail that's to move can't be left on the old server, or lose a route" {
   expect check(zone, wanted, [switch(), switch("imap")]) is none
   expect check(zone, wanted, [switch(), switch("imap"), Step { ..follow, added: [] }]) is none
   expect check(zone, move_of(["@"], takes_mail: true), [switch(), follow]) is none
+}
+
+test "a switch can't take a name server or a CAA record with it" {
+  value: Value = each(:name_server("ns.host.example"), :other("CAA", `0 issue "ca.example"`))
+  bystander = Record { name: domain, value }
+  zone = [a("@", old_ip), mx("@", 0, "post.example."), bystander]
+  greedy = Step { ..switch(), removed: [a("@", old_ip), bystander] }
+  expect check(zone, move_of(["@"]), [switch()]) is not none
+  expect check(zone, move_of(["@"]), [greedy]) is none
 }
