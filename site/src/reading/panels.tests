@@ -114,3 +114,7 @@ test "nor does it lose its end to an empty column, or to a line that looks like 
 test "an SPF value that a panel cut short inside its quotes" {
   expect read_back([`TXT @ "v=spf1 include:_spf.po…"`]) == ["line 1: cut_short"]
 }
+
+test "a CSV cell keeps the spaces inside its quotes" {
+  expect read_back(["Name,Type,Value", `@,TXT," id=7 "`]) == ["luna.example - TXT  id=7 "]
+}
