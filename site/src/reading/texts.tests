@@ -62,3 +62,17 @@ test "a mail setting that a panel shortened with dots is never read" {
   pasted = each("TXT\tk\t{shown}", "k IN TXT \"{shown}\"", "Type,Name,Value\nTXT,k,{shown}")
   expect not expect_exact_or_blocked(pasted, text)
 }
+
+test "a quoted CSV cell is exactly its text" (middle: List<Char>) {
+  inner = middle.filter(c => c is not '\n' | '\r' | '\t' | '.' | '…').map(c => "{c}").join("")
+  text = "{each("", " ", "  ")}id={inner}={each("", " ")}"
+  cell = "\"{text.replace(`"`, `""`)}\""
+  pasted = each(
+    "Name,Type,Value\nk,TXT,{cell}",
+    "Value;Type;Name;TTL\n{cell};TXT;k;300",
+    "Name,Type,Value,TTL\n k , TXT ,{cell}, 300",
+    "k,TXT,{cell},300",
+  )
+
+  expect expect_exact_or_blocked(pasted, text) or not pasted.contains("Value")
+}
