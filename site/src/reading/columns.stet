@@ -47,7 +47,7 @@ fn trimmed(cell: Str) -> Text {
   if cell.has('\n') { cell.trim_chars(blanks) } else { unicode.trim(cell) }
 }
 
-fn split_csv(line: Str, separator: csv.Separator) -> List<Text> {
+pub fn split_csv(line: Str, separator: csv.Separator) -> List<Text> {
   rows = csv.rows(line, separator) catch _ { return [] }
   if rows[..] is [row] { row } else { [] }
 }

@@ -1,5 +1,7 @@
 // A CSV cell may have line breaks in it. This puts such a text record's row back together, breaks
 // and all, and leaves every other line as it is.
+import unicode
+import ./cells { Cells }
 import ./columns { Divider }
 import ./stacks { Line }
 import ./words
@@ -13,6 +15,18 @@ pub fn split(row: Str) -> List<Text>? {
 
 pub fn is_text(row: Str) -> Bool {
   split(row) is some(cells) and cells.any(cell => words.parse_kind(cell) == :txt)
+}
+
+// Cells are trimmed, but text keeps the spaces that were inside its cell's quotes.
+pub fn with_spaces(found: Cells, row: Str) -> Cells {
+  if found.kind != :txt { return found }
+  for cell in columns.split_csv(row, ',') + columns.split_csv(row, ';') {
+    if unicode.trim(cell) == found.value and row.contains("\"{cell.replace(`"`, `""`)}\"") {
+      return Cells { ..found, value: cell }
+    }
+  }
+
+  found
 }
 
 // A quote inside a cell is doubled, so only one that opens or closes a cell can be left over.

@@ -105,8 +105,9 @@ fn Context.entry_of(self, row: Row) -> Entry fails Trouble {
 }
 
 fn Context.likeliest_entry(self, row: Row) -> Entry fails Trouble {
-  if row.header is some(header) and header.cells_of(row.text) is some(cells) {
-    if header.may_divide_text(row.text, cells) { fail Trouble.unclear_end }
+  if row.header is some(header) and header.cells_of(row.text) is some(found) {
+    if header.may_divide_text(row.text, found) { fail Trouble.unclear_end }
+    cells = csv_rows.with_spaces(found, row.text)
 
     // A header means a panel, whatever zone file was pasted above it.
     record = cells.record(Origin { name: @domain }, @domain)
@@ -154,6 +155,7 @@ fn Context.guessed_entry(self, row: Row, guess: Guess, is_csv: Bool) -> Entry fa
   is_in_zone = not is_panel_row and row.header is none
   takes_name = guess.is_indented and not is_panel_row
   if takes_name and @name_above is some(name) { cells.name = name }
+  if is_csv { cells = csv_rows.with_spaces(cells, row.text) }
 
   var record = cells.record(if is_in_zone { @origin } else { Origin { name: @domain } }, @domain)
   if takes_name and @name_above is none { fail Trouble.no_name }
