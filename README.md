@@ -23,6 +23,27 @@ comparison. The page opens on an example, and its menu has two more.
     stet test           # runs the tests, of which the page's need Chromium
     stet release        # writes the site to site/dist
 
+## Open questions for the owner
+
+In each of these, mail can go astray while every claim below holds. The brief doesn't settle them.
+
+1. **Does `mail` have mailboxes when it's an alias?** It's taken to have none, like `imap`. With
+   `mail CNAME @` and an outside MX record, the plan cuts `mail` loose, and mail for
+   someone@mail.luna.example goes to the old server instead. Adding `mail` under a wildcard MX
+   record does the same. The plan could copy the MX records, which would add steps to most moves.
+2. **Should an outside mail host be confirmed?** With a mistyped domain, an MX record for the real
+   one looks like an outside host, and the notice is green. So does `MX 10 in.eu`, for a name in the
+   domain, in a zone file with no `$ORIGIN`. The notice could name the host and ask.
+3. **Is a row whose status is Disabled a record?** It's read as a live one, and exported. It could
+   be unread instead, though some panels use that word for a proxy.
+4. **Should the exports name the rows that were left out?** Only **As read** does. The backup and
+   the new zone file lack them, and an MX record among them isn't protected.
+5. **Should MTA-STS get a warning?** The plan may rename the mail host, and moves `mta-sts` with the
+   website. Senders that enforce a policy with the old name would hold their mail.
+6. **Is `dig` enough for the wait?** Through a cache, it shows what's left of a TTL, and the wait
+   trusts that. And a zone file's row with no TTL and no `$TTL` counts as 4 hours, where a name
+   server may use the row above's. The wait could have a longer minimum.
+
 ## The rules, and how far they're proved
 
 Every export is written from a `Plan` (site/src/moving/plan.stet). The planner only proposes steps.
@@ -41,11 +62,12 @@ the domain, for each name with an MX record, and for each alias that shares one.
 - Proved: a name's destination and its MX records, through aliases and wildcards, are the ones in a
   separate account of how a name server answers (dns/resolving.stet). So is whether a destination
   is the old or the new server.
-- Proved: the plan is from the old server to the new one, and for just the names that are ticked.
 - Checked on every plan, by code that's only tested: the same for mail apps' names such as `imap`
   and for mail's SRV records, that each ticked name ends at the new server, and that the other names
   lead where they did.
-- Only tested: reading the servers that you type, and telling which names are mail apps'.
+- Proved: the plan is from the old server to the new one, and for just the names that are ticked.
+- Only tested: reading the domain and the servers that you type, completing short names, and telling
+  which names are mail apps'.
 
 **Nothing is switched until the earlier steps have left other servers' caches.**
 - Proved of the check: a wait comes after each step that cuts an alias loose, lowers TTLs or sees to
@@ -54,8 +76,8 @@ the domain, for each name with an MX record, and for each alias that shares one.
   MX record, it's at least 4 hours, and at least what an SOA record allows for its absence.
 - Proved of the check: apart from its TTL, only a switch edits a moving name's address or alias.
 - Only tested: that such a wait is enough for mail that stays, against a model of a sender that
-  remembers old answers. So are reading that time from an SOA record, that mailboxes are made before
-  mail moves, and the page's ticks and its clock.
+  remembers old answers. So are reading the TTLs and an SOA record's time, that mailboxes are made
+  before mail moves, and the page's ticks and its clock.
 
 **Alias loops, and aliases that conflict with other records, block export.**
 - Proved: there's no plan unless the records are free of both, as pasted and after each step. A
@@ -133,6 +155,7 @@ It can still be wrong, so compare **As read** with the panel wherever a row is m
 - Two values on one line, or inside one pair of brackets, are joined.
 - So are two lines inside one pair of quotes in a table, as a spreadsheet copies a cell that has two
   values without quotes. That looks just like a wrap. Export it as CSV instead.
+- A spreadsheet's `"say ""hi"""` looks like pieces too, and loses its inner quotes. CSV keeps them.
 - One value that was split anywhere else is refused, though it's sound.
 
 A line can also be passed over wrongly. **As read** lists those that were skipped between rows.
@@ -154,17 +177,19 @@ A line can also be passed over wrongly. **As read** lists those that were skippe
   moves. A new server that has only a name becomes a CNAME, or an ALIAS where a CNAME isn't allowed.
 - Text is never edited, not even SPF. The page says when SPF needs a look. Text without quotes loses
   the spaces around it. It's refused if it can't be told from a TTL, a button, a status, a zone
-  file's comment or, where spaces divide the columns, the next cell. So is an SPF, DKIM or DMARC value
-  with a row of dots in it, as a panel has shortened that.
+  file's comment or, where spaces divide the columns, the next cell. So is an SPF, DKIM or DMARC
+  value with a row of dots in it, as a panel has shortened that.
 - A panel's target that has a dot is a full name. After `$ORIGIN`, a zone file's needs a final dot.
-  A row below it is a panel's if it's CSV, is under a header, starts with its type, or has a TTL or a
-  button after its type. A panel's empty name is the domain's own.
+  A row below it is a panel's if it's CSV, is under a header, starts with its type, or has a TTL or
+  a button after its type. Any other is the zone file's, so paste a panel's header with its rows. A
+  panel's empty name is the domain's own.
 - A missing TTL is taken as 4 hours, for the wait and in the zone file. A record that's pasted twice
   keeps its longer TTL.
-- A TTL column counts seconds, unless its heading has another unit in brackets. With no header, an MX
-  row is refused if its priority would be larger than the TTL beside it, as they may be swapped.
+- A TTL column counts seconds, unless its heading has another unit in brackets. With no header, an
+  MX row is refused if its priority would be larger than the TTL beside it, as they may be swapped.
 - An indented row of a zone file has the name of the row above, even if that one is left out. It's
   unread if that name can't be told.
+- An SRV record's numbers are taken as priority, weight and port, whatever their labels say.
 - Ticks lapse from the first step that a change to the plan alters.
 - Names with accents have to be in their `xn--` form. A proxy's on or off switch isn't carried over.
 - It's meant for a small business's domain. At 300 records, a keystroke takes about a third of a
