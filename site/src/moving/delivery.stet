@@ -50,26 +50,56 @@ pub spec fn goes_where_it_did(name: Name, before: [Record], after: [Record], mov
   }
 }
 
-// The names that can come after the @: the domain itself, each name with an MX record, and each
-// alias that shares one, unless it has a name like imap.
-pub spec fn has_mailboxes(name: Name, records: [Record], domain: Name) -> Bool {
-  name == domain or any record in records {
-    shares_mx = record.value is :alias(_)
-      and not mail.is_app_name(record.name, domain)
-      and lookup.mail_records(records, record.name).size > 0
-    record.name == name and (record.value is :mail(..) or shares_mx)
+// The name has no MX record of its own, and is either mail or one that wasn't pasted.
+spec fn borrows_mx(name: Name, records: [Record], domain: Name) -> Bool {
+  name != domain and every record in records {
+    if record.name == name { name == "mail.{domain}" and record.value is not :mail(..) }
   }
 }
 
-pub spec fn is_safe(before: [Record], after: [Record], move: Move) -> Bool {
+// Such a name can do without MX records, and their priorities, if they all led to its own address.
+// Where mail is being moved, that may be the new server in the old one's place.
+pub spec fn goes_straight_there(name: Name, before: [Record], after: [Record], move: Move) -> Bool {
+  own = lookup.destination(after, name)
+  borrows_mx(name, before, move.domain)
+    and lookup.mail_records(after, name).is_empty()
+    and every priority: u16, destination: Destination {
+      is_ours = move.from.is_among(destination) or move.to.is_all_of(destination)
+      if delivers(before, name, priority, destination) {
+        destination == own or (move.takes_mail and is_ours and move.to.is_all_of(own))
+      }
+    }
+}
+
+// The names that can come after the @: the domain itself, each name with an MX record, and each
+// alias that shares one, unless it has a name like imap. So can an alias called mail. And if a
+// wildcard gives them MX records, so can mail and the hosts that a plan has `added`.
+pub spec fn has_mailboxes(name: Name, records: [Record], domain: Name, added: [Name]) -> Bool {
+  is_mail = name == "mail.{domain}"
+  name == domain
+    or ((is_mail or added.has(name)) and lookup.mail_records(records, name).size > 0)
+    or any record in records {
+      shares_mx = record.value is :alias(_)
+        and not mail.is_app_name(record.name, domain)
+        and lookup.mail_records(records, record.name).size > 0
+      is_mail_alias = is_mail and record.value is :alias(_) | :address_alias(_)
+      record.name == name and (record.value is :mail(..) or shares_mx or is_mail_alias)
+    }
+}
+
+pub spec fn is_safe(before: [Record], after: [Record], move: Move, added: [Name]) -> Bool {
   every name: Name {
-    if has_mailboxes(name, before, move.domain) { goes_where_it_did(name, before, after, move) }
+    if has_mailboxes(name, before, move.domain, added) {
+      goes_where_it_did(name, before, after, move) or goes_straight_there(name, before, after, move)
+    }
   }
 }
 
 // No mail is left on the old server, at any priority.
-pub spec fn has_left(before: [Record], after: [Record], move: Move) -> Bool {
+pub spec fn has_left(before: [Record], after: [Record], move: Move, added: [Name]) -> Bool {
   every name: Name, priority: u16 {
-    if has_mailboxes(name, before, move.domain) { not delivers_to_old(after, name, priority, move) }
+    if has_mailboxes(name, before, move.domain, added) {
+      not delivers_to_old(after, name, priority, move)
+    }
   }
 }

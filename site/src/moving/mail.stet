@@ -56,7 +56,7 @@ fn use_of(record: Record, records: [Record], domain: Str) -> Use? {
 
 pub fn uses(records: [Record], domain: Name) -> List<Use> {
   claim every name: Name {
-    result.has(:mailboxes(name)) == delivery.has_mailboxes(name, records, domain)
+    result.has(:mailboxes(name)) == delivery.has_mailboxes(name, records, domain, [])
   }
 
   var found: List<Use> = [:mailboxes(domain)]
@@ -158,13 +158,13 @@ pub fn is_kept(use: Use, before: [Record], after: [Record], move: Move) -> Bool 
 
 pub fn is_always_kept(before: [Record], stages: [List<Record>], move: Move) -> Bool {
   claim if result {
-    every stage in stages { delivery.is_safe(before, stage, move) }
+    every stage in stages { delivery.is_safe(before, stage, move, []) }
   }
 
   claim if result {
     every stage in stages {
       every name: Name {
-        if delivery.has_mailboxes(name, before, move.domain) {
+        if delivery.has_mailboxes(name, before, move.domain, []) {
           harm.is_spared(name, before, stage, move)
         }
       }
@@ -177,7 +177,7 @@ pub fn is_always_kept(before: [Record], stages: [List<Record>], move: Move) -> B
 
 // Whether nothing that mail depends on still leads to the old server.
 pub fn has_left(before: [Record], after: [Record], move: Move) -> Bool {
-  claim if result { delivery.has_left(before, after, move) }
+  claim if result { delivery.has_left(before, after, move, []) }
 
   uses(before, move.domain)
     .all(use => routes(after, use).all(route => not move.from.is_among(route.destination)))

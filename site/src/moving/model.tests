@@ -147,6 +147,37 @@ test "mail that moves leaves the old server entirely, and other mail stays" {
   }
 }
 
+// The names that have mailboxes without being in `mailbox_names`: an alias called mail, and mail or
+// a new name if it's given MX records by a wildcard.
+fn borrowing_names(made: Plan) -> List<Text> {
+  zone = made.before()
+  fresh = made.after().map(record => record.name).filter(name => not zone.any(r => r.name == name))
+  is_alias = zone.any(r => r.name == full("mail") and r.value.alias_target() is not none)
+  (fresh + [full("mail")]).filter(name => {
+    not exchangers(zone, name).is_empty() or (name == full("mail") and is_alias)
+  })
+}
+
+fn without_priorities(found: Set<Text>) -> Set<Text> {
+  var bare = Set<Text>()
+  for end in found { bare.add(end.cut(' ').1 else panic("it has a priority")) }
+  bare
+}
+
+test "mail for the mail alias, and for each new host under a wildcard, ends where it did" {
+  made = random_plan(each(0..domain_count), each(false, true))
+  as_moved = made.move.takes_mail
+  for name in borrowing_names(made) {
+    was = mail_ends(made.before(), name, as_moved)
+    expect without_priorities(mail_ends(made.after(), name)) == without_priorities(was)
+    for stage in made.stages {
+      now = mail_ends(stage, name, as_moved)
+      is_straight = exchangers(stage, name).is_empty()
+      expect now == was or (is_straight and without_priorities(now) == without_priorities(was))
+    }
+  }
+}
+
 test "each name ends up where it was meant to" {
   made = random_plan(each(0..domain_count), each(false, true))
   for record in made.before().filter(r => r.value.locates() and not r.name.starts_with("_")) {
@@ -229,6 +260,16 @@ test "mail that stays isn't sent astray by what other servers remember" {
   for name in mailbox_names(made.before()) {
     for now in 0..made.stages.size {
       expect cached_mail_ends(made, name, name, 0, now) == mail_ends(made.before(), name)
+    }
+  }
+}
+
+test "nor is mail for the mail alias, or for a new host under a wildcard" {
+  made = random_plan(each(0..domain_count), false)
+  for name in borrowing_names(made) {
+    for now in 0..made.stages.size {
+      expect without_priorities(cached_mail_ends(made, name, name, 0, now))
+        == without_priorities(mail_ends(made.before(), name))
     }
   }
 }

@@ -26,16 +26,16 @@ pub type Plan {
   }
   // Mail is safe wherever the checklist is left off, and not only at its end.
   claim mail.is_always_kept(@stages[0], @stages, @move)
-  claim every stage in @stages { delivery.is_safe(@stages[0], stage, @move) }
+  claim every stage in @stages { delivery.is_safe(@stages[0], stage, @move, steps.added_hosts(@steps)) }
   claim every stage in @stages {
     every name: Name {
-      if delivery.has_mailboxes(name, @stages[0], @move.domain) {
+      if delivery.has_mailboxes(name, @stages[0], @move.domain, steps.added_hosts(@steps)) {
         harm.is_spared(name, @stages[0], stage, @move)
       }
     }
   }
   // Mail that's to move has all moved by the end.
-  claim if @move.takes_mail { delivery.has_left(@stages[0], @stages[@steps.size], @move) }
+  claim if @move.takes_mail { delivery.has_left(@stages[0], @stages[@steps.size], @move, steps.added_hosts(@steps)) }
   // Nothing is switched until what was done for mail has had time to reach every cache.
   claim waiting.is_long_enough(@steps, @stages, @move)
   // No step leaves a loop of aliases, or one that conflicts with another record.

@@ -75,6 +75,19 @@ pub spec fn Step.only_sets_ttls(self, before: [Record]) -> Bool {
     }
 }
 
+pub fn added_hosts(steps: [Step]) -> List<Name> {
+  claim every name: Name {
+    result.has(name) == (any step in steps { step.task == :add_mail_host(name) })
+  }
+
+  var found = List<Name>()
+  for step in steps {
+    if step.task is :add_mail_host(name) { found.push(name) }
+  }
+
+  found
+}
+
 // The records as they are before the first step, and then after each one.
 pub fn stages(records: [Record], steps: [Step]) -> List<List<Record>> {
   claim result.size == steps.size + 1 and result[0] == records
