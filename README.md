@@ -27,20 +27,16 @@ comparison. The page opens on an example, and its menu has two more.
 
 In each of these, mail can go astray while every claim below holds. The brief doesn't settle them.
 
-1. **Does `mail` have mailboxes when it's an alias?** It's taken to have none, like `imap`. With
-   `mail CNAME @` and an outside MX record, the plan cuts `mail` loose, and mail for
-   someone@mail.luna.example goes to the old server instead. Adding `mail` under a wildcard MX
-   record does the same. The plan could copy the MX records, which would add steps to most moves.
-2. **Should an outside mail host be confirmed?** With a mistyped domain, an MX record for the real
+1. **Should an outside mail host be confirmed?** With a mistyped domain, an MX record for the real
    one looks like an outside host, and the notice is green. So does `MX 10 in.eu`, for a name in the
    domain, in a zone file with no `$ORIGIN`. The notice could name the host and ask.
-3. **Is a row whose status is Disabled a record?** It's read as a live one, and exported. It could
+2. **Is a row whose status is Disabled a record?** It's read as a live one, and exported. It could
    be unread instead, though some panels use that word for a proxy.
-4. **Should the exports name the rows that were left out?** Only **As read** does. The backup and
+3. **Should the exports name the rows that were left out?** Only **As read** does. The backup and
    the new zone file lack them, and an MX record among them isn't protected.
-5. **Should MTA-STS get a warning?** The plan may rename the mail host, and moves `mta-sts` with the
+4. **Should MTA-STS get a warning?** The plan may rename the mail host, and moves `mta-sts` with the
    website. Senders that enforce a policy with the old name would hold their mail.
-6. **Is `dig` enough for the wait?** Through a cache, it shows what's left of a TTL, and the wait
+5. **Is `dig` enough for the wait?** Through a cache, it shows what's left of a TTL, and the wait
    trusts that. And a zone file's row with no TTL and no `$TTL` counts as 4 hours, where a name
    server may use the row above's. The wait could have a longer minimum.
 
@@ -54,9 +50,12 @@ model of a name server also judges. The claims cover whole steps, and not the mo
 edits of one step.
 
 **Within the pasted records, mail reaches the same addresses unless you move it.** That's mail for
-the domain, for each name with an MX record, and for each alias that shares one.
+the domain, for each name with an MX record, for each alias that shares one, and for an alias called
+`mail`. Where a wildcard gives them MX records, it's also mail for `mail` and for each mail host that
+the plan adds.
 - Proved of the check: after each step, mail that stays reaches exactly the addresses that it did,
-  and the same outside hosts, at the same priorities.
+  and the same outside hosts, at the same priorities. Only `mail` and an added host may lose their
+  priorities, by doing without MX records that all led to their own address.
 - Proved of the check: if you move mail, a route can only change by the new server taking the old
   one's place at the same priority. None vanishes, and by the end none leads to the old server.
 - Proved: a name's destination and its MX records, through aliases and wildcards, are the ones in a
@@ -122,6 +121,13 @@ The rest of the reading, the advice and everything that's drawn are only tested.
 were written by hand in the shapes that panels use, and weren't captured from real ones. The proofs
 are about calls that return, and don't rule out a panic.
 
+## Mail's names
+
+An alias called `mail` has mailboxes, and so has a mail host that the plan adds under a wildcard MX
+record. The step that gives such a name its own address also gives it copies of the MX records that
+it shared. It gets none if all of that mail goes to that address anyway. An alias with another mail
+app's name, such as `imap`, `mail2` or `mail.shop`, has no mailboxes.
+
 ## Text on several lines
 
 A paste can't always tell two text values from one that was split, so the page refuses instead of
@@ -168,7 +174,7 @@ A line can also be passed over wrongly. **As read** lists those that were skippe
 
 - A domain with no MX record gets mail at its own address, so the plan adds an MX record, and the
   page asks whether one is missing from the paste. Other names with no MX record, such as a plain
-  `www`, are taken to have no mailboxes. So is an alias with a mail app's name, such as `imap`.
+  `www`, are taken to have no mailboxes.
 - The domain may be typed as the website's address, and a `www.` before it is dropped.
 - Nothing is looked up. A name in another domain is the end of a route.
 - Names such as `mail`, `imap` and `webmail` always go with the mail. Other hosts of mail stay with

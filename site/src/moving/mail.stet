@@ -54,14 +54,41 @@ fn use_of(record: Record, records: [Record], domain: Str) -> Use? {
   }
 }
 
-pub fn uses(records: [Record], domain: Name) -> List<Use> {
+// The one mail app's name that people have addresses at too.
+pub fn usual_host(domain: Str) -> Name { "mail.{domain}" }
+
+// `added` has the mail hosts that a plan adds, to which a wildcard may give MX records today.
+pub fn uses(records: [Record], domain: Name, added: [Name] = []) -> List<Use> {
   claim every name: Name {
-    result.has(:mailboxes(name)) == delivery.has_mailboxes(name, records, domain, [])
+    result.has(:mailboxes(name)) == delivery.has_mailboxes(name, records, domain, added)
   }
 
   var found: List<Use> = [:mailboxes(domain)]
-  for record in records {
+  for at, record in records {
+    invariant every name: Name {
+      found.has(:mailboxes(name))
+        == (name == domain
+          or any done in records[..at] { use_of(done, records, domain) == some(:mailboxes(name)) })
+    }
+
     if use_of(record, records, domain) is some(use) and not found.has(use) { found.push(use) }
+  }
+
+  usual = usual_host(domain)
+  is_alias = records.any(r => r.name == usual and r.value.alias_target() is not none)
+  has_mail = is_alias or not lookup.mail_records(records, usual).is_empty()
+  if has_mail and not found.has(:mailboxes(usual)) { found.push(:mailboxes(usual)) }
+  spec pasted = found
+  for at, name in added {
+    invariant every other: Name {
+      found.has(:mailboxes(other))
+        == (pasted.has(:mailboxes(other))
+          or (added[..at].has(other) and lookup.mail_records(records, other).size > 0))
+    }
+
+    if not lookup.mail_records(records, name).is_empty() and not found.has(:mailboxes(name)) {
+      found.push(:mailboxes(name))
+    }
   }
 
   found
@@ -144,41 +171,58 @@ pub fn may_become(before: Route, after: Route, move: Move) -> Bool {
     and (before.destination == after.destination or was_moved)
 }
 
+// Whether a name that only borrows its MX records could do without them, if it led to `own`.
+pub fn needs_no_mx(name: Name, own: Destination, records: [Record], move: Move) -> Bool {
+  is_usual = name == usual_host(move.domain)
+  is_moved = move.takes_mail and move.to.is_all_of(own)
+  name != move.domain
+    and records.all(r => r.name != name or (is_usual and r.value is not :mail(..)))
+    and routes(records, :mailboxes(name)).all(route => {
+      is_ours = move.from.is_among(route.destination) or move.to.is_all_of(route.destination)
+      route.destination == own or (is_moved and is_ours)
+    })
+}
+
 pub fn is_kept(use: Use, before: [Record], after: [Record], move: Move) -> Bool {
   claim if result and use is :mailboxes(name) {
     delivery.goes_where_it_did(name, before, after, move)
+      or delivery.goes_straight_there(name, before, after, move)
   }
 
   claim if result and use is :mailboxes(name) { harm.is_spared(name, before, after, move) }
 
   (were, are) = (routes(before, use), routes(after, use))
-  were.all(was => are.any(now => may_become(was, now, move)))
+  is_same = were.all(was => are.any(now => may_become(was, now, move)))
     and are.all(now => were.any(was => may_become(was, now, move)))
+  if is_same { return true }
+  use is :mailboxes(name)
+    and lookup.mail_records(after, name).is_empty()
+    and needs_no_mx(name, lookup.destination(after, name), before, move)
 }
 
-pub fn is_always_kept(before: [Record], stages: [List<Record>], move: Move) -> Bool {
+pub fn is_always_kept(before: [Record], stages: [List<Record>], move: Move, added: [Name]) -> Bool {
   claim if result {
-    every stage in stages { delivery.is_safe(before, stage, move, []) }
+    every stage in stages { delivery.is_safe(before, stage, move, added) }
   }
 
   claim if result {
     every stage in stages {
       every name: Name {
-        if delivery.has_mailboxes(name, before, move.domain, []) {
+        if delivery.has_mailboxes(name, before, move.domain, added) {
           harm.is_spared(name, before, stage, move)
         }
       }
     }
   }
 
-  watched = uses(before, move.domain)
+  watched = uses(before, move.domain, added)
   stages.all(stage => watched.all(use => is_kept(use, before, stage, move)))
 }
 
 // Whether nothing that mail depends on still leads to the old server.
-pub fn has_left(before: [Record], after: [Record], move: Move) -> Bool {
-  claim if result { delivery.has_left(before, after, move, []) }
+pub fn has_left(before: [Record], after: [Record], move: Move, added: [Name]) -> Bool {
+  claim if result { delivery.has_left(before, after, move, added) }
 
-  uses(before, move.domain)
+  uses(before, move.domain, added)
     .all(use => routes(after, use).all(route => not move.from.is_among(route.destination)))
 }

@@ -95,8 +95,7 @@ pub fn secure(pointer: Record, records: [Record], pasted: [Record], wanted: Move
 
   var found = List<Step>()
   if is_new {
-    added = pointing.records_for(host, destination, pointer.ttl, true)
-    found.push(Step { task: :add_mail_host(host), added })
+    found.push(pointing.add_mail_host(host, destination, pointer.ttl, records, wanted))
   }
 
   if host != current {

@@ -25,8 +25,10 @@ pub type Plan {
     every record in stage { names.has_short_form(record.name, @move.domain) }
   }
   // Mail is safe wherever the checklist is left off, and not only at its end.
-  claim mail.is_always_kept(@stages[0], @stages, @move)
-  claim every stage in @stages { delivery.is_safe(@stages[0], stage, @move, steps.added_hosts(@steps)) }
+  claim mail.is_always_kept(@stages[0], @stages, @move, steps.added_hosts(@steps))
+  claim every stage in @stages {
+    delivery.is_safe(@stages[0], stage, @move, steps.added_hosts(@steps))
+  }
   claim every stage in @stages {
     every name: Name {
       if delivery.has_mailboxes(name, @stages[0], @move.domain, steps.added_hosts(@steps)) {
@@ -35,7 +37,9 @@ pub type Plan {
     }
   }
   // Mail that's to move has all moved by the end.
-  claim if @move.takes_mail { delivery.has_left(@stages[0], @stages[@steps.size], @move, steps.added_hosts(@steps)) }
+  claim if @move.takes_mail {
+    delivery.has_left(@stages[0], @stages[@steps.size], @move, steps.added_hosts(@steps))
+  }
   // Nothing is switched until what was done for mail has had time to reach every cache.
   claim waiting.is_long_enough(@steps, @stages, @move)
   // No step leaves a loop of aliases, or one that conflicts with another record.
@@ -141,13 +145,14 @@ pub fn check(records: [Record], wanted: Move, proposed: [Step]) -> Plan? {
 
   stages = steps.stages(records, proposed)
   (before, after) = (stages[0], stages[proposed.size])
+  added = steps.added_hosts(proposed)
   is_safe = are_in_domain(stages, proposed, wanted.domain)
     and are_as_titled(stages, proposed, wanted.moving)
     and are_all_sound(stages, proposed, wanted.domain)
     and waiting.is_kept(proposed, stages, wanted)
     and has_arrived(before, after, wanted)
     and stages.all(stage => keeps_bystanders(before, stage))
-    and mail.is_always_kept(before, stages, wanted)
-    and (not wanted.takes_mail or mail.has_left(before, after, wanted))
+    and mail.is_always_kept(before, stages, wanted, added)
+    and (not wanted.takes_mail or mail.has_left(before, after, wanted, added))
   if is_safe { Plan { move: wanted, steps: proposed, stages } } else { none }
 }

@@ -109,6 +109,22 @@ test "mail that's to move can't be left on the old server, or lose a route" {
   expect check(zone, move_of(["@"], takes_mail: true), [switch(), follow]) is none
 }
 
+test "a new mail host doesn't pass without the MX record that a wildcard gave it" {
+  zone = [a("@", old_ip), mx("@", 0, "post.example."), mx("*", 5, "post.example.")]
+  (name, copied) = (each("mail", "inbox"), each("post.example.", "other.example.", ""))
+  var added: List<Record> = [a(name, old_ip)]
+  if not copied.is_empty() { added.push(mx(name, 5, copied)) }
+  proposed = [change(:add_mail_host(full(name)), [], added), pause(), switch()]
+  expect (check(zone, move_of(["@"]), proposed) is not none) == (copied == "post.example.")
+}
+
+test "only mail may give up the MX records that it shared, even if they lead to its own address" {
+  name = each("mail", "staff")
+  zone = [a("@", old_ip), a("box", old_ip), mx("@", 5, "box"), cname(name, "@")]
+  proposed = [at_name(name, [cname(name, "@")], [a(name, old_ip)]), pause(), switch()]
+  expect (check(zone, move_of(["@"]), proposed) is not none) == (name == "mail")
+}
+
 test "a switch can't take a name server or a CAA record with it" {
   value: Value = each(:name_server("ns.host.example"), :other("CAA", `0 issue "ca.example"`))
   bystander = Record { name: domain, value }

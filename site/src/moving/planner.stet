@@ -24,8 +24,16 @@ fn Draft.pin_what_stays(edit self, wanted: Move) {
 }
 
 fn Draft.secure_mail(edit self, pasted: [Record], wanted: Move) {
-  for pointer in mail_hosts.pointers(@records, wanted.domain) {
-    for step in mail_hosts.secure(pointer, @records, pasted, wanted) { @take_step(step) }
+  var pointers = mail_hosts.pointers(@records, wanted.domain)
+  while not pointers.is_empty() {
+    for step in mail_hosts.secure(pointers.remove(0), @records, pasted, wanted) {
+      @take_step(step)
+
+      // The MX records that a new host copies from a wildcard may depend on the website too.
+      if step.task is :add_mail_host(_) {
+        pointers.extend(step.added.filter(r => r.value is :mail(..)))
+      }
+    }
   }
 }
 

@@ -15,15 +15,17 @@ pub fn is_towed(name: Name, records: [Record], wanted: Move) -> Bool {
 
 // Cuts an alias loose, so that it stays where it is when its target moves.
 pub fn pin(name: Name, records: [Record], wanted: Move) -> Step {
-  (removed, inherited) = (locating(name, records), inherited_mail(name, records, wanted))
+  (removed, destination) = (locating(name, records), lookup.destination(records, name))
+  inherited = inherited_mail(name, destination, records, wanted)
   is_alone = stands_alone(name, records, inherited, wanted)
-  added = records_for(name, lookup.destination(records, name), removed[0].ttl, is_alone)
+  added = records_for(name, destination, removed[0].ttl, is_alone)
   Step { task: :pin(name), removed, added: added + inherited }
 }
 
 // Gives up all of a name's addresses, so that no visitor is left behind on IPv6.
 pub fn switch(name: Name, records: [Record], wanted: Move) -> Step {
-  (removed, inherited) = (locating(name, records), inherited_mail(name, records, wanted))
+  removed = locating(name, records)
+  inherited = inherited_mail(name, wanted.to.destination(), records, wanted)
   is_alone = stands_alone(name, records, inherited, wanted)
   destination = match wanted.to.host {
     // A name that followed its old host by name follows the new one in the same way.
@@ -33,6 +35,20 @@ pub fn switch(name: Name, records: [Record], wanted: Move) -> Step {
 
   added = records_for(name, destination, removed[0].ttl, is_alone)
   Step { task: :switch(name), removed, added: added + inherited }
+}
+
+// A new name is taken from any wildcard, so it may need copies of the MX records that it got there.
+pub fn add_mail_host(
+  name: Name,
+  destination: Destination,
+  ttl: Ttl?,
+  records: [Record],
+  wanted: Move,
+) -> Step {
+  is_needless = mail.needs_no_mx(name, destination, records, wanted)
+  inherited = if is_needless { [] } else { copies_of_mx(name, records) }
+  added = records_for(name, destination, ttl, inherited.is_empty())
+  Step { task: :add_mail_host(name), added: added + inherited }
 }
 
 fn locating(name: Name, records: [Record]) -> List<Record> {
@@ -53,12 +69,7 @@ fn stands_alone(name: Name, records: [Record], inherited: [Record], wanted: Move
     and records.all(record => record.name != name or record.value.locates())
 }
 
-pub fn records_for(
-  name: Name,
-  destination: Destination,
-  ttl: Ttl?,
-  is_alone: Bool,
-) -> List<Record> {
+fn records_for(name: Name, destination: Destination, ttl: Ttl?, is_alone: Bool) -> List<Record> {
   values: List<Value> = match destination {
     :addresses(found) => found.map(address => Value.address(address))
     :host(host) => if is_alone { [:alias(host)] } else { [:address_alias(host)] }
@@ -69,16 +80,22 @@ pub fn records_for(
 }
 
 // A CNAME shares its target's MX records. If mail relies on that, it needs copies once it's cut.
-fn inherited_mail(name: Name, records: [Record], wanted: Move) -> List<Record> {
+fn inherited_mail(
+  name: Name,
+  destination: Destination,
+  records: [Record],
+  wanted: Move,
+) -> List<Record> {
   if not is_cname(name, records) { return [] }
   is_relied_on = mail.uses(records, wanted.domain).any(use => {
     use is :mailboxes(user)
       and lookup.trail(records, user).any(passed => lookup.answering_name(records, passed) == name)
+      and not mail.needs_no_mx(user, destination, records, wanted)
   })
 
-  if is_relied_on {
-    lookup.mail_records(records, name).map(mx => Record { ..mx, name })
-  } else {
-    []
-  }
+  if is_relied_on { copies_of_mx(name, records) } else { [] }
+}
+
+fn copies_of_mx(name: Name, records: [Record]) -> List<Record> {
+  lookup.mail_records(records, name).map(mx => Record { ..mx, name })
 }

@@ -1,3 +1,4 @@
+import ../dns/lookup
 import ../dns/names { Name }
 import ../dns/records { Record }
 
@@ -30,6 +31,11 @@ pub fn Step.applied_to(self, records: [Record]) -> List<Record> {
 
 fn are_twins(a: Record, b: Record) -> Bool { a.name == b.name and a.value == b.value }
 
+// Whether a name is already given this MX record, as by a wildcard.
+fn is_borrowed(record: Record, records: [Record]) -> Bool {
+  lookup.mail_records(records, record.name).any(mx => mx.value == record.value)
+}
+
 // Whether a step changes what its title says and nothing else, and only removes what's there.
 pub fn Step.is_as_titled(self, before: [Record], moving: [Name]) -> Bool {
   claim if result {
@@ -53,7 +59,7 @@ pub fn Step.is_as_titled(self, before: [Record], moving: [Name]) -> Bool {
     :switch(name) => moving.has(name) and changed.all(r => r.name == name)
     :add_mail_host(name) => not moving.has(name)
       and @removed.is_empty()
-      and @added.all(r => r.name == name and r.value.locates())
+      and @added.all(r => r.name == name and (r.value.locates() or is_borrowed(r, before)))
     :point_mail(owner, host) => changed.all(
       r => r.name == owner and r.value is :mail(..) | :service(..)
     ) and @added.all(r => r.value.target() == host)
