@@ -46,3 +46,13 @@ test "a copied MX record doesn't follow the website either" {
   expect found.map(record => record.value.for_panel()).sorted()
     == ["0 mail.luna.example.", "10 mx.post.example.", old_ip]
 }
+
+test "mail doesn't follow a wildcard address to the new server" {
+  made = plan_for(in_zone(["@ {outside}", "* IN A {old_ip}"]))
+  expect edits(made, 0) == ["Add mail A {old_ip}"]
+}
+
+test "nor is it taken from another server's wildcard, to be the domain's mail host" {
+  made = plan_for(in_zone(["@ IN MX 0 @", "* IN A 192.0.2.99"]))
+  expect edits(made, 0) == ["Add mail2 A {old_ip}"]
+}
