@@ -35,3 +35,35 @@ pub spec fn is_spared(name: Name, before: [Record], after: [Record], move: Move)
     }
   }
 }
+
+pub spec fn ends_outside(records: [Record], host: Name, outside: Name, domain: Name) -> Bool {
+  resolving.end(records, host, records.size) == outside
+    and outside.size > 0
+    and not (outside == domain or outside.bytes.ends_with(['.'] + domain.bytes))
+    and every address: Addr { not resolving.has_address(records, outside, address) }
+}
+
+// Whether a sender with mail for someone@name would ever try this host in another domain.
+pub spec fn reaches_outside(records: [Record], name: Name, outside: Name, domain: Name) -> Bool {
+  if every mx in records { not resolving.finds_mx(records, name, mx, records.size) } {
+    return ends_outside(records, name, outside, domain)
+  }
+
+  any mx in records {
+    resolving.finds_mx(records, name, mx, records.size)
+      and mx.value is :mail(_, host)
+      and ends_outside(records, host, outside, domain)
+  }
+}
+
+// Mail reaches each address and each outside host that it did.
+pub spec fn loses_nothing(name: Name, before: [Record], after: [Record], domain: Name) -> Bool {
+  (every address: Addr {
+    if reaches(before, name, address) { reaches(after, name, address) }
+  })
+    and every outside: Name {
+      if reaches_outside(before, name, outside, domain) {
+        reaches_outside(after, name, outside, domain)
+      }
+    }
+}

@@ -178,6 +178,27 @@ test "mail for the mail alias, and for each new host under a wildcard, ends wher
   }
 }
 
+// Each address and outside host that mail for a name gets to.
+fn reached(zone: [Record], name: Str, as_moved: Bool) -> List<Text> {
+  var found = List<Text>()
+  for end in without_priorities(mail_ends(zone, name, as_moved)) {
+    for word in end.words() {
+      if not word.ends_with(domain) { found.push(word) }
+    }
+  }
+
+  found
+}
+
+test "whatever answers for mail, its mail still reaches all that it did" {
+  made = random_plan(each(0..domain_count), each(false, true))
+  were = reached(made.before(), full("mail"), made.move.takes_mail)
+  for stage in made.stages {
+    now = reached(stage, full("mail"), made.move.takes_mail)
+    expect were.filter(end => not now.has(end)) == []
+  }
+}
+
 test "each name ends up where it was meant to" {
   made = random_plan(each(0..domain_count), each(false, true))
   for record in made.before().filter(r => r.value.locates() and not r.name.starts_with("_")) {

@@ -36,6 +36,13 @@ pub type Plan {
       }
     }
   }
+  // Whatever the records are, mail that stays loses no route for the domain or for mail.
+  claim if not @move.takes_mail {
+    every stage in @stages {
+      harm.loses_nothing(@move.domain, @stages[0], stage, @move.domain)
+        and harm.loses_nothing("mail.{@move.domain}", @stages[0], stage, @move.domain)
+    }
+  }
   // Mail that's to move has all moved by the end.
   claim if @move.takes_mail {
     delivery.has_left(@stages[0], @stages[@steps.size], @move, steps.added_hosts(@steps))
