@@ -56,6 +56,8 @@ the plan adds.
 - Proved of the check: after each step, mail that stays reaches exactly the addresses that it did,
   and the same outside hosts, at the same priorities. Only `mail` and an added host may lose their
   priorities, by doing without MX records that all led to their own address.
+- Proved of the check: whatever the records, mail that stays, for the domain and for `mail`, reaches
+  each address and outside host that it did after each step.
 - Proved of the check: if you move mail, a route can only change by the new server taking the old
   one's place at the same priority. None vanishes, and by the end none leads to the old server.
 - Proved: a name's destination and its MX records, through aliases and wildcards, are the ones in a
@@ -127,6 +129,11 @@ An alias called `mail` has mailboxes, and so has a mail host that the plan adds 
 record. The step that gives such a name its own address also gives it copies of the MX records that
 it shared. It gets none if all of that mail goes to that address anyway. An alias with another mail
 app's name, such as `imap`, `mail2` or `mail.shop`, has no mailboxes.
+
+Mail for `mail` is kept even if only a wildcard's address answers for it. If that wildcard moves and
+mail stays, the plan adds `mail` where it leads today, and `*.mail` too if a record points under it.
+The plan only makes `mail` a mail host if the name keeps each address that it had, though it may
+gain others, such as the old server's IPv6 one. Otherwise it uses `mail2`.
 
 ## Text on several lines
 

@@ -91,7 +91,13 @@ fn lines_of(records: [Record], survey: Survey) -> List<Line> {
   hosts = move.host_names(survey.records).filter(name => not mail.is_app_name(name, survey.domain))
   var lines = hosts.map(name => name_line(name, records, survey))
   lines.sort_by(line => (Int(line.traffic), line.place is none))
-  for use in mail.uses(survey.records, survey.domain).filter(use => is_drawn(use, survey)) {
+  uses = if survey.outcome is :ready(plan) {
+    plan.uses()
+  } else {
+    mail.uses(survey.records, survey.domain)
+  }
+
+  for use in uses.filter(use => is_drawn(use, survey)) {
     for route in mail.routes(records, use).sorted_by(route => route.priority) {
       lines.push(mail_line(use, route, records, survey))
     }

@@ -57,8 +57,7 @@ fn use_text(use: Use) -> Text {
 // What would be dragged along if the website were switched with no thought for mail.
 fn at_risk(plan: Plan) -> List<Use> {
   careless = planner.careless(plan.before(), plan.move)
-  mail.uses(plan.before(), plan.move.domain)
-    .filter(use => { not mail.is_kept(use, plan.before(), careless, plan.move) })
+  plan.uses().filter(use => { not mail.is_kept(use, plan.before(), careless, plan.move) })
 }
 
 fn of_plan(plan: Plan) -> Verdict {

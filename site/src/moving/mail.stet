@@ -100,6 +100,11 @@ fn route_to(host: Name, records: [Record], priority: u16 = 0, port: u16 = 0) -> 
     result.destination.includes(address) == harm.leads_to(records, host, address)
   }
 
+  claim every outside: Name, domain: Name {
+    (result.destination == :host(outside) and is_outside(outside, domain))
+      == harm.ends_outside(records, host, outside, domain)
+  }
+
   Route { priority, port, host, destination: lookup.destination(records, host) }
 }
 
@@ -125,6 +130,14 @@ pub fn routes(records: [Record], use: Use) -> List<Route> {
     every address: Addr {
       harm.reaches(records, name, address)
         == (any route in result { route.destination.includes(address) })
+    }
+  }
+
+  claim if use is :mailboxes(name) {
+    every outside: Name, domain: Name {
+      harm.reaches_outside(records, name, outside, domain)
+        == (is_outside(outside, domain)
+          and any route in result { route.destination == :host(outside) })
     }
   }
 
@@ -171,15 +184,18 @@ pub fn may_become(before: Route, after: Route, move: Move) -> Bool {
     and (before.destination == after.destination or was_moved)
 }
 
+// Whether mail is being moved, and has gone from either server to the new one.
+fn has_moved(was: Destination, now: Destination, move: Move) -> Bool {
+  move.takes_mail and (move.from.is_among(was) or move.to.is_all_of(was)) and move.to.is_all_of(now)
+}
+
 // Whether a name that only borrows its MX records could do without them, if it led to `own`.
 pub fn needs_no_mx(name: Name, own: Destination, records: [Record], move: Move) -> Bool {
   is_usual = name == usual_host(move.domain)
-  is_moved = move.takes_mail and move.to.is_all_of(own)
   name != move.domain
     and records.all(r => r.name != name or (is_usual and r.value is not :mail(..)))
     and routes(records, :mailboxes(name)).all(route => {
-      is_ours = move.from.is_among(route.destination) or move.to.is_all_of(route.destination)
-      route.destination == own or (is_moved and is_ours)
+      route.destination == own or has_moved(route.destination, own, move)
     })
 }
 
@@ -217,6 +233,28 @@ pub fn is_always_kept(before: [Record], stages: [List<Record>], move: Move, adde
 
   watched = uses(before, move.domain, added)
   stages.all(stage => watched.all(use => is_kept(use, before, stage, move)))
+}
+
+// Whether a destination still has each address, or the outside host, that an earlier one had.
+pub fn covers(now: Destination, was: Destination, move: Move) -> Bool {
+  has_moved(was, now, move) or match was {
+    :addresses(found) => now is :addresses(kept) and found.all(address => kept.has(address))
+    :host(host) => now == was or not is_outside(host, move.domain)
+    :endless => true
+  }
+}
+
+// An empty host means that there's no mail service.
+pub fn is_outside(host: Str, domain: Str) -> Bool {
+  not host.is_empty() and not names.is_within(host, domain)
+}
+
+// This asks less than `is_kept`, so it can be asked of a name that only a wildcard address covers.
+pub fn loses_nothing(name: Name, before: [Record], after: [Record], move: Move) -> Bool {
+  claim if result and not move.takes_mail { harm.loses_nothing(name, before, after, move.domain) }
+
+  (were, are) = (routes(before, :mailboxes(name)), routes(after, :mailboxes(name)))
+  were.all(was => are.any(now => covers(now.destination, was.destination, move)))
 }
 
 // Whether nothing that mail depends on still leads to the old server.

@@ -28,8 +28,17 @@ fn better_destination(host: Name, records: [Record], wanted: Move) -> Destinatio
 // Whether a new record here would leave every answer that the records rely on as it is. A new name
 // takes itself, and everything under it, away from a wildcard. A pasted record counts even once
 // it's been replaced, since other servers still remember it.
-fn is_free(name: Name, destination: Destination, records: [Record], pasted: [Record]) -> Bool {
-  not lookup.exists(records, name) and (records + pasted).all(record => {
+fn is_free(
+  name: Name,
+  destination: Destination,
+  records: [Record],
+  pasted: [Record],
+  wanted: Move,
+) -> Bool {
+  diverts_mail = name == mail.usual_host(wanted.domain)
+    and lookup.mail_records(pasted, name).is_empty()
+    and not mail.covers(destination, lookup.destination(pasted, name), wanted)
+  not diverts_mail and not lookup.exists(records, name) and (records + pasted).all(record => {
     target = record.value.target() else return true
     if target != name { return not names.is_within(target, name) }
     record.value.alias_target() is none and lookup.destination(records, name) == destination
@@ -46,12 +55,14 @@ fn choose(
 ) -> (Name, Bool) {
   if destination is :host(outside) { return (outside, false) }
   is_one_label = current.cut('.').1 == wanted.domain
-  if is_one_label and is_free(current, destination, records, pasted) { return (current, true) }
+  if is_one_label and is_free(current, destination, records, pasted, wanted) {
+    return (current, true)
+  }
 
   var number = 1
   loop {
     name = if number == 1 { "mail.{wanted.domain}" } else { "mail{number}.{wanted.domain}" }
-    if is_free(name, destination, records, pasted) { return (name, true) }
+    if is_free(name, destination, records, pasted, wanted) { return (name, true) }
 
     // An MX record may not point at an alias, so it's the end of the trail that's used.
     if lookup.final_name(records, name) is some(last)
@@ -109,4 +120,21 @@ pub fn secure(pointer: Record, records: [Record], pasted: [Record], wanted: Move
   }
 
   found
+}
+
+// With no MX record, mail for someone@mail would follow a wildcard's address to the new server.
+pub fn part_from_wildcard(records: [Record], pasted: [Record], wanted: Move) -> Step? {
+  name = mail.usual_host(wanted.domain)
+  is_safe = lookup.exists(records, name) or not lookup.mail_records(records, name).is_empty()
+  if is_safe or not is_carried(name, records, wanted) { return none }
+
+  ttl = pointing.locating(lookup.answering_name(records, name), records)[0].ttl
+  var step = pointing.add_mail_host(name, lookup.destination(records, name), ttl, records, wanted)
+
+  // The names under it lose that wildcard too, so any that are in use need another.
+  if (records + pasted).any(r => r.value.target() is some(target) and target.ends_with(".{name}")) {
+    step.added += step.added.map(record => Record { ..record, name: "*.{name}" })
+  }
+
+  step
 }

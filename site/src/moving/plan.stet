@@ -6,7 +6,7 @@ import ../dns/names { Name }
 import ../dns/records { Record }
 import ./delivery
 import ./harm
-import ./mail
+import ./mail { Use }
 import ./move { Move }
 import ./steps { Step }
 import ./waiting
@@ -58,6 +58,17 @@ pub type Plan {
 pub fn Plan.before(self) -> read List<Record> { @stages[0] }
 
 pub fn Plan.after(self) -> read List<Record> { @stages[@steps.size] }
+
+// What mail depends on. That includes mail, if the plan only adds it to part it from a wildcard.
+pub fn Plan.uses(self) -> List<Use> {
+  var found = mail.uses(@before(), @move.domain)
+  usual = mail.usual_host(@move.domain)
+  if steps.added_hosts(@steps).has(usual) and not @after().any(r => mail.host_of(r) == usual) {
+    found.push(:app(usual))
+  }
+
+  found
+}
 
 // The names that were to move are at the new server, and the rest lead where they did.
 fn has_arrived(before: [Record], after: [Record], wanted: Move) -> Bool {
@@ -160,6 +171,10 @@ pub fn check(records: [Record], wanted: Move, proposed: [Step]) -> Plan? {
     and has_arrived(before, after, wanted)
     and stages.all(stage => keeps_bystanders(before, stage))
     and mail.is_always_kept(before, stages, wanted, added)
+    and stages.all(stage => mail.loses_nothing(wanted.domain, before, stage, wanted))
+    and stages.all(
+      stage => mail.loses_nothing(mail.usual_host(wanted.domain), before, stage, wanted)
+    )
     and (not wanted.takes_mail or mail.has_left(before, after, wanted, added))
   if is_safe { Plan { move: wanted, steps: proposed, stages } } else { none }
 }

@@ -45,7 +45,12 @@ fn Draft.switch_what_moves(edit self, wanted: Move) {
 pub fn propose(records: [Record], wanted: Move) -> List<Step> {
   var safeguards = Draft { records }
   safeguards.pin_what_stays(wanted)
-  if not wanted.takes_mail { safeguards.secure_mail(records, wanted) }
+  if not wanted.takes_mail {
+    safeguards.secure_mail(records, wanted)
+    if mail_hosts.part_from_wildcard(safeguards.records, records, wanted) is some(step) {
+      safeguards.take_step(step)
+    }
+  }
 
   var switches = Draft { records: safeguards.records }
   switches.switch_what_moves(wanted)

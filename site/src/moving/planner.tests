@@ -29,6 +29,7 @@ test "a mail host that only a wildcard covers gets its own record" {
   expect_after([a("*", old_ip), mx("@", 5, "in")], move_of(["*"]), [
     a("*", new_ip),
     a("in", old_ip),
+    a("mail", old_ip),
     mx("@", 5, "in"),
   ])
 }
@@ -112,6 +113,14 @@ test "a new mail host doesn't hide an old one from its wildcard, while senders r
   expect_after(
     [a("@", old_ip), a("*", old_ip), mx("@", 0, "x.mail"), mx("@", 5, "@")],
     move_of(["@", "*"]),
-    [a("@", new_ip), a("*", new_ip), a("mail2", old_ip), mx("@", 0, "mail2"), mx("@", 5, "mail2")],
+    [
+      a("@", new_ip),
+      a("*", new_ip),
+      a("mail2", old_ip),
+      mx("@", 0, "mail2"),
+      mx("@", 5, "mail2"),
+      a("mail", old_ip),
+      a("*.mail", old_ip),
+    ],
   )
 }

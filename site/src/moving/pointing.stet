@@ -51,7 +51,7 @@ pub fn add_mail_host(
   Step { task: :add_mail_host(name), added: added + inherited }
 }
 
-fn locating(name: Name, records: [Record]) -> List<Record> {
+pub fn locating(name: Name, records: [Record]) -> List<Record> {
   records.filter(record => record.name == name and record.value.locates())
 }
 

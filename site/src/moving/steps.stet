@@ -57,9 +57,11 @@ pub fn Step.is_as_titled(self, before: [Record], moving: [Name]) -> Bool {
   @removed.all(record => before.has(record)) and match @task {
     :pin(name) => not moving.has(name) and changed.all(r => r.name == name)
     :switch(name) => moving.has(name) and changed.all(r => r.name == name)
-    :add_mail_host(name) => not moving.has(name)
-      and @removed.is_empty()
-      and @added.all(r => r.name == name and (r.value.locates() or is_borrowed(r, before)))
+    :add_mail_host(name) => @removed.is_empty() and @added.all(r => {
+      (r.name == name or r.name == "*.{name}")
+        and not moving.has(r.name)
+        and (r.value.locates() or is_borrowed(r, before))
+    })
     :point_mail(owner, host) => changed.all(
       r => r.name == owner and r.value is :mail(..) | :service(..)
     ) and @added.all(r => r.value.target() == host)

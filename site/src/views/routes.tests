@@ -1,4 +1,5 @@
 import test_tabs { BrowserTab, css, open_tab }
+import ./pages { open_with }
 
 with test_tabs
 
@@ -82,4 +83,13 @@ test "a wildcard, a backup and a mail service are each shown" {
     "anyone@noodlebar.example > MX 20 > backup.postbox.example",
     "_imaps._tcp > SRV > @ > New server (by mistake)",
   ]
+}
+
+test "mail that only a wildcard address answers for is caught, and shown" {
+  set_time_limit(120s)
+  tab = open_with("A @ 203.0.113.10\nA * 203.0.113.10\nMX @ 5 mx.post.example", "Routes")
+  expect tab.is_visible("Caught: mail.luna.example depends on a name that's about to move.")
+  expect lines(tab)[3..] == ["mail.luna.example > Old server"]
+  tab.click("Without the plan")
+  expect lines(tab)[3..] == ["mail.luna.example > * > New server (by mistake)"]
 }
