@@ -1,6 +1,7 @@
 // Says in a sentence or two how a job stands.
 import ../dns/aliases { Fault }
 import ../dns/lookup
+import ../dns/names
 import ../dns/records { Record }
 import ../moving/mail { Use }
 import ../moving/plan { Plan }
@@ -11,6 +12,15 @@ pub type Tone = waiting | blocked | caught | clear
 pub data Verdict { tone: Tone, headline: Text, detail: Text }
 
 pub fn of(outcome: Outcome) -> Verdict {
+  // It's only green if each MX record's host in the domain leads to an address, or out of it.
+  claim if result.tone == :clear and outcome is :ready(plan) {
+    every record in plan.stages[0] {
+      if record.value is :mail(_, host) and lookup.destination(plan.stages[0], host) is :host(end) {
+        not (names.is_within(host, plan.move.domain) and names.is_within(end, plan.move.domain))
+      }
+    }
+  }
+
   match outcome {
     :ready(plan) => of_plan(plan)
     :blocked(obstacle) => {
@@ -102,7 +112,7 @@ fn of_mail_move(plan: Plan) -> Verdict {
 
 pub fn fault_text(fault: Fault) -> Text {
   match fault {
-    :circle(names) => "These aliases go round in a loop: {(names + names[..1]).join(" → ")}."
+    :circle(path) => "These aliases go round in a loop: {(path + path[..1]).join(" → ")}."
     :conflict(alias, other) => {
       "{alias.name} is an alias ({alias.value.kind()}), so it can't also have that {other.value.kind()} record. Keep one of them."
     }
@@ -115,9 +125,9 @@ pub fn fault_text(fault: Fault) -> Text {
 // The records that a fault is about.
 pub fn is_involved(record: Record, fault: Fault) -> Bool {
   match fault {
-    :circle(names) => record.value.alias_target() is some(target)
-      and names.has(target)
-      and (names.has(record.name) or record.name.starts_with("*"))
+    :circle(path) => record.value.alias_target() is some(target)
+      and path.has(target)
+      and (path.has(record.name) or record.name.starts_with("*"))
     :conflict(alias, other) => record == alias or record == other
     :at_top(alias) => record == alias
   }

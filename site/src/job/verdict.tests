@@ -17,3 +17,45 @@ test "an MX record that lacks its final dot doesn't get a green notice" {
   (tone, text) = notice(in_zone(["@ IN MX 0 luna.example"]))
   expect tone == :caught and text.contains("luna.example.luna.example has no address in the paste")
 }
+
+// What an MX record may point at, with the outside host where it ends, and whether it's a dead end.
+const hosts = [
+  ("@", "", false),
+  ("box", "", false),
+  ("x.wild", "", false),
+  (".", "", false),
+  ("a.post.example.", "a.post.example", false),
+  ("notluna.example.", "notluna.example", false),
+  ("relay", "b.post.example", false),
+  ("gone", "", true),
+  ("broken", "", true),
+]
+
+fn with_hosts(rows: [Str], takes_mail: Bool) -> Job {
+  var job = in_zone([
+    "box A 192.0.2.9\n*.wild A 192.0.2.9\nrelay CNAME b.post.example.\nbroken CNAME nothing",
+    rows.join("\n"),
+  ])
+
+  job.set_takes_mail(takes_mail)
+  job
+}
+
+test "whatever else it says, the notice names the domain's first outside host, and no other" {
+  (backup, first) = (hosts[each(0..hosts.size)], hosts[each(0..hosts.size)])
+  rows = ["@ MX 20 {backup.0}", "@ MX 5 {first.0}", "news MX 0 lists.example."]
+  text = notice(with_hosts(rows.map(row => row[..]), each(false, true))).1
+  expected = if first.1.is_empty() { backup.1 } else { first.1 }
+  named = text.cut_text("outside the domain, to ").1?.cut_text(". Check that").0 else ""
+  expect named == expected
+}
+
+test "whatever else it says, the notice names each MX record's host that has no address" {
+  (one, other) = (hosts[each(0..hosts.size)], hosts[each(0..hosts.size)])
+  (owner, takes_mail) = (each("@", "news"), each(false, true))
+  (tone, text) = notice(with_hosts(["{owner} MX 5 {one.0}", "shop MX 5 {other.0}"], takes_mail))
+  for (host, _, is_dead_end) in [one, other] {
+    expect text.contains("{host}.luna.example has no address in the paste") == is_dead_end
+    if is_dead_end { expect tone == :caught }
+  }
+}
