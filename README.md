@@ -67,6 +67,8 @@ the plan adds.
   and for mail's SRV records, that each ticked name ends at the new server, and that the other names
   lead where they did.
 - Proved: the plan is from the old server to the new one, and for just the names that are ticked.
+- Proved: the notice isn't green while an MX record's host leads to a name in the domain that has no
+  address. Which hosts it names is only tested.
 - Only tested: reading the domain and the servers that you type, completing short names, and telling
   which names are mail apps'.
 
@@ -134,6 +136,11 @@ Mail for `mail` is kept even if only a wildcard's address answers for it. If tha
 mail stays, the plan adds `mail` where it leads today, and `*.mail` too if a record points under it.
 The plan only makes `mail` a mail host if the name keeps each address that it had, though it may
 gain others, such as the old server's IPv6 one. Otherwise it uses `mail2`.
+
+When the domain's mail goes outside it, the notice names the first such host by priority, and asks
+you to check that it's the mail provider. That doesn't block export, or stop the notice being green,
+so read it: a mistyped domain shows up only there. When any MX record's host is in the domain, and
+leads neither to an address nor to an outside host, the notice names it and isn't green.
 
 ## Text on several lines
 

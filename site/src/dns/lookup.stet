@@ -172,6 +172,11 @@ pub fn destination(records: [Record], name: Str) -> Destination {
   if found.is_empty() { :host(last) } else { :addresses(in_order(found)) }
 }
 
+// Whether a name leads to one in the domain that has no address.
+pub fn is_dead_end(records: [Record], name: Str, domain: Str) -> Bool {
+  destination(records, name) is :host(end) and names.is_within(end, domain)
+}
+
 // The MX records that a sender finds for a name. It follows a CNAME, but not an ALIAS.
 pub fn mail_records(records: [Record], name: Str) -> List<Record> {
   claim every record in result { record.value is :mail(..) }

@@ -89,10 +89,11 @@ fn about_record(record: Record, plan: Plan) -> Advice? {
     }
     :text(text) if text.lower_ascii().starts_with("v=spf1") => about_spf(record.name, text, plan)
     :mail(_, host) | :alias(host)
-      if not record.name.starts_with("_") and is_missing(host, plan) => Advice {
-        title: "{host} has no address in the paste",
-        detail: "The {record.value.kind()} record of {record.name} points there, so look for a record that's missing.",
-      }
+      if not record.name.starts_with("_")
+        and lookup.is_dead_end(plan.before(), host, plan.move.domain) => Advice {
+          title: "{host} has no address in the paste",
+          detail: "The {record.value.kind()} record of {record.name} points there, so look for a record that's missing.",
+        }
     :other("CAA", _)
       if record == plan.before().first_where(r => r.value.kind() == "CAA") => Advice {
         title: "CAA records limit who may issue certificates",
@@ -105,10 +106,6 @@ fn about_record(record: Record, plan: Plan) -> Advice? {
       }
     else => none
   }
-}
-
-fn is_missing(host: Str, plan: Plan) -> Bool {
-  lookup.destination(plan.before(), host) is :host(end) and names.is_within(end, plan.move.domain)
 }
 
 // SPF lists the servers that may send mail. Its "a" stands for a name's address, so it moves with

@@ -1,7 +1,7 @@
 // Says in a sentence or two how a job stands.
 import ../dns/aliases { Fault }
 import ../dns/lookup
-import ../dns/names
+import ../dns/names { Name }
 import ../dns/records { Record }
 import ../moving/mail { Use }
 import ../moving/plan { Plan }
@@ -71,6 +71,57 @@ fn at_risk(plan: Plan) -> List<Use> {
 }
 
 fn of_plan(plan: Plan) -> Verdict {
+  claim if result.tone == :clear { missing_hosts(plan.stages[0], plan.move.domain).is_empty() }
+
+  var said = of_mail(plan)
+  missing = missing_hosts(plan.before(), plan.move.domain)
+  if not missing.is_empty() {
+    found = missing.map(host => "{host} has no address in the paste.").join(" ")
+    hint = "An MX record sends mail there, so look for a missing record or final dot."
+    said = if said.tone == :clear {
+      Verdict { tone: :caught, headline: found, detail: hint }
+    } else {
+      Verdict { ..said, detail: "{said.detail} {found} {hint}" }
+    }
+  }
+
+  // A mistyped domain, or a misplaced dot, makes one of the restaurant's own names look like this.
+  if outside_host(plan.before(), plan.move.domain) is some(host) {
+    said.detail += " Mail goes outside the domain, to {host}. Check that it's the mail provider."
+  }
+
+  said
+}
+
+// The MX records' hosts that are in the domain, and lead neither to an address nor out of it.
+fn missing_hosts(records: [Record], domain: Name) -> List<Name> {
+  claim every record in records {
+    if record.value is :mail(_, host) and lookup.is_dead_end(records, host, domain) {
+      result.has(host)
+    }
+  }
+
+  var found = List<Name>()
+  for record in records {
+    if record.value is :mail(_, host)
+        and lookup.is_dead_end(records, host, domain)
+        and not found.has(host) {
+      found.push(host)
+    }
+  }
+
+  found
+}
+
+fn outside_host(records: [Record], domain: Name) -> Name? {
+  for route in mail.routes(records, :mailboxes(domain)).sorted_by(route => route.priority) {
+    if route.destination is :host(host) and mail.is_outside(host, domain) { return host }
+  }
+
+  none
+}
+
+fn of_mail(plan: Plan) -> Verdict {
   // If the panel has MX records that weren't pasted, the one that the plan adds would divert mail.
   if lookup.mail_records(plan.before(), plan.move.domain).is_empty() {
     return Verdict {
