@@ -1,4 +1,7 @@
+import ../fixtures { old_ip }
+import ../moving/mail
 import ./examples { Example }
+import ./jobs
 
 fn obstacle(job: Job) -> Obstacle? {
   if of(job).outcome is :blocked(found) { found } else { none }
@@ -85,4 +88,19 @@ test "the wait follows a TTL column that's in minutes, or that's spelled out" {
 test "an MX record's TTL isn't taken for its priority" {
   paste = "A @ 203.0.113.10 300\nMX @ @ 14400 10"
   expect obstacle(Job { ..Example.trattoria.job(), paste }) == :needs_mending
+}
+
+fn with_mail_host(target: Str) -> Job {
+  jobs.pasted(["@ 3600 IN A {old_ip}", "@ 3600 IN MX 10 {target}", "in.eu 3600 IN CNAME @"])
+}
+
+test "a target that could be a pasted short name or an outside host blocks the plan" {
+  expect of(with_mail_host("in.eu")).unread.map(unread => unread.row.first_line) == [2]
+  expect obstacle(with_mail_host("in.eu")) == :needs_mending
+}
+
+test "written in full, that name keeps its mail at the old server" {
+  for stage in jobs.plan_for(with_mail_host("in.eu.luna.example.")).stages {
+    expect mail.routes(stage, :mailboxes("luna.example")).map(r => r.destination.text()) == [old_ip]
+  }
 }
