@@ -27,16 +27,13 @@ comparison. The page opens on an example, and its menu has two more.
 
 In each of these, mail can go astray while every claim below holds. The brief doesn't settle them.
 
-1. **Should an outside mail host be confirmed?** With a mistyped domain, an MX record for the real
-   one looks like an outside host, and the notice is green. So does `MX 10 in.eu`, for a name in the
-   domain, in a zone file with no `$ORIGIN`. The notice could name the host and ask.
-2. **Is a row whose status is Disabled a record?** It's read as a live one, and exported. It could
+1. **Is a row whose status is Disabled a record?** It's read as a live one, and exported. It could
    be unread instead, though some panels use that word for a proxy.
-3. **Should the exports name the rows that were left out?** Only **As read** does. The backup and
+2. **Should the exports name the rows that were left out?** Only **As read** does. The backup and
    the new zone file lack them, and an MX record among them isn't protected.
-4. **Should MTA-STS get a warning?** The plan may rename the mail host, and moves `mta-sts` with the
+3. **Should MTA-STS get a warning?** The plan may rename the mail host, and moves `mta-sts` with the
    website. Senders that enforce a policy with the old name would hold their mail.
-5. **Is `dig` enough for the wait?** Through a cache, it shows what's left of a TTL, and the wait
+4. **Is `dig` enough for the wait?** Through a cache, it shows what's left of a TTL, and the wait
    trusts that. And a zone file's row with no TTL and no `$TTL` counts as 4 hours, where a name
    server may use the row above's. The wait could have a longer minimum.
 
@@ -142,6 +139,10 @@ you to check that it's the mail provider. That doesn't block export, or stop the
 so read it: a mistyped domain shows up only there. When any MX record's host is in the domain, and
 leads neither to an address nor to an outside host, the notice names it and isn't green.
 
+A row is unread if its target has a dot but no final one, no `$ORIGIN` settles it, and a pasted
+record has just that short name, as with `MX 10 in.eu` beside `in.eu CNAME @`. The notice says how
+to write each meaning. A wildcard or an unread row doesn't count as having the name.
+
 ## Text on several lines
 
 A paste can't always tell two text values from one that was split, so the page refuses instead of
@@ -199,7 +200,8 @@ A line can also be passed over wrongly. **As read** lists those that were skippe
   the spaces around it. It's refused if it can't be told from a TTL, a button, a status, a zone
   file's comment or, where spaces divide the columns, the next cell. So is an SPF, DKIM or DMARC
   value with a row of dots in it, as a panel has shortened that.
-- A panel's target that has a dot is a full name. After `$ORIGIN`, a zone file's needs a final dot.
+- A panel's target that has a dot is a full name, unless it's unread for having two meanings. After
+  `$ORIGIN`, a zone file's needs a final dot.
   A row below it is a panel's if it's CSV, is under a header, starts with its type, or has a TTL or
   a button after its type. Any other is the zone file's, so paste a panel's header with its rows. A
   panel's empty name is the domain's own.

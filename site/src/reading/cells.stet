@@ -27,6 +27,7 @@ pub table Trouble | reason: Str {
   bad_ttl         | "Its TTL isn't a length of time."
   bad_address     | "An A record needs an IPv4 address, and an AAAA record an IPv6 one."
   bad_target      | "What it points at isn't a valid host name."
+  unclear_target  | "What it points at could be an outside host, or a name in the paste."
   bad_mail        | "An MX record needs a priority and a host."
   unclear_numbers | "It's unclear which number is the priority, and which is the TTL. Paste the header row."
   bad_service     | "An SRV record needs a name like _imaps._tcp, a priority, a weight, a port and a host."
@@ -64,6 +65,13 @@ pub fn Cells.record(self, origin: Origin, domain: Str) -> Record fails Trouble {
   if value is :text(text) and is_shortened_setting(text) { fail Trouble.cut_short }
 
   Record { name, value, ttl: words.parse_ttl(@ttl) }
+}
+
+// What the record's target would be if it were a short name, where it was taken for a full one.
+pub fn Cells.other_target(self, record: Record, origin: Origin) -> Name? {
+  target = try record.value.target()
+  other = (@parse_value(Origin { ..origin, is_strict: true }) catch _ { return none }).target()
+  if other == target { none } else { other }
 }
 
 fn Cells.parse_value(self, origin: Origin) -> Value fails Trouble {

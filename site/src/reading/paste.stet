@@ -15,8 +15,32 @@ import ./strays
 import ./words
 
 // A record and where it came from. `is_guessed` means that no header gave its columns.
-pub data Entry { record: Record, row: Row, cells: Cells, is_guessed: Bool, is_repeat: Bool = false }
-pub data Unread { row: Row, trouble: Trouble }
+pub data Entry {
+  record: Record,
+  row: Row,
+  cells: Cells,
+  is_guessed: Bool,
+  other_target: Name?,  // What a target with a dot, but no final one, may have meant instead.
+  is_repeat: Bool = false,
+}
+
+pub data Unread { row: Row, trouble: Trouble, remedy: Text? = none }
+
+pub fn Unread.reason(self) -> Text {
+  if @remedy is some(remedy) { "{@trouble.reason} {remedy}" } else { @trouble.reason }
+}
+
+// An unread row is shown on one line, and is left out by that text.
+fn unread_row(row: Row, trouble: Trouble, remedy: Text? = none) -> Unread {
+  Unread { row: Row { ..row, text: row.text.replace("\n", " ") }, trouble, remedy }
+}
+
+// How to write each meaning of the target, if the other one is among these names.
+fn Entry.remedy_for_target(self, owners: [Name]) -> Text? {
+  (taken, other) = (try @record.value.target(), try @other_target)
+  if not owners.has(other) { return none }
+  "Write “{taken}.” for the first, or “{other}.” for the second, with the final dot."
+}
 
 pub data Reading {
   entries: List<Entry> = [],
@@ -110,8 +134,15 @@ fn Context.likeliest_entry(self, row: Row) -> Entry fails Trouble {
     cells = csv_rows.with_spaces(found, row.text)
 
     // A header means a panel, whatever zone file was pasted above it.
-    record = cells.record(Origin { name: @domain }, @domain)
-    return Entry { record, row, cells, is_guessed: false }
+    origin = Origin { name: @domain }
+    record = cells.record(origin, @domain)
+    return Entry {
+      record,
+      row,
+      cells,
+      is_guessed: false,
+      other_target: cells.other_target(record, origin),
+    }
   }
 
   // A CSV row that was whole on its first line has no cell for the piece on the next.
@@ -157,13 +188,27 @@ fn Context.guessed_entry(self, row: Row, guess: Guess, is_csv: Bool) -> Entry fa
   if takes_name and @name_above is some(name) { cells.name = name }
   if is_csv { cells = csv_rows.with_spaces(cells, row.text) }
 
-  var record = cells.record(if is_in_zone { @origin } else { Origin { name: @domain } }, @domain)
+  origin = if is_in_zone { @origin } else { Origin { name: @domain } }
+  var record = cells.record(origin, @domain)
   if takes_name and @name_above is none { fail Trouble.no_name }
   if is_in_zone and record.ttl is none { record.ttl = @default_ttl }
-  Entry { record, row, cells, is_guessed: true }
+  Entry { record, row, cells, is_guessed: true, other_target: cells.other_target(record, origin) }
 }
 
 pub fn read(paste: Str, domain: Name) -> Reading {
+  claim result.accounts_for(paste)
+  claim every entry in result.entries { entry.is_fairly_joined() }
+
+  // A name may be pasted below a row that points at it, so it takes a second reading to refuse
+  // that.
+  first = read_among([], paste, domain)
+  owners = first.entries.map(entry => entry.record.name)
+  is_unclear = first.entries.any(entry => entry.remedy_for_target(owners) is not none)
+  if is_unclear { read_among(owners, paste, domain) } else { first }
+}
+
+// `owners` has the names that the paste is known to have records for.
+fn read_among(owners: [Name], paste: Str, domain: Name) -> Reading {
   claim result.accounts_for(paste)
   claim every entry in result.entries { entry.is_fairly_joined() }
 
@@ -186,14 +231,16 @@ pub fn read(paste: Str, domain: Name) -> Reading {
 
     entry = context.entry_of(row) catch trouble {
       context.keep_name(row.text)
-
-      // An unread row is shown on one line, and is left out by that text.
-      reading.unread.push(Unread { row: Row { ..row, text: row.text.replace("\n", " ") }, trouble })
+      reading.unread.push(unread_row(row, trouble))
       continue
     }
 
     context.name_above = "{entry.record.name}."
-    add_entry(edit reading.entries, entry)
+    if entry.remedy_for_target(owners) is some(remedy) {
+      reading.unread.push(unread_row(row, :unclear_target, remedy))
+    } else {
+      add_entry(edit reading.entries, entry)
+    }
   }
 
   reading

@@ -56,3 +56,11 @@ test "each line that was skipped is listed with its reason" {
     "Lines skipped as a zone file's $ORIGIN or $TTL: 2",
   ]
 }
+
+test "a target with two meanings is unread, and the notice says how to write each" {
+  set_time_limit(120s)
+  tab = open_with("@ IN A 203.0.113.10\n@ IN MX 10 in.eu\nin.eu IN CNAME @", "As read")
+  expect tab.texts(css(".mending p")) == [
+    "What it points at could be an outside host, or a name in the paste. Write “in.eu.” for the first, or “in.eu.luna.example.” for the second, with the final dot.",
+  ]
+}

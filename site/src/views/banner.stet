@@ -41,7 +41,7 @@ view Mending(edit job: Job, survey: Survey) {
     for unread in survey.unread key unread.row.first_line {
       <li>
         <strong>{span_text(unread.row)}</strong>
-        <div><p>{unread.trouble.reason}</p><code>{unread.row.text}</code></div>
+        <div><p>{unread.reason()}</p><code>{unread.row.text}</code></div>
         <button
           class="small"
           aria-label="Leave it out: line {unread.row.first_line}"
