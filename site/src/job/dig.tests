@@ -29,3 +29,37 @@ test "the wait after dig is at least 4 hours, and says why" {
 test "the same rows in a zone file are trusted" {
   expect waits(pasted(["$ORIGIN luna.example.", answers(212)])) == [("Wait 5 minutes", false)]
 }
+
+test "one row in dig's form is enough, whatever becomes of it, and no TTL changes" {
+  (row, is_dig) = each(
+    (`luna.example. 212 IN TXT "x"`, true),
+    (`  x.luna.example.||212|in|TXT|"x"`, true),
+    ("luna.example. 60 IN A {old_ip}", true),
+    ("luna.example. 212 IN RRSIG A 13 2", true),
+    ("post.example. 212 IN A 192.0.2.1", true),
+    ("Name|TTL|Class|Type|Record\nx.luna.example.|212|IN|TXT|x", true),
+    (`luna.example 212 IN TXT "x"`, false),
+    (`luna.example. IN TXT "x"`, false),
+    (`luna.example. IN 212 TXT "x"`, false),
+    (`luna.example. 212 TXT "x"`, false),
+    (`;luna.example. 212 IN TXT "x"`, false),
+  )
+
+  // With mail elsewhere, these TTLs call for no wait at all.
+  host = each("@", "mx.post.example.")
+  rest = "@ 212 IN A {old_ip}\n@ 212 IN MX 0 {host}"
+  origin = "$ORIGIN luna.example."
+  (lines, is_settled) = each(
+    ([row, rest, ""], false),
+    ([rest, row, "$TTL 60"], false),
+    (["$TTL 60", row, "{origin}\n{rest}"], false),
+    ([origin, rest, row], true),
+  )
+
+  job = jobs.leaving_out_unread(pasted(lines.map(line => line[..])))
+  usual: List<(Text, Bool)> = if host == "@" { [("Wait 5 minutes", false)] } else { [] }
+  expect waits(job) == if is_dig and not is_settled { [("Wait 4 hours", true)] } else { usual }
+  for stage in plan_for(job).stages {
+    expect stage.all(record => record.ttl == 212 or record.value is :text(_))
+  }
+}

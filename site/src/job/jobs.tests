@@ -16,6 +16,10 @@ pub fn in_zone(rows: [Str]) -> Job {
   pasted(["$ORIGIN {domain}.", "$TTL 3600", "@ IN A {old_ip}", rows.join("\n")])
 }
 
+pub fn leaving_out_unread(job: Job) -> Job {
+  Job { ..job, left_out: survey.of(job).unread.map(unread => unread.row.text) }
+}
+
 pub fn plan_for(job: Job) -> Plan {
   :ready(made) = survey.of(job).outcome else panic("there's no plan")
   made
