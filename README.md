@@ -33,9 +33,6 @@ In each of these, mail can go astray while every claim below holds. The brief do
    the new zone file lack them, and an MX record among them isn't protected.
 3. **Should MTA-STS get a warning?** The plan may rename the mail host, and moves `mta-sts` with the
    website. Senders that enforce a policy with the old name would hold their mail.
-4. **Is `dig` enough for the wait?** Through a cache, it shows what's left of a TTL, and the wait
-   trusts that. And a zone file's row with no TTL and no `$TTL` counts as 4 hours, where a name
-   server may use the row above's. The wait could have a longer minimum.
 
 ## The rules, and how far they're proved
 
@@ -74,6 +71,8 @@ the plan adds.
   mail that stays, and before every switch. It's at least the TTL of each record that those steps
   remove, and of any wildcard address or alias if they add a mail host. If they add a domain's first
   MX record, it's at least 4 hours, and at least what an SOA record allows for its absence.
+- Proved of the check: if a row was found to have `dig`'s form, there's always such a wait, of at
+  least 4 hours. Telling that form is only tested.
 - Proved of the check: apart from its TTL, only a switch edits a moving name's address or alias.
 - Only tested: that such a wait is enough for mail that stays, against a model of a sender that
   remembers old answers. So are reading the TTLs and an SOA record's time, that mailboxes are made
@@ -142,6 +141,16 @@ leads neither to an address nor to an outside host, the notice names it and isn'
 A row is unread if its target has a dot but no final one, no `$ORIGIN` settles it, and a pasted
 record has just that short name, as with `MX 10 in.eu` beside `in.eu CNAME @`. The notice says how
 to write each meaning. A wildcard or an unread row doesn't count as having the name.
+
+## The wait after dig
+
+Through a cache, `dig` shows only what's left of a TTL. A row has its form if it starts with a full
+name with its final dot, a TTL and `IN`, with spaces or tabs between them and no `$ORIGIN` above it.
+If any row has, even one that's left out, the wait is at least 4 hours, and its step says why. That
+goes for a move that would have had no wait too. No record's TTL changes for this.
+
+A zone file or a table in that form gets the same wait. A true TTL of over 4 hours can still be
+missed, and the exports have the TTLs that `dig` showed, so look in the panel.
 
 ## Text on several lines
 

@@ -51,6 +51,7 @@ pub fn of(job: Job) -> Survey {
     made.stages[0] == result.records
       and made.move.domain == result.domain
       and made.move.takes_mail == job.takes_mail()
+      and made.move.has_dig_row == result.reading.has_dig_row
       and aliases.are_sound(result.records, result.domain)
       and every unread in result.reading.unread { job.left_out.has(unread.row.text) }
   }
@@ -108,7 +109,15 @@ fn Survey.conclude(self, job: Job) -> Outcome {
   moving = @places.filter(place => place.moves).map(place => place.name)
   if moving.is_empty() { return :blocked(:nothing_chosen) }
 
-  wanted = Move { domain: @domain, from, to, moving, takes_mail: job.takes_mail() }
+  wanted = Move {
+    domain: @domain,
+    from,
+    to,
+    moving,
+    takes_mail: job.takes_mail(),
+    has_dig_row: @reading.has_dig_row,
+  }
+
   made =
     plan.check(@records, wanted, planner.propose(@records, wanted)) else return :blocked(:unsafe)
   :ready(made)

@@ -5,8 +5,14 @@ import ../dns/records { Record }
 import ./mail
 import ./servers { Server }
 
-// `moving` has the names that are to end up at the new server.
-pub data Move { domain: Name, from: Server, to: Server, moving: List<Name>, takes_mail: Bool }
+pub data Move {
+  domain: Name,
+  from: Server,
+  to: Server,
+  moving: List<Name>,  // The names that are to end up at the new server.
+  takes_mail: Bool,
+  has_dig_row: Bool = false,  // The paste may show only what's left of its TTLs.
+}
 
 pub type Role =
   | website

@@ -49,6 +49,7 @@ pub type Plan {
   }
   // Nothing is switched until what was done for mail has had time to reach every cache.
   claim waiting.is_long_enough(@steps, @stages, @move)
+  claim waiting.allows_for_dig(@steps, @move)
   // No step leaves a loop of aliases, or one that conflicts with another record.
   claim every stage in @stages { aliases.are_sound(stage, @move.domain) }
   // Text, name servers and the likes of CAA are always exactly those that were pasted.

@@ -17,7 +17,7 @@ fn repoint() -> Step {
   change(:point_mail(domain, full("mail")), [mx("@", 0, "@")], [mx("@", 0, "mail")])
 }
 
-fn pause(seconds: Int = 14_400) -> Step { Step { task: :wait(seconds, true) } }
+fn pause(seconds: Int = 14_400) -> Step { Step { task: :wait(seconds, :assumed) } }
 
 fn switch(name: Str = "@") -> Step {
   change(:switch(full(name)), [a(name, old_ip)], [a(name, new_ip)])
@@ -46,6 +46,14 @@ test "the wait has to come after the mail steps and before the switch, and be lo
   expect not passes([add_host(), pause(), repoint(), switch()])
   expect not passes([add_host(), repoint(), switch(), pause()])
   expect not passes([add_host(), repoint(), pause(14_399), switch()])
+}
+
+test "after dig, a switch needs a wait of four hours, even with no step before that" {
+  zone = [a("@", old_ip), mx("@", 0, "post.example.")]
+  wanted = Move { ..move_of(["@"]), has_dig_row: true }
+  expect check(zone, wanted, [pause(), switch()]) is not none
+  expect check(zone, wanted, [pause(14_399), switch()]) is none
+  expect check(zone, wanted, [switch(), pause()]) is none
 }
 
 test "steps that leave the website behind don't pass" {

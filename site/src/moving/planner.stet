@@ -59,6 +59,7 @@ pub fn propose(records: [Record], wanted: Move) -> List<Step> {
   moves_mailboxes = wanted.takes_mail and mail.is_delivered_to(wanted.from, records, wanted.domain)
   timing.schedule(
     safeguards.steps, safeguards.records, switches.steps, switches.records, moves_mailboxes,
+    wanted.has_dig_row,
   )
 }
 

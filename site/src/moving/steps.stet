@@ -2,6 +2,9 @@ import ../dns/lookup
 import ../dns/names { Name }
 import ../dns/records { Record }
 
+// Where a wait's length comes from: a pasted TTL, a guess at a missing one, or the rule for dig.
+pub type Basis = pasted | assumed | dig
+
 pub type Task =
   | pin(Name)  // An alias that has to stay is given what it led to.
   | add_mail_host(Name)
@@ -9,7 +12,7 @@ pub type Task =
   | lower_ttls
   | prepare_site
   | prepare_mailboxes
-  | wait(seconds: Int, is_assumed: Bool)
+  | wait(seconds: Int, basis: Basis)
   | switch(Name)
   | try_it
   | restore_ttls

@@ -27,9 +27,12 @@ fn outdated_by(step: Step, records: [Record]) -> List<Ttl?> {
 }
 
 // Some exports write a TTL of 1 to mean "automatic", so no wait is shorter than five minutes.
-fn wait_for(ttls: [Ttl?]) -> Task? {
-  longest = try ttls.map(ttl => ttl else assumed_ttl).max()
-  :wait(max(longest, short_ttl), is_assumed: not ttls.has(Ttl(longest)))
+// After dig, even a TTL that looks too short to wait for may be the end of a long one.
+fn wait_for(ttls: [Ttl?], has_dig_row: Bool) -> Task? {
+  found = ttls.map(ttl => ttl else assumed_ttl).max()
+  if has_dig_row { return :wait(max(found else assumed_ttl, assumed_ttl), :dig) }
+  longest = try found
+  :wait(max(longest, short_ttl), if ttls.has(Ttl(longest)) { :pasted } else { :assumed })
 }
 
 // `ready` has the records after the safeguards, and `done` has them after the switches too.
@@ -39,6 +42,7 @@ pub fn schedule(
   switches: [Step],
   done: [Record],
   moves_mailboxes: Bool,
+  has_dig_row: Bool,
 ) -> List<Step> {
   to_lower = ready.filter(r => is_long(r) and switches.any(step => step.removed.has(r)))
   to_restore = done.filter(r => is_long(r) and switches.any(step => step.added.has(r)))
@@ -49,7 +53,7 @@ pub fn schedule(
     all.push(Step { task: :lower_ttls, removed: to_lower, added: to_lower.map(shortened) })
   }
 
-  if wait_for(cached) is some(task) { all.push(Step { task }) }
+  if wait_for(cached, has_dig_row) is some(task) { all.push(Step { task }) }
   all.push(Step { task: :prepare_site })
   if moves_mailboxes { all.push(Step { task: :prepare_mailboxes }) }
   for step in switches {

@@ -37,6 +37,19 @@ pub spec fn is_long_enough(steps: [Step], stages: [List<Record>], move: Move) ->
   }
 }
 
+// After dig, each switch comes at least four hours after the last step that it relies on.
+pub spec fn allows_for_dig(steps: [Step], move: Move) -> Bool {
+  every late, step in steps {
+    if move.has_dig_row and step.task is :switch(_) {
+      any at in 0..late {
+        steps[at].task is :wait(seconds, _) and seconds >= 14_400 and every early, other in steps {
+          if comes_first(other, move) { early < at }
+        }
+      }
+    }
+  }
+}
+
 fn is_groundwork(step: Step, move: Move) -> Bool {
   match step.task {
     :pin(_) | :lower_ttls => true
@@ -63,9 +76,15 @@ fn is_enough(seconds: Int, step: Step, before: [Record]) -> Bool {
 pub fn is_kept(steps: [Step], stages: [List<Record>], move: Move) -> Bool {
   proved require stages.size > steps.size
   claim if result { is_long_enough(steps, stages, move) }
+  claim if result { allows_for_dig(steps, move) }
 
   first_switch = steps.find_where(step => step.task is :switch(_)) else return true
   last_wait = steps[..first_switch].find_last_where(step => step.task is :wait(..))
+  if move.has_dig_row {
+    at = last_wait else return false
+    if steps[at].task is :wait(seconds, _) and seconds < assumed_ttl { return false }
+  }
+
   for early, step in steps {
     if not is_groundwork(step, move) { continue }
     at = last_wait else return false

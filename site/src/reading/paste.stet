@@ -46,6 +46,7 @@ pub data Reading {
   entries: List<Entry> = [],
   unread: List<Unread> = [],
   skipped: List<Skipped> = [],
+  has_dig_row: Bool = false,  // Any row counts, even a repeat or an unread one.
 }
 
 // Text whose cell had line breaks in it could only be one value.
@@ -108,6 +109,15 @@ fn Context.obey(edit self, row: Str) -> Bool {
   }
 
   true
+}
+
+// dig gives a full name with its final dot, a TTL and then IN, and never an $ORIGIN.
+fn Context.is_dig_row(self, row: Str) -> Bool {
+  [name, ttl, class, ..] = row.words().list()[..] else return false
+  not @origin.is_strict
+    and name.ends_with(".")
+    and words.parse_ttl(ttl) is not none
+    and class.lower_ascii() == "in"
 }
 
 // A zone file's row gives its name to the indented rows below it, even if the rest can't be read.
@@ -229,6 +239,7 @@ fn read_among(owners: [Name], paste: Str, domain: Name) -> Reading {
       continue
     }
 
+    if context.is_dig_row(row.text) { reading.has_dig_row = true }
     entry = context.entry_of(row) catch trouble {
       context.keep_name(row.text)
       reading.unread.push(unread_row(row, trouble))

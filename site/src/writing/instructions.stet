@@ -48,8 +48,9 @@ pub table reason(task: Task) -> Str {
   :add_mail_host(_)  => "Mail needs a name that doesn't depend on the website's."
   :point_mail(_, _)  => "Then mail no longer depends on the website. Edit any old record in place."
   :lower_ttls        => "The switch will spread in minutes, and can be undone as quickly."
-  :wait(_, false)    => "Other servers may remember the old records for that long."
-  :wait(_, true)     => "Other servers may remember the old records. The paste doesn't say for how long, so this is a cautious guess."
+  :wait(_, :pasted)  => "Other servers may remember the old records for that long."
+  :wait(_, :assumed) => "Other servers may remember the old records. The paste doesn't say for how long, so this is a cautious guess."
+  :wait(_, :dig)     => "Other servers may remember the old records. Some rows look like the output of dig, which may show only what's left of a TTL, so the wait is at least 4 hours. The panel has the true TTLs."
   :prepare_site      => "Preview it there, and make sure that the host expects this domain."
   :prepare_mailboxes => "Copy the old messages over too. Mail for a missing mailbox will bounce."
   :switch(_)         => "Any aliases that are moving with it need no change."
