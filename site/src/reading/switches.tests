@@ -22,3 +22,65 @@ test "a row whose status is Disabled is unread, unless that's a proxy's status" 
   expect outcome(with_heading("Status")) == (2, ["4 switched_off"])
   expect outcome(with_heading("Proxy status")) == (3, [])
 }
+
+const dividers = ["\t", ",", ";", "  ", " | ", "\n"]
+const samples = [("A", old_ip), ("TXT", "id=7"), ("CAA", "0 issue ca.example")]
+
+fn table_of(rows: [List<Text>], divider: Str) -> Text {
+  rows.map(cells => cells.join(divider)).join("\n")
+}
+
+fn troubles_in(pasted: Str) -> List<Text> {
+  paste.read(pasted, domain).unread.map(unread => Text(unread.trouble.name))
+}
+
+test "a row is unread just when its own switch is off, however the table is laid out" {
+  (heading, on, cell, is_off) = each(
+    ("Status", "Active", "Disabled", true),
+    ("STATUS", "Enabled", "inactive", true),
+    ("State", "On", "PAUSED", true),
+    ("state", "On", "Off", true),
+    ("Enabled", "Yes", "No", true),
+    ("ACTIVE", "Yes", "no", true),
+    ("Status", "Active", "Active", false),
+    ("Enabled", "Yes", "Yes", false),
+  )
+
+  (kind, value) = samples[each(0..samples.size)]
+  (proxy, proxied) = (each("Proxy status", "Status (proxy)", "Proxied"), each("On", "Off", "No"))
+  var rows: List<List<Text>> = [
+    ["Type", "Name", "Value", proxy, "TTL"],
+    ["A", "shop", old_ip, proxied, "60"],
+    [kind, "no", value, proxied, "60"],
+    ["A", "www", old_ip, proxied, "60"],
+  ]
+
+  at = each(0..=5)
+  for i, word in [heading, on, cell, on] { rows[i].insert(at, word) }
+  pasted = table_of(rows, dividers[each(0..dividers.size)])
+  expected: List<Text> = if is_off { ["switched_off"] } else { [] }
+  owners = paste.read(pasted, domain).records().map(record => Text(record.name.cut('.').0))
+  expect (pasted, troubles_in(pasted)) == (pasted, expected)
+  expect owners.join(" ") == if is_off { "shop www" } else { "shop no www" }
+}
+
+test "a row is still switched off if an empty cell makes the others slip" {
+  (kind, value) = samples[each(0..samples.size)]
+  var headings: List<Text> = ["Type", "Name", "Value", "TTL", each("Note", "Proxy"), "Status"]
+  var cells: List<Text> = [kind, "@", value, "60", "", "Disabled"]
+  if each(false, true) {
+    headings.push("Proxied")
+    cells.push("On")
+  }
+
+  if each(false, true) { headings.push("Actions") }
+  cells.extend(List.filled(each(0..3), Text("Edit")))
+  pasted = table_of([headings, cells], dividers[each(0..dividers.size)])
+  expect (pasted, troubles_in(pasted)) == (pasted, ["switched_off"])
+}
+
+test "a proxy that's off doesn't count in a row that lacks its last cell" {
+  headings = each("Proxy\nStatus", "Status\nProxy")
+  cells = headings.replace("Proxy", "Off").replace("Status", "Active")
+  expect outcome("Type\nName\nValue\n{headings}\nActions\nA\n@\n{old_ip}\n{cells}") == (1, [])
+}
