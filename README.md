@@ -27,11 +27,9 @@ comparison. The page opens on an example, and its menu has two more.
 
 In each of these, mail can go astray while every claim below holds. The brief doesn't settle them.
 
-1. **Is a row whose status is Disabled a record?** It's read as a live one, and exported. It could
-   be unread instead, though some panels use that word for a proxy.
-2. **Should the exports name the rows that were left out?** Only **As read** does. The backup and
+1. **Should the exports name the rows that were left out?** Only **As read** does. The backup and
    the new zone file lack them, and an MX record among them isn't protected.
-3. **Should MTA-STS get a warning?** The plan may rename the mail host, and moves `mta-sts` with the
+2. **Should MTA-STS get a warning?** The plan may rename the mail host, and moves `mta-sts` with the
    website. Senders that enforce a policy with the old name would hold their mail.
 
 ## The rules, and how far they're proved
@@ -151,6 +149,15 @@ goes for a move that would have had no wait too. No record's TTL changes for thi
 
 A zone file or a table in that form gets the same wait. A true TTL of over 4 hours can still be
 missed, and the exports have the TTLs that `dig` showed, so look in the panel.
+
+## Rows that are switched off
+
+A row is unread if it has Disabled, Inactive, Paused or Off under the heading Status or State, or No
+under Enabled or Active, in any letter case. A column about a proxy doesn't count. Where a row's
+cells may have slipped, as when an empty one leaves no line, such a word counts in any cell. Under
+a name's, a value's or a proxy's heading, it then only counts if the row has no status in its place.
+Other words and headings aren't known, and a switch that isn't copied as text can't be seen. All of
+this is only tested.
 
 ## Text on several lines
 

@@ -5,7 +5,7 @@ import ./cells { Cells }
 import ./quotes
 import ./words
 
-pub type Column = name | kind | value | ttl | priority | weight | port | unused
+pub type Column = name | kind | value | ttl | priority | weight | port | status | enabled | unused
 
 pub table column_for(heading: Str) -> Column {
   "name" or "host" or "hostname" or "host name" or "record name" or "subdomain" => :name
@@ -16,11 +16,25 @@ pub table column_for(heading: Str) -> Column {
   "priority" or "prio" or "pref" or "preference" => :priority
   "weight"                => :weight
   "port"                  => :port
+  "status" or "state"     => :status
+  "enabled" or "active"   => :enabled
   else                    => :unused
 }
 
+// Whether a cell says that its record is switched on, if it says either way.
+table is_on(column: Column, cell: Str) -> Bool? {
+  :status  | "disabled" or "inactive" or "paused" or "off" => false
+  :status  | "enabled" or "active" or "on" => true
+  :enabled | "no"                          => false
+  :enabled | "yes"                         => true
+  _        | _                             => none
+}
+
+fn is_about_proxy(heading: Str) -> Bool { heading.lower_ascii().contains("prox") }
+
 // Only the start of a heading counts, as in "TTL (seconds)" or "Value/Route traffic to".
 pub fn parse_heading(heading: Str) -> Column {
+  if is_about_proxy(heading) { return :unused }
   column_for(heading.cut('(').0.cut('/').0.trim().lower_ascii())
 }
 
@@ -110,6 +124,31 @@ pub fn Header.may_divide_text(self, line: Str, found: Cells) -> Bool {
     is_read = @columns[at] is :name | :kind | :ttl or cell == found.value
     if is_read or words.is_known(cell) { continue }
     if cell.has('"') or not found.value.starts_with("\"") { return true }
+  }
+
+  false
+}
+
+// Where an empty cell leaves no trace, the others slip, and a status may be under any heading.
+// Under a name's, a value's or a proxy's, the word is only doubted if the row has no status in its
+// place.
+pub fn Header.is_switched_off(self, line: Str, is_stacked: Bool) -> Bool {
+  for at, column in @columns {
+    if column is not :status | :enabled { continue }
+    pasted = @divider.split(line)
+    row = (@lined_up(pasted) else pasted).map(cell => cell.lower_ascii())
+    own = row.get(at) else ""
+    if is_on(column, own) == false { return true }
+
+    may_lack_cell = row.size < @columns.size or words.is_clutter(row[row.size - 1])
+    may_slip = (is_stacked or @divider == :gaps) and may_lack_cell
+    if not may_slip and @cells_of(line) is not none { continue }
+    has_status = is_on(column, own) == true or not (words.is_known(own) or words.is_ttl(own))
+    for i, cell in row {
+      is_explained =
+        @columns.get(i) is some(:name | :value) or is_about_proxy(@headings.get(i) else "")
+      if is_on(column, cell) == false and not (has_status and is_explained) { return true }
+    }
   }
 
   false

@@ -133,6 +133,10 @@ fn Context.entry_of(self, row: Row) -> Entry fails Trouble {
   claim if succeeds { result.row == row and result.is_fairly_joined() }
   claim if succeeds and row.is_stacked { strays.is_all_read(row.text, result.cells) }
 
+  if row.header is some(header) and header.is_switched_off(row.text, row.is_stacked) {
+    fail Trouble.switched_off
+  }
+
   entry = @likeliest_entry(row)
   if row.is_stacked and not strays.is_all_read(row.text, entry.cells) { fail Trouble.stray_line }
   entry

@@ -68,7 +68,7 @@ test "a row is still switched off if an empty cell makes the others slip" {
   (kind, value) = samples[each(0..samples.size)]
   var headings: List<Text> = ["Type", "Name", "Value", "TTL", each("Note", "Proxy"), "Status"]
   var cells: List<Text> = [kind, "@", value, "60", "", "Disabled"]
-  if each(false, true) {
+  if headings.has("Note") and each(false, true) {
     headings.push("Proxied")
     cells.push("On")
   }
@@ -79,8 +79,9 @@ test "a row is still switched off if an empty cell makes the others slip" {
   expect (pasted, troubles_in(pasted)) == (pasted, ["switched_off"])
 }
 
-test "a proxy that's off doesn't count in a row that lacks its last cell" {
+test "a proxy that's off doesn't count in a row whose last cell is empty or a button" {
   headings = each("Proxy\nStatus", "Status\nProxy")
-  cells = headings.replace("Proxy", "Off").replace("Status", "Active")
-  expect outcome("Type\nName\nValue\n{headings}\nActions\nA\n@\n{old_ip}\n{cells}") == (1, [])
+  cells =
+    headings.replace("Proxy", "Off").replace("Status", each("Active", "OK")) + each("", "\nEdit")
+  expect outcome("Type\nName\nValue\n{headings}\nActions\nA\noff\n{old_ip}\n{cells}") == (1, [])
 }
