@@ -36,3 +36,62 @@ test "with none left out, nothing is added, even if one was before" {
   job = Job { ..pasted([live_rows.join("\n")]), left_out: ["My records"] }
   for text in exports(job) + [notice(job)] { expect not text.contains("left out") }
 }
+
+const scraps = [
+  "TXT",
+  "MX",
+  "@",
+  "IN",
+  "10",
+  "\"",
+  "\\",
+  "(",
+  ")",
+  ";",
+  ",",
+  ",TXT,\"",
+  ";TXT;\"",
+  "\t",
+  " ",
+  "\n",
+  "\n",
+  "\r",
+  "é",
+  "\nName\nType\nData\n",
+  "\nName;Type;Data\n",
+  "\n@,TXT,\"one\ntwo\"\n",
+  "\n@ TXT \"a\"\n\"b\"\n",
+]
+
+type Scrap = u8 where it < 23
+
+test "whatever is left out, each export quotes its lines, and a zone file reads back the same" (
+  picks: List<Scrap>,
+) {
+  jumble = picks.map(pick => scraps[pick]).join(each("", " "))
+  job = leaving_out_unread(pasted(["@ 60 IN A {old_ip}", `z 60 IN TXT "12\" pizza,TXT,"`, jumble]))
+  (made, lines) = (plan_for(job), job.paste.lines())
+  unread = paste.read(job.paste, domain).unread
+  left_out = unread.flat_map(
+    found => lines[found.row.first_line - 1..found.row.last_line].map(line => Text(line))
+  )
+  for index, text in exports(job) {
+    mark = if index == 0 { "> " } else { "; " }
+    quoted = text.split('\n').list().filter_map(line => line.strip_prefix(mark))
+    expect quoted[min(1, quoted.size)..].join("\n") == left_out.join("\n").replace("\r", "\n")
+  }
+
+  for (text, records) in [
+    (listing.zone_file(made), made.after()),
+    (listing.old_zone_file(made), made.before()),
+  ] {
+    reading = paste.read(text, domain)
+    expect reading.unread == []
+    expect reading.records().map(r => (r.name, r.value))
+      == listing.in_order(records).map(r => (r.name, r.value))
+  }
+
+  if unread.size > 1 {
+    expect notice(job).contains("{unread.size} rows are left out")
+  }
+}

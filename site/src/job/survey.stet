@@ -66,6 +66,14 @@ pub fn of(job: Job) -> Survey {
       }
   }
 
+  // Each row that gave no record is handed to the exports, with every line as it was pasted.
+  claim if result.outcome is :ready(made) {
+    made.move.left_out.size == result.reading.unread.size
+      and every i, unread in result.reading.unread {
+        unread.row.is_pasted_as(made.move.left_out[i], job.paste.lines())
+      }
+  }
+
   // Those records are from a reading of the whole paste.
   claim if result.outcome is :ready(_) {
     result.reading.accounts_for(job.paste) and result.records == result.reading.records()

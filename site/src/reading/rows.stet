@@ -150,6 +150,12 @@ pub spec fn Row.is_from(self, pasted: [Str]) -> Bool {
     and if @first_line == @last_line { @text == pasted[@first_line - 1] }
 }
 
+pub spec fn Row.is_pasted_as(self, lines: [Text], pasted: [Str]) -> Bool {
+  1 <= @first_line <= @last_line <= pasted.size
+    and lines.size == @last_line - @first_line + 1
+    and every i, line in lines { line == pasted[@first_line - 1 + i] }
+}
+
 // What became of a paste's lines, up to the one numbered `end`.
 pub type Gathered {
   pub readonly rows: List<Row> = [],

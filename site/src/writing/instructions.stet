@@ -185,11 +185,12 @@ fn heading(move: Move) -> Text {
 
 // The checklist as plain text, for a ticket or an email. The first `done` steps are ticked.
 pub fn as_text(plan: Plan, done: Int) -> Text {
-  // After its heading, it has each step once, in the plan's order, and nothing else.
+  // After its heading, it has the rows that were left out, each step once and in the plan's order,
+  // and nothing else.
   claim any items: List<Text> {
     items.size == plan.steps.size
       and (every index, text in items { is_item(text, plan, index, done) })
-      and result == heading(plan.move).bytes + items.flat_map(text => text.bytes)
+      and result == heading(plan.move).bytes + forms.quotation(plan.move.left_out, "> ") + items.flat_map(text => text.bytes)
   }
 
   items = List.filled_by(plan.steps.size, index => item(plan, index, done))

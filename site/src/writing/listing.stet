@@ -1,6 +1,7 @@
 // Writes records out, for a person or for a name server.
 import ../dns/names { Name }
 import ../dns/records { Record }
+import ../moving/move { Move }
 import ../moving/plan { Plan }
 import ../moving/timing
 import ./forms
@@ -55,13 +56,14 @@ spec fn heading(records: [Record], domain: Name) -> [u8] {
     + if records.any(record => record.ttl is none) { "$TTL 14400\n" } else { "" }
 }
 
-// After its heading, the file has a line for each record, and nothing else.
-spec fn is_zone_file(text: [u8], records: [Record], domain: Name) -> Bool {
+// After its heading, the file has the rows that were left out as comments, a line for each record,
+// and nothing else.
+spec fn is_zone_file(text: [u8], records: [Record], move: Move) -> Bool {
   any sorted: List<Record>, lines: List<Text> {
     is_permutation(sorted, records)
       and lines.size == sorted.size
-      and (every i, line in lines { is_line_for(line, sorted[i], domain) })
-      and text == heading(records, domain) + lines.flat_map(line => line.bytes)
+      and (every i, line in lines { is_line_for(line, sorted[i], move.domain) })
+      and text == heading(records, move.domain) + forms.quotation(move.left_out, "; ") + lines.flat_map(line => line.bytes)
   }
 }
 
@@ -84,10 +86,11 @@ pub fn joined(take text: Text, parts: [Text]) -> Text {
   text
 }
 
-fn zone_text(records: [Record], domain: Name) -> Text {
-  proved require every record in records { names.has_short_form(record.name, domain) }
-  claim is_zone_file(result, records, domain)
+fn zone_text(records: [Record], move: Move) -> Text {
+  proved require every record in records { names.has_short_form(record.name, move.domain) }
+  claim is_zone_file(result, records, move)
 
+  domain = move.domain
   var text = "$ORIGIN {domain}.\n"
   if records.any(record => record.ttl is none) { text.add("$TTL {timing.assumed_ttl}\n") }
   sorted = in_order(records)
@@ -97,16 +100,16 @@ fn zone_text(records: [Record], domain: Name) -> Text {
 }
 
 pub fn zone_file(plan: Plan) -> Text {
-  claim is_zone_file(result, plan.stages[plan.steps.size], plan.move.domain)
+  claim is_zone_file(result, plan.stages[plan.steps.size], plan.move)
 
-  zone_text(plan.after(), plan.move.domain)
+  zone_text(plan.after(), plan.move)
 }
 
 // The records as they were pasted, which is what to put back if the move has to be undone.
 pub fn old_zone_file(plan: Plan) -> Text {
-  claim is_zone_file(result, plan.stages[0], plan.move.domain)
+  claim is_zone_file(result, plan.stages[0], plan.move)
 
-  zone_text(plan.before(), plan.move.domain)
+  zone_text(plan.before(), plan.move)
 }
 
 pub spec fn is_duration(text: [u8], seconds: Int) -> Bool {
