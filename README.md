@@ -27,9 +27,7 @@ comparison. The page opens on an example, and its menu has two more.
 
 In each of these, mail can go astray while every claim below holds. The brief doesn't settle them.
 
-1. **Should the exports name the rows that were left out?** Only **As read** does. The backup and
-   the new zone file lack them, and an MX record among them isn't protected.
-2. **Should MTA-STS get a warning?** The plan may rename the mail host, and moves `mta-sts` with the
+1. **Should MTA-STS get a warning?** The plan may rename the mail host, and moves `mta-sts` with the
    website. Senders that enforce a policy with the old name would hold their mail.
 
 ## The rules, and how far they're proved
@@ -110,6 +108,9 @@ the plan adds.
   name that completes to the record's. So does the zone file, and the backup has the pasted ones.
 - Proved: the checklist's text has each step once and in order, with a line for each edit. Making a
   step's edits gives just the records that were checked after it, and a wait's title is its length.
+- Proved: the checklist, the zone file and the backup quote every line of each row that was left out,
+  near the top, and as comments in the last two. With none left out, nothing is added. That the
+  notice counts those rows, and says that the plan doesn't protect them, is only tested.
 - Checked on every plan: each step edits only the name or the TTLs that it's about.
 - Only tested: the checklist's other words, and getting all of this onto the screen, into a download
   and onto the clipboard. So is that a zone file can be pasted back, and no real name server has

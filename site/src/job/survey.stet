@@ -117,6 +117,7 @@ fn Survey.conclude(self, job: Job) -> Outcome {
   moving = @places.filter(place => place.moves).map(place => place.name)
   if moving.is_empty() { return :blocked(:nothing_chosen) }
 
+  lines = job.paste.lines()
   wanted = Move {
     domain: @domain,
     from,
@@ -124,6 +125,7 @@ fn Survey.conclude(self, job: Job) -> Outcome {
     moving,
     takes_mail: job.takes_mail(),
     has_dig_row: @reading.has_dig_row,
+    left_out: @reading.unread.map(unread => unread.row.lines_in(lines)),
   }
 
   made =

@@ -90,6 +90,12 @@ fn of_plan(plan: Plan) -> Verdict {
     said.detail += " Mail goes outside the domain, to {host}. Check that it's the mail provider."
   }
 
+  match plan.move.left_out.size {
+    0 => {}
+    1 => said.detail += " 1 row is left out, and the plan doesn't protect it."
+    count => said.detail += " {count} rows are left out, and the plan doesn't protect them."
+  }
+
   said
 }
 

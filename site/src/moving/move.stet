@@ -11,7 +11,7 @@ pub data Move {
   to: Server,
   moving: List<Name>,  // The names that are to end up at the new server.
   takes_mail: Bool,
-  has_dig_row: Bool = false,  // The paste may show only what's left of its TTLs.
+  has_dig_row: Bool = false,        // The paste may show only what's left of its TTLs.
   left_out: List<List<Text>> = [],  // The pasted lines of each row that gave no record.
 }
 

@@ -38,9 +38,10 @@ fn joined(lines: [Line]) -> Line {
   Line { text, first: lines[0].first, last: lines[lines.size - 1].last }
 }
 
-// How many lines the row that starts here has, if it has several.
+// How many lines the row that starts here has, if it has several. A zone file's comment may quote
+// such a row, but it ends with its line.
 fn row_size(lines: [Line]) -> Int? {
-  if not has_odd_quote(lines[0]) { return none }
+  if lines[0].text.starts_with("; ") or not has_odd_quote(lines[0]) { return none }
   size = 2 + try lines[1..].find_where(has_odd_quote)
   if is_text(joined(lines[..size]).text) { size } else { none }
 }

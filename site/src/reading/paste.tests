@@ -179,3 +179,7 @@ test "whatever is wrong with the rows above, an indented row has their name or i
     expect (pasted, owners) == (pasted, ["{name.lower_ascii()}.{domain}"])
   }
 }
+
+test "a CSV row that's quoted in comments stays in them" {
+  expect records_in([`; @,TXT,"one`, `; two"`, "@ IN A {old_ip}"]) == [a("@", old_ip)]
+}

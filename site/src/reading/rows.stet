@@ -156,6 +156,14 @@ pub spec fn Row.is_pasted_as(self, lines: [Text], pasted: [Str]) -> Bool {
     and every i, line in lines { line == pasted[@first_line - 1 + i] }
 }
 
+// A row's own text may have lost a comment or a line break, so these come from the paste.
+pub fn Row.lines_in(self, pasted: [Str]) -> List<Text> {
+  require 1 <= @first_line <= @last_line <= pasted.size
+  claim @is_pasted_as(result, pasted)
+
+  pasted[@first_line - 1..@last_line].map(line => Text(line))
+}
+
 // What became of a paste's lines, up to the one numbered `end`.
 pub type Gathered {
   pub readonly rows: List<Row> = [],

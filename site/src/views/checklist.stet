@@ -5,6 +5,7 @@ import ../job/advice
 import ../job/progress { Tick }
 import ../moving/plan { Plan }
 import ../writing/instructions { Edit }
+import ../writing/listing
 import ../writing/panel
 import ./saving { CopyButton, DownloadButton }
 
@@ -39,6 +40,14 @@ pub view Checklist(plan: Plan, edit ticks: List<Tick>) {
       text={instructions.as_text(plan, @done) + advice.as_text(plan)}
     />
   </div>
+  if not plan.move.left_out.is_empty() {
+    <div class="left-out">
+      <p>{listing.left_out_warning}</p>
+      for i, lines in plan.move.left_out key i {
+        <code class="record-value">{lines.join("\n")}</code>
+      }
+    </div>
+  }
   <ol class="steps">
     for index, step in plan.steps key index {
       phase = instructions.phase_of(plan, index)

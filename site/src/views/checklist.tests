@@ -1,4 +1,5 @@
 import test_tabs { BrowserTab, css, open_tab, wait }
+import ./pages { open_with }
 
 with test_tabs
 
@@ -103,4 +104,23 @@ test "the checklist downloads with its ticks" {
   expect file.name == "trattorialuna.example-checklist.txt"
   expect file.text().contains("[x] 1. Give") and file.text().contains("[ ] 2. Send")
   expect file.text().contains("Don't cancel the old hosting")
+}
+
+test "a row that's left out is in the notice, above the steps, and in each download" {
+  set_time_limit(120s)
+  tab = open_with("A @ 203.0.113.10\nMX @ 5 @\nTXT @ \"one\"\n\"two\"", "Checklist")
+  expect tab.count(css(".left-out")) == 0
+  tab.click("Leave it out: line 3")
+  expect tab.has_text(css(".banner"), "1 row is left out, and the plan doesn't protect it.")
+  expect tab.texts(css(".left-out code")).map(text => text.words().list().join(" "))
+    == [`TXT @ "one" "two"`]
+  for button in ["Download the checklist", "New records", "New zone file", "Backup of today's"] {
+    tab.click(button)
+  }
+
+  [checklist, zone, backup] = tab.downloads()[..] else panic("three files were downloaded")
+  expect checklist.text().lines()[2..4] == [`> TXT @ "one"`, `> "two"`]
+  for file in [zone, backup] {
+    expect file.text().lines()[3..5] == [`; TXT @ "one"`, `; "two"`]
+  }
 }

@@ -64,5 +64,7 @@ pub spec fn quotation(rows: [List<Text>], mark: [u8]) -> [u8] {
   if rows.size == 0 { return [] }
   mark
     + "These pasted rows were left out, and the plan doesn't protect them:\n"
-    + rows.flat_map(lines => lines).flat_map(line => mark + line.bytes.replace("\r", "\n" + mark) + "\n")
+    + rows
+      .flat_map(lines => lines)
+      .flat_map(line => mark + line.bytes.replace("\r", "\n" + mark) + "\n")
 }

@@ -190,9 +190,12 @@ pub fn as_text(plan: Plan, done: Int) -> Text {
   claim any items: List<Text> {
     items.size == plan.steps.size
       and (every index, text in items { is_item(text, plan, index, done) })
-      and result == heading(plan.move).bytes + forms.quotation(plan.move.left_out, "> ") + items.flat_map(text => text.bytes)
+      and result
+        == heading(plan.move).bytes
+          + forms.quotation(plan.move.left_out, "> ")
+          + items.flat_map(text => text.bytes)
   }
 
   items = List.filled_by(plan.steps.size, index => item(plan, index, done))
-  listing.joined(heading(plan.move), items)
+  listing.joined(heading(plan.move) + listing.quotation(plan.move.left_out, "> "), items)
 }

@@ -63,7 +63,10 @@ spec fn is_zone_file(text: [u8], records: [Record], move: Move) -> Bool {
     is_permutation(sorted, records)
       and lines.size == sorted.size
       and (every i, line in lines { is_line_for(line, sorted[i], move.domain) })
-      and text == heading(records, move.domain) + forms.quotation(move.left_out, "; ") + lines.flat_map(line => line.bytes)
+      and text
+        == heading(records, move.domain)
+          + forms.quotation(move.left_out, "; ")
+          + lines.flat_map(line => line.bytes)
   }
 }
 
@@ -86,6 +89,17 @@ pub fn joined(take text: Text, parts: [Text]) -> Text {
   text
 }
 
+pub const left_out_warning = "These pasted rows were left out, and the plan doesn't protect them:"
+
+// Every line goes behind the mark, so that none can be taken for a record or a step.
+pub fn quotation(rows: [List<Text>], mark: Str) -> Text {
+  claim result == forms.quotation(rows, mark)
+
+  if rows.is_empty() { return "" }
+  lines = rows.flat_map(row => row).map(line => "{mark}{line.replace("\r", "\n{mark}")}\n")
+  joined("{mark}{left_out_warning}\n", lines)
+}
+
 fn zone_text(records: [Record], move: Move) -> Text {
   proved require every record in records { names.has_short_form(record.name, move.domain) }
   claim is_zone_file(result, records, move)
@@ -96,7 +110,7 @@ fn zone_text(records: [Record], move: Move) -> Text {
   sorted = in_order(records)
   lines = sorted.map(record => zone_line(record, domain))
   prove text == heading(records, domain)
-  joined(text, lines)
+  joined(text + quotation(move.left_out, "; "), lines)
 }
 
 pub fn zone_file(plan: Plan) -> Text {
