@@ -1,6 +1,7 @@
 // A sender that enforces a domain's MTA-STS policy only delivers to the hosts that it lists.
 import ../dns/lookup
-import ../fixtures { at, full, new_ip, old_ip }
+import ../dns/records { Record }
+import ../fixtures { at, domain, full, new_ip, old_ip }
 import ../writing/instructions
 import ./job { Job }
 import ./jobs { in_zone, plan_for }
@@ -28,4 +29,33 @@ test "the policy's own host stays behind, unless it's ticked" {
   expect lookup.destination(plan_for(job).after(), full("mta-sts")) == at(old_ip)
   job.chosen[full("mta-sts")] = true
   expect lookup.destination(plan_for(job).after(), full("mta-sts")) == at(new_ip)
+}
+
+fn mail_hosts(records: [Record]) -> List<Text> {
+  lookup.mail_records(records, domain).filter_map(record => record.value.target())
+}
+
+test "a step mentions the policy just when there is one, and it changes a host of the domain's mail" {
+  (row, has_policy) = each(
+    (policy, true),
+    (`_MTA-STS IN TXT "anything"`, true),
+    (`_mta-sts.news IN TXT "v=STSv1; id=1"`, false),
+    (`* IN TXT "v=STSv1; id=1"`, false),
+    ("_mta-sts IN A 192.0.2.1", false),
+  )
+
+  own = each("", "@ MX 0 @", "@ MX 0 www\n@ MX 5 box", "@ MX 0 mail", "@ MX 0 mx.post.example.")
+  other = each("", "news MX 0 @", "_imaps._tcp SRV 0 1 993 @", "mail CNAME @", "* MX 0 @")
+  var job = in_zone(["www CNAME @", "box A {old_ip}", row, own, other])
+  job.chosen[full("box")] = each(false, true)
+  job.set_takes_mail(each(false, true))
+  made = plan_for(job)
+  for index in 0..made.steps.size {
+    (were, are) = (mail_hosts(made.stages[index]), mail_hosts(made.stages[index + 1]))
+    text = instructions.step_text(made, index)
+    expect text.contains("MTA-STS") == (has_policy and were.sorted() != are.sorted())
+    for host in are.filter(host => has_policy and not were.has(host)) {
+      expect text.contains("Add {host} to the MTA-STS policy first")
+    }
+  }
 }
