@@ -23,12 +23,6 @@ comparison. The page opens on an example, and its menu has two more.
     stet test           # runs the tests, of which the page's need Chromium
     stet release        # writes the site to site/dist
 
-## Open questions for the owner
-
-In each of these, mail can go astray while every claim below holds. The brief doesn't settle them.
-
-1. **Should MTA-STS get a warning?** The plan may rename the mail host, and moves `mta-sts` with the
-   website. Senders that enforce a policy with the old name would hold their mail.
 
 ## The rules, and how far they're proved
 
@@ -141,6 +135,11 @@ A row is unread if its target has a dot but no final one, no `$ORIGIN` settles i
 record has just that short name, as with `MX 10 in.eu` beside `in.eu CNAME @`. The notice says how
 to write each meaning. A wildcard or an unread row doesn't count as having the name.
 
+If the paste has a text record at `_mta-sts`, each step that changes a host in the domain's MX
+records, or adds the first one, says to add that host to the MTA-STS policy first. That's only
+tested. The policy isn't fetched, and the wait doesn't allow for how long senders keep it. A CNAME at
+`_mta-sts`, or a subdomain's policy, gets no warning.
+
 ## The wait after dig
 
 Through a cache, `dig` shows only what's left of a TTL. A row has its form if it starts with a full
@@ -210,7 +209,7 @@ A line can also be passed over wrongly. **As read** lists those that were skippe
 - The domain may be typed as the website's address, and a `www.` before it is dropped.
 - Nothing is looked up. A name in another domain is the end of a route.
 - Names such as `mail`, `imap` and `webmail` always go with the mail. Other hosts of mail stay with
-  it, and names such as `cpanel` stay behind, unless they're ticked.
+  it, and names such as `cpanel` and `mta-sts` stay behind, unless they're ticked.
 - A name that moves gives up all of its addresses, IPv6 included, and so does a route of mail that
   moves. A new server that has only a name becomes a CNAME, or an ALIAS where a CNAME isn't allowed.
 - Text is never edited, not even SPF. The page says when SPF needs a look. Text without quotes loses

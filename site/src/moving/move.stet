@@ -36,7 +36,7 @@ pub fn host_names(records: [Record]) -> List<Name> {
   found
 }
 
-const hosting_labels = ["cpanel", "whm", "webdisk", "cpcalendars", "cpcontacts"]
+const hosting_labels = ["cpanel", "whm", "webdisk", "cpcalendars", "cpcontacts", "mta-sts"]
 
 pub fn role_of(name: Name, records: [Record], domain: Str) -> Role {
   if name == domain or name == "www.{domain}" { return :website }

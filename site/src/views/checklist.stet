@@ -63,7 +63,7 @@ pub view Checklist(plan: Plan, edit ticks: List<Tick>) {
             />
             <span class="title">"{index + 1}. {instructions.title(step.task, plan.move)}"</span>
           </label>
-          <p>{instructions.reason(step.task)}</p>
+          <p>{instructions.reason(step.task, plan)}</p>
           if index == @done and progress.wait_ends(plan, @ticks, index) is some(end) {
             <p class="until">"The wait ends on {locale.date_time(end)}."</p>
           }

@@ -43,7 +43,21 @@ pub fn title(task: Task, move: Move) -> Text {
   }
 }
 
-pub table reason(task: Task) -> Str {
+pub fn reason(task: Task, plan: Plan) -> Text {
+  if task is :point_mail(owner, host) and owner == plan.move.domain and has_mta_sts(plan) {
+    return "Add {host} to the MTA-STS policy first, or senders that enforce it will hold their mail. {usual_reason(task)}"
+  }
+
+  usual_reason(task)
+}
+
+// This record tells senders to fetch a list of the hosts that the domain's mail may go to.
+fn has_mta_sts(plan: Plan) -> Bool {
+  name = "_mta-sts.{plan.move.domain}"
+  plan.before().any(record => record.name == name and record.value is :text(_))
+}
+
+table usual_reason(task: Task) -> Str {
   :pin(_)            => "It's an alias, and would be dragged along. Edit it in place, so that it's never missing."
   :add_mail_host(_)  => "Mail needs a name that doesn't depend on the website's."
   :point_mail(_, _)  => "Then mail no longer depends on the website. Edit any old record in place."
@@ -144,12 +158,12 @@ pub fn step_text(plan: Plan, index: Int) -> Text {
   claim result
     == title(task, plan.move).bytes
       + "\n       "
-      + reason(task).bytes
+      + reason(task, plan).bytes
       + "\n"
       + edits(plan, index).flat_map(change => line_for(change, plan.move.domain))
 
   step = plan.steps[index]
-  var text = "{title(step.task, plan.move)}\n       {reason(step.task)}\n"
+  var text = "{title(step.task, plan.move)}\n       {reason(step.task, plan)}\n"
   spec start = text.bytes
   changes = edits(plan, index)
   for at, change in changes {
