@@ -227,7 +227,8 @@ A line can also be passed over wrongly. **As read** lists those that were skippe
   MX row is refused if its priority would be larger than the TTL beside it, as they may be swapped.
 - An indented row of a zone file has the name of the row above, even if that one is left out. It's
   unread if that name can't be told.
-- An SRV record's numbers are taken as priority, weight and port, whatever their labels say.
+- An SRV record's numbers go by their labels or columns, and any that have neither are taken in the
+  order priority, weight, port. A row is unread if a number's label is repeated or isn't known.
 - Ticks lapse from the first step that a change to the plan alters.
 - Names with accents have to be in their `xn--` form. A proxy's on or off switch isn't carried over.
 - It's meant for a small business's domain. At 300 records, a keystroke takes about a third of a

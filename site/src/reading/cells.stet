@@ -4,6 +4,7 @@ import ../dns/names { Name, Origin }
 import ../dns/quoting
 import ../dns/records { Record, Value }
 import ./breaks
+import ./columns { Column }
 import ./joining
 import ./quotes
 import ./words { Kind }
@@ -31,7 +32,7 @@ pub table Trouble | reason: Str {
   unclear_target  | "What it points at could be an outside host, or a name in the paste."
   bad_mail        | "An MX record needs a priority and a host."
   unclear_numbers | "It's unclear which number is the priority, and which is the TTL. Paste the header row."
-  bad_service     | "An SRV record needs a name like _imaps._tcp, a priority, a weight, a port and a host."
+  bad_service     | "An SRV record needs a name like _imaps._tcp, a priority, a weight, a port and a host. Any labels have to be those words."
   incomplete      | "Its value isn't complete, as a zone file would need it."
   no_value        | "It has no value."
   bad_quotes      | "Its quotes or backslashes don't add up, so the text can't be trusted."
@@ -111,11 +112,14 @@ fn parse_host(written: Str, origin: Origin) -> Name fails Trouble {
   host
 }
 
-// Gives the numbers and the host of an MX or an SRV record. Panels put the numbers before the host,
-// after it or in columns of their own, and may label them, as in "mail (Priority: 10)".
+fn Cells.value_words(self) -> List<Text> {
+  @value.replace("(", " ").replace(")", " ").words().list().map(word => Text(word))
+}
+
+// Gives the numbers and the host of an MX record. Panels put a number before the host, after it or
+// in a column of its own, and may label it, as in "mail (Priority: 10)".
 fn Cells.numbers_and_host(self) -> (List<u16>, Text)? {
-  bare = @value.replace("(", " ").replace(")", " ")
-  parts = bare.words().list().filter(word => not word.ends_with(":"))
+  parts = @value_words().filter(word => not word.ends_with(":"))
   [host] = parts.filter(word => word.to_int() is none)[..] else return none
   var numbers = List<u16>()
   for cell in [@priority, @weight, @port] {
@@ -135,9 +139,48 @@ fn Cells.parse_mail(self, origin: Origin) -> Value fails Trouble {
   :mail(priority, parse_host(host, origin))
 }
 
+const service_columns = [Column.priority, Column.weight, Column.port]
+
+// An SRV record's priority, weight and port, and then its host. A number that has a column or a
+// label takes that place, and the others fill the rest in order.
+fn Cells.service_parts(self) -> (List<u16>, Text)? {
+  var placed = [@priority, @weight, @port].map(cell => if words.is_placeholder(cell) {
+    none
+  } else {
+    some(cell)
+  })
+
+  var loose = List<Text>(), hosts = List<Text>(), label: Column? = none
+  for word in @value_words() {
+    column = label.take() else Column.value
+    if service_columns.find(column) is some(at) {
+      if placed[at] is not none { return none }
+      placed[at] = word
+    } else if word.strip_suffix(":") is some(heading) {
+      label = columns.parse_heading(heading)
+    } else if word.to_int() is none {
+      hosts.push(word)
+    } else if column == :value {
+      loose.push(word)
+    } else {
+      return none
+    }
+  }
+
+  if label is not none or hosts.size != 1 or loose.size != placed.count(cell => cell is none) {
+    return none
+  }
+
+  var numbers = List<u16>()
+  for cell in placed {
+    numbers.push(try u16.of(try (cell else loose.remove(0)).to_int()))
+  }
+
+  (numbers, hosts[0])
+}
+
 fn Cells.parse_service(self, origin: Origin) -> Value fails Trouble {
-  (numbers, host) = @numbers_and_host() else fail Trouble.bad_service
-  [priority, weight, port] = numbers[..] else fail Trouble.bad_service
+  ([priority, weight, port], host) = @service_parts() else fail Trouble.bad_service
   if not @name.starts_with("_") { fail Trouble.bad_service }
   :service(priority, weight, port, parse_host(host, origin))
 }

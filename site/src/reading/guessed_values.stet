@@ -27,12 +27,14 @@ pub fn has_more_than(guess: Guess, value: Str) -> Bool {
   words_of(rest).size > words_of(value).size
 }
 
-// Keeps "1 Hour" together, as one word, and drops labels such as "Priority:".
-fn words_of(text: Str) -> List<Text> {
+fn is_label(word: Str) -> Bool { word.ends_with(":") and not word.ends_with("::") }
+
+// Keeps "1 Hour" together, as one word, and drops labels such as "Priority:" unless they're wanted.
+fn words_of(text: Str, keeps_labels: Bool = false) -> List<Text> {
   var found = List<Text>()
   for word in quotes.words(text.replace("DNS only", "")) {
     bare = word.trim_prefix("(").trim_suffix(")")
-    if bare.is_empty() or (bare.ends_with(":") and not bare.ends_with("::")) { continue }
+    if bare.is_empty() or (is_label(bare) and not keeps_labels) { continue }
     if found.last() is some(last) and bare.size > 2 and words.is_ttl("{last} {bare}") {
       found[found.size - 1] += " {bare}"
     } else {
@@ -43,9 +45,29 @@ fn words_of(text: Str) -> List<Text> {
   found
 }
 
+// An SRV record's numbers are told apart by their labels, so each stays with its own, and is only
+// taken for the TTL if its label says so.
+fn labeled_words(edit found: Cells, text: Str) -> List<Text> {
+  var parts = List<Text>()
+  for word in words_of(text, keeps_labels: true) {
+    label = parts.last() else ""
+    if not is_label(label) {
+      parts.push(word)
+    } else if label.lower_ascii() == "ttl:" and found.ttl.is_empty() {
+      _ = parts.pop()
+      found.ttl = word
+    } else {
+      parts[parts.size - 1] += " {word}"
+    }
+  }
+
+  parts
+}
+
 // A word is only taken for a TTL while the value has enough words without it.
 fn take_words(edit found: Cells, rest: Str) {
-  var parts = words_of(quotes.without_comment(rest))
+  text = quotes.without_comment(rest)
+  var parts = if found.kind == :srv { labeled_words(edit found, text) } else { words_of(text) }
   while parts.size > words.word_count(found.kind) and not is_whole_digest(parts, found.kind) {
     last = parts[parts.size - 1]
     if is_filler(last) {
