@@ -34,8 +34,8 @@ fn is_about_proxy(heading: Str) -> Bool { heading.lower_ascii().contains("prox")
 
 // Only the start of a heading counts, as in "TTL (seconds)" or "Value/Route traffic to".
 pub fn parse_heading(heading: Str) -> Column {
-  if is_about_proxy(heading) { return :unused }
-  column_for(heading.cut('(').0.cut('/').0.trim().lower_ascii())
+  column = column_for(heading.cut('(').0.cut('/').0.trim().lower_ascii())
+  if column is :status | :enabled and is_about_proxy(heading) { :unused } else { column }
 }
 
 pub type Divider = tabs | commas | semicolons | bars | gaps | spaces

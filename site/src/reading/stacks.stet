@@ -79,7 +79,11 @@ fn header_in(lines: [Line]) -> Shape? {
   kind_at = try headings.find(:kind)
   first_row = (try cells.find_where(cell => is_kind(cell.text))) - kind_at
   size = min(first_row, cells.find_where(is_data) else first_row)
-  if size > 0 and columns.has_essentials(headings[..size]) { Shape { size, kind_at } } else { none }
+  if size <= 0 or not columns.has_essentials(headings[..size]) { return none }
+
+  // A badge such as "Active" above a table would push its last heading into the first row.
+  is_badge = headings[0] is :status | :enabled and headings[size] is not :unused | :enabled
+  if is_badge { none } else { Shape { size, kind_at } }
 }
 
 // An empty cell leaves no line, so a row may be shorter than its header.

@@ -85,3 +85,12 @@ test "a proxy that's off doesn't count in a row whose last cell is empty or a bu
     headings.replace("Proxy", "Off").replace("Status", each("Active", "OK")) + each("", "\nEdit")
   expect outcome("Type\nName\nValue\n{headings}\nActions\nA\noff\n{old_ip}\n{cells}") == (1, [])
 }
+
+test "a heading that isn't a status is still read if it mentions a proxy" {
+  expect outcome("Type,Name,Value (proxied),Priority\nMX,@,mail,10") == (1, [])
+}
+
+test "a badge above a table that's copied a cell to a line isn't its first heading" {
+  pasted = "Active\nType\nName\nValue\nStatus\nA\n@\n{old_ip}\nDisabled\nA\nwww\n{old_ip}\nActive"
+  expect outcome(pasted) == (1, ["1 not_a_record", "6 switched_off"])
+}
