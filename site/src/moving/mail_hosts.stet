@@ -27,7 +27,7 @@ fn better_destination(host: Name, records: [Record], wanted: Move) -> Destinatio
 
 // Whether a new record here would leave every answer that the records rely on as it is. A new name
 // takes itself, and everything under it, away from a wildcard. A pasted record counts even once
-// it's been replaced, since other servers still remember it.
+// it's been replaced, since other servers still remember it. Mail for someone@mail counts too.
 fn is_free(
   name: Name,
   destination: Destination,

@@ -45,7 +45,7 @@ pub fn title(task: Task, move: Move) -> Text {
 
 pub fn reason(task: Task, plan: Plan) -> Text {
   if task is :point_mail(owner, host) and owner == plan.move.domain and has_mta_sts(plan) {
-    return "Add {host} to the MTA-STS policy first, or senders that enforce it will hold their mail. {usual_reason(task)}"
+    return "{usual_reason(task)} Add {host} to the MTA-STS policy first, or senders that enforce it will hold their mail."
   }
 
   usual_reason(task)
