@@ -23,6 +23,12 @@ comparison. The page opens on an example, and its menu has two more.
     stet test           # runs the tests, of which the page's need Chromium
     stet release        # writes the site to site/dist
 
+## Open question for the owner
+
+**Does `mail` have mailboxes when only a wildcard's address answers for it?** Its mail always has to
+reach what it did, so it's taken to. With `* A` at the old server and no MX record for `mail`, a
+move of the wildcard therefore adds `mail` at the old server, even if the domain's mail is
+elsewhere. If nobody has such an address, that step could go, and the rule would need an exception.
 
 ## The rules, and how far they're proved
 
@@ -35,8 +41,8 @@ edits of one step.
 
 **Within the pasted records, mail reaches the same addresses unless you move it.** That's mail for
 the domain, for each name with an MX record, for each alias that shares one, and for an alias called
-`mail`. Where a wildcard gives them MX records, it's also mail for `mail` and for each mail host that
-the plan adds.
+`mail`. Where a wildcard gives them MX records, it's also mail for `mail` and for each mail host
+that the plan adds.
 - Proved of the check: after each step, mail that stays reaches exactly the addresses that it did,
   and the same outside hosts, at the same priorities. Only `mail` and an added host may lose their
   priorities, by doing without MX records that all led to their own address.
@@ -44,6 +50,7 @@ the plan adds.
   each address and outside host that it did after each step.
 - Proved of the check: if you move mail, a route can only change by the new server taking the old
   one's place at the same priority. None vanishes, and by the end none leads to the old server.
+  Again `mail` and an added host may do without MX records, if those all led to the two servers.
 - Proved: a name's destination and its MX records, through aliases and wildcards, are the ones in a
   separate account of how a name server answers (dns/resolving.stet). So is whether a destination
   is the old or the new server.
@@ -51,8 +58,8 @@ the plan adds.
   and for mail's SRV records, that each ticked name ends at the new server, and that the other names
   lead where they did.
 - Proved: the plan is from the old server to the new one, and for just the names that are ticked.
-- Proved: the notice isn't green while an MX record's host leads to a name in the domain that has no
-  address. Which hosts it names is only tested.
+- Proved: the notice isn't green while an MX record's host is in the domain, and leads to a name
+  there that has no address. Which hosts it names is only tested.
 - Only tested: reading the domain and the servers that you type, completing short names, and telling
   which names are mail apps'.
 
@@ -92,7 +99,7 @@ the plan adds.
 - Proved: a value of any length, when it's quoted for a zone file, reads back byte for byte, and no
   piece is over 255 bytes.
 - Proved: a cell with line breaks only gives a text record if each break follows a piece of 255
-  bytes or falls partway through a key, as the next section says.
+  bytes or falls partway through a key, as "Text on several lines" says.
 - Only tested: finding a value's cell, and the joins that are made on the way, which are those
   inside a zone file's brackets, inside open quotes, and of a key without quotes. So is that a value
   which may be joined always is, and comes out whole.
@@ -102,10 +109,11 @@ the plan adds.
   name that completes to the record's. So does the zone file, and the backup has the pasted ones.
 - Proved: the checklist's text has each step once and in order, with a line for each edit. Making a
   step's edits gives just the records that were checked after it, and a wait's title is its length.
-- Proved: the checklist, the zone file and the backup quote every line of each row that was left out,
-  near the top, and as comments in the last two. With none left out, nothing is added. That the
+- Proved: the checklist, the zone file and the backup quote every line of each row that was left
+  out, near the top, and as comments in the last two. With none left out, nothing is added. That the
   notice counts those rows, and says that the plan doesn't protect them, is only tested.
-- Checked on every plan: each step edits only the name or the TTLs that it's about.
+- Checked on every plan: each step edits only the name or the TTLs that it's about, though one that
+  adds a mail host may add a wildcard under it.
 - Only tested: the checklist's other words, and getting all of this onto the screen, into a download
   and onto the clipboard. So is that a zone file can be pasted back, and no real name server has
   loaded one. A value such as a CAA's or an SOA's is passed on as it was read.
@@ -128,8 +136,9 @@ gain others, such as the old server's IPv6 one. Otherwise it uses `mail2`.
 
 When the domain's mail goes outside it, the notice names the first such host by priority, and asks
 you to check that it's the mail provider. That doesn't block export, or stop the notice being green,
-so read it: a mistyped domain shows up only there. When any MX record's host is in the domain, and
-leads neither to an address nor to an outside host, the notice names it and isn't green.
+so read it: a mistyped domain makes your own host look like an outside one. When any MX record's
+host is in the domain, and leads neither to an address nor to an outside host, the notice names it
+and isn't green.
 
 A row is unread if its target has a dot but no final one, no `$ORIGIN` settles it, and a pasted
 record has just that short name, as with `MX 10 in.eu` beside `in.eu CNAME @`. The notice says how
@@ -137,8 +146,8 @@ to write each meaning. A wildcard or an unread row doesn't count as having the n
 
 If the paste has a text record at `_mta-sts`, each step that changes a host in the domain's MX
 records, or adds the first one, says to add that host to the MTA-STS policy first. That's only
-tested. The policy isn't fetched, and the wait doesn't allow for how long senders keep it. A CNAME at
-`_mta-sts`, or a subdomain's policy, gets no warning.
+tested. The policy isn't fetched, and the wait doesn't allow for how long senders keep it. A CNAME
+at `_mta-sts`, or a subdomain's policy, gets no warning.
 
 ## The wait after dig
 
@@ -205,7 +214,7 @@ A line can also be passed over wrongly. **As read** lists those that were skippe
 
 - A domain with no MX record gets mail at its own address, so the plan adds an MX record, and the
   page asks whether one is missing from the paste. Other names with no MX record, such as a plain
-  `www`, are taken to have no mailboxes.
+  `www`, are taken to have no mailboxes. The exception is `mail`.
 - The domain may be typed as the website's address, and a `www.` before it is dropped.
 - Nothing is looked up. A name in another domain is the end of a route.
 - Names such as `mail`, `imap` and `webmail` always go with the mail. Other hosts of mail stay with
@@ -217,12 +226,12 @@ A line can also be passed over wrongly. **As read** lists those that were skippe
   file's comment or, where spaces divide the columns, the next cell. So is an SPF, DKIM or DMARC
   value with a row of dots in it, as a panel has shortened that.
 - A panel's target that has a dot is a full name, unless it's unread for having two meanings. After
-  `$ORIGIN`, a zone file's needs a final dot.
-  A row below it is a panel's if it's CSV, is under a header, starts with its type, or has a TTL or
-  a button after its type. Any other is the zone file's, so paste a panel's header with its rows. A
-  panel's empty name is the domain's own.
+  `$ORIGIN`, a zone file's needs a final dot. A row below it is a panel's if it's CSV, is under a
+  header, starts with its type, or has a TTL or a button after its type. Any other is the zone
+  file's, so paste a panel's header with its rows. A panel's empty name is the domain's own.
 - A missing TTL is taken as 4 hours, for the wait and in the zone file. A record that's pasted twice
-  keeps its longer TTL.
+  keeps its longer TTL. A name server may give a row with no TTL and no `$TTL` that of the row
+  above, which could be longer.
 - A TTL column counts seconds, unless its heading has another unit in brackets. With no header, an
   MX row is refused if its priority would be larger than the TTL beside it, as they may be swapped.
 - An indented row of a zone file has the name of the row above, even if that one is left out. It's
