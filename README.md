@@ -23,13 +23,6 @@ comparison. The page opens on an example, and its menu has two more.
     stet test           # runs the tests, of which the page's need Chromium
     stet release        # writes the site to site/dist
 
-## Open question for the owner
-
-**Does `mail` have mailboxes when only a wildcard's address answers for it?** Its mail always has to
-reach what it did, so it's taken to. With `* A` at the old server and no MX record for `mail`, a
-move of the wildcard therefore adds `mail` at the old server, even if the domain's mail is
-elsewhere. If nobody has such an address, that step could go, and the rule would need an exception.
-
 ## The rules, and how far they're proved
 
 Every export is written from a `Plan` (site/src/moving/plan.stet). The planner only proposes steps.
