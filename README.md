@@ -12,6 +12,7 @@ It's written in Stet, whose pages are experimental. It has only been tried in Ch
    can follow one another, with or without their headers.
 2. Name the old and new web servers, by addresses, a host name or both.
 3. Leave the mail where it is, or choose to move it too.
+4. Leave the name servers as they are, or name the new ones and paste the new panel's records.
 
 **Routes** draws where visitors and mail go today, after a careless move and after the planned one.
 Untick a name there to leave it behind. **As read** shows what was made of each row. **Checklist**
@@ -114,6 +115,43 @@ that the plan adds.
 The rest of the reading, the advice and everything that's drawn are only tested. The tests' pastes
 were written by hand in the shapes that panels use, and weren't captured from real ones. The proofs
 are about calls that return, and don't rule out a panic.
+
+## Changing the name servers
+
+The choice starts at stay, and belongs to one domain. Export is blocked unless the new name servers
+are two or more different host names, all outside the domain, and not the same set as the old
+panel's own NS records.
+
+The second paste may be empty. It's read by the same rules as the first, and is never merged with
+it. Its own unread rows, loops and conflicts block export, and a row is left out of each paste
+separately. Routes and the web servers go by the first paste.
+
+The checklist then begins with four more steps. The rest are made in the new panel, and the old
+panel is never edited.
+
+1. Turn DNSSEC off at the registrar, if it's on, 2 days before step 3.
+2. Make the new panel match the old one, by removals, then additions, then TTLs. Records match if
+   their name, type and value do: host names in any letter case, and text character for character,
+   however it's split. A missing TTL counts as 4 hours. The new panel's left-out rows are quoted
+   here, to be deleted by hand.
+3. Change the name servers. An old record that wasn't pasted, or was left out, stops working.
+4. Wait 2 days, or the longest TTL of the domain's own NS records in the old panel if that's longer.
+
+The domain's own NS and SOA records are never compared, copied or removed, and **New records** leaves
+them out. A subdomain's are like any others. The backup is the whole old panel.
+
+A text record that only the new panel has can be ticked. It then stays as it is, and is in **New
+records**. It's refused if it's SPF or DMARC, would be a second record at a `_domainkey` name, would
+share its name with a CNAME, or would hide a wildcard from a name that has no underscore.
+
+If the new panel, as pasted, would send the domain's mail to other addresses or hosts, or nowhere,
+the notice says where and isn't green.
+
+These must hold:
+- From the change of name servers until its wait ends, both panels hold the same records, apart from
+  the domain's own NS and SOA and the text that was kept.
+- After every step, whichever live panel answers, mail reaches what it did, unless you move it.
+- When the name servers stay, nothing in the second box or the field above it changes any answer.
 
 ## Mail's names
 
