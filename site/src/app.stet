@@ -51,7 +51,7 @@ view Page() {
     <Form job={edit @current} survey={@surveyed}/>
     <section class="results" aria-label="The plan">
       <Banner job={edit @current} survey={@surveyed}/>
-      if @surveyed.reading.is_empty() {
+      if @surveyed.old_panel.reading.is_empty() {
         <Welcome/>
       } else {
         <Results job={edit @current} survey={@surveyed}/>

@@ -28,10 +28,10 @@ pub data Line {
 pub data Chart { lines: List<Line>, stops: List<Stop> }
 
 fn records_in(scene: Scene, survey: Survey) -> List<Record> {
-  :ready(plan) = survey.outcome else return survey.records
+  :ready(plan) = survey.outcome else return survey.old_panel.records
   match scene {
-    :today => survey.records
-    :careless => planner.careless(survey.records, plan.move)
+    :today => survey.old_panel.records
+    :careless => planner.careless(survey.old_panel.records, plan.move)
     :planned => plan.after()
   }
 }
@@ -56,7 +56,7 @@ fn hops_from(name: Name, records: [Record], domain: Str) -> List<Text> {
 }
 
 fn name_line(name: Name, records: [Record], survey: Survey) -> Line {
-  role = move.role_of(name, survey.records, survey.domain)
+  role = move.role_of(name, survey.old_panel.records, survey.domain)
   Line {
     traffic: if role == :mail_host { :mail } else { :web },
     label: name,
@@ -77,24 +77,27 @@ fn mail_line(use: Use, route: Route, records: [Record], survey: Survey) -> Line 
   }
 
   is_lost = survey.outcome is :ready(plan)
-    and not mail.routes(survey.records, use).any(was => mail.may_become(was, route, plan.move))
+    and not mail.routes(survey.old_panel.records, use)
+      .any(was => mail.may_become(was, route, plan.move))
   Line { traffic: :mail, label, hops: all_hops, stop: stop_for(route.destination, survey), is_lost }
 }
 
 // An alias that shares its target's MX records would only repeat its target's lines.
 fn is_drawn(use: Use, survey: Survey) -> Bool {
   :mailboxes(name) = use else return true
-  name == survey.domain or survey.records.any(r => r.name == name and r.value is :mail(..))
+  name == survey.domain
+    or survey.old_panel.records.any(r => r.name == name and r.value is :mail(..))
 }
 
 fn lines_of(records: [Record], survey: Survey) -> List<Line> {
-  hosts = move.host_names(survey.records).filter(name => not mail.is_app_name(name, survey.domain))
+  hosts = move.host_names(survey.old_panel.records)
+    .filter(name => not mail.is_app_name(name, survey.domain))
   var lines = hosts.map(name => name_line(name, records, survey))
   lines.sort_by(line => (Int(line.traffic), line.place is none))
   uses = if survey.outcome is :ready(plan) {
     plan.uses()
   } else {
-    mail.uses(survey.records, survey.domain)
+    mail.uses(survey.old_panel.records, survey.domain)
   }
 
   for use in uses.filter(use => is_drawn(use, survey)) {

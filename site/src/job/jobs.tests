@@ -17,7 +17,7 @@ pub fn in_zone(rows: [Str]) -> Job {
 }
 
 pub fn leaving_out_unread(job: Job) -> Job {
-  Job { ..job, left_out: survey.of(job).unread.map(unread => unread.row.text) }
+  Job { ..job, left_out: survey.of(job).old_panel.unread.map(unread => unread.row.text) }
 }
 
 pub fn plan_for(job: Job) -> Plan {

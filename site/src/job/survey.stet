@@ -1,13 +1,13 @@
 // Takes a job through every stage, as far as it can go.
-import ../dns/aliases { Fault }
+import ../dns/aliases
 import ../dns/names { Name }
 import ../dns/records { Record }
 import ../moving/move { Move, Place }
 import ../moving/plan { Plan }
 import ../moving/planner
 import ../moving/servers { Mistake, Server }
-import ../reading/paste { Reading, Unread }
 import ./job { Job }
+import ./pasted { Pasted }
 
 pub type Obstacle =
   | no_paste
@@ -30,10 +30,7 @@ pub fn Typed.server(self) -> Server? {
 
 pub data Survey {
   domain: Name,  // It's empty until a valid one has been entered.
-  reading: Reading,
-  records: List<Record>,
-  unread: List<Unread>,  // Those that haven't been left out.
-  faults: List<Fault>,
+  old_panel: Pasted,
   from: Typed,
   to: Typed,
   places: List<Place>,
@@ -48,12 +45,12 @@ pub fn of(job: Job) -> Survey {
   // There's only a plan to export if every row has been dealt with and the aliases are sound. It
   // starts from the pasted records, and only moves mail if that was asked for.
   claim if result.outcome is :ready(made) {
-    made.stages[0] == result.records
+    made.stages[0] == result.old_panel.records
       and made.move.domain == result.domain
       and made.move.takes_mail == job.takes_mail()
-      and made.move.has_dig_row == result.reading.has_dig_row
-      and aliases.are_sound(result.records, result.domain)
-      and every unread in result.reading.unread { job.left_out.has(unread.row.text) }
+      and made.move.has_dig_row == result.old_panel.reading.has_dig_row
+      and aliases.are_sound(result.old_panel.records, result.domain)
+      and every unread in result.old_panel.reading.unread { job.left_out.has(unread.row.text) }
   }
 
   // It goes from the old server to the new one, and moves just the names that are ticked.
@@ -68,25 +65,24 @@ pub fn of(job: Job) -> Survey {
 
   // Each row that gave no record is handed to the exports, with every line as it was pasted.
   claim if result.outcome is :ready(made) {
-    made.move.left_out.size == result.reading.unread.size
-      and every i, unread in result.reading.unread {
+    made.move.left_out.size == result.old_panel.reading.unread.size
+      and every i, unread in result.old_panel.reading.unread {
         unread.row.is_pasted_as(made.move.left_out[i], job.paste.lines())
       }
   }
 
   // Those records are from a reading of the whole paste.
   claim if result.outcome is :ready(_) {
-    result.reading.accounts_for(job.paste) and result.records == result.reading.records()
+    result.old_panel.reading.accounts_for(job.paste)
+      and result.old_panel.records == result.old_panel.reading.records()
   }
 
   domain = names.parse_domain(job.domain) else ""
-  reading = if domain.is_empty() { Reading {} } else { paste.read(job.paste, domain) }
-  records = reading.records()
+  old_panel = pasted.read(job.paste, domain, job.left_out)
+  records = old_panel.records
   from = typed(job.old_server, records, domain)
   var survey = Survey {
     domain,
-    unread: reading.unread.filter(unread => not job.left_out.has(unread.row.text)),
-    faults: aliases.faults(records, domain),
     to: typed(job.new_server, records, domain),
     places: move.places(
       records,
@@ -96,8 +92,7 @@ pub fn of(job: Job) -> Survey {
       job.takes_mail(),
     ),
     outcome: :blocked(:unsafe),
-    reading,
-    records,
+    old_panel,
     from,
   }
 
@@ -108,8 +103,8 @@ pub fn of(job: Job) -> Survey {
 fn Survey.conclude(self, job: Job) -> Outcome {
   if job.paste.is_blank() { return :blocked(:no_paste) }
   if @domain.is_empty() { return :blocked(:no_domain) }
-  if not @unread.is_empty() or not @faults.is_empty() { return :blocked(:needs_mending) }
-  if @records.is_empty() { return :blocked(:no_records) }
+  if @old_panel.needs_mending() { return :blocked(:needs_mending) }
+  if @old_panel.records.is_empty() { return :blocked(:no_records) }
   from = @from.server() else return :blocked(:no_old_server)
   if @places.is_empty() { return :blocked(:nothing_there) }
   to = @to.server() else return :blocked(:no_new_server)
@@ -117,18 +112,17 @@ fn Survey.conclude(self, job: Job) -> Outcome {
   moving = @places.filter(place => place.moves).map(place => place.name)
   if moving.is_empty() { return :blocked(:nothing_chosen) }
 
-  lines = job.paste.lines()
   wanted = Move {
     domain: @domain,
     from,
     to,
     moving,
     takes_mail: job.takes_mail(),
-    has_dig_row: @reading.has_dig_row,
-    left_out: @reading.unread.map(unread => unread.row.lines_in(lines)),
+    has_dig_row: @old_panel.reading.has_dig_row,
+    left_out: @old_panel.unread_lines(job.paste),
   }
 
-  made =
-    plan.check(@records, wanted, planner.propose(@records, wanted)) else return :blocked(:unsafe)
+  made = plan.check(@old_panel.records, wanted, planner.propose(@old_panel.records, wanted))
+    else return :blocked(:unsafe)
   :ready(made)
 }

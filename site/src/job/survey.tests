@@ -17,7 +17,7 @@ test "the examples' keys are whole, though they run over two lines" {
   at = lines.find_where(line => line.contains(name)) else panic("the example has a key")
   pasted = (lines[at] + lines[at + 1]).replace("\"", "").cut_text(name).1 else panic("it was found")
   key = Record { name: "{name}.{job.domain}", value: :text(pasted.trim().cut('\t').0) }
-  expect of(job).records.any(record => Record { ..record, ttl: none } == key)
+  expect of(job).old_panel.records.any(record => Record { ..record, ttl: none } == key)
 }
 
 test "each missing or mistaken field is an obstacle" {
@@ -95,7 +95,7 @@ fn with_mail_host(target: Str) -> Job {
 }
 
 test "a target that could be a pasted short name or an outside host blocks the plan" {
-  expect of(with_mail_host("in.eu")).unread.map(unread => unread.row.first_line) == [2]
+  expect of(with_mail_host("in.eu")).old_panel.unread.map(unread => unread.row.first_line) == [2]
   expect obstacle(with_mail_host("in.eu")) == :needs_mending
 }
 

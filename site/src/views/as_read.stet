@@ -1,22 +1,21 @@
 // Every pasted row, as it was understood.
 import fields
 import extra/data_table
-import ../job/job { Job }
+import ../job/pasted { Pasted }
 import ../job/remarks
-import ../job/survey { Survey }
 import ../reading/rows
 import ../reading/skipping { Reason, Skipped }
 
 data ReadRow { lines: Text, name: Text, kind: Text, value: Text, remarks: Text }
 pub ReadRow is fields.Fields
 
-fn rows_of(survey: Survey) -> List<ReadRow> {
-  survey.reading.entries.map(entry => ReadRow {
+fn rows_of(panel: Pasted) -> List<ReadRow> {
+  panel.reading.entries.map(entry => ReadRow {
     lines: entry.row.line_range(),
     name: entry.record.name,
     kind: entry.record.value.kind(),
     value: entry.record.value.for_panel(),
-    remarks: remarks.about(entry, survey.records).join(" · "),
+    remarks: remarks.about(entry, panel.records).join(" · "),
   })
 }
 
@@ -30,19 +29,19 @@ fn skipped_texts(skipped: [Skipped]) -> List<Text> {
   })
 }
 
-pub view AsRead(edit job: Job, survey: Survey) {
+pub view AsRead(panel: Pasted, edit left_out: List<Text>) {
   live columns = [
     data_table.column("lines", "Line", sortable: false, width: 60),
     data_table.column("name", "Name", width: 250),
     data_table.column("kind", "Type", width: 76),
     data_table.column("value", "Value", sortable: false),
   ]
-  live table = data_table.table(rows_of(survey), row => row.lines, @columns, is_paged: false)
-  live left_out =
-    survey.reading.unread.map(unread => unread.row).filter(row => @job.left_out.has(row.text))
+  live table = data_table.table(rows_of(panel), row => row.lines, @columns, is_paged: false)
+  live set_aside =
+    panel.reading.unread.map(unread => unread.row).filter(row => @left_out.has(row.text))
 
   <p class="caption">
-    "{survey.records.size.with_noun("record", "records")} in all. Compare that with the panel, since the plan can only protect what was pasted."
+    "{panel.records.size.with_noun("record", "records")} in all. Compare that with the panel, since the plan can only protect what was pasted."
   </p>
   <data_table.Table table={@table} label="Pasted records, as read" class="records">
     view cell(row, field) {
@@ -56,10 +55,10 @@ pub view AsRead(edit job: Job, survey: Survey) {
       }
     }
   </data_table.Table>
-  for text in skipped_texts(survey.reading.skipped) {
+  for text in skipped_texts(panel.reading.skipped) {
     <p class="skipped">{text}</p>
   }
-  for row in @left_out key row.first_line {
+  for row in @set_aside key row.first_line {
     <div class="with-button left-out">
       <span>
         "Line {row.line_range()} is left out: " <code class="record-value">{row.text}</code>
@@ -67,7 +66,7 @@ pub view AsRead(edit job: Job, survey: Survey) {
       <button
         class="small"
         aria-label="Put it back: line {row.first_line}"
-        on.click={@job.left_out.retain(text => text != row.text)}
+        on.click={@left_out.retain(text => text != row.text)}
       >
         "Put it back"
       </button>

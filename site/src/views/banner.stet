@@ -1,6 +1,7 @@
 // The verdict, and whatever has to be mended before there's a plan.
 import icons { Drawing, Icon }
 import ../job/job { Job }
+import ../job/pasted { Pasted }
 import ../job/survey { Survey }
 import ../job/verdict { Tone }
 import ../reading/rows { Row }
@@ -32,27 +33,29 @@ pub view Banner(edit job: Job, survey: Survey) {
       <h2>{@said.headline}</h2>
       <p>{@said.detail}</p>
     </div>
-    if survey.outcome is :blocked(:needs_mending) { <Mending job={edit @job} survey={survey}/> }
+    if survey.outcome is :blocked(:needs_mending) {
+      <Mending panel={survey.old_panel} left_out={edit @job.left_out}/>
+    }
   </div>
 }
 
-view Mending(edit job: Job, survey: Survey) {
+view Mending(panel: Pasted, edit left_out: List<Text>) {
   <ul class="mending">
-    for unread in survey.unread key unread.row.first_line {
+    for unread in panel.unread key unread.row.first_line {
       <li>
         <strong>{span_text(unread.row)}</strong>
         <div><p>{unread.reason()}</p><code>{unread.row.text}</code></div>
         <button
           class="small"
           aria-label="Leave it out: line {unread.row.first_line}"
-          on.click={@job.left_out.push(unread.row.text)}
+          on.click={@left_out.push(unread.row.text)}
         >
           "Leave it out"
         </button>
       </li>
     }
-    for i, fault in survey.faults key i {
-      involved = survey.reading.entries.filter(entry => verdict.is_involved(entry.record, fault))
+    for i, fault in panel.faults key i {
+      involved = panel.reading.entries.filter(entry => verdict.is_involved(entry.record, fault))
       <li>
         <strong>{lines_text(involved.map(entry => entry.row))}</strong>
         <p>{verdict.fault_text(fault)}</p>

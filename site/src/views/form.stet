@@ -5,6 +5,7 @@ import extra/code_view { CodeField, Mark }
 import widgets/toasts
 import ../job/hints
 import ../job/job { Job }
+import ../job/pasted { Pasted }
 import ../job/survey { Survey, Typed }
 import ../job/verdict
 
@@ -18,7 +19,7 @@ pub view Form(edit job: Job, survey: Survey) {
         <ServerField label="New server" text={edit @job.new_server} typed={survey.to}/>
       </div>
       if @job.old_server.is_blank()
-          and hints.old_server(survey.records, survey.domain) is some(hint) {
+          and hints.old_server(survey.old_panel.records, survey.domain) is some(hint) {
         <button class="link hint" on.click={@job.old_server = hint}>
           "The website is at {hint} today. Use that."
         </button>
@@ -29,13 +30,13 @@ pub view Form(edit job: Job, survey: Survey) {
 }
 
 // Highlights the first line of each row that blocks the export.
-fn marks_for(survey: Survey, paste: Str) -> List<Mark> {
-  faulty = survey.reading.entries.filter(entry => {
-    survey.faults.any(fault => verdict.is_involved(entry.record, fault))
+fn marks_for(panel: Pasted, paste: Str) -> List<Mark> {
+  faulty = panel.reading.entries.filter(entry => {
+    panel.faults.any(fault => verdict.is_involved(entry.record, fault))
   })
 
   lines = paste.lines()
-  rows = survey.unread.map(unread => unread.row) + faulty.map(entry => entry.row)
+  rows = panel.unread.map(unread => unread.row) + faulty.map(entry => entry.row)
   rows.filter_map(row => {
     Mark {
       line: try Size.of(row.first_line),
@@ -92,7 +93,7 @@ view Records(edit job: Job, survey: Survey) {
       aria-label="Pasted records"
       indent="\t"
       placeholder="A panel's table, a CSV export\nor a zone file.\n\nIf there are several panels,\npaste one below another."
-      marks={marks_for(survey, @job.paste)}
+      marks={marks_for(survey.old_panel, @job.paste)}
       value={edit @job.paste}
       // A spreadsheet copies a picture along with its cells, which the drop zone mustn't take.
       on.paste={event.stop_propagation()}

@@ -30,7 +30,7 @@ test "a file is added below what's been pasted, unless it isn't text" {
 
 test "the rows that block the export are highlighted from end to end" {
   job = Example.bakery.job()
-  marks = marks_for(survey.of(job), job.paste)
+  marks = marks_for(survey.of(job).old_panel, job.paste)
   expect marks.map(mark => "{mark.line}: {mark.start}-{mark.end}")
     == ["1: 0-29", "7: 0-19", "8: 0-42", "9: 0-22", "10: 0-23"]
 }
