@@ -36,6 +36,10 @@ pub fn mx(name: Str, priority: u16, host: Str) -> Record {
   Record { name: full(name), value: :mail(priority, full(host)) }
 }
 
+pub fn ns(name: Str, host: Str) -> Record {
+  Record { name: full(name), value: :name_server(full(host)) }
+}
+
 pub fn txt(name: Str, text: Str) -> Record { Record { name: full(name), value: :text(text) } }
 
 // The 392 characters of a 2048-bit key. Only its start, which gives that length, is real.
