@@ -40,6 +40,15 @@ pub fn ns(name: Str, host: Str) -> Record {
   Record { name: full(name), value: :name_server(full(host)) }
 }
 
+pub fn other(name: Str, kind: Str, written: Str) -> Record {
+  Record { name: full(name), value: :other(kind, written) }
+}
+
+// `absence_ttl` is how long it lets "there's no such record" be cached.
+pub fn soa(host: Str, absence_ttl: Int) -> Record {
+  other("@", "SOA", "{host} admin.host.example. 1 7200 900 604800 {absence_ttl}")
+}
+
 pub fn txt(name: Str, text: Str) -> Record { Record { name: full(name), value: :text(text) } }
 
 // The 392 characters of a 2048-bit key. Only its start, which gives that length, is real.

@@ -18,6 +18,16 @@ pub type Ttl = Int where 0 <= it <= 2_147_483_647
 // `ttl` is none where the panel said "Auto", or didn't say.
 pub data Record { name: Name, value: Value, ttl: Ttl? = none }
 
+// Whether two records differ in nothing but their TTLs.
+pub fn Record.is_twin_of(self, other: Record) -> Bool {
+  @name == other.name and @value == other.value
+}
+
+// Whether it's one of the domain's own NS and SOA records, which belong to the panel that has them.
+pub fn Record.is_authority_of(self, domain: Name) -> Bool {
+  @name == domain and @value is :name_server(_) | :other("SOA", _)
+}
+
 // How long an SOA record lets "there's no such record" be cached: its own TTL or its last number,
 // whichever is less (RFC 2308).
 pub fn Record.absence_ttl(self) -> Ttl? {

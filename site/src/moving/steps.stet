@@ -32,8 +32,6 @@ pub fn Step.applied_to(self, records: [Record]) -> List<Record> {
   records.filter(record => not @removed.has(record)) + @added
 }
 
-fn are_twins(a: Record, b: Record) -> Bool { a.name == b.name and a.value == b.value }
-
 // Whether a name is already given this MX record, as by a wildcard.
 fn is_borrowed(record: Record, records: [Record]) -> Bool {
   lookup.mail_records(records, record.name).any(mx => mx.value == record.value)
@@ -69,8 +67,8 @@ pub fn Step.is_as_titled(self, before: [Record], moving: [Name]) -> Bool {
       r => r.name == owner and r.value is :mail(..) | :service(..)
     ) and @added.all(r => r.value.target() == host)
     :lower_ttls | :restore_ttls => before.all(
-      r => @removed.has(r) == @added.any(new => are_twins(new, r))
-    ) and @added.all(new => before.any(r => are_twins(new, r)))
+      r => @removed.has(r) == @added.any(new => new.is_twin_of(r))
+    ) and @added.all(new => before.any(r => new.is_twin_of(r)))
     else => changed.is_empty()
   }
 }

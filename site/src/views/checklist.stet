@@ -3,8 +3,9 @@ import widgets/dialog
 import ../dns/names { Name }
 import ../job/advice
 import ../job/progress { Tick }
+import ../moving/edits { Edit }
 import ../moving/plan { Plan }
-import ../writing/instructions { Edit }
+import ../writing/instructions
 import ../writing/listing
 import ../writing/panel
 import ./saving { CopyButton, DownloadButton }

@@ -1,6 +1,7 @@
 // The words of the checklist.
 import ../dns/names { Name }
 import ../dns/records { Record }
+import ../moving/edits { Edit, is_left }
 import ../moving/move { Move }
 import ../moving/plan { Plan }
 import ../moving/steps { Step, Task }
@@ -72,21 +73,6 @@ table usual_reason(task: Task) -> Str {
   :restore_ttls      => "Leave this for a day or two, until you're sure that you won't go back."
 }
 
-// One edit in a panel. A record whose value stays the same only has its TTL changed.
-pub type Edit = remove(Record) | add(Record) | retime(Record)
-
-// Whether a panel has a record once these edits have been made.
-spec fn is_left(record: Record, before: [Record], changes: [Edit]) -> Bool {
-  was_there = any other in before { other.name == record.name and other.value == record.value }
-  is_replaced = any change in changes {
-    change is :retime(other) and other.name == record.name and other.value == record.value
-  }
-
-  changes.has(:add(record))
-    or (changes.has(:retime(record)) and was_there)
-    or (before.has(record) and not changes.has(:remove(record)) and not is_replaced)
-}
-
 pub fn edits(plan: Plan, index: Int) -> List<Edit> {
   require 0 <= index < plan.steps.size
 
@@ -107,20 +93,6 @@ pub fn edits(plan: Plan, index: Int) -> List<Edit> {
   step = plan.steps[index]
   if step.task is :lower_ttls | :restore_ttls { return step.added.map(r => Edit.retime(r)) }
   step.removed.map(r => Edit.remove(r)) + step.added.map(r => Edit.add(r))
-}
-
-pub fn Edit.record(self) -> Record {
-  match self {
-    :remove(record) | :add(record) | :retime(record) => record
-  }
-}
-
-pub fn Edit.verb(self) -> Str {
-  match self {
-    :remove(_) => "Remove"
-    :add(_) => "Add"
-    :retime(_) => "Set TTL"
-  }
 }
 
 spec fn line_for(change: Edit, domain: Name) -> [u8] {
