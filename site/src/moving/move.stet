@@ -2,6 +2,7 @@
 import ../dns/lookup
 import ../dns/names { Name }
 import ../dns/records { Record }
+import ./handover { Handover }
 import ./mail
 import ./servers { Server }
 
@@ -13,6 +14,7 @@ pub data Move {
   takes_mail: Bool,
   has_dig_row: Bool = false,        // The paste may show only what's left of its TTLs.
   left_out: List<List<Text>> = [],  // The pasted lines of each row that gave no record.
+  handover: Handover? = none,       // It's none if the name servers stay.
 }
 
 pub type Role =

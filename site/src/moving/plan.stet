@@ -8,13 +8,15 @@ import ./delivery
 import ./harm
 import ./mail { Use }
 import ./move { Move }
+import ./overlap
 import ./steps { Step }
 import ./waiting
 
 pub type Plan {
   pub readonly move: Move,
   pub readonly steps: List<Step>,
-  // The records before the first step, and then after each one.
+  // The records before the first step, and then after each one. They're those of the panel that the
+  // registrar points at, so the first stage is the old panel, which answers until it's forgotten.
   pub readonly stages: List<List<Record>>,
 }
   claim @stages.size == @steps.size + 1
@@ -52,8 +54,11 @@ pub type Plan {
   claim waiting.allows_for_dig(@steps, @move)
   // No step leaves a loop of aliases, or one that conflicts with another record.
   claim every stage in @stages { aliases.are_sound(stage, @move.domain) }
-  // Text, name servers and the likes of CAA are always exactly those that were pasted.
-  claim every stage in @stages { same_bystanders(@stages[0], stage) }
+  // While either panel may answer, they hold the same records.
+  claim overlap.is_safe(@steps, @stages, @move)
+  // Text, name servers and the likes of CAA are always exactly those that were pasted, or those
+  // that the new panel went live with.
+  claim every i, stage in @stages { same_bystanders(@stages[first_in_panel(i, @move)], stage) }
   claim has_arrived(@stages[0], @stages[@steps.size], @move)
 
 pub fn Plan.before(self) -> read List<Record> { @stages[0] }
@@ -83,6 +88,11 @@ fn has_arrived(before: [Record], after: [Record], wanted: Move) -> Bool {
   })
 }
 
+// The first stage that's in the same panel as this one.
+fn first_in_panel(stage: Int, wanted: Move) -> Int {
+  if wanted.handover is not none and stage >= 3 { 3 } else { 0 }
+}
+
 // A bystander is a record that a move has no reason to touch.
 spec fn same_bystanders(before: [Record], after: [Record]) -> Bool {
   every record: Record {
@@ -105,6 +115,18 @@ fn keeps_bystanders(before: [Record], after: [Record]) -> Bool {
   claim if result { same_bystanders(before, after) }
 
   bystanders_in(before) == bystanders_in(after)
+}
+
+fn always_keeps_bystanders(stages: [List<Record>], wanted: Move) -> Bool {
+  claim if result {
+    every i, stage in stages { same_bystanders(stages[first_in_panel(i, wanted)], stage) }
+  }
+
+  for i, stage in stages {
+    if not keeps_bystanders(stages[first_in_panel(i, wanted)], stage) { return false }
+  }
+
+  true
 }
 
 fn are_in_domain(stages: [List<Record>], taken: [Step], domain: Name) -> Bool {
@@ -170,7 +192,8 @@ pub fn check(records: [Record], wanted: Move, proposed: [Step]) -> Plan? {
     and are_all_sound(stages, proposed, wanted.domain)
     and waiting.is_kept(proposed, stages, wanted)
     and has_arrived(before, after, wanted)
-    and stages.all(stage => keeps_bystanders(before, stage))
+    and overlap.is_kept(proposed, stages, wanted)
+    and always_keeps_bystanders(stages, wanted)
     and mail.is_always_kept(before, stages, wanted, added)
     and stages.all(stage => mail.loses_nothing(wanted.domain, before, stage, wanted))
     and stages.all(

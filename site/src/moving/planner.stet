@@ -43,6 +43,15 @@ fn Draft.switch_what_moves(edit self, wanted: Move) {
 }
 
 pub fn propose(records: [Record], wanted: Move) -> List<Step> {
+  handover = wanted.handover else return move_website(records, wanted)
+
+  // The move has to make room for the kept text, and wait as long as either panel's SOA record
+  // says.
+  handover.steps(records, wanted.domain)
+    + move_website(records + handover.extras(wanted.domain), wanted)
+}
+
+fn move_website(records: [Record], wanted: Move) -> List<Step> {
   var safeguards = Draft { records }
   safeguards.pin_what_stays(wanted)
   if not wanted.takes_mail {

@@ -1,11 +1,16 @@
 import ../dns/lookup
 import ../dns/names { Name }
 import ../dns/records { Record }
+import ./edits { Edit }
 
-// Where a wait's length comes from: a pasted TTL, a guess at a missing one, or the rule for dig.
-pub type Basis = pasted | assumed | dig
+// Where a wait's length comes from: a pasted TTL, a guess at a missing one, the rule for dig, or
+// the one for a change of name servers.
+pub type Basis = pasted | assumed | dig | name_servers
 
 pub type Task =
+  | turn_off_dnssec
+  | match_panels(List<Edit>)  // These edits are to the new panel, which isn't live yet.
+  | change_name_servers
   | pin(Name)  // An alias that has to stay is given what it led to.
   | add_mail_host(Name)
   | point_mail(owner: Name, host: Name)  // An MX or SRV record is added, or given another host.
@@ -17,7 +22,7 @@ pub type Task =
   | try_it
   | restore_ttls
 
-// One thing to do in the panel. Some steps, such as a wait, change no records.
+// One thing to do, and how it changes the live records. Some steps, such as a wait, change none.
 pub data Step { task: Task, removed: List<Record> = [], added: List<Record> = [] }
 
 pub spec fn Step.turns(self, before: [Record], after: [Record]) -> Bool {
@@ -69,6 +74,7 @@ pub fn Step.is_as_titled(self, before: [Record], moving: [Name]) -> Bool {
     :lower_ttls | :restore_ttls => before.all(
       r => @removed.has(r) == @added.any(new => new.is_twin_of(r))
     ) and @added.all(new => before.any(r => new.is_twin_of(r)))
+    :change_name_servers => changed.all(r => r.value is :text(_) | :name_server(_) | :other(..))
     else => changed.is_empty()
   }
 }

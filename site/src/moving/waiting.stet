@@ -25,12 +25,15 @@ spec fn has_spread(step: Step, before: [Record], seconds: Int) -> Bool {
 }
 
 // Between each step that comes first and each switch, there's a wait that's long enough for it.
+// What's remembered may also be from the first stage, which may be another panel's.
 pub spec fn is_long_enough(steps: [Step], stages: [List<Record>], move: Move) -> Bool {
   stages.size > steps.size and every early, step in steps {
     every late, other in steps {
       if comes_first(step, move) and other.task is :switch(_) {
         any at in early + 1..late {
-          steps[at].task is :wait(seconds, _) and has_spread(step, stages[early], seconds)
+          steps[at].task is :wait(seconds, _)
+            and has_spread(step, stages[early], seconds)
+            and has_spread(step, stages[0], seconds)
         }
       }
     }
@@ -90,6 +93,7 @@ pub fn is_kept(steps: [Step], stages: [List<Record>], move: Move) -> Bool {
     at = last_wait else return false
     :wait(seconds, _) = steps[at].task else panic("that step is a wait")
     if early > at or not is_enough(seconds, step, stages[early]) { return false }
+    if not is_enough(seconds, step, stages[0]) { return false }
   }
 
   true

@@ -2,6 +2,7 @@
 import ../dns/names { Name }
 import ../dns/records { Record }
 import ../moving/edits { Edit, is_left }
+import ../moving/handover
 import ../moving/move { Move }
 import ../moving/plan { Plan }
 import ../moving/steps { Step, Task }
@@ -11,12 +12,14 @@ import ./listing
 import ./panel
 
 pub table Phase | title: Str {
+  handover      | "Changing the name servers"
   before        | "Ahead of the move"
   day           | "Moving day"
   after         | "Settling in"
 }
 
 pub fn phase_of(plan: Plan, index: Int) -> Phase {
+  if plan.move.handover is not none and index < handover.step_count { return :handover }
   so_far = plan.steps[..index + 1]
   if so_far.any(step => step.task == :try_it) { return :after }
   if so_far.any(step => step.task == :prepare_site) { :day } else { :before }
@@ -28,6 +31,12 @@ pub fn title(task: Task, move: Move) -> Text {
   }
 
   match task {
+    :turn_off_dnssec => "Turn DNSSEC off at the registrar, if it's on"
+    :match_panels(_) => "Make the new panel match the old one"
+    :change_name_servers => {
+      change = move.handover else panic("that step comes of a change of name servers")
+      "Change the name servers at the registrar to {change.name_servers.join(", ")}"
+    }
     :pin(name) => "Give {name} a record of its own"
     :add_mail_host(name) => "Add {name} for mail"
     :point_mail(owner, host) if owner.starts_with("_") => {
@@ -59,40 +68,58 @@ fn has_mta_sts(plan: Plan) -> Bool {
 }
 
 table usual_reason(task: Task) -> Str {
-  :pin(_)            => "It's an alias, and would be dragged along. Edit it in place, so that it's never missing."
-  :add_mail_host(_)  => "Mail needs a name that doesn't depend on the website's."
-  :point_mail(_, _)  => "Then mail no longer depends on the website. Edit any old record in place."
-  :lower_ttls        => "The switch will spread in minutes, and can be undone as quickly."
-  :wait(_, :pasted)  => "Other servers may remember the old records for that long."
-  :wait(_, :assumed) => "Other servers may remember the old records. The paste doesn't say for how long, so this is a cautious guess."
-  :wait(_, :dig)     => "Other servers may remember the old records. Some rows look like the output of dig, which may show only what's left of a TTL, so the wait is at least 4 hours. The panel has the true TTLs."
-  :prepare_site      => "Preview it there, and make sure that the host expects this domain."
-  :prepare_mailboxes => "Copy the old messages over too. Mail for a missing mailbox will bounce."
-  :switch(_)         => "Any aliases that are moving with it need no change."
-  :try_it            => "Try the booking form too, and check that the browser shows no certificate warning."
-  :restore_ttls      => "Leave this for a day or two, until you're sure that you won't go back."
+  :turn_off_dnssec        => "Do this 2 days before step 3. While the old keys are remembered, many servers would reject the new panel's answers."
+  :match_panels(_)        => "It isn't live yet, so this disturbs nothing. Leave the old panel as it is. To check your work, paste the new one again."
+  :change_name_servers    => "Any old record that wasn't pasted, or was left out, will stop working."
+  :wait(_, :name_servers) => "Either panel may answer for that long, so keep the old one running, and edit neither. The steps after this one are made in the new panel."
+  :pin(_)                 => "It's an alias, and would be dragged along. Edit it in place, so that it's never missing."
+  :add_mail_host(_)       => "Mail needs a name that doesn't depend on the website's."
+  :point_mail(_, _)       => "Then mail no longer depends on the website. Edit any old record in place."
+  :lower_ttls             => "The switch will spread in minutes, and can be undone as quickly."
+  :wait(_, :pasted)       => "Other servers may remember the old records for that long."
+  :wait(_, :assumed)      => "Other servers may remember the old records. The paste doesn't say for how long, so this is a cautious guess."
+  :wait(_, :dig)          => "Other servers may remember the old records. Some rows look like the output of dig, which may show only what's left of a TTL, so the wait is at least 4 hours. The panel has the true TTLs."
+  :prepare_site           => "Preview it there, and make sure that the host expects this domain."
+  :prepare_mailboxes      => "Copy the old messages over too. Mail for a missing mailbox will bounce."
+  :switch(_)              => "Any aliases that are moving with it need no change."
+  :try_it                 => "Try the booking form too, and check that the browser shows no certificate warning."
+  :restore_ttls           => "Leave this for a day or two, until you're sure that you won't go back."
 }
 
 pub fn edits(plan: Plan, index: Int) -> List<Edit> {
   require 0 <= index < plan.steps.size
 
-  // Making them takes a panel from one of the plan's stages to the next.
-  claim every record: Record {
-    plan.stages[index + 1].has(record) == is_left(record, plan.stages[index], result)
+  // Making them takes a panel from one of the plan's stages to the next. The exceptions are the
+  // edits that were checked against the new panel before it's live, and the registrar's step.
+  spec task = plan.steps[index].task
+  claim if task is :match_panels(changes) { result == changes }
+  claim if task is :change_name_servers { result.is_empty() }
+  claim if task is not :match_panels(_) | :change_name_servers {
+    every record: Record {
+      plan.stages[index + 1].has(record) == is_left(record, plan.stages[index], result)
+    }
   }
 
   // What's to be removed is there, and is removed before anything is added.
   claim every i, change in result {
     if change is :remove(record) {
-      plan.stages[index].has(record) and every earlier in result[..i] { earlier is :remove(_) }
+      (if task is :match_panels(_) {
+        plan.move.handover is some(asked) and asked.panel.has(record)
+      } else {
+        plan.stages[index].has(record)
+      }) and every earlier in result[..i] { earlier is :remove(_) }
     }
   }
 
   claim every change in result { names.has_short_form(change.record().name, plan.move.domain) }
 
   step = plan.steps[index]
-  if step.task is :lower_ttls | :restore_ttls { return step.added.map(r => Edit.retime(r)) }
-  step.removed.map(r => Edit.remove(r)) + step.added.map(r => Edit.add(r))
+  match step.task {
+    :match_panels(changes) => changes
+    :change_name_servers => []
+    :lower_ttls | :restore_ttls => step.added.map(r => Edit.retime(r))
+    else => step.removed.map(r => Edit.remove(r)) + step.added.map(r => Edit.add(r))
+  }
 }
 
 spec fn line_for(change: Edit, domain: Name) -> [u8] {
