@@ -3,6 +3,7 @@ import addr { Addr }
 import ./dns/lookup { Destination }
 import ./dns/names { Name, Origin }
 import ./dns/records { Record }
+import ./moving/handover { Handover }
 import ./moving/move { Move }
 import ./moving/plan { Plan }
 import ./moving/planner
@@ -62,6 +63,12 @@ pub fn srv(name: Str, port: u16, host: Str) -> Record {
 pub fn move_of(moving: [Str], takes_mail: Bool = false) -> Move {
   (from, to) = (Server { addresses: [ip(old_ip)] }, Server { addresses: [ip(new_ip)] })
   Move { domain, from, to, moving: moving.map(name => full(name)), takes_mail }
+}
+
+// A move of the domain's own name, after a change to name servers whose panel has these records.
+pub fn changing(panel: [Record], kept: [Record] = [], left_out: [List<Text>] = []) -> Move {
+  name_servers: List<Name> = ["a.new.example", "b.new.example"]
+  Move { ..move_of(["@"]), handover: Handover { name_servers, panel, kept, left_out } }
 }
 
 pub fn plan_of(zone: [Record], wanted: Move) -> Plan {

@@ -1,4 +1,4 @@
-import ../fixtures { a, domain, move_of, mx, new_ip, ns, old_ip, soa, txt }
+import ../fixtures { a, changing, move_of, mx, new_ip, ns, old_ip, soa, txt }
 import ./plan
 import ./planner
 
@@ -12,11 +12,6 @@ fn old_panel() -> List<Record> {
 
 fn new_panel() -> List<Record> {
   [a("@", new_ip), txt("@", "verify=1"), ns("@", "a.new.example."), txt("@", "v=spf1 a")]
-}
-
-fn changing(panel: [Record], kept: [Record] = []) -> Move {
-  handover = Handover { name_servers: ["a.new.example", "b.new.example"], panel, kept }
-  Move { ..move_of(["@"]), handover }
 }
 
 fn wanted() -> Move { changing(new_panel(), [txt("@", "verify=1")]) }

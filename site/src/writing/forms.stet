@@ -59,12 +59,14 @@ pub spec fn short(name: Name, domain: Name) -> [u8] {
   if name == domain { "@" } else { name.bytes[..max(name.size - domain.size - 1, 0)] }
 }
 
-// Every line of each row that was left out, behind a mark. A lone CR may end a line too.
+// Every line of each row, behind a mark. A lone CR may end a line too.
+pub spec fn quoted_lines(rows: [List<Text>], mark: [u8]) -> [u8] {
+  rows.flat_map(lines => lines).flat_map(line => mark + line.bytes.replace("\r", "\n" + mark) + "\n")
+}
+
 pub spec fn quotation(rows: [List<Text>], mark: [u8]) -> [u8] {
   if rows.size == 0 { return [] }
   mark
     + "These pasted rows were left out, and the plan doesn't protect them:\n"
-    + rows
-      .flat_map(lines => lines)
-      .flat_map(line => mark + line.bytes.replace("\r", "\n" + mark) + "\n")
+    + quoted_lines(rows, mark)
 }

@@ -54,17 +54,50 @@ pub fn title(task: Task, move: Move) -> Text {
 }
 
 pub fn reason(task: Task, plan: Plan) -> Text {
-  if task is :point_mail(owner, host) and owner == plan.move.domain and has_mta_sts(plan) {
-    return "{usual_reason(task)} Add {host} to the MTA-STS policy first, or senders that enforce it will hold their mail."
+  var text = Text(usual_reason(task))
+  has_rows = not rows_to_delete(task, plan.move).is_empty()
+  if task == :match_panels([]) {
+    text = if has_rows {
+      "The panels match, apart from the rows below."
+    } else {
+      "The panels match, so there's nothing to edit."
+    }
   }
 
-  usual_reason(task)
+  if task is :point_mail(owner, host) and owner == plan.move.domain and has_mta_sts(plan) {
+    text += " Add {host} to the MTA-STS policy first, or senders that enforce it will hold their mail."
+  }
+
+  if has_rows {
+    text += " These rows were left out, so first delete them from the new panel by hand, unless one is the domain's own NS or SOA record:"
+  }
+
+  if plan.move.handover is not none and edits_live_panel(task) {
+    text += " Do this in the new panel."
+  }
+
+  text
+}
+
+fn edits_live_panel(task: Task) -> Bool {
+  task is :pin(_) | :add_mail_host(_) | :point_mail(..) | :lower_ttls | :switch(_) | :restore_ttls
+}
+
+// The lines of the rows that a step quotes, since they gave no record for it to remove.
+pub fn rows_to_delete(task: Task, move: Move) -> List<List<Text>> {
+  claim if task is :match_panels(_) and move.handover is some(change) {
+    result == change.left_out
+  } else {
+    result.is_empty()
+  }
+
+  if task is :match_panels(_) and move.handover is some(change) { change.left_out } else { [] }
 }
 
 // This record tells senders to fetch a list of the hosts that the domain's mail may go to.
 fn has_mta_sts(plan: Plan) -> Bool {
   name = "_mta-sts.{plan.move.domain}"
-  plan.before().any(record => record.name == name and record.value is :text(_))
+  plan.after().any(record => record.name == name and record.value is :text(_))
 }
 
 table usual_reason(task: Task) -> Str {
@@ -152,17 +185,20 @@ fn edit_line(change: Edit, domain: Name) -> Text {
 pub fn step_text(plan: Plan, index: Int) -> Text {
   require 0 <= index < plan.steps.size
 
-  // A step's title and reason are followed by a line for each of its edits, and nothing else.
+  // A step's title and reason are followed by any rows to delete, a line for each of its edits, and
+  // nothing else.
   spec task = plan.steps[index].task
   claim result
     == title(task, plan.move).bytes
       + "\n       "
       + reason(task, plan).bytes
       + "\n"
+      + forms.quoted_lines(rows_to_delete(task, plan.move), "       > ")
       + edits(plan, index).flat_map(change => line_for(change, plan.move.domain))
 
   step = plan.steps[index]
   var text = "{title(step.task, plan.move)}\n       {reason(step.task, plan)}\n"
+  text.add(listing.quoted_lines(rows_to_delete(step.task, plan.move), "       > "))
   spec start = text.bytes
   changes = edits(plan, index)
   for at, change in changes {

@@ -1,4 +1,4 @@
-import ../fixtures { a, move_of, mx, old_ip, plan_of }
+import ../fixtures { a, changing, move_of, mx, new_ip, ns, old_ip, plan_of, txt }
 
 test "the checklist is written out by phase, with each edit and tick" {
   zone = [Record { ..a("@", old_ip), ttl: 3600 }, Record { ..mx("@", 0, "@"), ttl: 7200 }]
@@ -24,4 +24,61 @@ test "the checklist is written out by phase, with each edit and tick" {
     "[ ] 8. Put the TTLs back",
     "Set TTL  @  A  198.51.100.7  (TTL 3600)",
   ]
+}
+
+fn timed(records: [Record]) -> List<Record> {
+  records.map(record => Record { ..record, ttl: 3600 })
+}
+
+test "a change of name servers is written out first, with the new panel's left-out rows" {
+  zone = timed([a("@", old_ip), mx("@", 0, "post.example."), ns("@", "a.old.example.")])
+  found = [a("@", new_ip), zone[1], ns("@", "a.new.example.")].map(r => Record { ..r, ttl: 60 })
+  text = as_text(plan_of(zone, changing(found, left_out: [["x A 1", "2\r3"]])), 1)
+  lines = text.lines().map(line => Text(line.trim())).filter(line => not line.is_empty())
+  expect lines.filter(line => not line.ends_with(".") and not line.ends_with(":"))[1..15] == [
+    "Changing the name servers",
+    "[x] 1. Turn DNSSEC off at the registrar, if it's on",
+    "[ ] 2. Make the new panel match the old one",
+    "> x A 1",
+    "> 2",
+    "> 3",
+    "Remove   @  A  198.51.100.7  (TTL 60)",
+    "Add      @  A  203.0.113.10  (TTL 3600)",
+    "Set TTL  @  MX  0 post.example.  (TTL 3600)",
+    "[ ] 3. Change the name servers at the registrar to a.new.example, b.new.example",
+    "[ ] 4. Wait 2 days",
+    "Ahead of the move",
+    "[ ] 5. Lower the TTLs to 5 minutes",
+    "Set TTL  @  A  203.0.113.10  (TTL 300)",
+  ]
+
+  expect text.contains("Do this 2 days before step 3.")
+  expect text.contains("first delete them from the new panel by hand")
+  expect text.contains("Any old record that wasn't pasted, or was left out, will stop working.")
+}
+
+test "each later step that has edits says that they're in the new panel, if there is one" {
+  zone = timed([a("@", old_ip), mx("@", 0, "@")])
+  made = plan_of(zone, changing([]))
+  for index in 4..made.steps.size {
+    expect step_text(made, index).contains("in the new panel") != edits(made, index).is_empty()
+  }
+
+  expect not as_text(plan_of(zone, move_of(["@"])), 0).contains("new panel")
+}
+
+test "the panels are only said to match outright if there's no edit and no left-out row" {
+  zone = timed([a("@", old_ip), mx("@", 0, "post.example.")])
+  expect step_text(plan_of(zone, changing(zone)), 1).contains("The panels match, so")
+  expect step_text(plan_of(zone, changing(zone, left_out: [["x"]])), 1)
+    .contains("The panels match, apart from the rows below.")
+  expect not step_text(plan_of(zone, changing(zone[1..])), 1).contains("panels match")
+}
+
+test "an MTA-STS record that's kept gets the warning too" {
+  policy = txt("_mta-sts", "v=STSv1; id=1")
+  is_kept = each(false, true)
+  wanted = changing([policy], [policy].filter(_ => is_kept))
+  expect as_text(plan_of([a("@", old_ip), mx("@", 0, "@")], wanted), 0).contains("MTA-STS")
+    == is_kept
 }

@@ -20,19 +20,29 @@ pub fn in_order(records: [Record]) -> List<Record> {
   })
 }
 
+// After a change of name servers, the domain's own NS and SOA records are the new host's business.
+fn shown(records: [Record], move: Move) -> List<Record> {
+  claim result == records.filter(r => move.handover is none or not r.is_authority_of(move.domain))
+  claim if move.handover is none { result == records }
+
+  if move.handover is none { return records }
+  records.filter(record => not record.is_authority_of(move.domain))
+}
+
 // A record after the move, and whether the paste lacked it.
 pub data Listed { fields: Fields, is_new: Bool }
 
 pub fn list(plan: Plan) -> List<Listed> {
   // The list has each record that the checklist ends with, once, and no other.
-  spec sorted = in_order(plan.after())
-  claim result.size == sorted.size and is_permutation(sorted, plan.stages[plan.steps.size])
+  spec last = shown(plan.stages[plan.steps.size], plan.move)
+  spec sorted = in_order(last)
+  claim result.size == sorted.size and is_permutation(sorted, last)
   claim every i, listed in result {
     listed.fields.stand_for(sorted[i], plan.move.domain)
       and listed.is_new != plan.stages[0].has(sorted[i])
   }
 
-  in_order(plan.after()).map(record => {
+  in_order(shown(plan.after(), plan.move)).map(record => {
     Listed { fields: panel.of(record, plan.move.domain), is_new: not plan.before().has(record) }
   })
 }
@@ -92,12 +102,17 @@ pub fn joined(take text: Text, parts: [Text]) -> Text {
 pub const left_out_warning = "These pasted rows were left out, and the plan doesn't protect them:"
 
 // Every line goes behind the mark, so that none can be taken for a record or a step.
+pub fn quoted_lines(rows: [List<Text>], mark: Str) -> Text {
+  claim result == forms.quoted_lines(rows, mark)
+
+  joined("", rows.flat_map(row => row).map(line => "{mark}{line.replace("\r", "\n{mark}")}\n"))
+}
+
 pub fn quotation(rows: [List<Text>], mark: Str) -> Text {
   claim result == forms.quotation(rows, mark)
 
   if rows.is_empty() { return "" }
-  lines = rows.flat_map(row => row).map(line => "{mark}{line.replace("\r", "\n{mark}")}\n")
-  joined("{mark}{left_out_warning}\n", lines)
+  "{mark}{left_out_warning}\n" + quoted_lines(rows, mark)
 }
 
 fn zone_text(records: [Record], move: Move) -> Text {
@@ -114,9 +129,9 @@ fn zone_text(records: [Record], move: Move) -> Text {
 }
 
 pub fn zone_file(plan: Plan) -> Text {
-  claim is_zone_file(result, plan.stages[plan.steps.size], plan.move)
+  claim is_zone_file(result, shown(plan.stages[plan.steps.size], plan.move), plan.move)
 
-  zone_text(plan.after(), plan.move)
+  zone_text(shown(plan.after(), plan.move), plan.move)
 }
 
 // The records as they were pasted, which is what to put back if the move has to be undone.
@@ -124,6 +139,13 @@ pub fn old_zone_file(plan: Plan) -> Text {
   claim is_zone_file(result, plan.stages[0], plan.move)
 
   zone_text(plan.before(), plan.move)
+}
+
+// The old records to compare the new zone file with, so that none that it leaves out seems removed.
+pub fn compared_zone_file(plan: Plan) -> Text {
+  claim is_zone_file(result, shown(plan.stages[0], plan.move), plan.move)
+
+  zone_text(shown(plan.before(), plan.move), plan.move)
 }
 
 pub spec fn is_duration(text: [u8], seconds: Int) -> Bool {
