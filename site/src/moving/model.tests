@@ -3,7 +3,13 @@
 import random { Rng }
 import ../dns/aliases
 import ../dns/records { Record }
-import ../fixtures { a, aname, cname, domain, full, ip, mx, new_ip, old_ip, srv, txt }
+import ../fixtures {
+  a, aname, cname, domain, full, ip, mx, new_ip, ns, old_ip, plan_of, soa, srv, txt,
+}
+import ../writing/instructions
+import ../writing/listing
+import ./handover { Handover }
+import ./keeping
 import ./move { Move }
 import ./plan { Plan }
 import ./planner
@@ -301,6 +307,126 @@ test "mail doesn't move until its mailboxes are ready" {
   for name in mailbox_names(made.before()) {
     for stage in made.stages[..ready + 1] {
       expect mail_ends(stage, name) == mail_ends(made.before(), name)
+    }
+  }
+}
+
+// What follows is a person who changes the name servers too, and makes each edit that's listed.
+
+const text_owners = [
+  "@", "www", "mail", "*", "in", "_x", "_y", "a._x", "_y.mail", "_y.shop", "*.shop", "k._domainkey",
+]
+
+fn with_authority(edit rng: Rng, zone: [Record], host: Str) -> List<Record> {
+  more = [ns("@", host), soa(host, [60, 90_000][rng.below(2)]), ns("branch", host)]
+  zone + more
+    .filter(_ => rng.below(2) == 0)
+    .map(record => Record { ..record, ttl: [none, some(200_000)][rng.below(2)] })
+}
+
+// It has some of the old panel's records, perhaps with other TTLs, and some of its own.
+fn random_panel(edit rng: Rng, zone: [Record]) -> List<Record> {
+  var drawn =
+    zone.filter(_ => rng.below(2) == 0) + random_zone(edit rng).filter(_ => rng.below(2) == 0)
+  for i in 0..4 {
+    drawn.push(txt(text_owners[rng.below(text_owners.size)], "verify={i}"))
+  }
+
+  var panel = List<Record>()
+  for record in drawn {
+    is_repeat = panel.any(other => other.name == record.name and other.value == record.value)
+    if is_repeat or not aliases.faults(panel + [record], domain).is_empty() { continue }
+    panel.push(Record { ..record, ttl: [record.ttl, none, some(14_400)][rng.below(3)] })
+  }
+
+  panel
+}
+
+fn random_change(seed: Int, takes_mail: Bool) -> (Plan, Handover) {
+  var rng = random.new(u64(seed))
+  bare = random_zone(edit rng)
+  found = random_panel(edit rng, bare)
+  zone = with_authority(edit rng, bare, "old.example.")
+  panel = with_authority(edit rng, found, "new.example.")
+  kept = keeping.choose(panel.filter(_ => rng.below(4) > 0), panel, zone, domain)
+  handover = Handover { name_servers: ["a.example", "b.example"], panel, kept }
+  wanted = Move { ..random_move(edit rng, zone, takes_mail), handover }
+  (plan_of(zone, wanted), handover)
+}
+
+// The new panel after each step.
+fn followed(made: Plan, start: [Record]) -> List<List<Record>> {
+  var panel: List<Record> = start, found = List<List<Record>>()
+  for index in 0..made.steps.size {
+    for change in instructions.edits(made, index) {
+      record = change.record()
+      at = panel.find_where(other => other.name == record.name and other.value == record.value)
+      expect (at is none) == (change is :add(_))
+      if at is some(there) { _ = panel.remove(there) }
+      if change is not :remove(_) { panel.push(record) }
+    }
+
+    found.push(panel)
+  }
+
+  found
+}
+
+fn is_own(record: Record) -> Bool {
+  record.name == domain and record.value.kind() is "NS" | "SOA"
+}
+
+fn contents(panel: [Record]) -> List<Text> {
+  panel.map(r => "{r.name} {r.ttl else 14_400} {r.value.kind()} {r.value.for_panel()}").sorted()
+}
+
+const change_count = 2000
+
+test "while either panel may answer, they differ only in their own records and the kept text" {
+  (made, change) = random_change(each(0..change_count), each(false, true))
+  panels = followed(made, change.panel)
+  expected = made.before().filter(r => not is_own(r)) + change.panel.filter(is_own) + change.kept
+  for panel in panels[1..4] { expect contents(panel) == contents(expected) }
+  for panel in panels {
+    expect change.panel.filter(is_own).all(r => panel.has(r)) and change.kept.all(r => panel.has(r))
+  }
+
+  // The later steps end where New records says, and pasting the matched panel again gives no edit.
+  last = panels[panels.size - 1].filter(record => not is_own(record))
+  expect contents(last) == contents(made.after().filter(record => not is_own(record)))
+  expect listing.list(made).size == last.size
+  again = Handover { ..change, panel: panels[1] }
+  expect again.steps(made.before(), domain)[1].task == :match_panels([])
+}
+
+test "once the new panel may answer, its mail reaches what the old one's did, unless it's moved" {
+  (made, change) = random_change(each(0..change_count), each(false, true))
+  zone = made.before()
+  for index, panel in followed(made, change.panel) {
+    if index < 2 { continue }
+    expect aliases.faults(panel, domain) == []
+    as_moved = made.move.takes_mail and index >= 4
+    for name in mailbox_names(zone) {
+      expect mail_ends(panel, name, as_moved) == mail_ends(zone, name, as_moved)
+    }
+
+    now = reached(panel, full("mail"), as_moved)
+    expect reached(zone, full("mail"), as_moved).all(end => now.has(end))
+  }
+}
+
+test "kept text changes no other answer for a name without an underscore" {
+  (made, change) = random_change(each(0..change_count), false)
+  name = full(each("www", "mail", "in", "shop", "b.shop", "x.mail", "other"))
+  (were, are) = (answers(made.before(), name), answers(made.before() + change.kept, name))
+  expect are.filter(record => not change.kept.has(record)) == were
+}
+
+test "nor is mail that stays sent astray by what's remembered from either panel" {
+  (made, _) = random_change(each(0..change_count), false)
+  for name in mailbox_names(made.before()) {
+    for now in 0..made.stages.size {
+      expect cached_mail_ends(made, name, name, 0, now) == mail_ends(made.before(), name)
     }
   }
 }
