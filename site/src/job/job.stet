@@ -1,7 +1,12 @@
 // Everything that the person has entered for one move.
 import json { Json }
 import ../dns/names
+import ../dns/records { Record }
 import ./progress { Tick }
+
+// A text record of the new panel's that has been ticked, to be kept.
+pub data KeptText { name: Text, text: Text }
+pub KeptText is Json
 
 pub data Job {
   domain: Text = "",
@@ -13,6 +18,12 @@ pub data Job {
   chosen: Map<Text, Bool> = Map(),  // The names that were ticked or unticked by hand.
   left_out: List<Text> = [],        // The text of each unread row that's been set aside.
   ticks: List<Tick> = [],
+  // The domain whose name servers are to change. The fields below only count while they do.
+  changes_name_servers_of: Text? = none,
+  name_servers: Text = "",
+  new_paste: Text = "",
+  new_left_out: List<Text> = [],
+  kept: List<KeptText> = [],
 }
 
 pub Job is Json
@@ -23,4 +34,23 @@ pub fn Job.takes_mail(self) -> Bool {
 
 pub fn Job.set_takes_mail(edit self, takes_mail: Bool) {
   @moves_mail_of = if takes_mail { names.parse_domain(@domain) } else { none }
+}
+
+pub fn Job.changes_name_servers(self) -> Bool {
+  @changes_name_servers_of is not none and @changes_name_servers_of == names.parse_domain(@domain)
+}
+
+pub fn Job.set_changes_name_servers(edit self, changes: Bool) {
+  @changes_name_servers_of = if changes { names.parse_domain(@domain) } else { none }
+}
+
+pub fn Job.ticked_texts(self) -> List<Record> {
+  @kept.map(tick => Record { name: tick.name, value: :text(tick.text) })
+}
+
+pub fn Job.set_keeps(edit self, record: Record, keeps: Bool) {
+  :text(text) = record.value else panic("only text is offered")
+  tick = KeptText { name: record.name, text }
+  @kept.retain(other => other != tick)
+  if keeps { @kept.push(tick) }
 }

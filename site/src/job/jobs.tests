@@ -16,6 +16,35 @@ pub fn in_zone(rows: [Str]) -> Job {
   pasted(["$ORIGIN {domain}.", "$TTL 3600", "@ IN A {old_ip}", rows.join("\n")])
 }
 
+pub const stale_rows = """
+  @ NS ns1.stale.example.
+  @ NS ns2.stale.example.
+  @ A 203.0.113.10
+  www CNAME @
+  @ MX 10 mx.post.example.
+  @ TXT "v=spf1 include:post.example -all"
+  """
+
+pub const fresh_rows = """
+  @ NS ns1.fresh.example.
+  @ NS ns2.fresh.example.
+  @ A 198.51.100.7
+  www A 198.51.100.7
+  @ MX 0 @
+  @ TXT "v=spf1 a mx ~all"
+  """
+
+// A change of name servers, from a panel with the first rows to one with the second.
+pub fn between(old_rows: Str, new_rows: Str) -> Job {
+  start = "$ORIGIN {domain}.\n$TTL 3600"
+  Job {
+    ..pasted([start, old_rows]),
+    changes_name_servers_of: domain,
+    name_servers: "ns1.fresh.example, ns2.fresh.example",
+    new_paste: "{start}\n{new_rows}",
+  }
+}
+
 pub fn leaving_out_unread(job: Job) -> Job {
   Job { ..job, left_out: survey.of(job).old_panel.unread.map(unread => unread.row.text) }
 }

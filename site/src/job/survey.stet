@@ -2,23 +2,28 @@
 import ../dns/aliases
 import ../dns/names { Name }
 import ../dns/records { Record }
+import ../moving/handover { Handover }
+import ../moving/keeping
 import ../moving/move { Move, Place }
+import ../moving/name_servers
 import ../moving/plan { Plan }
 import ../moving/planner
 import ../moving/servers { Mistake, Server }
+import ./change { Change }
 import ./job { Job }
 import ./pasted { Pasted }
 
 pub type Obstacle =
   | no_paste
   | no_domain
-  | needs_mending  // There are unread rows, or faults among the aliases.
+  | needs_mending  // There are unread rows, or faults among the aliases, in either paste.
   | no_records
   | no_old_server
   | no_new_server
   | same_server
   | nothing_there
   | nothing_chosen
+  | bad_name_servers(name_servers.Mistake)
   | unsafe  // The planner's steps didn't pass their checks.
 
 pub type Outcome = ready(Plan) | blocked(Obstacle)
@@ -31,6 +36,7 @@ pub fn Typed.server(self) -> Server? {
 pub data Survey {
   domain: Name,  // It's empty until a valid one has been entered.
   old_panel: Pasted,
+  change: Change?,  // It's none if the name servers stay.
   from: Typed,
   to: Typed,
   places: List<Place>,
@@ -48,7 +54,9 @@ pub fn of(job: Job) -> Survey {
     made.stages[0] == result.old_panel.records
       and made.move.domain == result.domain
       and made.move.takes_mail == job.takes_mail()
-      and made.move.has_dig_row == result.old_panel.reading.has_dig_row
+      and made.move.has_dig_row
+        == (result.old_panel.reading.has_dig_row
+          or (result.change is some(asked) and asked.new_panel.reading.has_dig_row))
       and aliases.are_sound(result.old_panel.records, result.domain)
       and every unread in result.old_panel.reading.unread { job.left_out.has(unread.row.text) }
   }
@@ -77,12 +85,36 @@ pub fn of(job: Job) -> Survey {
       and result.old_panel.records == result.old_panel.reading.records()
   }
 
+  // The name servers only change if that was asked for, and to ones that will do. The new panel is
+  // a reading of the whole second paste and nothing else, and is held to the same rules.
+  claim (result.change is not none) == job.changes_name_servers()
+  claim if result.outcome is :ready(made) {
+    (made.move.handover is not none) == job.changes_name_servers()
+  }
+
+  claim if result.outcome is :ready(made)
+      and made.move.handover is some(planned)
+      and result.change is some(asked) {
+    reading = asked.new_panel.reading
+    name_servers.are_usable(planned.name_servers, made.stages[0], result.domain)
+      and reading.accounts_for(job.new_paste)
+      and planned.panel == reading.records()
+      and aliases.are_sound(planned.panel, result.domain)
+      and keeping.may_be_kept(planned.kept, planned.panel, made.stages[0], result.domain)
+      and planned.left_out.size == reading.unread.size
+      and every i, unread in reading.unread {
+        job.new_left_out.has(unread.row.text)
+          and unread.row.is_pasted_as(planned.left_out[i], job.new_paste.lines())
+      }
+  }
+
   domain = names.parse_domain(job.domain) else ""
   old_panel = pasted.read(job.paste, domain, job.left_out)
   records = old_panel.records
   from = typed(job.old_server, records, domain)
   var survey = Survey {
     domain,
+    change: change.of(job, records, domain),
     to: typed(job.new_server, records, domain),
     places: move.places(
       records,
@@ -104,6 +136,7 @@ fn Survey.conclude(self, job: Job) -> Outcome {
   if job.paste.is_blank() { return :blocked(:no_paste) }
   if @domain.is_empty() { return :blocked(:no_domain) }
   if @old_panel.needs_mending() { return :blocked(:needs_mending) }
+  if @change is some(asked) and asked.new_panel.needs_mending() { return :blocked(:needs_mending) }
   if @old_panel.records.is_empty() { return :blocked(:no_records) }
   from = @from.server() else return :blocked(:no_old_server)
   if @places.is_empty() { return :blocked(:nothing_there) }
@@ -112,7 +145,7 @@ fn Survey.conclude(self, job: Job) -> Outcome {
   moving = @places.filter(place => place.moves).map(place => place.name)
   if moving.is_empty() { return :blocked(:nothing_chosen) }
 
-  wanted = Move {
+  var wanted = Move {
     domain: @domain,
     from,
     to,
@@ -120,6 +153,21 @@ fn Survey.conclude(self, job: Job) -> Outcome {
     takes_mail: job.takes_mail(),
     has_dig_row: @old_panel.reading.has_dig_row,
     left_out: @old_panel.unread_lines(job.paste),
+  }
+
+  if @change is some(asked) {
+    hosts = match asked.hosts {
+      :known(found) => found
+      :mistaken(mistake) => return :blocked(:bad_name_servers(mistake))
+    }
+
+    if asked.new_panel.reading.has_dig_row { wanted.has_dig_row = true }
+    wanted.handover = Handover {
+      name_servers: hosts,
+      panel: asked.new_panel.records,
+      kept: asked.kept,
+      left_out: asked.new_panel.unread_lines(job.new_paste),
+    }
   }
 
   made = plan.check(@old_panel.records, wanted, planner.propose(@old_panel.records, wanted))

@@ -32,29 +32,31 @@ pub fn of(outcome: Outcome) -> Verdict {
 }
 
 table headline(obstacle: Obstacle) -> Str {
-  :no_paste       => "Paste the domain's records to begin."
-  :no_domain      => "Which domain are these records for?"
-  :needs_mending  => "Export is blocked until these are mended."
-  :no_records     => "There are no records in the paste."
-  :no_old_server  => "Which server is the website on now?"
-  :no_new_server  => "Which server is the website moving to?"
-  :same_server    => "The old and new servers are the same."
-  :nothing_there  => "No pasted record leads to the old server."
-  :nothing_chosen => "Nothing is set to move."
-  :unsafe         => "No safe plan was found."
+  :no_paste            => "Paste the domain's records to begin."
+  :no_domain           => "Which domain are these records for?"
+  :needs_mending       => "Export is blocked until these are mended."
+  :no_records          => "There are no records in the paste."
+  :no_old_server       => "Which server is the website on now?"
+  :no_new_server       => "Which server is the website moving to?"
+  :same_server         => "The old and new servers are the same."
+  :nothing_there       => "No pasted record leads to the old server."
+  :nothing_chosen      => "Nothing is set to move."
+  :bad_name_servers(_) => "Export is blocked until the new name servers are right."
+  :unsafe              => "No safe plan was found."
 }
 
-table detail(obstacle: Obstacle) -> Str {
-  :no_paste       => "Select the whole table in the hosting panel, and copy it. Nothing leaves this browser."
-  :no_domain      => "Short names such as www and @ are completed with it."
-  :needs_mending  => "Correct the paste, and make the same correction in the panel if it's wrong there."
-  :no_records     => "Copy the rows as well as their header."
-  :no_old_server  => "The names that lead there are the ones that can move."
-  :no_new_server  => "The new host's welcome email usually gives its address."
-  :same_server    => "They share an address or a name, so some visitors wouldn't move."
-  :nothing_there  => "Check it against the routes below, which show where each name leads today."
-  :nothing_chosen => "Tick at least one name in the routes below."
-  :unsafe         => "The steps that were worked out didn't pass their own checks, so there's nothing to export."
+table detail(obstacle: Obstacle) -> Text {
+  :no_paste                  => "Select the whole table in the hosting panel, and copy it. Nothing leaves this browser."
+  :no_domain                 => "Short names such as www and @ are completed with it."
+  :needs_mending             => "Correct the paste, and make the same correction in the panel if it's wrong there."
+  :no_records                => "Copy the rows as well as their header."
+  :no_old_server             => "The names that lead there are the ones that can move."
+  :no_new_server             => "The new host's welcome email usually gives its address."
+  :same_server               => "They share an address or a name, so some visitors wouldn't move."
+  :nothing_there             => "Check it against the routes below, which show where each name leads today."
+  :nothing_chosen            => "Tick at least one name in the routes below."
+  :bad_name_servers(mistake) => mistake.reason()
+  :unsafe                    => "The steps that were worked out didn't pass their own checks, so there's nothing to export."
 }
 
 fn use_text(use: Use) -> Text {
