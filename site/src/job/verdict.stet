@@ -1,8 +1,10 @@
 // Says in a sentence or two how a job stands.
+import addr { Addr }
 import ../dns/aliases { Fault }
 import ../dns/lookup
 import ../dns/names { Name }
 import ../dns/records { Record }
+import ../moving/harm
 import ../moving/mail { Use }
 import ../moving/plan { Plan }
 import ../moving/planner
@@ -21,6 +23,13 @@ pub fn of(outcome: Outcome) -> Verdict {
     }
   }
 
+  // Nor is it if the new panel, as pasted, would send the domain's mail elsewhere, or nowhere.
+  claim if result.tone == :clear
+      and outcome is :ready(plan)
+      and plan.move.handover is some(change) {
+    sends_alike(change.panel, plan.stages[0], plan.move.domain)
+  }
+
   match outcome {
     :ready(plan) => of_plan(plan)
     :blocked(obstacle) => {
@@ -29,6 +38,19 @@ pub fn of(outcome: Outcome) -> Verdict {
       Verdict { tone, headline: headline(obstacle), detail: detail(obstacle) }
     }
   }
+}
+
+// Mail reaches the same addresses and outside hosts by either panel, and there's at least one.
+spec fn sends_alike(new: [Record], current: [Record], domain: Name) -> Bool {
+  (every address: Addr {
+    harm.reaches(new, domain, address) == harm.reaches(current, domain, address)
+  })
+    and (every host: Name {
+      harm.reaches_outside(new, domain, host, domain)
+        == harm.reaches_outside(current, domain, host, domain)
+    })
+    and ((any address: Addr { harm.reaches(new, domain, address) })
+      or any host: Name { harm.reaches_outside(new, domain, host, domain) })
 }
 
 table headline(obstacle: Obstacle) -> Str {
@@ -74,6 +96,9 @@ fn at_risk(plan: Plan) -> List<Use> {
 
 fn of_plan(plan: Plan) -> Verdict {
   claim if result.tone == :clear { missing_hosts(plan.stages[0], plan.move.domain).is_empty() }
+  claim if result.tone == :clear and plan.move.handover is some(change) {
+    sends_alike(change.panel, plan.stages[0], plan.move.domain)
+  }
 
   var said = of_mail(plan)
   missing = missing_hosts(plan.before(), plan.move.domain)
@@ -84,6 +109,18 @@ fn of_plan(plan: Plan) -> Verdict {
       Verdict { tone: :caught, headline: found, detail: hint }
     } else {
       Verdict { ..said, detail: "{said.detail} {found} {hint}" }
+    }
+  }
+
+  if plan.move.handover is some(change)
+      and new_panel_warning(change.panel, plan.before(), plan.move.domain) is some((found, hint)) {
+    said = if said.tone != :clear {
+      Verdict { ..said, detail: "{said.detail} {found} {hint}" }
+    } else if plan.move.takes_mail {
+      // That mail won't move, though it was asked to, is still worth saying.
+      Verdict { tone: :caught, headline: found, detail: "{hint} {said.headline} {said.detail}" }
+    } else {
+      Verdict { tone: :caught, headline: found, detail: hint }
     }
   }
 
@@ -98,7 +135,29 @@ fn of_plan(plan: Plan) -> Verdict {
     count => said.detail += " {count} rows are left out, and the plan doesn't protect them."
   }
 
+  match plan.move.handover?.left_out.size else 0 {
+    0 => {}
+    1 => said.detail += " 1 row of the new panel is left out, to be deleted by hand."
+    count => said.detail += " {count} rows of the new panel are left out, to be deleted by hand."
+  }
+
   said
+}
+
+// What the new panel would do with the domain's mail if it went live as it is, and what to do.
+fn new_panel_warning(new: [Record], current: [Record], domain: Name) -> (Text, Text)? {
+  claim if result is none { sends_alike(new, current, domain) }
+
+  (would, does) = (mail.reach(new, domain), mail.reach(current, domain))
+  hint = if does.is_empty() {
+    "The old one has nowhere to send it, so look for a record that wasn't pasted."
+  } else {
+    "Today it goes to {does.text()}. Step 2 puts that right, so don't change the name servers before then."
+  }
+
+  if would.is_empty() { return ("The new panel has nowhere to send mail.", hint) }
+  if would.is_within(does) and does.is_within(would) { return none }
+  ("The new panel would send mail to {would.text()}.", hint)
 }
 
 // The MX records' hosts that are in the domain, and lead neither to an address nor out of it.

@@ -1,6 +1,6 @@
-import ../fixtures { old_ip }
+import ../fixtures { new_ip, old_ip }
 import ./job { Job }
-import ./jobs { in_zone, pasted, plan_for }
+import ./jobs { between, fresh_rows, in_zone, pasted, plan_for, stale_rows }
 
 fn notice(job: Job) -> (Tone, Text) {
   said = of(:ready(plan_for(job)))
@@ -58,4 +58,46 @@ test "whatever else it says, the notice names each MX record's host that has no 
     expect text.contains("{host}.luna.example has no address in the paste") == is_dead_end
     if is_dead_end { expect tone == :caught }
   }
+}
+
+test "the notice says where the new panel would send mail, and keeps its other warnings" {
+  var job = between(stale_rows, fresh_rows)
+  job.set_takes_mail(each(false, true))
+  (tone, text) = notice(job)
+  expect tone == :caught and text.starts_with("The new panel would send mail to {new_ip}.")
+  expect text.contains("Mail goes outside the domain, to mx.post.example.")
+  expect text.contains("so it stays where it is") == job.takes_mail()
+}
+
+test "it's only green if the new panel's mail reaches just what the old one's does" {
+  current = "@ A {old_ip}\nbox A 192.0.2.8\nbox A 192.0.2.9\n@ MX 5 box\n@ MX 10 mx.post.example."
+  outside = "@ MX 10 MX.post.example."
+  (rows, expected): (Text, Str) = each(
+    (current, ""),
+    ("a A 192.0.2.9\nb A 192.0.2.8\n@ MX 20 a\n@ MX 30 b\n@ MX 40 gone\n{outside}", ""),
+    ("{current}\nnews MX 0 lists.example.", ""),
+    (outside, "would send mail to mx.post.example."),
+    ("{current}\n@ MX 0 in.example.", "to 192.0.2.8, 192.0.2.9, mx.post.example, in.example."),
+    ("@ A {new_ip}", "would send mail to {new_ip}."),
+    ("", "has nowhere to send mail."),
+    ("@ A {new_ip}\n@ MX 0 .", "has nowhere to send mail."),
+    ("@ MX 5 box", "has nowhere to send mail."),
+  )
+
+  (tone, text) = notice(between(current, rows))
+  expect (tone == :clear) == expected.is_empty() and text.contains(expected)
+  expect text.contains("The new panel") != expected.is_empty()
+}
+
+test "a warning that the old panel already had stays first, and whole" {
+  job = between("@ A {old_ip}\n{each("", "@ MX 0 @", "@ MX 0 gone")}", fresh_rows)
+  today = notice(Job { ..job, changes_name_servers_of: none })
+  expect notice(job).0 == :caught and notice(job).1.starts_with(today.1)
+  expect notice(job).1.contains("The new panel would send mail to {new_ip}.")
+}
+
+test "the new panel's left-out rows are counted apart from the old one's" {
+  job = Job { ..between(stale_rows, "{stale_rows}\nx A 9"), new_left_out: ["x A 9"] }
+  expect notice(job).1
+    .ends_with("provider. 1 row of the new panel is left out, to be deleted by hand.")
 }

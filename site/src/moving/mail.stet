@@ -167,6 +167,37 @@ pub fn routes(records: [Record], use: Use) -> List<Route> {
   }
 }
 
+// All that the domain's mail may be sent to, whatever the priorities.
+pub data Reach { addresses: List<Addr> = [], hosts: List<Name> = [] }
+
+pub fn reach(records: [Record], domain: Name) -> Reach {
+  claim every address: Addr { result.addresses.has(address) == harm.reaches(records, domain, address) }
+  claim every host: Name {
+    result.hosts.has(host) == harm.reaches_outside(records, domain, host, domain)
+  }
+
+  var found = Reach {}
+  for route in routes(records, :mailboxes(domain)) {
+    match route.destination {
+      :addresses(listed) => for address in listed {
+        if not found.addresses.has(address) { found.addresses.push(address) }
+      }
+      :host(host) if is_outside(host, domain) and not found.hosts.has(host) => found.hosts.push(host)
+      else => {}
+    }
+  }
+
+  found
+}
+
+pub fn Reach.is_empty(self) -> Bool { @addresses.is_empty() and @hosts.is_empty() }
+
+pub fn Reach.is_within(self, other: Reach) -> Bool {
+  @addresses.all(address => other.addresses.has(address)) and @hosts.all(host => other.hosts.has(host))
+}
+
+pub fn Reach.text(self) -> Text { (@addresses.map(address => "{address}") + @hosts).join(", ") }
+
 // Whether a server holds any of the domain's mailboxes.
 pub fn is_delivered_to(server: Server, records: [Record], domain: Name) -> Bool {
   uses(records, domain).any(use => {
