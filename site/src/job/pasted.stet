@@ -30,3 +30,10 @@ pub fn Pasted.unread_lines(self, text: Str) -> List<List<Text>> {
   lines = text.lines()
   @reading.unread.map(unread => unread.row.lines_in(lines))
 }
+
+// Which paste some lines are in. It goes without saying while there's only one.
+pub table Side | suffix: Str {
+  only | ""
+  old_panel | " of the old panel"
+  new_panel | " of the new panel"
+}

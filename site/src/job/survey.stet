@@ -11,7 +11,7 @@ import ../moving/planner
 import ../moving/servers { Mistake, Server }
 import ./change { Change }
 import ./job { Job }
-import ./pasted { Pasted }
+import ./pasted { Pasted, Side }
 
 pub type Obstacle =
   | no_paste
@@ -42,6 +42,8 @@ pub data Survey {
   places: List<Place>,
   outcome: Outcome,
 }
+
+pub fn Survey.first_side(self) -> Side { if @change is none { :only } else { :old_panel } }
 
 fn typed(text: Str, records: [Record], domain: Str) -> Typed {
   :known(servers.parse(text, records, domain) catch mistake { return :mistaken(mistake) })

@@ -1,8 +1,10 @@
 // Every pasted row, as it was understood.
 import fields
 import extra/data_table
-import ../job/pasted { Pasted }
+import ../job/job { Job }
+import ../job/pasted { Pasted, Side }
 import ../job/remarks
+import ../job/survey { Survey }
 import ../reading/rows
 import ../reading/skipping { Reason, Skipped }
 
@@ -29,7 +31,16 @@ fn skipped_texts(skipped: [Skipped]) -> List<Text> {
   })
 }
 
-pub view AsRead(panel: Pasted, edit left_out: List<Text>) {
+pub view AsRead(edit job: Job, survey: Survey) {
+  if survey.change is not none { <h3>"The old panel"</h3> }
+  <Rows panel={survey.old_panel} side={survey.first_side()} left_out={edit @job.left_out}/>
+  if survey.change is some(change) {
+    <h3>"The new panel"</h3>
+    <Rows panel={change.new_panel} side={:new_panel} left_out={edit @job.new_left_out}/>
+  }
+}
+
+view Rows(panel: Pasted, side: Side, edit left_out: List<Text>) {
   live columns = [
     data_table.column("lines", "Line", sortable: false, width: 60),
     data_table.column("name", "Name", width: 250),
@@ -41,9 +52,10 @@ pub view AsRead(panel: Pasted, edit left_out: List<Text>) {
     panel.reading.unread.map(unread => unread.row).filter(row => @left_out.has(row.text))
 
   <p class="caption">
-    "{panel.records.size.with_noun("record", "records")} in all. Compare that with the panel, since the plan can only protect what was pasted."
+    "{panel.records.size.with_noun("record", "records")} in all. Compare that with the panel, since the plan can only "
+    if side == :new_panel { "remove what was pasted." } else { "protect what was pasted." }
   </p>
-  <data_table.Table table={@table} label="Pasted records, as read" class="records">
+  <data_table.Table table={@table} label="Pasted records{side.suffix}, as read" class="records">
     view cell(row, field) {
       if field == "value" {
         <div>
@@ -65,7 +77,7 @@ pub view AsRead(panel: Pasted, edit left_out: List<Text>) {
       </span>
       <button
         class="small"
-        aria-label="Put it back: line {row.first_line}"
+        aria-label="Put it back: line {row.first_line}{side.suffix}"
         on.click={@left_out.retain(text => text != row.text)}
       >
         "Put it back"

@@ -1,7 +1,7 @@
 // The verdict, and whatever has to be mended before there's a plan.
 import icons { Drawing, Icon }
 import ../job/job { Job }
-import ../job/pasted { Pasted }
+import ../job/pasted { Pasted, Side }
 import ../job/survey { Survey }
 import ../job/verdict { Tone }
 import ../reading/rows { Row }
@@ -34,32 +34,35 @@ pub view Banner(edit job: Job, survey: Survey) {
       <p>{@said.detail}</p>
     </div>
     if survey.outcome is :blocked(:needs_mending) {
-      <Mending panel={survey.old_panel} left_out={edit @job.left_out}/>
+      <ul class="mending">
+        <Mending panel={survey.old_panel} side={survey.first_side()} left_out={edit @job.left_out}/>
+        if survey.change is some(change) {
+          <Mending panel={change.new_panel} side={:new_panel} left_out={edit @job.new_left_out}/>
+        }
+      </ul>
     }
   </div>
 }
 
-view Mending(panel: Pasted, edit left_out: List<Text>) {
-  <ul class="mending">
-    for unread in panel.unread key unread.row.first_line {
-      <li>
-        <strong>{span_text(unread.row)}</strong>
-        <div><p>{unread.reason()}</p><code>{unread.row.text}</code></div>
-        <button
-          class="small"
-          aria-label="Leave it out: line {unread.row.first_line}"
-          on.click={@left_out.push(unread.row.text)}
-        >
-          "Leave it out"
-        </button>
-      </li>
-    }
-    for i, fault in panel.faults key i {
-      involved = panel.reading.entries.filter(entry => verdict.is_involved(entry.record, fault))
-      <li>
-        <strong>{lines_text(involved.map(entry => entry.row))}</strong>
-        <p>{verdict.fault_text(fault)}</p>
-      </li>
-    }
-  </ul>
+view Mending(panel: Pasted, side: Side, edit left_out: List<Text>) {
+  for unread in panel.unread key unread.row.first_line {
+    <li>
+      <strong>{span_text(unread.row)}{side.suffix}</strong>
+      <div><p>{unread.reason()}</p><code>{unread.row.text}</code></div>
+      <button
+        class="small"
+        aria-label="Leave it out: line {unread.row.first_line}{side.suffix}"
+        on.click={@left_out.push(unread.row.text)}
+      >
+        "Leave it out"
+      </button>
+    </li>
+  }
+  for i, fault in panel.faults key i {
+    involved = panel.reading.entries.filter(entry => verdict.is_involved(entry.record, fault))
+    <li>
+      <strong>{lines_text(involved.map(entry => entry.row))}{side.suffix}</strong>
+      <p>{verdict.fault_text(fault)}</p>
+    </li>
+  }
 }

@@ -2,6 +2,7 @@ progress { width: 8rem }
 .tally { flex: 1 1 12rem; margin: 0; color: var(--muted-foreground) }
 
 .left-out { display: grid; gap: 0.3rem; padding-inline-start: 0.8rem; border-inline-start: 3px solid var(--caution) }
+.by-hand { padding-inline-start: 0.8rem; border-inline-start: 3px solid var(--caution) }
 .left-out p { max-width: none; margin: 0; color: var(--caution); font-weight: 600 }
 
 .steps { display: grid; gap: 0.25rem; margin: 0; padding: 0; list-style: none }

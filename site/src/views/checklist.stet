@@ -65,6 +65,9 @@ pub view Checklist(plan: Plan, edit ticks: List<Tick>) {
             <span class="title">"{index + 1}. {instructions.title(step.task, plan.move)}"</span>
           </label>
           <p>{instructions.reason(step.task, plan)}</p>
+          for i, lines in instructions.rows_to_delete(step.task, plan.move) key i {
+            <code class="record-value by-hand">{lines.join("\n")}</code>
+          }
           if index == @done and progress.wait_ends(plan, @ticks, index) is some(end) {
             <p class="until">"The wait ends on {locale.date_time(end)}."</p>
           }

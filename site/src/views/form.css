@@ -27,6 +27,8 @@
 
 h2 { display: flex; align-items: center; gap: 0.55rem; font-size: 1.1rem }
 
+h3 { font: 600 1rem var(--font-sans) }
+
 .numeral {
   display: grid;
   place-items: center;

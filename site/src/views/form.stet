@@ -1,8 +1,9 @@
-// The three things that the person tells the page.
+// The four things that the person tells the page.
 import icons { Icon }
 import uploads
 import extra/code_view { CodeField, Mark }
 import widgets/toasts
+import ../job/change { Change }
 import ../job/hints
 import ../job/job { Job }
 import ../job/pasted { Pasted }
@@ -26,6 +27,8 @@ pub view Form(edit job: Job, survey: Survey) {
       }
     </div>
     <MailChoice job={edit @job} is_disabled={survey.domain.is_empty()}/>
+    <NameServerChoice job={edit @job} is_disabled={survey.domain.is_empty()}/>
+    if survey.change is some(change) { <NewPanel job={edit @job} change={change}/> }
   </section>
 }
 
@@ -46,9 +49,8 @@ fn marks_for(panel: Pasted, paste: Str) -> List<Mark> {
   })
 }
 
-view Records(edit job: Job, survey: Survey) {
-  live is_mistyped = survey.domain.is_empty() and not @job.domain.is_blank()
-
+// A part of the form that adds the files which it's given to a paste.
+view PastePart(edit paste: Text, file_label: Str, heading: view(), children: view()) {
   action add_file(file: File) {
     queue if running
 
@@ -57,16 +59,36 @@ view Records(edit job: Job, survey: Survey) {
       return
     }
 
-    @job.paste = if @job.paste.is_blank() { text } else { "{@job.paste}\n\n{text}" }
+    @paste = if @paste.is_blank() { text } else { "{@paste}\n\n{text}" }
   }
 
   <uploads.DropZone class="part" on.files={for file in value { add_file(file) }}>
     <div class="row">
-      <h2><span class="numeral">"1"</span>"Paste the records"</h2>
+      heading()
       <uploads.FileButton class="ghost small end" on.files={for file in value { add_file(file) }}>
-        <Icon name={icons.file_plus}/>"Add a file"
+        <Icon name={icons.file_plus}/>{file_label}
       </uploads.FileButton>
     </div>
+    children()
+  </uploads.DropZone>
+}
+
+view PasteField(edit paste: Text, panel: Pasted, ...CodeField) {
+  <CodeField
+    indent="\t"
+    marks={marks_for(panel, @paste)}
+    value={edit @paste}
+    // A spreadsheet copies a picture along with its cells, which the drop zone mustn't take.
+    on.paste={event.stop_propagation()}
+    ...
+  />
+}
+
+view Records(edit job: Job, survey: Survey) {
+  live is_mistyped = survey.domain.is_empty() and not @job.domain.is_blank()
+
+  <PastePart paste={edit @job.paste} file_label="Add a file">
+    view heading() { <h2><span class="numeral">"1"</span>"Paste the records"</h2> }
     <label>
       "Domain"
       <input
@@ -88,17 +110,14 @@ view Records(edit job: Job, survey: Survey) {
         "These look like {hint}'s. Use that."
       </button>
     }
-    <CodeField
+    <PasteField
       id="paste"
       aria-label="Pasted records"
-      indent="\t"
       placeholder="A panel's table, a CSV export\nor a zone file.\n\nIf there are several panels,\npaste one below another."
-      marks={marks_for(survey.old_panel, @job.paste)}
-      value={edit @job.paste}
-      // A spreadsheet copies a picture along with its cells, which the drop zone mustn't take.
-      on.paste={event.stop_propagation()}
+      panel={survey.old_panel}
+      paste={edit @job.paste}
     />
-  </uploads.DropZone>
+  </PastePart>
 }
 
 view ServerField(label: Str, edit text: Text, typed: Typed) {
@@ -137,4 +156,55 @@ view MailChoice(edit job: Job, is_disabled: Bool) {
       }
     </div>
   </div>
+}
+
+view NameServerChoice(edit job: Job, is_disabled: Bool) {
+  <div class="part" role="radiogroup" aria-labelledby="name-servers-heading">
+    <h2 id="name-servers-heading"><span class="numeral">"4"</span>"And the name servers?"</h2>
+    <div class="pair">
+      for (label, changes) in [("They stay", false), ("They change", true)] key changes {
+        <label class="choice">
+          <input
+            type="radio"
+            name="name-servers"
+            disabled={is_disabled}
+            checked={@job.changes_name_servers() == changes}
+            on.change={@job.set_changes_name_servers(changes)}
+          />
+          {label}
+        </label>
+      }
+    </div>
+  </div>
+}
+
+view NewPanel(edit job: Job, change: Change) {
+  live mistake = if change.hosts is :mistaken(found) and found != :blank {
+    some(found)
+  } else {
+    none
+  }
+
+  <label>
+    "New name servers"
+    <input
+      aria-label="New name servers"
+      placeholder="ns1.host.com, ns2.host.com"
+      autocapitalize="off"
+      spellcheck="false"
+      aria-invalid={@mistake is not none}
+      value={edit @job.name_servers}
+    />
+    if @mistake is some(mistake) { <small class="danger">{mistake.reason()}</small> }
+  </label>
+  <PastePart paste={edit @job.new_paste} file_label="Add its file">
+    view heading() { <h3>"The new panel's records"</h3> }
+    <PasteField
+      id="new-paste"
+      aria-label="The new panel's records"
+      placeholder="Whatever the new host filled in.\n\nIf it has no records,\nleave this empty."
+      panel={change.new_panel}
+      paste={edit @job.new_paste}
+    />
+  </PastePart>
 }

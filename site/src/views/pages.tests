@@ -1,5 +1,6 @@
 // Steps that the page tests share.
 import test_tabs { BrowserTab, open_tab }
+import ../job/job { Job }
 
 pub fn paste_records(tab: BrowserTab, text: Str) {
   tab.type("Pasted records", "")
@@ -12,5 +13,14 @@ pub fn open_with(paste: Str, results: Str) -> BrowserTab {
   tab.type("Domain", "luna.example")
   paste_records(tab, paste)
   tab.click(results)
+  tab
+}
+
+// Enters a job's change of name servers by hand, and opens one of the results' tabs.
+pub fn open_change(job: Job, results: Str) -> BrowserTab {
+  tab = open_with(job.paste, results)
+  tab.click("They change")
+  tab.type("New name servers", job.name_servers)
+  tab.paste("The new panel's records", job.new_paste)
   tab
 }

@@ -48,13 +48,16 @@ pub view Replacement(plan: Plan) {
   </div>
   <p class="caption">
     "This is where the checklist ends. Entering it all at once would skip the wait that protects mail."
+    if plan.move.handover is not none {
+      " The domain's own NS and SOA records aren't shown. Leave the new panel's as they are."
+    }
   </p>
   match @layout {
     :list => <RecordList plan={plan}/>
     :zone_file => <code_view.Code title={@file_name} text={@zone} wrap={true}/>
     :changes => <diff_view.Diff
       path={@file_name}
-      before={@old_zone}
+      before={listing.compared_zone_file(plan)}
       after={@zone}
       layout={:inline}
     />

@@ -31,7 +31,7 @@ pub view Results(edit job: Job, survey: Survey) {
     <tabs.Panel id="results" class="panel">
       match (@selected, survey.outcome) {
         (:routes, _) => <Routes job={edit @job} survey={survey}/>
-        (:as_read, _) => <AsRead panel={survey.old_panel} left_out={edit @job.left_out}/>
+        (:as_read, _) => <AsRead job={edit @job} survey={survey}/>
         (:checklist, :ready(plan)) => <Checklist plan={plan} ticks={edit @job.ticks}/>
         (:replacement, :ready(plan)) => <Replacement plan={plan}/>
         else => <Locked/>
