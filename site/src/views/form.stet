@@ -9,6 +9,7 @@ import ../job/job { Job }
 import ../job/pasted { Pasted }
 import ../job/survey { Survey, Typed }
 import ../job/verdict
+import ./offers { Offers }
 
 pub view Form(edit job: Job, survey: Survey) {
   <section class="form" aria-label="The move">
@@ -28,7 +29,12 @@ pub view Form(edit job: Job, survey: Survey) {
     </div>
     <MailChoice job={edit @job} is_disabled={survey.domain.is_empty()}/>
     <NameServerChoice job={edit @job} is_disabled={survey.domain.is_empty()}/>
-    if survey.change is some(change) { <NewPanel job={edit @job} change={change}/> }
+    if survey.change is some(change) {
+      <NewPanel job={edit @job} change={change}/>
+      if not change.offers.is_empty() {
+        <Offers job={edit @job} offers={change.offers} domain={survey.domain}/>
+      }
+    }
   </section>
 }
 

@@ -1,7 +1,7 @@
 // A change of name servers, as the page shows it.
-import test_tabs { BrowserTab, css, wait }
+import test_tabs { BrowserTab, css, open_blank_tab, wait }
 import ../job/jobs { between, fresh_rows, stale_rows }
-import ./pages { open_change, open_with, paste_records }
+import ./pages { open_change, open_with }
 
 with test_tabs
 
@@ -125,4 +125,71 @@ test "a file that's dropped on the second box is only added there" {
   tab.drop_files("The new panel's records", ["new.csv"])
   expect tab.value("The new panel's records") == "MX,@,0 mail"
   expect tab.value("Pasted records") == "A @ 203.0.113.10"
+}
+
+const code = "Keep @ fresh-verify=abc"
+
+fn open_with_keys() -> BrowserTab {
+  open_change(
+    between(
+      "{stale_rows}\ndefault._domainkey TXT \"{"Ab+/".repeat(100)}\"",
+      "{fresh_rows}\ndefault._domainkey TXT \"{"aB+/".repeat(100)}\"\n@ TXT \"fresh-verify=abc\"",
+    ),
+    "Checklist",
+  )
+}
+
+test "a tick keeps a verification code, and what can't be kept says why" {
+  set_time_limit(120s)
+  tab = open_with_keys()
+  expect tab.texts(css(".offer:has(:disabled) :is(strong, small)")) == [
+    "@",
+    "Can't be kept. It's an SPF record, and would change who may send the domain's mail.",
+    "default._domainkey",
+    "Can't be kept. It would be a second record at a _domainkey name, so signed mail could fail.",
+  ]
+
+  expect tab.texts(step(2, ".addition .value")).has("Ab+/".repeat(100))
+  for is_kept in [true, false] {
+    tab.click(code)
+    tab.click("Checklist")
+    expect tab.texts(css(".removal .value")).has("fresh-verify=abc") != is_kept
+    expect new_records(tab).has("@ TXT fresh-verify=abc") == is_kept
+  }
+}
+
+test "a change outlasts a reload and a spell at stay, but not another domain" {
+  set_time_limit(120s)
+  tab = open_with_keys()
+  tab.click(code)
+  fields = ["New name servers", "The new panel's records", "Pasted records"]
+  entered = fields.map(field => tab.value(field))
+  tab.reload()
+  expect tab.is_checked("They change") and tab.is_checked(code)
+  expect fields.map(field => tab.value(field)) == entered
+
+  tab.type("The new panel's records", "{entered[1]}\nshop A 999.1.1.1")
+  expect tab.count(css(".tone-blocked")) == 1
+  tab.click("They stay")
+  tab.click("Checklist")
+  expect tab.texts(css(".tally")) == ["0 of 6 steps done. Take them in order."]
+  expect new_records(tab)[..2] == ["@ NS ns1.stale.example.", "@ NS ns2.stale.example."]
+
+  tab.click("They change")
+  expect tab.is_checked(code)
+  tab.type("Domain", "sole.example")
+  expect tab.is_checked("They stay") and tab.count(css("#new-paste")) == 0
+}
+
+// This is what the page stored then.
+const earlier_save = `{"domain":"luna.example","paste":"Notes\nA @ 203.0.113.10 3600\nMX @ 0 @ 3600","old_server":"203.0.113.10","new_server":"198.51.100.7","moves_mail_of":"luna.example","chosen":{},"left_out":["Notes"],"ticks":[{"step":"luna.example Lower the TTLs to 5 minutes\n       The switch will spread in minutes, and can be undone as quickly.\n       Set TTL  @  A  203.0.113.10  (TTL 300)\n","at":"2027-03-01T09:00:00.000252Z"},{"step":"luna.example Wait 1 hour\n       Other servers may remember the old records for that long.\n","at":"2027-03-01T11:00:00.000252Z"}]}`
+
+test "a move that was saved before there was such a choice opens as it did, with its ticks" {
+  set_time_limit(120s)
+  tab = open_blank_tab()
+  tab.store(:local, "job", earlier_save)
+  tab.visit("/")
+  tab.click("Checklist")
+  expect tab.is_checked("They stay") and tab.is_checked("Moves there too")
+  expect tab.texts(css(".tally")) == ["2 of 7 steps done. Take them in order."]
 }
