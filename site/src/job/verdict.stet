@@ -152,7 +152,7 @@ fn new_panel_warning(new: [Record], current: [Record], domain: Name) -> (Text, T
   hint = if does.is_empty() {
     "The old one has nowhere to send it, so look for a record that wasn't pasted."
   } else {
-    "Today it goes to {does.text()}. Step 2 puts that right, so don't change the name servers before then."
+    "It should go to {does.text()}, as it does today. Step 2 sees to that, so don't change the name servers before then."
   }
 
   if would.is_empty() { return ("The new panel has nowhere to send mail.", hint) }
