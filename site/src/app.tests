@@ -84,6 +84,35 @@ test "every tab fits a phone" {
   }
 }
 
+test "so does every tab of the example that changes its name servers" {
+  set_time_limit(120s)
+  tab = open_tab("/")
+  tab.resize(360, 740)
+  tab.click("Examples")
+  tab.click("Taqueria Sol")
+  expect headline(tab) == "The new panel would send mail to 198.51.100.7."
+  expect tab.is_checked("Keep @ newhost-verify=7c1e90")
+
+  long = "x".repeat(400)
+  rows = "TXT\t{long[..60]}._domainkey\t{long}\t60\n{long}"
+  tab.type("The new panel's records", "")
+  tab.paste("The new panel's records", Example.taqueria.job().new_paste + rows)
+  expect not tab.overflows_horizontally(css("html"))
+  tab.click("Leave it out: line 10 of the new panel")
+  for title in ["Routes", "As read", "Checklist", "New records"] {
+    tab.click(title)
+    expect not tab.overflows_horizontally(css("html"))
+  }
+}
+
+test "random use doesn't break the page once the name servers change" {
+  set_time_limit(120s)
+  tab = open_tab("/")
+  tab.click("Examples")
+  tab.click("Taqueria Sol")
+  tab.run_random_steps(60)
+}
+
 test "random use doesn't break the page" {
   set_time_limit(120s)
   open_tab("/").run_random_steps(60)

@@ -33,7 +33,7 @@ pub fn Pasted.unread_lines(self, text: Str) -> List<List<Text>> {
 
 // Which paste some lines are in. It goes without saying while there's only one.
 pub table Side | suffix: Str {
-  only | ""
-  old_panel | " of the old panel"
-  new_panel | " of the new panel"
+  only         | ""
+  old_panel    | " of the old panel"
+  new_panel    | " of the new panel"
 }

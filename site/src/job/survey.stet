@@ -43,7 +43,9 @@ pub data Survey {
   outcome: Outcome,
 }
 
-pub fn Survey.first_side(self) -> Side { if @change is none { :only } else { :old_panel } }
+pub fn Survey.first_side(self) -> Side {
+  if @change is none { :only } else { :old_panel }
+}
 
 fn typed(text: Str, records: [Record], domain: Str) -> Typed {
   :known(servers.parse(text, records, domain) catch mistake { return :mistaken(mistake) })

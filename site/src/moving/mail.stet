@@ -171,7 +171,10 @@ pub fn routes(records: [Record], use: Use) -> List<Route> {
 pub data Reach { addresses: List<Addr> = [], hosts: List<Name> = [] }
 
 pub fn reach(records: [Record], domain: Name) -> Reach {
-  claim every address: Addr { result.addresses.has(address) == harm.reaches(records, domain, address) }
+  claim every address: Addr {
+    result.addresses.has(address) == harm.reaches(records, domain, address)
+  }
+
   claim every host: Name {
     result.hosts.has(host) == harm.reaches_outside(records, domain, host, domain)
   }
@@ -182,7 +185,8 @@ pub fn reach(records: [Record], domain: Name) -> Reach {
       :addresses(listed) => for address in listed {
         if not found.addresses.has(address) { found.addresses.push(address) }
       }
-      :host(host) if is_outside(host, domain) and not found.hosts.has(host) => found.hosts.push(host)
+      :host(host) if is_outside(host, domain) and not found.hosts.has(host) =>
+        found.hosts.push(host)
       else => {}
     }
   }
@@ -193,7 +197,8 @@ pub fn reach(records: [Record], domain: Name) -> Reach {
 pub fn Reach.is_empty(self) -> Bool { @addresses.is_empty() and @hosts.is_empty() }
 
 pub fn Reach.is_within(self, other: Reach) -> Bool {
-  @addresses.all(address => other.addresses.has(address)) and @hosts.all(host => other.hosts.has(host))
+  @addresses.all(address => other.addresses.has(address))
+    and @hosts.all(host => other.hosts.has(host))
 }
 
 pub fn Reach.text(self) -> Text { (@addresses.map(address => "{address}") + @hosts).join(", ") }

@@ -32,7 +32,15 @@ h2 { margin-bottom: 0.15rem; font-size: 1.1rem; line-height: 1.3 }
 h2, p { max-width: none; overflow-wrap: anywhere; text-wrap: wrap }
 p { margin: 0 }
 
-.mending { grid-column: 1 / -1; display: grid; gap: 0.5rem; margin: 0; padding: 0; list-style: none }
+.mending {
+  grid-column: 1 / -1;
+  display: grid;
+  grid-template-columns: minmax(0, 1fr);
+  gap: 0.5rem;
+  margin: 0;
+  padding: 0;
+  list-style: none;
+}
 
 .mending li {
   display: flex;

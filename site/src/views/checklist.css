@@ -52,6 +52,7 @@ li:first-child h3 { margin-top: 0 }
 .addition { --tone: var(--mail) }
 .edit strong { color: var(--tone); font-size: 0.85rem }
 .edit code { overflow-wrap: anywhere }
+.value { white-space: break-spaces }
 .ttl { color: var(--muted-foreground) }
 
 @media (max-width: 40rem) {

@@ -168,7 +168,8 @@ test "a change outlasts a reload and a spell at stay, but not another domain" {
   expect tab.is_checked("They change") and tab.is_checked(code)
   expect fields.map(field => tab.value(field)) == entered
 
-  tab.type("The new panel's records", "{entered[1]}\nshop A 999.1.1.1")
+  tab.type(fields[1], "")
+  tab.paste(fields[1], "{entered[1]}\nshop A 999.1.1.1")
   expect tab.count(css(".tone-blocked")) == 1
   tab.click("They stay")
   tab.click("Checklist")

@@ -61,7 +61,9 @@ pub spec fn short(name: Name, domain: Name) -> [u8] {
 
 // Every line of each row, behind a mark. A lone CR may end a line too.
 pub spec fn quoted_lines(rows: [List<Text>], mark: [u8]) -> [u8] {
-  rows.flat_map(lines => lines).flat_map(line => mark + line.bytes.replace("\r", "\n" + mark) + "\n")
+  rows
+    .flat_map(lines => lines)
+    .flat_map(line => mark + line.bytes.replace("\r", "\n" + mark) + "\n")
 }
 
 pub spec fn quotation(rows: [List<Text>], mark: [u8]) -> [u8] {
