@@ -179,12 +179,21 @@ pub fn reach(records: [Record], domain: Name) -> Reach {
     result.hosts.has(host) == harm.reaches_outside(records, domain, host, domain)
   }
 
+  all = routes(records, :mailboxes(domain))
   var found = Reach {}
-  for route in routes(records, :mailboxes(domain)) {
+  for at, route in all {
+    invariant every address: Addr {
+      found.addresses.has(address) == (any done in all[..at] { done.destination.includes(address) })
+    }
+
+    invariant every host: Name {
+      found.hosts.has(host)
+        == (is_outside(host, domain) and any done in all[..at] { done.destination == :host(host) })
+    }
+
     match route.destination {
-      :addresses(listed) => for address in listed {
-        if not found.addresses.has(address) { found.addresses.push(address) }
-      }
+      :addresses(listed) =>
+        found.addresses += listed.filter(address => not found.addresses.has(address))
       :host(host) if is_outside(host, domain) and not found.hosts.has(host) =>
         found.hosts.push(host)
       else => {}

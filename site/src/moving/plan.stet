@@ -89,7 +89,7 @@ fn has_arrived(before: [Record], after: [Record], wanted: Move) -> Bool {
 }
 
 // The first stage that's in the same panel as this one.
-fn first_in_panel(stage: Int, wanted: Move) -> Int {
+spec fn first_in_panel(stage: Int, wanted: Move) -> Int {
   if wanted.handover is not none and stage >= 3 { 3 } else { 0 }
 }
 
@@ -123,7 +123,8 @@ fn always_keeps_bystanders(stages: [List<Record>], wanted: Move) -> Bool {
   }
 
   for i, stage in stages {
-    if not keeps_bystanders(stages[first_in_panel(i, wanted)], stage) { return false }
+    is_new_panel = wanted.handover is not none and i >= 3
+    if not keeps_bystanders(stages[if is_new_panel { 3 } else { 0 }], stage) { return false }
   }
 
   true
