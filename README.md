@@ -17,7 +17,7 @@ It's written in Stet, whose pages are experimental. It has only been tried in Ch
 **Routes** draws where visitors and mail go today, after a careless move and after the planned one.
 Untick a name there to leave it behind. **As read** shows what was made of each row. **Checklist**
 has the edits in order, and **New records** has where they end, as a list, a zone file or a
-comparison. The page opens on an example, and its menu has two more.
+comparison. The page opens on an example, and its menu has three more.
 
     stet run --watch    # serves it at http://127.0.0.1:8080
     stet prove          # proves the claims
@@ -88,8 +88,9 @@ that the plan adds.
 
 **Long text values survive character for character.**
 - Proved: a cell of quoted pieces on one line gives just the bytes that they spell, and one with
-  no quotes in it is kept as it is. Proved of the check: no step adds, removes or alters text,
-  a name server, or a record such as a CAA.
+  no quotes in it is kept as it is. Proved of the check: apart from a change of name servers, which
+  has its own rules below, no step adds, removes or alters text, a name server, or a record such as
+  a CAA.
 - Proved: a value of any length, when it's quoted for a zone file, reads back byte for byte, and no
   piece is over 255 bytes.
 - Proved: a cell with line breaks only gives a text record if each break follows a piece of 255
@@ -100,17 +101,49 @@ that the plan adds.
 
 **The exports say what the plan does.**
 - Proved: the list has each final record once and no other, with its type, value and TTL, under a
-  name that completes to the record's. So does the zone file, and the backup has the pasted ones.
+  name that completes to the record's. So does the zone file, and the backup has the first paste's.
+  After a change of name servers, the first two leave out just the domain's own NS and SOA records.
 - Proved: the checklist's text has each step once and in order, with a line for each edit. Making a
-  step's edits gives just the records that were checked after it, and a wait's title is its length.
+  step's edits gives just the records that were checked for it, and a wait's title is its length.
 - Proved: the checklist, the zone file and the backup quote every line of each row that was left
-  out, near the top, and as comments in the last two. With none left out, nothing is added. That the
-  notice counts those rows, and says that the plan doesn't protect them, is only tested.
+  out of the first paste, near the top, and as comments in the last two. With none left out, nothing
+  is added. Step 2 quotes those of the second paste. That the notice counts those rows, and says
+  that the plan doesn't protect them, is only tested.
 - Checked on every plan: each step edits only the name or the TTLs that it's about, though one that
   adds a mail host may add a wildcard under it.
 - Only tested: the checklist's other words, and getting all of this onto the screen, into a download
   and onto the clipboard. So is that a zone file can be pasted back, and no real name server has
   loaded one. A value such as a CAA's or an SOA's is passed on as it was read.
+
+**From a change of name servers until its wait ends, both panels hold the same records,** apart from
+the domain's own NS and SOA records and the text that you kept.
+- Proved of the check: the four steps come first and in order, and the wait is long enough. After
+  step 2's edits, the new panel has a match for each old record, and each of its records matches an
+  old one, TTL included. Its own NS and SOA records and the kept text are as they were. Steps 1, 3
+  and 4 have no edits.
+- Proved: records only match if they have the same name and type, and the very same value unless
+  it's one such as a CAA's. Ignoring the letter case of a host in those is only tested.
+- Proved: there's no plan unless the name servers are two or more, different, outside the domain and
+  not today's set. The new panel is a reading of the whole second paste and nothing else, with no
+  loop or conflict, and no unread row that hasn't been left out of that paste.
+- Proved: what's kept is ticked text that only the new panel has. It isn't beside a CNAME of the old
+  panel's, or a second record at a key's name. It doesn't take its own name, or one above it, from a
+  wildcard, unless that name has an underscore. It isn't what was found to be SPF or DMARC.
+- Only tested: telling SPF, DMARC and a `_domainkey` name, that all other ticked text is kept, and
+  that a matched panel gets no edits when it's pasted again.
+
+**After every step, whichever live panel answers, mail reaches what it did, unless you move it.**
+- Proved of the check: the rules for mail above hold for the old panel, and for the new one from
+  step 3 on, each against the old panel as pasted. For that, the new panel is taken to be the old
+  one's records with its own NS, SOA and kept text, which is what step 2 makes it.
+- Proved: the notice isn't green unless the new panel, as pasted, sends the domain's mail to just the
+  addresses and outside hosts that the old one does, and to at least one. Its words are only tested.
+- Only tested: that the planner passes the check, on 4,000 drawn pairs of panels. There a model makes
+  each listed edit in the new panel, and judges both of these rules by its own name server.
+
+**When the name servers stay, the second box changes no answer.**
+- Proved: the plan then has none of the four steps. The rest is only tested, as is opening a move
+  that was saved before there was a choice.
 
 The rest of the reading, the advice and everything that's drawn are only tested. The tests' pastes
 were written by hand in the shapes that panels use, and weren't captured from real ones. The proofs
@@ -147,11 +180,22 @@ share its name with a CNAME, or would hide a wildcard from a name that has no un
 If the new panel, as pasted, would send the domain's mail to other addresses or hosts, or nowhere,
 the notice says where and isn't green.
 
-These must hold:
-- From the change of name servers until its wait ends, both panels hold the same records, apart from
-  the domain's own NS and SOA and the text that was kept.
-- After every step, whichever live panel answers, mail reaches what it did, unless you move it.
-- When the name servers stay, nothing in the second box or the field above it changes any answer.
+Some finer points:
+- Text is also refused if it would hide a wildcard from a name with an underscore that a record
+  points at, as with `MX 10 _mx` and `* A`. Keeping it would lose that mail.
+- SPF and DMARC are told by `v=spf1` or `v=DMARC1` at the start, whatever the name. Of two new
+  records at one `_domainkey` name, the first that's ticked is kept.
+- The later steps make room for kept text. A name that has some becomes an ALIAS where it would have
+  become a CNAME, and text at or under `mail` can make the plan use `mail2`.
+- Step 2 enters a missing TTL as 14400, since the new panel's default may be another. The later
+  steps and **New records** still call it "default".
+- The later wait allows for either panel's SOA record, and for a row in `dig`'s form in either paste.
+- The notice also warns if the new panel lacks one of today's mail hosts, or if neither panel has
+  anywhere to send mail. Other priorities alone don't count.
+- The **Changes** comparison leaves out the domain's own NS and SOA records on both sides.
+- Pasting the new panel again changes step 2, so ticks lapse from there. Check your work before step
+  3, and don't paste it after step 5, as step 2 would then undo the later steps.
+- The page doesn't know whether DNSSEC is on, so its clock doesn't time those 2 days.
 
 ## Mail's names
 
@@ -286,5 +330,5 @@ code on purpose, so don't merge them with it.
 
 It uses Stet's look, icons, tabs, menus, toasts, dialog, uploads, data_table, code_view and
 diff_view. It leaves out panes, since the two columns have to stack on a phone, and combobox's
-MultiSelect, since a server is nearly always one pasted address. The routes are drawn by hand, as
-there's no part for charts.
+MultiSelect, since a server is nearly always one pasted address, and name servers are one pasted
+line. The routes are drawn by hand, as there's no part for charts.
