@@ -120,7 +120,7 @@ the domain's own NS and SOA records and the text that you kept.
 - Proved of the check: the four steps come first and in order, and the wait is long enough. After
   step 2's edits, the new panel has a match for each old record, and each of its records matches an
   old one, TTL included. Its own NS and SOA records and the kept text are as they were. Steps 1, 3
-  and 4 have no edits.
+  and 4 change neither panel.
 - Proved: records only match if they have the same name and type, and the very same value unless
   it's one such as a CAA's. Ignoring the letter case of a host in those is only tested.
 - Proved: there's no plan unless the name servers are two or more, different, outside the domain and

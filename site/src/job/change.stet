@@ -16,6 +16,12 @@ fn hosts_of(typed: Str, current: [Record], domain: Name) -> Hosts {
 
 // `current` has the old panel's records. If the name servers stay, the second paste isn't read.
 pub fn of(job: Job, current: [Record], domain: Name) -> Change? {
+  // What's kept was ticked, and breaks no rule for keeping.
+  claim if result is some(asked) {
+    keeping.may_be_kept(asked.kept, asked.new_panel.records, current, domain)
+      and every record in asked.kept { job.ticked_texts().any(tick => tick.is_twin_of(record)) }
+  }
+
   if not job.changes_name_servers() { return none }
   new_panel = pasted.read(job.new_paste, domain, job.new_left_out)
   kept = keeping.choose(job.ticked_texts(), new_panel.records, current, domain)
