@@ -96,17 +96,26 @@ pub fn of(job: Job) -> Survey {
     (made.move.handover is not none) == job.changes_name_servers()
   }
 
-  claim if result.outcome is :ready(made)
-      and made.move.handover is some(planned)
-      and result.change is some(asked) {
-    reading = asked.new_panel.reading
+  claim if result.outcome is :ready(made) and made.move.handover is some(planned) {
     name_servers.are_usable(planned.name_servers, made.stages[0], result.domain)
-      and reading.accounts_for(job.new_paste)
-      and planned.panel == reading.records()
+  }
+
+  claim if result.outcome is :ready(made) and made.move.handover is some(planned) {
+    keeping.may_be_kept(planned.kept, planned.panel, made.stages[0], result.domain)
+  }
+
+  claim if result.outcome is :ready(made) and made.move.handover is some(planned) {
+    result.change is some(asked)
+      and asked.new_panel.reading.accounts_for(job.new_paste)
+      and planned.panel == asked.new_panel.reading.records()
+      and planned.kept == asked.kept
       and aliases.are_sound(planned.panel, result.domain)
-      and keeping.may_be_kept(planned.kept, planned.panel, made.stages[0], result.domain)
-      and planned.left_out.size == reading.unread.size
-      and every i, unread in reading.unread {
+  }
+
+  claim if result.outcome is :ready(made) and made.move.handover is some(planned) {
+    result.change is some(asked)
+      and planned.left_out.size == asked.new_panel.reading.unread.size
+      and every i, unread in asked.new_panel.reading.unread {
         job.new_left_out.has(unread.row.text)
           and unread.row.is_pasted_as(planned.left_out[i], job.new_paste.lines())
       }
