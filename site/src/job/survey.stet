@@ -2,8 +2,6 @@
 import ../dns/aliases
 import ../dns/names { Name }
 import ../dns/records { Record }
-import ../moving/handover { Handover }
-import ../moving/keeping
 import ../moving/move { Move, Place }
 import ../moving/name_servers
 import ../moving/plan { Plan }
@@ -89,36 +87,24 @@ pub fn of(job: Job) -> Survey {
       and result.old_panel.records == result.old_panel.reading.records()
   }
 
-  // The name servers only change if that was asked for, and to ones that will do. The new panel is
-  // a reading of the whole second paste and nothing else, and is held to the same rules.
-  claim (result.change is not none) == job.changes_name_servers()
+  // The name servers only change if that was asked for, and then as change.stet says, once the new
+  // panel needs no mending.
+  claim result.change
+    == if job.changes_name_servers() {
+      some(change.of(job, result.old_panel.records, result.domain))
+    } else {
+      none
+    }
+
   claim if result.outcome is :ready(made) {
-    (made.move.handover is not none) == job.changes_name_servers()
-  }
-
-  claim if result.outcome is :ready(made) and made.move.handover is some(planned) {
-    name_servers.are_usable(planned.name_servers, made.stages[0], result.domain)
-  }
-
-  claim if result.outcome is :ready(made) and made.move.handover is some(planned) {
-    keeping.may_be_kept(planned.kept, planned.panel, made.stages[0], result.domain)
-  }
-
-  claim if result.outcome is :ready(made) and made.move.handover is some(planned) {
-    result.change is some(asked)
-      and asked.new_panel.reading.accounts_for(job.new_paste)
-      and planned.panel == asked.new_panel.reading.records()
-      and planned.kept == asked.kept
-      and aliases.are_sound(planned.panel, result.domain)
-  }
-
-  claim if result.outcome is :ready(made) and made.move.handover is some(planned) {
-    result.change is some(asked)
-      and planned.left_out.size == asked.new_panel.reading.unread.size
-      and every i, unread in asked.new_panel.reading.unread {
-        job.new_left_out.has(unread.row.text)
-          and unread.row.is_pasted_as(planned.left_out[i], job.new_paste.lines())
-      }
+    if result.change is some(asked) {
+      not result.domain.is_empty()
+        and not asked.new_panel.needs_mending()
+        and asked.request is :known(planned)
+        and made.move.handover == planned
+    } else {
+      made.move.handover is none
+    }
   }
 
   domain = names.parse_domain(job.domain) else ""
@@ -127,7 +113,7 @@ pub fn of(job: Job) -> Survey {
   from = typed(job.old_server, records, domain)
   var survey = Survey {
     domain,
-    change: change.of(job, records, domain),
+    change: if job.changes_name_servers() { change.of(job, records, domain) } else { none },
     to: typed(job.new_server, records, domain),
     places: move.places(
       records,
@@ -169,17 +155,10 @@ fn Survey.conclude(self, job: Job) -> Outcome {
   }
 
   if @change is some(asked) {
-    hosts = match asked.hosts {
-      :known(found) => found
-      :mistaken(mistake) => return :blocked(:bad_name_servers(mistake))
-    }
-
     if asked.new_panel.reading.has_dig_row { wanted.has_dig_row = true }
-    wanted.handover = Handover {
-      name_servers: hosts,
-      panel: asked.new_panel.records,
-      kept: asked.kept,
-      left_out: asked.new_panel.unread_lines(job.new_paste),
+    match asked.request {
+      :known(handover) => wanted.handover = handover
+      :mistaken(mistake) => return :blocked(:bad_name_servers(mistake))
     }
   }
 

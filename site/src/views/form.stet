@@ -185,7 +185,7 @@ view NameServerChoice(edit job: Job, is_disabled: Bool) {
 }
 
 view NewPanel(edit job: Job, change: Change) {
-  live mistake = if change.hosts is :mistaken(found) and found != :blank {
+  live mistake = if change.request is :mistaken(found) and found != :blank {
     some(found)
   } else {
     none
