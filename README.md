@@ -6,6 +6,12 @@ browser, with no server, and keeps one move at a time there.
 
 It's written in Stet, whose pages are experimental. It has only been tried in Chromium.
 
+## A question for the owner
+
+Should an alias such as `ftp CNAME @` be retirable? It shares the domain's MX records, so removing it
+would lose any mail for someone@ftp, and the rule for mail covers each such alias. That rule was
+kept, so the page refuses and says why. Allowing it means an exception to the rule.
+
 ## Using it
 
 1. Enter the domain, and paste its records. Tables, CSV exports, zone files and the output of `dig`
@@ -15,9 +21,9 @@ It's written in Stet, whose pages are experimental. It has only been tried in Ch
 4. Leave the name servers as they are, or name the new ones and paste the new panel's records.
 
 **Routes** draws where visitors and mail go today, after a careless move and after the planned one.
-Untick a name there to leave it behind. **As read** shows what was made of each row. **Checklist**
-has the edits in order, and **New records** has where they end, as a list, a zone file or a
-comparison. The page opens on an example, and its menu has three more.
+Untick a name there to leave it behind, or retire it. **As read** shows what was made of each row.
+**Checklist** has the edits in order, and **New records** has where they end, as a list, a zone file
+or a comparison. The page opens on an example, and its menu has three more.
 
     stet run --watch    # serves it at http://127.0.0.1:8080
     stet prove          # proves the claims
@@ -196,6 +202,35 @@ Some finer points:
 - Pasting the new panel again changes step 2, so ticks lapse from there. Check your work before step
   3, and don't paste it after step 5, as step 2 would then undo the later steps.
 - The page doesn't know whether DNSSEC is on, so its clock doesn't time those 2 days.
+
+## Retiring a name
+
+A name that leads to the old server can be retired in **Routes**, and that can be taken back. It then
+isn't switched, and its TTL isn't lowered, whether it was ticked or not. The checklist gains one last
+step, "Remove the retired names", which removes their A, AAAA, CNAME and ALIAS records and nothing
+else. **New records** leaves those out, and the backup has them. With no name retired, there's no
+such step.
+
+A mark belongs to one domain, outlasts a reload, and leaves the name's tick as it was. It counts for
+nothing while the name doesn't lead to the old server, or can't be retired.
+
+These can't be retired, and Routes says why:
+- The domain itself, `www`, and a wildcard that answers for `www`.
+- A name that the rules for mail protect, whether mail stays or moves. That's a mail app's name, an
+  alias that shares MX records, and any name or wildcard on the way to a mail host or to `mail`.
+- A name that an NS or SRV record points at, or an alias with an underscore, such as `_dmarc`. After
+  a change of name servers, the domain's own NS records are taken to be the new panel's.
+- A name that keeps a wildcard from answering for one that a record points at, as `a.shop` does with
+  `MX 10 b.shop` and `* A`.
+
+Some finer points:
+- An alias of a retired name gets a record of its own first, unless it's retired too. That leads to
+  the new server if it's ticked, and to the old one if it isn't.
+- A retired alias follows its target until the last step, so it may reach the new server meanwhile.
+- A wildcard answers for a retired name that has no records left. The advice says where that leads.
+- The advice also says if SPF's `a` stands for a retired name.
+- There's a checklist even if no name is ticked, so long as one is retired.
+- Retiring a name that was to be switched changes the earlier steps, so ticks lapse from there.
 
 ## Mail's names
 
