@@ -71,6 +71,10 @@ pub fn changing(panel: [Record], kept: [Record] = [], left_out: [List<Text>] = [
   Move { ..move_of(["@"]), handover: Handover { name_servers, panel, kept, left_out } }
 }
 
+pub fn retiring_from(wanted: Move, retired: [Str]) -> Move {
+  Move { ..wanted, retired: retired.map(name => full(name)) }
+}
+
 pub fn plan_of(zone: [Record], wanted: Move) -> Plan {
   plan.check(zone, wanted, planner.propose(zone, wanted)) else panic("the plan was refused")
 }

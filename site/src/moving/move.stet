@@ -15,6 +15,7 @@ pub data Move {
   has_dig_row: Bool = false,        // The paste may show only what's left of its TTLs.
   left_out: List<List<Text>> = [],  // The pasted lines of each row that gave no record.
   handover: Handover? = none,       // It's none if the name servers stay.
+  retired: List<Name> = [],         // The names that are to lose their addresses and aliases.
 }
 
 pub type Role =

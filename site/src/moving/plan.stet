@@ -9,6 +9,7 @@ import ./harm
 import ./mail { Use }
 import ./move { Move }
 import ./overlap
+import ./removal
 import ./steps { Step }
 import ./waiting
 
@@ -60,6 +61,12 @@ pub type Plan {
   // that the new panel went live with.
   claim every i, stage in @stages { same_bystanders(@stages[first_in_panel(i, @move)], stage) }
   claim has_arrived(@stages[0], @stages[@steps.size], @move)
+  // The last step takes the retired names away, and nothing that's still in use.
+  claim removal.is_safe(@steps, @stages, @move)
+  claim if not @move.retired.is_empty() {
+    @steps.size > 0
+      and removal.strands_nothing(@stages[@steps.size - 1], @stages[@steps.size], @move.domain)
+  }
 
 pub fn Plan.before(self) -> read List<Record> { @stages[0] }
 
@@ -76,14 +83,15 @@ pub fn Plan.uses(self) -> List<Use> {
   found
 }
 
-// The names that were to move are at the new server, and the rest lead where they did.
+// The names that were to move are at the new server, and the rest lead where they did, unless
+// they're retired.
 fn has_arrived(before: [Record], after: [Record], wanted: Move) -> Bool {
   move.host_names(before).all(name => {
     now = lookup.destination(after, name)
     if wanted.moving.has(name) {
       wanted.to.is_all_of(now)
     } else {
-      now == lookup.destination(before, name)
+      wanted.retired.has(name) or now == lookup.destination(before, name)
     }
   })
 }
@@ -194,6 +202,7 @@ pub fn check(records: [Record], wanted: Move, proposed: [Step]) -> Plan? {
     and waiting.is_kept(proposed, stages, wanted)
     and has_arrived(before, after, wanted)
     and overlap.is_kept(proposed, stages, wanted)
+    and removal.is_kept(proposed, stages, wanted)
     and always_keeps_bystanders(stages, wanted)
     and mail.is_always_kept(before, stages, wanted, added)
     and stages.all(stage => mail.loses_nothing(wanted.domain, before, stage, wanted))

@@ -16,8 +16,9 @@ fn Draft.take_step(edit self, step: Step) {
 }
 
 fn Draft.pin_what_stays(edit self, wanted: Move) {
+  leaving = wanted.moving + wanted.retired
   towed = move.host_names(@records).filter(name => {
-    not wanted.moving.has(name) and pointing.is_towed(name, @records, wanted)
+    not leaving.has(name) and pointing.follows(name, leaving, @records)
   })
 
   for name in towed { @take_step(pointing.pin(name, @records, wanted)) }
@@ -38,7 +39,7 @@ fn Draft.secure_mail(edit self, pasted: [Record], wanted: Move) {
 }
 
 fn Draft.switch_what_moves(edit self, wanted: Move) {
-  leading = wanted.moving.filter(name => not pointing.is_towed(name, @records, wanted))
+  leading = wanted.moving.filter(name => not pointing.follows(name, wanted.moving, @records))
   for name in leading { @take_step(pointing.switch(name, @records, wanted)) }
 }
 
@@ -69,7 +70,13 @@ fn move_website(records: [Record], wanted: Move) -> List<Step> {
   timing.schedule(
     safeguards.steps, safeguards.records, switches.steps, switches.records, moves_mailboxes,
     wanted.has_dig_row,
-  )
+  ) + remove_retired(records, wanted)
+}
+
+fn remove_retired(records: [Record], wanted: Move) -> List<Step> {
+  if wanted.retired.is_empty() { return [] }
+  removed = records.filter(record => wanted.retired.has(record.name) and record.value.locates())
+  [Step { task: :remove_retired, removed }]
 }
 
 // The records as they'd be if the website were switched with no thought for mail.

@@ -1,5 +1,6 @@
 import ../fixtures {
-  a, aname, at, cname, domain, full, ip, move_of, mx, new_ip, old_ip, plan_of, srv, txt,
+  a, aname, at, cname, domain, full, ip, move_of, mx, new_ip, old_ip, plan_of, retiring_from, srv,
+  txt,
 }
 import ./servers { Server }
 
@@ -122,5 +123,23 @@ test "a new mail host doesn't hide an old one from its wildcard, while senders r
       a("mail", old_ip),
       a("*.mail", old_ip),
     ],
+  )
+}
+
+test "an alias of a retired name is given the new server if it moves, and the old one if it stays" {
+  outside = mx("@", 1, "mx.post.example.")
+  expect_after(
+    [a("@", old_ip), outside, a("x", old_ip), cname("goes", "x"), cname("stays", "x")],
+    retiring_from(move_of(["@", "goes"]), ["x"]),
+    [a("@", new_ip), outside, a("goes", new_ip), a("stays", old_ip)],
+  )
+}
+
+test "an alias that stays isn't dragged along by a retired one, whose own target moves" {
+  outside = mx("@", 1, "mx.post.example.")
+  expect_after(
+    [a("shop", old_ip), outside, cname("x", "shop"), cname("stays", "x")],
+    retiring_from(move_of(["shop"]), ["x"]),
+    [a("shop", new_ip), outside, a("stays", old_ip)],
   )
 }

@@ -6,14 +6,14 @@ import ./mail
 import ./move { Move }
 import ./steps { Step, Task }
 
-// Whether an alias would be taken to the new server by the next host along its trail.
-pub fn is_towed(name: Name, records: [Record], wanted: Move) -> Bool {
+// Whether a name is an alias, and the next host along its trail is one of these.
+pub fn follows(name: Name, hosts: [Name], records: [Record]) -> Bool {
   owners = lookup.trail(records, name)[1..].map(passed => lookup.answering_name(records, passed))
   next = owners.first_where(owner => not owner.starts_with("_")) else return false
-  wanted.moving.has(next)
+  hosts.has(next)
 }
 
-// Cuts an alias loose, so that it stays where it is when its target moves.
+// Cuts an alias loose, so that it stays where it is when its target moves or is retired.
 pub fn pin(name: Name, records: [Record], wanted: Move) -> Step {
   (removed, destination) = (locating(name, records), lookup.destination(records, name))
   inherited = inherited_mail(name, destination, records, wanted)

@@ -21,6 +21,7 @@ pub type Task =
   | switch(Name)
   | try_it
   | restore_ttls
+  | remove_retired
 
 // One thing to do, and how it changes the live records. Some steps, such as a wait, change none.
 pub data Step { task: Task, removed: List<Record> = [], added: List<Record> = [] }
@@ -75,6 +76,7 @@ pub fn Step.is_as_titled(self, before: [Record], moving: [Name]) -> Bool {
       r => @removed.has(r) == @added.any(new => new.is_twin_of(r))
     ) and @added.all(new => before.any(r => new.is_twin_of(r)))
     :change_name_servers => changed.all(r => r.value is :text(_) | :name_server(_) | :other(..))
+    :remove_retired => @added.is_empty() and @removed.all(r => not moving.has(r.name))
     else => changed.is_empty()
   }
 }

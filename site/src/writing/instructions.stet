@@ -5,6 +5,7 @@ import ../moving/edits { Edit, is_left }
 import ../moving/handover
 import ../moving/move { Move }
 import ../moving/plan { Plan }
+import ../moving/pointing
 import ../moving/steps { Step, Task }
 import ../moving/timing
 import ./forms
@@ -50,6 +51,7 @@ pub fn title(task: Task, move: Move) -> Text {
     :switch(name) => "Point {name} at the new server"
     :try_it => "Open the website, and send a test email each way"
     :restore_ttls => "Put the TTLs back"
+    :remove_retired => "Remove the retired names"
   }
 }
 
@@ -62,6 +64,10 @@ pub fn reason(task: Task, plan: Plan) -> Text {
     } else {
       "The panels match, so there's nothing to edit."
     }
+  }
+
+  if task is :pin(name) and pointing.follows(name, plan.move.retired, plan.before()) {
+    text = "It's an alias of a name that's retired. Edit it in place, so that it's never missing."
   }
 
   if task is :point_mail(owner, host) and owner == plan.move.domain and has_mta_sts(plan) {
@@ -81,6 +87,7 @@ pub fn reason(task: Task, plan: Plan) -> Text {
 
 fn edits_live_panel(task: Task) -> Bool {
   task is :pin(_) | :add_mail_host(_) | :point_mail(..) | :lower_ttls | :switch(_) | :restore_ttls
+    or task == :remove_retired
 }
 
 // The lines of the rows that a step quotes, since they gave no record for it to remove.
@@ -117,6 +124,7 @@ table usual_reason(task: Task) -> Str {
   :switch(_)              => "Any aliases that are moving with it need no change."
   :try_it                 => "Try the booking form too, and check that the browser shows no certificate warning."
   :restore_ttls           => "Leave this for a day or two, until you're sure that you won't go back."
+  :remove_retired => "Their addresses and aliases go, and any other records stay. The backup has them all, should you need one again."
 }
 
 pub fn edits(plan: Plan, index: Int) -> List<Edit> {
