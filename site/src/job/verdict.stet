@@ -81,13 +81,6 @@ table detail(obstacle: Obstacle) -> Text {
   :unsafe                    => "The steps that were worked out didn't pass their own checks, so there's nothing to export."
 }
 
-fn use_text(use: Use) -> Text {
-  match use {
-    :mailboxes(name) => "mail for @{name}"
-    :service(name) | :app(name) => name
-  }
-}
-
 // What would be dragged along if the website were switched with no thought for mail.
 fn at_risk(plan: Plan) -> List<Use> {
   careless = planner.careless(plan.before(), plan.move)
@@ -207,7 +200,7 @@ fn of_mail(plan: Plan) -> Verdict {
 
   Verdict {
     tone: :caught,
-    headline: "Caught: {use_text(first)} depends on a name that's about to move.",
+    headline: "Caught: {first.text()} depends on a name that's about to move.",
     detail: "This plan separates them first, so mail arrives where it does today, after every step.",
   }
 }

@@ -15,6 +15,13 @@ pub type Use =
   | service(Name)    // A mail app looks up its SRV records, as with _imaps._tcp.
   | app(Name)        // It's typed into a mail app or a browser, as with imap or webmail.
 
+pub fn Use.text(self) -> Text {
+  match self {
+    :mailboxes(name) => "mail for @{name}"
+    :service(name) | :app(name) => name
+  }
+}
+
 pub data Route { priority: u16 = 0, port: u16 = 0, host: Name, destination: Destination }
 
 const app_labels = [

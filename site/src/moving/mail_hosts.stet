@@ -67,6 +67,7 @@ fn choose(
     // An MX record may not point at an alias, so it's the end of the trail that's used.
     if lookup.final_name(records, name) is some(last)
         and lookup.exists(records, last)
+        and not wanted.retired.has(last)
         and lookup.destination(records, last) == destination
         and (wanted.takes_mail or not is_carried(last, records, wanted)) {
       return (last, false)

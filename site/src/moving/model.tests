@@ -13,6 +13,7 @@ import ./keeping
 import ./move { Move }
 import ./plan { Plan }
 import ./planner
+import ./retiring
 import ./servers { Server }
 
 const owners = ["@", "www", "mail", "shop", "*", "imap", "a.shop", "mail2", "*.shop", "_x"]
@@ -428,5 +429,111 @@ test "nor is mail that stays sent astray by what's remembered from either panel"
     for now in 0..made.stages.size {
       expect cached_mail_ends(made, name, name, 0, now) == mail_ends(made.before(), name)
     }
+  }
+}
+
+// What follows is a person who also asks to retire some of the names, whatever they're used for.
+
+// These zones have more names that may go, and more records that point at them.
+fn with_leftovers(edit rng: Rng, zone: [Record]) -> List<Record> {
+  leftovers = [
+    a("old", old_ip),
+    a("old", "2001:db8::1"),
+    cname("staging", "old"),
+    cname("old", "shop"),
+    cname("shop", "staging"),
+    aname("www", "old"),
+    cname("*", "old"),
+    a("a.shop", old_ip),
+    a("mail", "192.0.2.99"),
+    txt("old", "note"),
+    mx("old", 0, "post.example."),
+    ns("branch", "staging"),
+    srv("_sip._tcp", 5060, "b.shop"),
+  ]
+
+  var found: List<Record> = zone
+  for record in leftovers {
+    is_repeat = found.any(other => other.name == record.name and other.value == record.value)
+    if rng.below(3) > 0 or is_repeat { continue }
+    if aliases.faults(found + [record], domain).is_empty() { found.push(record) }
+  }
+
+  found
+}
+
+// Half of these moves change the name servers too.
+fn random_retirement(seed: Int, takes_mail: Bool) -> Plan {
+  var rng = random.new(u64(seed))
+  bare = random_zone(edit rng)
+  zone = with_leftovers(edit rng, bare)
+  var wanted = random_move(edit rng, zone, takes_mail)
+  if rng.below(2) == 0 {
+    panel = random_panel(edit rng, zone)
+    kept = keeping.choose(panel, panel, zone, domain)
+    wanted.handover = Handover { name_servers: ["a.example", "b.example"], panel, kept }
+  }
+
+  hosts = move.host_names(zone)
+  chosen = Map.of(hosts, name => (name, rng.below(3) > 0))
+  unmarked = move.places(zone, domain, wanted.from, chosen, takes_mail)
+  places = retiring.with_marks(unmarked, hosts.filter(_ => rng.below(3) > 0), zone, domain)
+  wanted.moving = places.filter(p => p.moves).map(p => p.name)
+  wanted.retired = places.filter(p => p.is_retired).map(p => p.name)
+  plan_of(zone, wanted)
+}
+
+const retirement_count = 2500
+
+fn is_removable(record: Record, made: Plan) -> Bool {
+  made.move.retired.has(record.name) and record.value.kind() is "A" | "AAAA" | "CNAME" | "ALIAS"
+}
+
+test "only the last step edits a retired name's addresses and aliases, and it edits nothing else" {
+  made = random_retirement(each(0..retirement_count), each(false, true))
+  panels =
+    followed(made, if made.move.handover is some(change) { change.panel } else { made.before() })
+  last = panels.size - 1
+  expect (made.steps[last].task == :remove_retired) == not made.move.retired.is_empty()
+  expect panels[last] == panels[last - 1].filter(record => not is_removable(record, made))
+    or made.move.retired.is_empty()
+
+  pasted = contents(made.before().filter(record => is_removable(record, made)))
+  for panel in panels[if made.move.handover is none { 0 } else { 1 }..last] {
+    expect contents(panel.filter(record => is_removable(record, made))) == pasted
+  }
+}
+
+test "retiring strands no other name, and no record that points at one" {
+  made = random_retirement(each(0..retirement_count), each(false, true))
+  (zone, after) = (made.before(), made.after())
+  for record in zone.filter(r => r.value.locates() and not r.name.starts_with("_")) {
+    if made.move.retired.has(record.name) { continue }
+    now = ends(after, record.name)
+    expect if made.move.moving.has(record.name) {
+      is_new(now)
+    } else {
+      now == ends(zone, record.name)
+    }
+  }
+
+  ready = made.stages[made.steps.size - 1]
+  for name in after.filter_map(record => record.value.target()) + [domain, full("www")] {
+    expect ends(after, name) == ends(ready, name)
+  }
+}
+
+test "retiring loses no mail, even from a sender that remembers" {
+  made = random_retirement(each(0..retirement_count), each(false, true))
+  (zone, as_moved) = (made.before(), made.move.takes_mail)
+  for now, stage in made.stages {
+    expect aliases.faults(stage, domain) == []
+    for name in mailbox_names(zone) {
+      expect mail_ends(stage, name, as_moved) == mail_ends(zone, name, as_moved)
+      expect as_moved or cached_mail_ends(made, name, name, 0, now) == mail_ends(zone, name)
+    }
+
+    still = reached(stage, full("mail"), as_moved)
+    expect reached(zone, full("mail"), as_moved).all(end => still.has(end))
   }
 }

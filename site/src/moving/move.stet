@@ -4,6 +4,7 @@ import ../dns/names { Name }
 import ../dns/records { Record }
 import ./handover { Handover }
 import ./mail
+import ./retiring { Refusal }
 import ./servers { Server }
 
 pub data Move {
@@ -25,7 +26,13 @@ pub type Role =
   | hosting    // One of the old host's own services, such as its control panel.
 
 // A name that leads to the old server.
-pub data Place { name: Name, role: Role, moves: Bool }
+pub data Place {
+  name: Name,
+  role: Role,
+  moves: Bool,
+  is_retired: Bool = false,
+  refusal: Refusal? = none,  // Why it can't be retired.
+}
 
 // Every name that leads somewhere. Labels such as _dmarc aren't for hosts, so they're left alone.
 pub fn host_names(records: [Record]) -> List<Name> {

@@ -143,3 +143,10 @@ test "an alias that stays isn't dragged along by a retired one, whose own target
     [a("shop", new_ip), outside, a("stays", old_ip)],
   )
 }
+
+test "a retired name isn't made the mail host, though a wildcard leads mail2 there" {
+  others: List<Record> = [a("mail", "192.0.2.99"), cname("*", "x"), cname("y", "mail2")]
+  zone = [a("@", old_ip), mx("@", 0, "@"), a("x", old_ip)] + others
+  expect plan_of(zone, move_of(["@"])).after().has(mx("@", 0, "x"))
+  expect plan_of(zone, retiring_from(move_of(["@"]), ["x"])).after().has(mx("@", 0, "mail3"))
+}

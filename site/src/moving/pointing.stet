@@ -55,7 +55,7 @@ pub fn locating(name: Name, records: [Record]) -> List<Record> {
   records.filter(record => record.name == name and record.value.locates())
 }
 
-fn is_cname(name: Name, records: [Record]) -> Bool {
+pub fn is_cname(name: Name, records: [Record]) -> Bool {
   records.any(record => record.name == name and record.value is :alias(_))
 }
 
