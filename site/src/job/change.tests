@@ -4,15 +4,11 @@ import ../moving/mail
 import ../moving/plan { Plan }
 import ../writing/instructions
 import ../writing/listing
-import ./jobs { between, edits, fresh_rows, plan_for, stale_rows, titles }
+import ./jobs { between, edits, fresh_rows, listed, plan_for, stale_rows, titles }
 import ./survey { Obstacle }
 
 fn obstacle(job: Job) -> Obstacle? {
   if survey.of(job).outcome is :blocked(found) { found } else { none }
-}
-
-fn listed(made: Plan) -> List<Text> {
-  listing.list(made).map(row => "{row.fields.name} {row.fields.kind} {row.fields.value}")
 }
 
 const spf = "v=spf1 include:post.example -all"

@@ -1,9 +1,10 @@
 // Short ways to plan a move of luna.example from a paste, as the page does.
-import ../fixtures { domain, new_ip, old_ip }
+import ../fixtures { domain, full, new_ip, old_ip }
 import ../moving/plan { Plan }
 import ../writing/instructions
+import ../writing/listing
 import ../writing/panel
-import ./job { Job }
+import ./job { Job, Mark }
 import ./survey
 
 // A | stands for a tab.
@@ -45,6 +46,20 @@ pub fn between(old_rows: Str, new_rows: Str) -> Job {
   }
 }
 
+pub const leftover_rows = """
+  $ORIGIN luna.example.
+  $TTL 3600
+  @ A 203.0.113.10
+  www CNAME @
+  @ MX 10 mx.post.example.
+  oldmenu A 203.0.113.10
+  cpanel A 203.0.113.10
+  """
+
+pub fn marking(job: Job, retired: [Str]) -> Job {
+  Job { ..job, marks: retired.map(name => Mark { domain, name: full(name) }) }
+}
+
 pub fn leaving_out_unread(job: Job) -> Job {
   Job { ..job, left_out: survey.of(job).old_panel.unread.map(unread => unread.row.text) }
 }
@@ -56,6 +71,10 @@ pub fn plan_for(job: Job) -> Plan {
 
 pub fn titles(made: Plan) -> List<Text> {
   made.steps.map(step => instructions.title(step.task, made.move))
+}
+
+pub fn listed(made: Plan) -> List<Text> {
+  listing.list(made).map(row => "{row.fields.name} {row.fields.kind} {row.fields.value}")
 }
 
 // Each edit of a step, as in "Add mail A 203.0.113.10".

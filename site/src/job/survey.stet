@@ -6,9 +6,10 @@ import ../moving/move { Move, Place }
 import ../moving/name_servers
 import ../moving/plan { Plan }
 import ../moving/planner
+import ../moving/retiring
 import ../moving/servers { Mistake, Server }
 import ./change { Change }
-import ./job { Job }
+import ./job { Job, Mark }
 import ./pasted { Pasted, Side }
 
 pub type Obstacle =
@@ -49,6 +50,13 @@ fn typed(text: Str, records: [Record], domain: Str) -> Typed {
   :known(servers.parse(text, records, domain) catch mistake { return :mistaken(mistake) })
 }
 
+// After a change of name servers, the domain's own NS and SOA records are the new panel's.
+fn records_to_edit(records: [Record], asked: Change?, domain: Name) -> List<Record> {
+  new_panel = asked?.new_panel else return records
+  records.filter(record => not record.is_authority_of(domain))
+    + new_panel.records.filter(record => record.is_authority_of(domain))
+}
+
 pub fn of(job: Job) -> Survey {
   // There's only a plan to export if every row has been dealt with and the aliases are sound. It
   // starts from the pasted records, and only moves mail if that was asked for.
@@ -71,6 +79,20 @@ pub fn of(job: Job) -> Survey {
         made.move.moving.has(name)
           == (any place in result.places { place.name == name and place.moves })
       }
+  }
+
+  // It retires just the names that lead to the old server, are marked for this domain and aren't
+  // refused. None of those moves.
+  claim if result.outcome is :ready(made) {
+    every name: Name {
+      made.move.retired.has(name)
+        == (any place in result.places { place.name == name and place.is_retired })
+    }
+  }
+
+  claim every place in result.places {
+    place.is_retired
+      == (job.marks.has(Mark { domain: result.domain, name: place.name }) and place.refusal is none)
   }
 
   // Each row that gave no record is handed to the exports, with every line as it was pasted.
@@ -111,17 +133,15 @@ pub fn of(job: Job) -> Survey {
   old_panel = pasted.read(job.paste, domain, job.left_out)
   records = old_panel.records
   from = typed(job.old_server, records, domain)
+  found: Change? = if job.changes_name_servers() { change.of(job, records, domain) } else { none }
+  unmarked =
+    move.places(records, domain, from.server() else Server {}, job.chosen, job.takes_mail())
+  edited = records_to_edit(records, found, domain)
   var survey = Survey {
     domain,
-    change: if job.changes_name_servers() { change.of(job, records, domain) } else { none },
+    change: found,
     to: typed(job.new_server, records, domain),
-    places: move.places(
-      records,
-      domain,
-      from.server() else Server {},
-      job.chosen,
-      job.takes_mail(),
-    ),
+    places: retiring.with_marks(unmarked, job.marked_names(domain), edited, domain),
     outcome: :blocked(:unsafe),
     old_panel,
     from,
@@ -142,13 +162,15 @@ fn Survey.conclude(self, job: Job) -> Outcome {
   to = @to.server() else return :blocked(:no_new_server)
   if from.overlaps(to) { return :blocked(:same_server) }
   moving = @places.filter(place => place.moves).map(place => place.name)
-  if moving.is_empty() { return :blocked(:nothing_chosen) }
+  retired = @places.filter(place => place.is_retired).map(place => place.name)
+  if moving.is_empty() and retired.is_empty() { return :blocked(:nothing_chosen) }
 
   var wanted = Move {
     domain: @domain,
     from,
     to,
     moving,
+    retired,
     takes_mail: job.takes_mail(),
     has_dig_row: @old_panel.reading.has_dig_row,
     left_out: @old_panel.unread_lines(job.paste),

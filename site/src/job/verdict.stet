@@ -192,10 +192,16 @@ fn of_mail(plan: Plan) -> Verdict {
   }
 
   if plan.move.takes_mail { return of_mail_move(plan) }
+  website = if plan.move.moving.is_empty() {
+    "No name is switched"
+  } else {
+    "The website goes to {plan.move.to.text()}"
+  }
+
   first = at_risk(plan).first() else return Verdict {
     tone: :clear,
     headline: "Mail doesn't depend on anything that's moving.",
-    detail: "The website goes to {plan.move.to.text()}, and mail arrives where it does today.",
+    detail: "{website}, and mail arrives where it does today.",
   }
 
   Verdict {
