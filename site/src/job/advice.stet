@@ -1,6 +1,6 @@
 // Things that a plan can't settle from the records alone.
 import ../dns/lookup
-import ../dns/names
+import ../dns/names { Name }
 import ../dns/records { Record }
 import ../moving/mail
 import ../moving/move
@@ -14,6 +14,7 @@ pub fn about(plan: Plan) -> List<Advice> {
   [old_hosting(plan), mail_apps(plan), flattening(plan)].filter_map(found => found)
     + left_behind(plan)
     + dropped_addresses(plan)
+    + plan.move.retired.flat_map(name => about_retired(name, plan))
     + plan.before().filter_map(record => about_record(record, plan))
 }
 
@@ -81,13 +82,34 @@ fn dropped_addresses(plan: Plan) -> List<Advice> {
   })
 }
 
+fn about_retired(name: Name, plan: Plan) -> List<Advice> {
+  var found = List<Advice>()
+  now = lookup.destination(plan.after(), name)
+  if now != :host(name) {
+    found.push(Advice {
+      title: "A wildcard will answer for {name}",
+      detail: "Once its own records are gone, it will lead to {now.text()}, like any name that isn't listed.",
+    })
+  }
+
+  if plan.after()
+      .any(r => r.value is :text(text) and is_spf(text) and allows(r.name, spf_terms(text), name)) {
+    found.push(Advice {
+      title: "SPF's “a” stands for {name}, which is retired",
+      detail: "The text hasn't been changed. If the old server still sends mail, see that another term covers it, such as mx or ip4.",
+    })
+  }
+
+  found
+}
+
 fn about_record(record: Record, plan: Plan) -> Advice? {
   match record.value {
     :text(text) if keys.is_unfinished(text) => Advice {
       title: "The key at {names.shorten(record.name, plan.move.domain)} looks cut short",
       detail: "It's shorter than its own first bytes say. It's been kept as it was pasted, so copy it again.",
     }
-    :text(text) if text.lower_ascii().starts_with("v=spf1") => about_spf(record.name, text, plan)
+    :text(text) if is_spf(text) => about_spf(record.name, text, plan)
     :mail(_, host) | :alias(host)
       if not record.name.starts_with("_")
         and lookup.is_dead_end(plan.before(), host, plan.move.domain) => Advice {
@@ -100,20 +122,31 @@ fn about_record(record: Record, plan: Plan) -> Advice? {
         detail: "See that they allow the new host's certificate authority.",
       }
     :other("HTTPS", written)
-      if written.contains("hint=") and plan.move.moving.has(record.name) => Advice {
-        title: "The HTTPS record of {record.name} has address hints",
-        detail: "Browsers may follow those to the old server, so update or remove them by hand.",
-      }
+      if written.contains("hint=")
+        and (plan.move.moving + plan.move.retired).has(record.name) => Advice {
+          title: "The HTTPS record of {record.name} has address hints",
+          detail: "Browsers may follow those to the old server, so update or remove them by hand.",
+        }
     else => none
   }
+}
+
+fn is_spf(text: Str) -> Bool { text.lower_ascii().starts_with("v=spf1") }
+
+fn spf_terms(text: Str) -> List<Text> {
+  text.lower_ascii().words().list().map(term => Text(term.trim_prefix("+").cut('/').0))
+}
+
+// Whether the SPF record at `name` lets mail be sent from a host's address.
+fn allows(name: Str, terms: [Text], host: Str) -> Bool {
+  terms.has("a:{host}") or (host == name and terms.has("a"))
 }
 
 // SPF lists the servers that may send mail. Its "a" stands for a name's address, so it moves with
 // that name. The text is never changed for the person, so they're told instead.
 fn about_spf(name: Str, text: Str, plan: Plan) -> Advice? {
-  terms = text.lower_ascii().words().list().map(term => Text(term.trim_prefix("+").cut('/').0))
-  moved =
-    plan.move.moving.first_where(host => terms.has("a:{host}") or (host == name and terms.has("a")))
+  terms = spf_terms(text)
+  moved = plan.move.moving.first_where(host => allows(name, terms, host))
   if moved is some(host) and not plan.move.takes_mail {
     return Advice {
       title: "SPF's “a” will follow {host} to the new server",

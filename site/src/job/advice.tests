@@ -1,4 +1,6 @@
-import ../fixtures { a, cname, dkim_key, domain, move_of, mx, old_ip, plan_of, txt }
+import ../fixtures {
+  a, cname, dkim_key, domain, move_of, mx, old_ip, other, plan_of, retiring_from, txt,
+}
 import ../moving/move { Move }
 import ../moving/servers { Server }
 
@@ -47,3 +49,32 @@ test "a new ALIAS record is pointed out" {
 
 expect titles_with(cname("mail", "@")) == ["Some names stay on the old server"]
 expect titles_with(cname("shop", "lost")) == ["lost.luna.example has no address in the paste"]
+
+// The advice when x is retired from beside that website.
+fn when_retired(more: [Record]) -> List<Advice> {
+  zone = [a("@", old_ip), mx("@", 0, "post.example."), a("x", old_ip)] + more
+  about(plan_of(zone, retiring_from(move_of(["@"]), ["x"])))
+}
+
+expect when_retired([txt("x", "note"), txt("news", "v=spf1 a a:y.luna.example -all")]) == []
+
+test "a wildcard that takes over a retired name is pointed out, unless text keeps it away" {
+  wildcard = a("*", "192.0.2.99")
+  expect when_retired([wildcard])[1..] == [
+    Advice {
+      title: "A wildcard will answer for x.luna.example",
+      detail: "Once its own records are gone, it will lead to 192.0.2.99, like any name that isn't listed.",
+    },
+  ]
+
+  expect when_retired([wildcard, txt("x", "note")]) == when_retired([wildcard])[..1]
+}
+
+test "so is what still stands for a retired name's address" {
+  spf = each(txt("@", "v=spf1 a:x.luna.example -all"), txt("x", "v=spf1 +a -all"))
+  hints = other("x", "HTTPS", "1 . ipv4hint={old_ip}")
+  expect when_retired([spf, hints]).map(advice => advice.title) == [
+    "SPF's “a” stands for x.luna.example, which is retired",
+    "The HTTPS record of x.luna.example has address hints",
+  ]
+}
