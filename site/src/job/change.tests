@@ -1,7 +1,6 @@
 // A change of name servers, from what's entered to the exports.
 import ../fixtures { domain, new_ip, old_ip, txt }
 import ../moving/mail
-import ../moving/plan { Plan }
 import ../writing/instructions
 import ../writing/listing
 import ./jobs { between, edits, fresh_rows, listed, plan_for, stale_rows, titles }

@@ -14,7 +14,7 @@ pub table Scene | title: Str {
 }
 
 pub type Traffic = web | mail
-pub type Stop = new_server | old_server | other(Destination)
+pub type Stop = new_server | old_server | retired | other(Destination)
 
 pub data Line {
   traffic: Traffic,
@@ -66,6 +66,10 @@ fn name_line(name: Name, records: [Record], survey: Survey) -> Line {
   }
 }
 
+fn as_retired(line: Line) -> Line {
+  if line.place?.is_retired == true { Line { ..line, hops: [], stop: :retired } } else { line }
+}
+
 fn mail_line(use: Use, route: Route, records: [Record], survey: Survey) -> Line {
   hops = hops_from(route.host, records, survey.domain)
   (label, all_hops): (Text, List<Text>) = match use {
@@ -111,9 +115,11 @@ fn lines_of(records: [Record], survey: Survey) -> List<Line> {
 
 // The website's stops are at the top and mail's are at the bottom, so that few lines have to cross.
 pub fn of(survey: Survey, scene: Scene) -> Chart {
-  lines = lines_of(records_in(scene, survey), survey)
+  var lines = lines_of(records_in(scene, survey), survey)
+  if scene == :planned and survey.outcome is :ready(_) { lines = lines.map(as_retired) }
   var stops = List<Stop>()
   if survey.to is :known(_) { stops.push(:new_server) }
+  if lines.any(line => line.stop == :retired) { stops.push(:retired) }
   for traffic in Traffic.all {
     for line in lines {
       if line.traffic == traffic and line.stop is :other(_) and not stops.has(line.stop) {

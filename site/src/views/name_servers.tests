@@ -1,16 +1,11 @@
 // A change of name servers, as the page shows it.
 import test_tabs { BrowserTab, css, open_blank_tab, wait }
 import ../job/jobs { between, fresh_rows, stale_rows }
-import ./pages { open_change, open_with }
+import ./pages { new_records, open_change, open_with }
 
 with test_tabs
 
 fn step(number: Int, part: Str) -> Text { css(".steps li:nth-child({number}) :is({part})") }
-
-fn new_records(tab: BrowserTab) -> List<Text> {
-  tab.click("New records")
-  tab.texts(css(".records td code")).chunks(4).map(row => row[..3].join(" "))
-}
 
 test "the page shows the four steps, and the same words as the download" {
   set_time_limit(120s)

@@ -1,10 +1,15 @@
 // Steps that the page tests share.
-import test_tabs { BrowserTab, open_tab }
+import test_tabs { BrowserTab, css, open_tab }
 import ../job/job { Job }
 
 pub fn paste_records(tab: BrowserTab, text: Str) {
   tab.type("Pasted records", "")
   tab.paste("Pasted records", text)
+}
+
+pub fn new_records(tab: BrowserTab) -> List<Text> {
+  tab.click("New records")
+  tab.texts(css(".records td code")).chunks(4).map(row => row[..3].join(" "))
 }
 
 // Opens a move of luna.example from 203.0.113.10 to 198.51.100.7, at one of the results' tabs.

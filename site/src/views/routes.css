@@ -1,6 +1,6 @@
 .chart {
   display: grid;
-  grid-template-columns: minmax(0, 1fr) 14% minmax(10rem, 30%);
+  grid-template-columns: minmax(0, 1fr) 10% minmax(10rem, 28%);
   grid-template-rows: var(--height);
 }
 
@@ -17,12 +17,15 @@
 .traffic-web { --wire: var(--web) }
 .traffic-mail { --wire: var(--mail) }
 .lost { --wire: var(--lost) }
+.retired { --wire: var(--muted-foreground) }
 
 .line { display: flex; align-items: center; gap: 0.5rem; margin: 0 }
 .line > :global(svg) { flex: none; color: var(--wire) }
 .tick { display: grid; flex: none; width: 1.1rem }
 .label { overflow: hidden; font-weight: 500; text-overflow: ellipsis; white-space: nowrap }
 .lost .label { color: var(--lost) }
+.retired .label { color: var(--muted-foreground); text-decoration: line-through }
+.line button { flex: none }
 
 .track {
   display: flex;
@@ -84,6 +87,20 @@
   overflow-wrap: anywhere;
 }
 
+.refusals { padding-top: 0.9rem; border-top: 1px solid var(--border); overflow-wrap: anywhere }
+.refusals h3 { font: 600 1rem var(--font-sans) }
+
+.refusals dl {
+  display: grid;
+  grid-template-columns: fit-content(40%) minmax(0, 1fr);
+  gap: 0.3rem 1rem;
+  margin: 0.5rem 0 0;
+}
+
+.refusals dt { color: var(--foreground); font-size: inherit; font-weight: 500 }
+.refusals dd { margin: 0; color: var(--muted-foreground) }
+.refusals strong { color: var(--caution) }
+
 @media (prefers-reduced-motion: no-preference) {
   .wires path { transition: d 0.5s ease-in-out, stroke 0.5s }
 }
@@ -100,6 +117,8 @@
   .line { flex-wrap: wrap; row-gap: 0.25rem }
   .label { flex: 1 1 0 }
   .hop { flex: none }
+  .refusals dl { display: block }
+  .refusals dt { margin-top: 0.5rem }
   .track { flex: 1 1 100%; gap: 0.4rem; min-width: 0; margin-inline-start: 3.1rem; padding-inline-end: 0 }
 
   .arrival {

@@ -1,8 +1,10 @@
 // Draws where visitors and mail go: today, after a careless move, and after the planned one.
-import icons { Icon }
+import icons { Drawing, Icon }
+import ../dns/names { Name }
 import ../job/chart { Chart, Line, Scene, Stop }
-import ../job/job { Job }
+import ../job/job { Job, Mark }
 import ../job/survey { Survey }
+import ../moving/move { Place }
 
 const line_height = 44
 const least_stop_height = 88
@@ -18,8 +20,17 @@ fn stop_words(stop: Stop, survey: Survey) -> (Text, Text) {
   match stop {
     :old_server => ("Old server", survey.from.server()?.text() else "")
     :new_server => ("New server", survey.to.server()?.text() else "")
+    :retired => ("Retired", "At the last step")
     :other(:endless) => ("Nowhere", "The aliases loop")
     :other(destination) => ("Elsewhere", destination.text())
+  }
+}
+
+fn stop_icon(stop: Stop) -> Drawing {
+  match stop {
+    :old_server | :new_server => icons.server
+    :retired => icons.archive
+    :other(_) => icons.cloud
   }
 }
 
@@ -38,6 +49,7 @@ pub view Routes(edit job: Job, survey: Survey) {
   live has_plan = survey.outcome is :ready(_)
   live scene = if @has_plan { @picked } else { Scene.today }
   live drawn = chart.of(survey, @scene)
+  live marked = @job.marked_names(survey.domain)
 
   <div class="toolbar">
     <div class="segmented" role="group" aria-label="Show the routes">
@@ -59,7 +71,13 @@ pub view Routes(edit job: Job, survey: Survey) {
         <LineRow
           line={line}
           survey={survey}
+          is_marked={line.place is some(place) and @marked.has(place.name)}
           on.choose={if line.place is some(place) { @job.chosen[place.name] = value }}
+          on.mark={
+            if line.place is some(place) {
+              @job.set_marked(Mark { domain: survey.domain, name: place.name }, value)
+            }
+          }
         />
       }
     </ul>
@@ -68,28 +86,52 @@ pub view Routes(edit job: Job, survey: Survey) {
       for i, stop in @drawn.stops key i {
         (title, detail) = stop_words(stop, survey)
         <li
-          class.own={stop is not :other(_)}
+          class.own={stop is :old_server | :new_server}
           class.unused={not @drawn.lines.any(line => line.stop == stop)}
           title={detail}
         >
-          <Icon name={if stop is :other(_) { icons.cloud } else { icons.server }}/>
+          <Icon name={stop_icon(stop)}/>
           <div><strong>{title}</strong><code>{detail}</code></div>
         </li>
       }
     </ul>
   </div>
+  if survey.places.any(place => place.refusal is not none) {
+    <Refusals places={survey.places} marked={@marked}/>
+  }
 }
 
-view LineRow(line: Line, survey: Survey, on.choose: Bool) {
+view Refusals(places: [Place], marked: [Name]) {
+  <section class="refusals" aria-labelledby="refusals-heading">
+    <h3 id="refusals-heading">"These can't be retired"</h3>
+    <dl>
+      for place in places key place.name {
+        refusal = place.refusal else continue
+        <dt>{place.name}</dt>
+        <dd>
+          {refusal.reason()}
+          if marked.has(place.name) { <strong>" You marked it, but that doesn't count."</strong> }
+        </dd>
+      }
+    </dl>
+  </section>
+}
+
+view LineRow(line: Line, survey: Survey, is_marked: Bool, on.choose: Bool, on.mark: Bool) {
   (title, detail) = stop_words(line.stop, survey)
 
-  <li class="line traffic-{line.traffic.name}" class.lost={line.is_lost}>
+  <li
+    class="line traffic-{line.traffic.name}"
+    class.lost={line.is_lost}
+    class.retired={line.stop == :retired}
+  >
     <span class="tick">
       if line.place is some(place) {
         <input
           type="checkbox"
           aria-label="Move {place.name}"
           checked={place.moves}
+          disabled={place.is_retired}
           on.change={on.choose(checked)}
         />
       }
@@ -106,6 +148,12 @@ view LineRow(line: Line, survey: Survey, on.choose: Bool) {
       }
     />
     <span class="label" title={line.label}>{line.label}</span>
+    if line.place is some(place) and (is_marked or place.refusal is none) {
+      verb = if is_marked { "Take back" } else { "Retire" }
+      <button class="small" aria-label="{verb} {place.name}" on.click={on.mark(not is_marked)}>
+        {verb}
+      </button>
+    }
     <span class="track">
       for i, hop in line.hops key i { <code class="hop">{hop}</code> }
       <span class="arrival">
@@ -127,6 +175,7 @@ view Wires(drawn: Chart) {
       <path
         class="traffic-{line.traffic.name}"
         class.lost={line.is_lost}
+        class.retired={line.stop == :retired}
         d="M 0 {from} C 55 {from} 45 {to} 100 {to}"
       />
     }

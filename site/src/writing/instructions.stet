@@ -124,7 +124,7 @@ table usual_reason(task: Task) -> Str {
   :switch(_)              => "Any aliases that are moving with it need no change."
   :try_it                 => "Try the booking form too, and check that the browser shows no certificate warning."
   :restore_ttls           => "Leave this for a day or two, until you're sure that you won't go back."
-  :remove_retired => "Their addresses and aliases go, and any other records stay. The backup has them all, should you need one again."
+  :remove_retired         => "Their addresses and aliases go, and any other records stay. The backup has them all, should you need one again."
 }
 
 pub fn edits(plan: Plan, index: Int) -> List<Edit> {
