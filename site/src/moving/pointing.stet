@@ -86,7 +86,7 @@ fn inherited_mail(
   records: [Record],
   wanted: Move,
 ) -> List<Record> {
-  if not is_cname(name, records) { return [] }
+  if not is_cname(name, records) or lookup.mail_records(records, name).is_empty() { return [] }
   is_relied_on = mail.uses(records, wanted.domain).any(use => {
     use is :mailboxes(user)
       and lookup.trail(records, user).any(passed => lookup.answering_name(records, passed) == name)

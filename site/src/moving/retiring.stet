@@ -29,7 +29,8 @@ pub fn Refusal.reason(self) -> Text {
 }
 
 // The names whose going could change the answer for this one.
-fn relied_on(name: Name, records: [Record]) -> List<Name> {
+fn relied_on(name: Name, records: [Record], domain: Name) -> List<Name> {
+  if not names.is_within(name, domain) { return [] }
   owner = lookup.answering_name(records, name)
   if records.any(record => record.name == owner) { return [owner] }
 
@@ -53,12 +54,12 @@ fn refusals(places: [Place], records: [Record], domain: Name) -> Map<Name, Refus
     if place.role == :mail_app { found[place.name] = :mail_app }
   }
 
-  for name in relied_on(www, records) { _ = found.get_or_insert(name, :answers_for_www) }
+  for name in relied_on(www, records, domain) { _ = found.get_or_insert(name, :answers_for_www) }
 
   // Mail for mail is kept even if only a wildcard's address answers for it.
   for use in mail.uses(records, domain) + [Use.mailboxes(mail.usual_host(domain))] {
     passed = mail.routes(records, use).flat_map(route => lookup.trail(records, route.host))
-    for name in passed.flat_map(host => relied_on(host, records)) {
+    for name in passed.flat_map(host => relied_on(host, records, domain)) {
       _ = found.get_or_insert(name, :carries_mail(use))
     }
 
@@ -71,7 +72,9 @@ fn refusals(places: [Place], records: [Record], domain: Name) -> Map<Name, Refus
   for record in records {
     target = record.value.target() else continue
     if record.value.locates() and places.any(place => place.name == record.name) { continue }
-    for name in relied_on(target, records) { _ = found.get_or_insert(name, :pointed_at(record)) }
+    for name in relied_on(target, records, domain) {
+      _ = found.get_or_insert(name, :pointed_at(record))
+    }
   }
 
   found
