@@ -1,5 +1,6 @@
 // Takes a job through every stage, as far as it can go.
 import ../dns/aliases
+import ../dns/lookup
 import ../dns/names { Name }
 import ../dns/records { Record }
 import ../moving/move { Move, Place }
@@ -93,6 +94,16 @@ pub fn of(job: Job) -> Survey {
   claim every place in result.places {
     place.is_retired
       == (job.marks.has(Mark { domain: result.domain, name: place.name }) and place.refusal is none)
+  }
+
+  claim every place in result.places {
+    if place.is_retired {
+      not place.moves
+        and place.name != result.domain
+        and place.name != "www.{result.domain}"
+        and result.from is :known(server)
+        and server.is_among(lookup.destination(result.old_panel.records, place.name))
+    }
   }
 
   // Each row that gave no record is handed to the exports, with every line as it was pasted.

@@ -72,6 +72,8 @@ pub fn places(
   chosen: Map<Name, Bool>,
   takes_mail: Bool,
 ) -> List<Place> {
+  claim every place in result { from.is_among(lookup.destination(records, place.name)) }
+
   host_names(records).filter(name => from.is_among(lookup.destination(records, name))).map(name => {
     role = role_of(name, records, domain)
     Place { name, role, moves: moves(role, chosen.get(name), takes_mail) }

@@ -46,6 +46,8 @@ fn relied_on(name: Name, records: [Record], domain: Name) -> List<Name> {
 
 // The first reason that each name has to stay for.
 fn refusals(places: [Place], records: [Record], domain: Name) -> Map<Name, Refusal> {
+  claim result.has(domain) and result.has("www.{domain}")
+
   www = "www.{domain}"
   var found = Map<Name, Refusal>()
   found[domain] = :top
