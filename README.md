@@ -8,8 +8,8 @@ It's written in Stet, whose pages are experimental. It has only been tried in Ch
 
 ## A question for the owner
 
-Should an alias such as `ftp CNAME @` be retirable? It shares the domain's MX records, so removing it
-would lose any mail for someone@ftp, and the rule for mail covers each such alias. That rule was
+Should an alias such as `ftp CNAME @` be retirable? It shares the domain's MX records, so removing
+it would lose any mail for someone@ftp, and the rule for mail covers each such alias. That rule was
 kept, so the page refuses and says why. Allowing it means an exception to the rule.
 
 ## Using it
@@ -56,8 +56,9 @@ that the plan adds.
   is the old or the new server.
 - Checked on every plan, by code that's only tested: the same for mail apps' names such as `imap`
   and for mail's SRV records, that each ticked name ends at the new server, and that the other names
-  lead where they did.
-- Proved: the plan is from the old server to the new one, and for just the names that are ticked.
+  lead where they did, unless they're retired.
+- Proved: the plan is from the old server to the new one, and moves just the names that are ticked.
+  A retired name counts as unticked.
 - Proved: the notice isn't green while an MX record's host is in the domain, and leads to a name
   there that has no address. Which hosts it names is only tested.
 - Only tested: reading the domain and the servers that you type, completing short names, and telling
@@ -151,6 +152,22 @@ the domain's own NS and SOA records and the text that you kept.
 - Proved: the plan then has none of the four steps. The rest is only tested, as is opening a move
   that was saved before there was a choice.
 
+**The last step removes only addresses and aliases, and only those of names that you retired.**
+- Proved of the check: if any name is retired, there's one such step, and it's the last. It adds
+  nothing, and removes just the retired names' pasted A, AAAA, CNAME and ALIAS records. No other
+  step edits those, even for a TTL, apart from copying them to a new panel.
+- Proved of the check: that step doesn't change where the domain or `www` leads, or any name that a
+  remaining MX, SRV, NS or alias record points at. The rules for mail hold after it too.
+- Proved: a name is only retired if it's marked for this domain, leads to the old server, and is
+  neither the domain nor `www`. Marking a name, or taking that back, changes nothing else that you
+  entered.
+- Only tested: which names are offered and which others are refused. So is that the planner passes
+  the check, on 5,000 drawn moves that the model also judges. About half change the name servers.
+
+**With no name retired, every answer is as it was before there were marks.**
+- Proved: the plan then has no such step. The rest is only tested, as is opening a move that was
+  saved before.
+
 The rest of the reading, the advice and everything that's drawn are only tested. The tests' pastes
 were written by hand in the shapes that panels use, and weren't captured from real ones. The proofs
 are about calls that return, and don't rule out a panic.
@@ -205,11 +222,11 @@ Some finer points:
 
 ## Retiring a name
 
-A name that leads to the old server can be retired in **Routes**, and that can be taken back. It then
-isn't switched, and its TTL isn't lowered, whether it was ticked or not. The checklist gains one last
-step, "Remove the retired names", which removes their A, AAAA, CNAME and ALIAS records and nothing
-else. **New records** leaves those out, and the backup has them. With no name retired, there's no
-such step.
+A name that leads to the old server can be retired in **Routes**, and that can be taken back. It
+then isn't switched, and its TTL isn't lowered, whether it was ticked or not. The checklist gains
+one last step, "Remove the retired names", which removes their A, AAAA, CNAME and ALIAS records and
+nothing else. **New records** leaves those out, and the backup has them. With no name retired,
+there's no such step.
 
 A mark belongs to one domain, outlasts a reload, and leaves the name's tick as it was. It counts for
 nothing while the name doesn't lead to the old server, or can't be retired.
@@ -218,19 +235,22 @@ These can't be retired, and Routes says why:
 - The domain itself, `www`, and a wildcard that answers for `www`.
 - A name that the rules for mail protect, whether mail stays or moves. That's a mail app's name, an
   alias that shares MX records, and any name or wildcard on the way to a mail host or to `mail`.
-- A name that an NS or SRV record points at, or an alias with an underscore, such as `_dmarc`. After
-  a change of name servers, the domain's own NS records are taken to be the new panel's.
-- A name that keeps a wildcard from answering for one that a record points at, as `a.shop` does with
-  `MX 10 b.shop` and `* A`.
+- The target of an NS or SRV record, or of an alias such as `_dmarc` that starts with an underscore.
+  After a change of name servers, the domain's own NS records are taken to be the new panel's.
+- Any of the names that keep a wildcard from answering for `mail`, `www` or a record's target, as
+  `a.shop` does with `MX 10 b.shop` and `* A`.
 
 Some finer points:
 - An alias of a retired name gets a record of its own first, unless it's retired too. That leads to
   the new server if it's ticked, and to the old one if it isn't.
 - A retired alias follows its target until the last step, so it may reach the new server meanwhile.
 - A wildcard answers for a retired name that has no records left. The advice says where that leads.
-- The advice also says if SPF's `a` stands for a retired name.
+- The advice also says if SPF's `a` stands for a retired name, or its HTTPS record has address
+  hints.
 - There's a checklist even if no name is ticked, so long as one is retired.
-- Retiring a name that was to be switched changes the earlier steps, so ticks lapse from there.
+- Retiring a name that had a step of its own, or that has aliases, can change the earlier steps, and
+  then ticks lapse from there. The page goes by the paste, even if you've already switched that
+  name.
 
 ## Mail's names
 
@@ -366,4 +386,5 @@ code on purpose, so don't merge them with it.
 It uses Stet's look, icons, tabs, menus, toasts, dialog, uploads, data_table, code_view and
 diff_view. It leaves out panes, since the two columns have to stack on a phone, and combobox's
 MultiSelect, since a server is nearly always one pasted address, and name servers are one pasted
-line. The routes are drawn by hand, as there's no part for charts.
+line. It leaves out tooltips too, since why a name can't be retired has to show on a phone. The
+routes are drawn by hand, as there's no part for charts.
