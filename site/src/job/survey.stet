@@ -172,8 +172,7 @@ fn Survey.conclude(self, job: Job) -> Outcome {
   if @places.is_empty() { return :blocked(:nothing_there) }
   to = @to.server() else return :blocked(:no_new_server)
   if from.overlaps(to) { return :blocked(:same_server) }
-  moving = @places.filter(place => place.moves).map(place => place.name)
-  retired = @places.filter(place => place.is_retired).map(place => place.name)
+  (moving, retired) = (move.moving_names(@places), move.retired_names(@places))
   if moving.is_empty() and retired.is_empty() { return :blocked(:nothing_chosen) }
 
   var wanted = Move {

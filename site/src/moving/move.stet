@@ -79,3 +79,19 @@ pub fn places(
     Place { name, role, moves: moves(role, chosen.get(name), takes_mail) }
   })
 }
+
+pub fn moving_names(all: [Place]) -> List<Name> {
+  claim every name: Name {
+    result.has(name) == (any place in all { place.name == name and place.moves })
+  }
+
+  all.filter(place => place.moves).map(place => place.name)
+}
+
+pub fn retired_names(all: [Place]) -> List<Name> {
+  claim every name: Name {
+    result.has(name) == (any place in all { place.name == name and place.is_retired })
+  }
+
+  all.filter(place => place.is_retired).map(place => place.name)
+}
