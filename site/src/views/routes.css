@@ -1,6 +1,6 @@
 .chart {
   display: grid;
-  grid-template-columns: minmax(0, 1fr) 10% minmax(10rem, 28%);
+  grid-template-columns: minmax(0, 1fr) 10% minmax(10rem, 30%);
   grid-template-rows: var(--height);
 }
 
