@@ -32,49 +32,54 @@ or a comparison. The page opens on an example, and its menu has three more.
 
 ## The rules, and how far they're proved
 
-Every export is written from a `Plan` (site/src/moving/plan.stet). The planner only proposes steps.
-Each proposal is checked, and one that fails gives no plan. So the rules about steps are checked on
-every plan, and "proved of the check" means that it lets nothing through that breaks them. That the
-planner always passes it is only tested, on 10,000 moves of small, tangled domains, which a separate
-model of a name server also judges. The claims cover whole steps, and not the moment between two
-edits of one step.
+**The proofs are about the records as the page read them.** Finding a row's name, value and TTL is
+only tested. A misread row is planned for as it was misread, and can lose text or mail with no
+warning. REVIEWS.md has pastes where that happens, so compare **As read** with the panel.
 
-**Within the pasted records, mail reaches the same addresses unless you move it.** That's mail for
-the domain, for each name with an MX record, for each alias that shares one, and for an alias called
-`mail`. Where a wildcard gives them MX records, it's also mail for `mail` and for each mail host
-that the plan adds.
-- Proved of the check: after each step, mail that stays reaches exactly the addresses that it did,
-  and the same outside hosts, at the same priorities. Only `mail` and an added host may lose their
-  priorities, by doing without MX records that all led to their own address.
-- Proved of the check: whatever the records, mail that stays, for the domain and for `mail`, reaches
-  each address and outside host that it did after each step.
-- Proved of the check: if you move mail, a route can only change by the new server taking the old
-  one's place at the same priority. None vanishes, and by the end none leads to the old server.
-  Again `mail` and an added host may do without MX records, if those all led to the two servers.
-- Proved: a name's destination and its MX records, through aliases and wildcards, are the ones in a
-  separate account of how a name server answers (dns/resolving.stet). So is whether a destination
-  is the old or the new server.
-- Checked on every plan, by code that's only tested: the same for mail apps' names such as `imap`
-  and for mail's SRV records, that each ticked name ends at the new server, and that the other names
-  lead where they did, unless they're retired.
-- Proved: the plan is from the old server to the new one, and moves just the names that are ticked.
-  A retired name counts as unticked.
+The planner proposes the steps, and a check (site/src/moving/plan.stet) then judges them. If they
+fail it, there's nothing to export. "Proved of the check" means that a rule is checked on every
+plan, and that the check is proved to let nothing through that breaks it. That the planner always
+passes is only tested, on 10,000 moves of small, tangled domains, which a separate model of a name
+server also judges. The rules hold after each whole step, and not between two edits of one step.
+
+**Within the pasted records, mail reaches the same addresses unless you move it.** That covers mail
+for the domain, for each name with an MX record, and for an alias called `mail`. It covers any other
+alias that shares MX records, unless it has a mail app's name such as `imap` or `email`. If a
+wildcard gives them MX records, it covers `mail` and each mail host that the plan adds.
+- Proved of the check: after each step, mail that stays reaches exactly the addresses and outside
+  hosts that it did, at the same priorities.
+- Proved of the check: if you move mail, the only change is that the new server takes the old one's
+  place, at the same priority. No route vanishes, and by the end none leads to the old server.
+- Both rules have one exception. `mail` and an added host may do without MX records, if those all
+  led to the name's own address, or to the two servers when mail moves.
+- Proved of the check: mail for `mail` that stays loses no address or outside host, even if only a
+  wildcard's address answers for it. It may then gain an address.
+- Proved: the page follows aliases and wildcards to the addresses and MX records that a name server
+  would give (dns/resolving.stet). It rightly tells whether those are the old server or the new.
+- Checked on every plan, by code that's only tested: the rules for mail also hold for mail's SRV
+  records, and for mail apps' names such as `imap` that have a record. An app's name that only a
+  wildcard answers for isn't protected.
+- Proved: the plan is made for the two servers and the ticked names, leaving out any retired one.
+  That those names end at the new server, and that the rest stay put unless they're retired, is
+  checked on every plan by code that's only tested.
 - Proved: the notice isn't green while an MX record's host is in the domain, and leads to a name
   there that has no address. Which hosts it names is only tested.
-- Only tested: reading the domain and the servers that you type, completing short names, and telling
-  which names are mail apps'.
+- Only tested: reading the domain and the servers that you type, which names show as ticked, and
+  telling which are mail apps'.
 
 **Nothing is switched until the earlier steps have left other servers' caches.**
-- Proved of the check: a wait comes after each step that cuts an alias loose, lowers TTLs or sees to
-  mail that stays, and before every switch. It's at least the TTL of each record that those steps
-  remove, and of any wildcard address or alias if they add a mail host. If they add a domain's first
-  MX record, it's at least 4 hours, and at least what an SOA record allows for its absence.
-- Proved of the check: if a row was found to have `dig`'s form, there's always such a wait, of at
-  least 4 hours. Telling that form is only tested.
+- Proved of the check: every switch comes after a wait, if any step lowers TTLs, gives an alias a
+  record of its own or sees to mail that stays. Those steps all come before that wait.
+- Proved of the check: the wait is at least the TTL of each record that those steps replace, taking
+  a missing TTL as 4 hours. If they add a mail host, that goes for any wildcard's address or alias
+  too. If they add a domain's first MX record, it's at least 4 hours, or longer if an SOA record
+  lets "there's no MX record" be remembered for longer.
+- Proved of the check: if a row was found to have `dig`'s form, every switch comes after a wait of
+  at least 4 hours. Telling that form is only tested.
 - Proved of the check: apart from its TTL, only a switch edits a moving name's address or alias.
 - Only tested: that such a wait is enough for mail that stays, against a model of a sender that
-  remembers old answers. So are reading the TTLs and an SOA record's time, that mailboxes are made
-  before mail moves, and the page's ticks and its clock.
+  remembers old answers. So are reading an SOA record's time, that mailboxes are made before mail
+  moves, and the page's ticks and its clock.
 
 **Alias loops, and aliases that conflict with other records, block export.**
 - Proved: there's no plan unless the records are free of both, as pasted and after each step. A
@@ -89,27 +94,26 @@ that the plan adds.
 - Proved: a line that's skipped by itself is blank, a comment, a border, buttons, a header, or a
   zone file's `$ORIGIN` or `$TTL`. Only a header is skipped as several lines. Telling what's a
   header or a button is only tested.
-- That proof follows lines to their row, and no further. For a table that was copied a cell to a
-  line, each row is also checked for words that were dropped (see below). That check, and finding
-  the cells in any row, are only tested, by following each value's lines through 3,000 drawn tables.
+- Not proved: that all of a row reaches its record. A cell under a heading that the page doesn't
+  know is dropped. Only a table that was copied a cell to a line is checked for dropped words (see
+  "Text on several lines"), and that check is only tested, on 3,000 drawn tables.
 
 **Long text values survive character for character.**
 - Proved: a cell of quoted pieces on one line gives just the bytes that they spell, and one with
-  no quotes in it is kept as it is. Proved of the check: apart from a change of name servers, which
-  has its own rules below, no step adds, removes or alters text, a name server, or a record such as
-  a CAA.
+  no quotes in it is kept as it is.
+- Proved of the check: no step adds, removes or alters text, a name server, or a record such as a
+  CAA. A change of name servers has its own rules, below.
 - Proved: a value of any length, when it's quoted for a zone file, reads back byte for byte, and no
   piece is over 255 bytes.
 - Proved: a cell with line breaks only gives a text record if each break follows a piece of 255
   bytes or falls partway through a key, as "Text on several lines" says.
-- Only tested: finding a value's cell, and the joins that are made on the way, which are those
-  inside a zone file's brackets, inside open quotes, and of a key without quotes. So is that a value
-  which may be joined always is, and comes out whole.
+- Only tested: joining lines inside a zone file's brackets or open quotes, and joining a key that
+  has no quotes. So is that a value which may be joined always is, and comes out whole.
 
 **The exports say what the plan does.**
-- Proved: the list has each final record once and no other, with its type, value and TTL, under a
-  name that completes to the record's. So does the zone file, and the backup has the first paste's.
-  After a change of name servers, the first two leave out just the domain's own NS and SOA records.
+- Proved: the list and the zone file have each final record once and no other, with its type, value
+  and TTL, and its name without the domain. After a change of name servers, they leave out just the
+  domain's own NS and SOA records. The backup has the first paste's records in the same way.
 - Proved: the checklist's text has each step once and in order, with a line for each edit. Making a
   step's edits gives just the records that were checked for it, and a wait's title is its length.
 - Proved: the checklist, the zone file and the backup quote every line of each row that was left
@@ -120,7 +124,8 @@ that the plan adds.
   adds a mail host may add a wildcard under it.
 - Only tested: the checklist's other words, and getting all of this onto the screen, into a download
   and onto the clipboard. So is that a zone file can be pasted back, and no real name server has
-  loaded one. A value such as a CAA's or an SOA's is passed on as it was read.
+  loaded one. A CAA, SOA or HTTPS value is passed on as it was read, so a host in it that has no
+  final dot may mean another host in the zone file.
 
 **From a change of name servers until its wait ends, both panels hold the same records,** apart from
 the domain's own NS and SOA records and the text that you kept.
@@ -133,9 +138,9 @@ the domain's own NS and SOA records and the text that you kept.
 - Proved: there's no plan unless the name servers are two or more, different, outside the domain and
   not today's set. The new panel is a reading of the whole second paste and nothing else, with no
   loop or conflict, and no unread row that hasn't been left out of that paste.
-- Proved: what's kept is ticked text that only the new panel has. It isn't beside a CNAME of the old
-  panel's, or a second record at a key's name. It doesn't take its own name, or one above it, from a
-  wildcard, unless that name has an underscore. It isn't what was found to be SPF or DMARC.
+- Proved: what's kept is ticked text that only the new panel has. It's never SPF or DMARC, a second
+  record at a `_domainkey` name, or at the name of an old CNAME. It doesn't hide a wildcard from its
+  own name or one above it, unless that name has an underscore.
 - Only tested: telling SPF, DMARC and a `_domainkey` name, that all other ticked text is kept, and
   that a matched panel gets no edits when it's pasted again.
 
@@ -157,7 +162,9 @@ the domain's own NS and SOA records and the text that you kept.
   nothing, and removes just the retired names' pasted A, AAAA, CNAME and ALIAS records. No other
   step edits those, even for a TTL, apart from copying them to a new panel.
 - Proved of the check: that step doesn't change where the domain or `www` leads, or any name that a
-  remaining MX, SRV, NS or alias record points at. The rules for mail hold after it too.
+  remaining MX, SRV, NS or alias record points at. The rules for mail hold after it too. A name that
+  only an HTTPS record points at isn't protected.
+- Not proved: that an old alias of a retired name has left other servers' caches by then.
 - Proved: a name is only retired if it's marked for this domain, leads to the old server, and is
   neither the domain nor `www`. Marking a name, or taking that back, changes nothing else that you
   entered.
@@ -168,9 +175,8 @@ the domain's own NS and SOA records and the text that you kept.
 - Proved: the plan then has no such step. The rest is only tested, as is opening a move that was
   saved before.
 
-The rest of the reading, the advice and everything that's drawn are only tested. The tests' pastes
-were written by hand in the shapes that panels use, and weren't captured from real ones. The proofs
-are about calls that return, and don't rule out a panic.
+The advice and everything that's drawn are only tested. The tests' pastes were written by hand in
+the shapes that panels use, and weren't captured from real ones. The proofs don't rule out a panic.
 
 ## Changing the name servers
 
