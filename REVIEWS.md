@@ -143,3 +143,177 @@ README.md or a claim names each of these gaps. Each was tried, and could hurt a 
 - **A host in an HTTPS or SOA value isn't completed.** `@ HTTPS 1 edge` under
   `$ORIGIN shop.luna.example.` points at edge.luna.example in the zone file. A panel's SOA hosts get
   no final dot there, so a name server would add the domain to them.
+
+## 2027-01-09, at 6444ef5, a second review
+
+**Tried.** What the review above left, in the released page in Chromium: a zone file's comments and
+indented rows, empty names under a header, the SPF and CAA types, keys in pieces, aliases that lead
+to text, the advice when mail moves, a panel's prose, a change of domain, and pasting again during
+the wait. Also 1,430 pastes with stray characters. None panicked, and each of the 254 that had a
+plan gave a backup that read back the same. A wrong file of 5,000 lines took 2 seconds. The slowest
+plan, for 296 aliases of an unticked `@`, took 4 to 5 seconds a keystroke, where README.md says a
+third of one. No proved rule broke.
+
+**Found.** Eight more bugs, worst first, each seen in the page. None blocks export or gives an
+unread row. The move and `→` are as above. Rows that are said to be *in the zone* come below these:
+
+    $ORIGIN luna.example.
+    $TTL 3600
+    @ A 203.0.113.10
+
+### 7. A quote mark in a zone file's comment swallows the lines below it
+
+A comment ends with its line, so each of these should be read as it is with `12in` for `12"`. In the
+zone:
+
+    @ MX 10 mx.post.example.
+    promo A 203.0.113.10 ; 12" pizza offer
+
+    $ORIGIN events.luna.example.
+    @ MX 5 mx.tickets.example.
+
+The second MX record belongs to `events`. The notice is green, and New records and the backup have
+it at `@`, ahead of the provider's. With a change of name servers, step 2 adds `@ MX 5`, so the
+restaurant's mail goes to the ticket seller. **As read** counts the `$ORIGIN` as part of promo's row.
+
+    $ORIGIN luna.example.
+    $TTL 300
+    @ A 203.0.113.10 ; 12" pizza site
+    $TTL 86400
+    @ MX 0 @
+
+The wait should be 1 day. It's 5 minutes, so senders can deliver to the new server for the rest of
+that day. A mistyped row below such a comment, as in `shop MX10 luna.example.`, should be unread and
+block export. It vanishes, under a green notice.
+
+### 8. A row with an empty name gets another name, even under a header
+
+Bug 2 needs a paste with no header, and these don't. README.md says that a panel's empty name is the
+domain's own, so the last row of the first two should be at `@`, or be unread. The first is a table
+that was copied a cell to a line, with `/` for each line break:
+
+    Name/Type/Value/Actions/@/A/203.0.113.10/Edit//MX/10 mx.post.example/Edit
+
+The MX record is put at edit.luna.example. With TTLs in place of Actions, it's at 3600.luna.example.
+The notice says that no MX record was pasted, and the plan adds `@ MX 0 mail`, which would take the
+domain's mail from its provider to the old server.
+
+    Name    Type   Value
+    @       MX     10 mx.post.example
+    www     A      203.0.113.10
+            TXT    "v=spf1 include:post.example -all"
+
+README.md says that a row under a header is a panel's. The notice is green, and New records has the
+SPF text at `www` and none at `@`.
+
+A zone file's indented row should have the name of the row above. In the zone:
+
+    @ MX 10 mx.post.example.
+      3600 IN TXT MS=ms12345678
+
+The notice is green, and the text is at 3600.luna.example.
+
+### 9. A record of the old type SPF becomes text, which can leave two SPF records or none
+
+Mail servers only read the TXT kind, so a leftover SPF record does nothing. It should keep its type,
+or be unread. In the zone:
+
+    @ MX 10 mx.post.example.
+    @ TXT "v=spf1 include:post.example -all"
+    @ SPF "v=spf1 mx -all"
+
+New records has both as TXT, and with a change of name servers, step 2 adds both. Two SPF texts at
+one name are an error for every message that the restaurant sends. There's no advice.
+
+Take out the last row, and give the new panel the same records, but with SPF in place of TXT. Step 2
+should add the text. The notice is green, and step 2 says "The panels match, so there's nothing to
+edit", so the domain has no SPF text after step 3.
+
+### 10. A key in pieces keeps its inner quotes, if a panel dropped the outer ones
+
+SPEC.md says that split text is rejoined, and README.md that pieces on one line always are. Under
+the header `Type→Name→Value`, with a whole key whose middle is left out here:
+
+    TXT→k1._domainkey→k=rsa; p=MIGfMA0G…CCCC" "CCCC…IDAQAB
+    TXT→k1._domainkey→v=DKIM1; k=rsa; p=MIGfMA0G…CCCC""CCCC…IDAQAB
+
+Each should give the key in one piece, as `v=DKIM1; …" "…` does, or be unread. `v=DKIM1` is optional
+in a key. The notice is green, there's no advice, and the zone file has `\" \"` or `\"\"` inside the
+key, so mail that's signed with it would fail.
+
+### 11. An alias that leads to mail's text is moved as a website, and loses that text
+
+SPEC.md says that the page notices when mail depends on a name that's about to move. In the zone:
+
+    @ MX 10 mail
+    @ TXT "v=spf1 include:spf.luna.example -all"
+    spf CNAME mail
+    mail A 203.0.113.10
+    mail TXT "v=spf1 ip4:192.0.2.1 -all"
+
+The alias should stay, or the page should warn. The notice says "Mail doesn't depend on anything
+that's moving", and step 5 replaces the alias with `spf A 198.51.100.7`. The `include` then finds no
+text, which is an SPF error for the domain's mail. Likewise `k1._domainkey CNAME mail`, with a key at
+`mail`, becomes `k1._domainkey A 198.51.100.7` under a green notice.
+
+### 12. When mail moves, SPF that only covers the old host can get no advice
+
+README.md says "The page says when SPF needs a look". Choose "Moves there too", with this in the
+zone:
+
+    @ MX 0 @
+    @ TXT "v=spf1 ip4:203.0.113.0/24 -all"
+
+The text has the old server and forbids the new one, which now sends all of the mail. There should be
+advice, as there is for `ip4:203.0.113.10`. There's none, nor any for
+`v=spf1 include:spf.oldhost.example -all`.
+
+### 13. A panel's CAA value is cut at its semicolon
+
+README.md says that a CAA value is passed on, and that no step alters one.
+
+    A→@→203.0.113.10→3600
+    MX→@→10 mx.post.example→3600
+    CAA→@→0 issue ca.example; accounturi=https://ca.example/1→3600
+
+The value should be whole, or the row unread. New records has `0 issue ca.example` with no TTL, which
+lets any account there get a certificate. Under a header the value is whole, but the zone file has it
+without quotes, so the rest is a comment. `0 issuewild ;` is then left with no value at all.
+
+### 14. With no header, a panel's words become records, and a name can become a TTL
+
+The button "Add TXT record", copied above the rows of a table, should be skipped or unread. It
+becomes the text `record` at add.luna.example, and step 2 adds that to a new panel.
+
+    →A→@→203.0.113.10
+    →MX→@→10 mx.post.example
+    →A→2024→192.0.2.9
+
+Here each row starts with a checkbox's empty cell. The last is 2024.luna.example, and should be kept
+or unread. It's taken for a second address of `@`, so New records lacks it. The notice is green.
+
+### More for the owner to decide
+
+README.md names some of these gaps, and the rest may be deliberate. Each was tried, and could hurt a
+user.
+
+- **Pasting the panel again during the wait ends the wait.** With `@ A` and `@ MX 0 @`, both at a
+  TTL of 86400, do and tick steps 1 to 3. The page says that the wait ends tomorrow. Paste the panel
+  as it now is, and the notice is green and there's no wait, though senders remember the old MX
+  record for a day.
+- **Another domain's rows are merged in.** In a CSV export with a Domain column,
+  `sole.example,@,MX,5 mx.other.example` becomes luna.example's first MX record, under a green notice.
+- **"Add a file" adds to the example.** On a first visit, change the domain and add a zone file. New
+  records has the example's MX record, SPF text and key too, under a green notice.
+- **"Leave it out" carries over to another domain,** unlike the marks and the choices. A row that
+  many clients share, such as a key cut short at `p=MIIBIjANBgkq…`, doesn't block the next client's
+  export. The notice counts it, and is green.
+- **Mail behind an outside filter moves with no step for mailboxes.** With
+  `@ MX 10 filter.spam.example.`, `mail A` at the old server and "Moves there too", the notice says
+  that mail "stays where it is". The plan switches `mail`, and never says to make the mailboxes.
+- **Some of mail's names follow the website.** `smtp-out` and `imaps` are ticked as websites, and
+  `_caldavs._tcp SRV 0 0 2080 @` takes the calendars along, under a green notice.
+- **An alias that gets a record of its own loses the text that it shared.** `mail CNAME @` gets
+  copies of the MX records, but mail from someone@mail has no SPF text from then on.
+- **With no header and no priority, an MX record's TTL becomes its priority.**
+  `MX→@→mx.post.example→3600` and a backup host's row both get 3600, so they'd share the mail.
