@@ -1,4 +1,5 @@
 // A zone file's comment ends with its line, whatever is in it.
+import random { Rng }
 import ../fixtures { old_ip }
 import ./readings { in_zone, read_back }
 
@@ -22,4 +23,57 @@ test "nor a $TTL" {
     "$TTL 86400",
     "@ MX 0 @",
   ]) == ["@ 300 A {old_ip}", "@ 86400 MX 0 luna.example."]
+}
+
+// What follows draws zone files, and writes comments on their lines.
+
+// Some of these are mistyped, and some run over several lines.
+const zone_rows = [
+  "",
+  "$TTL 60",
+  "$ORIGIN events.luna.example.",
+  "@ A 192.0.2.1",
+  "www CNAME @",
+  "menu\tIN\tCNAME\twww",
+  "@  MX  10 mail",
+  "  IN MX 20 backup",
+  "\tAAAA\t2001:db8::1",
+  `@ TXT "v=spf1 mx -all"`,
+  `@ CAA 0 issue "ca.example; id=1"`,
+  "shop MX10 luna.example.",
+  "shop CNAM www",
+  "  HINFO pc",
+  "@ SOA ns admin ( 1\n\n2 3\n4 5 )",
+  "k TXT (\n\"one\"\n\n\"a two\"\n)",
+]
+
+// To a careless reader, these open or close a value, or make a row, a header or a title.
+const scraps = [
+  `12"`, `"`, `\`, "(", ":)", ";", "a note", "MX 10 mail", "IN", "old records", "name type value",
+  "name;type;value", "x,TXT,\"one", "TXT;\"one", "p=MIIBIjAN", "$TTL 5", "Edit", "3600", "\t",
+]
+
+fn drawn_comment(edit rng: Rng) -> Text {
+  var comment = Text([";", "; "][rng.below(2)])
+  for _ in 0..rng.below(4) {
+    comment += scraps[rng.below(scraps.size)] + ["", " "][rng.below(2)]
+  }
+
+  comment
+}
+
+test "a zone file is read as it is without its comments" {
+  var rng = random.new(u64(each(0..5000)))
+  var plain = List<Text>(), commented = List<Text>()
+  for _ in 0..6 {
+    for line in zone_rows[rng.below(zone_rows.size)].split('\n') {
+      gap = if line.is_empty() { "" } else { [" ", "\t", ""][rng.below(3)] }
+      plain.push(line)
+      commented.push(if rng.below(2) == 0 { line } else { "{line}{gap}{drawn_comment(edit rng)}" })
+    }
+  }
+
+  start = each("$ORIGIN luna.example.", "@ IN NS ns.host.example.")
+  pasted = commented.join("\n")
+  expect (pasted, read_back([start, pasted])) == (pasted, read_back([start, plain.join("\n")]))
 }
