@@ -346,6 +346,14 @@ A line can also be passed over wrongly. **As read** lists those that were skippe
 - In a table copied a cell to a line, with Value before Type, the first row's first line is taken
   for a heading if its value has two lines and that one is plain words.
 
+## Comments
+
+A zone file's comment starts at a semicolon outside quotes and ends with its line. What it says
+changes no record and hides no row, which is only tested, on 10,000 drawn files. Text without quotes
+is the exception: a space and a semicolon after it make its row unread, and a semicolon with no
+space before it is kept as text, as in `v=DMARC1; p=none`. A row that fits a table's header has no
+comment.
+
 ## Where the brief is silent
 
 - A domain with no MX record gets mail at its own address, so the plan adds an MX record, and the

@@ -77,3 +77,13 @@ test "a zone file is read as it is without its comments" {
   pasted = commented.join("\n")
   expect (pasted, read_back([start, pasted])) == (pasted, read_back([start, plain.join("\n")]))
 }
+
+test "nor does a comment hide a row of a zone file that's below a table" {
+  divider = each("\t", "  ")
+  table = "Name{divider}Type{divider}Value{divider}Note"
+  row = each("promo|A|192.0.2.1", `promo|TXT|"x"`, "promo|60|IN|A|192.0.2.1")
+  comment = "|; {each(`12" pizza`, "(large")}"
+  found = read_back([table, "{row}{comment}\nshop|MX10|luna.example.".replace("|", divider)])
+  expect found.size == 2 and found[1] == "unread 3"
+  expect read_back(["ID\tName\tType\tValue", ";\told\tA\t192.0.2.1"]) == []
+}

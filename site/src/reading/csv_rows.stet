@@ -3,6 +3,7 @@
 import unicode
 import ./cells { Cells }
 import ./columns { Divider }
+import ./quotes
 import ./stacks { Line }
 import ./words
 
@@ -38,12 +39,24 @@ fn joined(lines: [Line]) -> Line {
   Line { text, first: lines[0].first, last: lines[lines.size - 1].last }
 }
 
+// A semicolon before the row's first comma or open quote starts a comment, unless the row is in a
+// table whose cells are divided by semicolons.
+fn has_comment(line: Str, above: [Line]) -> Bool {
+  front = quotes.without_comment(line)
+  is_in_cells = front.count("\"") % 2 == 1 or quotes.split(front, ',').size > 1
+  if front == line or is_in_cells { return false }
+  line.starts_with("; ")
+    or quotes.has_row_and_comment(line)
+    or not above.any(other => columns.parse_header(other.text)?.divider == :semicolons)
+}
+
 // How many lines the row that starts here has, if it has several. A zone file's comment may quote
 // such a row, but it ends with its line.
-fn row_size(lines: [Line]) -> Int? {
-  if lines[0].text.starts_with("; ") or not has_odd_quote(lines[0]) { return none }
+fn row_size(lines: [Line], above: [Line]) -> Int? {
+  if not has_odd_quote(lines[0]) { return none }
   size = 2 + try lines[1..].find_where(has_odd_quote)
-  if is_text(joined(lines[..size]).text) { size } else { none }
+  is_row = is_text(joined(lines[..size]).text) and not has_comment(lines[0].text, above)
+  if is_row { size } else { none }
 }
 
 // The paste's lines, with each stacked row and each CSV row on one of its own.
@@ -56,7 +69,7 @@ pub fn gather(paste: Str) -> List<Line> {
   while at < lines.size {
     invariant stacks.run_to(found, if at == 0 { 0 } else { lines[at - 1].last })
 
-    size = row_size(lines[at..]) else 1
+    size = row_size(lines[at..], lines[..at]) else 1
     prove every i in at + 1..lines.size { lines[at].last < lines[i].last }
     found.push(joined(lines[at..at + size]))
     at += size

@@ -1,4 +1,5 @@
 // Works out the columns of a row that has no header, from where its type stands.
+import ./quotes
 import ./words { Kind }
 
 // One way to read the start of a row. `rest` is the value, perhaps with a TTL and buttons.
@@ -89,9 +90,10 @@ fn starts_like(kind: Kind, value: Str) -> Bool {
 // The likeliest comes first. "A mx …" and "mx A …" are told apart by their capitals,
 // but only a name comes before a zone file's "IN".
 pub fn guesses(line: Str) -> List<Guess> {
-  if is_title(line) { return [] }
+  front = quotes.without_comment(line)
+  if is_title(front) { return [] }
   first = take_word(line).0
-  has_class = line.words().list().find("IN") is some(1 | 2)
+  has_class = front.words().list().find("IN") is some(1 | 2)
   found = if first == first.upper_ascii() and not has_class {
     [indented(line), kind_and_no_name(line), kind_first(line), name_first(line)]
   } else {
@@ -111,7 +113,7 @@ pub fn owner_of(line: Str) -> Owner {
     return if guess.is_indented { :above } else { :written(guess.name) }
   }
 
-  parts = line.words().list()
+  parts = quotes.without_comment(line).words().list()
   match parts.find("IN") {
     some(0) => :above
     some(1) if line != line.trim_start() and parts[0][0].is_digit() => :above

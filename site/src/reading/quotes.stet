@@ -29,6 +29,14 @@ pub fn without_comment(row: Str) -> Str {
   row[..scan(row).0.first_where(at => row[at] == ';') else row.size]
 }
 
+// Whether a line's first semicolon comes after more than a table's first cell could hold.
+pub fn has_row_and_comment(line: Str) -> Bool {
+  front = without_comment(line)
+  count = front.words().list().size
+  has_data = front.bytes.any(byte => byte.is_digit() or byte is '.' | '@' | '"')
+  front.size < line.size and (count > 2 or (count == 2 and (has_data or front != front.trim())))
+}
+
 // Puts a space for each line break among the quoted pieces in a pair of round brackets.
 pub fn join_bracketed(row: Str) -> Text {
   outside = scan(without_comment(row)).0

@@ -53,9 +53,10 @@ pub fn commas_to_tabs(line: Str) -> Text { columns.Divider.commas.split(line).jo
 
 // A table's row may start like a comment, as one does that has semicolons and an empty first cell.
 fn is_in_table(line: Line, header: Header?) -> Bool {
-  line.last > line.first
-    or fits(line.text, header)
-    or (header is some(known) and known.divider == :semicolons and known.has_kind(line.text))
+  if line.last > line.first { return true }
+  known = header else return false
+  if known.divider == :semicolons { return known.has_kind(line.text) or fits(line.text, header) }
+  fits(line.text, header) and (known.columns[0] == :value or not line.text.starts_with(";"))
 }
 
 // Text without quotes may wrap just before a ";", a "#" or a last "=".
@@ -80,22 +81,24 @@ const labels = ["Priority:", "Weight:", "Port:", "Target:", "Destination:"]
 // Gives the row's text with the line added, if the line goes on from it.
 fn continued(row: Row, line: Str) -> Text? {
   if is_piece(line) and awaits_type(row) { return "{row.text.trim_end()}\n{line.trim()}" }
-  if not starts_record(row.text, row.header) or starts_record(line, row.header) { return none }
   (so_far, next) = (uncommented(row).trim_end(), line.trim())
+  if not starts_record(row.text, row.header) or so_far.is_empty() { return none }
   if words.is_clutter(next) and not next.is_empty() { return none }
 
-  // A spreadsheet puts a whole cell in quotes, so pieces can meet even where a quote seems open.
   is_open = quotes.has_open_quote(so_far)
+  is_bracketed = quotes.has_open_bracket(so_far) and opens_value(so_far, '(')
+  if starts_record(if is_bracketed { quotes.without_comment(line) } else { line }, row.header) {
+    return none
+  }
+
+  // A spreadsheet puts a whole cell in quotes, so pieces can meet even where a quote seems open.
   is_between_pieces =
     so_far.ends_with("\"") and is_piece(next) and not (is_open and so_far.ends_with(`\"`))
 
   // A line break inside quotes is only where the screen ran out, so spaces beside it are kept.
   if is_open and not is_between_pieces and opens_value(so_far, '"') { return row.text + line }
   line_break = if not next.is_empty() and is_text(row) { "\n" } else { " " }
-  if quotes.has_open_bracket(so_far) and opens_value(so_far, '(') {
-    return quotes.without_comment(row.text.trim_end()) + line_break + line
-  }
-
+  if is_bracketed { return quotes.without_comment(row.text.trim_end()) + line_break + line }
   if is_between_pieces { return so_far + line_break + next }
   if keys.goes_on(so_far, next.cut_in(key_enders).0) { return so_far + next }
   if labels.any(label => next.starts_with(label)) { return so_far + line_break + next }
@@ -119,12 +122,18 @@ fn awaits_type(row: Row) -> Bool {
     and not header.columns[..cells.size].has(:kind)
 }
 
-// In a table, or in text without quotes, a semicolon doesn't start a comment.
+// A semicolon starts a comment, unless it divides a table's cells or is in text without quotes.
 fn uncommented(row: Row) -> Str {
   front = quotes.without_comment(row.text)
-  if fits(row.text, row.header) or guessing.guesses(front).is_empty() { return row.text }
+  if front.size == row.text.size { return front }
+
+  // A spreadsheet's doubled quotes can make a semicolon seem to be outside them.
+  is_in_cell = front.is_blank() or row.header?.divider == :semicolons or front.contains(`"""`)
+  if is_in_cell and fits(row.text, row.header) { return row.text }
+  if front.is_blank() { return front }
+  guess = guessing.guesses(front).first() else return row.text
   is_quoted = (front.has('"') and opens_value(front, '"')) or front.trim_end().ends_with("(")
-  if is_quoted { front } else { row.text }
+  if guess.kind != :txt or is_quoted { front } else { row.text }
 }
 
 // Text without quotes may have a stray quote or bracket in it, which opens nothing.
@@ -134,10 +143,8 @@ fn opens_value(row: Str, opener: Ascii) -> Bool {
   guess.kind != :txt or words.is_ttl(front)
 }
 
-// A zone file's comment may name its columns, but its rows don't keep to them.
 fn header_of(line: Str, current: Header?) -> Header? {
-  if line.trim().starts_with(";") or starts_record(line, current) { return none }
-  columns.parse_header(line)
+  if starts_record(line, current) { none } else { columns.parse_header(line) }
 }
 
 fn starts_zone_file(line: Str) -> Bool { line.words().list().first() is some("$ORIGIN" | "$TTL") }
