@@ -90,6 +90,14 @@ test "a line that wraps inside open quotes is joined" {
   expect read_back([`@ TXT ( "one`, `two"`, `"three" )`]) == ["onetwothree"]
 }
 
+test "that goes for a line that has mx in it, but not for the next row" {
+  table = "Name\tType\tValue\n@\tA\t203.0.113.10\n@\tMX\t10 mx.post.example"
+  expect read_back([table, "@\tTXT\t\"v=spf1 ", `mx include:x.example -all"`])
+    == ["v=spf1 mx include:x.example -all"]
+  expect read_back([table, "@\tTXT\t\"v=spf1 -all", "shop\tMX\t10 mx.post.example"])
+    == ["bad_quotes 4-4"]
+}
+
 test "text without quotes doesn't take in a line because of a bracket, a label or a quote" {
   header = each("Type\tName\tValue", "")
   lines = each("(one\ntwo)", "one\nTarget: two", "say \"one\"\n\"two\"", "{"a".repeat(254)}\"\n\"b")
