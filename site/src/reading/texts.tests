@@ -76,3 +76,47 @@ test "a quoted CSV cell is exactly its text" (middle: List<Char>) {
 
   expect expect_exact_or_blocked(pasted, text) or not pasted.contains("Value")
 }
+
+const wordy_texts = [
+  "v=spf1 a mx ptr include:x.example -all",
+  "v=spf1 ip4:192.0.2.1 A MX -all",
+  "v=spf1 mx a",
+  "the ns is 5 in a row; a note",
+]
+
+test "quoted text comes out whole, wherever it wraps" {
+  text = wordy_texts[each(0..wordy_texts.size)]
+  (front, back) = each(
+    ("k 300 IN TXT ", " ; a note"),
+    ("TXT k ", " 300"),
+    ("Name\tType\tValue\tTTL\nk\tTXT\t", "\t300"),
+    ("Type  Name  Value\nTXT  k  ", ""),
+  )
+
+  cut = each(1..text.size)
+  expect expect_exact_or_blocked("{front}\"{text[..cut]}\n{text[cut..]}\"{back}", text)
+}
+
+test "or if it wraps twice" {
+  text = wordy_texts[0]
+  pasted = "k TXT \"{text[..7]}\n{text[7..12]}\n{text[12..]}\""
+  expect expect_exact_or_blocked(pasted, text)
+}
+
+test "a quote that's never closed doesn't take in the row below it" {
+  below = each(
+    "shop MX 10 mail",
+    "shop mx 10 mail",
+    `shop A 192.0.2.1 ; 12"`,
+    `shop TXT 12"`,
+    `shop TXT "x"`,
+    `shop TXT "x`,
+    "shop MX mail",
+    `shop MX mail ; 12"`,
+    "$TTL 60",
+    "shop,A,192.0.2.1",
+  )
+
+  reading = paste.read("k TXT \"v=spf1 -all\n{below}", domain)
+  expect (below, reading.unread.first()?.row.last_line) == (below, some(1))
+}
