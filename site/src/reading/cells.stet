@@ -69,6 +69,16 @@ pub fn Cells.record(self, origin: Origin, domain: Str) -> Record fails Trouble {
   Record { name, value, ttl: words.parse_ttl(@ttl) }
 }
 
+// Whether the name and the value are a record's, in any domain. Text can be anything.
+pub fn Cells.is_well_formed(self) -> Bool {
+  origin = Origin { name: "example" }
+  if @kind != :txt {
+    _ = @parse_value(origin) catch _ { return false }
+  }
+
+  origin.complete_owner(@name) is not none and not @value.is_empty()
+}
+
 // What the record's target would be if it were a short name, where it was taken for a full one.
 pub fn Cells.other_target(self, record: Record, origin: Origin) -> Name? {
   target = try record.value.target()

@@ -3,7 +3,7 @@ import ./cells { Cells }
 import ./columns { Header }
 import ./csv_rows
 import ./guessed_values
-import ./guessing
+import ./guessing { Guess }
 import ./keys
 import ./quotes
 import ./skipping { Reason, Skipped }
@@ -44,6 +44,24 @@ fn starts_record(line: Str, header: Header?) -> Bool {
   not guessing.guesses(line).is_empty() or not guessing.guesses(commas_to_tabs(line)).is_empty()
 }
 
+// Inside quotes, a word such as SPF's "mx" is only a type if its line is a whole record, or if it's
+// in capitals and the line doesn't close the quote.
+fn interrupts_text(line: Str, header: Header?) -> Bool {
+  if fits(line, header) or starts_zone_file(line) { return true }
+  if not starts_record(line, header) { return false }
+  is_whole = guesses_for(line).any(guess => {
+    (guessed_values.cells_of(guess) catch _ { return false }).is_well_formed()
+  })
+
+  front = quotes.without_comment(line)
+  closes = quotes.has_open_quote(front) and front.cut('"').0.bytes.last() is not some(' ' | '\t' | ',')
+  is_whole or (not closes and front.replace(",", " ").words().list().any(stacks.is_kind))
+}
+
+fn guesses_for(line: Str) -> List<Guess> {
+  guessing.guesses(line) + guessing.guesses(commas_to_tabs(line))
+}
+
 fn is_text(row: Row) -> Bool {
   if row.header?.cells_of(row.text) is some(cells) { return cells.kind == :txt }
   csv_rows.is_text(row.text) or guessing.guesses(row.text).any(guess => guess.kind == :txt)
@@ -71,7 +89,7 @@ fn may_end_text(line: Line, reason: Reason, rows: [Row]) -> Bool {
 
 fn cells_in(row: Row) -> Cells? {
   if row.header?.cells_of(row.text) is some(cells) { return cells }
-  guess = try (guessing.guesses(row.text) + guessing.guesses(commas_to_tabs(row.text))).first()
+  guess = try guesses_for(row.text).first()
   guessed_values.cells_of(guess) catch _ { return none }
 }
 
@@ -86,17 +104,22 @@ fn continued(row: Row, line: Str) -> Text? {
   if words.is_clutter(next) and not next.is_empty() { return none }
 
   is_open = quotes.has_open_quote(so_far)
+  is_quoted = is_open and opens_value(so_far, '"')
   is_bracketed = quotes.has_open_bracket(so_far) and opens_value(so_far, '(')
-  if starts_record(if is_bracketed { quotes.without_comment(line) } else { line }, row.header) {
-    return none
+  is_next_row = if is_quoted {
+    interrupts_text(line, row.header)
+  } else {
+    starts_record(if is_bracketed { quotes.without_comment(line) } else { line }, row.header)
   }
+
+  if is_next_row { return none }
 
   // A spreadsheet puts a whole cell in quotes, so pieces can meet even where a quote seems open.
   is_between_pieces =
     so_far.ends_with("\"") and is_piece(next) and not (is_open and so_far.ends_with(`\"`))
 
   // A line break inside quotes is only where the screen ran out, so spaces beside it are kept.
-  if is_open and not is_between_pieces and opens_value(so_far, '"') { return row.text + line }
+  if is_quoted and not is_between_pieces { return row.text + line }
   line_break = if not next.is_empty() and is_text(row) { "\n" } else { " " }
   if is_bracketed { return quotes.without_comment(row.text.trim_end()) + line_break + line }
   if is_between_pieces { return so_far + line_break + next }
