@@ -1,0 +1,22 @@
+// A panel may drop a key's outer quotes, and keep those between its pieces.
+import ./readings { read_back }
+
+const table = "Name\tType\tValue\n@\tA\t203.0.113.10\n@\tMX\t10 mx.post.example"
+
+// The 216 characters of a 1024-bit key. Only its start, which gives that length, is real.
+fn whole_key() -> Text { "MIGfMA0G" + "CSqG+Ib3DQEB/QUA".repeat(13) }
+
+test "a key comes out in one piece, with or without v=DKIM1" {
+  (first, rest) = (whole_key()[..100], whole_key()[100..])
+  (tags, seam, size) = each(("k=rsa; p=", `" "`, 225), ("v=DKIM1; k=rsa; p=", `""`, 234))
+  text = "{tags}{first}{rest}"
+  expect text.size == size
+  expect read_back([table, "k1._domainkey\tTXT\t{tags}{first}{seam}{rest}"])[2..]
+    == ["k1._domainkey - TXT {text}"]
+}
+
+test "other text keeps its quote marks" {
+  text =
+    each(`say "hi" twice`, `say "hi" "twice"`, `p=a" "b`, `a 12"" pizza`, `v=DKIM1; n="new"; p=`)
+  expect read_back([table, "note\tTXT\t{text}"])[2..] == ["note - TXT {text}"]
+}
