@@ -20,3 +20,38 @@ test "other text keeps its quote marks" {
     each(`say "hi" twice`, `say "hi" "twice"`, `p=a" "b`, `a 12"" pizza`, `v=DKIM1; n="new"; p=`)
   expect read_back([table, "note\tTXT\t{text}"])[2..] == ["note - TXT {text}"]
 }
+
+fn whole_texts() -> List<Text> {
+  starts = ["v=DKIM1; k=rsa; ", "V=dkim1;", "k=rsa; ", "h=sha256; t=s; ", ""]
+  starts.map(start => "{start}p={whole_key()}") + ["k=ed25519; p={"a".repeat(43)}=; t=y"]
+}
+
+test "however a key is cut and pasted, it's exact or its row is unread" {
+  text = whole_texts()[each(0..6)]
+  (seam, is_plain) = each(
+    (`" "`, true),
+    (`""`, true),
+    (`"  "`, false),
+    ("\"\t\"", false),
+    ("\"\n\"", false),
+    (`", "`, false),
+    (`\" \"`, false),
+    (`"`, false),
+  )
+
+  (cut, end) = (each(1, 5, 9, 16, 40), each("", `"`))
+  value = "{text[..cut]}{seam}{text[cut..50]}{each("", seam)}{text[50..]}{end}"
+  pasted = each(
+    "Name\tType\tValue\nk\tTXT\t{value}",
+    "Name,Type,Value\nk,TXT,\"{value.replace(`"`, `""`)}\"",
+    "Name\nType\nValue\nk\nTXT\n{value}",
+    "TXT\tk\t{value}",
+    "k IN TXT {value}",
+  )
+
+  found = read_back([pasted])
+  is_blocked = found.any(line => line.starts_with("unread"))
+  if not is_blocked or (is_plain and end.is_empty() and pasted.starts_with("Name")) {
+    expect (pasted, found) == (pasted, ["k - TXT {text}"])
+  }
+}
