@@ -322,6 +322,10 @@ Brackets count when they're closed and hold quoted pieces, and not in a CSV cell
 table's header or one that starts with its type. The key is what follows `p=`, and the next line has
 to fit in what's left of its length. A key without quotes is rejoined in the same way.
 
+A key that has lost only its outer quotes loses those between its pieces too, with or without
+`v=DKIM1`. Its row is unread if any others are left, except in a note such as `n="new"`. Other text
+that doesn't start with a quote keeps its quote marks.
+
 In a table that was copied a cell to a line, a value's second line looks like the next cell. So a
 row is unread if a line that could be part of a value would be dropped, as under Actions or Note.
 That goes for a key without quotes too. In a text record's row, it's any line but a known button or

@@ -6,6 +6,7 @@ import ../dns/records { Record, Value }
 import ./breaks
 import ./columns { Column }
 import ./joining
+import ./keys
 import ./quotes
 import ./words { Kind }
 
@@ -216,10 +217,12 @@ pub fn parse_text(pasted: Str) -> Text fails Trouble {
     Text(pasted)
   }
 
-  // Some panels drop a key's outer quotes, but keep those between its pieces.
-  if written.starts_with("v=DKIM1") { return written.replace(`" "`, "") }
   pieces = written.trim_prefix("(").trim_suffix(")").trim()
-  if not pieces.starts_with("\"") { return written }
+  if not pieces.starts_with("\"") {
+    // Some panels drop a key's outer quotes, but keep those between its pieces.
+    if not written.has('"') or not keys.is_key(written) { return written }
+    return keys.without_seams(written) else fail Trouble.bad_quotes
+  }
 
   // A tab inside quotes means that a closing quote was lost, and the next column was swallowed.
   if quotes.split(pieces, '\t').size <= pieces.count("\t") { fail Trouble.bad_quotes }

@@ -35,6 +35,33 @@ pub fn is_unfinished(text: Str) -> Bool {
   false
 }
 
+const seam_bytes = ascii_set("\"\\,() \t")
+
+// Whether text is a key's record, however it has been cut into pieces. v=DKIM1 is optional.
+pub fn is_key(text: Str) -> Bool {
+  tags = text.split_in(seam_bytes).join("").split(';').list().map(tag => Text(tag))
+  if tags[0].lower_ascii().starts_with("v=dkim1") { return true }
+  if not tags.all(tag => tag.is_empty() or tag.get(1) is some('=')) { return false }
+  key = tags.filter_map(tag => tag.strip_prefix("p=").map(rest => Text(rest))).first()
+    else return false
+  tags.has("k=rsa") or tags.has("k=ed25519") or (is_key_text(key) and full_size(key) is not none)
+}
+
+// Takes out the quotes where a key's pieces meet. Gives none if any others are left, except in n=,
+// which is a note for people.
+pub fn without_seams(text: Str) -> Text? {
+  parts = text.split('"').list()
+  var joined = Text(parts[0]), at = 1
+  while at < parts.size {
+    is_seam = parts[at].is_blank() and at + 1 < parts.size
+    joined += if is_seam { Text(parts[at + 1]) } else { "\"{parts[at]}" }
+    at += if is_seam { 2 } else { 1 }
+  }
+
+  has_stray = joined.split(';').list().any(tag => tag.has('"') and not tag.trim().starts_with("n="))
+  if has_stray { none } else { joined }
+}
+
 const padding = ascii_set("=")
 
 // An Ed25519 key doesn't give its length, since it's always 32 bytes.
