@@ -350,6 +350,20 @@ A line can also be passed over wrongly. **As read** lists those that were skippe
 - In a table copied a cell to a line, with Value before Type, the first row's first line is taken
   for a heading if its value has two lines and that one is plain words.
 
+## One paste below another
+
+A row that doesn't line up with the header above it is read as if there were none. One that does
+line up is still unread if it seems to be from another paste:
+- Its name or its value looks like a TTL or `IN`, and a cell that would be dropped could be the real
+  one. So it is if its priority looks like a TTL, or its type seems to be in another column.
+- It has a number or a setting under Actions.
+- It would have no TTL, but has a whole number of minutes, such as 3600, in a column that isn't read
+  and where the table's first row has no number.
+
+That's only tested, on 20,000 drawn tables. A row can fit by chance, and is then misread: its TTL is
+dropped under a column of IDs, and its name and value can change places. So paste each table with
+its own header.
+
 ## Comments
 
 A zone file's comment starts at a semicolon outside quotes and ends with its line. What it says

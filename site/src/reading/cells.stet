@@ -24,6 +24,7 @@ pub data Cells {
 pub table Trouble | reason: Str {
   not_a_record    | "This doesn't look like a record."
   switched_off    | "The panel has this record switched off, so it isn't live. Leave it out, or switch it on and copy it again."
+  other_columns   | "It doesn't seem to fit the header above it. Put its own header above it, or an $ORIGIN line if it's a zone file's. If a cell is only a note, delete it."
   bad_name        | "Its name isn't a valid domain name."
   no_name         | "It's indented, so it has the name of the row above, which can't be read. Put its name in front."
   other_domain    | "Its name belongs to a different domain."

@@ -3,7 +3,7 @@ import csv
 import unicode
 import ./cells { Cells }
 import ./quotes
-import ./words
+import ./words { Kind }
 
 pub type Column = name | kind | value | ttl | priority | weight | port | status | enabled | unused
 
@@ -102,7 +102,7 @@ pub fn parse_header(line: Str) -> Header? {
 
 // Gives none for a row that doesn't line up with the header, as when it's from another panel.
 pub fn Header.cells_of(self, line: Str) -> Cells? {
-  row = try @lined_up(@divider.split(line))
+  row = try @row_of(line)
   found = Cells {
     kind: try words.parse_kind(@cell(row, :kind)),
     name: @cell(row, :name),
@@ -130,7 +130,7 @@ fn Header.with_unit(self, ttl: Str) -> Text {
 // Text may have a gap in it, and then its other part fills a column that isn't read.
 pub fn Header.may_divide_text(self, line: Str, found: Cells) -> Bool {
   if @divider != :gaps or found.kind != :txt { return false }
-  for at, cell in @lined_up(@divider.split(line)) else [] {
+  for at, cell in @row_of(line) else [] {
     is_read = @columns[at] is :name | :kind | :ttl or cell == found.value
     if is_read or words.is_known(cell) { continue }
     if cell.has('"') or not found.value.starts_with("\"") { return true }
@@ -169,6 +169,21 @@ pub fn Header.has_kind(self, line: Str) -> Bool {
   at = @columns.find(:kind) else return false
   @divider.split(line).get(at) is some(cell) and words.parse_kind(cell) is not none
 }
+
+pub fn Header.place_of(self, column: Column) -> Int {
+  @columns.find(column) else panic("that's one of the essentials")
+}
+
+// Whether a row's cell has no part in its record.
+pub fn Header.drops(self, row: [Text], at: Int, kind: Kind) -> Bool {
+  match @columns[at] {
+    :unused | :status | :enabled => true
+    :weight | :port if kind is not :mx | :srv => true
+    column => row[at] != @cell(row, column)
+  }
+}
+
+pub fn Header.row_of(self, line: Str) -> List<Text>? { @lined_up(@divider.split(line)) }
 
 // A row may have a checkbox before its first column, and buttons after its last.
 fn Header.lined_up(self, take row: List<Text>) -> List<Text>? {

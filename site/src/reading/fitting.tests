@@ -67,6 +67,17 @@ test "a table that's copied a cell to a line doesn't take a row below it for a b
   expect found.any(line => line.starts_with("www") or line.starts_with("unread"))
 }
 
+// A longer run of the drawn tables found these.
+test "an MX record's numbers aren't taken for its name or for each other" {
+  table = each(
+    "Class|Type|Name|Value|Priority\nIN|A|@|{old_ip}|",
+    "Name|Type|Note|Value|Priority\n@|A||{old_ip}|",
+    "Name|Type|TTL|Value|Priority\n@|A|60|{old_ip}|",
+  )
+
+  expect below(table, "shop|MX|10|mx.post.example|3600") == ["unread 4"]
+}
+
 test "a number or a note stays in its column" {
   (heading, first, second) =
     each(("ID", "17", "3600"), ("Note", "web", "2024"), ("Note", "", "v=2"))

@@ -5,6 +5,7 @@ import ../dns/records { Record, Ttl }
 import ../moving/timing { assumed_ttl }
 import ./cells { Cells, Trouble }
 import ./csv_rows
+import ./fitting
 import ./guessed_values
 import ./guessing { Guess }
 import ./joining
@@ -94,7 +95,22 @@ spec fn is_listed(record: Record, entries: [Entry]) -> Bool {
 }
 
 // What the rows above have settled.
-type Context { domain: Name, origin: Origin, default_ttl: Ttl? = none, name_above: Text? = "@" }
+type Context {
+  domain: Name,
+  origin: Origin,
+  default_ttl: Ttl? = none,
+  name_above: Text? = "@",
+  first_row: Row? = none,  // The first that was read by the latest table's header.
+}
+
+fn Context.follow(edit self, entry: Entry) {
+  @name_above = "{entry.record.name}."
+  if not entry.is_guessed and @first_line_above(entry.row) is none { @first_row = entry.row }
+}
+
+fn Context.first_line_above(self, row: Row) -> Str? {
+  if @first_row is some(first) and first.header == row.header { first.text } else { none }
+}
 
 // Returns false if the row isn't a zone file's $ORIGIN or $TTL.
 fn Context.obey(edit self, row: Str) -> Bool {
@@ -139,6 +155,12 @@ fn Context.entry_of(self, row: Row) -> Entry fails Trouble {
 
   entry = @likeliest_entry(row)
   if row.is_stacked and not strays.is_all_read(row.text, entry.cells) { fail Trouble.stray_line }
+  if not entry.is_guessed
+      and row.header is some(header)
+      and fitting.is_stranger(header, row.text, entry.cells, @first_line_above(row)) {
+    fail Trouble.other_columns
+  }
+
   entry
 }
 
@@ -250,7 +272,7 @@ fn read_among(owners: [Name], paste: Str, domain: Name) -> Reading {
       continue
     }
 
-    context.name_above = "{entry.record.name}."
+    context.follow(entry)
     if entry.remedy_for_target(owners) is some(remedy) {
       reading.unread.push(unread_row(row, :unclear_target, remedy))
     } else {

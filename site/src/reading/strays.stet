@@ -11,10 +11,14 @@ fn words_in(text: Str) -> List<Text> {
 }
 
 // The words of a cell that could be part of a value. Text can be anything, and every other kind of
-// value has a digit or a dot in it.
+// value has a digit or a dot in it. A line with a type among its words may be a whole row.
 fn telling_words(cell: Str, kind: Kind) -> List<Text> {
   if stacks.is_kind(cell) or words.is_known(cell) { return [] }
-  words_in(cell).filter(word => kind == :txt or word.bytes.any(b => b.is_digit() or b == '.'))
+  parts = words_in(cell.replace(",", " "))
+  is_row = parts.size >= 3 and parts.any(word => word != "A" and stacks.is_kind(word))
+  words_in(cell).filter(word => {
+    kind == :txt or is_row or word.bytes.any(b => b.is_digit() or b == '.')
+  })
 }
 
 fn words_read(cells: Cells) -> List<Text> {
