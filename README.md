@@ -350,6 +350,27 @@ A line can also be passed over wrongly. **As read** lists those that were skippe
 - In a table copied a cell to a line, with Value before Type, the first row's first line is taken
   for a heading if its value has two lines and that one is plain words.
 
+## Rows with no name
+
+A panel's empty name is the domain's own, and a zone file's indented row has the name of the row
+above, even if that one is left out. Where the paste can't settle which, the row is unread, and the
+notice says to type `@` as its name. That's so:
+- In a table that was copied a cell to a line, or whose columns are divided by spaces, if the row
+  would be whole without a name. A host called `2024` or `edit` can be caught by this, and then
+  needs its full name.
+- With no header, if there's room for an empty name, and what would be the name could be the TTL or
+  the start of the value.
+- If it's indented, the row above isn't the domain's, and nothing shows that it's a zone file's.
+  What shows that is `$ORIGIN`, `$TTL` or `IN`, or single spaces between its words and no header.
+- If its name is a dash.
+
+That's only tested, on 20,000 drawn tables. It can still be wrong:
+- Where an empty cell leaves no line, a note or a text of one lower-case word can be taken for a
+  name, and a name for a value that's missing.
+- With no header, a number that starts an indented row or follows its type is a TTL, even if it's a
+  name beside a checkbox's empty cell.
+- Below a zone file, a panel's row with no header, TTL or button gets the name of the row above.
+
 ## One paste below another
 
 A row that doesn't line up with the header above it is read as if there were none. One that does
@@ -390,14 +411,12 @@ comment.
 - A panel's target that has a dot is a full name, unless it's unread for having two meanings. After
   `$ORIGIN`, a zone file's needs a final dot. A row below it is a panel's if it's CSV, is under a
   header, starts with its type, or has a TTL or a button after its type. Any other is the zone
-  file's, so paste a panel's header with its rows. A panel's empty name is the domain's own.
+  file's, so paste a panel's header with its rows.
 - A missing TTL is taken as 4 hours, for the wait and in the zone file. A record that's pasted twice
   keeps its longer TTL. A name server may give a row with no TTL and no `$TTL` that of the row
   above, which could be longer.
 - A TTL column counts seconds, unless its heading has another unit in brackets. With no header, an
   MX row is refused if its priority would be larger than the TTL beside it, as they may be swapped.
-- An indented row of a zone file has the name of the row above, even if that one is left out. It's
-  unread if that name can't be told.
 - An SRV record's numbers go by their labels or columns, and any that have neither are taken in the
   order priority, weight, port. A row is unread if a number's label is repeated or isn't known.
 - Ticks lapse from the first step that a change to the plan alters.

@@ -27,6 +27,7 @@ pub table Trouble | reason: Str {
   other_columns   | "It doesn't seem to fit the header above it. Put its own header above it, or an $ORIGIN line if it's a zone file's. If a cell is only a note, delete it."
   bad_name        | "Its name isn't a valid domain name."
   no_name         | "It's indented, so it has the name of the row above, which can't be read. Put its name in front."
+  unclear_name    | "It's unclear whether its name is empty, or whose it is. If it's the domain's own, type @ as its name. Otherwise write its name in full."
   other_domain    | "Its name belongs to a different domain."
   bad_ttl         | "Its TTL isn't a length of time."
   bad_address     | "An A record needs an IPv4 address, and an AAAA record an IPv6 one."
@@ -59,6 +60,8 @@ pub fn Cells.record(self, origin: Origin, domain: Str) -> Record fails Trouble {
     joining.is_one_value(@value)
   }
 
+  // Some panels show a dash for an empty cell.
+  if @name is "-" | "--" { fail Trouble.unclear_name }
   name = origin.complete_owner(@name) else fail Trouble.bad_name
   if not names.is_within(name, domain) { fail Trouble.other_domain }
   if not words.is_ttl(@ttl) { fail Trouble.bad_ttl }

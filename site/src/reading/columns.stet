@@ -30,6 +30,8 @@ table is_on(column: Column, cell: Str) -> Bool? {
   _        | _                             => none
 }
 
+pub fn is_for_buttons(heading: Str) -> Bool { heading.lower_ascii() is "action" | "actions" }
+
 fn is_about_proxy(heading: Str) -> Bool { heading.lower_ascii().contains("prox") }
 
 // Only the start of a heading counts, as in "TTL (seconds)" or "Value/Route traffic to".
@@ -101,8 +103,9 @@ pub fn parse_header(line: Str) -> Header? {
 }
 
 // Gives none for a row that doesn't line up with the header, as when it's from another panel.
-pub fn Header.cells_of(self, line: Str) -> Cells? {
-  row = try @row_of(line)
+pub fn Header.cells_of(self, line: Str) -> Cells? { @cells_in(try @row_of(line)) }
+
+pub fn Header.cells_in(self, row: [Text]) -> Cells? {
   found = Cells {
     kind: try words.parse_kind(@cell(row, :kind)),
     name: @cell(row, :name),

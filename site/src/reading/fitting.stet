@@ -9,17 +9,17 @@ import ./words
 // row.
 pub fn is_stranger(header: Header, line: Str, found: Cells, first_line: Str?) -> Bool {
   row = header.row_of(line) else panic("its cells were found")
-  first = header.row_of(first_line else "") else []
+  first = if first_line is some(above) { header.row_of(above) else [] } else { [] }
   if is_shifted(header, row, found) { return true }
   for at, cell in row {
     if not header.drops(row, at, found.kind) or words.is_known(cell) { continue }
     usual: Text? = first.get(at)
     if cell.starts_with(";") or is_like(cell, usual) { continue }
-    if header.headings[at].lower_ascii() is "action" | "actions" and has_data(cell) { return true }
+    if columns.is_for_buttons(header.headings[at]) and has_data(cell) { return true }
     if at < header.place_of(:name) and may_be_name(usual, found) { return true }
     may_be_ttl = is_round_ttl(cell) and words.is_placeholder(found.ttl)
     may_be_priority = is_number(cell) and has_ttl_for_priority(found)
-    if may_be_ttl or may_be_priority or may_be_value(cell, found) { return true }
+    if may_be_ttl or may_be_priority or may_be_value(cell, usual, found) { return true }
   }
 
   false
@@ -49,8 +49,9 @@ fn may_be_name(usual: Text?, found: Cells) -> Bool {
 }
 
 // The same for the value.
-fn may_be_value(cell: Str, found: Cells) -> Bool {
-  if words.is_known(found.value) or is_round_ttl(found.value) { return true }
+fn may_be_value(cell: Str, usual: Text?, found: Cells) -> Bool {
+  if words.is_known(found.value) { return usual is not none or has_data(cell) }
+  if is_round_ttl(found.value) { return true }
   words.is_ttl(found.value) and (found.kind != :txt or cell.has('=') or cell.has('"'))
 }
 

@@ -10,7 +10,9 @@ pub data Guess {
   rest: Text,
   has_gaps: Bool = false,
   is_kind_first: Bool = false,
-  is_indented: Bool = false,  // It has no name, so in a zone file it has that of the row above.
+  is_indented: Bool = false,    // It has no name, so in a zone file it has that of the row above.
+  may_have_name: Bool = false,  // It's indented, but the start of its text could be a name.
+  follows_space: Bool = false,  // There's room for an empty name before this one.
 }
 
 const blanks = ascii_set(" \t")
@@ -47,7 +49,8 @@ fn after_name(name: Str, text: Str) -> Guess? {
 
 fn name_first(line: Str) -> Guess? {
   (name, rest) = take_word(line)
-  if name == "IN" { none } else { after_name(name, rest) }
+  if name == "IN" { return none }
+  Guess { ..try after_name(name, rest), follows_space: is_inset(line) }
 }
 
 // Where there are tabs on both sides of a name, it's all that's between them.
@@ -55,8 +58,16 @@ fn kind_first(line: Str) -> Guess? {
   (kind, after_kind) = try take_kind(line)
   is_cell = line.trim_suffix(after_kind).ends_with("\t") and after_kind.has('\t')
   (name, rest) = after_kind.cut_in(if is_cell { tab } else { blanks })
-  Guess { kind, name: name.trim(), rest: (rest else "").trim_start(), is_kind_first: true }
+  value = (rest else "").trim_start()
+  before = line.trim_suffix(after_kind)
+  gap = before[before.trim_end().size..]
+  next_gap = after_kind.size - name.size - value.size
+  follows_space =
+    is_inset(line) or gap.count("\t") > 1 or (not gap.has('\t') and gap.size > next_gap)
+  Guess { kind, name: name.trim(), rest: value, is_kind_first: true, follows_space }
 }
+
+pub fn is_inset(line: Str) -> Bool { line != line.trim_start() }
 
 // A panel may leave the name's cell empty, for the domain itself.
 fn kind_and_no_name(line: Str) -> Guess? {
@@ -69,12 +80,12 @@ fn kind_and_no_name(line: Str) -> Guess? {
   }
 }
 
-// Text would accept anything, so it has to look as it does in a zone file.
+// Text would accept a name too, so it needs quotes here if its type comes first.
 fn indented(line: Str) -> Guess? {
-  if line == line.trim_start() and take_word(line).0 != "IN" { return none }
+  if not is_inset(line) and take_word(line).0 != "IN" { return none }
   guess = try after_name("", line)
   fits = if guess.kind == :txt {
-    guess.rest.get(0) is some('"' | '(')
+    guess.rest.get(0) is some('"' | '(') or (take_kind(line) is none and not is_named(line))
   } else {
     starts_like(guess.kind, guess.rest)
   }
@@ -82,24 +93,50 @@ fn indented(line: Str) -> Guess? {
   if fits { Guess { ..guess, is_indented: true } } else { none }
 }
 
+// Only a name comes before a TTL that has another, and "in" is a name where types have capitals.
+fn is_named(line: Str) -> Bool {
+  guess = name_first(line) else return false
+  if guess.name == "in" { has_capital_kind(line, guess) } else { not guess.ttl.is_empty() }
+}
+
+// What that leaves out, for when nothing else will do.
+fn indented_text(line: Str) -> Guess? {
+  (kind, rest) = try take_kind(line)
+  if kind != :txt or not is_inset(line) or indented(line) is not none { return none }
+  (word, more) = take_word(rest)
+  may_have_name = not more.is_empty() and not word.has('=')
+  Guess { kind, name: "", rest, is_indented: true, may_have_name }
+}
+
 // A value that's passed on as it was written would accept a name too, unless it needs a number.
 fn starts_like(kind: Kind, value: Str) -> Bool {
   value.get(0) is some(first) and (first.is_digit() or words.leading_numbers(kind) == 0)
 }
 
+fn has_capital_kind(line: Str, guess: Guess) -> Bool {
+  line.trim_suffix(guess.rest).words().list().last() == guess.kind.name.upper_ascii()
+}
+
+pub fn has_class(line: Str) -> Bool {
+  quotes.without_comment(line).words().list().find("IN") is some(0..=2)
+}
+
 // The likeliest comes first. "A mx …" and "mx A …" are told apart by their capitals,
 // but only a name comes before a zone file's "IN".
 pub fn guesses(line: Str) -> List<Guess> {
-  front = quotes.without_comment(line)
-  if is_title(front) { return [] }
+  if is_title(quotes.without_comment(line)) { return [] }
   first = take_word(line).0
-  has_class = front.words().list().find("IN") is some(1 | 2)
-  found = if first == first.upper_ascii() and not has_class {
-    [indented(line), kind_and_no_name(line), kind_first(line), name_first(line)]
+  named = name_first(line)
+  var found: List<Guess?> = [kind_and_no_name(line), kind_first(line), indented_text(line)]
+  if first == first.upper_ascii() and not has_class(line) {
+    found.insert(2, named)
+  } else if named is some(guess) and has_capital_kind(line, guess) {
+    found = [named]
   } else {
-    [indented(line), name_first(line), kind_and_no_name(line), kind_first(line)]
+    found.insert(0, named)
   }
 
+  found.insert(0, indented(line))
   found.filter_map(guess => guess).map(guess => {
     Guess { ..guess, has_gaps: line.trim().trim_suffix(guess.rest.trim()).contains("  ") }
   })
@@ -116,7 +153,7 @@ pub fn owner_of(line: Str) -> Owner {
   parts = quotes.without_comment(line).words().list()
   match parts.find("IN") {
     some(0) => :above
-    some(1) if line != line.trim_start() and parts[0][0].is_digit() => :above
+    some(1) if is_inset(line) and parts[0][0].is_digit() => :above
     some(1 | 2) => :written(parts[0])
     else => :unknown
   }

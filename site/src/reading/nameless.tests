@@ -156,3 +156,9 @@ test "a name that's there is still read" {
 
   expect (pasted, read_back([pasted])[1..]) == (pasted, ["{name} {expected}"][..])
 }
+
+test "a name that's also a type isn't lost when the rest of its row is wrong" {
+  expect in_zone([each("spf A 192.0.2", "spf CNAME a..b", "txt 60 IN MX mail")]) == ["unread 4"]
+}
+
+expect read_back(["Name\tType\tValue", "{each("-", "--")}\tMX\t10 mail"]) == ["unread 2"]

@@ -4,16 +4,22 @@ import ../dns/names { Name, Origin }
 import ../dns/records { Record, Ttl }
 import ../moving/timing { assumed_ttl }
 import ./cells { Cells, Trouble }
+import ./columns { Header }
 import ./csv_rows
 import ./fitting
 import ./guessed_values
 import ./guessing { Guess }
 import ./joining
+import ./naming
 import ./quotes
 import ./rows { Row }
 import ./skipping { Skipped }
 import ./strays
 import ./words
+
+// What a row shows about the rows around it. A panel's is inset if it starts with a space or an
+// empty cell, and then has its type and its name.
+pub type Style = zone_file | inset_panel | unknown
 
 // A record and where it came from. `is_guessed` means that no header gave its columns.
 pub data Entry {
@@ -22,6 +28,7 @@ pub data Entry {
   cells: Cells,
   is_guessed: Bool,
   other_target: Name?,  // What a target with a dot, but no final one, may have meant instead.
+  style: Style = :unknown,
   is_repeat: Bool = false,
 }
 
@@ -100,17 +107,25 @@ type Context {
   origin: Origin,
   default_ttl: Ttl? = none,
   name_above: Text? = "@",
-  first_row: Row? = none,  // The first that was read by the latest table's header.
+  style_above: Style = :unknown,
+  header: Header? = none,
+  first_line: Text? = none,  // The first row that was read by that header.
+}
+
+fn Context.enter(edit self, row: Row) {
+  if row.header == @header { return }
+  @header = row.header
+  @first_line = none
+  @style_above = :unknown
 }
 
 fn Context.follow(edit self, entry: Entry) {
   @name_above = "{entry.record.name}."
-  if not entry.is_guessed and @first_line_above(entry.row) is none { @first_row = entry.row }
+  @style_above = entry.style
+  if not entry.is_guessed and @first_line is none { @first_line = entry.row.text }
 }
 
-fn Context.first_line_above(self, row: Row) -> Str? {
-  if @first_row is some(first) and first.header == row.header { first.text } else { none }
-}
+fn Context.is_below_top(self) -> Bool { @name_above == "@" or @name_above == "{@domain}." }
 
 // Returns false if the row isn't a zone file's $ORIGIN or $TTL.
 fn Context.obey(edit self, row: Str) -> Bool {
@@ -124,6 +139,7 @@ fn Context.obey(edit self, row: Str) -> Bool {
     else => return false
   }
 
+  @style_above = :zone_file
   true
 }
 
@@ -154,14 +170,21 @@ fn Context.entry_of(self, row: Row) -> Entry fails Trouble {
   }
 
   entry = @likeliest_entry(row)
+  if naming.may_have_slipped(entry, @domain) { fail Trouble.unclear_name }
   if row.is_stacked and not strays.is_all_read(row.text, entry.cells) { fail Trouble.stray_line }
-  if not entry.is_guessed
-      and row.header is some(header)
-      and fitting.is_stranger(header, row.text, entry.cells, @first_line_above(row)) {
-    fail Trouble.other_columns
+  if not entry.is_guessed and row.header is some(header) {
+    @check_fit(header, row.text, entry.cells)
   }
 
   entry
+}
+
+fn Context.check_fit(self, header: Header, line: Str, found: Cells) fails Trouble {
+  if fitting.is_stranger(header, line, found, @first_line) { fail Trouble.other_columns }
+  may_be_indented = found.name.is_empty() and @style_above == :zone_file and not @is_below_top()
+  if may_be_indented or naming.may_follow_empty_name(header, line, found, @first_line) {
+    fail Trouble.unclear_name
+  }
 }
 
 fn Context.likeliest_entry(self, row: Row) -> Entry fails Trouble {
@@ -198,8 +221,8 @@ fn Context.likeliest_entry(self, row: Row) -> Entry fails Trouble {
   var first_trouble: Trouble? = none
   for guess in guesses {
     return @guessed_entry(row, guess, is_csv) catch trouble {
-      if trouble == :no_name { fail trouble }
-      first_trouble = first_trouble else trouble
+      if trouble == :no_name or (trouble == :unclear_name and guess.is_indented) { fail trouble }
+      first_trouble = if trouble == :unclear_name { trouble } else { first_trouble else trouble }
       continue
     }
   }
@@ -220,15 +243,45 @@ fn Context.guessed_entry(self, row: Row, guess: Guess, is_csv: Bool) -> Entry fa
   // and have only a value after the type. A header above means that the zone file has ended.
   is_panel_row = is_csv or guess.is_kind_first or guessed_values.has_more_than(guess, cells.value)
   is_in_zone = not is_panel_row and row.header is none
+  has_class = guessing.has_class(row.text) and not guess.is_kind_first
+  is_zone_row = not is_panel_row and (has_class or @style_above == :zone_file)
   takes_name = guess.is_indented and not is_panel_row
   if takes_name and @name_above is some(name) { cells.name = name }
   if is_csv { cells = csv_rows.with_spaces(cells, row.text) }
 
   origin = if is_in_zone { @origin } else { Origin { name: @domain } }
   var record = cells.record(origin, @domain)
+  if naming.is_doubtful(guess, cells)
+      or (not is_zone_row and @may_be_misnamed(row, guess, takes_name)) {
+    fail Trouble.unclear_name
+  }
+
   if takes_name and @name_above is none { fail Trouble.no_name }
   if is_in_zone and record.ttl is none { record.ttl = @default_ttl }
-  Entry { record, row, cells, is_guessed: true, other_target: cells.other_target(record, origin) }
+  is_inset = guess.is_kind_first
+    and not guess.name.is_empty()
+    and (guessing.is_inset(row.text) or row.text.starts_with(","))
+  style: Style = if is_zone_row { :zone_file } else if is_inset { :inset_panel } else { :unknown }
+  Entry {
+    record,
+    row,
+    cells,
+    is_guessed: true,
+    other_target: cells.other_target(record, origin),
+    style,
+  }
+}
+
+// Whether a row that isn't plainly a zone file's could have another name than the guess gives it.
+fn Context.may_be_misnamed(self, row: Row, guess: Guess, takes_name: Bool) -> Bool {
+  is_inset = @style_above == :inset_panel
+  if not guess.is_indented {
+    return not is_inset and naming.may_start_text(guess, row.text)
+  }
+
+  is_by_hand = naming.is_indented_by_hand(guess, row.text)
+  if guess.may_have_name and (is_inset or not naming.has_divider(guess, row.text)) { return true }
+  takes_name and not @is_below_top() and not (is_by_hand and row.header is none)
 }
 
 pub fn read(paste: Str, domain: Name) -> Reading {
@@ -259,6 +312,7 @@ fn read_among(owners: [Name], paste: Str, domain: Name) -> Reading {
           + gathered.skipped.count(s => s.holds(line))
     }
 
+    context.enter(row)
     (first_line, last_line) = (row.first_line, row.last_line)
     if first_line == last_line and context.obey(row.text) {
       reading.skipped.push(Skipped { first_line, last_line, reason: :directive })
@@ -268,7 +322,7 @@ fn read_among(owners: [Name], paste: Str, domain: Name) -> Reading {
     if context.is_dig_row(row.text) { reading.has_dig_row = true }
     entry = context.entry_of(row) catch trouble {
       context.keep_name(row.text)
-      reading.unread.push(unread_row(row, trouble))
+      reading.unread.push(unread_row(row, trouble, naming.remedy(row, trouble)))
       continue
     }
 
