@@ -97,3 +97,12 @@ pub spec fn finds_mx(records: [Record], name: Name, mx: Record, hops: Int) -> Bo
 
   hops > 0 and next(records, name) is some(target) and finds_mx(records, target, mx, hops - 1)
 }
+
+// Whether a search for a name's text finds this record. It follows aliases as a sender does.
+pub spec fn finds_text(records: [Record], name: Name, text: Record, hops: Int) -> Bool {
+  if not is_cname(records, name) {
+    return records.has(text) and text.name == owner(records, name) and text.value is :text(_)
+  }
+
+  hops > 0 and next(records, name) is some(target) and finds_text(records, target, text, hops - 1)
+}

@@ -3,6 +3,7 @@ import ../dns/lookup
 import ../dns/names { Name }
 import ../dns/records { Record }
 import ../moving/mail
+import ../moving/mail_text { is_spf, spf_terms }
 import ../moving/move
 import ../moving/plan { Plan }
 import ../reading/keys
@@ -129,12 +130,6 @@ fn about_record(record: Record, plan: Plan) -> Advice? {
         }
     else => none
   }
-}
-
-fn is_spf(text: Str) -> Bool { text.lower_ascii().starts_with("v=spf1") }
-
-fn spf_terms(text: Str) -> List<Text> {
-  text.lower_ascii().words().list().map(term => Text(term.trim_prefix("+").cut('/').0))
 }
 
 // Whether the SPF record at `name` lets mail be sent from a host's address.

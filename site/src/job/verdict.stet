@@ -6,6 +6,7 @@ import ../dns/names { Name }
 import ../dns/records { Record }
 import ../moving/harm
 import ../moving/mail { Use }
+import ../moving/mail_text
 import ../moving/plan { Plan }
 import ../moving/planner
 import ./survey { Obstacle, Outcome }
@@ -30,6 +31,9 @@ pub fn of(outcome: Outcome) -> Verdict {
     sends_alike(change.panel, plan.stages[0], plan.move.domain)
   }
 
+  // Nor if any step leaves a lookup of mail's text without some that it found.
+  claim if result.tone == :clear and outcome is :ready(plan) { always_finds_text(plan) }
+
   match outcome {
     :ready(plan) => of_plan(plan)
     :blocked(obstacle) => {
@@ -37,6 +41,12 @@ pub fn of(outcome: Outcome) -> Verdict {
       tone: Tone = if is_waiting { :waiting } else { :blocked }
       Verdict { tone, headline: headline(obstacle), detail: detail(obstacle) }
     }
+  }
+}
+
+spec fn always_finds_text(plan: Plan) -> Bool {
+  every name in mail_text.lookups(plan.stages[0], plan.move.domain) {
+    every stage in plan.stages { harm.keeps_text(name, plan.stages[0], stage) }
   }
 }
 

@@ -6,6 +6,7 @@ import ../dns/records { Record }
 import ../fixtures {
   a, aname, cname, domain, full, ip, mx, new_ip, ns, old_ip, plan_of, soa, srv, txt,
 }
+import ../job/verdict
 import ../writing/instructions
 import ../writing/listing
 import ./handover { Handover }
@@ -452,8 +453,12 @@ fn with_leftovers(edit rng: Rng, zone: [Record]) -> List<Record> {
     srv("_sip._tcp", 5060, "b.shop"),
   ]
 
+  with_some(edit rng, zone, leftovers)
+}
+
+fn with_some(edit rng: Rng, zone: [Record], more: [Record]) -> List<Record> {
   var found: List<Record> = zone
-  for record in leftovers {
+  for record in more {
     is_repeat = found.any(other => other.name == record.name and other.value == record.value)
     if rng.below(3) > 0 or is_repeat { continue }
     if aliases.faults(found + [record], domain).is_empty() { found.push(record) }
@@ -467,6 +472,10 @@ fn random_retirement(seed: Int, takes_mail: Bool) -> Plan {
   var rng = random.new(u64(seed))
   bare = random_zone(edit rng)
   zone = with_leftovers(edit rng, bare)
+  with_random_choices(edit rng, zone, takes_mail)
+}
+
+fn with_random_choices(edit rng: Rng, zone: [Record], takes_mail: Bool) -> Plan {
   var wanted = random_move(edit rng, zone, takes_mail)
   if rng.below(2) == 0 {
     panel = random_panel(edit rng, zone)
@@ -535,5 +544,73 @@ test "retiring loses no mail, even from a sender that remembers" {
 
     still = reached(stage, full("mail"), as_moved)
     expect reached(zone, full("mail"), as_moved).all(end => still.has(end))
+  }
+}
+
+// What follows is a mail server that looks up text, in zones where aliases lead to it.
+
+const text_names = ["_dmarc", "k._domainkey", "other._domainkey", "spf", "mail", "shop", "b.shop"]
+
+fn random_text_plan(seed: Int, takes_mail: Bool) -> Plan {
+  var rng = random.new(u64(seed))
+  includes = "include:spf.{domain} ~INCLUDE:Mail.{domain}. +include:shop.{domain}"
+  spf = txt("news", "v=spf1 {includes} redirect=b.shop.{domain}")
+  var more = List<Record>()
+  for name in ["old", "www", "mail", "_x", "@", "*"] {
+    more += [a(name, old_ip), txt(name, "id=7")]
+  }
+
+  for name in ["spf", "_dmarc", "k._domainkey", "mail", "shop", "*", "staging", "www"] {
+    more += ["old", "@", "mail", "staging", "_x"].map(target => cname(name, target))
+  }
+
+  rng.shuffle(edit more)
+  bare = with_some(edit rng, [spf], more)
+  tangle = random_zone(edit rng)
+  zone = with_some(edit rng, bare, tangle)
+  with_random_choices(edit rng, zone, takes_mail)
+}
+
+// The aliases on the way from a name, and the text at the end.
+fn text_search(zone: [Record], name: Str) -> (List<Record>, List<Record>) {
+  found = answers(zone, name)
+  alias = found.first_where(record => record.value is :alias(_))
+    else return ([], found.filter(record => record.value is :text(_)))
+  (passed, texts) = text_search(zone, alias.value.target() else panic("it's an alias"))
+  ([alias] + passed, texts)
+}
+
+const text_count = 2500
+
+test "after every step, mail finds the text that it did, or the notice says which name won't" {
+  made = random_text_plan(each(0..text_count), each(false, true))
+  (zone, said) = (made.before(), verdict.of(:ready(made)))
+  for name in text_names {
+    texts = text_search(zone, full(name)).1
+    is_lost = made.stages.any(stage => {
+      texts.any(text => not text_search(stage, full(name)).1.has(text))
+    })
+
+    // The keys that have no records of their own are named together.
+    is_other_key = name.ends_with("_domainkey") and not zone.any(r => r.name == full(name))
+    shown = full(if is_other_key { "*._domainkey" } else { name })
+    expect " {said.headline} {said.detail}".contains(" {shown} loses its text") == is_lost
+    expect not is_lost or said.tone == :caught
+  }
+}
+
+test "an alias on the way to that text is only replaced for mail or visitors, and never retired" {
+  made = random_text_plan(each(0..text_count), each(false, true))
+  zone = made.before()
+  for name in text_names {
+    (passed, texts) = text_search(zone, full(name))
+    if passed.is_empty() or texts.is_empty() { continue }
+    for record in passed + texts { expect not made.move.retired.has(record.name) }
+    for alias in passed {
+      is_for_mail = ["mail", "imap", "mail2"].any(label => alias.name == full(label))
+        or zone.any(r => r.value is :mail(..) | :service(..) and r.value.target() == alias.name)
+      is_for_visitors = alias.name == full("www") or alias.name.starts_with("*")
+      expect is_for_mail or is_for_visitors or made.stages.all(stage => stage.has(alias))
+    }
   }
 }
