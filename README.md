@@ -110,6 +110,12 @@ wildcard gives them MX records, it covers `mail` and each mail host that the pla
 - Only tested: joining lines inside a zone file's brackets or open quotes, and joining a key that
   has no quotes. So is that a value which may be joined always is, and comes out whole.
 
+**After every step, a lookup of mail's text finds the pasted text that it did, or the notice warns.**
+- Proved: the notice isn't green if any step leaves one of those lookups without a text record that
+  it found, by way of aliases and wildcards as a name server would.
+- Only tested, on 5,000 drawn moves: finding the names that are looked up, which of them the notice
+  names, and that the aliases on the way stay and can't be retired.
+
 **The exports say what the plan does.**
 - Proved: the list and the zone file have each final record once and no other, with its type, value
   and TTL, and its name without the domain. After a change of name servers, they leave out just the
@@ -243,6 +249,7 @@ These can't be retired, and Routes says why:
   alias that shares MX records, and any name or wildcard on the way to a mail host or to `mail`.
 - The target of an NS or SRV record, or of an alias such as `_dmarc` that starts with an underscore.
   After a change of name servers, the domain's own NS records are taken to be the new panel's.
+- An alias on the way to mail's text, or the name where it finds that text.
 - Any of the names that keep a wildcard from answering for `mail`, `www` or a record's target, as
   `a.shop` does with `MX 10 b.shop` and `* A`.
 
@@ -284,6 +291,20 @@ If the paste has a text record at `_mta-sts`, each step that changes a host in t
 records, or adds the first one, says to add that host to the MTA-STS policy first. That's only
 tested. The policy isn't fetched, and the wait doesn't allow for how long senders keep it. A CNAME
 at `_mta-sts`, or a subdomain's policy, gets no warning.
+
+## Mail's text
+
+Mail's text is looked up at `_dmarc`, under `_domainkey`, and at any name that pasted SPF text gives
+in `include:` or `redirect=`. A CNAME on the way from such a name to pasted text stays an alias, and
+follows its target, so its own tick is grayed out.
+
+A step can still replace such an alias: one of mail's own names, such as `mail`, or `www` or a
+wildcard that you tick or untick by hand. Adding `mail` also takes it from a wildcard's text. The
+notice then says which name loses its text and at which step, and isn't green. Text is never edited
+or copied, so add it yourself. `*._domainkey` there stands for any key that a wildcard answers for.
+
+Other lookups aren't watched. So `mail CNAME @` loses the SPF text for mail from someone@mail with
+no warning, and a name in SPF's `%{…}` macros isn't followed.
 
 ## The wait after dig
 

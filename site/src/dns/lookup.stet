@@ -100,12 +100,12 @@ proof fn end_along(records: [Record], path: [Name], at: Int, hops: Int) {
   if hops > 0 and at + 1 < path.size { end_along(records, path, at + 1, hops - 1) }
 }
 
-// A search that's in a circle never stops, and if it's all CNAMEs, never finds an MX record.
+// A search that's in a circle never stops, and if it's all CNAMEs, never finds a record.
 proof fn never_leaves(records: [Record], path: [Name], name: Name, hops: Int) {
   require is_path(records, path) and is_closed(records, path) and path.has(name)
   claim resolving.end(records, name, hops) is none
   claim if every passed in path { resolving.is_cname(records, passed) } {
-    every mx: Record { not resolving.finds_mx(records, name, mx, hops) }
+    every record: Record { not resolving.finds(records, name, record, hops) }
   }
 
   decreases hops
@@ -177,30 +177,37 @@ pub fn is_dead_end(records: [Record], name: Str, domain: Str) -> Bool {
   destination(records, name) is :host(end) and names.is_within(end, domain)
 }
 
-// The MX records that a sender finds for a name. It follows a CNAME, but not an ALIAS.
-pub fn mail_records(records: [Record], name: Str) -> List<Record> {
-  claim every record in result { record.value is :mail(..) }
-  claim every mx: Record {
-    result.has(mx) == resolving.finds_mx(records, name, mx, records.size)
+// The records that a search finds for a name. It follows a CNAME, but not an ALIAS.
+pub fn answers(records: [Record], name: Str) -> List<Record> {
+  claim every record: Record {
+    result.has(record) == resolving.finds(records, name, record, records.size)
   }
 
   path = trail(records, name)
   for at, passed in path {
     invariant every earlier in path[..at] { resolving.is_cname(records, earlier) }
     invariant if at < path.size {
-      every mx: Record {
-        resolving.finds_mx(records, name, mx, records.size)
-          == resolving.finds_mx(records, path[at], mx, records.size - at)
+      every record: Record {
+        resolving.finds(records, name, record, records.size)
+          == resolving.finds(records, path[at], record, records.size - at)
       }
     }
 
     owner = answering_name(records, passed)
-    answers = records.filter(record => record.name == owner)
-    if not answers.any(record => record.value is :alias(_)) {
-      return answers.filter(record => record.value is :mail(..))
-    }
+    found = records.filter(record => record.name == owner)
+    if not found.any(record => record.value is :alias(_)) { return found }
   }
 
   proof never_leaves(records, path, name, records.size)
   []
+}
+
+// The MX records that a sender finds for a name.
+pub fn mail_records(records: [Record], name: Str) -> List<Record> {
+  claim every record in result { record.value is :mail(..) }
+  claim every mx: Record {
+    result.has(mx) == resolving.finds_mx(records, name, mx, records.size)
+  }
+
+  answers(records, name).filter(record => record.value is :mail(..))
 }

@@ -87,22 +87,24 @@ pub spec fn is_cname(records: [Record], name: Name) -> Bool {
   }
 }
 
-// Whether a sender finds this MX record for a name. It follows a CNAME, but not an ALIAS.
+// Whether a search for a name's records, such as its text, finds this one. It follows a CNAME, but
+// not an ALIAS.
+pub spec fn finds(records: [Record], name: Name, record: Record, hops: Int) -> Bool {
+  if not is_cname(records, name) {
+    return records.has(record) and record.name == owner(records, name)
+  }
+
+  hops > 0 and next(records, name) is some(target) and finds(records, target, record, hops - 1)
+}
+
+// Whether a sender finds this MX record for a name.
 pub spec fn finds_mx(records: [Record], name: Name, mx: Record, hops: Int) -> Bool {
   claim if result { records.has(mx) and mx.value is :mail(..) }
+  claim result == (finds(records, name, mx, hops) and mx.value is :mail(..))
 
   if not is_cname(records, name) {
     return records.has(mx) and mx.name == owner(records, name) and mx.value is :mail(..)
   }
 
   hops > 0 and next(records, name) is some(target) and finds_mx(records, target, mx, hops - 1)
-}
-
-// Whether a search for a name's text finds this record. It follows aliases as a sender does.
-pub spec fn finds_text(records: [Record], name: Name, text: Record, hops: Int) -> Bool {
-  if not is_cname(records, name) {
-    return records.has(text) and text.name == owner(records, name) and text.value is :text(_)
-  }
-
-  hops > 0 and next(records, name) is some(target) and finds_text(records, target, text, hops - 1)
 }

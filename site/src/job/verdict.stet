@@ -103,6 +103,8 @@ fn of_plan(plan: Plan) -> Verdict {
     sends_alike(change.panel, plan.stages[0], plan.move.domain)
   }
 
+  claim if result.tone == :clear { always_finds_text(plan) }
+
   var said = of_mail(plan)
   missing = missing_hosts(plan.before(), plan.move.domain)
   if not missing.is_empty() {
@@ -117,14 +119,11 @@ fn of_plan(plan: Plan) -> Verdict {
 
   if plan.move.handover is some(change)
       and new_panel_warning(change.panel, plan.before(), plan.move.domain) is some((found, hint)) {
-    said = if said.tone != :clear {
-      Verdict { ..said, detail: "{said.detail} {found} {hint}" }
-    } else if plan.move.takes_mail {
-      // That mail won't move, though it was asked to, is still worth saying.
-      Verdict { tone: :caught, headline: found, detail: "{hint} {said.headline} {said.detail}" }
-    } else {
-      Verdict { tone: :caught, headline: found, detail: hint }
-    }
+    said = with_warning(said, found, hint, plan.move.takes_mail)
+  }
+
+  if text_warning(plan) is some((found, hint)) {
+    said = with_warning(said, found, hint, plan.move.takes_mail)
   }
 
   // A mistyped domain, or a misplaced dot, makes one of the restaurant's own names look like this.
@@ -145,6 +144,32 @@ fn of_plan(plan: Plan) -> Verdict {
   }
 
   said
+}
+
+fn with_warning(said: Verdict, found: Text, hint: Text, takes_mail: Bool) -> Verdict {
+  claim result.tone != :clear
+
+  if said.tone != :clear {
+    return Verdict { ..said, detail: "{said.detail} {found} {hint}" }
+  }
+
+  // That mail won't move, though it was asked to, is still worth saying.
+  detail = if takes_mail { "{hint} {said.headline} {said.detail}" } else { hint }
+  Verdict { tone: :caught, headline: found, detail }
+}
+
+// The names whose text a step puts out of reach, and what to do.
+fn text_warning(plan: Plan) -> (Text, Text)? {
+  claim if result is none { always_finds_text(plan) }
+
+  losses = mail_text.lookups(plan.before(), plan.move.domain).filter_map(name => {
+    "{name} loses its text at step {try mail_text.first_loss(name, plan.stages)}."
+  })
+
+  if losses.is_empty() { return none }
+  hint =
+    "Mail servers look it up there, and the plan never copies text, so add it by hand in that step."
+  (losses.join(" "), hint)
 }
 
 // What the new panel would do with the domain's mail if it went live as it is, and what to do.

@@ -71,8 +71,8 @@ pub spec fn loses_nothing(name: Name, before: [Record], after: [Record], domain:
 // A search for a name's text finds all that it did.
 pub spec fn keeps_text(name: Name, before: [Record], after: [Record]) -> Bool {
   every text: Record {
-    if resolving.finds_text(before, name, text, before.size) {
-      resolving.finds_text(after, name, text, after.size)
+    if text.value is :text(_) and resolving.finds(before, name, text, before.size) {
+      resolving.finds(after, name, text, after.size)
     }
   }
 }

@@ -1,6 +1,8 @@
 // Where mail servers look up text: an SPF record's other parts, DMARC and the keys that sign mail.
+import ../dns/lookup
 import ../dns/names { Name }
 import ../dns/records { Record }
+import ./harm
 
 pub fn is_spf(text: Str) -> Bool { text.lower_ascii().starts_with("v=spf1") }
 
@@ -34,4 +36,37 @@ pub fn lookups(records: [Record], domain: Name) -> List<Name> {
   }
 
   found
+}
+
+fn texts_for(name: Name, records: [Record]) -> List<Record> {
+  lookup.answers(records, name).filter(record => record.value is :text(_))
+}
+
+// A lookup that only finds its text by way of aliases. `holder` is the name that has the text.
+pub data Detour { start: Name, aliases: List<Name>, holder: Name }
+
+pub fn detours(records: [Record], domain: Name) -> List<Detour> {
+  lookups(records, domain).filter_map(start => {
+    holder = (try texts_for(start, records).first()).name
+    owners = lookup.trail(records, start).map(passed => lookup.answering_name(records, passed))
+    aliases = owners[..owners.find(holder) else panic("the search went there")]
+    if aliases.is_empty() { none } else { Detour { start, aliases, holder } }
+  })
+}
+
+// The first stage in which a name's lookup misses some of the text that it found in the first.
+pub fn first_loss(name: Name, stages: [List<Record>]) -> Int? {
+  require not stages.is_empty()
+  claim if result is none {
+    every stage in stages { harm.keeps_text(name, stages[0], stage) }
+  }
+
+  texts = texts_for(name, stages[0])
+  if texts.is_empty() { return none }
+  stages.find_where(stage => not are_found(texts, name, stage))
+}
+
+fn are_found(texts: [Record], name: Name, records: [Record]) -> Bool {
+  found = lookup.answers(records, name)
+  texts.all(text => found.has(text))
 }

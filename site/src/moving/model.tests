@@ -610,7 +610,15 @@ test "an alias on the way to that text is only replaced for mail or visitors, an
       is_for_mail = ["mail", "imap", "mail2"].any(label => alias.name == full(label))
         or zone.any(r => r.value is :mail(..) | :service(..) and r.value.target() == alias.name)
       is_for_visitors = alias.name == full("www") or alias.name.starts_with("*")
-      expect is_for_mail or is_for_visitors or made.stages.all(stage => stage.has(alias))
+
+      // Adding mail takes it from a wildcard, text and all, so its aliases can't follow that.
+      is_parted = made.steps.any(step => step.task == :add_mail_host(full("mail")))
+        and alias.value.target() is some(target)
+        and ".{target}".ends_with(".{full("mail")}")
+      expect is_for_mail
+        or is_for_visitors
+        or is_parted
+        or made.stages.all(stage => stage.has(alias))
     }
   }
 }

@@ -4,6 +4,7 @@ import ../dns/names { Name }
 import ../dns/records { Record }
 import ./handover { Handover }
 import ./mail
+import ./mail_text
 import ./retiring { Refusal }
 import ./servers { Server }
 
@@ -21,9 +22,10 @@ pub data Move {
 
 pub type Role =
   | website
-  | mail_app   // A name that's typed into a mail app, such as imap. It always goes with the mail.
-  | mail_host  // A name of another kind that mail is sent to, and that isn't the main site's.
-  | hosting    // One of the old host's own services, such as its control panel.
+  | mail_app    // A name that's typed into a mail app, such as imap. It always goes with the mail.
+  | mail_host   // A name of another kind that mail is sent to, and that isn't the main site's.
+  | hosting     // One of the old host's own services, such as its control panel.
+  | text_alias  // An alias on the way to mail's text. It stays one, and goes where its target does.
 
 // A name that leads to the old server.
 pub data Place {
@@ -56,12 +58,20 @@ pub fn role_of(name: Name, records: [Record], domain: Str) -> Role {
   if serves_names or hosting_labels.has(names.first_label(name)) { :hosting } else { :website }
 }
 
-table moves(role: Role, chosen: Bool?, takes_mail: Bool) -> Bool {
-  :mail_app  | _            | _ => takes_mail
-  _          | some(choice) | _ => choice
-  :mail_host | none         | _ => takes_mail
-  :website   | none         | _ => true
-  :hosting   | none         | _ => false
+// It's none for a name that follows its target.
+table moves(role: Role, chosen: Bool?, leads_to_text: Bool, takes_mail: Bool) -> Bool? {
+  :mail_app   | _            | _     | _ => takes_mail
+  :text_alias | _            | _     | _ => none
+  _           | some(choice) | _     | _ => choice
+  :mail_host  | none         | _     | _ => takes_mail
+  _           | none         | true  | _ => none
+  :website    | none         | false | _ => true
+  :hosting    | none         | false | _ => false
+}
+
+// Visitors use www and a wildcard, so those can still be ticked or unticked by hand.
+fn is_for_visitors(name: Name, domain: Str) -> Bool {
+  name == "www.{domain}" or name.starts_with("*")
 }
 
 // `chosen` has the names that were ticked or unticked by hand.
@@ -74,10 +84,33 @@ pub fn places(
 ) -> List<Place> {
   claim every place in result { from.is_among(lookup.destination(records, place.name)) }
 
-  host_names(records).filter(name => from.is_among(lookup.destination(records, name))).map(name => {
+  text_aliases = mail_text.detours(records, domain).flat_map(detour => detour.aliases)
+  found = host_names(records).filter(name => from.is_among(lookup.destination(records, name)))
+  roles = found.map(name => {
     role = role_of(name, records, domain)
-    Place { name, role, moves: moves(role, chosen.get(name), takes_mail) }
+    is_tied = text_aliases.has(name) and not is_for_visitors(name, domain)
+    if is_tied and role is :website | :hosting { Role.text_alias } else { role }
   })
+
+  var decided = Map<Name, Bool>()
+  for at, name in found {
+    choice = moves(roles[at], chosen.get(name), text_aliases.has(name), takes_mail) else continue
+    decided[name] = choice
+  }
+
+  List.filled_by(found.size, at => {
+    Place { name: found[at], role: roles[at], moves: is_led_away(found[at], decided, records) }
+  })
+}
+
+// What was decided for a name, or else for the first one along its trail that has a decision.
+fn is_led_away(name: Name, decided: Map<Name, Bool>, records: [Record]) -> Bool {
+  if decided.get(name) is some(choice) { return choice }
+  for passed in lookup.trail(records, name) {
+    if decided.get(lookup.answering_name(records, passed)) is some(choice) { return choice }
+  }
+
+  false
 }
 
 pub fn moving_names(all: [Place]) -> List<Name> {

@@ -3,6 +3,7 @@ import ../dns/lookup
 import ../dns/names { Name }
 import ../dns/records { Record }
 import ./mail { Use }
+import ./mail_text
 import ./move { Place }
 import ./pointing
 
@@ -14,6 +15,7 @@ pub type Refusal =
   | shares_mx
   | carries_mail(Use)
   | pointed_at(by: Record)
+  | carries_text(looked_up: Name)
 
 pub fn Refusal.reason(self) -> Text {
   match self {
@@ -25,6 +27,7 @@ pub fn Refusal.reason(self) -> Text {
       "It's an alias that shares MX records, so mail to any address at this name would be lost."
     :carries_mail(use) => "It's needed by {use.text()}."
     :pointed_at(record) => "It's needed by the {record.value.kind()} record of {record.name}."
+    :carries_text(name) => "It's needed to find the text that mail servers look up at {name}."
   }
 }
 
@@ -76,6 +79,12 @@ fn refusals(places: [Place], records: [Record], domain: Name) -> Map<Name, Refus
     if record.value.locates() and places.any(place => place.name == record.name) { continue }
     for name in relied_on(target, records, domain) {
       _ = found.get_or_insert(name, :pointed_at(record))
+    }
+  }
+
+  for detour in mail_text.detours(records, domain) {
+    for name in detour.aliases + [detour.holder] {
+      _ = found.get_or_insert(name, :carries_text(detour.start))
     }
   }
 

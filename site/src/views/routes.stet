@@ -131,7 +131,7 @@ view LineRow(line: Line, survey: Survey, is_marked: Bool, on.choose: Bool, on.ma
           type="checkbox"
           aria-label="Move {place.name}"
           checked={place.moves}
-          disabled={place.is_retired}
+          disabled={place.is_retired or place.role == :text_alias}
           on.change={on.choose(checked)}
         />
       }
