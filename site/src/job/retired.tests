@@ -122,3 +122,10 @@ test "names can be retired when the website has already moved" {
   expect made.steps.size == 3 and edits(made, 2) == both_removed
   expect verdict.of(:ready(made)).detail.starts_with("No name is switched, and mail arrives")
 }
+
+test "SPF's a stands for a retired name, with or without its final dot" {
+  spf = "@ TXT \"v=spf1 a:oldmenu.luna.example{each("", ".")} -all\""
+  job = jobs.in_zone(["@ MX 10 mx.post.example.", "oldmenu A {old_ip}", spf])
+  expect advice.about(plan_for(marking(job, ["oldmenu"]))).map(found => found.title)
+    == ["SPF's “a” stands for oldmenu.luna.example, which is retired"]
+}
