@@ -78,3 +78,12 @@ test "so is what still stands for a retired name's address" {
     "The HTTPS record of x.luna.example has address hints",
   ]
 }
+
+test "however SPF spells a name that's retired or moving, the advice is the same" {
+  (start, end) = (each("a:", "+a:", "A:"), each("", ".") + each("", "/24", "//64"))
+  name = each("x.luna.example", "X.Luna.Example")
+  expect when_retired([txt("@", "v=spf1 {start}{name}{end} -all")]).map(advice => advice.title)
+    == ["SPF's “a” stands for x.luna.example, which is retired"]
+  expect titles_with(txt("news", "v=spf1 {start}{name[2..]}{end} -all"))
+    == ["SPF's “a” will follow luna.example to the new server"]
+}
