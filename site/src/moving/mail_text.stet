@@ -6,15 +6,16 @@ import ./harm
 
 pub fn is_spf(text: Str) -> Bool { text.lower_ascii().starts_with("v=spf1") }
 
+// Each is in lower case, with no plus sign, length of a range or final dot.
 pub fn spf_terms(text: Str) -> List<Text> {
-  text.lower_ascii().words().list().map(term => Text(term.trim_prefix("+").cut('/').0))
+  text.lower_ascii().words().list().map(term => Text(term.trim_prefix("+").cut('/').0.trim_suffix(".")))
 }
 
 const qualifiers = ascii_set("-~?")
 
 fn named_in(spf: Str) -> List<Name> {
   spf_terms(spf).filter_map(term => {
-    bare = term.trim_start_chars(qualifiers).trim_suffix(".")
+    bare = term.trim_start_chars(qualifiers)
     Text(bare.strip_prefix("include:") else try bare.strip_prefix("redirect="))
   })
 }
