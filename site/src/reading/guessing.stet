@@ -117,14 +117,12 @@ fn has_capital_kind(line: Str, guess: Guess) -> Bool {
   line.trim_suffix(guess.rest).words().list().last() == guess.kind.name.upper_ascii()
 }
 
-pub fn has_class(line: Str) -> Bool {
-  quotes.without_comment(line).words().list().find("IN") is some(0..=2)
-}
+pub fn has_class(line: Str) -> Bool { line.cut(';').0.words().list().find("IN") is some(0..=2) }
 
 // The likeliest comes first. "A mx …" and "mx A …" are told apart by their capitals,
 // but only a name comes before a zone file's "IN".
 pub fn guesses(line: Str) -> List<Guess> {
-  if is_title(quotes.without_comment(line)) { return [] }
+  if is_title(line.cut(';').0) { return [] }
   first = take_word(line).0
   named = name_first(line)
   var found: List<Guess?> = [kind_and_no_name(line), kind_first(line), indented_text(line)]

@@ -18,6 +18,11 @@ test "an empty name isn't taken from the row above, in a table copied a cell to 
   expect read_back([pasted.replace("\n\n", "\n@\n")])[1..] == ["@ {ttl} MX 10 mx.post.example."]
 }
 
+test "nor from its note, if a blank line is in the name's place" {
+  pasted = "Name\nType\nValue\nNote\nwww\nA\n{old_ip}\nweb\n\nMX\n10 mx.post.example\nmail"
+  expect read_back([pasted]) == ["www - A {old_ip}", "unread 10–12"] and count_asking(pasted) == 1
+}
+
 test "nor is a TTL taken for it" {
   pasted = "A\t\t3600\t{old_ip}\nMX\t\t3600\tmx.post.example\t10"
   expect read_back([pasted]) == ["@ 3600 A {old_ip}", "unread 2"] and count_asking(pasted) == 1

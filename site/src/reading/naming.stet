@@ -50,8 +50,12 @@ pub fn may_have_slipped(entry: Entry, domain: Name) -> Bool {
     return record != (found.record(Origin { name: domain }, domain) catch _ { return true })
   }
 
-  is_early = row.is_stacked and not header.has_kind(row.text)
-  is_early or (entry.is_guessed and entry.cells.name.is_empty())
+  is_early(row) or (entry.is_guessed and entry.cells.name.is_empty())
+}
+
+// Whether a row that was copied a cell to a line lacks one before its type.
+fn is_early(row: Row) -> Bool {
+  row.is_stacked and row.header is some(header) and not header.has_kind(row.text)
 }
 
 // An empty first cell is taken for a checkbox's, but may be a name's, with a TTL or IN after it.
@@ -78,8 +82,9 @@ pub fn remedy(row: Row, trouble: Trouble) -> Text? {
 
   // Text could take in a name, whatever is wrong with its quotes.
   is_about_quotes = trouble is :bad_quotes | :curly_quotes | :one_or_several
-  lines = [row.text, rows.commas_to_tabs(row.text)]
-  if is_short or (not is_about_quotes and lines.any(line => reads_with_name(line))) {
+  has_empty_cell = row.text.starts_with(",") or row.text.contains(",,")
+  line = if has_empty_cell { rows.commas_to_tabs(row.text) } else { row.text }
+  if is_short or is_early(row) or (not is_about_quotes and reads_with_name(line)) {
     "If its name is empty, type @ as its name."
   } else {
     none
@@ -87,7 +92,7 @@ pub fn remedy(row: Row, trouble: Trouble) -> Text? {
 }
 
 fn reads_with_name(line: Str) -> Bool {
-  if guessing.guesses(line).any(guess => is_sure(guess.name)) { return false }
   guess = guessing.guesses("@ {line.trim_start()}").first() else return false
+  if guessing.guesses(line).any(other => is_sure(other.name)) { return false }
   (guessed_values.cells_of(guess) catch _ { return false }).is_well_formed()
 }

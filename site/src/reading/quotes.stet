@@ -26,6 +26,7 @@ pub fn has_open_bracket(row: Str) -> Bool {
 }
 
 pub fn without_comment(row: Str) -> Str {
+  if not row.has(';') { return row }
   row[..scan(row).0.first_where(at => row[at] == ';') else row.size]
 }
 

@@ -99,9 +99,9 @@ const labels = ["Priority:", "Weight:", "Port:", "Target:", "Destination:"]
 // Gives the row's text with the line added, if the line goes on from it.
 fn continued(row: Row, line: Str) -> Text? {
   if is_piece(line) and awaits_type(row) { return "{row.text.trim_end()}\n{line.trim()}" }
+  if not starts_record(row.text, row.header) { return none }
   (so_far, next) = (uncommented(row).trim_end(), line.trim())
-  if not starts_record(row.text, row.header) or so_far.is_empty() { return none }
-  if words.is_clutter(next) and not next.is_empty() { return none }
+  if so_far.is_empty() or (words.is_clutter(next) and not next.is_empty()) { return none }
 
   is_open = quotes.has_open_quote(so_far)
   is_quoted = is_open and opens_value(so_far, '"')
