@@ -8,7 +8,10 @@ pub fn is_spf(text: Str) -> Bool { text.lower_ascii().starts_with("v=spf1") }
 
 // Each is in lower case, with no plus sign, length of a range or final dot.
 pub fn spf_terms(text: Str) -> List<Text> {
-  text.lower_ascii().words().list().map(term => Text(term.trim_prefix("+").cut('/').0.trim_suffix(".")))
+  text.lower_ascii()
+    .words()
+    .list()
+    .map(term => Text(term.trim_prefix("+").cut('/').0.trim_suffix(".")))
 }
 
 const qualifiers = ascii_set("-~?")

@@ -3,7 +3,7 @@ import random
 import ../fixtures { domain, old_ip }
 import ./paste
 import ./readings { in_zone, read_back }
-import ./tables
+import ./tables { Sample }
 
 // The unread rows whose notice says to type @.
 fn count_asking(pasted: Str) -> Int {
@@ -100,7 +100,7 @@ test "a panel's empty name is the domain's, or its row is unread and says to typ
     guessable[rng.below(guessable.size)].words().list()
   }
 
-  var samples = [tables.sample(edit rng, "www"), tables.sample(edit rng, "shop")].map(s => s)
+  var samples: List<Sample> = [tables.sample(edit rng, "www"), tables.sample(edit rng, "shop")]
   at = rng.below(3)
   samples.insert(at, tables.sample(edit rng, "@"))
   var rows = List<Text>()

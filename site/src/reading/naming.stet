@@ -1,5 +1,5 @@
-// A row with no name is the domain's own in a panel, and the row above's in a zone file. Either way,
-// another of its cells can look like a name.
+// A row with no name is the domain's own in a panel, and the row above's in a zone file. Either
+// way, another of its cells can look like a name.
 import ../dns/names { Name, Origin }
 import ./cells { Cells, Trouble }
 import ./columns { Header }
@@ -14,7 +14,7 @@ import ./words
 // No value starts with one of these.
 fn is_sure(name: Str) -> Bool { name == "@" or name.starts_with("_") or name.contains("._") }
 
-// Whether what follows a row's type may be its TTL or its value, and not its name.
+// Whether what's taken for a row's name may be its TTL or its value.
 pub fn is_doubtful(guess: Guess, found: Cells) -> Bool {
   if not guess.follows_space or is_sure(guess.name) { return false }
   may_be_ttl = words.is_ttl(guess.name) and guess.name != "default" and found.ttl.is_empty()

@@ -112,6 +112,7 @@ type Context {
   first_line: Text? = none,  // The first row that was read by that header.
 }
 
+// A new header, or the end of one, starts another paste.
 fn Context.enter(edit self, row: Row) {
   if row.header == @header { return }
   @header = row.header
@@ -125,6 +126,7 @@ fn Context.follow(edit self, entry: Entry) {
   if not entry.is_guessed and @first_line is none { @first_line = entry.row.text }
 }
 
+// Below the domain's own name, an empty one means the same in a panel and in a zone file.
 fn Context.is_below_top(self) -> Bool { @name_above == "@" or @name_above == "{@domain}." }
 
 // Returns false if the row isn't a zone file's $ORIGIN or $TTL.
@@ -243,8 +245,7 @@ fn Context.guessed_entry(self, row: Row, guess: Guess, is_csv: Bool) -> Entry fa
   // and have only a value after the type. A header above means that the zone file has ended.
   is_panel_row = is_csv or guess.is_kind_first or guessed_values.has_more_than(guess, cells.value)
   is_in_zone = not is_panel_row and row.header is none
-  has_class = guessing.has_class(row.text) and not guess.is_kind_first
-  is_zone_row = not is_panel_row and (has_class or @style_above == :zone_file)
+  style = @style_of(row, guess, is_panel_row)
   takes_name = guess.is_indented and not is_panel_row
   if takes_name and @name_above is some(name) { cells.name = name }
   if is_csv { cells = csv_rows.with_spaces(cells, row.text) }
@@ -252,23 +253,26 @@ fn Context.guessed_entry(self, row: Row, guess: Guess, is_csv: Bool) -> Entry fa
   origin = if is_in_zone { @origin } else { Origin { name: @domain } }
   var record = cells.record(origin, @domain)
   if naming.is_doubtful(guess, cells)
-      or (not is_zone_row and @may_be_misnamed(row, guess, takes_name)) {
+      or (style != :zone_file and @may_be_misnamed(row, guess, takes_name)) {
     fail Trouble.unclear_name
   }
 
   if takes_name and @name_above is none { fail Trouble.no_name }
   if is_in_zone and record.ttl is none { record.ttl = @default_ttl }
-  is_inset = guess.is_kind_first
-    and not guess.name.is_empty()
-    and (guessing.is_inset(row.text) or row.text.starts_with(","))
-  style: Style = if is_zone_row { :zone_file } else if is_inset { :inset_panel } else { :unknown }
-  Entry {
-    record,
-    row,
-    cells,
-    is_guessed: true,
-    other_target: cells.other_target(record, origin),
-    style,
+  other_target = cells.other_target(record, origin)
+  Entry { record, row, cells, is_guessed: true, other_target, style }
+}
+
+fn Context.style_of(self, row: Row, guess: Guess, is_panel_row: Bool) -> Style {
+  if not is_panel_row and (@style_above == :zone_file or guessing.has_class(row.text)) {
+    return :zone_file
+  }
+
+  is_inset = guessing.is_inset(row.text) or row.text.starts_with(",")
+  if is_inset and guess.is_kind_first and not guess.name.is_empty() {
+    :inset_panel
+  } else {
+    :unknown
   }
 }
 
@@ -279,9 +283,9 @@ fn Context.may_be_misnamed(self, row: Row, guess: Guess, takes_name: Bool) -> Bo
     return not is_inset and naming.may_start_text(guess, row.text)
   }
 
-  is_by_hand = naming.is_indented_by_hand(guess, row.text)
   if guess.may_have_name and (is_inset or not naming.has_divider(guess, row.text)) { return true }
-  takes_name and not @is_below_top() and not (is_by_hand and row.header is none)
+  is_by_hand = row.header is none and naming.is_indented_by_hand(guess, row.text)
+  takes_name and not @is_below_top() and not is_by_hand
 }
 
 pub fn read(paste: Str, domain: Name) -> Reading {

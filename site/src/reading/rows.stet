@@ -54,7 +54,8 @@ fn interrupts_text(line: Str, header: Header?) -> Bool {
   })
 
   front = quotes.without_comment(line)
-  closes = quotes.has_open_quote(front) and front.cut('"').0.bytes.last() is not some(' ' | '\t' | ',')
+  closes =
+    quotes.has_open_quote(front) and front.cut('"').0.bytes.last() is not some(' ' | '\t' | ',')
   is_whole or (not closes and front.replace(",", " ").words().list().any(stacks.is_kind))
 }
 
@@ -121,7 +122,10 @@ fn continued(row: Row, line: Str) -> Text? {
   // A line break inside quotes is only where the screen ran out, so spaces beside it are kept.
   if is_quoted and not is_between_pieces { return row.text + line }
   line_break = if not next.is_empty() and is_text(row) { "\n" } else { " " }
-  if is_bracketed { return quotes.without_comment(row.text.trim_end()) + line_break + line }
+  if is_bracketed {
+    return quotes.without_comment(row.text.trim_end()) + line_break + line
+  }
+
   if is_between_pieces { return so_far + line_break + next }
   if keys.goes_on(so_far, next.cut_in(key_enders).0) { return so_far + next }
   if labels.any(label => next.starts_with(label)) { return so_far + line_break + next }

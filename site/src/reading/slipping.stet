@@ -1,5 +1,5 @@
-// An empty cell leaves no trace where gaps divide the columns, or in a table that's copied a cell to
-// a line. The other cells then slip, and can only be placed by how they look.
+// An empty cell leaves no trace where gaps divide the columns, or in a table that's copied a cell
+// to a line. The other cells then slip, and can only be placed by how they look.
 import ./cells { Cells }
 import ./columns { Column, Header }
 import ./words { Kind }
