@@ -6,16 +6,10 @@ browser, with no server, and keeps one move at a time there.
 
 It's written in Stet, whose pages are experimental. It has only been tried in Chromium.
 
-## A question for the owner
-
-Should an alias such as `ftp CNAME @` be retirable? It shares the domain's MX records, so removing
-it would lose any mail for someone@ftp, and the rule for mail covers each such alias. That rule was
-kept, so the page refuses and says why. Allowing it means an exception to the rule.
-
 ## Using it
 
 1. Enter the domain, and paste its records. Tables, CSV exports, zone files and the output of `dig`
-   can follow one another, with or without their headers.
+   can follow one another. Paste each table with its header if you can.
 2. Name the old and new web servers, by addresses, a host name or both.
 3. Leave the mail where it is, or choose to move it too.
 4. Leave the name servers as they are, or name the new ones and paste the new panel's records.
@@ -25,16 +19,50 @@ Untick a name there to leave it behind, or retire it. **As read** shows what was
 **Checklist** has the edits in order, and **New records** has where they end, as a list, a zone file
 or a comparison. The page opens on an example, and its menu has three more.
 
+**Don't paste the panel again during the wait.** The page would take the edited records for the old
+ones, drop the wait and turn the notice green, while senders still remember the old ones.
+
     stet run --watch    # serves it at http://127.0.0.1:8080
     stet prove          # proves the claims
     stet test           # runs the tests, of which the page's need Chromium
     stet release        # writes the site to site/dist
 
+## Where it can still hurt you
+
+None of these blocks export, and the notice may be green. The sections below have a few more.
+
+**A row can be misread,** so compare **As read** with the panel.
+- A TTL heading such as `TTL (min.)` is read as seconds, and one such as `TTL in seconds` is
+  dropped. Either can cut the wait short.
+- With no header, text that's a number can change places with its TTL, and an MX row with no
+  priority gets its TTL as one. A button such as "Add TXT record" becomes a record.
+- Where bars divide the columns, text without quotes can be cut at a bar.
+- A record of the old type SPF is read as TXT. A change of name servers can then leave two SPF
+  texts, or none.
+- A CAA value without quotes is cut at its semicolon, when it's read with no header or when the
+  zone file is loaded.
+- A column of domains isn't read, so another domain's rows in the same export become this one's.
+
+**Mail can be harmed in ways that the page doesn't see.**
+- When mail moves, SPF that covers the old server by a range or an `include` gets no advice.
+- If mail reaches the old server through an outside filter, the notice says that it stays, though
+  `mail` is switched, and no step makes the mailboxes.
+- Names such as `smtp-out` and `imaps`, and a calendar's SRV record, follow the website.
+- A wildcard that answers for `mail` can be retired if there's a wildcard MX record, and mail apps
+  then find no address. Retiring `mta-sts` takes its policy away, and retiring a name that has no MX
+  record ends any mail for it.
+
+**Look twice at these.**
+- The name luna.example.luna.example is listed as `luna.example`, which isn't the website's record.
+- "Add a file" adds to what's pasted, the example included, so clear that first.
+- A row that you leave out stays left out for the next domain that has the same row.
+- Taking a mark back after the last step doesn't say to put the name's records back.
+
 ## The rules, and how far they're proved
 
 **The proofs are about the records as the page read them.** Finding a row's name, value and TTL is
 only tested. A misread row is planned for as it was misread, and can lose text or mail with no
-warning. REVIEWS.md has pastes where that happens, so compare **As read** with the panel.
+warning.
 
 The planner proposes the steps, and a check (site/src/moving/plan.stet) then judges them. If they
 fail it, there's nothing to export. "Proved of the check" means that a rule is checked on every
@@ -110,7 +138,7 @@ wildcard gives them MX records, it covers `mail` and each mail host that the pla
 - Only tested: joining lines inside a zone file's brackets or open quotes, and joining a key that
   has no quotes. So is that a value which may be joined always is, and comes out whole.
 
-**After every step, a lookup of mail's text finds the pasted text that it did, or the notice warns.**
+**After every step, a lookup of mail's text finds the text that it did, or the notice warns.**
 - Proved: the notice isn't green if any step leaves one of those lookups without a text record that
   it found, by way of aliases and wildcards as a name server would.
 - Only tested, on 5,000 drawn moves: finding the names that are looked up, which of them the notice
@@ -246,7 +274,8 @@ nothing while the name doesn't lead to the old server, or can't be retired.
 These can't be retired, and Routes says why:
 - The domain itself, `www`, and a wildcard that answers for `www`.
 - A name that the rules for mail protect, whether mail stays or moves. That's a mail app's name, an
-  alias that shares MX records, and any name or wildcard on the way to a mail host or to `mail`.
+  alias that shares MX records, as `ftp CNAME @` does, and any name or wildcard on the way to a mail
+  host. So is one on the way to `mail`, unless MX records take that name's mail elsewhere.
 - The target of an NS or SRV record, or of an alias such as `_dmarc` that starts with an underscore.
   After a change of name servers, the domain's own NS records are taken to be the new panel's.
 - An alias on the way to mail's text, or the name where it finds that text.
@@ -337,7 +366,8 @@ joined if:
 
 A row with any other such break is unread, gives no record and blocks export. To mend it, use a row
 for each value, or put the pieces of one value on one line. Pieces on one line are always joined,
-and so is a line that wraps inside open quotes in a table or a zone file.
+and so is a line that wraps inside open quotes in a table or a zone file, unless it could be a row
+of its own.
 
 Brackets count when they're closed and hold quoted pieces, and not in a CSV cell, a row that fits a
 table's header or one that starts with its type. The key is what follows `p=`, and the next line has
@@ -386,11 +416,13 @@ notice says to type `@` as its name. That's so:
 - If its name is a dash.
 
 That's only tested, on 20,000 drawn tables. It can still be wrong:
-- Where an empty cell leaves no line, a note or a text of one lower-case word can be taken for a
-  name, and a name for a value that's missing.
+- Where an empty cell leaves no trace and the table has notes, a note or a text of one word can be
+  taken for an empty name. The next row's name can be taken for a value that's missing.
 - With no header, a number that starts an indented row or follows its type is a TTL, even if it's a
   name beside a checkbox's empty cell.
 - Below a zone file, a panel's row with no header, TTL or button gets the name of the row above.
+- Indented text with no TTL or `IN` before its type loses its first word to the name, if that starts
+  with `_` or the rest is in quotes.
 
 ## One paste below another
 
@@ -425,10 +457,11 @@ comment.
   it, and names such as `cpanel` and `mta-sts` stay behind, unless they're ticked.
 - A name that moves gives up all of its addresses, IPv6 included, and so does a route of mail that
   moves. A new server that has only a name becomes a CNAME, or an ALIAS where a CNAME isn't allowed.
-- Text is never edited, not even SPF. The page says when SPF needs a look. Text without quotes loses
-  the spaces around it. It's refused if it can't be told from a TTL, a button, a status, a zone
-  file's comment or, where spaces divide the columns, the next cell. So is an SPF, DKIM or DMARC
-  value with a row of dots in it, as a panel has shortened that.
+- Text is never edited, not even SPF. There's advice if SPF has the old server's own address, or its
+  `a` stands for a name that moves without the mail. Text without quotes loses the spaces around it.
+  It's refused if its start or end could be a TTL, a button, a status, a zone file's comment or,
+  where spaces divide the columns, the next cell, apart from the misreadings above. So is an SPF,
+  DKIM or DMARC value with a row of dots in it, as a panel has shortened that.
 - A panel's target that has a dot is a full name, unless it's unread for having two meanings. After
   `$ORIGIN`, a zone file's needs a final dot. A row below it is a panel's if it's CSV, is under a
   header, starts with its type, or has a TTL or a button after its type. Any other is the zone
@@ -436,14 +469,15 @@ comment.
 - A missing TTL is taken as 4 hours, for the wait and in the zone file. A record that's pasted twice
   keeps its longer TTL. A name server may give a row with no TTL and no `$TTL` that of the row
   above, which could be longer.
-- A TTL column counts seconds, unless its heading has another unit in brackets. With no header, an
-  MX row is refused if its priority would be larger than the TTL beside it, as they may be swapped.
+- A TTL column counts seconds, unless its heading has a unit such as `(min)` or `(hours)`. With no
+  header, an MX row is refused if its priority would be larger than the TTL beside it, as they may
+  be swapped.
 - An SRV record's numbers go by their labels or columns, and any that have neither are taken in the
   order priority, weight, port. A row is unread if a number's label is repeated or isn't known.
 - Ticks lapse from the first step that a change to the plan alters.
 - Names with accents have to be in their `xn--` form. A proxy's on or off switch isn't carried over.
 - It's meant for a small business's domain. At 300 records, a keystroke takes about a third of a
-  second.
+  second, or up to 5 seconds if nearly all of them are aliases that need records of their own.
 
 ## The code
 
