@@ -1,6 +1,8 @@
 // Brackets, semicolons and quote marks in a table's notes, and in its text without quotes.
+import random { Rng }
 import ../fixtures { old_ip }
 import ./readings { read_back }
+import ./tables
 
 // A → stands for the divider.
 fn read_with(divider: Str, lines: [Str]) -> List<Text> {
@@ -40,6 +42,14 @@ test "text with an open bracket doesn't take in the row below" {
     ]
 }
 
+test "a note that starts with a semicolon doesn't make its row a comment" {
+  expect read_with(each("\t", ",", " | ", "  "), [
+    "Notes→Name→Type→Value",
+    ";) paid→@→MX→10 mx.post.example",
+    "; the end",
+  ]) == ["@ - MX 10 mx.post.example."]
+}
+
 const with_spf: List<Text> = ["A {old_ip}", "TXT v=spf1 mx -all", "MX 10 mx.post.example."]
 
 test "a zone file's brackets and comments still count, even below a table" {
@@ -65,4 +75,77 @@ test "and text still wraps inside open quotes" {
 test "so does a note that a spreadsheet put in quotes" {
   expect read_with("\t", ["Name→Type→Value→Notes→TTL", `@→MX→0 luna.example→"old`, `host"→86400`])
     == ["@ 86400 MX 0 luna.example."]
+}
+
+// What follows draws tables whose records are known, and writes notes in them.
+
+const dividers = ["\t", ",", ";", " | ", "|", "  "]
+const marks = ["(", ")", ":(", "(2019", ";", "a; b", "(x; y)", "old host", "#1", "SPF for"]
+
+fn scribble(edit rng: Rng, scraps: [Str]) -> Text {
+  var text = ""
+  for _ in 0..=rng.below(3) {
+    text += scraps[rng.below(scraps.size)] + ["", " "][rng.below(2)]
+  }
+
+  text.trim()
+}
+
+// A table's lines, and what `read_back` should give for each.
+data Drawn { lines: List<Text> = [], answers: List<Text?> = [] }
+
+fn Drawn.add(edit self, line: Str, answer: Text? = none) {
+  @lines.push(line)
+  @answers.push(answer)
+}
+
+fn Drawn.expected(self) -> List<Text> {
+  @answers.filter_map(answer => answer).sorted_by(answer => answer.starts_with("unread"))
+}
+
+// Notes and text without quotes are made of `scraps`. The columns are in any order.
+fn drawn_table(edit rng: Rng, divider: Str, scraps: [Str]) -> Drawn {
+  var headings = tables.headings(edit rng, ["TTL", "ID", "Actions", "Notes", "Comment"])
+  rng.shuffle(edit headings)
+  has_notes = headings.has("Notes") or headings.has("Comment")
+  edge = if divider.has('|') { "|" } else { "" }
+  header = edge + headings.join(divider) + edge
+
+  var drawn = Drawn {}
+  drawn.add(header)
+  for number, name in ["@", "shop", "_dmarc"] {
+    var sample = tables.sample(edit rng, name)
+    if sample.kind == "TXT" and rng.below(2) == 0 { sample.value = "{scribble(edit rng, scraps)}!" }
+
+    // Gaps can't set text without quotes apart from a note, whatever is in them.
+    if divider == "  " and has_notes and sample.kind == "TXT" { sample.value = `"id=7"` }
+    var cells = sample.cells(headings, number + 1)
+    for at, heading in headings {
+      if heading is "Notes" | "Comment" { cells[at] = scribble(edit rng, scraps) }
+      if divider == ";" and cells[at].has(';') { cells[at] = "\"{cells[at]}\"" }
+    }
+
+    drawn.add(edge + cells.join(divider) + edge, sample.expected(headings))
+    for _ in 0..rng.below(3) {
+      match rng.below(4) {
+        0 => drawn.add("")
+        1 => drawn.add(header)
+        2 => drawn.add("shop MX10 luna.example.", "unread {drawn.lines.size + 1}")
+        else => {
+          drawn.add("")
+          drawn.add(["-----", "; the end"][rng.below(2)])
+        }
+      }
+    }
+  }
+
+  drawn
+}
+
+test "each row gives its own record, whatever brackets and semicolons its notes and text have" {
+  var rng = random.new(u64(each(0..5000)))
+  divider = dividers[rng.below(dividers.size)]
+  drawn = drawn_table(edit rng, divider, marks)
+  pasted = drawn.lines.join("\n")
+  expect (pasted, read_back([pasted])) == (pasted, drawn.expected())
 }
