@@ -32,7 +32,7 @@ table is_on(column: Column, cell: Str) -> Bool? {
 
 pub fn is_for_buttons(heading: Str) -> Bool { heading.lower_ascii() is "action" | "actions" }
 
-fn is_about_proxy(heading: Str) -> Bool { heading.lower_ascii().contains("prox") }
+pub fn is_about_proxy(heading: Str) -> Bool { heading.lower_ascii().contains("prox") }
 
 // Only the start of a heading counts, as in "TTL (seconds)" or "Value/Route traffic to".
 pub fn parse_heading(heading: Str) -> Column {

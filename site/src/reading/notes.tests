@@ -72,7 +72,12 @@ test "and text still wraps inside open quotes" {
   ]) == with_spf.map(record => "@ - {record}")
 }
 
-test "so does a note that a spreadsheet put in quotes" {
+test "even just after a gap" {
+  expect read_back(["Name  Type  Value  Actions", `@  TXT  "v=spf1  a `, `mx  -all"`])
+    == ["@ - TXT v=spf1  a mx  -all"]
+}
+
+test "a note that a spreadsheet put in quotes may have two lines" {
   expect read_with("\t", ["Name→Type→Value→Notes→TTL", `@→MX→0 luna.example→"old`, `host"→86400`])
     == ["@ 86400 MX 0 luna.example."]
 }
@@ -107,7 +112,7 @@ fn Drawn.expected(self) -> List<Text> {
 fn drawn_table(edit rng: Rng, divider: Str, scraps: [Str]) -> Drawn {
   var headings = tables.headings(edit rng, ["TTL", "ID", "Actions", "Notes", "Comment"])
   rng.shuffle(edit headings)
-  has_notes = headings.has("Notes") or headings.has("Comment")
+  has_spare = headings.any(heading => heading is "ID" | "Notes" | "Comment")
   edge = if divider.has('|') { "|" } else { "" }
   header = edge + headings.join(divider) + edge
 
@@ -117,8 +122,8 @@ fn drawn_table(edit rng: Rng, divider: Str, scraps: [Str]) -> Drawn {
     var sample = tables.sample(edit rng, name)
     if sample.kind == "TXT" and rng.below(2) == 0 { sample.value = "{scribble(edit rng, scraps)}!" }
 
-    // Gaps can't set text without quotes apart from a note, whatever is in them.
-    if divider == "  " and has_notes and sample.kind == "TXT" { sample.value = `"id=7"` }
+    // Gaps can't set text without quotes apart from a note or an ID, whatever is in them.
+    if divider == "  " and has_spare and sample.kind == "TXT" { sample.value = `"id=7"` }
     var cells = sample.cells(headings, number + 1)
     for at, heading in headings {
       if heading is "Notes" | "Comment" { cells[at] = scribble(edit rng, scraps) }

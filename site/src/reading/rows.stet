@@ -5,6 +5,7 @@ import ./csv_rows
 import ./guessed_values
 import ./guessing { Guess }
 import ./keys
+import ./notes
 import ./quotes
 import ./skipping { Reason, Skipped }
 import ./stacks { Line }
@@ -47,7 +48,7 @@ fn starts_record(line: Str, header: Header?) -> Bool {
 // Inside quotes, a word such as SPF's "mx" is only a type if its line is a whole record, or if it's
 // in capitals and the line doesn't close the quote.
 fn interrupts_text(line: Str, header: Header?) -> Bool {
-  if fits(line, header) or starts_zone_file(line) { return true }
+  if starts_zone_file(line) { return true }
   if not starts_record(line, header) { return false }
   is_whole = guesses_for(line).any(guess => {
     (guessed_values.cells_of(guess) catch _ { return false }).is_well_formed()
@@ -70,11 +71,15 @@ fn is_text(row: Row) -> Bool {
 
 pub fn commas_to_tabs(line: Str) -> Text { columns.Divider.commas.split(line).join("\t") }
 
-// A table's row may start like a comment, as one does that has semicolons and an empty first cell.
+// A table's row may start like a comment, as one does that has semicolons and an empty first cell,
+// or one that starts with a note.
 fn is_in_table(line: Line, header: Header?) -> Bool {
   if line.last > line.first { return true }
   known = header else return false
-  if known.divider == :semicolons { return known.has_kind(line.text) or fits(line.text, header) }
+  if known.divider == :semicolons or notes.is_for_notes(known.headings[0]) {
+    return known.has_kind(line.text) or fits(line.text, header)
+  }
+
   fits(line.text, header) and (known.columns[0] == :value or not line.text.starts_with(";"))
 }
 
@@ -100,13 +105,15 @@ const labels = ["Priority:", "Weight:", "Port:", "Target:", "Destination:"]
 // Gives the row's text with the line added, if the line goes on from it.
 fn continued(row: Row, line: Str) -> Text? {
   if is_piece(line) and awaits_type(row) { return "{row.text.trim_end()}\n{line.trim()}" }
-  if not starts_record(row.text, row.header) { return none }
-  (so_far, next) = (uncommented(row).trim_end(), line.trim())
+  if not starts_record(row.text, row.header) or fits(line, row.header) { return none }
+  last_cell = if row.header is some(header) { notes.last_cell(header, row.text, line) } else { none }
+  so_far = (if last_cell is none { uncommented(row) } else { row.text[..] }).trim_end()
+  next = line.trim()
   if so_far.is_empty() or (words.is_clutter(next) and not next.is_empty()) { return none }
 
-  is_open = quotes.has_open_quote(so_far)
-  is_quoted = is_open and opens_value(so_far, '"')
-  is_bracketed = quotes.has_open_bracket(so_far) and opens_value(so_far, '(')
+  is_open = quotes.has_open_quote(last_cell else so_far)
+  is_quoted = is_open and (last_cell?.starts_with("\"") else opens_value(so_far, '"'))
+  is_bracketed = last_cell is none and quotes.has_open_bracket(so_far) and opens_value(so_far, '(')
   is_next_row = if is_quoted {
     interrupts_text(line, row.header)
   } else {
@@ -149,15 +156,11 @@ fn awaits_type(row: Row) -> Bool {
     and not header.columns[..cells.size].has(:kind)
 }
 
-// A semicolon starts a comment, unless it divides a table's cells or is in text without quotes.
+// In a row that may be a zone file's, a semicolon starts a comment, unless it's in text without
+// quotes.
 fn uncommented(row: Row) -> Str {
   front = quotes.without_comment(row.text)
-  if front.size == row.text.size { return front }
-
-  // A spreadsheet's doubled quotes can make a semicolon seem to be outside them.
-  is_in_cell = front.is_blank() or row.header?.divider == :semicolons or front.contains(`"""`)
-  if is_in_cell and fits(row.text, row.header) { return row.text }
-  if front.is_blank() { return front }
+  if front.size == row.text.size or front.is_blank() or fits(row.text, row.header) { return front }
   guess = guessing.guesses(front).first() else return row.text
   is_quoted = (front.has('"') and opens_value(front, '"')) or front.trim_end().ends_with("(")
   if guess.kind != :txt or is_quoted { front } else { row.text }
