@@ -48,3 +48,12 @@ test "a semicolon in a note doesn't cut the wait short" {
 
   expect titles(plan_for(job))[2] == "Wait 1 day"
 }
+
+test "nor does an inch mark, where bars divide the columns" {
+  paste = """
+    | Name | Type | Value | Notes | TTL |
+    | @ | A | 203.0.113.10 | | 300 |
+    | @ | MX | 0 luna.example | the 12" offer | 86400 |
+    """
+  expect titles(plan_for(Job { ..pasted([]), paste }))[2] == "Wait 1 day"
+}

@@ -82,6 +82,47 @@ test "a note that a spreadsheet put in quotes may have two lines" {
     == ["@ 86400 MX 0 luna.example."]
 }
 
+test "an inch mark doesn't take in the cells after it" {
+  expect read_back([
+    "| Name | Type | Value | TTL |",
+    "| @ | A | {old_ip} | 3600 |",
+    `| note | TXT | our 12" pizza | 3600 |`,
+  ]) == ["@ 3600 A {old_ip}", `note 3600 TXT our 12" pizza`]
+}
+
+test "nor does another quote mark, though its row is unread" {
+  cells = each(`10 mx | "big | 300 | Edit`, `10 mx | "big | 300 | 12"`, `10 mx | a "b | 300 | x`)
+  expect read_back(["| Name | Type | Value | Notes | TTL | Comment |", "| @ | MX | {cells} |"])
+    == ["unread 2"]
+}
+
+test "a bar inside a pair of quotes doesn't divide cells" {
+  (cell, text) = each((`"a | b"`, "a | b"), (`say "a|b"`, `say "a|b"`), ("\"a | b\nc\"", "a | bc"))
+  (edge, note) = (each("", "|"), each("", `"x | y"`, `12"`))
+  expect read_back([
+    "{edge}Name | Type | Value | Notes{edge}",
+    "{edge}k | TXT | {cell} | {note}{edge}",
+  ]) == ["k - TXT {text}"]
+}
+
+test "a CSV row with a stray quote mark isn't skipped as a comment" {
+  note = each(`12" offer`, `"big`, `12"; cheap`)
+  expect read_back(["Name;Type;Value;Notes", ";MX;10 mx.post.example;{note}"]) == ["unread 2"]
+}
+
+test "nor is its note read as a record" {
+  expect read_back(["Notes,Name,Type,Value", `SPF for the 12" offer,@,TXT,v=spf1`]) == ["unread 2"]
+}
+
+test "nor do two such rows make one note of the row between them" {
+  expect read_with(each(",", ";"), [
+    "Name→Type→Value→Notes",
+    `k→TXT→abc→"big`,
+    "@→MX→10 mx.post.example→",
+    "www→A→{old_ip}→12\"",
+  ]) == ["@ - MX 10 mx.post.example.", "unread 2", "unread 4"]
+}
+
 // What follows draws tables whose records are known, and writes notes in them.
 
 const dividers = ["\t", ",", ";", " | ", "|", "  "]
