@@ -1,6 +1,7 @@
 // Brackets, semicolons and quote marks in a table's notes, and in its text without quotes.
 import random { Rng }
-import ../fixtures { old_ip }
+import ../fixtures { domain, old_ip }
+import ./paste
 import ./readings { read_back }
 import ./tables
 
@@ -123,6 +124,31 @@ test "nor do two such rows make one note of the row between them" {
   ]) == ["@ - MX 10 mx.post.example.", "unread 2", "unread 4"]
 }
 
+test "text that lost its closing quote doesn't end at a note's inch mark" {
+  expect read_back(["| Name | Type | Value | TTL | Notes |", `| k | TXT | "abc | 300 | 12" |`])
+    == ["unread 2"]
+}
+
+test "a quoted CSV value keeps its divider, even in a short row" {
+  expect read_back(["Name;Type;Value;Notes", `_dmarc;TXT;"v=DMARC1; p=none"`])
+    == ["_dmarc - TXT v=DMARC1; p=none"]
+}
+
+test "among gaps, a note isn't taken for a comment or a piece of text in a row that lacks a cell" {
+  row = each(`k  TXT  "abc"  "big"  86400`, "@  A  {old_ip}  ; cheap  86400")
+  expect read_back(["Name  Type  Priority  Value  Notes  TTL", row]) == ["unread 2"]
+}
+
+test "nor does such a row take in the line below" {
+  header = "Name  Type  Value  Notes  Comment"
+  expect read_back([header, "@  A  {old_ip}  12\"  ", "shop MX10 luna.example."])
+    == ["unread 2", "unread 3"]
+}
+
+test "a blank line doesn't cut text at its semicolon" {
+  expect read_back(["TXT\tk\t(a; b", "", ""]) == ["k - TXT (a; b"]
+}
+
 // What follows draws tables whose records are known, and writes notes in them.
 
 const dividers = ["\t", ",", ";", " | ", "|", "  "]
@@ -149,26 +175,39 @@ fn Drawn.expected(self) -> List<Text> {
   @answers.filter_map(answer => answer).sorted_by(answer => answer.starts_with("unread"))
 }
 
-// Notes and text without quotes are made of `scraps`. The columns are in any order.
-fn drawn_table(edit rng: Rng, divider: Str, scraps: [Str]) -> Drawn {
+// Notes and text without quotes are made of `scraps`. The columns are in any order. A rough table
+// may have empty cells, and no bars at its edges.
+fn drawn_table(edit rng: Rng, divider: Str, scraps: [Str], is_rough: Bool = false) -> Drawn {
   var headings = tables.headings(edit rng, ["TTL", "ID", "Actions", "Notes", "Comment"])
   rng.shuffle(edit headings)
   has_spare = headings.any(heading => heading is "ID" | "Notes" | "Comment")
-  edge = if divider.has('|') { "|" } else { "" }
+  edge = if divider.has('|') and not (is_rough and rng.below(2) == 0) { "|" } else { "" }
   header = edge + headings.join(divider) + edge
 
   var drawn = Drawn {}
   drawn.add(header)
   for number, name in ["@", "shop", "_dmarc"] {
     var sample = tables.sample(edit rng, name)
-    if sample.kind == "TXT" and rng.below(2) == 0 { sample.value = "{scribble(edit rng, scraps)}!" }
+    if sample.kind == "TXT" and rng.below(2) == 0 {
+      text = scribble(edit rng, scraps)
+      sample.value = if text.starts_with("\"") { "a {text}!" } else { "{text}!" }
+    }
 
     // Gaps can't set text without quotes apart from a note or an ID, whatever is in them.
     if divider == "  " and has_spare and sample.kind == "TXT" { sample.value = `"id=7"` }
     var cells = sample.cells(headings, number + 1)
     for at, heading in headings {
       if heading is "Notes" | "Comment" { cells[at] = scribble(edit rng, scraps) }
-      if divider == ";" and cells[at].has(';') { cells[at] = "\"{cells[at]}\"" }
+      if divider == ";" and cells[at].has(';') { cells[at] = "\"{cells[at].replace(`"`, `""`)}\"" }
+
+      // Among gaps, an empty cell can make a name or a TTL of another, whatever the notes say.
+      may_be_empty = if heading is "Notes" | "Comment" {
+        divider != "  " or not headings.has("ID")
+      } else {
+        divider != "  " and cells[at] == "@"
+      }
+
+      if is_rough and may_be_empty and rng.below(3) == 0 { cells[at] = "" }
     }
 
     drawn.add(edge + cells.join(divider) + edge, sample.expected(headings))
@@ -194,4 +233,22 @@ test "each row gives its own record, whatever brackets and semicolons its notes 
   drawn = drawn_table(edit rng, divider, marks)
   pasted = drawn.lines.join("\n")
   expect (pasted, read_back([pasted])) == (pasted, drawn.expected())
+}
+
+const quote_marks = [`12"`, `"`, `"big`, `a "b`, `"hi"`, `\`]
+
+test "in a rough table with quote marks too, each row gives its own record or is unread" {
+  var rng = random.new(u64(each(0..10_000)))
+  divider = dividers[rng.below(dividers.size)]
+  drawn = drawn_table(edit rng, divider, marks[..] + quote_marks, is_rough: true)
+  pasted = drawn.lines.join("\n")
+  unread = paste.read(pasted, domain).unread.map(found => found.row)
+  var expected = List<Text>()
+  for at, answer in drawn.answers {
+    is_unread = unread.any(row => row.first_line <= at + 1 <= row.last_line)
+    if answer is some(record) and not is_unread { expected.push(record) }
+  }
+
+  expect (pasted, read_back([pasted]).filter(line => not line.starts_with("unread")))
+    == (pasted, expected)
 }

@@ -21,7 +21,8 @@ pub fn sample(edit rng: Rng, name: Str) -> Sample {
 // Its record, as `read_back` gives it from a row with these columns.
 pub fn Sample.expected(self, headings: [Str]) -> Text {
   ttl = if headings.has("TTL") { "{@ttl}" } else { "-" }
-  value = "{@priority} {@value}".trim().replace("\"", "")
+  text = if @value.starts_with("\"") { @value.replace("\"", "") } else { @value }
+  value = "{@priority} {text}".trim()
   "{if @name.is_empty() { "@" } else { @name[..] }} {ttl} {@kind} {value}"
 }
 
