@@ -48,7 +48,7 @@ pub fn Divider.split(self, line: Str) -> List<Text> {
     :tabs => line.split('\t').list().map(cell => unescape_spreadsheet(cell))
     :commas => split_csv(line, ',')
     :semicolons => split_csv(line, ';')
-    :bars => quotes.split(line.trim().trim_prefix("|").trim_suffix("|"), '|')
+    :bars => quotes.split_at_bars(line.trim().trim_prefix("|").trim_suffix("|"))
     :gaps => line.split_text("  ").filter(cell => not cell.is_blank()).map(cell => Text(cell))
     :spaces => line.words().list().map(word => Text(word))
   }

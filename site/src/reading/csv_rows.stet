@@ -50,12 +50,20 @@ fn has_comment(line: Str, above: [Line]) -> Bool {
     or not above.any(other => columns.parse_header(other.text)?.divider == :semicolons)
 }
 
+fn has_kind(line: Line) -> Bool {
+  split(line.text.replace("\"", "")) is some(cells)
+    and cells.any(cell => words.parse_kind(cell) is not none)
+}
+
 // How many lines the row that starts here has, if it has several. A zone file's comment may quote
-// such a row, but it ends with its line.
+// such a row, but it ends with its line. Lines that each have a type are several rows, with stray
+// quote marks.
 fn row_size(lines: [Line], above: [Line]) -> Int? {
   if not has_odd_quote(lines[0]) { return none }
   size = 2 + try lines[1..].find_where(has_odd_quote)
-  is_row = is_text(joined(lines[..size]).text) and not has_comment(lines[0].text, above)
+  is_row = is_text(joined(lines[..size]).text)
+    and lines[..size].count(has_kind) <= 1
+    and not has_comment(lines[0].text, above)
   if is_row { size } else { none }
 }
 

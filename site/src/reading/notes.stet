@@ -1,28 +1,106 @@
 // A table's notes, and its text without quotes, can have any character in them. Their brackets,
 // semicolons and quote marks don't mean what they would in a zone file.
-import ./cells { Cells }
+import ../dns/names { Origin }
+import ./cells { Cells, Trouble }
 import ./columns { Header }
+import ./guessing
 import ./quotes
+import ./stacks { Line }
 
 // A column that the page doesn't know may hold notes, unless it plainly holds something else.
-pub fn is_for_notes(heading: Str) -> Bool {
+fn is_for_notes(heading: Str) -> Bool {
   columns.parse_heading(heading) == :unused
     and not columns.is_for_buttons(heading)
     and not columns.is_about_proxy(heading)
     and heading.lower_ascii() is not "" | "#" | "no." | "id" | "record id" | "class"
 }
 
+// The same text, with no quote mark left that could hide a divider.
+fn disarmed(header: Header, text: Str) -> Text {
+  match header.divider {
+    :commas | :semicolons => text.replace("\"", "")
+    :bars => text.replace("\"", "'")
+    else => text
+  }
+}
+
+// A line's cells if it fits the header, or would but for a stray quote mark.
+pub fn likely_cells(header: Header, line: Str) -> Cells? {
+  if header.cells_of(line) is some(found) { return found }
+  if line.has('"') { header.cells_of(disarmed(header, line)) } else { none }
+}
+
+// Only tabs keep the type in its column, whatever a note has in it. IN is a zone file's.
+fn has_type(header: Header, line: Str) -> Bool {
+  plain = disarmed(header, line)
+  row = header.divider.split(plain)
+  header.has_kind(line)
+    or header.has_kind(plain)
+    or (header.divider != :tabs and row.any(cell => stacks.is_kind(cell)) and not row.has("IN"))
+}
+
+// A table's row may start like a comment, as one does that has semicolons and an empty first cell,
+// or one that starts with its text or a note.
+pub fn may_be_row(header: Header, line: Str) -> Bool {
+  fits = likely_cells(header, line) is not none
+  starts_freely = header.columns[0] == :value or is_for_notes(header.headings[0])
+  if starts_freely or header.divider == :semicolons {
+    fits or has_type(header, line)
+  } else {
+    fits and not line.starts_with(";")
+  }
+}
+
+// Refuses a row if its marks may have changed what was found in it.
+pub fn check(header: Header, line: Str, found: Cells) fails Trouble {
+  if may_join_cells(header, line) { fail Trouble.stray_quote }
+  if may_be_misread(header, line, found) { fail Trouble.unclear_note }
+}
+
+// Whether a quote mark with no partner may have made one cell of several.
+fn may_join_cells(header: Header, line: Str) -> Bool {
+  plain = disarmed(header, line)
+  if plain == line { return false }
+  (row, has_bars) = (header.divider.split(line), header.divider == :bars)
+  if has_bars and row.any(cell => cell.has('|') and quotes.has_open_quote(cell)) { return true }
+  found = header.cells_of(line) else return (has_bars or row.is_empty()) and has_type(header, line)
+
+  // Two such marks look like a pair, but leave the row short. Around a value, they're CSV's own.
+  value = disarmed(header, found.value).trim()
+  is_csv_value = not has_bars and header.divider.split(value).size > 1
+  has_empty_end = not line.trim().starts_with("|") and line.trim().ends_with("|")
+  row.size + (if has_empty_end { 1 } else { 0 }) < header.columns.size
+    and header.headings.any(heading => is_for_notes(heading))
+    and not is_csv_value
+    and header.cells_of(plain) is some(other)
+    and other != Cells { ..found, value }
+}
+
+// Among gaps, a row with an empty cell doesn't fit, and is read as if it had no header. A note in
+// quotes then looks like a piece of the text, and a note's semicolon like the start of a comment.
+fn may_be_misread(header: Header, line: Str, found: Cells) -> Bool {
+  if header.divider != :gaps { return false }
+  notes_at = header.headings.find_where(heading => is_for_notes(heading)) else return false
+  is_short = header.divider.split(line).size < header.columns.size
+  if not is_short or guessing.has_class(line) or not has_type(header, line) { return false }
+
+  front = quotes.without_comment(line)
+  may_lose_cell = header.columns[notes_at..].any(column => column != :unused)
+    and header.divider.split(line[front.size..]).size > 1
+    and not found.value.has(';')
+  may_lose_cell or header.divider.split(front).count(cell => cell.starts_with("\"")) > 1
+}
+
 // For a row that fits its header, this gives its last cell, which is all that the next line could
 // go on from. It gives none if the row only seems to fit, or could as well be a zone file's.
-pub fn last_cell(header: Header, line: Str, next: Str) -> Text? {
-  found = try header.cells_of(line)
-  is_open = found.value.starts_with("\"") and quotes.has_open_quote(found.value)
+pub fn last_cell(header: Header, line: Str, below: [Line]) -> Text? {
+  found = try likely_cells(header, line)
+  if header.divider != :semicolons and is_like_zone_row(header, line, found, below) { return none }
   match header.divider {
     // A CSV row doesn't fit until its last cell is complete.
     :commas | :semicolons => ""
-    _ if is_like_zone_row(header, line, found, next) => none
     // A gap inside the value's quotes doesn't end its cell.
-    :gaps if is_open => none
+    :gaps if found.value.starts_with("\"") and quotes.has_open_quote(found.value) => none
     // This keeps a spreadsheet's own quotes.
     :tabs => line.split('\t').list().last().map(cell => Text(cell.trim()))
     else => header.divider.split(line).last()
@@ -31,24 +109,27 @@ pub fn last_cell(header: Header, line: Str, next: Str) -> Text? {
 
 const zone_marks = ascii_set(`();"`)
 
-// A zone file's row has no marks before its value, and only a comment after it.
-fn is_like_zone_row(header: Header, line: Str, found: Cells, next: Str) -> Bool {
-  row = header.row_of(line) else panic("its cells were found")
+// A zone file's row has no marks before its value. After it there's only a comment, or the rest of
+// what's in its brackets. Where the header puts the name last, that's where its value lands.
+fn is_like_zone_row(header: Header, line: Str, found: Cells, below: [Line]) -> Bool {
+  row = header.row_of(line) else return false
+  if Origin { name: "example" }.complete_owner(found.name) is none { return true }
   at = row.find(found.value) else return false
   is_from_spreadsheet = line.contains(`"""`)
-  (found.kind != :txt or is_zone_text(found.value, next))
+  after = quotes.without_comment(row[at + 1..].join(""))
+  (found.kind != :txt or is_zone_text(found.value, below))
     and not is_from_spreadsheet
     and row[..at].all(cell => cell.bytes.find_in(zone_marks) is none)
-    and quotes.without_comment(row[at + 1..].join("")).is_empty()
+    and (after.is_empty() or quotes.has_open_bracket(found.value))
     and header.cells_in(row[..at + 1]) == found
 }
 
-// A bracket that starts text is only a zone file's if quoted pieces follow, or the next line closes
-// it.
-fn is_zone_text(value: Str, next: Str) -> Bool {
+// A bracket that starts text is only a zone file's if a quoted piece follows, or if the next line
+// with anything on it closes it.
+fn is_zone_text(value: Str, below: [Line]) -> Bool {
   if not value.starts_with("(") { return value.starts_with("\"") }
-  if next.is_blank() and not value.has('"') { return value == "(" }
+  next = below.first_where(line => not quotes.without_comment(line.text).is_blank())?.text else ""
   both = quotes.without_comment(value) + quotes.without_comment(next)
-  both.trim_prefix("(").trim().get(0) is none | some('"')
+  both.trim_prefix("(").trim().starts_with("\"")
     or (quotes.has_open_bracket(value) and not quotes.has_open_bracket(both))
 }

@@ -11,6 +11,7 @@ import ./guessed_values
 import ./guessing { Guess }
 import ./joining
 import ./naming
+import ./notes
 import ./quotes
 import ./rows { Row }
 import ./skipping { Skipped }
@@ -172,6 +173,7 @@ fn Context.entry_of(self, row: Row) -> Entry fails Trouble {
   }
 
   entry = @likeliest_entry(row)
+  if row.header is some(header) { notes.check(header, row.text, entry.cells) }
   if naming.may_have_slipped(entry, @domain) { fail Trouble.unclear_name }
   if row.is_stacked and not strays.is_all_read(row.text, entry.cells) { fail Trouble.stray_line }
   if not entry.is_guessed and row.header is some(header) {

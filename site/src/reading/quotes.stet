@@ -53,6 +53,23 @@ pub fn words(row: Str) -> List<Text> {
   split_where(row, byte => byte.is_space()).filter(word => not word.is_empty())
 }
 
+// Divides a row at each bar that's outside quotes. An inch mark, as in 12", opens none.
+pub fn split_at_bars(row: Str) -> List<Text> {
+  var parts = List<Text>(), is_open = false
+  for part in row.split('|') {
+    if is_open {
+      parts[parts.size - 1] += "|{part}"
+      is_open = has_open_quote("\"{part}")
+    } else {
+      parts.push(part)
+      is_inches = part.cut_last('"').0.bytes.last() is some('0'..='9')
+      is_open = has_open_quote(part) and not is_inches
+    }
+  }
+
+  parts
+}
+
 pub fn split(row: Str, divider: u8) -> List<Text> { split_where(row, byte => byte == divider) }
 
 fn split_where(row: Str, divides: fn(u8) -> Bool) -> List<Text> {

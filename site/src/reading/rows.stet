@@ -71,16 +71,8 @@ fn is_text(row: Row) -> Bool {
 
 pub fn commas_to_tabs(line: Str) -> Text { columns.Divider.commas.split(line).join("\t") }
 
-// A table's row may start like a comment, as one does that has semicolons and an empty first cell,
-// or one that starts with a note.
 fn is_in_table(line: Line, header: Header?) -> Bool {
-  if line.last > line.first { return true }
-  known = header else return false
-  if known.divider == :semicolons or notes.is_for_notes(known.headings[0]) {
-    return known.has_kind(line.text) or fits(line.text, header)
-  }
-
-  fits(line.text, header) and (known.columns[0] == :value or not line.text.starts_with(";"))
+  line.last > line.first or (header is some(known) and notes.may_be_row(known, line.text))
 }
 
 // Text without quotes may wrap just before a ";", a "#" or a last "=".
@@ -102,11 +94,18 @@ fn cells_in(row: Row) -> Cells? {
 const key_enders = ascii_set("; \t,|")
 const labels = ["Priority:", "Weight:", "Port:", "Target:", "Destination:"]
 
-// Gives the row's text with the line added, if the line goes on from it.
-fn continued(row: Row, line: Str) -> Text? {
+fn last_cell_of(row: Row, below: [Line]) -> Text? {
+  notes.last_cell(try row.header, row.text, below)
+}
+
+// Gives the row's text with the first line below it added, if that line goes on from it.
+fn continued(row: Row, below: [Line]) -> Text? {
+  line = below[0].text
   if is_piece(line) and awaits_type(row) { return "{row.text.trim_end()}\n{line.trim()}" }
-  if not starts_record(row.text, row.header) or fits(line, row.header) { return none }
-  last_cell = if row.header is some(header) { notes.last_cell(header, row.text, line) } else { none }
+  if not starts_record(row.text, row.header) { return none }
+  if row.header is some(header) and notes.likely_cells(header, line) is not none { return none }
+
+  last_cell = last_cell_of(row, below)
   so_far = (if last_cell is none { uncommented(row) } else { row.text[..] }).trim_end()
   next = line.trim()
   if so_far.is_empty() or (words.is_clutter(next) and not next.is_empty()) { return none }
@@ -130,6 +129,8 @@ fn continued(row: Row, line: Str) -> Text? {
   if is_quoted and not is_between_pieces { return row.text + line }
   line_break = if not next.is_empty() and is_text(row) { "\n" } else { " " }
   if is_bracketed {
+    // What looks like a comment may be text, so it's only cut to make way for more.
+    if next.is_empty() { return row.text }
     return quotes.without_comment(row.text.trim_end()) + line_break + line
   }
 
@@ -139,10 +140,14 @@ fn continued(row: Row, line: Str) -> Text? {
   none
 }
 
-// A line that would only lengthen a cell that isn't read, such as a note, has to stand alone.
+// A line that would only lengthen a cell that isn't read, such as a note, has to stand alone. So
+// does one that would only fill such a cell, in a row that was too short to fit.
 fn is_swallowed(row: Row, line: Str, longer: Str) -> Bool {
-  cells = row.header?.cells_of(row.text) else return false
-  not line.is_blank() and row.header?.cells_of(longer) == cells
+  cells = row.header?.cells_of(longer) else return false
+  if line.is_blank() { return false }
+  if row.header?.cells_of(row.text) is some(own) { return cells == own }
+  [cells.name, cells.value, cells.ttl, cells.priority].all(cell => row.text.contains(cell))
+    and not quotes.has_open_bracket(cells.value)
 }
 
 // Where a table's type comes after its value, a row can reach a closing quote before it has a type.
@@ -160,8 +165,11 @@ fn awaits_type(row: Row) -> Bool {
 // quotes.
 fn uncommented(row: Row) -> Str {
   front = quotes.without_comment(row.text)
-  if front.size == row.text.size or front.is_blank() or fits(row.text, row.header) { return front }
-  guess = guessing.guesses(front).first() else return row.text
+  if front.size == row.text.size or front.is_blank() { return front }
+  guess = guessing.guesses(front).first() else {
+    return if fits(row.text, row.header) { front } else { row.text[..] }
+  }
+
   is_quoted = (front.has('"') and opens_value(front, '"')) or front.trim_end().ends_with("(")
   if guess.kind != :txt or is_quoted { front } else { row.text }
 }
@@ -257,7 +265,7 @@ pub fn gather(paste: Str) -> Gathered {
     if starts_zone_file(line.text) { header = none }
     if found.rows.last() is some(above)
         and above.last_line + 1 == first_line
-        and continued(above, line.text) is some(text)
+        and continued(above, lines[at..]) is some(text)
         and not is_swallowed(above, line.text, text) {
       found.lengthen_last_row(Row { ..above, text, last_line })
     } else if header_of(line.text, header) is some(next) {
