@@ -145,6 +145,16 @@ test "nor does such a row take in the line below" {
     == ["unread 2", "unread 3"]
 }
 
+test "a zone file's row that's commented out doesn't come back as a note's" {
+  expect read_with("\t", ["Notes→Name→Type→Value", ";old→3600→A→{old_ip}"]) == ["unread 2"]
+}
+
+test "a note's semicolon doesn't start a comment in a CSV row of several lines" {
+  key = "v=DKIM1; p={fixtures.dkim_key()}"
+  expect read_back(["Notes,Name,Type,Value", "old; cheap,k,TXT,\"{key[..99]}", "{key[99..]}\""])
+    == ["k - TXT {key}"]
+}
+
 test "a blank line doesn't cut text at its semicolon" {
   expect read_back(["TXT\tk\t(a; b", "", ""]) == ["k - TXT (a; b"]
 }
