@@ -3,6 +3,7 @@
 import unicode
 import ./cells { Cells }
 import ./columns { Divider }
+import ./notes
 import ./quotes
 import ./stacks { Line }
 import ./words
@@ -50,6 +51,11 @@ fn has_comment(line: Str, above: [Line]) -> Bool {
     or not above.any(other => columns.parse_header(other.text)?.divider == :semicolons)
 }
 
+fn starts_with_note(row: Str, above: [Line]) -> Bool {
+  header = above.filter_map(line => columns.parse_header(line.text)).last() else return false
+  notes.is_for_notes(header.headings[0]) and header.cells_of(row) is not none
+}
+
 fn has_kind(line: Line) -> Bool {
   split(line.text.replace("\"", "")) is some(cells)
     and cells.any(cell => words.parse_kind(cell) is not none)
@@ -61,9 +67,10 @@ fn has_kind(line: Line) -> Bool {
 fn row_size(lines: [Line], above: [Line]) -> Int? {
   if not has_odd_quote(lines[0]) { return none }
   size = 2 + try lines[1..].find_where(has_odd_quote)
-  is_row = is_text(joined(lines[..size]).text)
+  row = joined(lines[..size]).text
+  is_row = is_text(row)
     and lines[..size].count(has_kind) <= 1
-    and not has_comment(lines[0].text, above)
+    and (not has_comment(lines[0].text, above) or starts_with_note(row, above))
   if is_row { size } else { none }
 }
 

@@ -14,7 +14,8 @@ pub fn is_stranger(header: Header, line: Str, found: Cells, first_line: Str?) ->
   for at, cell in row {
     if not header.drops(row, at, found.kind) or words.is_known(cell) { continue }
     usual: Text? = first.get(at)
-    if cell.starts_with(";") or is_like(cell, usual) { continue }
+    may_be_comment = cell.starts_with(";") and not line.starts_with(cell)
+    if may_be_comment or is_like(cell, usual) { continue }
     if columns.is_for_buttons(header.headings[at]) and has_data(cell) { return true }
     if at < header.place_of(:name) and may_be_name(usual, found) { return true }
     may_be_ttl = is_round_ttl(cell) and words.is_placeholder(found.ttl)

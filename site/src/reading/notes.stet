@@ -8,7 +8,7 @@ import ./quotes
 import ./stacks { Line }
 
 // A column that the page doesn't know may hold notes, unless it plainly holds something else.
-fn is_for_notes(heading: Str) -> Bool {
+pub fn is_for_notes(heading: Str) -> Bool {
   columns.parse_heading(heading) == :unused
     and not columns.is_for_buttons(heading)
     and not columns.is_about_proxy(heading)
