@@ -39,7 +39,7 @@ pub table Trouble | reason: Str {
   incomplete      | "Its value isn't complete, as a zone file would need it."
   no_value        | "It has no value."
   bad_quotes      | "Its quotes or backslashes don't add up, so the text can't be trusted."
-  stray_quote     | "A quote mark has no partner, so it's unclear where its cell ends. Delete the mark if it's in a note. Otherwise put the text in quotes."
+  stray_quote     | "A quote mark has no partner, so it's unclear where its cell ends. Delete the mark if it's in a note. Text that has one has to be in quotes, with the mark escaped."
   unclear_note    | "It lacks a cell, so it's unclear which part is its note. Delete the note, or type a dash in each empty cell."
   curly_quotes    | "Its quotes are curly, so a word processor has changed the text."
   cut_short       | "The panel cut this value short. Copy it from the record's edit form."
