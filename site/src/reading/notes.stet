@@ -96,15 +96,23 @@ fn may_be_misread(header: Header, line: Str, found: Cells) -> Bool {
 pub fn last_cell(header: Header, line: Str, below: [Line]) -> Text? {
   found = try likely_cells(header, line)
   if header.divider != :semicolons and is_like_zone_row(header, line, found, below) { return none }
-  match header.divider {
+  last = match header.divider {
     // A CSV row doesn't fit until its last cell is complete.
     :commas | :semicolons => ""
     // A gap inside the value's quotes doesn't end its cell.
-    :gaps if found.value.starts_with("\"") and quotes.has_open_quote(found.value) => none
+    :gaps if found.value.starts_with("\"") and quotes.has_open_quote(found.value) => return none
     // This keeps a spreadsheet's own quotes.
-    :tabs => line.split('\t').list().last().map(cell => Text(cell.trim()))
-    else => header.divider.split(line).last()
+    :tabs => Text((try line.split('\t').list().last()).trim())
+    else => try header.divider.split(line).last()
   }
+
+  // A note's quote is only open if there's another to close it.
+  if last == found.value or next_text(below).has('"') { last } else { "" }
+}
+
+// The next line that has more than a comment on it.
+fn next_text(below: [Line]) -> Text {
+  below.first_where(line => not quotes.without_comment(line.text).is_blank())?.text else ""
 }
 
 const zone_marks = ascii_set(`();"`)
@@ -125,11 +133,10 @@ fn is_like_zone_row(header: Header, line: Str, found: Cells, below: [Line]) -> B
 }
 
 // A bracket that starts text is only a zone file's if a quoted piece follows, or if the next line
-// with anything on it closes it.
+// closes it.
 fn is_zone_text(value: Str, below: [Line]) -> Bool {
   if not value.starts_with("(") { return value.starts_with("\"") }
-  next = below.first_where(line => not quotes.without_comment(line.text).is_blank())?.text else ""
-  both = quotes.without_comment(value) + quotes.without_comment(next)
+  both = quotes.without_comment(value) + quotes.without_comment(next_text(below))
   both.trim_prefix("(").trim().starts_with("\"")
     or (quotes.has_open_bracket(value) and not quotes.has_open_bracket(both))
 }

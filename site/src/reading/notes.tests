@@ -83,6 +83,15 @@ test "a note that a spreadsheet put in quotes may have two lines" {
     == ["@ 86400 MX 0 luna.example."]
 }
 
+test "but a quote that's never closed doesn't take in the next table's header" {
+  expect read_with(each("\t", " | ", "  "), [
+    "Name→Type→Value→Notes",
+    `@→MX→10 mx.post.example→"big`,
+    "Name→Value→Type",
+    "www→{old_ip}→A",
+  ]) == ["@ - MX 10 mx.post.example.", "www - A {old_ip}"]
+}
+
 test "an inch mark doesn't take in the cells after it" {
   expect read_back([
     "| Name | Type | Value | TTL |",
