@@ -64,3 +64,20 @@ test "a target with two meanings is unread, and the notice says how to write eac
     "What it points at could be an outside host, or a name in the paste. Write “in.eu.” for the first, or “in.eu.luna.example.” for the second, with the final dot.",
   ]
 }
+
+test "a row with a note is listed, or the notice says what's wrong with its quote mark" {
+  set_time_limit(120s)
+  paste = """
+    | Name | Type | Value | Notes | TTL |
+    | @ | A | 203.0.113.10 | old host (2019; cheap | 300 |
+
+    | note | TXT | our 12" pizza | | 3600 |
+    | @ | MX | 0 luna.example | "big offer | 86400 |
+    """
+  tab = open_with(paste, "As read")
+  expect tab.texts(css(".records td code")).chunks(4).map(row => row.join(" | "))
+    == ["2 | luna.example | A | 203.0.113.10", `4 | note.luna.example | TXT | our 12" pizza`]
+  expect tab.texts(css(".mending p")) == [
+    "A quote mark has no partner, so it's unclear where its cell ends. Delete the mark if it's in a note. Text that has one has to be in quotes, with the mark escaped.",
+  ]
+}
