@@ -36,7 +36,10 @@ None of these blocks export, and the notice may be green. The sections below hav
   dropped. Either can cut the wait short.
 - With no header, text that's a number can change places with its TTL, and an MX row with no
   priority gets its TTL as one. A button such as "Add TXT record" becomes a record.
-- Where bars divide the columns, text without quotes can be cut at a bar.
+- Where bars divide the columns, text without quotes can be cut at a bar. In CSV, a cell without
+  quotes can be cut at the comma or semicolon that divides the columns.
+- Where gaps divide the columns, a row with an empty cell is read as if it had no header. Its ID can
+  then become its TTL, and a note that starts with a word such as SPF can become a record.
 - A record of the old type SPF is read as TXT. A change of name servers can then leave two SPF
   texts, or none.
 - A CAA value without quotes is cut at its semicolon, when it's read with no header or when the
@@ -444,7 +447,29 @@ A zone file's comment starts at a semicolon outside quotes and ends with its lin
 changes no record and hides no row, which is only tested, on 10,000 drawn files. Text without quotes
 is the exception: a space and a semicolon after it make its row unread, and a semicolon with no
 space before it is kept as text, as in `v=DMARC1; p=none`. A row that fits a table's header has no
-comment.
+comment, unless it's a zone file's row whose value goes on to the next line.
+
+## Notes in a table
+
+In a row that fits its header, a bracket in a note or in text without quotes is only a character of
+that cell. So is a semicolon that doesn't divide the columns, even at the start of the row. Such a
+row gives its own record, and so does the row below it. A row with a stray quote mark gives its own
+record, or it's unread:
+- Where bars divide the columns, an inch mark, as in `12"`, hides no bar. A row is unread if another
+  lone mark has a bar after it. So is a short row in a table with notes, if it would also fit when
+  it's cut at a bar inside its quotes.
+- In CSV, a row is unread unless the cell with the mark is quoted as CSV requires. Lines that each
+  have a type are never one row.
+- Among gaps, a row that lacks a cell is unread if a note could be a piece of its quoted text, or a
+  comment that hides its other cells. A dash in each empty cell mends it.
+
+That's only tested, on 15,000 drawn tables. Some finer points:
+- Any column that the page doesn't know is taken for notes, apart from IDs, buttons, a class or a
+  proxy. Where that's the first column, a row that was commented out is still a row if it fits.
+- Text that starts with a bracket is taken for a zone file's if a quoted piece follows, or if the
+  next line closes it. "Text on several lines" then applies.
+- Two lone marks can still pass for a pair of quotes: in CSV if the first starts a value, and
+  anywhere if the row has spare buttons after it.
 
 ## Where the brief is silent
 
