@@ -3,7 +3,10 @@ import ../fixtures { domain, new_ip, old_ip, txt }
 import ../moving/mail
 import ../writing/instructions
 import ../writing/listing
-import ./jobs { between, edits, fresh_rows, listed, plan_for, stale_rows, titles }
+import ./advice
+import ./jobs {
+  between, edits, fresh_rows, in_zone, listed, plan_for, stale_rows, titles, with_new_name_servers,
+}
 import ./survey { Obstacle }
 
 fn obstacle(job: Job) -> Obstacle? {
@@ -93,6 +96,17 @@ test "a verification code can be kept, but not the new panel's key or its SPF re
 
   job.set_keeps(txt("@", "fresh-verify=abc"), false)
   expect edits(plan_for(job), 1) == before
+}
+
+test "SPF with spaces around its = gets no advice, but can't be kept either" {
+  (outside, spaced) = ("@ MX 10 mx.post.example.", `@ TXT "v = spf1 a -all"`)
+  expect advice.about(plan_for(in_zone([outside, spaced]))) == []
+  expect advice.about(plan_for(in_zone([outside, `@ TXT "v=spf1 a -all"`]))).map(a => a.title)
+    == ["SPF's “a” will follow luna.example to the new server"]
+
+  [some(refusal)] = refusals(with_new_name_servers(in_zone([outside]), spaced))[..]
+    else panic("it's offered, and refused")
+  expect refusal.reason().starts_with("It's an SPF record")
 }
 
 test "text can't hide a wildcard from www" {

@@ -35,15 +35,15 @@ pub const fresh_rows = """
   @ TXT "v=spf1 a mx ~all"
   """
 
+pub fn with_new_name_servers(job: Job, new_paste: Str = "") -> Job {
+  name_servers = "ns1.fresh.example, ns2.fresh.example"
+  Job { ..job, changes_name_servers_of: domain, name_servers, new_paste }
+}
+
 // A change of name servers, from a panel with the first rows to one with the second.
 pub fn between(old_rows: Str, new_rows: Str) -> Job {
   start = "$ORIGIN {domain}.\n$TTL 3600"
-  Job {
-    ..pasted([start, old_rows]),
-    changes_name_servers_of: domain,
-    name_servers: "ns1.fresh.example, ns2.fresh.example",
-    new_paste: "{start}\n{new_rows}",
-  }
+  with_new_name_servers(pasted([start, old_rows]), "{start}\n{new_rows}")
 }
 
 pub const leftover_rows = """

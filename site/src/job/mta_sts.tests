@@ -4,7 +4,7 @@ import ../dns/records { Record }
 import ../fixtures { at, domain, full, new_ip, old_ip }
 import ../writing/instructions
 import ./job { Job }
-import ./jobs { in_zone, plan_for }
+import ./jobs { in_zone, plan_for, titles, with_new_name_servers }
 
 const policy = `_mta-sts IN TXT "v=STSv1; id=2026"`
 
@@ -58,4 +58,12 @@ test "a step mentions the policy just when there is one, and it changes a host o
       expect text.contains("Add {host} to the MTA-STS policy first")
     }
   }
+}
+
+test "a step gives its purpose, then the policy, and then which panel to edit" {
+  made = plan_for(with_new_name_servers(in_zone(["@ MX 0 @", `_mta-sts TXT "v=STSv1; id=1"`])))
+  expect made.steps.size == 12
+  expect titles(made)[5] == "Send mail for @luna.example to mail.luna.example"
+  expect instructions.reason(made.steps[5].task, made)
+    == "Then mail no longer depends on the website. Edit any old record in place. Add mail.luna.example to the MTA-STS policy first, or senders that enforce it will hold their mail. Do this in the new panel."
 }

@@ -5,7 +5,9 @@ import ../writing/instructions
 import ../writing/listing
 import ./advice
 import ./job { Job, Mark }
-import ./jobs { edits, leftover_rows, listed, marking, pasted, plan_for, titles }
+import ./jobs {
+  edits, leftover_rows, listed, marking, pasted, plan_for, titles, with_new_name_servers,
+}
 import ./progress { Tick }
 import ./survey
 import ./verdict
@@ -91,14 +93,6 @@ test "a mark doesn't carry over, even to a domain that has the same name in it" 
   mark = Mark { domain: "shop.luna.example", name: "x.shop.luna.example" }
   expect plan_for(Job { ..job, domain: mark.domain, marks: [mark] }).move.retired == [mark.name]
   expect plan_for(Job { ..job, marks: [mark] }).move.retired == []
-}
-
-fn with_new_name_servers(job: Job) -> Job {
-  Job {
-    ..job,
-    changes_name_servers_of: domain,
-    name_servers: "ns1.fresh.example ns2.fresh.example",
-  }
 }
 
 test "after a change of name servers, retired names are copied, and removed from the new panel" {

@@ -1,3 +1,4 @@
+import ../dns/records { Ttl }
 import ../fixtures { old_ip }
 import ../moving/mail
 import ./examples { Example }
@@ -78,6 +79,15 @@ fn waits(lines: [Str]) -> List<Int> {
 
 test "the wait outlasts the longer TTL of a record that's pasted twice" {
   expect waits(["@ 212 IN MX 0 @", "A @ 203.0.113.10 300", "MX @ 0 @ 86400"]) == [86_400]
+}
+
+test "a record that's pasted with no TTL is only replaced by a repeat with over 4 hours" {
+  (repeat, ttl, title): (Int, Ttl?, Str) =
+    each((3600, none, "Wait 4 hours"), (86_400, some(86_400), "Wait 1 day"))
+  rows = "@ A {old_ip}\n@ {repeat} A {old_ip}\n@ 300 MX 10 mx.post.example."
+  made = jobs.plan_for(jobs.pasted([rows]))
+  expect made.before().map(record => record.ttl) == [ttl, some(300)]
+  expect jobs.titles(made)[1] == title
 }
 
 test "the wait follows a TTL column that's in minutes, or that's spelled out" {

@@ -1,6 +1,6 @@
 import ../fixtures { new_ip, old_ip }
 import ./job { Job }
-import ./jobs { between, fresh_rows, in_zone, pasted, plan_for, stale_rows }
+import ./jobs { between, fresh_rows, in_zone, pasted, plan_for, stale_rows, with_new_name_servers }
 
 fn notice(job: Job) -> (Tone, Text) {
   said = of(:ready(plan_for(job)))
@@ -100,4 +100,35 @@ test "the new panel's left-out rows are counted apart from the old one's" {
   job = Job { ..between(stale_rows, "{stale_rows}\nx A 9"), new_left_out: ["x A 9"] }
   expect notice(job).1
     .ends_with("provider. 1 row of the new panel is left out, to be deleted by hand.")
+}
+
+const with_lost_backup = "@ MX 10 mx.post.example.\n@ MX 20 gone"
+
+test "a mail host with no address takes all of a green notice's place, even if mail is to move" {
+  var job = in_zone([with_lost_backup])
+  job.set_takes_mail(true)
+  expect of(:ready(plan_for(job))) == Verdict {
+    tone: :caught,
+    headline: "gone.luna.example has no address in the paste.",
+    detail: "An MX record sends mail there, so look for a missing record or final dot. Mail goes outside the domain, to mx.post.example. Check that it's the mail provider.",
+  }
+}
+
+test "the notice gives its warnings in order, then the outside host, then what's left out" {
+  job = with_new_name_servers(in_zone([with_lost_backup, "shop A 999.1.1.1"]), "a A 9\nb A 9")
+  made = plan_for(Job { ..job, left_out: ["shop A 999.1.1.1"], new_left_out: ["a A 9", "b A 9"] })
+  expect of(:ready(made)) == Verdict {
+    tone: :caught,
+    headline: "gone.luna.example has no address in the paste.",
+    detail: [
+      "An MX record sends mail there, so look for a missing record or final dot.",
+      "The new panel has nowhere to send mail.",
+      "It should go to mx.post.example, as it does today.",
+      "Step 2 sees to that, so don't change the name servers before then.",
+      "Mail goes outside the domain, to mx.post.example.",
+      "Check that it's the mail provider.",
+      "1 row is left out, and the plan doesn't protect it.",
+      "2 rows of the new panel are left out, to be deleted by hand.",
+    ].join(" "),
+  }
 }

@@ -1,4 +1,6 @@
 // A panel may drop a key's outer quotes, and keep those between its pieces.
+import ../fixtures { domain }
+import ./paste
 import ./readings { read_back }
 
 const table = "Name\tType\tValue\n@\tA\t203.0.113.10\n@\tMX\t10 mx.post.example"
@@ -13,6 +15,17 @@ test "a key comes out in one piece, with or without v=DKIM1" {
   expect text.size == size
   expect read_back([table, "k1._domainkey\tTXT\t{tags}{first}{seam}{rest}"])[2..]
     == ["k1._domainkey - TXT {text}"]
+}
+
+test "a key whose pieces are on two lines is only joined if it starts with v=DKIM1" {
+  start = "Name\tType\tValue\n@\tA\t203.0.113.10\nk._domainkey\tTXT\t"
+  key = "p={whole_key()[..100]}\"\n\"{whole_key()[100..]}"
+  expect read_back(["{start}v=DKIM1; {key}"])
+    == ["@ - A 203.0.113.10", "k._domainkey - TXT v=DKIM1; p={whole_key()}"]
+  expect read_back(["{start}k=rsa; {key}"]) == ["@ - A 203.0.113.10", "unread 3–4"]
+  expect paste.read("{start}k=rsa; {key}", domain).unread[0]
+    .reason()
+    .contains("could be one value or several")
 }
 
 test "other text keeps its quote marks" {

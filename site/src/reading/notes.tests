@@ -148,6 +148,16 @@ test "among gaps, a note isn't taken for a comment or a piece of text in a row t
   expect read_back(["Name  Type  Priority  Value  Notes  TTL", row]) == ["unread 2"]
 }
 
+test "a row among gaps that lacks a cell says to type a dash, which mends it" {
+  header = "Name  Type  Priority  Value  Notes  TTL"
+  unread = paste.read("{header}\n@  A  {old_ip}  ; cheap  86400", domain).unread
+  expect unread.map(found => "{found.row.line_range()}: {found.reason()}") == [
+    "2: It lacks a cell, so it's unclear which part is its note. Delete the note, or type a dash in each empty cell.",
+  ]
+
+  expect read_back([header, "@  A  -  {old_ip}  ; cheap  86400"]) == ["@ 86400 A {old_ip}"]
+}
+
 test "nor does such a row take in the line below" {
   header = "Name  Type  Value  Notes  Comment"
   expect read_back([header, "@  A  {old_ip}  12\"  ", "shop MX10 luna.example."])
