@@ -2,6 +2,7 @@
 import csv
 import unicode
 import ./cells { Cells }
+import ./comments
 import ./quotes
 import ./words { Kind }
 
@@ -79,21 +80,11 @@ pub fn has_essentials(columns: [Column]) -> Bool {
   columns.has(:kind) and columns.has(:name) and columns.has(:value)
 }
 
-// A zone file's comment may name its columns, but its rows don't keep to them.
-fn is_in_comment(line: Str, divider: Divider) -> Bool {
-  front = quotes.without_comment(line)
-  if divider != :semicolons {
-    return not has_essentials(divider.split(front).map(heading => parse_heading(heading)))
-  }
-
-  front.is_blank() or (quotes.has_row_and_comment(line) and parse_heading(front) == :unused)
-}
-
 pub fn parse_header(line: Str) -> Header? {
   for divider in Divider.all {
     headings = divider.split(line)
     columns = headings.map(heading => parse_heading(heading))
-    if has_essentials(columns) and not is_in_comment(line, divider) {
+    if has_essentials(columns) and not comments.hides_header(line, divider) {
       // One space may divide headings, but it can't divide cells, which have spaces in them.
       return Header { divider: if divider == :spaces { :gaps } else { divider }, headings, columns }
     }

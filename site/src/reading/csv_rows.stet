@@ -3,8 +3,7 @@
 import unicode
 import ./cells { Cells }
 import ./columns { Divider }
-import ./notes
-import ./quotes
+import ./comments
 import ./stacks { Line }
 import ./words
 
@@ -40,22 +39,6 @@ fn joined(lines: [Line]) -> Line {
   Line { text, first: lines[0].first, last: lines[lines.size - 1].last }
 }
 
-// A semicolon before the row's first comma or open quote starts a comment, unless the row is in a
-// table whose cells are divided by semicolons.
-fn has_comment(line: Str, above: [Line]) -> Bool {
-  front = quotes.without_comment(line)
-  is_in_cells = front.count("\"") % 2 == 1 or quotes.split(front, ',').size > 1
-  if front == line or is_in_cells { return false }
-  line.starts_with("; ")
-    or quotes.has_row_and_comment(line)
-    or not above.any(other => columns.parse_header(other.text)?.divider == :semicolons)
-}
-
-fn starts_with_note(row: Str, above: [Line]) -> Bool {
-  header = above.filter_map(line => columns.parse_header(line.text)).last() else return false
-  notes.is_for_notes(header.headings[0]) and header.cells_of(row) is not none
-}
-
 fn has_kind(line: Line) -> Bool {
   split(line.text.replace("\"", "")) is some(cells)
     and cells.any(cell => words.parse_kind(cell) is not none)
@@ -70,7 +53,7 @@ fn row_size(lines: [Line], above: [Line]) -> Int? {
   row = joined(lines[..size]).text
   is_row = is_text(row)
     and lines[..size].count(has_kind) <= 1
-    and (not has_comment(lines[0].text, above) or starts_with_note(row, above))
+    and not comments.hides_csv_row(lines[0].text, row, above)
   if is_row { size } else { none }
 }
 

@@ -15,6 +15,12 @@ pub data Guess {
   follows_space: Bool = false,  // There's room for an empty name before this one.
 }
 
+// Whether a quote or a bracket starts the value. One that's further into text without quotes is
+// only a character of it.
+pub fn Guess.is_opened_by(self, mark: Ascii) -> Bool {
+  @kind != :txt or words.is_ttl(@rest.cut(mark).0.trim().trim_suffix("(").trim())
+}
+
 const blanks = ascii_set(" \t")
 const tab = ascii_set("\t")
 

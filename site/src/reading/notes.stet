@@ -31,24 +31,12 @@ pub fn likely_cells(header: Header, line: Str) -> Cells? {
 }
 
 // Only tabs keep the type in its column, whatever a note has in it. IN is a zone file's.
-fn has_type(header: Header, line: Str) -> Bool {
+pub fn has_type(header: Header, line: Str) -> Bool {
   plain = disarmed(header, line)
   row = header.divider.split(plain)
   header.has_kind(line)
     or header.has_kind(plain)
     or (header.divider != :tabs and row.any(cell => stacks.is_kind(cell)) and not row.has("IN"))
-}
-
-// A table's row may start like a comment, as one does that has semicolons and an empty first cell,
-// or one that starts with its text or a note.
-pub fn may_be_row(header: Header, line: Str) -> Bool {
-  fits = likely_cells(header, line) is not none
-  starts_freely = header.columns[0] == :value or is_for_notes(header.headings[0])
-  if starts_freely or header.divider == :semicolons {
-    fits or has_type(header, line)
-  } else {
-    fits and not line.starts_with(";")
-  }
 }
 
 // Refuses a row if its marks may have changed what was found in it.

@@ -25,17 +25,10 @@ pub fn has_open_bracket(row: Str) -> Bool {
   outside.count(at => row[at] == '(') > outside.count(at => row[at] == ')')
 }
 
+// Cuts a row as a zone file would. comments.stet decides where that's the wrong way to read it.
 pub fn without_comment(row: Str) -> Str {
   if not row.has(';') { return row }
   row[..scan(row).0.first_where(at => row[at] == ';') else row.size]
-}
-
-// Whether a line's first semicolon comes after more than a table's first cell could hold.
-pub fn has_row_and_comment(line: Str) -> Bool {
-  front = without_comment(line)
-  count = front.words().list().size
-  has_data = front.bytes.any(byte => byte.is_digit() or byte is '.' | '@' | '"')
-  front.size < line.size and (count > 2 or (count == 2 and (has_data or front != front.trim())))
 }
 
 // Puts a space for each line break among the quoted pieces in a pair of round brackets.

@@ -1,6 +1,7 @@
 // Gathers the lines of a paste into rows, since a long value may run over several.
 import ./cells { Cells }
 import ./columns { Header }
+import ./comments
 import ./csv_rows
 import ./guessed_values
 import ./guessing { Guess }
@@ -72,7 +73,7 @@ fn is_text(row: Row) -> Bool {
 pub fn commas_to_tabs(line: Str) -> Text { columns.Divider.commas.split(line).join("\t") }
 
 fn is_in_table(line: Line, header: Header?) -> Bool {
-  line.last > line.first or (header is some(known) and notes.may_be_row(known, line.text))
+  line.last > line.first or (header is some(known) and comments.may_be_table_row(line.text, known))
 }
 
 // Text without quotes may wrap just before a ";", a "#" or a last "=".
@@ -106,7 +107,12 @@ fn continued(row: Row, below: [Line]) -> Text? {
   if row.header is some(header) and notes.likely_cells(header, line) is not none { return none }
 
   last_cell = last_cell_of(row, below)
-  so_far = (if last_cell is none { uncommented(row) } else { row.text[..] }).trim_end()
+  so_far = (if last_cell is none {
+    comments.cut_from(row.text, row.header)
+  } else {
+    row.text[..]
+  }).trim_end()
+
   next = line.trim()
   if so_far.is_empty() or (words.is_clutter(next) and not next.is_empty()) { return none }
 
@@ -161,24 +167,8 @@ fn awaits_type(row: Row) -> Bool {
     and not header.columns[..cells.size].has(:kind)
 }
 
-// In a row that may be a zone file's, a semicolon starts a comment, unless it's in text without
-// quotes.
-fn uncommented(row: Row) -> Str {
-  front = quotes.without_comment(row.text)
-  if front.size == row.text.size or front.is_blank() { return front }
-  guess = guessing.guesses(front).first() else {
-    return if fits(row.text, row.header) { front } else { row.text[..] }
-  }
-
-  is_quoted = (front.has('"') and opens_value(front, '"')) or front.trim_end().ends_with("(")
-  if guess.kind != :txt or is_quoted { front } else { row.text }
-}
-
-// Text without quotes may have a stray quote or bracket in it, which opens nothing.
 fn opens_value(row: Str, opener: Ascii) -> Bool {
-  guess = guessing.guesses(row).first() else return true
-  front = guess.rest.cut(opener).0.trim().trim_suffix("(").trim()
-  guess.kind != :txt or words.is_ttl(front)
+  guessing.guesses(row).first()?.is_opened_by(opener) else true
 }
 
 fn header_of(line: Str, current: Header?) -> Header? {
