@@ -2,6 +2,7 @@
 import ../dns/lookup { Destination }
 import ../dns/names { Name }
 import ../dns/records { Record }
+import ../reading/gathering
 import ../reading/guessing
 import ../reading/rows { Row }
 
@@ -17,7 +18,7 @@ fn full_owner(row: Row) -> Name? {
 }
 
 pub fn domain(paste: Str) -> Name? {
-  rows.gather(paste).rows.filter_map(full_owner).min_by(name => name.size)
+  gathering.gather(paste).rows.filter_map(full_owner).min_by(name => name.size)
 }
 
 // Where the domain and its www lead today, written as the field for a server wants it.

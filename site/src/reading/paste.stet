@@ -7,6 +7,7 @@ import ./cells { Cells, Trouble }
 import ./columns { Header }
 import ./csv_rows
 import ./fitting
+import ./gathering
 import ./guessed_values
 import ./guessing { Guess }
 import ./joining
@@ -307,7 +308,7 @@ fn read_among(owners: [Name], paste: Str, domain: Name) -> Reading {
   claim result.accounts_for(paste)
   claim every entry in result.entries { entry.is_fairly_joined() }
 
-  gathered = rows.gather(paste)
+  gathered = gathering.gather(paste)
   var reading = Reading { skipped: copy gathered.skipped }
   var context = Context { domain, origin: Origin { name: domain } }
   for at, row in gathered.rows {

@@ -1,4 +1,4 @@
-// Gathers the lines of a paste into rows, since a long value may run over several.
+// A row of a paste, which may have been several lines, and what can be told of one at a glance.
 import ./cells { Cells }
 import ./columns { Header }
 import ./comments
@@ -8,7 +8,6 @@ import ./guessing { Guess }
 import ./keys
 import ./notes
 import ./quotes
-import ./skipping { Reason, Skipped }
 import ./stacks { Line }
 import ./words
 
@@ -40,7 +39,7 @@ fn is_piece(line: Str) -> Bool {
 
 // Whether a row has a type where a record would, even if the rest of it is wrong. The "mx" in a
 // piece such as "v=spf1 mx -all" isn't one.
-fn starts_record(line: Str, header: Header?) -> Bool {
+pub fn starts_record(line: Str, header: Header?) -> Bool {
   if fits(line, header) { return true }
   if is_piece(line) { return false }
   not guessing.guesses(line).is_empty() or not guessing.guesses(commas_to_tabs(line)).is_empty()
@@ -72,23 +71,9 @@ fn is_text(row: Row) -> Bool {
 
 pub fn commas_to_tabs(line: Str) -> Text { columns.Divider.commas.split(line).join("\t") }
 
-fn is_in_table(line: Line, header: Header?) -> Bool {
-  line.last > line.first or (header is some(known) and comments.may_be_table_row(line.text, known))
-}
-
-// Text without quotes may wrap just before a ";", a "#" or a last "=".
-fn may_end_text(line: Line, reason: Reason, rows: [Row]) -> Bool {
-  above = rows.last() else return false
-  if reason is not :comment | :ruler or above.last_line + 1 != line.first { return false }
-  cells = cells_in(above) else return false
-  cells.kind == :txt
-    and not cells.value.ends_with("\"")
-    and above.text.trim_end().ends_with(cells.value)
-}
-
-fn cells_in(row: Row) -> Cells? {
-  if row.header?.cells_of(row.text) is some(cells) { return cells }
-  guess = try guesses_for(row.text).first()
+pub fn Row.likeliest_cells(self) -> Cells? {
+  if @header?.cells_of(@text) is some(cells) { return cells }
+  guess = try guesses_for(@text).first()
   guessed_values.cells_of(guess) catch _ { return none }
 }
 
@@ -100,7 +85,7 @@ fn last_cell_of(row: Row, below: [Line]) -> Text? {
 }
 
 // Gives the row's text with the first line below it added, if that line goes on from it.
-fn continued(row: Row, below: [Line]) -> Text? {
+pub fn continued(row: Row, below: [Line]) -> Text? {
   line = below[0].text
   if is_piece(line) and awaits_type(row) { return "{row.text.trim_end()}\n{line.trim()}" }
   if not starts_record(row.text, row.header) { return none }
@@ -148,7 +133,7 @@ fn continued(row: Row, below: [Line]) -> Text? {
 
 // A line that would only lengthen a cell that isn't read, such as a note, has to stand alone. So
 // does one that would only fill such a cell, in a row that was too short to fit.
-fn is_swallowed(row: Row, line: Str, longer: Str) -> Bool {
+pub fn is_swallowed(row: Row, line: Str, longer: Str) -> Bool {
   cells = row.header?.cells_of(longer) else return false
   if line.is_blank() { return false }
   if row.header?.cells_of(row.text) is some(own) { return cells == own }
@@ -171,11 +156,9 @@ fn opens_value(row: Str, opener: Ascii) -> Bool {
   guessing.guesses(row).first()?.is_opened_by(opener) else true
 }
 
-fn header_of(line: Str, current: Header?) -> Header? {
-  if starts_record(line, current) { none } else { columns.parse_header(line) }
+pub fn starts_zone_file(line: Str) -> Bool {
+  line.words().list().first() is some("$ORIGIN" | "$TTL")
 }
-
-fn starts_zone_file(line: Str) -> Bool { line.words().list().first() is some("$ORIGIN" | "$TTL") }
 
 pub spec fn Row.holds(self, line: Int) -> Bool { @first_line <= line <= @last_line }
 
@@ -197,79 +180,4 @@ pub fn Row.lines_in(self, pasted: [Str]) -> List<Text> {
   claim @is_pasted_as(result, pasted)
 
   pasted[@first_line - 1..@last_line].map(line => Text(line))
-}
-
-// What became of a paste's lines, up to the one numbered `end`.
-pub type Gathered {
-  pub readonly rows: List<Row> = [],
-  pub readonly skipped: List<Skipped> = [],
-  pub readonly end: Int = 0,
-}
-  claim @end >= 0
-  // Each is in just one row, or was skipped just once.
-  claim every line: Int {
-    @rows.count(row => row.holds(line)) + @skipped.count(skipped => skipped.holds(line))
-      == if 1 <= line <= @end { 1 } else { 0 }
-  }
-
-fn Gathered.add_row(edit self, row: Row) {
-  proved require @end + 1 == row.first_line <= row.last_line
-  claim @rows == old @rows + [row] and @skipped == old @skipped and @end == row.last_line
-
-  @rows.push(row)
-  @end = row.last_line
-}
-
-fn Gathered.skip(edit self, skipped: Skipped) {
-  proved require @end + 1 == skipped.first_line <= skipped.last_line
-  claim @rows == old @rows and @skipped == old @skipped + [skipped] and @end == skipped.last_line
-
-  @skipped.push(skipped)
-  @end = skipped.last_line
-}
-
-fn Gathered.lengthen_last_row(edit self, row: Row) {
-  proved require @rows.last() is some(above)
-    and above.first_line == row.first_line <= above.last_line <= row.last_line
-    and above.last_line == @end
-  claim @rows == old @rows[..old @rows.size - 1] + [row]
-  claim @skipped == old @skipped and @end == row.last_line
-
-  _ = @rows.pop()
-  @rows.push(row)
-  @end = row.last_line
-}
-
-pub fn gather(paste: Str) -> Gathered {
-  claim result.end == paste.lines().size
-  claim every row in result.rows { row.is_from(paste.lines()) }
-  claim every skipped in result.skipped { skipping.is_fair(skipped, paste.lines()) }
-
-  var found = Gathered {}, header: Header? = none
-  lines = csv_rows.gather(paste)
-  for at, line in lines {
-    invariant found.end == if at == 0 { 0 } else { lines[at - 1].last }
-    invariant every row in found.rows { row.is_from(paste.lines()) }
-
-    (first_line, last_line) = (line.first, line.last)
-    if starts_zone_file(line.text) { header = none }
-    if found.rows.last() is some(above)
-        and above.last_line + 1 == first_line
-        and continued(above, lines[at..]) is some(text)
-        and not is_swallowed(above, line.text, text) {
-      found.lengthen_last_row(Row { ..above, text, last_line })
-    } else if header_of(line.text, header) is some(next) {
-      header = next
-      found.skip(Skipped { first_line, last_line, reason: :header })
-    } else if skipping.reason_for(line.text) is some(reason)
-        and not is_in_table(line, header)
-        and not may_end_text(line, reason, found.rows) {
-      found.skip(Skipped { first_line, last_line, reason })
-    } else {
-      is_stacked = line.is_stacked
-      found.add_row(Row { text: line.text, first_line, last_line, header: copy header, is_stacked })
-    }
-  }
-
-  found
 }
