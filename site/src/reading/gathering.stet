@@ -5,6 +5,7 @@ import ./csv_rows
 import ./rows { Row }
 import ./skipping { Reason, Skipped }
 import ./stacks { Line }
+import ./wrapping
 
 fn header_of(line: Str, current: Header?) -> Header? {
   if rows.starts_record(line, current) { none } else { columns.parse_header(line) }
@@ -80,8 +81,7 @@ pub fn gather(paste: Str) -> Gathered {
     if rows.starts_zone_file(line.text) { header = none }
     if found.rows.last() is some(above)
         and above.last_line + 1 == first_line
-        and rows.continued(above, lines[at..]) is some(text)
-        and not rows.is_swallowed(above, line.text, text) {
+        and wrapping.continued(above, lines[at..]) is some(text) {
       found.lengthen_last_row(Row { ..above, text, last_line })
     } else if header_of(line.text, header) is some(next) {
       header = next

@@ -79,23 +79,30 @@ fn may_be_misread(header: Header, line: Str, found: Cells) -> Bool {
   may_lose_cell or header.divider.split(front).count(cell => cell.starts_with("\"")) > 1
 }
 
-// For a row that fits its header, this gives its last cell, which is all that the next line could
-// go on from. It gives none if the row only seems to fit, or could as well be a zone file's.
-pub fn last_cell(header: Header, line: Str, below: [Line]) -> Text? {
-  found = try likely_cells(header, line)
-  if header.divider != :semicolons and is_like_zone_row(header, line, found, below) { return none }
+// In a row that fits its header, the next line could only go on from the last cell.
+pub type LastCell =
+  | unknown          // The row doesn't fit, only seems to, or could as well be a zone file's.
+  | complete         // No quote mark in it is open.
+  | may_go_on(Text)  // It's open if it has a quote mark with no partner.
+
+pub fn last_cell(header: Header, line: Str, below: [Line]) -> LastCell {
+  found = likely_cells(header, line) else return :unknown
+  if header.divider != :semicolons and is_like_zone_row(header, line, found, below) {
+    return :unknown
+  }
+
   last = match header.divider {
     // A CSV row doesn't fit until its last cell is complete.
-    :commas | :semicolons => ""
+    :commas | :semicolons => return :complete
     // A gap inside the value's quotes doesn't end its cell.
-    :gaps if found.value.starts_with("\"") and quotes.has_open_quote(found.value) => return none
+    :gaps if found.value.starts_with("\"") and quotes.has_open_quote(found.value) => return :unknown
     // This keeps a spreadsheet's own quotes.
-    :tabs => Text((try line.split('\t').list().last()).trim())
-    else => try header.divider.split(line).last()
+    :tabs => Text((line.cut_last('\t').1 else line).trim())
+    else => header.divider.split(line).last() else return :unknown
   }
 
   // A note's quote is only open if there's another to close it.
-  if last == found.value or next_text(below).has('"') { last } else { "" }
+  if last == found.value or next_text(below).has('"') { :may_go_on(last) } else { :complete }
 }
 
 // The next line that has more than a comment on it.
