@@ -2,7 +2,8 @@
 import ../dns/aliases { Fault }
 import ../dns/names { Name }
 import ../dns/records { Record }
-import ../reading/paste { Reading, Unread }
+import ../reading/entries { Reading, Unread }
+import ../reading/paste
 
 pub data Pasted {
   reading: Reading,

@@ -1,7 +1,7 @@
 // Says what each stage did to a pasted row, so that the person can check its work.
 import ../dns/lookup
 import ../dns/records { Record }
-import ../reading/paste { Entry }
+import ../reading/entries { Entry }
 import ../reading/quotes
 
 fn is_written_in_full(name: Str, written: Str) -> Bool {

@@ -3,10 +3,10 @@
 import ../dns/names { Name, Origin }
 import ./cells { Cells, Trouble }
 import ./columns { Header }
+import ./entries { Entry }
 import ./fitting
 import ./guessed_values
 import ./guessing { Guess }
-import ./paste { Entry }
 import ./rows { Row }
 import ./slipping
 import ./words

@@ -1,4 +1,5 @@
 import ../dns/quoting
+import ../dns/records { Record }
 import ../fixtures { a, cname, dkim_key, domain, mx, old_ip, txt }
 
 // The records without their TTLs, from a paste that has to be read in full.
