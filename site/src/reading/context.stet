@@ -1,14 +1,14 @@
 // Makes a record of one row, in the light of the rows above it.
 import ../dns/names { Name, Origin }
 import ../dns/records { Ttl }
-import ./cells { Cells, Trouble }
+import ./cells { Trouble }
 import ./columns { Header }
 import ./csv_rows
-import ./entries { Entry, Style }
+import ./entries { Entry }
 import ./fitting
 import ./guessed_values
 import ./guessing { Guess }
-import ./naming
+import ./naming { Above }
 import ./notes
 import ./quotes
 import ./rows { Row }
@@ -20,30 +20,29 @@ pub type Context {
   domain: Name,
   origin: Origin,
   default_ttl: Ttl? = none,
-  name_above: Text? = "@",
-  style_above: Style = :unknown,
+  above: Above,
   header: Header? = none,
   first_line: Text? = none,  // The first row that was read by that header.
 }
 
-pub fn Context.new(domain: Name) -> Context { Context { domain, origin: Origin { name: domain } } }
+pub fn Context.new(domain: Name) -> Context {
+  Context { domain, origin: Origin { name: domain }, above: Above(domain) }
+}
 
 // A new header, or the end of one, starts another paste.
 pub fn Context.enter(edit self, row: Row) {
   if row.header == @header { return }
   @header = row.header
   @first_line = none
-  @style_above = :unknown
+  @above.start_paste()
 }
 
 pub fn Context.follow(edit self, entry: Entry) {
-  @name_above = "{entry.record.name}."
-  @style_above = entry.style
+  @above.follow(entry)
   if not entry.is_guessed and @first_line is none { @first_line = entry.row.text }
 }
 
-// Below the domain's own name, an empty one means the same in a panel and in a zone file.
-fn Context.is_below_top(self) -> Bool { @name_above == "@" or @name_above == "{@domain}." }
+pub fn Context.follow_unread(edit self, row: Row) { @above.follow_unread(row.text, @origin) }
 
 // Returns false if the row isn't a zone file's $ORIGIN or $TTL.
 pub fn Context.obey(edit self, row: Str) -> Bool {
@@ -57,7 +56,7 @@ pub fn Context.obey(edit self, row: Str) -> Bool {
     else => return false
   }
 
-  @style_above = :zone_file
+  @above.start_zone_file()
   true
 }
 
@@ -70,15 +69,6 @@ pub fn Context.is_dig_row(self, row: Str) -> Bool {
     and class.lower_ascii() == "in"
 }
 
-// A zone file's row gives its name to the indented rows below it, even if the rest can't be read.
-pub fn Context.keep_name(edit self, row: Str) {
-  match guessing.owner_of(row) {
-    :above => {}
-    :written(name) => @name_above = @origin.complete_owner(name).map(full => "{full}.")
-    :unknown => @name_above = none
-  }
-}
-
 pub fn Context.entry_of(self, row: Row) -> Entry fails Trouble {
   claim if succeeds { result.row == row and result.is_fairly_joined() }
   claim if succeeds and row.is_stacked { strays.is_all_read(row.text, result.cells) }
@@ -89,21 +79,17 @@ pub fn Context.entry_of(self, row: Row) -> Entry fails Trouble {
 
   entry = @likeliest_entry(row)
   if row.header is some(header) { notes.check(header, row.text, entry.cells) }
-  if naming.may_have_slipped(entry, @domain) { fail Trouble.unclear_name }
+  naming.check_slip(entry, @domain)
   if row.is_stacked and not strays.is_all_read(row.text, entry.cells) { fail Trouble.stray_line }
   if not entry.is_guessed and row.header is some(header) {
-    @check_fit(header, row.text, entry.cells)
+    if fitting.is_stranger(header, row.text, entry.cells, @first_line) {
+      fail Trouble.other_columns
+    }
+
+    @above.check_fit(header, row.text, entry.cells, @first_line)
   }
 
   entry
-}
-
-fn Context.check_fit(self, header: Header, line: Str, found: Cells) fails Trouble {
-  if fitting.is_stranger(header, line, found, @first_line) { fail Trouble.other_columns }
-  may_be_indented = found.name.is_empty() and @style_above == :zone_file and not @is_below_top()
-  if may_be_indented or naming.may_follow_empty_name(header, line, found, @first_line) {
-    fail Trouble.unclear_name
-  }
 }
 
 fn Context.likeliest_entry(self, row: Row) -> Entry fails Trouble {
@@ -140,7 +126,7 @@ fn Context.likeliest_entry(self, row: Row) -> Entry fails Trouble {
   var first_trouble: Trouble? = none
   for guess in guesses {
     return @guessed_entry(row, guess, is_csv) catch trouble {
-      if trouble == :no_name or (trouble == :unclear_name and guess.is_indented) { fail trouble }
+      if naming.ends_guessing(trouble, guess) { fail trouble }
       first_trouble = if trouble == :unclear_name { trouble } else { first_trouble else trouble }
       continue
     }
@@ -162,45 +148,15 @@ fn Context.guessed_entry(self, row: Row, guess: Guess, is_csv: Bool) -> Entry fa
   // and have only a value after the type. A header above means that the zone file has ended.
   is_panel_row = is_csv or guess.is_kind_first or guessed_values.has_more_than(guess, cells.value)
   is_in_zone = not is_panel_row and row.header is none
-  style = @style_of(row, guess, is_panel_row)
-  takes_name = guess.is_indented and not is_panel_row
-  if takes_name and @name_above is some(name) { cells.name = name }
+  if @above.name_for(guess, is_panel_row) is some(name) { cells.name = name }
   if is_csv { cells = csv_rows.with_spaces(cells, row.text) }
 
   origin = if is_in_zone { @origin } else { Origin { name: @domain } }
   var record = cells.record(origin, @domain)
-  if naming.is_doubtful(guess, cells)
-      or (style != :zone_file and @may_be_misnamed(row, guess, takes_name)) {
-    fail Trouble.unclear_name
-  }
-
-  if takes_name and @name_above is none { fail Trouble.no_name }
   if is_in_zone and record.ttl is none { record.ttl = @default_ttl }
   other_target = cells.other_target(record, origin)
-  Entry { record, row, cells, is_guessed: true, other_target, style }
-}
-
-fn Context.style_of(self, row: Row, guess: Guess, is_panel_row: Bool) -> Style {
-  if not is_panel_row and (@style_above == :zone_file or guessing.has_class(row.text)) {
-    return :zone_file
-  }
-
-  is_inset = guessing.is_inset(row.text) or row.text.starts_with(",")
-  if is_inset and guess.is_kind_first and not guess.name.is_empty() {
-    :inset_panel
-  } else {
-    :unknown
-  }
-}
-
-// Whether a row that isn't plainly a zone file's could have another name than the guess gives it.
-fn Context.may_be_misnamed(self, row: Row, guess: Guess, takes_name: Bool) -> Bool {
-  is_inset = @style_above == :inset_panel
-  if not guess.is_indented {
-    return not is_inset and naming.may_start_text(guess, row.text)
-  }
-
-  if guess.may_have_name and (is_inset or not naming.has_divider(guess, row.text)) { return true }
-  is_by_hand = row.header is none and naming.is_indented_by_hand(guess, row.text)
-  takes_name and not @is_below_top() and not is_by_hand
+  style = @above.style_of(row.text, guess, is_panel_row)
+  entry = Entry { record, row, cells, is_guessed: true, other_target, style }
+  @above.check_guess(entry, guess, is_panel_row)
+  entry
 }

@@ -1,5 +1,4 @@
 // Works out the columns of a row that has no header, from where its type stands.
-import ./quotes
 import ./words { Kind }
 
 // One way to read the start of a row. `rest` is the value, perhaps with a TTL and buttons.
@@ -144,23 +143,6 @@ pub fn guesses(line: Str) -> List<Guess> {
   found.filter_map(guess => guess).map(guess => {
     Guess { ..guess, has_gaps: line.trim().trim_suffix(guess.rest.trim()).contains("  ") }
   })
-}
-
-pub type Owner = above | written(Text) | unknown
-
-// Whose a row is, even if its type or its TTL can't be read. A zone file's "IN" comes after a name.
-pub fn owner_of(line: Str) -> Owner {
-  if guesses(line).first() is some(guess) and not guess.is_kind_first {
-    return if guess.is_indented { :above } else { :written(guess.name) }
-  }
-
-  parts = quotes.without_comment(line).words().list()
-  match parts.find("IN") {
-    some(0) => :above
-    some(1) if is_inset(line) and parts[0][0].is_digit() => :above
-    some(1 | 2) => :written(parts[0])
-    else => :unknown
-  }
 }
 
 // "Your TXT records" would otherwise be a TXT record named "your".

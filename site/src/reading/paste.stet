@@ -47,7 +47,7 @@ fn read_among(owners: [Name], paste: Str, domain: Name) -> Reading {
 
     if context.is_dig_row(row.text) { reading.has_dig_row = true }
     entry = context.entry_of(row) catch trouble {
-      context.keep_name(row.text)
+      context.follow_unread(row)
       reading.unread.push(unread_row(row, trouble, naming.remedy(row, trouble)))
       continue
     }
