@@ -76,6 +76,11 @@ fn unescape_spreadsheet(cell: Str) -> Text {
 
 pub data Header { divider: Divider, headings: List<Text>, columns: List<Column> }
 
+// The columns of a table that was copied a cell to a line, and which have the type and the name.
+pub data Shape { columns: List<Column>, kind_at: Int, name_at: Int }
+
+pub fn Shape.is_name_first(self) -> Bool { @name_at < @kind_at }
+
 pub fn has_essentials(columns: [Column]) -> Bool {
   columns.has(:kind) and columns.has(:name) and columns.has(:value)
 }

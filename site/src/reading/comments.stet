@@ -4,9 +4,9 @@
 // then, so there are four questions, which come here in the order that a paste meets them.
 import ./columns { Divider, Header }
 import ./guessing
+import ./lines { Line }
 import ./notes
 import ./quotes
-import ./stacks { Line }
 
 // 1. Whether the quote that would open a CSV row of several lines is in a comment. A semicolon
 // before the row's first comma or open quote starts one, unless a table above explains it. `row` is

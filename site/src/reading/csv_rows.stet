@@ -4,7 +4,8 @@ import unicode
 import ./cells { Cells }
 import ./columns { Divider }
 import ./comments
-import ./stacks { Line }
+import ./lines { Line, is_untouched, run_to }
+import ./stacks
 import ./words
 
 // Gives none unless it's CSV, with enough cells for a name, a type and a value.
@@ -59,13 +60,13 @@ fn row_size(lines: [Line], above: [Line]) -> Int? {
 
 // The paste's lines, with each stacked row and each CSV row on one of its own.
 pub fn gather(paste: Str) -> List<Line> {
-  claim stacks.run_to(result, paste.lines().size)
-  claim every line in result { stacks.is_untouched(line, paste.lines()) }
+  claim run_to(result, paste.lines().size)
+  claim every line in result { is_untouched(line, paste.lines()) }
 
   lines = stacks.unstack(paste)
   var found = List<Line>(), at = 0
   while at < lines.size {
-    invariant stacks.run_to(found, if at == 0 { 0 } else { lines[at - 1].last })
+    invariant run_to(found, if at == 0 { 0 } else { lines[at - 1].last })
 
     size = row_size(lines[at..], lines[..at]) else 1
     prove every i in at + 1..lines.size { lines[at].last < lines[i].last }

@@ -2,9 +2,9 @@
 import ./columns { Header }
 import ./comments
 import ./csv_rows
+import ./lines { Line }
 import ./rows { Row }
 import ./skipping { Reason, Skipped }
-import ./stacks { Line }
 import ./wrapping
 
 fn header_of(line: Str, current: Header?) -> Header? {

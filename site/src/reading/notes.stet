@@ -4,8 +4,9 @@ import ../dns/names { Origin }
 import ./cells { Cells, Trouble }
 import ./columns { Header }
 import ./guessing
+import ./lines { Line }
 import ./quotes
-import ./stacks { Line }
+import ./stacks
 
 // A column that the page doesn't know may hold notes, unless it plainly holds something else.
 pub fn is_for_notes(heading: Str) -> Bool {

@@ -5,10 +5,11 @@ import ./comments
 import ./guessed_values
 import ./guessing
 import ./keys
+import ./lines { Line }
 import ./notes
 import ./quotes
 import ./rows { Row }
-import ./stacks { Line }
+import ./stacks
 import ./words
 
 // Gives the row's text with the first line below it added, if that line goes on from it.
