@@ -124,25 +124,29 @@ fn has_capital_kind(line: Str, guess: Guess) -> Bool {
 
 pub fn has_class(line: Str) -> Bool { line.cut(';').0.words().list().find("IN") is some(0..=2) }
 
-// The likeliest comes first. "A mx …" and "mx A …" are told apart by their capitals,
-// but only a name comes before a zone file's "IN".
+// The likeliest comes first.
 pub fn guesses(line: Str) -> List<Guess> {
   if is_title(line.cut(';').0) { return [] }
-  first = take_word(line).0
-  named = name_first(line)
-  var found: List<Guess?> = [kind_and_no_name(line), kind_first(line), indented_text(line)]
-  if first == first.upper_ascii() and not has_class(line) {
-    found.insert(2, named)
-  } else if named is some(guess) and has_capital_kind(line, guess) {
-    found = [named]
-  } else {
-    found.insert(0, named)
-  }
-
-  found.insert(0, indented(line))
-  found.filter_map(guess => guess).map(guess => {
+  ranked(line).filter_map(guess => guess).map(guess => {
     Guess { ..guess, has_gaps: line.trim().trim_suffix(guess.rest.trim()).contains("  ") }
   })
+}
+
+// "A mx …" and "mx A …" are told apart by their capitals, but only a name comes before a zone
+// file's "IN".
+fn ranked(line: Str) -> List<Guess?> {
+  first = take_word(line).0
+  named = name_first(line)
+  if first == first.upper_ascii() and not has_class(line) {
+    // The first word is likelier a type than a name.
+    [indented(line), kind_and_no_name(line), kind_first(line), named, indented_text(line)]
+  } else if named is some(guess) and has_capital_kind(line, guess) {
+    // The type comes later, so the first word isn't one.
+    [indented(line), named]
+  } else {
+    // The first word is likelier a name than a type.
+    [indented(line), named, kind_and_no_name(line), kind_first(line), indented_text(line)]
+  }
 }
 
 // "Your TXT records" would otherwise be a TXT record named "your".
