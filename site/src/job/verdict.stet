@@ -105,61 +105,72 @@ fn of_plan(plan: Plan) -> Verdict {
 
   claim if result.tone == :clear { always_finds_text(plan) }
 
-  var said = of_mail(plan)
+  of_mail(plan)
+    .with_warning(host_warning(plan))
+    .with_warning(new_panel_warning(plan))
+    .with_warning(text_warning(plan))
+    .with_aside(about_outside_host(plan))
+    .with_aside(about_left_out(plan.move.left_out.size))
+    .with_aside(about_new_left_out(plan.move.handover?.left_out.size else 0))
+}
+
+// What's wrong, and what to do. A warning takes a green notice's place, and only goes on to repeat
+// it if `repeats_green`. That's to say that mail won't move, though it was asked to.
+data Warning { finding: Text, hint: Text, repeats_green: Bool }
+
+fn Verdict.with_warning(take self, found: Warning?) -> Verdict {
+  claim if result.tone == :clear { old @tone == :clear and found is none }
+
+  warning = found else return self
+  if @tone != :clear { return @with_aside("{warning.finding} {warning.hint}") }
+  detail = if warning.repeats_green { "{warning.hint} {@headline} {@detail}" } else { warning.hint }
+  Verdict { tone: :caught, headline: warning.finding, detail }
+}
+
+// An aside goes at the end, and leaves a green notice green.
+fn Verdict.with_aside(take self, found: Text?) -> Verdict {
+  if found is some(aside) { @detail += " {aside}" }
+  self
+}
+
+fn host_warning(plan: Plan) -> Warning? {
   missing = missing_hosts(plan.before(), plan.move.domain)
-  if not missing.is_empty() {
-    found = missing.map(host => "{host} has no address in the paste.").join(" ")
-    hint = "An MX record sends mail there, so look for a missing record or final dot."
-    said = if said.tone == :clear {
-      Verdict { tone: :caught, headline: found, detail: hint }
-    } else {
-      Verdict { ..said, detail: "{said.detail} {found} {hint}" }
-    }
+  if missing.is_empty() { return none }
+  Warning {
+    finding: missing.map(host => "{host} has no address in the paste.").join(" "),
+    hint: "An MX record sends mail there, so look for a missing record or final dot.",
+    repeats_green: false,
   }
-
-  if plan.move.handover is some(change)
-      and new_panel_warning(change.panel, plan.before(), plan.move.domain) is some((found, hint)) {
-    said = with_warning(said, found, hint, plan.move.takes_mail)
-  }
-
-  if text_warning(plan) is some((found, hint)) {
-    said = with_warning(said, found, hint, plan.move.takes_mail)
-  }
-
-  // A mistyped domain, or a misplaced dot, makes one of the restaurant's own names look like this.
-  if outside_host(plan.before(), plan.move.domain) is some(host) {
-    said.detail += " Mail goes outside the domain, to {host}. Check that it's the mail provider."
-  }
-
-  match plan.move.left_out.size {
-    0 => {}
-    1 => said.detail += " 1 row is left out, and the plan doesn't protect it."
-    count => said.detail += " {count} rows are left out, and the plan doesn't protect them."
-  }
-
-  match plan.move.handover?.left_out.size else 0 {
-    0 => {}
-    1 => said.detail += " 1 row of the new panel is left out, to be deleted by hand."
-    count => said.detail += " {count} rows of the new panel are left out, to be deleted by hand."
-  }
-
-  said
 }
 
-fn with_warning(said: Verdict, found: Text, hint: Text, takes_mail: Bool) -> Verdict {
-  claim result.tone != :clear
-
-  if said.tone != :clear {
-    return Verdict { ..said, detail: "{said.detail} {found} {hint}" }
+// What the new panel would do with the domain's mail if it went live as it is.
+fn new_panel_warning(plan: Plan) -> Warning? {
+  claim if result is none and plan.move.handover is some(change) {
+    sends_alike(change.panel, plan.stages[0], plan.move.domain)
   }
 
-  // That mail won't move, though it was asked to, is still worth saying.
-  detail = if takes_mail { "{hint} {said.headline} {said.detail}" } else { hint }
-  Verdict { tone: :caught, headline: found, detail }
+  change = try plan.move.handover
+  would = mail.reach(change.panel, plan.move.domain)
+  does = mail.reach(plan.before(), plan.move.domain)
+  if not would.is_empty() and would.is_within(does) and does.is_within(would) { return none }
+
+  finding = if would.is_empty() {
+    "The new panel has nowhere to send mail."
+  } else {
+    "The new panel would send mail to {would.text()}."
+  }
+
+  hint = if does.is_empty() {
+    "The old one has nowhere to send it, so look for a record that wasn't pasted."
+  } else {
+    "It should go to {does.text()}, as it does today. Step 2 sees to that, so don't change the name servers before then."
+  }
+
+  Warning { finding, hint, repeats_green: plan.move.takes_mail }
 }
 
-// The names whose text a step puts out of reach, and what to do.
-fn text_warning(plan: Plan) -> (Text, Text)? {
+// The names whose text a step puts out of reach.
+fn text_warning(plan: Plan) -> Warning? {
   claim if result is none { always_finds_text(plan) }
 
   losses = mail_text.lookups(plan.before(), plan.move.domain).filter_map(name => {
@@ -167,25 +178,29 @@ fn text_warning(plan: Plan) -> (Text, Text)? {
   })
 
   if losses.is_empty() { return none }
-  hint =
-    "Mail servers look it up there, and the plan never copies text, so add it by hand in that step."
-  (losses.join(" "), hint)
+  Warning {
+    finding: losses.join(" "),
+    hint: "Mail servers look it up there, and the plan never copies text, so add it by hand in that step.",
+    repeats_green: plan.move.takes_mail,
+  }
 }
 
-// What the new panel would do with the domain's mail if it went live as it is, and what to do.
-fn new_panel_warning(new: [Record], current: [Record], domain: Name) -> (Text, Text)? {
-  claim if result is none { sends_alike(new, current, domain) }
+// A mistyped domain, or a misplaced dot, makes one of the restaurant's own names look like this.
+fn about_outside_host(plan: Plan) -> Text? {
+  host = try outside_host(plan.before(), plan.move.domain)
+  "Mail goes outside the domain, to {host}. Check that it's the mail provider."
+}
 
-  (would, does) = (mail.reach(new, domain), mail.reach(current, domain))
-  hint = if does.is_empty() {
-    "The old one has nowhere to send it, so look for a record that wasn't pasted."
-  } else {
-    "It should go to {does.text()}, as it does today. Step 2 sees to that, so don't change the name servers before then."
-  }
+table about_left_out(count: Int) -> Text? {
+  0    => none
+  1    => "1 row is left out, and the plan doesn't protect it."
+  else => "{count} rows are left out, and the plan doesn't protect them."
+}
 
-  if would.is_empty() { return ("The new panel has nowhere to send mail.", hint) }
-  if would.is_within(does) and does.is_within(would) { return none }
-  ("The new panel would send mail to {would.text()}.", hint)
+table about_new_left_out(count: Int) -> Text? {
+  0    => none
+  1    => "1 row of the new panel is left out, to be deleted by hand."
+  else => "{count} rows of the new panel are left out, to be deleted by hand."
 }
 
 // The MX records' hosts that are in the domain, and lead neither to an address nor out of it.
