@@ -55,26 +55,14 @@ pub fn title(task: Task, move: Move) -> Text {
   }
 }
 
+// What a step is for, and then whatever has to be minded in taking it.
 pub fn reason(task: Task, plan: Plan) -> Text {
-  var text = Text(usual_reason(task))
-  has_rows = not rows_to_delete(task, plan.move).is_empty()
-  if task == :match_panels([]) {
-    text = if has_rows {
-      "The panels match, apart from the rows below."
-    } else {
-      "The panels match, so there's nothing to edit."
-    }
-  }
-
-  if task is :pin(name) and pointing.follows(name, plan.move.retired, plan.before()) {
-    text = "It's an alias of a name that's retired. Edit it in place, so that it's never missing."
-  }
-
-  if task is :point_mail(owner, host) and owner == plan.move.domain and has_mta_sts(plan) {
+  var text = Text(purpose(task, plan))
+  if host_for_policy(task, plan) is some(host) {
     text += " Add {host} to the MTA-STS policy first, or senders that enforce it will hold their mail."
   }
 
-  if has_rows {
+  if has_rows_to_delete(task, plan.move) {
     text += " These rows were left out, so first delete them from the new panel by hand, unless one is the domain's own NS or SOA record:"
   }
 
@@ -84,6 +72,49 @@ pub fn reason(task: Task, plan: Plan) -> Text {
 
   text
 }
+
+fn purpose(task: Task, plan: Plan) -> Str {
+  match task {
+    :turn_off_dnssec => "Do this 2 days before step 3. While the old keys are remembered, many servers would reject the new panel's answers."
+    :match_panels([]) if has_rows_to_delete(task, plan.move) =>
+      "The panels match, apart from the rows below."
+    :match_panels([]) => "The panels match, so there's nothing to edit."
+    :match_panels(_) => "It isn't live yet, so this disturbs nothing. Leave the old panel as it is. To check your work, paste the new one again."
+    :change_name_servers => "Any old record that wasn't pasted, or was left out, will stop working."
+    :wait(_, :name_servers) => "Either panel may answer for that long, so keep the old one running, and edit neither. The steps after this one are made in the new panel."
+    :pin(name) if pointing.follows(name, plan.move.retired, plan.before()) =>
+      "It's an alias of a name that's retired. Edit it in place, so that it's never missing."
+    :pin(_) =>
+      "It's an alias, and would be dragged along. Edit it in place, so that it's never missing."
+    :add_mail_host(_) => "Mail needs a name that doesn't depend on the website's."
+    :point_mail(_, _) => "Then mail no longer depends on the website. Edit any old record in place."
+    :lower_ttls => "The switch will spread in minutes, and can be undone as quickly."
+    :wait(_, :pasted) => "Other servers may remember the old records for that long."
+    :wait(_, :assumed) => "Other servers may remember the old records. The paste doesn't say for how long, so this is a cautious guess."
+    :wait(_, :dig) => "Other servers may remember the old records. Some rows look like the output of dig, which may show only what's left of a TTL, so the wait is at least 4 hours. The panel has the true TTLs."
+    :prepare_site => "Preview it there, and make sure that the host expects this domain."
+    :prepare_mailboxes => "Copy the old messages over too. Mail for a missing mailbox will bounce."
+    :switch(_) => "Any aliases that are moving with it need no change."
+    :try_it => "Try the booking form too, and check that the browser shows no certificate warning."
+    :restore_ttls => "Leave this for a day or two, until you're sure that you won't go back."
+    :remove_retired => "Their addresses and aliases go, and any other records stay. The backup has them all, should you need one again."
+  }
+}
+
+// The host that a step sends the domain's mail to, if it has an MTA-STS policy. That's a list of
+// the hosts that its mail may go to, which this record tells senders to fetch.
+fn host_for_policy(task: Task, plan: Plan) -> Name? {
+  :point_mail(owner, host) = task else return none
+  if owner != plan.move.domain { return none }
+  name = "_mta-sts.{owner}"
+  if plan.after().any(record => record.name == name and record.value is :text(_)) {
+    host
+  } else {
+    none
+  }
+}
+
+fn has_rows_to_delete(task: Task, move: Move) -> Bool { not rows_to_delete(task, move).is_empty() }
 
 fn edits_live_panel(task: Task) -> Bool {
   task is :pin(_) | :add_mail_host(_) | :point_mail(..) | :lower_ttls | :switch(_) | :restore_ttls
@@ -99,32 +130,6 @@ pub fn rows_to_delete(task: Task, move: Move) -> List<List<Text>> {
   }
 
   if task is :match_panels(_) and move.handover is some(change) { change.left_out } else { [] }
-}
-
-// This record tells senders to fetch a list of the hosts that the domain's mail may go to.
-fn has_mta_sts(plan: Plan) -> Bool {
-  name = "_mta-sts.{plan.move.domain}"
-  plan.after().any(record => record.name == name and record.value is :text(_))
-}
-
-table usual_reason(task: Task) -> Str {
-  :turn_off_dnssec        => "Do this 2 days before step 3. While the old keys are remembered, many servers would reject the new panel's answers."
-  :match_panels(_)        => "It isn't live yet, so this disturbs nothing. Leave the old panel as it is. To check your work, paste the new one again."
-  :change_name_servers    => "Any old record that wasn't pasted, or was left out, will stop working."
-  :wait(_, :name_servers) => "Either panel may answer for that long, so keep the old one running, and edit neither. The steps after this one are made in the new panel."
-  :pin(_)                 => "It's an alias, and would be dragged along. Edit it in place, so that it's never missing."
-  :add_mail_host(_)       => "Mail needs a name that doesn't depend on the website's."
-  :point_mail(_, _)       => "Then mail no longer depends on the website. Edit any old record in place."
-  :lower_ttls             => "The switch will spread in minutes, and can be undone as quickly."
-  :wait(_, :pasted)       => "Other servers may remember the old records for that long."
-  :wait(_, :assumed)      => "Other servers may remember the old records. The paste doesn't say for how long, so this is a cautious guess."
-  :wait(_, :dig)          => "Other servers may remember the old records. Some rows look like the output of dig, which may show only what's left of a TTL, so the wait is at least 4 hours. The panel has the true TTLs."
-  :prepare_site           => "Preview it there, and make sure that the host expects this domain."
-  :prepare_mailboxes      => "Copy the old messages over too. Mail for a missing mailbox will bounce."
-  :switch(_)              => "Any aliases that are moving with it need no change."
-  :try_it                 => "Try the booking form too, and check that the browser shows no certificate warning."
-  :restore_ttls           => "Leave this for a day or two, until you're sure that you won't go back."
-  :remove_retired         => "Their addresses and aliases go, and any other records stay. The backup has them all, should you need one again."
 }
 
 pub fn edits(plan: Plan, index: Int) -> List<Edit> {
