@@ -15,8 +15,14 @@ pub type Value =
 // How many seconds a record may be cached. RFC 2181 sets the limit.
 pub type Ttl = Int where 0 <= it <= 2_147_483_647
 
+// This stands in for a TTL that wasn't pasted. It's cPanel's default, the longest in common use.
+pub const assumed_ttl = 14_400
+
 // `ttl` is none where the panel said "Auto", or didn't say.
 pub data Record { name: Name, value: Value, ttl: Ttl? = none }
+
+// The TTL that a record counts as having.
+pub fn Record.lifetime(self) -> Ttl { @ttl else assumed_ttl }
 
 // Whether two records differ in nothing but their TTLs.
 pub fn Record.is_twin_of(self, other: Record) -> Bool {

@@ -13,6 +13,9 @@ pub data Handover {
 
 pub const step_count = 4
 
+// The records after step 3, which changes the name servers, are the first that are the new panel's.
+pub const first_new_stage = 3
+
 // Two days, which is how long registries such as .com's let a domain's name servers be cached.
 pub const least_wait = 172_800
 
@@ -24,7 +27,7 @@ pub fn Handover.extras(self, domain: Name) -> List<Record> {
 // `current` has the old panel's records.
 pub fn Handover.steps(self, current: [Record], domain: Name) -> List<Step> {
   authority = current.filter(record => record.is_authority_of(domain))
-  ttls = authority.filter(record => record.value is :name_server(_)).map(matching.lifetime)
+  ttls = authority.filter(record => record.value is :name_server(_)).map(r => r.lifetime())
   [
     Step { task: :turn_off_dnssec },
     Step { task: :match_panels(matching.edits_for(@panel, current, @kept, domain)) },

@@ -3,6 +3,7 @@ import ../dns/lookup
 import ../dns/names { Name }
 import ../dns/records { Record }
 import ../dns/resolving
+import ./mail_text { is_key_name }
 import ./matching
 
 pub type Refusal = spf | dmarc | second_key | beside_alias | hides_wildcard(from: Name)
@@ -17,12 +18,11 @@ pub fn Refusal.reason(self) -> Text {
   }
 }
 
-// Whether text starts with this tag, whatever its letter case and its spaces.
+// Whether text starts with this tag, whatever its letter case and its spaces. That's looser than
+// `mail_text.is_spf`, so text that only looks like SPF can't be kept either.
 fn has_tag(record: Record, tag: Str) -> Bool {
   record.value is :text(text) and text.lower_ascii().replace(" ", "").starts_with(tag)
 }
-
-fn is_key_name(name: Str) -> Bool { ".{name}".contains("._domainkey.") }
 
 spec fn is_under_wildcard(name: [u8], records: [Record]) -> Bool {
   not resolving.exists(records, name)

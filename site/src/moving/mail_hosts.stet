@@ -112,7 +112,7 @@ pub fn secure(pointer: Record, records: [Record], pasted: [Record], wanted: Move
 
   if host != current {
     replacement = with_host(pointer, host)
-    is_there = records.any(r => r.name == replacement.name and r.value == replacement.value)
+    is_there = records.any(record => record.is_twin_of(replacement))
     found.push(Step {
       task: :point_mail(pointer.name, host),
       removed: if records.has(pointer) { [pointer] } else { [] },

@@ -4,6 +4,10 @@ import ../dns/names { Name }
 import ../dns/records { Record }
 import ./harm
 
+// Whether it's at or under _domainkey, where the keys that sign mail are.
+pub fn is_key_name(name: Str) -> Bool { ".{name}".contains("._domainkey.") }
+
+// Unlike `keeping.has_tag`, this allows no spaces before the tag or inside it.
 pub fn is_spf(text: Str) -> Bool { text.lower_ascii().starts_with("v=spf1") }
 
 // Each is in lower case, with no plus sign, length of a range or final dot.
@@ -27,7 +31,7 @@ fn named_in(spf: Str) -> List<Name> {
 pub fn lookups(records: [Record], domain: Name) -> List<Name> {
   var all: List<Name> = ["_dmarc.{domain}", "*._domainkey.{domain}"]
   for record in records {
-    if names.first_label(record.name) == "_dmarc" or ".{record.name}".contains("._domainkey.") {
+    if names.first_label(record.name) == "_dmarc" or is_key_name(record.name) {
       all.push(record.name)
     }
 

@@ -1,8 +1,7 @@
 // Compares two panels, and finds the edits that make the new one match the old one.
 import ../dns/names { Name }
-import ../dns/records { Record, Ttl }
+import ../dns/records { Record }
 import ./edits { Edit }
-import ./timing { assumed_ttl }
 
 // These values are kept as they were written, so their hosts and digests may have capitals.
 fn without_case(kind: Str, written: Str) -> Text {
@@ -34,8 +33,6 @@ pub fn has_like(records: [Record], record: Record) -> Bool {
   records.any(other => are_alike(other, record))
 }
 
-pub fn lifetime(record: Record) -> Ttl { record.ttl else assumed_ttl }
-
 // The removals, then the additions, then the TTLs to set. A missing TTL is given as the 4 hours
 // that it counts as, since the new panel's default may be another.
 pub fn edits_for(new: [Record], current: [Record], kept: [Record], domain: Name) -> List<Edit> {
@@ -44,10 +41,10 @@ pub fn edits_for(new: [Record], current: [Record], kept: [Record], domain: Name)
   removals = found.filter(record => not has_like(wanted, record)).map(record => Edit.remove(record))
   additions = wanted
     .filter(record => not has_like(found, record))
-    .map(record => Edit.add(Record { ..record, ttl: lifetime(record) }))
+    .map(record => Edit.add(Record { ..record, ttl: record.lifetime() }))
   retimings = found.filter_map(record => {
-    ttls = wanted.filter(other => are_alike(other, record)).map(lifetime)
-    if ttls.has(lifetime(record)) { return none }
+    ttls = wanted.filter(other => are_alike(other, record)).map(other => other.lifetime())
+    if ttls.has(record.lifetime()) { return none }
     Edit.retime(Record { ..record, ttl: try ttls.first() })
   })
 

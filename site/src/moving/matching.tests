@@ -1,6 +1,6 @@
 import ../fixtures { a, cname, domain, full, mx, new_ip, ns, old_ip, other, soa, txt }
 
-fn lasting(ttl: Ttl?, record: Record) -> Record { Record { ..record, ttl } }
+fn lasting(ttl: records.Ttl?, record: Record) -> Record { Record { ..record, ttl } }
 
 test "removals come first, then additions, then TTLs" {
   current =

@@ -41,7 +41,7 @@ fn make_panels_match(changes: [Edit], change: Handover, current: [Record], domai
     and after.all(record => {
       if is_spared(record, change, domain) { return change.panel.has(record) }
       current.any(other => {
-        are_alike(other, record) and matching.lifetime(other) == matching.lifetime(record)
+        are_alike(other, record) and other.lifetime() == record.lifetime()
       })
     })
 }
@@ -143,9 +143,7 @@ pub fn is_kept(steps: [Step], stages: [List<Record>], move: Move) -> Bool {
     and make_panels_match(changes, change, current, domain)
     and seconds >= handover.least_wait
     and current.all(record => {
-      record.name != domain
-        or record.value is not :name_server(_)
-        or matching.lifetime(record) <= seconds
+      record.name != domain or record.value is not :name_server(_) or record.lifetime() <= seconds
     })
     and stages[1] == current
     and stages[2] == current

@@ -5,6 +5,7 @@ import ../dns/lookup
 import ../dns/names { Name }
 import ../dns/records { Record }
 import ./delivery
+import ./handover
 import ./harm
 import ./mail { Use }
 import ./move { Move }
@@ -131,8 +132,9 @@ fn always_keeps_bystanders(stages: [List<Record>], wanted: Move) -> Bool {
   }
 
   for i, stage in stages {
-    is_new_panel = wanted.handover is not none and i >= 3
-    if not keeps_bystanders(stages[if is_new_panel { 3 } else { 0 }], stage) { return false }
+    is_new_panel = wanted.handover is not none and i >= handover.first_new_stage
+    first = if is_new_panel { handover.first_new_stage } else { 0 }
+    if not keeps_bystanders(stages[first], stage) { return false }
   }
 
   true

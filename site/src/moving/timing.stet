@@ -1,12 +1,9 @@
 // Puts the waiting into a move. A record lives on in caches for its TTL, so the website can't be
 // switched until the old mail records have expired everywhere.
-import ../dns/records { Record, Ttl }
+import ../dns/records { Record, Ttl, assumed_ttl }
 import ./steps { Step, Task }
 
 pub const short_ttl = 300
-
-// This stands in for a TTL that wasn't pasted. It's cPanel's default, the longest in common use.
-pub const assumed_ttl = 14_400
 
 fn shortened(record: Record) -> Record {
   Record { ..record, ttl: min(record.ttl else short_ttl, short_ttl) }

@@ -1,8 +1,7 @@
 // The rule for the wait. timing.stet proposes one, and this judges it.
-import ../dns/records { Record }
+import ../dns/records { Record, assumed_ttl }
 import ./move { Move }
 import ./steps { Step }
-import ./timing { assumed_ttl }
 
 // A step that the switch relies on. Mail that's moving is pointed at the new server afterward.
 spec fn comes_first(step: Step, move: Move) -> Bool {
@@ -64,11 +63,9 @@ fn is_groundwork(step: Step, move: Move) -> Bool {
 fn is_enough(seconds: Int, step: Step, before: [Record]) -> Bool {
   claim result == has_spread(step, before, seconds)
 
-  step.removed.all(r => (r.ttl else assumed_ttl) <= seconds) and match step.task {
+  step.removed.all(r => r.lifetime() <= seconds) and match step.task {
     :add_mail_host(_) => before.all(
-      r => not r.name.starts_with("*")
-        or not r.value.locates()
-        or (r.ttl else assumed_ttl) <= seconds
+      r => not r.name.starts_with("*") or not r.value.locates() or r.lifetime() <= seconds
     )
     :point_mail(..) if step.removed.is_empty() =>
       assumed_ttl <= seconds and before.all(r => (r.absence_ttl() else 0) <= seconds)

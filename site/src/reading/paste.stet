@@ -1,7 +1,6 @@
 // Reads everything that was pasted. Each line ends up in a record, in an unread row or skipped for
 // a reason, so that none can go missing unnoticed.
 import ../dns/names { Name }
-import ../moving/timing { assumed_ttl }
 import ./cells { Trouble }
 import ./context { Context }
 import ./entries { Entry, Reading, Unread }
@@ -66,13 +65,10 @@ fn read_among(owners: [Name], paste: Str, domain: Name) -> Reading {
 // Of a record's copies, the one that's listed is the first with the longest TTL.
 fn add_entry(edit entries: List<Entry>, entry: Entry) {
   record = entry.record
-  twin = entries.find_where(other => {
-    not other.is_repeat and other.record.name == record.name and other.record.value == record.value
-  })
-
+  twin = entries.find_where(other => not other.is_repeat and other.record.is_twin_of(record))
   var is_repeat = false
   if twin is some(at) {
-    is_repeat = (entries[at].record.ttl else assumed_ttl) >= (record.ttl else assumed_ttl)
+    is_repeat = entries[at].record.lifetime() >= record.lifetime()
     entries[at].is_repeat = not is_repeat
   }
 

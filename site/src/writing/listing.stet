@@ -1,9 +1,8 @@
 // Writes records out, for a person or for a name server.
 import ../dns/names { Name }
-import ../dns/records { Record }
+import ../dns/records { Record, assumed_ttl }
 import ../moving/move { Move }
 import ../moving/plan { Plan }
-import ../moving/timing
 import ./forms
 import ./panel { Fields }
 
@@ -121,7 +120,7 @@ fn zone_text(records: [Record], move: Move) -> Text {
 
   domain = move.domain
   var text = "$ORIGIN {domain}.\n"
-  if records.any(record => record.ttl is none) { text.add("$TTL {timing.assumed_ttl}\n") }
+  if records.any(record => record.ttl is none) { text.add("$TTL {assumed_ttl}\n") }
   sorted = in_order(records)
   lines = sorted.map(record => zone_line(record, domain))
   prove text == heading(records, domain)
