@@ -27,8 +27,26 @@ pub view Form(edit job: Job, survey: Survey) {
         </button>
       }
     </div>
-    <MailChoice job={edit @job} is_disabled={survey.domain.is_empty()}/>
-    <NameServerChoice job={edit @job} is_disabled={survey.domain.is_empty()}/>
+    <Choice
+      name="mail"
+      no="Stays where it is"
+      yes="Moves there too"
+      is_yes={@job.takes_mail()}
+      is_disabled={survey.domain.is_empty()}
+      on.choose={@job.set_takes_mail(value)}
+    >
+      <span class="numeral">"3"</span>"And the mail?"
+    </Choice>
+    <Choice
+      name="name-servers"
+      no="They stay"
+      yes="They change"
+      is_yes={@job.changes_name_servers()}
+      is_disabled={survey.domain.is_empty()}
+      on.choose={@job.set_changes_name_servers(value)}
+    >
+      <span class="numeral">"4"</span>"And the name servers?"
+    </Choice>
     if survey.change is some(change) {
       <NewPanel job={edit @job} change={change}/>
       if not change.offers.is_empty() {
@@ -91,26 +109,14 @@ view PasteField(edit paste: Text, panel: Pasted, ...CodeField) {
 }
 
 view Records(edit job: Job, survey: Survey) {
-  live is_mistyped = survey.domain.is_empty() and not @job.domain.is_blank()
-
   <PastePart paste={edit @job.paste} file_label="Add a file">
     view heading() { <h2><span class="numeral">"1"</span>"Paste the records"</h2> }
-    <label>
-      "Domain"
-      <input
-        aria-label="Domain"
-        placeholder="restaurant.com"
-        autocapitalize="off"
-        spellcheck="false"
-        aria-invalid={@is_mistyped}
-        value={edit @job.domain}
-      />
-      if @is_mistyped {
-        <small class="danger">
-          "Write it like restaurant.com. A name with accents needs its xn-- form."
-        </small>
-      }
-    </label>
+    <TextField
+      label="Domain"
+      placeholder="restaurant.com"
+      text={edit @job.domain}
+      mistake={domain_mistake(@job.domain, survey)}
+    />
     if @job.domain.is_blank() and hints.domain(@job.paste) is some(hint) {
       <button class="link hint" on.click={@job.domain = hint}>
         "These look like {hint}'s. Use that."
@@ -127,82 +133,21 @@ view Records(edit job: Job, survey: Survey) {
 }
 
 view ServerField(label: Str, edit text: Text, typed: Typed) {
-  live mistake = if typed is :mistaken(found) and found != :blank { some(found) } else { none }
-
-  <label>
-    {label}
-    <input
-      aria-label={label}
-      placeholder="IP address or host name"
-      autocapitalize="off"
-      spellcheck="false"
-      aria-invalid={@mistake is not none}
-      value={edit @text}
-    />
-    if @mistake is some(mistake) { <small class="danger">{mistake.reason()}</small> }
-  </label>
-}
-
-view MailChoice(edit job: Job, is_disabled: Bool) {
-  <div class="part" role="radiogroup" aria-labelledby="mail-heading">
-    <h2 id="mail-heading"><span class="numeral">"3"</span>"And the mail?"</h2>
-    <div class="pair">
-      for (label, takes_mail) in [("Stays where it is", false), ("Moves there too", true)]
-          key takes_mail {
-        <label class="choice">
-          <input
-            type="radio"
-            name="mail"
-            disabled={is_disabled}
-            checked={@job.takes_mail() == takes_mail}
-            on.change={@job.set_takes_mail(takes_mail)}
-          />
-          {label}
-        </label>
-      }
-    </div>
-  </div>
-}
-
-view NameServerChoice(edit job: Job, is_disabled: Bool) {
-  <div class="part" role="radiogroup" aria-labelledby="name-servers-heading">
-    <h2 id="name-servers-heading"><span class="numeral">"4"</span>"And the name servers?"</h2>
-    <div class="pair">
-      for (label, changes) in [("They stay", false), ("They change", true)] key changes {
-        <label class="choice">
-          <input
-            type="radio"
-            name="name-servers"
-            disabled={is_disabled}
-            checked={@job.changes_name_servers() == changes}
-            on.change={@job.set_changes_name_servers(changes)}
-          />
-          {label}
-        </label>
-      }
-    </div>
-  </div>
+  <TextField
+    label={label}
+    placeholder="IP address or host name"
+    text={edit @text}
+    mistake={server_mistake(typed)}
+  />
 }
 
 view NewPanel(edit job: Job, change: Change) {
-  live mistake = if change.request is :mistaken(found) and found != :blank {
-    some(found)
-  } else {
-    none
-  }
-
-  <label>
-    "New name servers"
-    <input
-      aria-label="New name servers"
-      placeholder="ns1.host.com, ns2.host.com"
-      autocapitalize="off"
-      spellcheck="false"
-      aria-invalid={@mistake is not none}
-      value={edit @job.name_servers}
-    />
-    if @mistake is some(mistake) { <small class="danger">{mistake.reason()}</small> }
-  </label>
+  <TextField
+    label="New name servers"
+    placeholder="ns1.host.com, ns2.host.com"
+    text={edit @job.name_servers}
+    mistake={name_servers_mistake(change)}
+  />
   <PastePart paste={edit @job.new_paste} file_label="Add its file">
     view heading() { <h3>"The new panel's records"</h3> }
     <PasteField
@@ -213,4 +158,62 @@ view NewPanel(edit job: Job, change: Change) {
       paste={edit @job.new_paste}
     />
   </PastePart>
+}
+
+// A field that's still blank isn't said to be wrong.
+fn domain_mistake(typed: Str, survey: Survey) -> Text? {
+  if typed.is_blank() or not survey.domain.is_empty() { return none }
+  "Write it like restaurant.com. A name with accents needs its xn-- form."
+}
+
+fn server_mistake(typed: Typed) -> Text? {
+  if typed is :mistaken(found) and found != :blank { found.reason() } else { none }
+}
+
+fn name_servers_mistake(change: Change) -> Text? {
+  if change.request is :mistaken(found) and found != :blank { found.reason() } else { none }
+}
+
+view TextField(label: Str, placeholder: Str, edit text: Text, mistake: Text?) {
+  <label>
+    {label}
+    <input
+      aria-label={label}
+      placeholder={placeholder}
+      autocapitalize="off"
+      spellcheck="false"
+      aria-invalid={mistake is not none}
+      value={edit @text}
+    />
+    if mistake is some(reason) { <small class="danger">{reason}</small> }
+  </label>
+}
+
+// A question with two answers. Its children are its heading.
+view Choice(
+  name: Literal,
+  no: Str,
+  yes: Str,
+  is_yes: Bool,
+  is_disabled: Bool,
+  children: view(),
+  on.choose: Bool,
+) {
+  <div class="part" role="radiogroup" aria-labelledby="{name}-heading">
+    <h2 id="{name}-heading">children()</h2>
+    <div class="pair">
+      for answer in [false, true] key answer {
+        <label class="choice">
+          <input
+            type="radio"
+            name={name}
+            disabled={is_disabled}
+            checked={is_yes == answer}
+            on.change={on.choose(answer)}
+          />
+          if answer { {yes} } else { {no} }
+        </label>
+      }
+    </div>
+  </div>
 }

@@ -34,3 +34,34 @@ test "the rows that block the export are highlighted from end to end" {
   expect marks.map(mark => "{mark.line}: {mark.start}-{mark.end}")
     == ["1: 0-29", "7: 0-19", "8: 0-42", "9: 0-22", "10: 0-23"]
 }
+
+test "a field says what's wrong with it, unless it's blank" {
+  set_time_limit(120s)
+  tab = open_tab("/")
+  tab.click("They change")
+  (field, typed, reason) = each(
+    ("Domain", "luna", "Write it like restaurant.com. A name with accents needs its xn-- form."),
+    ("Old server", "203.0", "“203.0” isn't an IP address or a host name."),
+    ("New name servers", "ns1.fresh.example", "Give two or more different name servers."),
+  )
+
+  tab.type(field, typed)
+  expect tab.texts(css(".form .danger")) == [reason]
+  expect tab.attribute(field, "aria-invalid") == "true"
+  tab.type(field, " ")
+  expect tab.count(css(".form .danger")) == 0 and tab.attribute(field, "aria-invalid") == "false"
+}
+
+test "each choice is made by itself, and neither can be made without a domain" {
+  set_time_limit(120s)
+  tab = open_tab("/")
+  answers = ["Stays where it is", "Moves there too", "They stay", "They change"]
+  expect tab.texts(css(".choice")) == answers.map(answer => Text(answer))
+  tab.click("They change")
+  expect answers.map(answer => tab.is_checked(answer)) == [true, false, false, true]
+  tab.click("Moves there too")
+  tab.click("They stay")
+  expect answers.map(answer => tab.is_checked(answer)) == [false, true, true, false]
+  tab.type("Domain", "")
+  expect answers.all(answer => tab.is_disabled(answer))
+}
