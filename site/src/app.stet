@@ -7,9 +7,9 @@ import widgets/toasts
 import ./job/examples { Example }
 import ./job/job { Job }
 import ./job/survey
+import ./views/advice_list { AdviceList }
 import ./views/banner { Banner }
 import ./views/form { Form }
-import ./views/notes { Notes }
 import ./views/results { Results }
 import ./views/welcome { Welcome }
 
@@ -56,7 +56,7 @@ view Page() {
       } else {
         <Results job={edit @current} survey={@surveyed}/>
       }
-      if @surveyed.outcome is :ready(plan) { <Notes plan={plan}/> }
+      if @surveyed.outcome is :ready(plan) { <AdviceList plan={plan}/> }
     </section>
   </main>
   <dialog.ConfirmDialog/>

@@ -94,7 +94,9 @@ table detail(obstacle: Obstacle) -> Text {
 // What would be dragged along if the website were switched with no thought for mail.
 fn at_risk(plan: Plan) -> List<Use> {
   careless = planner.careless(plan.before(), plan.move)
-  plan.uses().filter(use => { not mail.is_kept(use, plan.before(), careless, plan.move) })
+  plan.uses().filter(use => {
+    not mail.keeps_routes(use, plan.before(), careless, plan.move)
+  })
 }
 
 fn of_plan(plan: Plan) -> Verdict {

@@ -251,7 +251,7 @@ pub fn needs_no_mx(name: Name, own: Destination, records: [Record], move: Move) 
     })
 }
 
-pub fn is_kept(use: Use, before: [Record], after: [Record], move: Move) -> Bool {
+pub fn keeps_routes(use: Use, before: [Record], after: [Record], move: Move) -> Bool {
   claim if result and use is :mailboxes(name) {
     delivery.goes_where_it_did(name, before, after, move)
       or delivery.goes_straight_there(name, before, after, move)
@@ -268,7 +268,12 @@ pub fn is_kept(use: Use, before: [Record], after: [Record], move: Move) -> Bool 
     and needs_no_mx(name, lookup.destination(after, name), before, move)
 }
 
-pub fn is_always_kept(before: [Record], stages: [List<Record>], move: Move, added: [Name]) -> Bool {
+pub fn always_keeps_routes(
+  before: [Record],
+  stages: [List<Record>],
+  move: Move,
+  added: [Name],
+) -> Bool {
   claim if result {
     every stage in stages { delivery.is_safe(before, stage, move, added) }
   }
@@ -284,7 +289,7 @@ pub fn is_always_kept(before: [Record], stages: [List<Record>], move: Move, adde
   }
 
   watched = uses(before, move.domain, added)
-  stages.all(stage => watched.all(use => is_kept(use, before, stage, move)))
+  stages.all(stage => watched.all(use => keeps_routes(use, before, stage, move)))
 }
 
 // Whether a destination still has each address, or the outside host, that an earlier one had.
@@ -301,7 +306,8 @@ pub fn is_outside(host: Str, domain: Str) -> Bool {
   not host.is_empty() and not names.is_within(host, domain)
 }
 
-// This asks less than `is_kept`, so it can be asked of a name that only a wildcard address covers.
+// This asks less than `keeps_routes`, so it can be asked of a name that only a wildcard address
+// covers.
 pub fn loses_nothing(name: Name, before: [Record], after: [Record], move: Move) -> Bool {
   claim if result and not move.takes_mail { harm.loses_nothing(name, before, after, move.domain) }
 

@@ -26,7 +26,7 @@ test "with no MX record, mail goes to the domain's own address" {
 
 fn keeps(after: [Record], takes_mail: Bool = false) -> Bool {
   before = [a("@", old_ip), mx("@", 0, "@"), mx("@", 9, "backup.example.")]
-  is_kept(:mailboxes(domain), before, after, move_of(["@"], takes_mail))
+  keeps_routes(:mailboxes(domain), before, after, move_of(["@"], takes_mail))
 }
 
 test "mail is kept only if every priority ends where it did" {

@@ -37,16 +37,16 @@ fn make_panels_match(changes: [Edit], change: Handover, current: [Record], domai
 
   after = edits.made(changes, change.panel)
   current.all(record => record.is_authority_of(domain) or matching.has_like(after, record))
-    and change.panel.all(record => not is_spared(record, change, domain) or after.has(record))
+    and change.panel.all(record => not is_left_alone(record, change, domain) or after.has(record))
     and after.all(record => {
-      if is_spared(record, change, domain) { return change.panel.has(record) }
+      if is_left_alone(record, change, domain) { return change.panel.has(record) }
       current.any(other => {
         are_alike(other, record) and other.lifetime() == record.lifetime()
       })
     })
 }
 
-fn is_spared(record: Record, change: Handover, domain: Name) -> Bool {
+fn is_left_alone(record: Record, change: Handover, domain: Name) -> Bool {
   record.is_authority_of(domain) or change.kept.has(record)
 }
 
@@ -127,7 +127,7 @@ pub spec fn is_safe(steps: [Step], stages: [List<Record>], move: Move) -> Bool {
     and stages[4] == stages[3]
 }
 
-pub fn is_kept(steps: [Step], stages: [List<Record>], move: Move) -> Bool {
+pub fn approves(steps: [Step], stages: [List<Record>], move: Move) -> Bool {
   proved require stages.size > steps.size
   claim if result { is_safe(steps, stages, move) }
 

@@ -29,7 +29,7 @@ pub type Plan {
     every record in stage { names.has_short_form(record.name, @move.domain) }
   }
   // Mail is safe wherever the checklist is left off, and not only at its end.
-  claim mail.is_always_kept(@stages[0], @stages, @move, steps.added_hosts(@steps))
+  claim mail.always_keeps_routes(@stages[0], @stages, @move, steps.added_hosts(@steps))
   claim every stage in @stages {
     delivery.is_safe(@stages[0], stage, @move, steps.added_hosts(@steps))
   }
@@ -201,12 +201,12 @@ pub fn check(records: [Record], wanted: Move, proposed: [Step]) -> Plan? {
   is_safe = are_in_domain(stages, proposed, wanted.domain)
     and are_as_titled(stages, proposed, wanted.moving)
     and are_all_sound(stages, proposed, wanted.domain)
-    and waiting.is_kept(proposed, stages, wanted)
+    and waiting.approves(proposed, stages, wanted)
     and has_arrived(before, after, wanted)
-    and overlap.is_kept(proposed, stages, wanted)
-    and removal.is_kept(proposed, stages, wanted)
+    and overlap.approves(proposed, stages, wanted)
+    and removal.approves(proposed, stages, wanted)
     and always_keeps_bystanders(stages, wanted)
-    and mail.is_always_kept(before, stages, wanted, added)
+    and mail.always_keeps_routes(before, stages, wanted, added)
     and stages.all(stage => mail.loses_nothing(wanted.domain, before, stage, wanted))
     and stages.all(
       stage => mail.loses_nothing(mail.usual_host(wanted.domain), before, stage, wanted)

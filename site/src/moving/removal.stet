@@ -52,16 +52,18 @@ fn goes(record: Record, move: Move) -> Bool {
 fn spares_what_is_used(before: [Record], after: [Record], domain: Name) -> Bool {
   claim if result { strands_nothing(before, after, domain) }
 
-  is_spared(domain, before, after)
-    and is_spared("www.{domain}", before, after)
-    and after.all(record => is_spared(record.value.target() else return true, before, after))
+  leads_where_it_did(domain, before, after)
+    and leads_where_it_did("www.{domain}", before, after)
+    and after.all(
+      record => leads_where_it_did(record.value.target() else return true, before, after)
+    )
 }
 
-fn is_spared(name: Name, before: [Record], after: [Record]) -> Bool {
+fn leads_where_it_did(name: Name, before: [Record], after: [Record]) -> Bool {
   lookup.destination(after, name) == lookup.destination(before, name)
 }
 
-pub fn is_kept(steps: [Step], stages: [List<Record>], move: Move) -> Bool {
+pub fn approves(steps: [Step], stages: [List<Record>], move: Move) -> Bool {
   proved require stages.size > steps.size
   claim if result { is_safe(steps, stages, move) }
   claim if result and not move.retired.is_empty() {

@@ -73,7 +73,7 @@ fn is_enough(seconds: Int, step: Step, before: [Record]) -> Bool {
   }
 }
 
-pub fn is_kept(steps: [Step], stages: [List<Record>], move: Move) -> Bool {
+pub fn approves(steps: [Step], stages: [List<Record>], move: Move) -> Bool {
   proved require stages.size > steps.size
   claim if result { is_long_enough(steps, stages, move) }
   claim if result { allows_for_dig(steps, move) }

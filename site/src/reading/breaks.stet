@@ -26,7 +26,7 @@ fn unwrap(written: Str) -> Text? {
   if inner.starts_with("\"") { return Text(inner) }
 
   // Some panels drop a key's outer quotes, but keep those between its pieces.
-  if written.starts_with("v=DKIM1") { return written.replace("\"\n\"", "\n") }
+  if keys.starts_with_version(written) { return written.replace("\"\n\"", "\n") }
   if written.contains("\"\n\"") { none } else { Text(written) }
 }
 
@@ -82,12 +82,12 @@ fn bare_lines(value: Str) -> List<Pieces> {
     pieces == joining.bare_pieces(all[at], value.starts_with("v=DKIM1"))
   }
 
-  value.split('\n').list().map(line => bare_pieces(line, value.starts_with("v=DKIM1")))
+  value.split('\n').list().map(line => bare_pieces(line, keys.starts_with_version(value)))
 }
 
-fn bare_pieces(line: Str, is_key: Bool) -> Pieces {
-  claim result == joining.bare_pieces(line, is_key)
+fn bare_pieces(line: Str, has_version: Bool) -> Pieces {
+  claim result == joining.bare_pieces(line, has_version)
 
-  pieces = if is_key { line.split_text(`" "`) } else { [line] }
+  pieces = if has_version { line.split_text(`" "`) } else { [line] }
   pieces.filter(piece => not piece.is_empty()).map(piece => Text(piece).into_bytes())
 }

@@ -164,7 +164,7 @@ pub fn Header.is_switched_off(self, line: Str, is_stacked: Bool) -> Bool {
 }
 
 // Whether a row has a type in its column, even if the rest of it is wrong.
-pub fn Header.has_kind(self, line: Str) -> Bool {
+pub fn Header.has_kind_in_column(self, line: Str) -> Bool {
   at = @columns.find(:kind) else return false
   @divider.split(line).get(at) is some(cell) and words.parse_kind(cell) is not none
 }

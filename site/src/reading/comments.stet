@@ -42,7 +42,7 @@ pub fn may_be_table_row(line: Str, header: Header) -> Bool {
   fits = notes.likely_cells(header, line) is not none
   starts_freely = header.columns[0] == :value or notes.is_for_notes(header.headings[0])
   if starts_freely or header.divider == :semicolons {
-    fits or notes.has_type(header, line)
+    fits or notes.has_kind_despite_notes(header, line)
   } else {
     fits and not line.starts_with(";")
   }

@@ -40,7 +40,8 @@ fn joined(lines: [Line]) -> Line {
   Line { text, first: lines[0].first, last: lines[lines.size - 1].last }
 }
 
-fn has_kind(line: Line) -> Bool {
+// No header is known yet, so this can't go by a column.
+fn has_kind_in_any_cell(line: Line) -> Bool {
   split(line.text.replace("\"", "")) is some(cells)
     and cells.any(cell => words.parse_kind(cell) is not none)
 }
@@ -53,7 +54,7 @@ fn row_size(lines: [Line], above: [Line]) -> Int? {
   size = 2 + try lines[1..].find_where(has_odd_quote)
   row = joined(lines[..size]).text
   is_row = is_text(row)
-    and lines[..size].count(has_kind) <= 1
+    and lines[..size].count(has_kind_in_any_cell) <= 1
     and not comments.hides_csv_row(lines[0].text, row, above)
   if is_row { size } else { none }
 }

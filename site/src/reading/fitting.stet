@@ -19,7 +19,7 @@ pub fn is_stranger(header: Header, line: Str, found: Cells, first_line: Str?) ->
     if columns.is_for_buttons(header.headings[at]) and has_data(cell) { return true }
     if at < header.place_of(:name) and may_be_name(usual, found) { return true }
     may_be_ttl = is_round_ttl(cell) and words.is_placeholder(found.ttl)
-    may_be_priority = is_number(cell) and has_ttl_for_priority(found)
+    may_be_priority = is_number_or_time(cell) and has_ttl_for_priority(found)
     if may_be_ttl or may_be_priority or may_be_value(cell, usual, found) { return true }
   }
 
@@ -32,7 +32,7 @@ fn is_shifted(header: Header, row: [Text], found: Cells) -> Bool {
     found.name == "IN" and not row.any(cell => not cell.is_empty() and words.is_clutter(cell))
   is_kind =
     row.any(cell => stacks.is_kind(cell)) and not stacks.is_kind(row[header.place_of(:kind)])
-  is_class or is_kind or (is_number(found.ttl) and has_ttl_for_priority(found))
+  is_class or is_kind or (is_number_or_time(found.ttl) and has_ttl_for_priority(found))
 }
 
 fn has_ttl_for_priority(found: Cells) -> Bool {
@@ -43,10 +43,10 @@ fn has_ttl_for_priority(found: Cells) -> Bool {
 
 // Whether a dropped cell may be the name, since what's in the name's place doesn't look like one.
 fn may_be_name(usual: Text?, found: Cells) -> Bool {
-  is_free_text = usual is some(cell) and not is_number(cell) and not words.is_known(cell)
+  is_free_text = usual is some(cell) and not is_number_or_time(cell) and not words.is_known(cell)
   found.name.lower_ascii() is "in" | ""
     or is_round_ttl(found.name)
-    or (is_number(found.name) and not is_free_text)
+    or (is_number_or_time(found.name) and not is_free_text)
 }
 
 // The same for the value.
@@ -58,11 +58,11 @@ fn may_be_value(cell: Str, usual: Text?, found: Cells) -> Bool {
 
 // With no row above to go by, a number is taken for an ID.
 fn is_like(cell: Str, usual: Text?) -> Bool {
-  above = usual else return is_number(cell)
-  cell == above or (is_number(cell) and is_number(above))
+  above = usual else return is_number_or_time(cell)
+  cell == above or (is_number_or_time(cell) and is_number_or_time(above))
 }
 
-fn is_number(cell: Str) -> Bool {
+fn is_number_or_time(cell: Str) -> Bool {
   cell.to_int() is not none or words.parse_ttl(cell) is not none
 }
 

@@ -35,9 +35,14 @@ pub fn is_unfinished(text: Str) -> Bool {
   false
 }
 
+// Whether text starts with just this tag. That's stricter than `is_key`, and it's what a key that
+// has lost its outer quotes needs, to be joined across a line break between its pieces.
+pub fn starts_with_version(text: Str) -> Bool { text.starts_with("v=DKIM1") }
+
 const seam_bytes = ascii_set("\"\\,() \t")
 
-// Whether text is a key's record, however it has been cut into pieces. v=DKIM1 is optional.
+// Whether text is a key's record, however it has been cut into pieces. Here v=DKIM1 is optional,
+// and may be in any letter case.
 pub fn is_key(text: Str) -> Bool {
   tags = text.split_in(seam_bytes).join("").split(';').list().map(tag => Text(tag))
   if tags[0].lower_ascii().starts_with("v=dkim1") { return true }

@@ -153,7 +153,7 @@ fn may_have_slipped(entry: Entry, domain: Name) -> Bool {
 
 // Whether a row that was copied a cell to a line lacks one before its type.
 fn is_early(row: Row) -> Bool {
-  row.is_stacked and row.header is some(header) and not header.has_kind(row.text)
+  row.is_stacked and row.header is some(header) and not header.has_kind_in_column(row.text)
 }
 
 // This is for one that fits. `first_line` is the table's first row, unless this is that row.
@@ -168,12 +168,12 @@ pub fn Above.check_fit(self, header: Header, line: Str, found: Cells, first_line
 // An empty first cell is taken for a checkbox's, but may be a name's, with a TTL or IN after it.
 fn may_follow_empty_name(header: Header, line: Str, found: Cells, first_line: Str?) -> Bool {
   is_new = first_line is none or not starts_empty(header, first_line else "")
-  is_number = words.parse_ttl(found.name) is not none
+  could_be_ttl = words.parse_ttl(found.name) is not none
   header.divider.split(line).first_where(cell => not cell.is_empty()) == found.name
     and header.columns[0] is :name | :unused
     and starts_empty(header, line)
     and words.is_placeholder(found.ttl)
-    and (fitting.is_round_ttl(found.name) or (is_new and (is_number or found.name == "in")))
+    and (fitting.is_round_ttl(found.name) or (is_new and (could_be_ttl or found.name == "in")))
 }
 
 fn starts_empty(header: Header, line: Str) -> Bool {

@@ -31,12 +31,13 @@ pub fn likely_cells(header: Header, line: Str) -> Cells? {
   if line.has('"') { header.cells_of(disarmed(header, line)) } else { none }
 }
 
-// Only tabs keep the type in its column, whatever a note has in it. IN is a zone file's.
-pub fn has_type(header: Header, line: Str) -> Bool {
+// Whether a row has a type in its column, or has one that a note may have pushed out of it. Only
+// tabs keep the type in its column, whatever a note has in it. IN is a zone file's.
+pub fn has_kind_despite_notes(header: Header, line: Str) -> Bool {
   plain = disarmed(header, line)
   row = header.divider.split(plain)
-  header.has_kind(line)
-    or header.has_kind(plain)
+  header.has_kind_in_column(line)
+    or header.has_kind_in_column(plain)
     or (header.divider != :tabs and row.any(cell => stacks.is_kind(cell)) and not row.has("IN"))
 }
 
@@ -52,7 +53,8 @@ fn may_join_cells(header: Header, line: Str) -> Bool {
   if plain == line { return false }
   (row, has_bars) = (header.divider.split(line), header.divider == :bars)
   if has_bars and row.any(cell => cell.has('|') and quotes.has_open_quote(cell)) { return true }
-  found = header.cells_of(line) else return (has_bars or row.is_empty()) and has_type(header, line)
+  found = header.cells_of(line)
+    else return (has_bars or row.is_empty()) and has_kind_despite_notes(header, line)
 
   // Two such marks look like a pair, but leave the row short. Around a value, they're CSV's own.
   value = disarmed(header, found.value).trim()
@@ -71,7 +73,9 @@ fn may_be_misread(header: Header, line: Str, found: Cells) -> Bool {
   if header.divider != :gaps { return false }
   notes_at = header.headings.find_where(heading => is_for_notes(heading)) else return false
   is_short = header.divider.split(line).size < header.columns.size
-  if not is_short or guessing.has_class(line) or not has_type(header, line) { return false }
+  if not is_short or guessing.has_class(line) or not has_kind_despite_notes(header, line) {
+    return false
+  }
 
   front = quotes.without_comment(line)
   may_lose_cell = header.columns[notes_at..].any(column => column != :unused)

@@ -14,15 +14,15 @@ pub fn is_capitalized(cell: Str) -> Bool {
 }
 
 fn suits(cell: Str, column: Column, kind: Kind) -> Bool {
-  is_number = cell.to_int() is not none
+  is_integer = cell.to_int() is not none
   match column {
     :name => false
     :kind => words.parse_kind(cell) == kind
     :value => true
     :ttl => words.is_ttl(cell)
-    :priority | :weight | :port => words.is_placeholder(cell) or (is_number and kind is :mx | :srv)
+    :priority | :weight | :port => words.is_placeholder(cell) or (is_integer and kind is :mx | :srv)
     :status | :enabled => words.is_known(cell) or is_capitalized(cell)
-    :unused => words.is_known(cell) or is_capitalized(cell) or is_number
+    :unused => words.is_known(cell) or is_capitalized(cell) or is_integer
   }
 }
 

@@ -1,6 +1,7 @@
 // Some panels' tables are copied with each cell on a line of its own. This puts those rows back
 // together, with tabs between their cells, and leaves every other line as it is.
 import ./columns { Shape }
+import ./keys
 import ./lines { Line, is_untouched, run_to }
 import ./slipping
 import ./words
@@ -13,12 +14,12 @@ pub fn is_kind(cell: Str) -> Bool {
 
 // Quoted pieces that follow one another are in the same cell. A key may lack its outer quotes.
 fn is_next_piece(cell: Str, line: Str) -> Bool {
-  is_text = cell.get(0) is some('"' | '(') or cell.starts_with("v=DKIM1")
+  is_text = cell.get(0) is some('"' | '(') or keys.starts_with_version(cell)
   is_text and cell.ends_with("\"") and line.starts_with("\"")
 }
 
 // The lines from here on that could be cells. Blank lines between them are passed over.
-fn cells_in(lines: [Line], most: Int) -> List<Line> {
+fn cell_lines(lines: [Line], most: Int) -> List<Line> {
   claim every cell in result {
     any line in lines { line.last == cell.last }
   }
@@ -52,7 +53,7 @@ fn is_data(cell: Line) -> Bool {
 // or its value has a second line, they stop short at the first cell that can't be a heading.
 fn header_in(lines: [Line]) -> Shape? {
   if columns.parse_heading(lines[0].text) == :unused { return none }
-  cells = cells_in(lines, 2 * most_columns)
+  cells = cell_lines(lines, 2 * most_columns)
   headings = cells.map(cell => columns.parse_heading(cell.text))
   kind_at = try headings.find(:kind)
   name_at = try headings.find(:name)
@@ -70,7 +71,7 @@ fn header_in(lines: [Line]) -> Shape? {
 // before the type, the type comes early.
 fn row_in(lines: [Line], shape: Shape) -> List<Line>? {
   if lines[0].text.is_blank() { return none }
-  cells = cells_in(lines, shape.columns.size + shape.kind_at)
+  cells = cell_lines(lines, shape.columns.size + shape.kind_at)
   kind_at = try cells[..min(shape.kind_at + 1, cells.size)].find_last_where(c => is_kind(c.text))
   if kind_at < shape.kind_at and not shape.is_name_first() { return none }
 
@@ -107,7 +108,7 @@ pub fn unstack(paste: Str) -> List<Line> {
     var cells: List<Line>? = none
     if header_in(lines[at..]) is some(header) {
       shape = header
-      cells = cells_in(lines[at..], header.columns.size)
+      cells = cell_lines(lines[at..], header.columns.size)
     } else if shape is some(known) {
       cells = row_in(lines[at..], known)
     }

@@ -18,7 +18,7 @@ fn step_count(tab: BrowserTab) -> Int {
 
 fn open_with_both_retired() -> BrowserTab {
   tab = open_with(leftover_rows, "Routes")
-  expect tab.texts(css(".notes strong")) == ["Some names stay on the old server"]
+  expect tab.texts(css(".advice strong")) == ["Some names stay on the old server"]
   tab.click("Retire oldmenu.luna.example")
   tab.click("Retire cpanel.luna.example")
   tab
@@ -32,7 +32,7 @@ test "retired names show as that in the planned move, and the last step removes 
   set_time_limit(120s)
   tab = open_with_both_retired()
   expect tab.is_focused("Take back cpanel.luna.example")
-  expect arrivals(tab) == both_retired and tab.count(css(".notes")) == 0
+  expect arrivals(tab) == both_retired and tab.count(css(".advice")) == 0
   expect tab.texts(css(".stops strong")) == ["New server", "Retired", "Old server", "Elsewhere"]
   expect tab.is_disabled("Move oldmenu.luna.example")
   tab.click("Without the plan")

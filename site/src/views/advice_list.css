@@ -1,5 +1,5 @@
-/* The notes look like the labels that are stuck on boxes. */
-.notes {
+/* Each piece of advice looks like a label that's stuck on a box. */
+.advice {
   display: grid;
   grid-template-columns: repeat(auto-fit, minmax(15rem, 1fr));
   gap: 0.75rem;
