@@ -1,15 +1,12 @@
 // Text values that have line breaks in them, from the paste to the records.
 import ../fixtures { dkim_key, domain }
 import ./paste
+import ./readings { read_back }
 
-// Gives each text record, and then the lines of each row that could be one value or several. Any
-// other unread row is given by its trouble.
-fn read_back(lines: [Str]) -> List<Text> {
-  reading = paste.read(lines.join("\n"), domain)
-  texts = reading.records().filter(record => record.value is :text(_))
-  texts.map(record => record.value.for_panel()) + reading.unread.map(unread => {
-    why = if unread.trouble == :one_or_several { "unread" } else { unread.trouble.name }
-    "{why} {unread.row.first_line}-{unread.row.last_line}"
+// Of what's read back, just each text record's text, and the unread rows.
+fn texts_in(lines: [Str]) -> List<Text> {
+  read_back(lines).filter_map(line => {
+    if line.starts_with("unread") { line } else { Text(try line.cut_text(" TXT ").1) }
   })
 }
 
@@ -25,117 +22,122 @@ fn row_of(name: Str, pieces: [Str]) -> Text { "{name}\tTXT\t\"{pieces.join("\"\n
 
 test "two values in one row of a table aren't glued together" {
   lines = [panel, row_of(domain, [spf, verification])]
-  expect read_back(lines) == ["unread 4-5"]
+  expect texts_in(lines) == ["unread 4–5: one_or_several"]
   expect paste.read(lines.join("\n"), domain).records().map(record => record.value.kind())
     == ["A", "MX"]
 }
 
 test "a row for each value gives a record for each" {
   lines = [panel, row_of(domain, [spf]), row_of(domain, [verification])]
-  expect read_back(lines) == [spf, verification]
+  expect texts_in(lines) == [spf, verification]
   expect paste.read(lines.join("\n"), domain)
     .records()
     .all(record => record.name == domain and record.ttl == 300)
 }
 
 test "two values in one CSV cell aren't glued together" {
-  expect read_back([export, "@,TXT,\"{spf}", "{verification}\",300"]) == ["unread 4-5"]
+  expect texts_in([export, "@,TXT,\"{spf}", "{verification}\",300"])
+    == ["unread 4–5: one_or_several"]
 }
 
 test "a zone file's pieces are joined inside brackets, or on one line" {
-  expect read_back([zone, `@ 300 IN TXT ( "v=spf1 mx "`, `  "-all" )`]) == [spf]
-  expect read_back([zone, `@ 300 IN TXT "v=spf1 mx "`, `  "-all"`]) == ["unread 4-5"]
-  expect read_back([zone, `@ 300 IN TXT "v=spf1 mx " "-all"`]) == [spf]
+  expect texts_in([zone, `@ 300 IN TXT ( "v=spf1 mx "`, `  "-all" )`]) == [spf]
+  expect texts_in([zone, `@ 300 IN TXT "v=spf1 mx "`, `  "-all"`]) == ["unread 4–5: one_or_several"]
+  expect texts_in([zone, `@ 300 IN TXT "v=spf1 mx " "-all"`]) == [spf]
 }
 
 test "a piece of exactly 255 bytes goes on to the next line" {
-  expect read_back([panel, row_of(domain, ["a".repeat(255), "bc"])]) == ["a".repeat(255) + "bc"]
-  expect read_back([panel, row_of(domain, ["a".repeat(each(254, 256)), "bc"])]) == ["unread 4-5"]
+  expect texts_in([panel, row_of(domain, ["a".repeat(255), "bc"])]) == ["a".repeat(255) + "bc"]
+  expect texts_in([panel, row_of(domain, ["a".repeat(each(254, 256)), "bc"])])
+    == ["unread 4–5: one_or_several"]
 }
 
 test "a key goes on to the next line, but not past its end" {
   key = "v=DKIM1; k=rsa; p={dkim_key()}"
   expect key.size == 410
-  expect read_back([panel, row_of("k._domainkey", [key[..200], key[200..]])]) == [key]
-  expect read_back([panel, row_of("k._domainkey", [key[..200], key[200..], "MS=ms12345678"])])
-    == ["unread 4-6"]
+  expect texts_in([panel, row_of("k._domainkey", [key[..200], key[200..]])]) == [key]
+  expect texts_in([panel, row_of("k._domainkey", [key[..200], key[200..], "MS=ms12345678"])])
+    == ["unread 4–6: one_or_several"]
 }
 
 test "only the piece just before a break counts towards the 255 bytes" {
   (start, end, full) = ("a".repeat(100), "b".repeat(155), "c".repeat(255))
   gap = each("", " ")
-  expect read_back(["@ TXT \"{start}\"{gap}\"{end}\"", `"d"`]) == ["unread 1-2"]
-  expect read_back(["@ TXT \"{start}\"{gap}\"{full}\"", `"d"`]) == ["{start}{full}d"]
+  expect texts_in(["@ TXT \"{start}\"{gap}\"{end}\"", `"d"`]) == ["unread 1–2: one_or_several"]
+  expect texts_in(["@ TXT \"{start}\"{gap}\"{full}\"", `"d"`]) == ["{start}{full}d"]
 }
 
 test "a break just before a key, or just after it, isn't partway through it" {
   value = "v=DKIM1; p={dkim_key()}; t=s"
   cut = each(9, 11, 403)
-  expect read_back([panel, row_of("k", [value[..cut], value[cut..]])]) == ["unread 4-5"]
+  expect texts_in([panel, row_of("k", [value[..cut], value[cut..]])])
+    == ["unread 4–5: one_or_several"]
 }
 
 test "a key that has lost its outer quotes follows the same rule" {
   (start, end) = ("v=DKIM1; p={dkim_key()[..100]}", dkim_key()[100..])
   header = each("Type\tName\tValue", "Type\tName\tValue\tTTL", "")
-  expect read_back([header, "TXT\tk\t{start}\"", "\"{end}"]) == [start + end]
-  expect read_back([header, "TXT\tk\t{start}{end}\"", `"MS=ms12345678`]) == ["unread 2-3"]
-  expect read_back(["Type\nName\nValue\nActions\nTXT\nk", "{start}\"", "\"{end}", "Edit"])
+  expect texts_in([header, "TXT\tk\t{start}\"", "\"{end}"]) == [start + end]
+  expect texts_in([header, "TXT\tk\t{start}{end}\"", `"MS=ms12345678`])
+    == ["unread 2–3: one_or_several"]
+  expect texts_in(["Type\nName\nValue\nActions\nTXT\nk", "{start}\"", "\"{end}", "Edit"])
     == [start + end]
 }
 
 test "a line that wraps inside open quotes is joined" {
   header = each("Type\tName\tValue", "")
-  expect read_back([header, "TXT\t@\t\"one ", `two"`]) == ["one two"]
-  expect read_back([header, "TXT\t@\t" + `"say \"hi\"`, `"`]) == [`say "hi"`]
-  expect read_back([`@ TXT ( "one`, `two"`, `"three" )`]) == ["onetwothree"]
+  expect texts_in([header, "TXT\t@\t\"one ", `two"`]) == ["one two"]
+  expect texts_in([header, "TXT\t@\t" + `"say \"hi\"`, `"`]) == [`say "hi"`]
+  expect texts_in([`@ TXT ( "one`, `two"`, `"three" )`]) == ["onetwothree"]
 }
 
 test "that goes for a line that has mx in it, but not for the next row" {
   table = "Name\tType\tValue\n@\tA\t203.0.113.10\n@\tMX\t10 mx.post.example"
-  expect read_back([table, "@\tTXT\t\"v=spf1 ", `mx include:x.example -all"`])
+  expect texts_in([table, "@\tTXT\t\"v=spf1 ", `mx include:x.example -all"`])
     == ["v=spf1 mx include:x.example -all"]
-  expect read_back([table, "@\tTXT\t\"v=spf1 -all", "shop\tMX\t10 mx.post.example"])
-    == ["bad_quotes 4-4"]
+  expect texts_in([table, "@\tTXT\t\"v=spf1 -all", "shop\tMX\t10 mx.post.example"])
+    == ["unread 4: bad_quotes"]
 }
 
 test "text without quotes doesn't take in a line because of a bracket, a label or a quote" {
   header = each("Type\tName\tValue", "")
   lines = each("(one\ntwo)", "one\nTarget: two", "say \"one\"\n\"two\"", "{"a".repeat(254)}\"\n\"b")
-  expect read_back([header, "TXT\t@\t{lines}"]) == ["unread 2-3"]
+  expect texts_in([header, "TXT\t@\t{lines}"]) == ["unread 2–3: one_or_several"]
 }
 
 test "a zone file's brackets aren't exported as part of text that has no quotes" {
   value = each("v=spf1\n-all", "v=DKIM1; p={dkim_key()[..100]}\n{dkim_key()[100..]}")
-  expect read_back([zone, "@ 300 IN TXT ( {value} )"]) == ["unread 4-5"]
+  expect texts_in([zone, "@ 300 IN TXT ( {value} )"]) == ["unread 4–5: one_or_several"]
 }
 
 test "a piece isn't lost to a comment, or to a column that isn't used" {
-  expect read_back([`TXT @ 60 "one" ; "note"`, `"two"`]) == ["unread 1-2"]
-  expect read_back([`@ TXT ( ; 12" pizza :)`, `"one" ; 9"`, `"two" )`]) == ["onetwo"]
-  expect read_back(["Name\tType\tValue\tActions", "@\tTXT\t( \"one\"", "\t\"two\" )"])
-    == ["unread 2-3"]
+  expect texts_in([`TXT @ 60 "one" ; "note"`, `"two"`]) == ["unread 1–2: one_or_several"]
+  expect texts_in([`@ TXT ( ; 12" pizza :)`, `"one" ; 9"`, `"two" )`]) == ["onetwo"]
+  expect texts_in(["Name\tType\tValue\tActions", "@\tTXT\t( \"one\"", "\t\"two\" )"])
+    == ["unread 2–3: one_or_several"]
 }
 
 test "brackets, a blank line or a last empty one don't make a CSV cell one value" {
   cell = each("(one\ntwo)", "( \"one\"\n\"two\" )")
-  expect read_back([each("Name,Type,Value", ""), "@,TXT,{csv_cell(cell)}"]) == ["unread 2-3"]
-  expect read_back([export, `@,TXT,"one`, "", `two",300`]) == ["unread 4-6"]
-  expect read_back([export, `@,TXT,"one`, `",300`]) == ["unread 4-5"]
+  expect texts_in([each("Name,Type,Value", ""), "@,TXT,{csv_cell(cell)}"])
+    == ["unread 2–3: one_or_several"]
+  expect texts_in([export, `@,TXT,"one`, "", `two",300`]) == ["unread 4–6: one_or_several"]
+  expect texts_in([export, `@,TXT,"one`, `",300`]) == ["unread 4–5: one_or_several"]
 }
 
 test "a piece below a whole CSV row is part of it, but another CSV row isn't" {
-  expect read_back([export, `@,TXT,"one"`, `"two",300`]) == ["unread 4-5"]
-  expect read_back([`"@","TXT","one"`, `"@","URL","two"`]) == ["one", "not_a_record 2-2"]
+  expect texts_in([export, `@,TXT,"one"`, `"two",300`]) == ["unread 4–5: one_or_several"]
+  expect texts_in([`"@","TXT","one"`, `"@","URL","two"`]) == ["one", "unread 2: not_a_record"]
 }
 
 test "a CSV cell that's never closed doesn't take the rows below it" {
-  expect read_back([export, `@,TXT,"one,300`, `@,TXT,"two",300`, `@,TXT,"three,300`])
-    == ["two", "not_a_record 4-4", "not_a_record 6-6"]
+  expect texts_in([export, `@,TXT,"one,300`, `@,TXT,"two",300`, `@,TXT,"three,300`])
+    == ["two", "unread 4: not_a_record", "unread 6: not_a_record"]
 }
 
 test "a CSV cell is mended by a row for each value, with or without a header" {
   header = each("Name,Type,Value,TTL", "")
-  expect read_back([header, "@,TXT,\"{spf}\",300", "@,TXT,{verification},300"])
+  expect texts_in([header, "@,TXT,\"{spf}\",300", "@,TXT,{verification},300"])
     == [spf, verification]
 }
 
@@ -232,11 +234,11 @@ fn written(layout: Layout, texts: [Text]) -> (Text, Text) {
 // the row below it is read.
 fn expect_all_or_nothing(header: Str, row: Str, pieces: [Piece], is_bracketed: Bool) {
   first = header.count("\n") + 2
-  found = read_back([header, row, `below 300 IN TXT "x"`])
+  found = texts_in([header, row, `below 300 IN TXT "x"`])
   if is_bracketed or pieces[..pieces.size - 1].all(piece => piece.goes_on) {
     expect found == [pieces.map(piece => piece.text).join(""), "x"]
   } else {
-    expect found == ["x", "unread {first}-{first + row.count("\n")}"]
+    expect found == ["x", "unread {first}–{first + row.count("\n")}: one_or_several"]
   }
 }
 

@@ -1,18 +1,19 @@
 // A zone file's comment ends with its line, whatever is in it.
 import random { Rng }
 import ../fixtures { old_ip }
-import ./readings { in_zone, read_back }
+import ./readings { read_in_zone, read_back }
 
 const promo = "@ MX 10 mx.post.example.\npromo A 203.0.113.10 ; 12\" pizza offer"
 const promo_records: List<Text> = ["@ 3600 MX 10 mx.post.example.", "promo 3600 A {old_ip}"]
 
 test "a quote mark in a comment doesn't swallow an $ORIGIN" {
-  expect in_zone([promo, "", "$ORIGIN events.luna.example.", "@ MX 5 mx.tickets.example."])
+  expect read_in_zone([promo, "", "$ORIGIN events.luna.example.", "@ MX 5 mx.tickets.example."])
     == promo_records + ["events 3600 MX 5 mx.tickets.example."]
 }
 
 test "nor a mistyped row" {
-  expect in_zone([promo, "shop MX10 luna.example."]) == promo_records + ["unread 6"]
+  expect read_in_zone([promo, "shop MX10 luna.example."])
+    == promo_records + ["unread 6: not_a_record"]
 }
 
 test "nor a $TTL" {
@@ -84,6 +85,6 @@ test "nor does a comment hide a row of a zone file that's below a table" {
   row = each("promo|A|192.0.2.1", `promo|TXT|"x"`, "promo|60|IN|A|192.0.2.1")
   comment = "|; {each(`12" pizza`, "(large")}"
   found = read_back([table, "{row}{comment}\nshop|MX10|luna.example.".replace("|", divider)])
-  expect found.size == 2 and found[1] == "unread 3"
+  expect found.size == 2 and found[1] == "unread 3: not_a_record"
   expect read_back(["ID\tName\tType\tValue", ";\told\tA\t192.0.2.1"]) == []
 }

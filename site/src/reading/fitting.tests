@@ -14,17 +14,17 @@ const with_actions = "Name|Type|Value|Actions\n@|A|203.0.113.10|Edit"
 
 test "a TTL isn't taken for text" {
   table = "{with_actions}\n@|MX|10 mx.post.example|Edit"
-  expect below(table, "@|TXT|3600|v=spf1 include:post.example -all") == ["unread 5"]
+  expect below(table, "@|TXT|3600|v=spf1 include:post.example -all") == ["unread 5: other_columns"]
 }
 
 test "a zone file's IN isn't taken for a name" {
   table = "ID|Name|Type|Value\n1|@|A|{old_ip}\n2|@|MX|10 mx.post.example"
   expect below(table, "shop|IN|MX|0 luna.example.\n_dmarc|IN|TXT|\"v=DMARC1; p=reject\"")
-    == ["unread 5", "unread 6"]
+    == ["unread 5: other_columns", "unread 6: other_columns"]
 }
 
 test "a TTL isn't dropped as a button" {
-  expect below(with_actions, "@|MX|0 luna.example|86400") == ["unread 4"]
+  expect below(with_actions, "@|MX|0 luna.example|86400") == ["unread 4: other_columns"]
 }
 
 test "rows that fit are read, even after a blank line" {
@@ -75,7 +75,7 @@ test "an MX record's numbers aren't taken for its name or for each other" {
     "Name|Type|TTL|Value|Priority\n@|A|60|{old_ip}|",
   )
 
-  expect below(table, "shop|MX|10|mx.post.example|3600") == ["unread 4"]
+  expect below(table, "shop|MX|10|mx.post.example|3600") == ["unread 4: other_columns"]
 }
 
 test "a number or a note stays in its column" {

@@ -22,7 +22,7 @@ test "a key whose pieces are on two lines is only joined if it starts with v=DKI
   key = "p={whole_key()[..100]}\"\n\"{whole_key()[100..]}"
   expect read_back(["{start}v=DKIM1; {key}"])
     == ["@ - A 203.0.113.10", "k._domainkey - TXT v=DKIM1; p={whole_key()}"]
-  expect read_back(["{start}k=rsa; {key}"]) == ["@ - A 203.0.113.10", "unread 3–4"]
+  expect read_back(["{start}k=rsa; {key}"]) == ["@ - A 203.0.113.10", "unread 3–4: one_or_several"]
   expect paste.read("{start}k=rsa; {key}", domain).unread[0]
     .reason()
     .contains("could be one value or several")

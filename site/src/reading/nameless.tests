@@ -2,7 +2,7 @@
 import random
 import ../fixtures { domain, old_ip }
 import ./paste
-import ./readings { in_zone, read_back }
+import ./readings { read_in_zone, read_back }
 import ./tables { Sample }
 
 // The unread rows whose notice says to type @.
@@ -14,18 +14,21 @@ test "an empty name isn't taken from the row above, in a table copied a cell to 
   (heading, cell, ttl) = each(("Actions", "Edit", "-"), ("TTL", "3600", "3600"))
   above = "Name\nType\nValue\n{heading}\n@\nA\n{old_ip}\n{cell}"
   pasted = "{above}\n\nMX\n10 mx.post.example\n{cell}"
-  expect read_back([pasted]) == ["@ {ttl} A {old_ip}", "unread 10–12"] and count_asking(pasted) == 1
+  expect read_back([pasted]) == ["@ {ttl} A {old_ip}", "unread 10–12: bad_name"]
+    and count_asking(pasted) == 1
   expect read_back([pasted.replace("\n\n", "\n@\n")])[1..] == ["@ {ttl} MX 10 mx.post.example."]
 }
 
 test "nor from its note, if a blank line is in the name's place" {
   pasted = "Name\nType\nValue\nNote\nwww\nA\n{old_ip}\nweb\n\nMX\n10 mx.post.example\nmail"
-  expect read_back([pasted]) == ["www - A {old_ip}", "unread 10–12"] and count_asking(pasted) == 1
+  expect read_back([pasted]) == ["www - A {old_ip}", "unread 10–12: bad_name"]
+    and count_asking(pasted) == 1
 }
 
 test "nor is a TTL taken for it" {
   pasted = "A\t\t3600\t{old_ip}\nMX\t\t3600\tmx.post.example\t10"
-  expect read_back([pasted]) == ["@ 3600 A {old_ip}", "unread 2"] and count_asking(pasted) == 1
+  expect read_back([pasted]) == ["@ 3600 A {old_ip}", "unread 2: unclear_name"]
+    and count_asking(pasted) == 1
 }
 
 test "nor is a table's row taken for a zone file's" {
@@ -36,7 +39,7 @@ test "nor is a table's row taken for a zone file's" {
             TXT    "v=spf1 include:post.example -all"
     """
 
-  expect read_back([pasted])[2..] == ["unread 4"] and count_asking(pasted) == 1
+  expect read_back([pasted])[2..] == ["unread 4: unclear_name"] and count_asking(pasted) == 1
 }
 
 test "CSV rows with empty names are the domain's" {
@@ -54,7 +57,7 @@ test "CSV rows with empty names are the domain's" {
 
 test "a zone file's indented text has the name of the row above, though it has no quotes" {
   (row, expected) = each(("  3600", "@"), ("2024", "2024"))
-  expect in_zone(["@ MX 10 mx.post.example.", "{row} IN TXT MS=ms12345678"])[1..]
+  expect read_in_zone(["@ MX 10 mx.post.example.", "{row} IN TXT MS=ms12345678"])[1..]
     == ["{expected} 3600 TXT MS=ms12345678"]
 }
 
@@ -141,7 +144,7 @@ test "below a table, it has that name or is unread" {
   header = each("Name\tType\tValue", "ID\tName\tType\tValue", "Name  Type  Value")
   row = each("\t", "  ") + each("", "3600\t", "IN\t") + each("MX\t10 mail", "TXT\tid=7")
   found = read_back([header, "shop IN A 192.0.2.9", row])
-  expect (row, found[1].starts_with("shop") or found[1] == "unread 3") == (row, true)
+  expect (row, found[1].starts_with("shop") or found[1].starts_with("unread 3:")) == (row, true)
 }
 
 test "a name that's there is still read" {
@@ -163,7 +166,13 @@ test "a name that's there is still read" {
 }
 
 test "a name that's also a type isn't lost when the rest of its row is wrong" {
-  expect in_zone([each("spf A 192.0.2", "spf CNAME a..b", "txt 60 IN MX mail")]) == ["unread 4"]
+  (row, trouble) = each(
+    ("spf A 192.0.2", "bad_address"),
+    ("spf CNAME a..b", "bad_target"),
+    ("txt 60 IN MX mail", "bad_mail"),
+  )
+  expect read_in_zone([row]) == ["unread 4: {trouble}"]
 }
 
-expect read_back(["Name\tType\tValue", "{each("-", "--")}\tMX\t10 mail"]) == ["unread 2"]
+expect read_back(["Name\tType\tValue", "{each("-", "--")}\tMX\t10 mail"])
+  == ["unread 2: unclear_name"]

@@ -103,7 +103,7 @@ test "an inch mark doesn't take in the cells after it" {
 test "nor does another quote mark, though its row is unread" {
   cells = each(`10 mx | "big | 300 | Edit`, `10 mx | "big | 300 | 12"`, `10 mx | a "b | 300 | x`)
   expect read_back(["| Name | Type | Value | Notes | TTL | Comment |", "| @ | MX | {cells} |"])
-    == ["unread 2"]
+    == ["unread 2: stray_quote"]
 }
 
 test "a bar inside a pair of quotes doesn't divide cells" {
@@ -117,11 +117,13 @@ test "a bar inside a pair of quotes doesn't divide cells" {
 
 test "a CSV row with a stray quote mark isn't skipped as a comment" {
   note = each(`12" offer`, `"big`, `12"; cheap`)
-  expect read_back(["Name;Type;Value;Notes", ";MX;10 mx.post.example;{note}"]) == ["unread 2"]
+  expect read_back(["Name;Type;Value;Notes", ";MX;10 mx.post.example;{note}"])
+    == ["unread 2: not_a_record"]
 }
 
 test "nor is its note read as a record" {
-  expect read_back(["Notes,Name,Type,Value", `SPF for the 12" offer,@,TXT,v=spf1`]) == ["unread 2"]
+  expect read_back(["Notes,Name,Type,Value", `SPF for the 12" offer,@,TXT,v=spf1`])
+    == ["unread 2: stray_quote"]
 }
 
 test "nor do two such rows make one note of the row between them" {
@@ -130,12 +132,12 @@ test "nor do two such rows make one note of the row between them" {
     `k→TXT→abc→"big`,
     "@→MX→10 mx.post.example→",
     "www→A→{old_ip}→12\"",
-  ]) == ["@ - MX 10 mx.post.example.", "unread 2", "unread 4"]
+  ]) == ["@ - MX 10 mx.post.example.", "unread 2: not_a_record", "unread 4: not_a_record"]
 }
 
 test "text that lost its closing quote doesn't end at a note's inch mark" {
   expect read_back(["| Name | Type | Value | TTL | Notes |", `| k | TXT | "abc | 300 | 12" |`])
-    == ["unread 2"]
+    == ["unread 2: stray_quote"]
 }
 
 test "a quoted CSV value keeps its divider, even in a short row" {
@@ -145,7 +147,7 @@ test "a quoted CSV value keeps its divider, even in a short row" {
 
 test "among gaps, a note isn't taken for a comment or a piece of text in a row that lacks a cell" {
   row = each(`k  TXT  "abc"  "big"  86400`, "@  A  {old_ip}  ; cheap  86400")
-  expect read_back(["Name  Type  Priority  Value  Notes  TTL", row]) == ["unread 2"]
+  expect read_back(["Name  Type  Priority  Value  Notes  TTL", row]) == ["unread 2: unclear_note"]
 }
 
 test "a row among gaps that lacks a cell says to type a dash, which mends it" {
@@ -161,11 +163,12 @@ test "a row among gaps that lacks a cell says to type a dash, which mends it" {
 test "nor does such a row take in the line below" {
   header = "Name  Type  Value  Notes  Comment"
   expect read_back([header, "@  A  {old_ip}  12\"  ", "shop MX10 luna.example."])
-    == ["unread 2", "unread 3"]
+    == ["unread 2: bad_address", "unread 3: not_a_record"]
 }
 
 test "a zone file's row that's commented out doesn't come back as a note's" {
-  expect read_with("\t", ["Notes→Name→Type→Value", ";old→3600→A→{old_ip}"]) == ["unread 2"]
+  expect read_with("\t", ["Notes→Name→Type→Value", ";old→3600→A→{old_ip}"])
+    == ["unread 2: other_columns"]
 }
 
 test "a note's semicolon doesn't start a comment in a CSV row of several lines" {
@@ -244,7 +247,7 @@ fn drawn_table(edit rng: Rng, divider: Str, scraps: [Str], is_rough: Bool = fals
       match rng.below(4) {
         0 => drawn.add("")
         1 => drawn.add(header)
-        2 => drawn.add("shop MX10 luna.example.", "unread {drawn.lines.size + 1}")
+        2 => drawn.add("shop MX10 luna.example.", "unread {drawn.lines.size + 1}: not_a_record")
         else => {
           drawn.add("")
           drawn.add(["-----", "; the end"][rng.below(2)])

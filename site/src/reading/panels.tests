@@ -1,16 +1,5 @@
 // Pastes in the shapes that well-known panels and tools give.
-import ../fixtures { domain }
-import ./paste
-
-fn read_back(lines: [Str]) -> List<Text> {
-  reading = paste.read(lines.join("\n"), domain)
-  listed = reading.records().map(record => {
-    ttl = if record.ttl is some(seconds) { "{seconds}" } else { "-" }
-    "{record.name} {ttl} {record.value.kind()} {record.value.for_panel()}"
-  })
-
-  listed + reading.unread.map(unread => "line {unread.row.first_line}: {unread.trouble.name}")
-}
+import ./readings { read_back }
 
 test "a registrar's table, whose SOA row is only a summary" {
   expect read_back([
@@ -18,12 +7,7 @@ test "a registrar's table, whose SOA row is only a summary" {
     "\tA\t@\t192.0.2.1\t600 seconds\t\t",
     "\tSOA\t@\tPrimary nameserver: ns1.host.example.\t1 Hour\t\t",
     "\tMX\t@\tmx.post.example. (Priority: 5)\t1/2 Hour\t\t",
-  ])
-    == [
-      "luna.example 600 A 192.0.2.1",
-      "luna.example 1800 MX 5 mx.post.example.",
-      "line 3: incomplete",
-    ]
+  ]) == ["@ 600 A 192.0.2.1", "@ 1800 MX 5 mx.post.example.", "unread 3: incomplete"]
 }
 
 test "a table with long names for types, and a redirect that isn't a record" {
@@ -32,19 +16,14 @@ test "a table with long names for types, and a redirect that isn't a record" {
     "CNAME Record\twww\tsites.example.\tAutomatic",
     "URL Redirect Record\t@\thttp://www.luna.example/\t",
     "MX Record\t@\tmx.post.example.\t10\t30 min",
-  ])
-    == [
-      "www.luna.example - CNAME sites.example.",
-      "luna.example 1800 MX 10 mx.post.example.",
-      "line 3: not_a_record",
-    ]
+  ]) == ["www - CNAME sites.example.", "@ 1800 MX 10 mx.post.example.", "unread 3: not_a_record"]
 }
 
 test "a cloud console's table" {
   expect read_back([
     "Record name\tType\tRouting policy\tAlias\tValue/Route traffic to\tTTL (seconds)",
     "luna.example\tCAA\tSimple\tNo\t0 issue \"ca.example\"\t300",
-  ]) == [`luna.example 300 CAA 0 issue "ca.example"`]
+  ]) == [`@ 300 CAA 0 issue "ca.example"`]
 }
 
 test "an export with comments, and the output of dig" {
@@ -53,7 +32,7 @@ test "an export with comments, and the output of dig" {
     "luna.example.\t1\tIN\tA\t192.0.2.1 ; cf_tags=cf-proxied:true",
     ";luna.example.\t\tIN\tMX",
     "luna.example.\t\t299\tIN\tMX\t10 mx.post.example.",
-  ]) == ["luna.example 1 A 192.0.2.1", "luna.example 299 MX 10 mx.post.example."]
+  ]) == ["@ 1 A 192.0.2.1", "@ 299 MX 10 mx.post.example."]
 }
 
 test "a name server's dump, which starts at the root" {
@@ -62,24 +41,24 @@ test "a name server's dump, which starts at the root" {
     "luna.example A 192.0.2.1",
     "$ORIGIN luna.example.",
     "www CNAME @",
-  ]) == ["luna.example - A 192.0.2.1", "www.luna.example - CNAME luna.example."]
+  ]) == ["@ - A 192.0.2.1", "www - CNAME luna.example."]
 }
 
 test "a panel's rows below a zone file aren't held to its rule about dots" {
   expect read_back(["$ORIGIN luna.example.", "CNAME www sites.example"])
-    == ["www.luna.example - CNAME sites.example."]
+    == ["www - CNAME sites.example."]
 }
 
 test "a key that a panel cut short inside its quotes" {
-  expect read_back([`TXT k "v=DKIM1; p=MIIBIjAN..."`]) == ["line 1: cut_short"]
+  expect read_back([`TXT k "v=DKIM1; p=MIIBIjAN..."`]) == ["unread 1: cut_short"]
 }
 
 test "a zone file's rows that a move doesn't touch come through whole" {
   (row, expected) = each(
-    ("@ IN HTTPS 1 . alpn=h2", "luna.example 3600 HTTPS 1 . alpn=h2"),
-    (`@ IN CAA 0 issue "ca.example; id=1"`, `luna.example 3600 CAA 0 issue "ca.example; id=1"`),
-    ("@ IN AAAA 2001:db8:1::", "luna.example 3600 AAAA 2001:db8:1::"),
-    (`SPF IN TXT "v=spf1 -all"`, "spf.luna.example 3600 TXT v=spf1 -all"),
+    ("@ IN HTTPS 1 . alpn=h2", "@ 3600 HTTPS 1 . alpn=h2"),
+    (`@ IN CAA 0 issue "ca.example; id=1"`, `@ 3600 CAA 0 issue "ca.example; id=1"`),
+    ("@ IN AAAA 2001:db8:1::", "@ 3600 AAAA 2001:db8:1::"),
+    (`SPF IN TXT "v=spf1 -all"`, "spf 3600 TXT v=spf1 -all"),
   )
 
   expect read_back(["$TTL 1h", row]) == [expected]
@@ -87,34 +66,34 @@ test "a zone file's rows that a move doesn't touch come through whole" {
 
 test "a mail panel's export isn't read by the rules of the zone file above it" {
   expect read_back(["$ORIGIN luna.example.", "$TTL 60", "", "@,MX,10 luna.example,Auto"])
-    == ["luna.example - MX 10 luna.example."]
+    == ["@ - MX 10 luna.example."]
 }
 
 test "nor is a zone file read by the header above it" {
   expect read_back(["Name\tType\tValue", "", "$ORIGIN shop.luna.example.", "@\tMX\t10 mx.eu"])
-    == ["shop.luna.example - MX 10 mx.eu.shop.luna.example."]
+    == ["shop - MX 10 mx.eu.shop.luna.example."]
 }
 
 test "a panel's empty name is the domain's, with no header too" {
   expect read_back(["shop,A,192.0.2.1,60", each(",MX,10 mail,3600", "MX,,10 mail,3600")])
-    == ["shop.luna.example 60 A 192.0.2.1", "luna.example 3600 MX 10 mail.luna.example."]
+    == ["shop 60 A 192.0.2.1", "@ 3600 MX 10 mail.luna.example."]
 }
 
 test "text without quotes doesn't take in the cells beside it" {
   row = each("TXT @ v=spf1 -all 1 Hour Edit Delete", "TXT  @  v=spf1 -all  300  Active")
-  expect read_back([row]) == ["line 1: unclear_end"]
+  expect read_back([row]) == ["unread 1: unclear_end"]
 }
 
 test "nor does it lose its end to an empty column, or to a line that looks like a comment" {
   expect read_back(["Type  Name  TTL  Value  Actions", "TXT  @  300  v=spf1 a  mx -all"])
-    == ["line 2: unclear_end"]
-  expect read_back(["TXT _dmarc v=DMARC1", "; p=reject"]).last() == "line 2: not_a_record"
+    == ["unread 2: unclear_end"]
+  expect read_back(["TXT _dmarc v=DMARC1", "; p=reject"]).last() == "unread 2: not_a_record"
 }
 
 test "an SPF value that a panel cut short inside its quotes" {
-  expect read_back([`TXT @ "v=spf1 include:_spf.po…"`]) == ["line 1: cut_short"]
+  expect read_back([`TXT @ "v=spf1 include:_spf.po…"`]) == ["unread 1: cut_short"]
 }
 
 test "a CSV cell keeps the spaces inside its quotes" {
-  expect read_back(["Name,Type,Value", `@,TXT," id=7 "`]) == ["luna.example - TXT  id=7 "]
+  expect read_back(["Name,Type,Value", `@,TXT," id=7 "`]) == ["@ - TXT  id=7 "]
 }

@@ -1,6 +1,7 @@
 import ../dns/quoting
 import ../dns/records { Record }
 import ../fixtures { a, cname, dkim_key, domain, mx, old_ip, txt }
+import ./readings { read_back }
 
 // The records without their TTLs, from a paste that has to be read in full.
 fn records_in(lines: [Str]) -> List<Record> {
@@ -9,8 +10,8 @@ fn records_in(lines: [Str]) -> List<Record> {
   reading.records().map(record => Record { ..record, ttl: none })
 }
 
-fn unread_in(lines: [Str]) -> List<(Int, Trouble)> {
-  read(lines.join("\n"), domain).unread.map(unread => (unread.row.first_line, unread.trouble))
+fn unread_in(lines: [Str]) -> List<Text> {
+  read_back(lines).filter(line => line.starts_with("unread"))
 }
 
 test "two panels with different columns are read one after the other" {
@@ -78,8 +79,8 @@ test "a row with an empty first cell isn't a comment, and a comment isn't a head
 
 test "a row that starts like a comment is reported, even if it can't be read" {
   expect unread_in(["Name;Type;Value;TTL", ";MX;10 mail;soon", "; a note"])
-    == [(2, Trouble.not_a_record)]
-  expect unread_in(["Value\nType\nName\nTTL", "#abc\nTXT\n@\nsoon"]).map(found => found.0) == [5]
+    == ["unread 2: not_a_record"]
+  expect unread_in(["Value\nType\nName\nTTL", "#abc\nTXT\n@\nsoon"]) == ["unread 5–8: unclear_end"]
 }
 
 test "a note in a row's last column doesn't swallow the line below it" {
@@ -90,7 +91,7 @@ test "a note in a row's last column doesn't swallow the line below it" {
     ("MX\t10 mail\tEdit", "Destination: backup"),
   )
 
-  expect unread_in(["Name\tType\tValue\tNote", "@\t{row}", below]) == [(3, Trouble.not_a_record)]
+  expect unread_in(["Name\tType\tValue\tNote", "@\t{row}", below]) == ["unread 3: not_a_record"]
 }
 
 test "a key is rejoined however it was split" {
@@ -113,17 +114,17 @@ test "spaces at a wrap inside quotes are kept" {
 }
 
 test "a line is only joined to a value that needs it" {
-  expect unread_in(["TXT k v=DKIM1; p={dkim_key()}", "Nameservers"]) == [(2, Trouble.not_a_record)]
+  expect unread_in(["TXT k v=DKIM1; p={dkim_key()}", "Nameservers"]) == ["unread 2: not_a_record"]
   expect unread_in(["TXT k v=DKIM1; p={dkim_key()[..200]}", "MS=ms12345678"])
-    == [(2, Trouble.not_a_record)]
-  expect unread_in([`TXT @ a 12" pizza (large`, "Nameservers"]) == [(2, Trouble.not_a_record)]
-  expect unread_in([`TXT @ "open`, `TXT @ "next"`]) == [(1, Trouble.bad_quotes)]
+    == ["unread 2: not_a_record"]
+  expect unread_in([`TXT @ a 12" pizza (large`, "Nameservers"]) == ["unread 2: not_a_record"]
+  expect unread_in([`TXT @ "open`, `TXT @ "next"`]) == ["unread 1: bad_quotes"]
   expect records_in([`TXT @ "one"`, `TXT @ "two"`]) == [txt("@", "one"), txt("@", "two")]
 }
 
 test "each row that isn't read is reported with its line" {
   expect unread_in(["Manage DNS", "", "A @ 203.0.113", "MX @ mail"])
-    == [(1, Trouble.not_a_record), (3, Trouble.bad_address), (4, Trouble.bad_mail)]
+    == ["unread 1: not_a_record", "unread 3: bad_address", "unread 4: bad_mail"]
 }
 
 test "an indented row has the name of the row above, even if that one isn't read" {

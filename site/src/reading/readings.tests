@@ -3,7 +3,8 @@ import ../dns/names
 import ../fixtures { domain, old_ip }
 import ./paste
 
-// Each record, as in "@ 3600 MX 10 mail.luna.example.", and then the lines of each unread row.
+// Each record, as in "@ 3600 MX 10 mail.luna.example.", and then each unread row's lines and
+// trouble, as in "unread 4–5: bad_quotes".
 pub fn read_back(lines: [Str]) -> List<Text> {
   reading = paste.read(lines.join("\n"), domain)
   listed = reading.records().map(record => {
@@ -11,11 +12,11 @@ pub fn read_back(lines: [Str]) -> List<Text> {
     "{names.shorten(record.name, domain)} {ttl} {record.value.kind()} {record.value.for_panel()}"
   })
 
-  listed + reading.unread.map(unread => "unread {unread.row.line_range()}")
+  listed + reading.unread.map(unread => "unread {unread.row.line_range()}: {unread.trouble.name}")
 }
 
 // What's made of these rows, below the three lines that start a zone file.
-pub fn in_zone(rows: [Str]) -> List<Text> {
+pub fn read_in_zone(rows: [Str]) -> List<Text> {
   found = read_back(["$ORIGIN {domain}.\n$TTL 3600\n@ A {old_ip}", rows.join("\n")])
   expect found[0] == "@ 3600 A {old_ip}"
   found[1..]

@@ -2,13 +2,7 @@
 import random { Rng }
 import ../fixtures { dkim_key, domain }
 import ./paste
-
-// Each record's value, and then the trouble and the lines of each unread row.
-fn read_back(lines: [Str]) -> List<Text> {
-  reading = paste.read(lines.join("\n"), domain)
-  reading.records().map(record => record.value.for_panel())
-    + reading.unread.map(unread => "{unread.trouble.name} {unread.row.line_range()}")
-}
+import ./readings { read_back }
 
 const header = "Type\nName\nTTL\nValue\nActions"
 const spf = "v=spf1 mx -all"
@@ -26,17 +20,18 @@ test "a value's second line isn't lost to the Actions column" {
   )
 
   expect read_back([header, kind, "@", "300", first, second, each("", "Edit")])
-    == ["stray_line 6–10"]
+    == ["unread 6–10: stray_line"]
 }
 
 test "a row for each value mends it" {
   expect read_back([header, "TXT\n@\n300", spf, "Edit", "TXT\n@\n300", verification, "Edit"])
-    == [spf, verification]
+    == ["@ 300 TXT {spf}", "@ 300 TXT {verification}"]
 }
 
 test "nor is a line lost to a column before the value, or to one that its type doesn't use" {
   columns = each("Note\nValue", "Value\nWeight", "Value\nPort", "Value\nTarget")
-  expect read_back(["Type\nName", columns, "TXT\n@", spf, verification]) == ["stray_line 5–8"]
+  expect read_back(["Type\nName", columns, "TXT\n@", spf, verification])
+    == ["unread 5–8: stray_line"]
 }
 
 test "nor is it taken for a comment or a label, in a row whose columns are guessed" {
@@ -46,7 +41,7 @@ test "nor is it taken for a comment or a label, in a row whose columns are guess
     ("AAAA\n@\n2001:db8::1\n2001:db8::", "bad_address"),
   )
 
-  expect read_back(["Type\nName\nValue\nTTL\nActions", row, "300"]) == ["{trouble} 6–10"]
+  expect read_back(["Type\nName\nValue\nTTL\nActions", row, "300"]) == ["unread 6–10: {trouble}"]
 }
 
 test "buttons, badges and labels are still passed over" {
@@ -54,14 +49,14 @@ test "buttons, badges and labels are still passed over" {
     "Name\nType\nRouting policy\nAlias\nValue\nWeight\nTTL\nStatus\nActions",
     "@\nTXT\nSimple\nNo\n{spf}\n0\n1 Hour\nActive\nEdit Delete",
     "@\nMX\nWeighted\nNo\nmx.post.example (Priority: 10)\n-\nAuto\nPending\nModify",
-  ]) == [spf, "10 mx.post.example."]
+  ]) == ["@ 3600 TXT {spf}", "@ - MX 10 mx.post.example."]
 }
 
 test "the first row isn't taken for more headings" {
   expect read_back(["Value\nType\nName", spf, verification, "TXT\n@"])
-    == [verification, "bad_name 4"]
+    == ["@ - TXT {verification}", "unread 4: bad_name"]
   expect read_back(["Type\nName\nValue", each("mx", "URL"), "@\n10 mail", "A\n@\n192.0.2.1"])
-    == ["192.0.2.1", "not_a_record 5", "not_a_record 6"]
+    == ["@ - A 192.0.2.1", "unread 5: not_a_record", "unread 6: not_a_record"]
 }
 
 // What follows draws tables with their columns in any order, and follows each line of each value.

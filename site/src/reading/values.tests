@@ -1,6 +1,5 @@
 // Each type of value has to come through as it was pasted, whatever is beside it.
-import ../fixtures { domain }
-import ./paste
+import ./readings { read_back }
 
 const digest = "0123456789ABCDEF".repeat(3) + "0123456F"
 
@@ -27,34 +26,27 @@ const values = [
   ("DS", "12345 13 2 {digest} 12345678"),
 ]
 
-fn read_back(pasted: Str) -> List<Text> {
-  paste.read(pasted, domain).records().map(record => {
-    "{record.name} {record.ttl else 0} {record.value.kind()} {record.value.for_panel()}"
-  })
-}
-
 test "a value is read as it stands, wherever its TTL is" {
   (kind, value) = values[each(0..values.size)]
   (row, ttl) = each(
-    ("_x\tIN\t{kind}\t{value}", 0),
-    ("_x\t{kind}\t{value} ; a note", 0),
-    ("_x\tIN\t{kind}\t(\t{value}\t)", 0),
-    ("_x\t600\tIN\t{kind}\t{value}", 600),
-    ("_x\t{kind}\t600\t{value}", 600),
-    ("{kind}\t_x\t{value}\tEdit", 0),
-    ("{kind}\t_x\t{value}\t600", 600),
-    ("{kind}\t_x\t{value}\t10 min\tEdit", 600),
+    ("_x\tIN\t{kind}\t{value}", "-"),
+    ("_x\t{kind}\t{value} ; a note", "-"),
+    ("_x\tIN\t{kind}\t(\t{value}\t)", "-"),
+    ("_x\t600\tIN\t{kind}\t{value}", "600"),
+    ("_x\t{kind}\t600\t{value}", "600"),
+    ("{kind}\t_x\t{value}\tEdit", "-"),
+    ("{kind}\t_x\t{value}\t600", "600"),
+    ("{kind}\t_x\t{value}\t10 min\tEdit", "600"),
   )
 
-  expect read_back(row.replace("\t", each("\t", " ", "   ")))
-    == ["_x.{domain} {ttl} {kind} {value}"]
+  expect read_back([row.replace("\t", each("\t", " ", "   "))]) == ["_x {ttl} {kind} {value}"]
 }
 
 test "a zone file's name may be a type's, in either case" {
   name = each("a", "A", "mx", "MX", "SPF", "TXT", "CAA", "NS", "PTR")
   (kind, value) = values[each(0..values.size)]
   if kind == "SRV" { return }
-  (front, ttl) = each(("IN", 0), ("600 IN", 600), ("IN 600", 600))
-  expect read_back("{name} {front} {kind} {value}")
-    == ["{name.lower_ascii()}.{domain} {ttl} {kind} {value}"]
+  (front, ttl) = each(("IN", "-"), ("600 IN", "600"), ("IN 600", "600"))
+  expect read_back(["{name} {front} {kind} {value}"])
+    == ["{name.lower_ascii()} {ttl} {kind} {value}"]
 }
