@@ -2,7 +2,7 @@
 import addr { Addr }
 import ./dns/lookup { Destination }
 import ./dns/names { Name, Origin }
-import ./dns/records { Record }
+import ./dns/records { Record, Ttl }
 import ./moving/handover { Handover }
 import ./moving/move { Move }
 import ./moving/plan { Plan }
@@ -12,6 +12,8 @@ import ./moving/servers { Server }
 pub const domain = "luna.example"
 pub const old_ip = "203.0.113.10"
 pub const new_ip = "198.51.100.7"
+
+pub const zone_start = "$ORIGIN luna.example.\n$TTL 3600"
 
 pub fn full(short: Str) -> Name {
   Origin { name: domain, is_strict: true }.complete_target(short) else panic("that's a name")
@@ -58,6 +60,8 @@ pub fn dkim_key() -> Text { "MIIBIjAN" + "Bgkq+hkiG9/0".repeat(32) }
 pub fn srv(name: Str, port: u16, host: Str) -> Record {
   Record { name: full(name), value: :service(0, 1, port, full(host)) }
 }
+
+pub fn lasting(record: Record, ttl: Ttl?) -> Record { Record { ..record, ttl } }
 
 // A move of these names from the old address to the new one.
 pub fn move_of(moving: [Str], takes_mail: Bool = false) -> Move {

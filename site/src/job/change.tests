@@ -5,13 +5,10 @@ import ../writing/instructions
 import ../writing/listing
 import ./advice
 import ./jobs {
-  between, edits, fresh_rows, in_zone, listed, plan_for, stale_rows, titles, with_new_name_servers,
+  between, edits, fresh_rows, in_zone, listed, obstacle, plan_for, stale_rows, titles,
+  with_new_name_servers,
 }
-import ./survey { Obstacle }
-
-fn obstacle(job: Job) -> Obstacle? {
-  if survey.of(job).outcome is :blocked(found) { found } else { none }
-}
+import ./survey
 
 const spf = "v=spf1 include:post.example -all"
 

@@ -1,11 +1,11 @@
 // Short ways to plan a move of luna.example from a paste, as the page does.
-import ../fixtures { domain, full, new_ip, old_ip }
+import ../fixtures { domain, full, new_ip, old_ip, zone_start }
 import ../moving/plan { Plan }
 import ../writing/instructions
 import ../writing/listing
 import ../writing/panel
 import ./job { Job, Mark }
-import ./survey
+import ./survey { Obstacle }
 
 // A | stands for a tab.
 pub fn pasted(lines: [Str]) -> Job {
@@ -13,9 +13,7 @@ pub fn pasted(lines: [Str]) -> Job {
 }
 
 // The rows, in a zone file that has the website's address.
-pub fn in_zone(rows: [Str]) -> Job {
-  pasted(["$ORIGIN {domain}.", "$TTL 3600", "@ IN A {old_ip}", rows.join("\n")])
-}
+pub fn in_zone(rows: [Str]) -> Job { pasted([zone_start, "@ IN A {old_ip}", rows.join("\n")]) }
 
 pub const stale_rows = """
   @ NS ns1.stale.example.
@@ -42,8 +40,7 @@ pub fn with_new_name_servers(job: Job, new_paste: Str = "") -> Job {
 
 // A change of name servers, from a panel with the first rows to one with the second.
 pub fn between(old_rows: Str, new_rows: Str) -> Job {
-  start = "$ORIGIN {domain}.\n$TTL 3600"
-  with_new_name_servers(pasted([start, old_rows]), "{start}\n{new_rows}")
+  with_new_name_servers(pasted([zone_start, old_rows]), "{zone_start}\n{new_rows}")
 }
 
 pub const leftover_rows = """
@@ -62,6 +59,10 @@ pub fn marking(job: Job, retired: [Str]) -> Job {
 
 pub fn leaving_out_unread(job: Job) -> Job {
   Job { ..job, left_out: survey.of(job).old_panel.unread.map(unread => unread.row.text) }
+}
+
+pub fn obstacle(job: Job) -> Obstacle? {
+  if survey.of(job).outcome is :blocked(found) { found } else { none }
 }
 
 pub fn plan_for(job: Job) -> Plan {

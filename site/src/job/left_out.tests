@@ -12,7 +12,7 @@ fn exports(job: Job) -> List<Text> {
   [instructions.as_text(made, 0), listing.zone_file(made), listing.old_zone_file(made)]
 }
 
-fn notice(job: Job) -> Text { verdict.of(:ready(plan_for(job))).detail }
+fn notice_detail(job: Job) -> Text { verdict.of(:ready(plan_for(job))).detail }
 
 const live_rows = [
   "Type|Name|Value|TTL|Status",
@@ -26,7 +26,7 @@ test "a row that's left out is counted in the notice, and quoted in each export"
     expect text.contains("MX\t@\t20 old.post.example\t3600\tDisabled\n")
   }
 
-  expect notice(job).contains("1 row is left out, and the plan doesn't protect it.")
+  expect notice_detail(job).contains("1 row is left out, and the plan doesn't protect it.")
 
   reading = paste.read(exports(job)[1], domain)
   expect reading.records().size == 2 and reading.unread == []
@@ -34,7 +34,7 @@ test "a row that's left out is counted in the notice, and quoted in each export"
 
 test "with none left out, nothing is added, even if one was before" {
   job = Job { ..pasted([live_rows.join("\n")]), left_out: ["My records"] }
-  for text in exports(job) + [notice(job)] { expect not text.contains("left out") }
+  for text in exports(job) + [notice_detail(job)] { expect not text.contains("left out") }
 }
 
 const scraps = [
@@ -63,7 +63,7 @@ const scraps = [
   "\n@ TXT \"a\"\n\"b\"\n",
 ]
 
-type Scrap = u8 where it < 23
+type Scrap = u8 where it < scraps.size
 
 test "whatever is left out, each export quotes its lines, and a zone file reads back the same" (
   picks: List<Scrap>,
@@ -92,6 +92,6 @@ test "whatever is left out, each export quotes its lines, and a zone file reads 
   }
 
   if unread.size > 1 {
-    expect notice(job).contains("{unread.size} rows are left out")
+    expect notice_detail(job).contains("{unread.size} rows are left out")
   }
 }

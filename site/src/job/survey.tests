@@ -2,11 +2,7 @@ import ../dns/records { Ttl }
 import ../fixtures { old_ip }
 import ../moving/mail
 import ./examples { Example }
-import ./jobs
-
-fn obstacle(job: Job) -> Obstacle? {
-  if of(job).outcome is :blocked(found) { found } else { none }
-}
+import ./jobs { obstacle }
 
 expect obstacle(each(Example.trattoria, Example.noodles).job()) is none
 

@@ -1,11 +1,9 @@
-import ../fixtures { a, cname, domain, full, mx, new_ip, ns, old_ip, other, soa, txt }
-
-fn lasting(ttl: records.Ttl?, record: Record) -> Record { Record { ..record, ttl } }
+import ../fixtures { a, cname, domain, full, lasting, mx, new_ip, ns, old_ip, other, soa, txt }
 
 test "removals come first, then additions, then TTLs" {
   current =
-    [mx("@", 10, "post.example."), a("@", old_ip), cname("www", "@")].map(x => lasting(60, x))
-  new = [lasting(300, current[0]), a("@", new_ip), current[2]]
+    [mx("@", 10, "post.example."), a("@", old_ip), cname("www", "@")].map(x => lasting(x, 60))
+  new = [lasting(current[0], 300), a("@", new_ip), current[2]]
   changes = edits_for(new, current, [], domain)
   expect changes == [:remove(new[1]), :add(current[1]), :retime(current[0])]
   expect Set.of(edits.made(changes, new)) == Set.of(current)
@@ -13,15 +11,15 @@ test "removals come first, then additions, then TTLs" {
 
 test "a missing TTL counts as 4 hours, and is entered as that" {
   record = a("@", old_ip)
-  timed = lasting(14_400, record)
+  timed = lasting(record, 14_400)
   expect edits_for([each(record, timed)], [each(record, timed)], [], domain) == []
-  expect edits_for([lasting(60, record)], [record], [], domain) == [:retime(timed)]
-  expect edits_for([record], [lasting(60, record)], [], domain) == [:retime(lasting(60, record))]
+  expect edits_for([lasting(record, 60)], [record], [], domain) == [:retime(timed)]
+  expect edits_for([record], [lasting(record, 60)], [], domain) == [:retime(lasting(record, 60))]
   expect edits_for([], [record], [], domain) == [:add(timed)]
 }
 
 test "the domain's own NS and SOA records are passed over, but not a subdomain's" {
-  delegation = lasting(60, ns("shop", "ns.shops.example."))
+  delegation = lasting(ns("shop", "ns.shops.example."), 60)
   current = [ns("@", "ns.old.example."), soa("ns.old.example.", 60), delegation]
   new = [ns("@", "ns.new.example."), soa("ns.new.example.", 60), ns("x", "ns.new.example.")]
   expect edits_for(new, current, [], domain) == [:remove(new[2]), :add(delegation)]

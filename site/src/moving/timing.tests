@@ -1,7 +1,5 @@
-import ../fixtures { a, cname, domain, full, move_of, mx, new_ip, old_ip }
+import ../fixtures { a, cname, domain, full, lasting, move_of, mx, new_ip, old_ip }
 import ./planner
-
-fn lasting(record: Record, ttl: Ttl) -> Record { Record { ..record, ttl } }
 
 fn tasks_for(zone: [Record], moving: [Str] = ["@"]) -> List<Task> {
   planner.propose(zone, move_of(moving)).map(step => step.task)

@@ -2,6 +2,7 @@
 import ../fixtures { dkim_key, domain }
 import ./paste
 import ./readings { read_back }
+import ./tables { csv_cell }
 
 // Of what's read back, just each text record's text, and the unread rows.
 fn texts_in(lines: [Str]) -> List<Text> {
@@ -156,7 +157,7 @@ const phrases = [
   `back\`,
 ]
 
-type Phrase = u8 where it < 9
+type Phrase = u8 where it < phrases.size
 type NearLimit = Int where 254 <= it <= 256
 type Cut = Int where 0 < it < 392
 type Part = phrase(Phrase) | long(size: NearLimit, has_escapes: Bool) | key(Cut)
@@ -184,8 +185,6 @@ fn pieces_of(part: Part) -> List<Piece> {
 fn quoted(text: Str) -> Text {
   "\"{text.replace(`\`, `\\`).replace(`"`, `\"`).replace("é", `\195\169`)}\""
 }
-
-fn csv_cell(text: Str) -> Text { "\"{text.replace(`"`, `""`)}\"" }
 
 type Layout =
   | tabs

@@ -2,6 +2,7 @@
 import ../fixtures { domain }
 import ./paste
 import ./readings { read_back }
+import ./tables { csv_cell }
 
 const table = "Name\tType\tValue\n@\tA\t203.0.113.10\n@\tMX\t10 mx.post.example"
 
@@ -40,7 +41,7 @@ fn whole_texts() -> List<Text> {
 }
 
 test "however a key is cut and pasted, it's exact or its row is unread" {
-  text = whole_texts()[each(0..6)]
+  text = whole_texts()[each(0..whole_texts().size)]
   (seam, is_plain) = each(
     (`" "`, true),
     (`""`, true),
@@ -56,7 +57,7 @@ test "however a key is cut and pasted, it's exact or its row is unread" {
   value = "{text[..cut]}{seam}{text[cut..50]}{each("", seam)}{text[50..]}{end}"
   pasted = each(
     "Name\tType\tValue\nk\tTXT\t{value}",
-    "Name,Type,Value\nk,TXT,\"{value.replace(`"`, `""`)}\"",
+    "Name,Type,Value\nk,TXT,{csv_cell(value)}",
     "Name\nType\nValue\nk\nTXT\n{value}",
     "TXT\tk\t{value}",
     "k IN TXT {value}",

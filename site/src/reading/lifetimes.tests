@@ -2,8 +2,7 @@
 import ../dns/records { Record }
 import ../fixtures { domain, mx }
 import ./paste
-
-const orders = [[0, 1, 2], [0, 2, 1], [1, 0, 2], [1, 2, 0], [2, 0, 1], [2, 1, 0]]
+import ./tables { orders }
 
 test "a header gives a TTL its unit, however the table is laid out" {
   (heading, cell) = each(
@@ -16,7 +15,7 @@ test "a header gives a TTL its unit, however the table is laid out" {
     ("Time To Live (Hours)", "2"),
   )
 
-  (order, divider) = (orders[each(0..6)], each("\t", ",", ";", "  ", " | ", "\n"))
+  (order, divider) = (orders[each(0..orders.size)], each("\t", ",", ";", "  ", " | ", "\n"))
   (headings, cells) = (["Value", "Priority", heading], ["mail", "10", cell])
   header = "Type{divider}Name{divider}{order.map(at => headings[at]).join(divider)}"
   row = "MX{divider}@{divider}{order.map(at => cells[at]).join(divider)}"
@@ -26,7 +25,7 @@ test "a header gives a TTL its unit, however the table is laid out" {
 
 test "with no header, a TTL and a priority never change places" {
   (priority, ttl) = (u16(each(0, 10, 50)), each(60, 3600, 86_400))
-  (order, divider) = (orders[each(0..6)], each("\t", ",", "  ", " "))
+  (order, divider) = (orders[each(0..orders.size)], each("\t", ",", "  ", " "))
   cells = ["mail", "{priority}", "{ttl}"]
   row = each("MX{divider}@", "@{divider}MX") + divider + order.map(at => cells[at]).join(divider)
   reading = paste.read(row, domain)

@@ -1,13 +1,9 @@
 // Pastes that follow one another. Each has to be read as it would be by itself.
 import ../dns/records { Record }
-import ../fixtures { a, domain, mx, txt }
+import ../fixtures { a, domain, lasting, mx, txt }
 import ./paste
 
 data Sample { text: Text, records: List<Record> }
-
-fn lasting(records: [Record], ttl: Int) -> List<Record> {
-  records.map(record => Record { ..record, ttl })
-}
 
 // A panel's rows, where the domain's own name is written as `top`.
 fn panel(host: Str, top: Str, is_kind_first: Bool, divider: Str, has_header: Bool) -> Sample {
@@ -30,13 +26,16 @@ fn panel(host: Str, top: Str, is_kind_first: Bool, divider: Str, has_header: Boo
 fn zone_file(host: Str, divider: Str) -> Sample {
   rows = "@\tA\t192.0.2.2\nx\tA\t192.0.2.3\n\tMX\t10 in.eu".replace("\t", divider)
   records = [a(host, "192.0.2.2"), a("x.{host}", "192.0.2.3"), mx("x.{host}", 10, "in.eu.{host}")]
-  Sample { text: "$ORIGIN {host}.{domain}.\n$TTL 60\n{rows}", records: lasting(records, 60) }
+  Sample {
+    text: "$ORIGIN {host}.{domain}.\n$TTL 60\n{rows}",
+    records: records.map(record => lasting(record, 60)),
+  }
 }
 
 fn dig(host: Str) -> Sample {
   Sample {
     text: "{host}.{domain}.\t90\tIN\tMX\t5 {domain}.",
-    records: lasting([mx(host, 5, "@")], 90),
+    records: [lasting(mx(host, 5, "@"), 90)],
   }
 }
 

@@ -230,7 +230,7 @@ fn drawn_table(edit rng: Rng, divider: Str, scraps: [Str], is_rough: Bool = fals
     var cells = sample.cells(headings, number + 1)
     for at, heading in headings {
       if heading is "Notes" | "Comment" { cells[at] = scribble(edit rng, scraps) }
-      if divider == ";" and cells[at].has(';') { cells[at] = "\"{cells[at].replace(`"`, `""`)}\"" }
+      if divider == ";" and cells[at].has(';') { cells[at] = tables.csv_cell(cells[at]) }
 
       // Among gaps, an empty cell can make a name or a TTL of another, whatever the notes say.
       may_be_empty = if heading is "Notes" | "Comment" {

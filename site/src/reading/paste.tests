@@ -148,7 +148,7 @@ test "any quoted text survives, whatever the columns" (text: Text, is_long: Bool
   expect records_in([paste]) == [txt("@", value)]
 }
 
-type Scrap = u8 where it < 21
+type Scrap = u8 where it < scraps.size
 
 const scraps = [
   "A", "MX", "TXT", "SRV", "@", "IN", "10", "\"", "\\", "(", ")", ";", ",", "|", " ", "\t", "\n",

@@ -1,6 +1,6 @@
 // A short way to say what was made of a paste.
 import ../dns/names
-import ../fixtures { domain, old_ip }
+import ../fixtures { domain, old_ip, zone_start }
 import ./paste
 
 // Each record, as in "@ 3600 MX 10 mail.luna.example.", and then each unread row's lines and
@@ -17,7 +17,7 @@ pub fn read_back(lines: [Str]) -> List<Text> {
 
 // What's made of these rows, below the three lines that start a zone file.
 pub fn read_in_zone(rows: [Str]) -> List<Text> {
-  found = read_back(["$ORIGIN {domain}.\n$TTL 3600\n@ A {old_ip}", rows.join("\n")])
+  found = read_back([zone_start, "@ A {old_ip}", rows.join("\n")])
   expect found[0] == "@ 3600 A {old_ip}"
   found[1..]
 }

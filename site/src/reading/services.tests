@@ -2,6 +2,7 @@
 import ../dns/records { Record }
 import ../fixtures { domain, full, old_ip }
 import ./paste
+import ./tables { orders }
 
 fn imaps(ttl: Int) -> Record {
   Record { name: full("_imaps._tcp"), value: :service(0, 5, 993, domain), ttl }
@@ -18,11 +19,10 @@ test "an SRV record's labels are obeyed" {
   expect paste.read(pasted.join("\n"), domain).records()[1..] == [imaps(3600)]
 }
 
-const orders = [[0, 1, 2], [0, 2, 1], [1, 0, 2], [1, 2, 0], [2, 0, 1], [2, 1, 0]]
 const labeled = [("Priority", "0"), ("Weight", "5"), ("Port", "993")]
 
 test "labeled numbers are read by their labels, in any order and any kind of row" {
-  var parts = orders[each(0..6)].map(at => "{labeled[at].0}: {labeled[at].1}")
+  var parts = orders[each(0..orders.size)].map(at => "{labeled[at].0}: {labeled[at].1}")
   parts.insert(each(0..=3), "Target: luna.example")
   value = parts.join(each(" ", "\n"))
   pasted = each(

@@ -51,3 +51,8 @@ pub fn headings(edit rng: Rng, extras: [Str]) -> List<Str> {
 
   found
 }
+
+// Every order of three columns.
+pub const orders = [[0, 1, 2], [0, 2, 1], [1, 0, 2], [1, 2, 0], [2, 0, 1], [2, 1, 0]]
+
+pub fn csv_cell(text: Str) -> Text { "\"{text.replace(`"`, `""`)}\"" }

@@ -1,6 +1,7 @@
 // Text among a table's other cells. It has to come through exactly, or else block the export.
 import ../fixtures { dkim_key, domain, txt }
 import ./paste
+import ./tables { csv_cell }
 
 const texts = [
   "v=spf1 mx -all", "v=spf1 a  mx -all", "v=DMARC1; p=reject", "v=DMARC1 ; p=none", "id=YWJjZA==",
@@ -66,7 +67,7 @@ test "a mail setting that a panel shortened with dots is never read" {
 test "a quoted CSV cell is exactly its text" (middle: List<Char>) {
   inner = middle.filter(c => c is not '\n' | '\r' | '\t' | '.' | '…').map(c => "{c}").join("")
   text = "{each("", " ", "  ")}id={inner}={each("", " ")}"
-  cell = "\"{text.replace(`"`, `""`)}\""
+  cell = csv_cell(text)
   pasted = each(
     "Name,Type,Value\nk,TXT,{cell}",
     "Value;Type;Name;TTL\n{cell};TXT;k;300",

@@ -1,4 +1,4 @@
-import ../fixtures { a, changing, move_of, mx, new_ip, ns, old_ip, plan_of, txt }
+import ../fixtures { a, changing, lasting, move_of, mx, new_ip, ns, old_ip, plan_of, txt }
 
 test "the checklist is written out by phase, with each edit and tick" {
   zone = [Record { ..a("@", old_ip), ttl: 3600 }, Record { ..mx("@", 0, "@"), ttl: 7200 }]
@@ -26,9 +26,7 @@ test "the checklist is written out by phase, with each edit and tick" {
   ]
 }
 
-fn timed(records: [Record]) -> List<Record> {
-  records.map(record => Record { ..record, ttl: 3600 })
-}
+fn timed(records: [Record]) -> List<Record> { records.map(record => lasting(record, 3600)) }
 
 test "a change of name servers is written out first, with the new panel's left-out rows" {
   zone = timed([a("@", old_ip), mx("@", 0, "post.example."), ns("@", "a.old.example.")])
