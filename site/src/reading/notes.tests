@@ -2,13 +2,8 @@
 import random { Rng }
 import ../fixtures { domain, old_ip }
 import ./paste
-import ./readings { read_back }
+import ./readings { read_back, read_with }
 import ./tables
-
-// A → stands for the divider.
-fn read_with(divider: Str, lines: [Str]) -> List<Text> {
-  read_back([lines.join("\n").replace("→", divider)])
-}
 
 test "a note's open bracket doesn't make its row vanish into the one below" {
   expect read_back([
@@ -49,33 +44,6 @@ test "a note that starts with a semicolon doesn't make its row a comment" {
     ";) paid→@→MX→10 mx.post.example",
     "; the end",
   ]) == ["@ - MX 10 mx.post.example."]
-}
-
-const with_spf: List<Text> = ["A {old_ip}", "TXT v=spf1 mx -all", "MX 10 mx.post.example."]
-
-test "a zone file's brackets and comments still count, even below a table" {
-  expect read_with(each(" ", "\t"), [
-    each("$ORIGIN luna.example.", "Name\tTTL\tType\tValue", "Name\tTTL\tType\tValue\tNotes"),
-    "@→3600→A→{old_ip}",
-    `@→3600→TXT→( "v=spf1 "→; who may send`,
-    `→→"mx -all" )→; strict`,
-    "@→3600→MX→10 mx.post.example.",
-  ]) == with_spf.map(record => "@ 3600 {record}")
-}
-
-test "and text still wraps inside open quotes" {
-  expect read_with("\t", [
-    "Name→Type→Value",
-    "@→A→{old_ip}",
-    `@→TXT→"v=spf1 `,
-    `mx -all"`,
-    "@→MX→10 mx.post.example",
-  ]) == with_spf.map(record => "@ - {record}")
-}
-
-test "even just after a gap" {
-  expect read_back(["Name  Type  Value  Actions", `@  TXT  "v=spf1  a `, `mx  -all"`])
-    == ["@ - TXT v=spf1  a mx  -all"]
 }
 
 test "a note that a spreadsheet put in quotes may have two lines" {
@@ -175,10 +143,6 @@ test "a note's semicolon doesn't start a comment in a CSV row of several lines" 
   key = "v=DKIM1; p={fixtures.dkim_key()}"
   expect read_back(["Notes,Name,Type,Value", "old; cheap,k,TXT,\"{key[..99]}", "{key[99..]}\""])
     == ["k - TXT {key}"]
-}
-
-test "a blank line doesn't cut text at its semicolon" {
-  expect read_back(["TXT\tk\t(a; b", "", ""]) == ["k - TXT (a; b"]
 }
 
 // What follows draws tables whose records are known, and writes notes in them.

@@ -21,3 +21,8 @@ pub fn read_in_zone(rows: [Str]) -> List<Text> {
   expect found[0] == "@ 3600 A {old_ip}"
   found[1..]
 }
+
+// A → stands for the divider.
+pub fn read_with(divider: Str, lines: [Str]) -> List<Text> {
+  read_back([lines.join("\n").replace("→", divider)])
+}

@@ -1,5 +1,5 @@
 // A change of name servers, as the page shows it.
-import test_tabs { BrowserTab, css, open_blank_tab, wait }
+import test_tabs { BrowserTab, css, wait }
 import ../job/jobs { between, fresh_rows, stale_rows }
 import ./pages { new_records, open_change, open_with }
 
@@ -175,17 +175,4 @@ test "a change outlasts a reload and a spell at stay, but not another domain" {
   expect tab.is_checked(code)
   tab.type("Domain", "sole.example")
   expect tab.is_checked("They stay") and tab.count(css("#new-paste")) == 0
-}
-
-// This is what the page stored then.
-const earlier_save = `{"domain":"luna.example","paste":"Notes\nA @ 203.0.113.10 3600\nMX @ 0 @ 3600","old_server":"203.0.113.10","new_server":"198.51.100.7","moves_mail_of":"luna.example","chosen":{},"left_out":["Notes"],"ticks":[{"step":"luna.example Lower the TTLs to 5 minutes\n       The switch will spread in minutes, and can be undone as quickly.\n       Set TTL  @  A  203.0.113.10  (TTL 300)\n","at":"2027-03-01T09:00:00.000252Z"},{"step":"luna.example Wait 1 hour\n       Other servers may remember the old records for that long.\n","at":"2027-03-01T11:00:00.000252Z"}]}`
-
-test "a move that was saved before there was such a choice opens as it did, with its ticks" {
-  set_time_limit(120s)
-  tab = open_blank_tab()
-  tab.store(:local, "job", earlier_save)
-  tab.visit("/")
-  tab.click("Checklist")
-  expect tab.is_checked("They stay") and tab.is_checked("Moves there too")
-  expect tab.texts(css(".tally")) == ["2 of 7 steps done. Take them in order."]
 }

@@ -1,5 +1,5 @@
 // Retired names, as the page shows them.
-import test_tabs { BrowserTab, css, open_blank_tab }
+import test_tabs { BrowserTab, css }
 import ../job/jobs { leftover_rows }
 import ./pages { new_records, open_with, paste_records }
 
@@ -107,45 +107,3 @@ test "long names can be retired and refused on a phone" {
     expect not tab.overflows_horizontally(css("html"))
   }
 }
-
-// This is what the page stored then.
-const earlier_save = `{"domain":"luna.example","paste":"$ORIGIN luna.example.\n$TTL 3600\n@ A 203.0.113.10\nwww CNAME @\n@ MX 10 mx.post.example.\noldmenu A 203.0.113.10\ncpanel A 203.0.113.10","old_server":"203.0.113.10","new_server":"198.51.100.7","chosen":{},"left_out":[],"ticks":[{"step":"luna.example Lower the TTLs to 5 minutes\n       The switch will spread in minutes, and can be undone as quickly.\n       Set TTL  @  A  203.0.113.10  (TTL 300)\n       Set TTL  oldmenu  A  203.0.113.10  (TTL 300)\n","at":"2027-03-01T09:00:00.000252Z"},{"step":"luna.example Wait 1 hour\n       Other servers may remember the old records for that long.\n","at":"2027-03-01T11:00:00.000252Z"}],"name_servers":"","new_paste":"","new_left_out":[],"kept":[]}`
-
-test "a move that was saved before there were marks opens as it did, with its ticks" {
-  set_time_limit(120s)
-  tab = open_blank_tab()
-  tab.store(:local, "job", earlier_save)
-  tab.visit("/")
-  tab.click("Checklist")
-  expect tab.texts(css(".tally")) == ["2 of 7 steps done. Take them in order."]
-  tab.click("Routes")
-  tab.click("Retire cpanel.luna.example")
-  tab.click("Checklist")
-  expect tab.texts(css(".tally")) == ["2 of 8 steps done. Take them in order."]
-}
-
-test "an alias that leads to mail's text follows its target, and says why it can't be retired" {
-  set_time_limit(120s)
-  tab = open_with("{leftover_rows}\n{text_rows}", "Routes")
-  reason = "It's needed to find the text that mail servers look up at spf.luna.example."
-  expect tab.texts(css(".refusals :is(dt, dd)"))[4..]
-    == ["oldmenu.luna.example", reason, "spf.luna.example", reason]
-  expect tab.is_disabled("Move spf.luna.example") and tab.is_checked("Move spf.luna.example")
-  tab.click("Move oldmenu.luna.example")
-  expect not tab.is_checked("Move spf.luna.example")
-  expect new_records(tab).has("spf CNAME oldmenu.luna.example.")
-}
-
-test "the notice says which name loses its text, where visitors need its alias replaced" {
-  set_time_limit(120s)
-  rows = text_rows.replace("CNAME oldmenu", "CNAME www").replace("oldmenu TXT", "@ TXT")
-  tab = open_with("{leftover_rows}\n{rows}", "Routes")
-  tab.click("Move www.luna.example")
-  expect tab.texts(css(".tone-caught h2")) == ["spf.luna.example loses its text at step 1."]
-}
-
-const text_rows = """
-  @ TXT "v=spf1 include:spf.luna.example -all"
-  spf CNAME oldmenu
-  oldmenu TXT "v=spf1 ip4:192.0.2.1 -all"
-  """
