@@ -84,7 +84,7 @@ test "every tab fits a phone" {
   }
 }
 
-test "so does every tab of the example that changes its name servers" {
+test "every tab of the example that changes its name servers fits a phone" {
   set_time_limit(120s)
   tab = open_tab("/")
   tab.resize(360, 740)

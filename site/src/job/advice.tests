@@ -70,7 +70,7 @@ test "a wildcard that takes over a retired name is pointed out, unless text keep
   expect when_retired([wildcard, txt("x", "note")]) == when_retired([wildcard])[..1]
 }
 
-test "so is what still stands for a retired name's address" {
+test "SPF and hints that still stand for a retired name's address are pointed out" {
   spf = each(txt("@", "v=spf1 a:x.luna.example -all"), txt("x", "v=spf1 +a -all"))
   hints = other("x", "HTTPS", "1 . ipv4hint={old_ip}")
   expect when_retired([spf, hints]).map(advice => advice.title) == [

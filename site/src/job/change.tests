@@ -198,7 +198,7 @@ test "when the name servers stay, what was entered for a change makes no differe
   expect listed(plan_for(job))[..2] == ["@ NS ns1.stale.example.", "@ NS ns2.stale.example."]
 }
 
-test "the choice starts at stay, and belongs to one domain" {
+test "the choice of name servers starts at stay, and belongs to one domain" {
   job = between(stale_rows, fresh_rows)
   expect not Job {}.changes_name_servers() and not Job { domain }.changes_name_servers()
   expect Job { ..job, domain: "https://www.Luna.example/" }.changes_name_servers()

@@ -26,7 +26,7 @@ test "the wait after dig is at least 4 hours, and says why" {
   expect waits(pasted([answers(86_400)])) == [("Wait 1 day", true)]
 }
 
-test "the same rows in a zone file are trusted" {
+test "rows in dig's form are trusted below an $ORIGIN" {
   expect waits(pasted(["$ORIGIN luna.example.", answers(212)])) == [("Wait 5 minutes", false)]
 }
 

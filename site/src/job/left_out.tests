@@ -32,7 +32,7 @@ test "a row that's left out is counted in the notice, and quoted in each export"
   expect reading.records().size == 2 and reading.unread == []
 }
 
-test "with none left out, nothing is added, even if one was before" {
+test "with no row left out, the exports quote nothing, even if one was left out before" {
   job = Job { ..pasted([live_rows.join("\n")]), left_out: ["My records"] }
   for text in exports(job) + [notice_detail(job)] { expect not text.contains("left out") }
 }

@@ -50,7 +50,7 @@ fn with_old_menu(spf: Str) -> Job {
   ])
 }
 
-test "neither such an alias nor its target can be retired" {
+test "neither an alias that leads to mail's text nor its target can be retired" {
   made = plan_for(
     marking(with_old_menu(including), each("", "spf", "oldmenu", "spf oldmenu").words().list())
   )
@@ -59,7 +59,7 @@ test "neither such an alias nor its target can be retired" {
     and listed(made).has("oldmenu A {new_ip}")
 }
 
-test "both can, if no SPF text leads there" {
+test "an alias and its target can be retired if no SPF text leads there" {
   name = each("spf", "oldmenu")
   expect plan_for(marking(with_old_menu(`@ TXT "v=spf1 -all"`), [name])).move.retired
     == [full(name)]

@@ -12,13 +12,13 @@ test "the mail alias keeps an outside MX record when it's cut loose" {
   expect titles(made).has("Wait 1 hour")
 }
 
-test "the other mail apps' names get no MX record" {
+test "mail apps' names other than mail get no MX record when they're cut loose" {
   name = each("imap", "webmail", "mail2", "mail.shop")
   expect edits(plan_for(in_zone(["@ {outside}", "{name} IN CNAME @"])), 0)
     == ["Remove {name} CNAME luna.example.", "Add {name} A {old_ip}"]
 }
 
-test "nor does mail, if all of its mail goes to that address anyway" {
+test "the mail alias gets no MX record if all of its mail goes to its own address anyway" {
   made = plan_for(in_zone(["@ IN MX 10 @", "mail IN CNAME @"]))
   expect edits(made, 0) + edits(made, 1) == [
     "Remove mail CNAME luna.example.",
@@ -36,7 +36,7 @@ test "a mail host that's added under a wildcard MX record keeps it" {
   expect edits(made, 1) == ["Remove @ MX 0 luna.example.", "Add @ MX 0 mail.luna.example."]
 }
 
-test "a copied MX record doesn't follow the website either" {
+test "an MX record that's copied to mail doesn't follow the website" {
   rows = each(
     ["@ IN MX 0 @", "@ {outside}", "mail IN CNAME @"],
     ["@ IN MX 0 @", "* IN MX 0 @", "* {outside}"],
@@ -52,7 +52,7 @@ test "mail doesn't follow a wildcard address to the new server" {
   expect edits(made, 0) == ["Add mail A {old_ip}"]
 }
 
-test "nor is it taken from another server's wildcard, to be the domain's mail host" {
+test "mail isn't taken from another server's wildcard, to be the domain's mail host" {
   made = plan_for(in_zone(["@ IN MX 0 @", "* IN A 192.0.2.99"]))
   expect edits(made, 0) == ["Add mail2 A {old_ip}"]
 }

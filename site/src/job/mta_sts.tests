@@ -17,14 +17,14 @@ fn warned(job: Job) -> List<Text> {
   texts.filter(text => text.contains("MTA-STS")).map(text => Text(text.cut('\n').0))
 }
 
-test "the step that renames the mail host says to add it to the policy first" {
+test "the step that renames the mail host says to add it to the MTA-STS policy first" {
   expect warned(with_row(policy)) == ["Send mail for @luna.example to mail.luna.example"]
   expect instructions.step_text(plan_for(with_row(policy)), 1)
     .contains("Add mail.luna.example to the MTA-STS policy first")
   expect warned(with_row("")) == []
 }
 
-test "the policy's own host stays behind, unless it's ticked" {
+test "the MTA-STS policy's own host stays behind, unless it's ticked" {
   var job = with_row(each(policy, ""))
   expect lookup.destination(plan_for(job).after(), full("mta-sts")) == at(old_ip)
   job.chosen[full("mta-sts")] = true
@@ -35,7 +35,7 @@ fn mail_hosts(records: [Record]) -> List<Text> {
   lookup.mail_records(records, domain).filter_map(record => record.value.target())
 }
 
-test "a step mentions the policy just when there is one, and it changes a host of the domain's mail" {
+test "a step mentions MTA-STS just when there's a policy, and it changes a host of the domain's mail" {
   (row, has_policy) = each(
     (policy, true),
     (`_MTA-STS IN TXT "anything"`, true),
@@ -60,7 +60,7 @@ test "a step mentions the policy just when there is one, and it changes a host o
   }
 }
 
-test "a step gives its purpose, then the policy, and then which panel to edit" {
+test "a step gives its purpose, then the MTA-STS warning, and then which panel to edit" {
   made = plan_for(with_new_name_servers(in_zone(["@ MX 0 @", `_mta-sts TXT "v=STSv1; id=1"`])))
   expect made.steps.size == 12
   expect titles(made)[5] == "Send mail for @luna.example to mail.luna.example"

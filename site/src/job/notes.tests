@@ -49,7 +49,7 @@ test "a semicolon in a note doesn't cut the wait short" {
   expect titles(plan_for(job))[2] == "Wait 1 day"
 }
 
-test "nor does an inch mark, where bars divide the columns" {
+test "an inch mark in a note doesn't cut the wait short, where bars divide the columns" {
   paste = """
     | Name | Type | Value | Notes | TTL |
     | @ | A | 203.0.113.10 | | 300 |

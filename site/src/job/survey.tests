@@ -74,7 +74,7 @@ test "a target that could be a pasted short name or an outside host blocks the p
   expect obstacle(with_mail_host("in.eu")) == :needs_mending
 }
 
-test "written in full, that name keeps its mail at the old server" {
+test "a mail host with a dot in its short name stays at the old server, if it's written in full" {
   for stage in jobs.plan_for(with_mail_host("in.eu.luna.example.")).stages {
     expect mail.routes(stage, :mailboxes("luna.example")).map(r => r.destination.text()) == [old_ip]
   }

@@ -69,7 +69,7 @@ test "the notice says where the new panel would send mail, and keeps its other w
   expect text.contains("so it stays where it is") == job.takes_mail()
 }
 
-test "it's only green if the new panel's mail reaches just what the old one's does" {
+test "the notice is only green if the new panel's mail reaches just what the old one's does" {
   current = "@ A {old_ip}\nbox A 192.0.2.8\nbox A 192.0.2.9\n@ MX 5 box\n@ MX 10 mx.post.example."
   outside = "@ MX 10 MX.post.example."
   (rows, expected): (Text, Str) = each(

@@ -63,7 +63,7 @@ test "a deeper wildcard only counts under its own name" {
   expect refusal(txt(each("shop", "_x.shop", "www", "*.shop"), "x"), current) is none
 }
 
-test "nor can it be hidden from a name with an underscore that a record points at" {
+test "a wildcard can't be hidden from a name with an underscore that a record points at" {
   host = each("_mx", "in._mx")
   current = [a("*", old_ip), each(mx("@", 0, host), cname("www", host))]
   expect refusal(txt(each("_mx", "x._mx"), "x"), current) == :hides_wildcard(full(host))

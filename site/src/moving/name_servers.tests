@@ -5,7 +5,7 @@ fn parsed(typed: Str) -> List<Name> fails Mistake {
   parse(typed, zone, domain)
 }
 
-test "the names may be in any letter case, with commas or spaces, and a repeat counts once" {
+test "name servers may be in any letter case, with commas or spaces, and a repeat counts once" {
   expect parsed(" NS2.new.example.,ns1.new.example ns2.new.example")
     == ["ns2.new.example", "ns1.new.example"]
 }
@@ -13,12 +13,12 @@ test "the names may be in any letter case, with commas or spaces, and a repeat c
 expect parsed(" , ") fails Mistake.blank
 expect parsed(each("a.new.example", "a.new.example, A.new.example.")) fails Mistake.only_one
 
-test "each has to be a host name" {
+test "each name server has to be a host name" {
   word = each("192.0.2.1", "2001:db8::1", "ns3", "*.new.example", "c.new.example/d.new.example")
   expect parsed("a.new.example b.new.example {word}") fails Mistake.not_a_host(_)
 }
 
-test "none may be in the domain, though one may end in the same letters" {
+test "no name server may be in the domain, though one may end in the same letters" {
   expect parsed("a.new.example {each("ns.luna.example", "Luna.example.")}") fails Mistake.in_domain(
     _
   )

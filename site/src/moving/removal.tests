@@ -27,7 +27,7 @@ test "the removal passes only once, at the end, and only if a name is retired" {
   expect not passes([switch(), empty], retired: [])
 }
 
-test "it doesn't pass if it takes text or another name, leaves a retired one, or adds anything" {
+test "a removal doesn't pass if it takes text or another name, leaves a retired one, or adds anything" {
   expect not passes([switch(), remove([each(txt("x", "note"), a("y", old_ip))])])
   expect not passes([switch(), remove()], retired: ["x", "y"])
   expect not passes([switch(), Step { ..remove(), added: [a("z", old_ip)] }])
@@ -47,7 +47,7 @@ test "a retired name's TTL can't be lowered, even if it's put back" {
   expect passes(proposed) == (name == "y")
 }
 
-test "it doesn't pass if the website, or a record that stays, needs what it removes" {
+test "a removal doesn't pass if the website, or a record that stays, needs what it removes" {
   case: (List<Record>, Str, Bool) = each(
     ([srv("_sip._tcp", 5060, "y")], "x", true),
     ([srv("_sip._tcp", 5060, "x")], "x", false),

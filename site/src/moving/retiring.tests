@@ -56,7 +56,7 @@ test "a name can't go while a record that the plan never edits points at it" {
   expect refusal("x", [a("x", old_ip), record]) == :pointed_at(record)
 }
 
-test "nor if a wildcard would then answer for a mail host that has no address" {
+test "a name can't go if a wildcard would then answer for a mail host that has no address" {
   zone = [a("a.shop", old_ip), mx("@", 20, each("b.shop", "shop"))]
   expect refusal("a.shop", zone) is none
   expect refusal("a.shop", zone + [a("*", "192.0.2.99")]) == for_mailboxes("@")

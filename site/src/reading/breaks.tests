@@ -28,7 +28,7 @@ test "two values in one row of a table aren't glued together" {
     == ["A", "MX"]
 }
 
-test "a row for each value gives a record for each" {
+test "a row for each text value gives a record for each" {
   lines = [panel, row_of(domain, [spf]), row_of(domain, [verification])]
   expect texts_in(lines) == [spf, verification]
   expect paste.read(lines.join("\n"), domain)
@@ -92,7 +92,7 @@ test "a line that wraps inside open quotes is joined" {
   expect texts_in([`@ TXT ( "one`, `two"`, `"three" )`]) == ["onetwothree"]
 }
 
-test "that goes for a line that has mx in it, but not for the next row" {
+test "open quotes take in a line that has mx in it, but not the next row" {
   table = "Name\tType\tValue\n@\tA\t203.0.113.10\n@\tMX\t10 mx.post.example"
   expect texts_in([table, "@\tTXT\t\"v=spf1 ", `mx include:x.example -all"`])
     == ["v=spf1 mx include:x.example -all"]

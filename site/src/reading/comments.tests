@@ -11,12 +11,12 @@ test "a quote mark in a comment doesn't swallow an $ORIGIN" {
     == promo_records + ["events 3600 MX 5 mx.tickets.example."]
 }
 
-test "nor a mistyped row" {
+test "a quote mark in a comment doesn't swallow a mistyped row" {
   expect read_in_zone([promo, "shop MX10 luna.example."])
     == promo_records + ["unread 6: not_a_record"]
 }
 
-test "nor a $TTL" {
+test "a quote mark in a comment doesn't swallow a $TTL" {
   expect read_back([
     "$ORIGIN luna.example.",
     "$TTL 300",
@@ -79,7 +79,7 @@ test "a zone file is read as it is without its comments" {
   expect (pasted, read_back([start, pasted])) == (pasted, read_back([start, plain.join("\n")]))
 }
 
-test "nor does a comment hide a row of a zone file that's below a table" {
+test "a comment hides no row of a zone file that's below a table" {
   divider = each("\t", "  ")
   table = "Name{divider}Type{divider}Value{divider}Note"
   row = each("promo|A|192.0.2.1", `promo|TXT|"x"`, "promo|60|IN|A|192.0.2.1")

@@ -12,7 +12,7 @@ fn below(table: Str, rows: Str) -> List<Text> {
 
 const with_actions = "Name|Type|Value|Actions\n@|A|203.0.113.10|Edit"
 
-test "a TTL isn't taken for text" {
+test "another paste's TTL isn't taken for text, under a table's header" {
   table = "{with_actions}\n@|MX|10 mx.post.example|Edit"
   expect below(table, "@|TXT|3600|v=spf1 include:post.example -all") == ["unread 5: other_columns"]
 }
@@ -23,7 +23,7 @@ test "a zone file's IN isn't taken for a name" {
     == ["unread 5: other_columns", "unread 6: other_columns"]
 }
 
-test "a TTL isn't dropped as a button" {
+test "another paste's TTL isn't dropped as a button" {
   expect below(with_actions, "@|MX|0 luna.example|86400") == ["unread 4: other_columns"]
 }
 

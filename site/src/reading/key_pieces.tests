@@ -29,7 +29,7 @@ test "a key whose pieces are on two lines is only joined if it starts with v=DKI
     .contains("could be one value or several")
 }
 
-test "other text keeps its quote marks" {
+test "text that isn't a key keeps its quote marks" {
   text =
     each(`say "hi" twice`, `say "hi" "twice"`, `p=a" "b`, `a 12"" pizza`, `v=DKIM1; n="new"; p=`)
   expect read_back([table, "note\tTXT\t{text}"])[2..] == ["note - TXT {text}"]

@@ -19,19 +19,19 @@ test "an empty name isn't taken from the row above, in a table copied a cell to 
   expect read_back([pasted.replace("\n\n", "\n@\n")])[1..] == ["@ {ttl} MX 10 mx.post.example."]
 }
 
-test "nor from its note, if a blank line is in the name's place" {
+test "an empty name isn't taken from the note above, if a blank line is in the name's place" {
   pasted = "Name\nType\nValue\nNote\nwww\nA\n{old_ip}\nweb\n\nMX\n10 mx.post.example\nmail"
   expect read_back([pasted]) == ["www - A {old_ip}", "unread 10–12: bad_name"]
     and count_asking(pasted) == 1
 }
 
-test "nor is a TTL taken for it" {
+test "a TTL isn't taken for an empty name" {
   pasted = "A\t\t3600\t{old_ip}\nMX\t\t3600\tmx.post.example\t10"
   expect read_back([pasted]) == ["@ 3600 A {old_ip}", "unread 2: unclear_name"]
     and count_asking(pasted) == 1
 }
 
-test "nor is a table's row taken for a zone file's" {
+test "a table's row with an empty name isn't taken for a zone file's" {
   pasted = """
     Name    Type   Value
     @       MX     10 mx.post.example
@@ -140,14 +140,14 @@ test "a zone file's indented row has the name of the row above" {
   expect (row, read_back([above, row])[1..]) == (row, [sample.expected(headings)][..])
 }
 
-test "below a table, it has that name or is unread" {
+test "below a table, an indented row has the name of the row above or is unread" {
   header = each("Name\tType\tValue", "ID\tName\tType\tValue", "Name  Type  Value")
   row = each("\t", "  ") + each("", "3600\t", "IN\t") + each("MX\t10 mail", "TXT\tid=7")
   found = read_back([header, "shop IN A 192.0.2.9", row])
   expect (row, found[1].starts_with("shop") or found[1].starts_with("unread 3:")) == (row, true)
 }
 
-test "a name that's there is still read" {
+test "a name that could pass for another cell is still read, if nothing suggests an empty one" {
   (name, start) = (each("www", "2024", "edit", "_dmarc"), each("", "\t", "  "))
   (pasted, expected) = each(
     ("{start}A\t@\t{old_ip}\n{start}TXT\t{name}\thello world\t60", "60 TXT hello world"),

@@ -51,7 +51,7 @@ test "a note that a spreadsheet put in quotes may have two lines" {
     == ["@ 86400 MX 0 luna.example."]
 }
 
-test "but a quote that's never closed doesn't take in the next table's header" {
+test "a note's quote that's never closed doesn't take in the next table's header" {
   expect read_with(each("\t", " | ", "  "), [
     "Name→Type→Value→Notes",
     `@→MX→10 mx.post.example→"big`,
@@ -68,7 +68,7 @@ test "an inch mark doesn't take in the cells after it" {
   ]) == ["@ 3600 A {old_ip}", `note 3600 TXT our 12" pizza`]
 }
 
-test "nor does another quote mark, though its row is unread" {
+test "a lone quote mark that isn't for inches makes its row unread, if a bar follows it" {
   cells = each(`10 mx | "big | 300 | Edit`, `10 mx | "big | 300 | 12"`, `10 mx | a "b | 300 | x`)
   expect read_back(["| Name | Type | Value | Notes | TTL | Comment |", "| @ | MX | {cells} |"])
     == ["unread 2: stray_quote"]
@@ -89,12 +89,12 @@ test "a CSV row with a stray quote mark isn't skipped as a comment" {
     == ["unread 2: not_a_record"]
 }
 
-test "nor is its note read as a record" {
+test "a CSV row with a stray quote mark doesn't have its note read as a record" {
   expect read_back(["Notes,Name,Type,Value", `SPF for the 12" offer,@,TXT,v=spf1`])
     == ["unread 2: stray_quote"]
 }
 
-test "nor do two such rows make one note of the row between them" {
+test "two CSV rows with stray quote marks don't make one note of the row between them" {
   expect read_with(each(",", ";"), [
     "Name→Type→Value→Notes",
     `k→TXT→abc→"big`,
@@ -128,7 +128,7 @@ test "a row among gaps that lacks a cell says to type a dash, which mends it" {
   expect read_back([header, "@  A  -  {old_ip}  ; cheap  86400"]) == ["@ 86400 A {old_ip}"]
 }
 
-test "nor does such a row take in the line below" {
+test "a row among gaps that lacks a cell doesn't take in the line below" {
   header = "Name  Type  Value  Notes  Comment"
   expect read_back([header, "@  A  {old_ip}  12\"  ", "shop MX10 luna.example."])
     == ["unread 2: bad_address", "unread 3: not_a_record"]

@@ -1,7 +1,7 @@
 // Pastes in the shapes that well-known panels and tools give.
 import ./readings { read_back }
 
-test "a registrar's table, whose SOA row is only a summary" {
+test "a registrar's table is read, apart from an SOA row that's only a summary" {
   expect read_back([
     "\tType\tName\tData\tTTL\tDelete\tEdit",
     "\tA\t@\t192.0.2.1\t600 seconds\t\t",
@@ -10,7 +10,7 @@ test "a registrar's table, whose SOA row is only a summary" {
   ]) == ["@ 600 A 192.0.2.1", "@ 1800 MX 5 mx.post.example.", "unread 3: incomplete"]
 }
 
-test "a table with long names for types, and a redirect that isn't a record" {
+test "a table with long names for types is read, apart from a redirect that isn't a record" {
   expect read_back([
     "Type\tHost\tValue\tTTL",
     "CNAME Record\twww\tsites.example.\tAutomatic",
@@ -19,14 +19,14 @@ test "a table with long names for types, and a redirect that isn't a record" {
   ]) == ["www - CNAME sites.example.", "@ 1800 MX 10 mx.post.example.", "unread 3: not_a_record"]
 }
 
-test "a cloud console's table" {
+test "a cloud console's table is read" {
   expect read_back([
     "Record name\tType\tRouting policy\tAlias\tValue/Route traffic to\tTTL (seconds)",
     "luna.example\tCAA\tSimple\tNo\t0 issue \"ca.example\"\t300",
   ]) == [`@ 300 CAA 0 issue "ca.example"`]
 }
 
-test "an export with comments, and the output of dig" {
+test "an export with comments is read, and so is the output of dig" {
   expect read_back([
     ";; A Records",
     "luna.example.\t1\tIN\tA\t192.0.2.1 ; cf_tags=cf-proxied:true",
@@ -35,7 +35,7 @@ test "an export with comments, and the output of dig" {
   ]) == ["@ 1 A 192.0.2.1", "@ 299 MX 10 mx.post.example."]
 }
 
-test "a name server's dump, which starts at the root" {
+test "a name server's dump is read, though it starts at the root" {
   expect read_back([
     "$ORIGIN .",
     "luna.example A 192.0.2.1",
@@ -49,7 +49,7 @@ test "a panel's rows below a zone file aren't held to its rule about dots" {
     == ["www - CNAME sites.example."]
 }
 
-test "a key that a panel cut short inside its quotes" {
+test "a key that a panel cut short inside its quotes is unread" {
   expect read_back([`TXT k "v=DKIM1; p=MIIBIjAN..."`]) == ["unread 1: cut_short"]
 }
 
@@ -69,7 +69,7 @@ test "a mail panel's export isn't read by the rules of the zone file above it" {
     == ["@ - MX 10 luna.example."]
 }
 
-test "nor is a zone file read by the header above it" {
+test "a zone file isn't read by the header above it" {
   expect read_back(["Name\tType\tValue", "", "$ORIGIN shop.luna.example.", "@\tMX\t10 mx.eu"])
     == ["shop - MX 10 mx.eu.shop.luna.example."]
 }
@@ -84,13 +84,13 @@ test "text without quotes doesn't take in the cells beside it" {
   expect read_back([row]) == ["unread 1: unclear_end"]
 }
 
-test "nor does it lose its end to an empty column, or to a line that looks like a comment" {
+test "text without quotes doesn't lose its end to an empty column, or to what looks like a comment" {
   expect read_back(["Type  Name  TTL  Value  Actions", "TXT  @  300  v=spf1 a  mx -all"])
     == ["unread 2: unclear_end"]
   expect read_back(["TXT _dmarc v=DMARC1", "; p=reject"]).last() == "unread 2: not_a_record"
 }
 
-test "an SPF value that a panel cut short inside its quotes" {
+test "an SPF value that a panel cut short inside its quotes is unread" {
   expect read_back([`TXT @ "v=spf1 include:_spf.po…"`]) == ["unread 1: cut_short"]
 }
 

@@ -23,18 +23,18 @@ test "a value's second line isn't lost to the Actions column" {
     == ["unread 6–10: stray_line"]
 }
 
-test "a row for each value mends it" {
+test "two values are both read from a stacked table, if each has its own row" {
   expect read_back([header, "TXT\n@\n300", spf, "Edit", "TXT\n@\n300", verification, "Edit"])
     == ["@ 300 TXT {spf}", "@ 300 TXT {verification}"]
 }
 
-test "nor is a line lost to a column before the value, or to one that its type doesn't use" {
+test "a value's line isn't lost to a column before it, or to one that its type doesn't use" {
   columns = each("Note\nValue", "Value\nWeight", "Value\nPort", "Value\nTarget")
   expect read_back(["Type\nName", columns, "TXT\n@", spf, verification])
     == ["unread 5–8: stray_line"]
 }
 
-test "nor is it taken for a comment or a label, in a row whose columns are guessed" {
+test "a value's second line isn't taken for a comment or a label, where the columns are guessed" {
   (row, trouble) = each(
     ("TXT\n@\n\"one\"\n;two", "stray_line"),
     ("AAAA\n@\n2001:db8::1\n2001:db8:", "stray_line"),
@@ -44,7 +44,7 @@ test "nor is it taken for a comment or a label, in a row whose columns are guess
   expect read_back(["Type\nName\nValue\nTTL\nActions", row, "300"]) == ["unread 6–10: {trouble}"]
 }
 
-test "buttons, badges and labels are still passed over" {
+test "a stacked table's buttons, badges and labels are passed over" {
   expect read_back([
     "Name\nType\nRouting policy\nAlias\nValue\nWeight\nTTL\nStatus\nActions",
     "@\nTXT\nSimple\nNo\n{spf}\n0\n1 Hour\nActive\nEdit Delete",
@@ -52,7 +52,7 @@ test "buttons, badges and labels are still passed over" {
   ]) == ["@ 3600 TXT {spf}", "@ - MX 10 mx.post.example."]
 }
 
-test "the first row isn't taken for more headings" {
+test "a stacked table's first row isn't taken for more headings" {
   expect read_back(["Value\nType\nName", spf, verification, "TXT\n@"])
     == ["@ - TXT {verification}", "unread 4: bad_name"]
   expect read_back(["Type\nName\nValue", each("mx", "URL"), "@\n10 mail", "A\n@\n192.0.2.1"])

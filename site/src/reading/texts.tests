@@ -45,7 +45,7 @@ test "text is never mixed with the cells beside it" {
   expect was_read or not (value == "\"{text}\"" and is_known and not text.contains("  "))
 }
 
-test "nor with a zone file's comment or brackets" {
+test "text is never mixed with a zone file's comment or brackets" {
   _ = expect_exact_or_blocked("k 300 IN TXT {each("id=7 ; a note", "( id=7 )", "id=7")}", "id=7")
 }
 
@@ -98,7 +98,7 @@ test "quoted text comes out whole, wherever it wraps" {
   expect expect_exact_or_blocked("{front}\"{text[..cut]}\n{text[cut..]}\"{back}", text)
 }
 
-test "or if it wraps twice" {
+test "quoted text comes out whole if it wraps twice" {
   text = wordy_texts[0]
   pasted = "k TXT \"{text[..7]}\n{text[7..12]}\n{text[12..]}\""
   expect expect_exact_or_blocked(pasted, text)

@@ -4,7 +4,7 @@ import ./readings { read_back, read_with }
 
 const with_spf: List<Text> = ["A {old_ip}", "TXT v=spf1 mx -all", "MX 10 mx.post.example."]
 
-test "a zone file's brackets and comments still count, even below a table" {
+test "a zone file's brackets and comments count, even below a table" {
   expect read_with(each(" ", "\t"), [
     each("$ORIGIN luna.example.", "Name\tTTL\tType\tValue", "Name\tTTL\tType\tValue\tNotes"),
     "@→3600→A→{old_ip}",
@@ -14,7 +14,7 @@ test "a zone file's brackets and comments still count, even below a table" {
   ]) == with_spf.map(record => "@ 3600 {record}")
 }
 
-test "and text still wraps inside open quotes" {
+test "a table's text wraps inside open quotes" {
   expect read_with("\t", [
     "Name→Type→Value",
     "@→A→{old_ip}",
@@ -24,7 +24,7 @@ test "and text still wraps inside open quotes" {
   ]) == with_spf.map(record => "@ - {record}")
 }
 
-test "even just after a gap" {
+test "text wraps inside open quotes, even just after a gap" {
   expect read_back(["Name  Type  Value  Actions", `@  TXT  "v=spf1  a `, `mx  -all"`])
     == ["@ - TXT v=spf1  a mx  -all"]
 }

@@ -73,7 +73,7 @@ test "the panels are only said to match outright if there's no edit and no left-
   expect not step_text(plan_of(zone, changing(zone[1..])), 1).contains("panels match")
 }
 
-test "an MTA-STS record that's kept gets the warning too" {
+test "a kept MTA-STS record makes the step for mail warn of its policy" {
   policy = txt("_mta-sts", "v=STSv1; id=1")
   is_kept = each(false, true)
   wanted = changing([policy], [policy].filter(_ => is_kept))

@@ -55,7 +55,7 @@ test "kept text changes no other answer for a name without an underscore" {
   expect are.filter(record => not change.kept.has(record)) == were
 }
 
-test "nor is mail that stays sent astray by what's remembered from either panel" {
+test "mail that stays isn't sent astray by what's remembered from either panel" {
   (made, _) = random_change(each(0..change_count), false)
   for name in mailbox_names(made.before()) {
     for now in 0..made.stages.size {

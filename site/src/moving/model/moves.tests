@@ -74,7 +74,7 @@ test "mail that stays isn't sent astray by what other servers remember" {
   }
 }
 
-test "nor is mail for the mail alias, or for a new host under a wildcard" {
+test "what's remembered misdirects no mail for the mail alias, or for a new host under a wildcard" {
   made = random_plan(each(0..domain_count), false)
   for name in borrowing_names(made) {
     for now in 0..made.stages.size {

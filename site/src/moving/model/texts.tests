@@ -25,7 +25,7 @@ test "after every step, mail finds the text that it did, or the notice says whic
   }
 }
 
-test "an alias on the way to that text is only replaced for mail or visitors, and never retired" {
+test "an alias on the way to mail's text is only replaced for mail or visitors, and never retired" {
   made = random_text_plan(each(0..text_count), each(false, true))
   zone = made.before()
   for name in text_names {
